@@ -1,0 +1,61 @@
+// The first screen lists the courses that someone teaches or takes.
+import icons { Icon }
+import widgets/dialog
+import ../../src/courses { CourseSummary }
+import ./layout { Field, HomeLayout }
+
+view HomeScreen() at "/" in HomeLayout {
+  live home = await Server.courses.mine()
+  var is_creating = false
+
+  <title>"Your courses"</title>
+  <header>
+    <h1>"Your courses"</h1>
+    if @home.may_make_courses {
+      <button class="primary" on.click={@is_creating = true}>
+        <Icon name={icons.plus}/>"New course"
+      </button>
+    }
+  </header>
+  if @home.courses.is_empty() {
+    <div class="empty">
+      <Icon name={icons.library}/>
+      <h2>"No courses yet"</h2>
+      <p>"The courses that you take or teach will be listed here."</p>
+    </div>
+  } else {
+    <div class="course-cards">
+      for course in @home.courses { <CourseCard course={course}/> }
+    </div>
+  }
+  if @is_creating { <NewCourseDialog on.close={@is_creating = false}/> }
+}
+
+view CourseCard(course: CourseSummary) {
+  <article class="card course-card">
+    <h2>{course.details.title}</h2>
+    <p class="muted">
+      {course.instructor}
+      if not course.details.term.is_blank() { " · {course.details.term}" }
+    </p>
+  </article>
+}
+
+view NewCourseDialog(on.close) {
+  <dialog.Dialog aria-label="Make a course" on.close={on.close()}>
+    <form
+      on.submit={
+        _ = await Server.courses.create(form)
+        on.close()
+      }
+    >
+      <h2>"Make a course"</h2>
+      <Field label="Title" name="title" required autofocus/>
+      <Field label="Term" name="term" placeholder="Spring 2027"/>
+      <footer>
+        <button type="button" on.click={on.close()}>"Cancel"</button>
+        <button class="primary">"Create course"</button>
+      </footer>
+    </form>
+  </dialog.Dialog>
+}

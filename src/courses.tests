@@ -1,0 +1,40 @@
+import test_tabs { css, open_tab }
+import server/scenarios
+import ./account { join_by_form, joined }
+import ./main { play }
+import ./people { invited }
+
+with scenarios
+
+test "an instructor's courses are listed newest first, and only to them" with test_tabs {
+  play(() => {
+    (ida, jo) = (invited("Ida", :instructor).0, invited("Jo", :instructor).0)
+    _ = ida.send(Server.courses.create(CourseDetails { title: "Botany" }))
+    _ = jo.send(Server.courses.create(CourseDetails { title: "Poetry" }))
+    tab = ida.open_tab("/")
+    tab.click("New course")
+    tab.type("Title", "Ecology")
+    tab.click("Create course")
+    tab.visit("/")
+    expect tab.texts(css(".course-card h2")) == ["Ecology", "Botany"]
+  })
+}
+
+test "a student can't make a course" with test_tabs {
+  play(() => {
+    ann = joined("Ann")
+    expect not ann.open_tab("/").is_visible("New course")
+    expect ann.send(Server.courses.create(CourseDetails { title: "Easy A" })) fails e
+      and e.message.starts_with("Only an instructor can make a course.")
+  })
+}
+
+test "a newcomer has no courses, and a sign-out clears every tab" with test_tabs {
+  play(() => {
+    tab = open_tab("/")
+    join_by_form(tab, "Ann")
+    expect tab.is_visible("No courses yet")
+    open_tab("/").click("Sign out")
+    expect tab.is_visible("Sign in") and not tab.is_visible("No courses yet")
+  })
+}

@@ -1,0 +1,38 @@
+// The rules that every change has to follow, whichever mutation makes it. If one is broken, nothing
+// is saved. Each `proved require` also has `stet prove` show that no mutation can break that rule.
+part of state
+
+pub State is saved_state.Stored {
+  keeps_members = true
+  keeps_jobs = true
+  staff_role = Role.admin.rank()  // Only an admin can call an export that takes `Staff`.
+
+  fn rules(before: State, after: State, edit tx: saved_state.Tx) {
+    // A new table won't compile until it's listed here, as a reminder to give it a rule.
+    State { names: _, courses: _ } = after
+
+    kept_names =
+      tx.keeps_rule("only an admin sets someone else's name", names_are_own(before, after, tx))
+    proved require kept_names
+
+    kept_courses = tx.keeps_rule(
+      "only its instructor makes or changes a course",
+      courses_are_own(before, after, tx),
+    )
+    proved require kept_courses
+  }
+}
+
+fn names_are_own(before: State, after: State, tx: saved_state.Tx) -> Bool {
+  tx.role >= Role.admin.rank()
+    or after.names.all_changes(before.names, (id, _, _) => id == tx.user_id)
+}
+
+fn courses_are_own(before: State, after: State, tx: saved_state.Tx) -> Bool {
+  after.courses.all_old_rows(before.courses, course => course.instructor_id == tx.user_id)
+    and after.courses.all_new_values(
+      before.courses,
+      course => course.instructor_id,
+      id => id == tx.user_id and tx.role >= Role.instructor.rank(),
+    )
+}
