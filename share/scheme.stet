@@ -1,0 +1,103 @@
+// A course's grading scheme: its kinds of work, and the bundle that each letter grade takes.
+import unicode
+import ./grades { Bundle, Count, KindId, Letter, Need }
+
+pub const max_kinds = 8
+
+pub type Noun = Text
+  where not it.is_blank() and it.char_count() <= 40, "Enter a name of up to 40 characters."
+
+// A kind is named as it is in a sentence, as in "1 essay" and "2 essays".
+pub data Kind { key id: KindId, singular: Noun, plural: Noun }
+
+pub data Scheme { kinds: List<Kind> = [], bundles: List<Bundle> = [] }
+
+// A new course's scheme is empty until its instructor publishes one.
+pub fn Scheme.is_published(self) -> Bool { not @bundles.is_empty() }
+
+pub fn Scheme.kind(self, id: KindId) -> Kind? { @kinds.first_where(kind => kind.id == id) }
+
+pub fn Scheme.bundle(self, letter: Letter) -> Bundle? {
+  @bundles.first_where(bundle => bundle.letter == letter)
+}
+
+// Gives "4 labs, 2 essays and 1 talk", leaving out each kind that isn't needed.
+pub fn Scheme.describe(self, needs: [Need]) -> Text {
+  var parts = needs.filter(need => need.count > 0).filter_map(need => {
+    kind = try @kind(need.kind)
+    some(need.count.with_noun(kind.singular, kind.plural))
+  })
+
+  last = parts.pop() else return "nothing"
+  if parts.is_empty() { last } else { "{parts.join(", ")} and {last}" }
+}
+
+// The form that's saved has its highest grade first, and one need for each kind in every bundle.
+pub fn Scheme.tidied(self) -> Scheme {
+  bundles = @bundles.sorted_by(bundle => Int(bundle.letter)).map(bundle => Bundle {
+    letter: bundle.letter,
+    needs: @kinds.map(kind => Need { kind: kind.id, count: count_of(bundle, kind.id) }),
+  })
+
+  Scheme { kinds: @kinds, bundles }
+}
+
+pub fn count_of(bundle: Bundle, kind: KindId) -> Count {
+  bundle.needs.first_where(need => need.kind == kind)?.count else 0
+}
+
+// Says why this can't be published, or returns none if it can.
+pub fn Scheme.problem(self) -> Text? {
+  if not 1 <= @kinds.size <= max_kinds { return "Have from 1 to {max_kinds} kinds of work." }
+  if has_repeats(@kinds.map(kind => kind.id))
+      or has_repeats(@kinds.map(kind => unicode.name_key(kind.plural))) {
+    return "Each kind of work can only be listed once."
+  }
+
+  if @bundles.is_empty() { return "Add at least one grade." }
+  if has_repeats(@bundles.map(bundle => bundle.letter)) {
+    return "Each grade can only be listed once."
+  }
+
+  problem_with_counts(@tidied().bundles)
+}
+
+fn has_repeats<T: Key + Copy + Owned>(items: [T]) -> Bool { Set.of(items).size < items.size }
+
+fn problem_with_counts(bundles: [Bundle]) -> Text? {
+  for bundle in bundles {
+    label = bundle.letter.label
+    if bundle.is_complete([]) {
+      return "Grade {label} has to take at least one piece of work."
+    }
+
+    for lower in bundles {
+      if bundle.letter.is_above(lower.letter) and asks_no_more(bundle, lower) {
+        return "Grade {label} has to take more of something than grade {lower.letter.label} does."
+      }
+    }
+  }
+
+  none
+}
+
+fn asks_no_more(bundle: Bundle, other: Bundle) -> Bool {
+  bundle.needs.all(need => need.count <= count_of(other, need.kind))
+}
+
+// Whether every grade in `earlier` is still offered, for no more of any kind of work.
+pub fn Scheme.honors(self, earlier: Scheme) -> Bool {
+  earlier.bundles.all(
+    promised => @bundles.any(
+      bundle => bundle.letter == promised.letter and asks_no_more(bundle, promised)
+    )
+  )
+}
+
+// A change that honors the earlier scheme lowers nobody's grade, whatever work they've done.
+pub proof fn honoring_lowers_no_grade(earlier: Scheme, later: Scheme, accepted: [KindId]) {
+  require later.honors(earlier)
+  claim if grades.earned(earlier.bundles, accepted) is some(had) {
+    grades.earned(later.bundles, accepted) is some(has) and not had.is_above(has)
+  }
+}
