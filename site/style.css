@@ -19,3 +19,15 @@
 .sign-in-again > .row { order: -1 }
 .sign-in-again::backdrop { background: var(--background) }
 fieldset[name=code] { display: contents }
+
+/* Each kind of work keeps one color on every screen. */
+.kind-0 { --kind: light-dark(#2f5fc4, #8fb0f5) }
+.kind-1 { --kind: light-dark(#9c3587, #e59ad6) }
+.kind-2 { --kind: light-dark(#0b7480, #66c9d4) }
+.kind-3 { --kind: light-dark(#a4520f, #f0a868) }
+.kind-4 { --kind: light-dark(#6647c2, #b5a1f2) }
+.kind-5 { --kind: light-dark(#587013, #b0cc66) }
+.kind-6 { --kind: light-dark(#b23350, #f297aa) }
+.kind-7 { --kind: light-dark(#59636e, #aeb7c2) }
+
+.bundles { display: grid; gap: 1rem; grid-template-columns: repeat(auto-fill, minmax(min(13rem, 45%), 1fr)) }

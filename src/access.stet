@@ -24,3 +24,26 @@ pub fn memberships(db: State, user: User) -> List<Member> {
     .to_list()
     .map(((course_id, course)) => Member { course_id, course })
 }
+
+// An outsider gets the same answer whether or not the course exists.
+pub fn member(db: State, user: User, course_id: Str) -> Member {
+  if db.courses.get(course_id) is some(course) and course.instructor_id == user.id {
+    return Member { course_id, course }
+  }
+
+  fail calls.not_found("You aren't in that course.")
+}
+
+// The course's own instructor.
+pub check Instructor { pub readonly course_id: Text, pub readonly course: Course }
+
+pub fn instructor(db: State, user: User, course_id: Str) -> Instructor {
+  claim if succeeds { db.courses.row(result.course_id)?.instructor_id == user.id }
+
+  course = member(db, user, course_id).course
+  if course.instructor_id != user.id {
+    fail calls.forbidden("That's only for the course's instructor.")
+  }
+
+  Instructor { course_id, course }
+}

@@ -31,3 +31,7 @@ export mutation create(user: User, edit db: State, edit tx: Tx, details: CourseD
   db.courses.insert(id, Course { instructor_id: user.id, details })
   id
 }
+
+export query one(user: User, db: State, course_id: Text) -> CourseSummary {
+  summarize(db, access.member(db, user, course_id))
+}

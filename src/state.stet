@@ -5,13 +5,14 @@ part rules
 import server/members
 import server/saved_state
 import server/store
+import ../share/scheme { Scheme }
 import ../share/syllabus { CourseDetails }
 import ./roles { Role }
 
 pub type UserName = Text
   where not it.is_blank() and it.char_count() <= 100, "Enter a name of up to 100 characters."
 
-pub data Course { instructor_id: Text, details: CourseDetails }
+pub data Course { instructor_id: Text, details: CourseDetails, scheme: Scheme = Scheme {} }
 
 pub data CourseIndexes { instructor: store.Index<Text> }
 

@@ -1,5 +1,6 @@
 // The first screen lists the courses that someone teaches or takes.
 import icons { Icon }
+import router
 import widgets/dialog
 import ../../src/courses { CourseSummary }
 import ./layout { Field, HomeLayout }
@@ -33,7 +34,7 @@ view HomeScreen() at "/" in HomeLayout {
 
 view CourseCard(course: CourseSummary) {
   <article class="card course-card">
-    <h2>{course.details.title}</h2>
+    <h2><a href="/courses/{course.id}/grades">{course.details.title}</a></h2>
     <p class="muted">
       {course.instructor}
       if not course.details.term.is_blank() { " · {course.details.term}" }
@@ -45,8 +46,8 @@ view NewCourseDialog(on.close) {
   <dialog.Dialog aria-label="Make a course" on.close={on.close()}>
     <form
       on.submit={
-        _ = await Server.courses.create(form)
-        on.close()
+        id = await Server.courses.create(form)
+        router.push("/courses/{id}/grades")
       }
     >
       <h2>"Make a course"</h2>

@@ -1,0 +1,11 @@
+.seal {
+  display: inline-grid; place-items: center; flex: none;
+  width: 2em; height: 2em; border: 2px solid; border-radius: 50%;
+  color: var(--primary-text); font: 700 var(--seal-size, 1.5rem) / 1 var(--font-heading);
+}
+
+.bundle { display: flex; flex-direction: column; gap: 1rem }
+.bundle header { display: flex; align-items: center; gap: .5rem; margin: 0 }
+.bundle ul { display: grid; gap: .75rem; margin: 0; padding: 0; list-style: none }
+.pips { display: flex; flex-wrap: wrap; gap: .25rem; margin-top: .3rem }
+.pip { width: 1.5rem; height: .65rem; border: 1.5px solid var(--kind); border-radius: 1rem; background: var(--kind) }

@@ -1,0 +1,2 @@
+.course-name { color: var(--muted-foreground); margin-bottom: -1rem }
+.course-name a { color: inherit }

@@ -1,0 +1,41 @@
+// Goes around every screen of a course.
+import icons { Icon }
+import router
+import ../../src/account
+import ../../src/courses
+import ./layout { AccountLinks, Brand, Layout }
+
+pub view CourseLayout(course_id: Text, children: view()) at "/courses/{course_id}" in Layout {
+  live name = await Server.account.my_name()
+  live course = await Server.courses.one(course_id)
+
+  task live { await Server.follow_changes() }
+
+  <div class="shell side">
+    <header>
+      <Brand/>
+      <nav aria-label="Course">
+        <SectionLink course_id={course_id} section="grades">
+          <Icon name={icons.layers}/>"Grades"
+        </SectionLink>
+      </nav>
+      <AccountLinks name={@name}/>
+    </header>
+    <main class="flow">
+      <p class="course-name">
+        <a href="/">"Courses"</a>
+        " / {@course.details.title}"
+      </p>
+      children()
+    </main>
+  </div>
+}
+
+view SectionLink(course_id: Str, section: Str, children: view()) {
+  <a
+    href="/courses/{course_id}/{section}"
+    aria-current={if router.segments().get(2) == section { "page" }}
+  >
+    children()
+  </a>
+}

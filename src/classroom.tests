@@ -1,0 +1,33 @@
+// Sets up a course for the other files' scenes.
+import calls { Edit }
+import test_tabs { BrowserTab }
+import server/scenarios { TestClient }
+import ../share/scheme { Scheme, usual_scheme }
+import ../share/syllabus { CourseDetails }
+import ./courses
+import ./people { invited }
+import ./schemes
+
+pub data Classroom { id: Text, instructor: TestClient }
+
+pub fn unpublished_course(name: Str = "Ida") -> Classroom {
+  (instructor, _) = invited(name, :instructor)
+  id = instructor.send(Server.courses.create(CourseDetails { title: "Ecology with {name}" }))
+  Classroom { id, instructor }
+}
+
+pub fn published_course(name: Str = "Ida") -> Classroom {
+  course = unpublished_course(name)
+  course.publish(usual_scheme())
+  course
+}
+
+pub fn Classroom.publish(self, scheme: Scheme) {
+  current = @instructor.send(Server.schemes.published(@id))
+  _ = @instructor.send(Server.schemes.publish(@id, Edit.of(current, scheme)))
+}
+
+// Opens one of the course's screens as its instructor.
+pub fn Classroom.open(self, section: Str) -> BrowserTab {
+  @instructor.open_tab("/courses/{@id}/{section}")
+}

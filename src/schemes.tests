@@ -1,0 +1,53 @@
+import test_tabs { BrowserTab, css }
+import server/scenarios
+import ../share/grades { bundle_of }
+import ../share/scheme { scheme_of, usual_scheme }
+import ./classroom { published_course, unpublished_course }
+import ./main { play }
+
+with scenarios
+
+test "an instructor adapts the suggested grades, and publishes them" with test_tabs {
+  play(() => {
+    tab = unpublished_course().open("grades")
+    tab.click("Remove grade D")
+    tab.click("Remove grade C")
+    tab.click("Add a kind of work")
+    tab.type("Kind 3, singular", "quiz")
+    tab.type("Kind 3, plural", "quizzes")
+    tab.type("quizzes for A", "2")
+    tab.click("Remove kind 1")
+    tab.click("Add grade B+")
+    tab.type("essays for B+", "2")
+    tab.type("quizzes for B+", "1")
+    tab.click("Publish grades")
+    expect tab.texts(css(".bundle .seal")) == ["A", "B+", "B"]
+    expect tab.texts(css(".bundle li"))
+      == ["3 essays", "2 quizzes", "2 essays", "1 quiz", "2 essays"]
+    expect tab.count(css(".pip")) == 10
+  })
+}
+
+test "a mistake in the grades is explained, and what was typed stays" with test_tabs {
+  play(() => {
+    tab = published_course().open("grades")
+    tab.click("Change grades")
+    tab.type("labs for C", "100")
+    tab.click("Publish grades")
+    expect tab.is_visible("Enter 0 to 99.")
+    tab.type("labs for C", "0")
+    tab.click("Publish grades")
+    expect tab.is_visible("Grade C has to take at least one piece of work.")
+    expect tab.value("labs for C") == "0"
+  })
+}
+
+test "a form that's out of date doesn't overwrite the grades" {
+  play(() => {
+    course = published_course()
+    stale = Edit.of(Scheme {}, scheme_of([bundle_of(:a, 1, 1)]))
+    expect course.instructor.send(Server.schemes.publish(course.id, stale)) fails e
+      and e.code == "changed_elsewhere"
+    expect course.instructor.send(Server.schemes.published(course.id)) == usual_scheme()
+  })
+}
