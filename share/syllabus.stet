@@ -7,3 +7,7 @@ pub type Term = Text where it.char_count() <= 60, "Keep the term to 60 character
 
 // No work is taken from `closes_at` on.
 pub data CourseDetails { title: Title, term: Term = "", closes_at: Moment? = none }
+
+pub fn CourseDetails.is_closed(self, now: Moment) -> Bool {
+  @closes_at is some(closing) and now >= closing
+}

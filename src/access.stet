@@ -2,6 +2,7 @@
 // test the user themselves.
 import calls
 import server/backend { User }
+import ./join_codes
 import ./roles { Role }
 import ./state { Course, State }
 
@@ -13,25 +14,46 @@ pub fn check_may_make_courses(user: User) {
   }
 }
 
-// Someone who is in a course. Only this module can make a `check`, so no export can skip the test.
-pub check Member { pub readonly course_id: Text, pub readonly course: Course }
+// Returns the id of the course that has this code.
+pub fn course_to_join(db: State, user: User, code: Str) -> Text {
+  (course_id, _) = db.courses.find(it => it.join_code, join_codes.lookup_key(code))
+    else fail calls.invalid(
+      "No course has that code. Check it with your instructor.",
+      field: "code",
+    )
+  if db.teaches(user.id, course_id) {
+    fail calls.forbidden("You teach that course, so you can't take it.")
+  }
 
-// The courses that the user is in, newest first.
-pub fn memberships(db: State, user: User) -> List<Member> {
-  db.courses
-    .all_with_key(it => it.instructor, user.id)
-    .reversed()
-    .to_list()
-    .map(((course_id, course)) => Member { course_id, course })
+  if db.enrollments.get((course_id, user.id))?.is_removed == true {
+    fail calls.forbidden("You were removed from that course. Its instructor can let you back in.")
+  }
+
+  course_id
+}
+
+// Someone who teaches or takes a course. Only this module can make a `check`, so a function that
+// takes one knows that the test has passed.
+pub check Member { pub readonly course_id: Text, pub readonly course: Course, user_id: Text }
+
+pub fn Member.is_instructor(self) -> Bool { @course.instructor_id == @user_id }
+
+fn find_member(db: State, user: User, course_id: Str) -> Member? {
+  course = try db.courses.get(course_id)
+  if course.instructor_id != user.id and not db.attends(user.id, course_id) { return none }
+  Member { course_id, course, user_id: user.id }
 }
 
 // An outsider gets the same answer whether or not the course exists.
 pub fn member(db: State, user: User, course_id: Str) -> Member {
-  if db.courses.get(course_id) is some(course) and course.instructor_id == user.id {
-    return Member { course_id, course }
-  }
+  find_member(db, user, course_id) else fail calls.not_found("You aren't in that course.")
+}
 
-  fail calls.not_found("You aren't in that course.")
+// The courses that the user is in, newest first.
+pub fn memberships(db: State, user: User) -> List<Member> {
+  taught = db.courses.all_with_key(it => it.instructor, user.id).keys()
+  taken = db.enrollments.all_with_key(it => it.student, user.id).keys().map(key => key.0)
+  (taught + taken).sorted().reversed().filter_map(course_id => find_member(db, user, course_id))
 }
 
 // The course's own instructor.

@@ -5,6 +5,7 @@ import server/scenarios { TestClient }
 import ../share/scheme { Scheme, usual_scheme }
 import ../share/syllabus { CourseDetails }
 import ./courses
+import ./enrollment
 import ./people { invited }
 import ./schemes
 
@@ -30,4 +31,17 @@ pub fn Classroom.publish(self, scheme: Scheme) {
 // Opens one of the course's screens as its instructor.
 pub fn Classroom.open(self, section: Str) -> BrowserTab {
   @instructor.open_tab("/courses/{@id}/{section}")
+}
+
+pub fn Classroom.code(self) -> Text { @instructor.send(Server.enrollment.join_code(@id)) }
+
+pub data Learner { id: Text, course_id: Text, client: TestClient }
+
+pub fn Classroom.enroll(self, name: Str) -> Learner {
+  (client, id) = invited(name)
+  Learner { id, course_id: client.send(Server.enrollment.join(@code())), client }
+}
+
+pub fn Learner.open(self, section: Str) -> BrowserTab {
+  @client.open_tab("/courses/{@course_id}/{section}")
 }

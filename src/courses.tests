@@ -1,6 +1,7 @@
 import test_tabs { css, open_tab }
 import server/scenarios
 import ./account { join_by_form, joined }
+import ./classroom { published_course }
 import ./main { play }
 import ./people { invited }
 
@@ -36,5 +37,19 @@ test "a newcomer has no courses, and a sign-out clears every tab" with test_tabs
     expect tab.is_visible("No courses yet")
     open_tab("/").click("Sign out")
     expect tab.is_visible("Sign in") and not tab.is_visible("No courses yet")
+  })
+}
+
+test "a course's new title and its closing reach its students" with test_tabs {
+  play(() => {
+    course = published_course()
+    (student, tab) = (course.enroll("Ann").open("grades"), course.open("settings"))
+    tab.type("Title", "Field Ecology")
+    tab.type("Closes", "2027-02-01T12:00")
+    tab.click("Save")
+    expect scenarios.becomes_true(
+      15s,
+      () => student.has_text(css(".course-name"), "Field Ecology Closed"),
+    )
   })
 }

@@ -9,7 +9,7 @@ pub State is saved_state.Stored {
 
   fn rules(before: State, after: State, edit tx: saved_state.Tx) {
     // A new table won't compile until it's listed here, as a reminder to give it a rule.
-    State { names: _, courses: _ } = after
+    State { names: _, courses: _, enrollments: _ } = after
 
     kept_names =
       tx.keeps_rule("only an admin sets someone else's name", names_are_own(before, after, tx))
@@ -20,6 +20,12 @@ pub State is saved_state.Stored {
       courses_are_own(before, after, tx),
     )
     proved require kept_courses
+
+    kept_enrollments = tx.keeps_rule(
+      "students enroll themselves and choose their own targets",
+      enrollments_are_own(before, after, tx),
+    )
+    proved require kept_enrollments
   }
 }
 
@@ -35,4 +41,16 @@ fn courses_are_own(before: State, after: State, tx: saved_state.Tx) -> Bool {
       course => course.instructor_id,
       id => id == tx.user_id and tx.role >= Role.instructor.rank(),
     )
+}
+
+// All that an instructor can change is whether a student has been removed, and a student can't.
+fn enrollments_are_own(before: State, after: State, tx: saved_state.Tx) -> Bool {
+  after.enrollments.all_changes(before.enrollments, ((course_id, student_id), was, now) => {
+    enrollment = now else return false
+    if before.teaches(tx.user_id, course_id) {
+      was is some(earlier) and earlier.target == enrollment.target
+    } else {
+      student_id == tx.user_id and enrollment.is_removed == (was?.is_removed else false)
+    }
+  })
 }

@@ -5,28 +5,59 @@ part rules
 import server/members
 import server/saved_state
 import server/store
+import ../share/grades { Letter }
 import ../share/scheme { Scheme }
 import ../share/syllabus { CourseDetails }
+import ./join_codes
 import ./roles { Role }
 
 pub type UserName = Text
   where not it.is_blank() and it.char_count() <= 100, "Enter a name of up to 100 characters."
 
-pub data Course { instructor_id: Text, details: CourseDetails, scheme: Scheme = Scheme {} }
+pub data Course {
+  instructor_id: Text,
+  details: CourseDetails,
+  join_code: Text,
+  scheme: Scheme = Scheme {},
+}
 
-pub data CourseIndexes { instructor: store.Index<Text> }
+pub data CourseIndexes { instructor: store.Index<Text>, join_code: store.Index<Text> }
 
 pub CourseIndexes is store.Indexes<Text, Course> {
-  fn add_keys(edit self, _id: Text, course: Course) { @instructor.add(course.instructor_id) }
+  fn add_keys(edit self, _id: Text, course: Course) {
+    @instructor.add(course.instructor_id)
+    @join_code.add_unique(join_codes.lookup_key(course.join_code))
+  }
+}
+
+// A student who has been removed keeps their row, so that the code doesn't let them back in.
+pub data Enrollment { target: Letter? = none, is_removed: Bool = false }
+
+pub data EnrollmentIndexes { student: store.Index<Text> }
+
+pub EnrollmentIndexes is store.Indexes<(Text, Text), Enrollment> {
+  fn add_keys(edit self, key: (Text, Text), _enrollment: Enrollment) { @student.add(key.1) }
 }
 
 pub type State {
   // By user id. Others are shown these, and not email addresses.
   pub names: store.Table<Text, UserName> = store.Table(),
   pub courses: store.Table<Text, Course, store.InMemory, CourseIndexes> = store.Table(),
+
+  // By course and student.
+  pub enrollments: store.Table<(Text, Text), Enrollment, store.InMemory, EnrollmentIndexes> =
+    store.Table(),
 }
 
 pub State is store.Tables
+
+pub fn State.teaches(self, user_id: Str, course_id: Str) -> Bool {
+  @courses.get(course_id)?.instructor_id == user_id
+}
+
+pub fn State.attends(self, user_id: Str, course_id: Str) -> Bool {
+  @enrollments.get((course_id, user_id)) is some(enrollment) and not enrollment.is_removed
+}
 
 pub const database = saved_state.Database<State>.new()
 

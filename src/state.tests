@@ -1,15 +1,17 @@
 // These tests break each rule on purpose. The mutations never do, so nothing else would notice if a
 // rule were weakened or removed.
 
-// Ida teaches the course "bio".
+// Ida teaches the course "bio". Ann takes it, and Rex has been removed from it.
 fn sample_state() -> State {
   var sample = State {}
   sample.courses.insert("bio", course_of("ida"))
+  sample.enrollments.insert(("bio", "ann"), Enrollment {})
+  sample.enrollments.insert(("bio", "rex"), Enrollment { is_removed: true })
   sample
 }
 
 fn course_of(instructor_id: Str) -> Course {
-  Course { instructor_id, details: CourseDetails { title: "Biology" } }
+  Course { instructor_id, details: CourseDetails { title: "Biology" }, join_code: instructor_id }
 }
 
 fn is_allowed(user_id: Str, role: Role = :student, make_edit: fn(edit State)) -> Bool {
@@ -31,4 +33,15 @@ test "only its instructor makes or changes a course" {
   expect not is_allowed("jo", :student, db => db.courses.put("art", course_of("jo")))
   expect not is_allowed("jo", :admin, db => db.courses.put("art", course_of("ida")))
   expect not is_allowed("jo", :admin, db => db.courses.put("bio", course_of("jo")))
+}
+
+test "students enroll themselves and choose their own targets" {
+  (aiming, removed) = (Enrollment { target: :a }, Enrollment { is_removed: true })
+  expect is_allowed("bo", db => db.enrollments.put(("bio", "bo"), aiming))
+  expect is_allowed("ann", db => db.enrollments.put(("bio", "ann"), aiming))
+  expect is_allowed("ida", db => db.enrollments.put(("bio", "ann"), removed))
+  expect not is_allowed(each("ida", "bo"), db => db.enrollments.put(("bio", "ann"), aiming))
+  expect not is_allowed("ida", db => db.enrollments.put(("bio", "ida"), Enrollment {}))
+  expect not is_allowed("rex", db => db.enrollments.put(("bio", "rex"), Enrollment {}))
+  expect not is_allowed("rex", db => db.enrollments.remove(("bio", "rex")))
 }

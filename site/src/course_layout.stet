@@ -18,13 +18,19 @@ pub view CourseLayout(course_id: Text, children: view()) at "/courses/{course_id
         <SectionLink course_id={course_id} section="grades">
           <Icon name={icons.layers}/>"Grades"
         </SectionLink>
+        if @course.is_teaching {
+          <SectionLink course_id={course_id} section="settings">
+            <Icon name={icons.settings}/>"Settings"
+          </SectionLink>
+        }
       </nav>
       <AccountLinks name={@name}/>
     </header>
     <main class="flow">
       <p class="course-name">
         <a href="/">"Courses"</a>
-        " / {@course.details.title}"
+        " / {@course.details.title} "
+        if @course.is_closed { <span class="badge">"Closed"</span> }
       </p>
       children()
     </main>

@@ -1,5 +1,6 @@
 // Where an instructor publishes what each grade takes.
 import icons { Icon }
+import ../../src/courses
 import ../../src/schemes
 import ./bundle_card { BundleCard }
 import ./course_layout { CourseLayout }
@@ -7,8 +8,9 @@ import ./scheme_editor { SchemeEditor }
 
 view GradesScreen(course_id: Text) at "/courses/{course_id}/grades" in CourseLayout {
   live scheme = await Server.schemes.published(course_id)
+  live course = await Server.courses.one(course_id)
   var is_editing = false
-  live shows_editor = @is_editing or not @scheme.is_published()
+  live shows_editor = @course.is_teaching and (@is_editing or not @scheme.is_published())
 
   <title>"Grades"</title>
   <header>
@@ -18,7 +20,7 @@ view GradesScreen(course_id: Text) at "/courses/{course_id}/grades" in CourseLay
         "A grade is earned when every count in its bundle is met. Extra work of one kind never replaces another."
       </p>
     </hgroup>
-    if not @shows_editor {
+    if @course.is_teaching and not @shows_editor {
       <button on.click={@is_editing = true}><Icon name={icons.pencil}/>"Change grades"</button>
     }
   </header>

@@ -4,6 +4,7 @@ import router
 import widgets/dialog
 import ../../src/courses { CourseSummary }
 import ./layout { Field, HomeLayout }
+import ../../src/enrollment
 
 view HomeScreen() at "/" in HomeLayout {
   live home = await Server.courses.mine()
@@ -29,6 +30,7 @@ view HomeScreen() at "/" in HomeLayout {
       for course in @home.courses { <CourseCard course={course}/> }
     </div>
   }
+  <JoinForm/>
   if @is_creating { <NewCourseDialog on.close={@is_creating = false}/> }
 }
 
@@ -40,6 +42,32 @@ view CourseCard(course: CourseSummary) {
       if not course.details.term.is_blank() { " · {course.details.term}" }
     </p>
   </article>
+}
+
+view JoinForm() {
+  <section>
+    <h2>"Join a course"</h2>
+    <p class="muted">"Enter the code that your instructor gave you."</p>
+    <form
+      class="row short-form"
+      on.submit={
+        id = await Server.enrollment.join(form)
+        form.reset()
+        router.push("/courses/{id}/grades")
+      }
+    >
+      <div>
+        <input
+          name="code"
+          aria-label="Join code"
+          placeholder="ABCD-2345"
+          required
+          autocomplete="off"
+        />
+      </div>
+      <button>"Join course"</button>
+    </form>
+  </section>
 }
 
 view NewCourseDialog(on.close) {

@@ -1,0 +1,34 @@
+// How students get into a course.
+import calls
+import server/backend { After, Tx, User }
+import ./access
+import ./join_codes
+import ./state { Course, Enrollment, State }
+
+export query join_code(user: User, db: State, course_id: Text) -> Text {
+  access.instructor(db, user, course_id).course.join_code
+}
+
+// The old code stops working, and those who joined by it stay.
+export mutation replace_code(_: User, course_id: Text) -> After<NewCode, ()> {
+  After(NewCode { course_id, join_code: join_codes.random() })
+}
+
+data NewCode { course_id: Text, join_code: Text }
+
+NewCode is backend.Change {
+  fn save(self, user: User, edit db: State, edit _tx: Tx) {
+    course = access.instructor(db, user, @course_id).course
+    db.courses.put(@course_id, Course { ..course, join_code: @join_code })
+  }
+}
+
+// Returns the course's id. Joining a second time changes nothing.
+export mutation join(user: User, edit db: State, code: Text) -> Text {
+  course_id = access.course_to_join(db, user, code)
+  if not db.enrollments.has((course_id, user.id)) {
+    db.enrollments.insert((course_id, user.id), Enrollment {})
+  }
+
+  course_id
+}

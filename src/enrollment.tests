@@ -1,0 +1,48 @@
+import test_tabs { css }
+import server/scenarios
+import ./account { joined }
+import ./classroom { published_course }
+import ./courses
+import ./main { play }
+
+with scenarios
+
+test "a student joins by the code, however they type it" with test_tabs {
+  play(() => {
+    code = published_course().open("settings").texts(css(".join-code")).join("")
+    tab = joined("Ann").open_tab("/")
+    tab.type("Join code", "AAAA-AAAA")
+    tab.click("Join course")
+    expect tab.is_visible("No course has that code. Check it with your instructor.")
+    tab.type("Join code", code.lower_ascii().replace("-", " "))
+    tab.click("Join course")
+    expect tab.texts(css(".bundle .seal")) == ["A", "B", "C"]
+    expect not tab.is_visible("Settings") and not tab.is_visible("Change grades")
+  })
+}
+
+test "a new code shuts out newcomers who have the old one, and nobody else" with test_tabs {
+  play(() => {
+    course = published_course()
+    (ann, bo, old_code) = (course.enroll("Ann"), joined("Bo"), course.code())
+    tab = course.open("settings")
+    tab.click("Get a new code")
+    tab.click("Replace")
+    expect bo.send(Server.enrollment.join(old_code)) fails e and e.field == "code"
+    expect bo.send(Server.enrollment.join(course.code())) == course.id
+    expect ann.client.send(Server.courses.mine()).courses.size == 1
+  })
+}
+
+test "an instructor can take another's course, but not their own" {
+  play(() => {
+    (own, other) = (published_course("Ida"), published_course("Jo"))
+    expect own.instructor.send(Server.enrollment.join(own.code())) fails e
+      and e.message == "You teach that course, so you can't take it."
+    _ = own.instructor.send(Server.enrollment.join(other.code()))
+    expect own.instructor.send(Server.courses.mine()).courses.map(it => it.is_teaching)
+      == [false, true]
+    expect own.instructor.send(Server.enrollment.join_code(other.id)) fails e
+      and e.kind is :forbidden
+  })
+}
