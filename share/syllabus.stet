@@ -1,4 +1,5 @@
 // What an instructor writes about a course. A form shows the message that follows each `where`.
+import ./grades { KindId }
 
 pub type Title = Text
   where not it.is_blank() and it.char_count() <= 120, "Enter a title of up to 120 characters."
@@ -11,3 +12,15 @@ pub data CourseDetails { title: Title, term: Term = "", closes_at: Moment? = non
 pub fn CourseDetails.is_closed(self, now: Moment) -> Bool {
   @closes_at is some(closing) and now >= closing
 }
+
+pub type Instructions = Text where it.char_count() <= 10_000, "Keep this to 10,000 characters."
+
+// Work is still taken after it's due, and is shown as late.
+pub data AssignmentDetails {
+  title: Title,
+  kind: KindId,
+  instructions: Instructions = "",
+  due: Moment? = none,
+}
+
+pub data Assignment { key id: Text, details: AssignmentDetails }

@@ -2,6 +2,7 @@
 // test the user themselves.
 import calls
 import server/backend { User }
+import ../share/syllabus { Assignment }
 import ./join_codes
 import ./roles { Role }
 import ./state { Course, State }
@@ -56,6 +57,20 @@ pub fn memberships(db: State, user: User) -> List<Member> {
   (taught + taken).sorted().reversed().filter_map(course_id => find_member(db, user, course_id))
 }
 
+// The soonest due come first, and those with no date come last, in the order that they were posted.
+pub fn Member.assignments(self, db: State) -> List<Assignment> {
+  posted = db.assignments.all()
+    .under(@course_id)
+    .map(row => Assignment { id: row.key().1, details: row.value().details })
+  posted.sorted_by(it => (it.details.due is none, it.details.due else Moment.epoch()))
+}
+
+pub fn Member.assignment(self, db: State, id: Str) -> Assignment {
+  details = db.assignments.get((@course_id, id))?.details
+    else fail calls.not_found("That assignment isn't in the course. It may have been deleted.")
+  Assignment { id, details }
+}
+
 // The course's own instructor.
 pub check Instructor { pub readonly course_id: Text, pub readonly course: Course }
 
@@ -68,4 +83,8 @@ pub fn instructor(db: State, user: User, course_id: Str) -> Instructor {
   }
 
   Instructor { course_id, course }
+}
+
+pub fn Instructor.as_member(self) -> Member {
+  Member { course_id: @course_id, course: @course, user_id: @course.instructor_id }
 }

@@ -2,8 +2,10 @@
 import calls { Edit }
 import test_tabs { BrowserTab }
 import server/scenarios { TestClient }
+import ../share/grades { KindId }
 import ../share/scheme { Scheme, usual_scheme }
-import ../share/syllabus { CourseDetails }
+import ../share/syllabus { AssignmentDetails, CourseDetails }
+import ./assignments
 import ./courses
 import ./enrollment
 import ./people { invited }
@@ -34,6 +36,11 @@ pub fn Classroom.open(self, section: Str) -> BrowserTab {
 }
 
 pub fn Classroom.code(self) -> Text { @instructor.send(Server.enrollment.join_code(@id)) }
+
+// Posts an assignment, and returns its id.
+pub fn Classroom.post(self, title: Str, kind: KindId, due: Moment? = none) -> Text {
+  @instructor.send(Server.assignments.add(@id, AssignmentDetails { title, kind, due }))
+}
 
 pub data Learner { id: Text, course_id: Text, client: TestClient }
 

@@ -9,7 +9,7 @@ pub State is saved_state.Stored {
 
   fn rules(before: State, after: State, edit tx: saved_state.Tx) {
     // A new table won't compile until it's listed here, as a reminder to give it a rule.
-    State { names: _, courses: _, enrollments: _ } = after
+    State { names: _, courses: _, enrollments: _, assignments: _ } = after
 
     kept_names =
       tx.keeps_rule("only an admin sets someone else's name", names_are_own(before, after, tx))
@@ -26,6 +26,12 @@ pub State is saved_state.Stored {
       enrollments_are_own(before, after, tx),
     )
     proved require kept_enrollments
+
+    kept_assignments = tx.keeps_rule(
+      "only a course's instructor sets its assignments",
+      assignments_are_own(before, after, tx),
+    )
+    proved require kept_assignments
   }
 }
 
@@ -53,4 +59,11 @@ fn enrollments_are_own(before: State, after: State, tx: saved_state.Tx) -> Bool 
       student_id == tx.user_id and enrollment.is_removed == (was?.is_removed else false)
     }
   })
+}
+
+fn assignments_are_own(before: State, after: State, tx: saved_state.Tx) -> Bool {
+  after.assignments.all_changes(
+    before.assignments,
+    ((course_id, _), _, _) => before.teaches(tx.user_id, course_id),
+  )
 }

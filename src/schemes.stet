@@ -2,6 +2,7 @@
 import calls { Edit }
 import server/backend { User }
 import ../share/scheme { Scheme }
+import ../share/syllabus { Assignment }
 import ./access
 import ./state { Course, State }
 
@@ -15,10 +16,19 @@ export mutation publish(
   course_id: Text,
   change: Edit<Scheme>,
 ) -> Scheme {
-  course = access.instructor(db, user, course_id).course
+  instructor = access.instructor(db, user, course_id)
+  course = instructor.course
   entered = change.over(course.scheme)
   if entered.problem() is some(problem) { fail calls.invalid(problem) }
   scheme = entered.tidied()
+  check_keeps_kinds(scheme, instructor.as_member().assignments(db))
   db.courses.put(course_id, Course { ..course, scheme })
   scheme
+}
+
+fn check_keeps_kinds(scheme: Scheme, assignments: [Assignment]) {
+  orphan = assignments.first_where(it => scheme.kind(it.details.kind) is none) else return
+  fail calls.invalid(
+    "A kind of work can't be removed while it has assignments, such as “{orphan.details.title}”."
+  )
 }

@@ -7,7 +7,7 @@ import server/saved_state
 import server/store
 import ../share/grades { Letter }
 import ../share/scheme { Scheme }
-import ../share/syllabus { CourseDetails }
+import ../share/syllabus { AssignmentDetails, CourseDetails }
 import ./join_codes
 import ./roles { Role }
 
@@ -39,6 +39,8 @@ pub EnrollmentIndexes is store.Indexes<(Text, Text), Enrollment> {
   fn add_keys(edit self, key: (Text, Text), _enrollment: Enrollment) { @student.add(key.1) }
 }
 
+pub data SavedAssignment { details: AssignmentDetails }
+
 pub type State {
   // By user id. Others are shown these, and not email addresses.
   pub names: store.Table<Text, UserName> = store.Table(),
@@ -47,6 +49,9 @@ pub type State {
   // By course and student.
   pub enrollments: store.Table<(Text, Text), Enrollment, store.InMemory, EnrollmentIndexes> =
     store.Table(),
+
+  // By course and id.
+  pub assignments: store.Table<(Text, Text), SavedAssignment> = store.Table(),
 }
 
 pub State is store.Tables

@@ -45,3 +45,9 @@ test "students enroll themselves and choose their own targets" {
   expect not is_allowed("rex", db => db.enrollments.put(("bio", "rex"), Enrollment {}))
   expect not is_allowed("rex", db => db.enrollments.remove(("bio", "rex")))
 }
+
+test "only a course's instructor sets its assignments" {
+  moss = SavedAssignment { details: AssignmentDetails { title: "Moss", kind: 1 } }
+  expect is_allowed("ida", db => db.assignments.put(("bio", "moss"), moss))
+  expect not is_allowed("ann", :admin, db => db.assignments.put(("bio", "moss"), moss))
+}

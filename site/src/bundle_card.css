@@ -9,3 +9,6 @@
 .bundle ul { display: grid; gap: .75rem; margin: 0; padding: 0; list-style: none }
 .pips { display: flex; flex-wrap: wrap; gap: .25rem; margin-top: .3rem }
 .pip { width: 1.5rem; height: .65rem; border: 1.5px solid var(--kind); border-radius: 1rem; background: var(--kind) }
+
+.kind-heading { padding-inline-start: .6rem; border-inline-start: 4px solid var(--kind); font-size: 1.2rem }
+.kind-heading::first-letter { text-transform: uppercase }

@@ -1,10 +1,14 @@
 // How a grade and its bundle are drawn.
 import ../../share/grades { Bundle, KindId, Letter }
-import ../../share/scheme { Scheme }
+import ../../share/scheme { Kind, Scheme }
 
 // Picks one of the colors that style.css has as kind-0, kind-1 and so on.
 pub fn color_of(scheme: Scheme, id: KindId) -> Int {
   scheme.kinds.find_where(kind => kind.id == id) else 0
+}
+
+pub view KindHeading(scheme: Scheme, kind: Kind) {
+  <h2 class="kind-heading kind-{color_of(scheme, kind.id)}">{kind.plural}</h2>
 }
 
 pub view Seal(letter: Letter?, ...span) {<span class="seal" ...>{letter?.label else "–"}</span>}

@@ -19,6 +19,9 @@ pub view CourseLayout(course_id: Text, children: view()) at "/courses/{course_id
           <Icon name={icons.layers}/>"Grades"
         </SectionLink>
         if @course.is_teaching {
+          <SectionLink course_id={course_id} section="assignments">
+            <Icon name={icons.file_text}/>"Assignments"
+          </SectionLink>
           <SectionLink course_id={course_id} section="settings">
             <Icon name={icons.settings}/>"Settings"
           </SectionLink>

@@ -1,0 +1,50 @@
+// Posting, changing and deleting a course's assignments.
+import calls { Edit, Seen }
+import server/backend { Tx, User }
+import ../share/syllabus { Assignment, AssignmentDetails }
+import ./access
+import ./state { Course, SavedAssignment, State }
+
+export query list(user: User, db: State, course_id: Text) -> List<Assignment> {
+  access.instructor(db, user, course_id).as_member().assignments(db)
+}
+
+export mutation add(
+  user: User,
+  edit db: State,
+  edit tx: Tx,
+  course_id: Text,
+  details: AssignmentDetails,
+) -> Text {
+  check_kind(access.instructor(db, user, course_id).course, details)
+  id = tx.new_id()
+  db.assignments.insert((course_id, id), SavedAssignment { details })
+  id
+}
+
+export mutation update(
+  user: User,
+  edit db: State,
+  course_id: Text,
+  id: Text,
+  change: Edit<AssignmentDetails>,
+) -> AssignmentDetails {
+  instructor = access.instructor(db, user, course_id)
+  saved = instructor.as_member().assignment(db, id).details
+  details = change.over(saved)
+  check_kind(instructor.course, details)
+  db.assignments.put((course_id, id), SavedAssignment { details })
+  details
+}
+
+export mutation delete(user: User, edit db: State, course_id: Text, seen: Seen<Assignment>) {
+  id = seen.value.id
+  seen.check_unchanged(access.instructor(db, user, course_id).as_member().assignment(db, id))
+  db.assignments.remove((course_id, id))
+}
+
+fn check_kind(course: Course, details: AssignmentDetails) {
+  if course.scheme.kind(details.kind) is none {
+    fail calls.invalid("This course doesn't have that kind of work.", field: "kind")
+  }
+}
