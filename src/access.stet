@@ -88,3 +88,9 @@ pub fn instructor(db: State, user: User, course_id: Str) -> Instructor {
 pub fn Instructor.as_member(self) -> Member {
   Member { course_id: @course_id, course: @course, user_id: @course.instructor_id }
 }
+
+pub fn Instructor.has_work(self, db: State) -> Bool { db.versions.count_under(@course_id) > 0 }
+
+pub fn Instructor.has_work_for(self, db: State, assignment_id: Str) -> Bool {
+  db.versions.count_under((@course_id, assignment_id)) > 0
+}

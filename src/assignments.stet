@@ -33,13 +33,22 @@ export mutation update(
   saved = instructor.as_member().assignment(db, id).details
   details = change.over(saved)
   check_kind(instructor.course, details)
+  if details.kind != saved.kind and instructor.has_work_for(db, id) {
+    fail calls.invalid("Work has been handed in for this, so its kind can't change.", field: "kind")
+  }
+
   db.assignments.put((course_id, id), SavedAssignment { details })
   details
 }
 
 export mutation delete(user: User, edit db: State, course_id: Text, seen: Seen<Assignment>) {
   id = seen.value.id
-  seen.check_unchanged(access.instructor(db, user, course_id).as_member().assignment(db, id))
+  instructor = access.instructor(db, user, course_id)
+  seen.check_unchanged(instructor.as_member().assignment(db, id))
+  if instructor.has_work_for(db, id) {
+    fail calls.invalid("Work has been handed in for this, so it can't be deleted.")
+  }
+
   db.assignments.remove((course_id, id))
 }
 

@@ -9,7 +9,7 @@ pub State is saved_state.Stored {
 
   fn rules(before: State, after: State, edit tx: saved_state.Tx) {
     // A new table won't compile until it's listed here, as a reminder to give it a rule.
-    State { names: _, courses: _, enrollments: _, assignments: _ } = after
+    State { names: _, courses: _, enrollments: _, assignments: _, versions, verdicts } = after
 
     kept_names =
       tx.keeps_rule("only an admin sets someone else's name", names_are_own(before, after, tx))
@@ -32,6 +32,46 @@ pub State is saved_state.Stored {
       assignments_are_own(before, after, tx),
     )
     proved require kept_assignments
+
+    kept_promises = tx.keeps_rule(
+      "no grade gets harder once work has been handed in",
+      grades_get_no_harder(before, after),
+    )
+    proved require kept_promises
+
+    kept_kinds = tx.keeps_rule(
+      "an assignment that has work stays, and keeps its kind",
+      work_keeps_its_kind(before, after),
+    )
+    proved require kept_kinds
+
+    kept_hand_ins = tx.keeps_rule(
+      "students hand in their own work, to an open course of theirs",
+      hand_ins_are_allowed(before, after, tx),
+    )
+    proved require kept_hand_ins
+
+    kept_verdicts = tx.keeps_rule(
+      "only the instructor marks, and only a version that was already there",
+      verdicts_are_allowed(before, after, tx),
+    )
+    proved require kept_verdicts
+
+    is_only_added_to = versions.all_old_rows(before.versions, _ => false)
+      and verdicts.all_old_rows(before.verdicts, _ => false)
+    kept_history = tx.keeps_rule("no version or verdict is changed or erased", is_only_added_to)
+    proved require kept_history
+
+    // This is written here because a helper that could read anyone's work might be misused.
+    replaces_nothing_accepted = versions.all_changes(
+      before.versions,
+      ((course_id, assignment_id, student_id, _), _, _) => {
+        reader = private_rows.read_as(owner_of_work(course_id, student_id))
+        before.status((course_id, assignment_id, student_id), reader) != :accepted
+      },
+    )
+    kept_accepted = tx.keeps_rule("accepted work isn't replaced", replaces_nothing_accepted)
+    proved require kept_accepted
   }
 }
 
@@ -65,5 +105,45 @@ fn assignments_are_own(before: State, after: State, tx: saved_state.Tx) -> Bool 
   after.assignments.all_changes(
     before.assignments,
     ((course_id, _), _, _) => before.teaches(tx.user_id, course_id),
+  )
+}
+
+fn grades_get_no_harder(before: State, after: State) -> Bool {
+  after.courses.all_changes(before.courses, (id, was, now) => {
+    promised = was?.scheme else return true
+    before.versions.count_under(id) == 0
+      or (now is some(course) and (course.scheme == promised or course.scheme.honors(promised)))
+  })
+}
+
+fn work_keeps_its_kind(before: State, after: State) -> Bool {
+  after.assignments.all_changes(before.assignments, (key, was, now) => {
+    before.versions.count_under(key) == 0 or now?.details.kind == was?.details.kind
+  })
+}
+
+fn hand_ins_are_allowed(before: State, after: State, tx: saved_state.Tx) -> Bool {
+  after.versions.all_changes(
+    before.versions,
+    ((course_id, assignment_id, student_id, number), _, _) => {
+      course = before.courses.get(course_id) else return false
+      student_id == tx.user_id
+        and before.attends(student_id, course_id)
+        and not course.details.is_closed(tx.now)
+        and before.assignments.has((course_id, assignment_id))
+        and number == before.newest_number((course_id, assignment_id, student_id)) + 1
+    },
+  )
+}
+
+// No verdict can be waiting for a version that hasn't come, so each new version starts unmarked.
+fn verdicts_are_allowed(before: State, after: State, tx: saved_state.Tx) -> Bool {
+  after.verdicts.all_changes(
+    before.verdicts,
+    ((course_id, assignment_id, student_id, number, _), _, _) => {
+      before.teaches(tx.user_id, course_id)
+        and student_id != tx.user_id
+        and before.versions.has((course_id, assignment_id, student_id, number))
+    },
   )
 }

@@ -22,6 +22,10 @@ export mutation publish(
   if entered.problem() is some(problem) { fail calls.invalid(problem) }
   scheme = entered.tidied()
   check_keeps_kinds(scheme, instructor.as_member().assignments(db))
+  if instructor.has_work(db) and not scheme.honors(course.scheme) {
+    fail calls.invalid("Work has been handed in, so no grade can be made harder or removed.")
+  }
+
   db.courses.put(course_id, Course { ..course, scheme })
   scheme
 }

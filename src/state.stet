@@ -3,9 +3,11 @@
 part rules
 
 import server/members
+import server/private_rows { Private, Reader }
 import server/saved_state
 import server/store
 import ../share/grades { Letter }
+import ../share/pieces { Feedback, Outcome, Status, Writing }
 import ../share/scheme { Scheme }
 import ../share/syllabus { AssignmentDetails, CourseDetails }
 import ./join_codes
@@ -41,6 +43,22 @@ pub EnrollmentIndexes is store.Indexes<(Text, Text), Enrollment> {
 
 pub data SavedAssignment { details: AssignmentDetails }
 
+pub data Version { text: Writing, handed_in_at: Moment }
+pub data Verdict { outcome: Outcome, feedback: Feedback, given_at: Moment }
+
+// A course, an assignment and a student.
+pub type PieceKey = (Text, Text, Text)
+
+// A piece's key, and then the version's number, which counts from 1.
+pub type VersionKey = (Text, Text, Text, Int)
+
+// A version's key, and then the verdict's number. A second verdict corrects the first.
+pub type VerdictKey = (Text, Text, Text, Int, Int)
+
+// Private rows belong to a student in a course, so that the right to read their work in one course
+// is no use in another.
+pub fn owner_of_work(course_id: Str, student_id: Str) -> Text { "{course_id}/{student_id}" }
+
 pub type State {
   // By user id. Others are shown these, and not email addresses.
   pub names: store.Table<Text, UserName> = store.Table(),
@@ -52,6 +70,9 @@ pub type State {
 
   // By course and id.
   pub assignments: store.Table<(Text, Text), SavedAssignment> = store.Table(),
+
+  pub versions: store.Table<VersionKey, Private<Version>> = store.Table(),
+  pub verdicts: store.Table<VerdictKey, Private<Verdict>> = store.Table(),
 }
 
 pub State is store.Tables
@@ -62,6 +83,24 @@ pub fn State.teaches(self, user_id: Str, course_id: Str) -> Bool {
 
 pub fn State.attends(self, user_id: Str, course_id: Str) -> Bool {
   @enrollments.get((course_id, user_id)) is some(enrollment) and not enrollment.is_removed
+}
+
+// The number of a piece's newest version, which is 0 if nothing has been handed in.
+pub fn State.newest_number(self, piece: PieceKey) -> Int { @versions.count_under(piece) }
+
+// Only the last verdict on the newest version counts.
+pub fn State.status(self, piece: PieceKey, reader: Reader) -> Status {
+  (course_id, assignment_id, student_id) = piece
+  newest = @newest_number(piece)
+  if newest == 0 { return :not_started }
+
+  last = @verdicts.count_under((course_id, assignment_id, student_id, newest))
+  verdict = @verdicts.get((course_id, assignment_id, student_id, newest, last)) else return :waiting
+  match verdict.read(reader)?.outcome {
+    some(:accepted) => :accepted
+    some(:returned) => :returned
+    none => panic("the reader is for someone else's work")
+  }
 }
 
 pub const database = saved_state.Database<State>.new()

@@ -1,13 +1,51 @@
 // These tests break each rule on purpose. The mutations never do, so nothing else would notice if a
 // rule were weakened or removed.
+import ../share/grades { bundle_of, essay, KindId, lab }
+import ../share/scheme { scheme_of }
 
-// Ida teaches the course "bio". Ann takes it, and Rex has been removed from it.
+// Ida teaches the course "bio". Ann takes it, and Rex has been removed from it. Ann's "moss" is
+// accepted, her "pond" is waiting, and nobody has started "soil".
 fn sample_state() -> State {
   var sample = State {}
-  sample.courses.insert("bio", course_of("ida"))
+  set_labs_for_a(edit sample, 3)
   sample.enrollments.insert(("bio", "ann"), Enrollment {})
   sample.enrollments.insert(("bio", "rex"), Enrollment { is_removed: true })
+  for id in ["moss", "pond", "soil"] { put_assignment(edit sample, id, lab) }
+  for id in ["moss", "pond"] { put_version(edit sample, id, "ann", 1) }
+  put_verdict(edit sample, "moss", "ann", 1, :accepted)
   sample
+}
+
+fn put_assignment(edit db: State, id: Str, kind: KindId) {
+  db.assignments.put(("bio", id), SavedAssignment {
+    details: AssignmentDetails { title: "A title", kind },
+  })
+}
+
+fn put_version(
+  edit db: State,
+  assignment_id: Str,
+  student_id: Str,
+  number: Int,
+  text: Str = "Words",
+) {
+  version = Version { text, handed_in_at: Moment.epoch() }
+  db.versions.put(
+    ("bio", assignment_id, student_id, number),
+    Private(owner_of_work("bio", student_id), version),
+  )
+}
+
+fn put_verdict(edit db: State, assignment_id: Str, student_id: Str, number: Int, outcome: Outcome) {
+  verdict = Verdict { outcome, feedback: "", given_at: Moment.epoch() }
+  db.verdicts.put(
+    ("bio", assignment_id, student_id, number, 1),
+    Private(owner_of_work("bio", student_id), verdict),
+  )
+}
+
+fn set_labs_for_a(edit db: State, labs: Int) {
+  db.courses.put("bio", Course { ..course_of("ida"), scheme: scheme_of([bundle_of(:a, labs, 0)]) })
 }
 
 fn course_of(instructor_id: Str) -> Course {
@@ -15,7 +53,15 @@ fn course_of(instructor_id: Str) -> Course {
 }
 
 fn is_allowed(user_id: Str, role: Role = :student, make_edit: fn(edit State)) -> Bool {
-  before = sample_state()
+  is_allowed_from(sample_state(), user_id, role, make_edit)
+}
+
+fn is_allowed_from(
+  before: State,
+  user_id: Str,
+  role: Role = :student,
+  make_edit: fn(edit State),
+) -> Bool {
   var after = copy before, tx = saved_state.fake_tx(user_id, Moment.epoch(), role.rank())
   make_edit(edit after)
   saved_state.run_rules(before, after, edit tx)
@@ -47,7 +93,66 @@ test "students enroll themselves and choose their own targets" {
 }
 
 test "only a course's instructor sets its assignments" {
-  moss = SavedAssignment { details: AssignmentDetails { title: "Moss", kind: 1 } }
-  expect is_allowed("ida", db => db.assignments.put(("bio", "moss"), moss))
-  expect not is_allowed("ann", :admin, db => db.assignments.put(("bio", "moss"), moss))
+  expect is_allowed("ida", db => put_assignment(edit db, "bees", lab))
+  expect not is_allowed("ann", :admin, db => put_assignment(edit db, "bees", lab))
+}
+
+test "no grade gets harder once work has been handed in" {
+  expect is_allowed("ida", db => set_labs_for_a(edit db, 2))
+  expect not is_allowed("ida", db => set_labs_for_a(edit db, 4))
+  expect not is_allowed("ida", db => db.courses.put("bio", course_of("ida")))
+  expect not is_allowed("ida", db => db.courses.remove("bio"))
+
+  var unstarted = State {}
+  set_labs_for_a(edit unstarted, 3)
+  expect is_allowed_from(unstarted, "ida", db => set_labs_for_a(edit db, 4))
+}
+
+test "an assignment that has work stays, and keeps its kind" {
+  expect is_allowed("ida", db => put_assignment(edit db, "soil", essay))
+  expect not is_allowed("ida", db => put_assignment(edit db, "pond", essay))
+  expect not is_allowed("ida", db => db.assignments.remove(("bio", "pond")))
+}
+
+test "students hand in their own work, to an open course of theirs" {
+  expect is_allowed("ann", db => put_version(edit db, "pond", "ann", 2))
+  expect not is_allowed("ann", db => put_version(edit db, "pond", "ann", 3))
+  expect not is_allowed("ann", db => put_version(edit db, "bees", "ann", 1))
+  expect not is_allowed("ida", db => put_version(edit db, "soil", "ann", 1))
+
+  outsider = each("rex", "bo")
+  expect not is_allowed(outsider, db => put_version(edit db, "soil", outsider, 1))
+
+  var closed = sample_state()
+  _ = closed.courses.update("bio", course => { course.details.closes_at = Moment.epoch() })
+  expect not is_allowed_from(closed, "ann", db => put_version(edit db, "pond", "ann", 2))
+}
+
+test "only the instructor marks, and only a version that was already there" {
+  expect is_allowed("ida", db => put_verdict(edit db, "pond", "ann", 1, :accepted))
+  expect not is_allowed("ida", db => put_verdict(edit db, "pond", "ann", 2, :accepted))
+  expect not is_allowed(
+    each("ann", "jo"),
+    :admin,
+    db => put_verdict(edit db, "pond", "ann", 1, :accepted),
+  )
+
+  var with_own_work = sample_state()
+  put_version(edit with_own_work, "pond", "ida", 1)
+  expect not is_allowed_from(
+    with_own_work,
+    "ida",
+    db => put_verdict(edit db, "pond", "ida", 1, :accepted),
+  )
+}
+
+test "no version or verdict is changed or erased" {
+  expect not is_allowed("ann", db => put_version(edit db, "pond", "ann", 1, text: "Other words"))
+  expect not is_allowed("ann", db => db.versions.remove(("bio", "pond", "ann", 1)))
+  expect not is_allowed("ida", db => put_verdict(edit db, "moss", "ann", 1, :returned))
+  expect not is_allowed("ida", db => db.verdicts.remove(("bio", "moss", "ann", 1, 1)))
+}
+
+test "accepted work isn't replaced" {
+  expect not is_allowed("ann", db => put_version(edit db, "moss", "ann", 2))
 }

@@ -1,0 +1,12 @@
+// A piece is one student's work on one assignment. It has numbered versions, and each verdict is on
+// one of those.
+
+pub type Writing = Text
+  where it.char_count() <= 60_000, "That's too long. Keep it to 60,000 characters."
+
+pub type Feedback = Text where it.char_count() <= 10_000, "Keep the feedback to 10,000 characters."
+
+pub type Outcome = accepted | returned
+
+// Where a piece stands, from the most finished to the least.
+pub type Status = accepted | waiting | returned | not_started
