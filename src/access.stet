@@ -1,11 +1,15 @@
 // Who may see and do what. Queries and mutations get their rows from these functions, and don't
 // test the user themselves.
+part portfolio
+
 import calls
 import server/backend { User }
+import server/private_rows { Reader }
+import ../share/pieces { Status }
 import ../share/syllabus { Assignment }
 import ./join_codes
 import ./roles { Role }
-import ./state { Course, State }
+import ./state { Course, Enrollment, owner_of_work, State, Verdict, Version }
 
 pub fn may_make_courses(user: User) -> Bool { user.role >= Role.instructor.rank() }
 
@@ -47,6 +51,11 @@ fn find_member(db: State, user: User, course_id: Str) -> Member? {
 
 // An outsider gets the same answer whether or not the course exists.
 pub fn member(db: State, user: User, course_id: Str) -> Member {
+  claim if succeeds { result.user_id == user.id and result.course_id == course_id }
+  claim if succeeds {
+    db.teaches(user.id, course_id) or db.attends(user.id, course_id)
+  }
+
   find_member(db, user, course_id) else fail calls.not_found("You aren't in that course.")
 }
 

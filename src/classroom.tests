@@ -1,5 +1,5 @@
 // Sets up a course for the other files' scenes.
-import calls { Edit }
+import calls { Edit, ExportCall, Seen }
 import test_tabs { BrowserTab }
 import server/scenarios { TestClient }
 import ../share/grades { KindId }
@@ -10,6 +10,7 @@ import ./courses
 import ./enrollment
 import ./people { invited }
 import ./schemes
+import ./work { History }
 
 pub data Classroom { id: Text, instructor: TestClient }
 
@@ -37,6 +38,14 @@ pub fn Classroom.open(self, section: Str) -> BrowserTab {
 
 pub fn Classroom.code(self) -> Text { @instructor.send(Server.enrollment.join_code(@id)) }
 
+pub fn Classroom.close_at(self, closes_at: Moment?) {
+  details = @instructor.send(Server.courses.one(@id)).details
+  _ = @instructor.send(Server.courses.update(@id, Edit.of(details, CourseDetails {
+    ..details,
+    closes_at,
+  })))
+}
+
 // Posts an assignment, and returns its id.
 pub fn Classroom.post(self, title: Str, kind: KindId, due: Moment? = none) -> Text {
   @instructor.send(Server.assignments.add(@id, AssignmentDetails { title, kind, due }))
@@ -51,4 +60,18 @@ pub fn Classroom.enroll(self, name: Str) -> Learner {
 
 pub fn Learner.open(self, section: Str) -> BrowserTab {
   @client.open_tab("/courses/{@course_id}/{section}")
+}
+
+pub fn Learner.history(self, assignment_id: Str) -> History {
+  @client.send(Server.work.history(@course_id, assignment_id, none))
+}
+
+// The call that their page would make now.
+pub fn Learner.handing_in(self, assignment_id: Str, text: Str) -> ExportCall<()> {
+  follows = Seen<Int>.of(@history(assignment_id).versions.size)
+  Server.work.hand_in(@course_id, assignment_id, follows, text)
+}
+
+pub fn Learner.hand_in(self, assignment_id: Str, text: Str = "My answer.") {
+  @client.send(@handing_in(assignment_id, text))
 }

@@ -118,7 +118,8 @@ fn grades_get_no_harder(before: State, after: State) -> Bool {
 
 fn work_keeps_its_kind(before: State, after: State) -> Bool {
   after.assignments.all_changes(before.assignments, (key, was, now) => {
-    before.versions.count_under(key) == 0 or now?.details.kind == was?.details.kind
+    kind = was?.details.kind else return true
+    before.versions.count_under(key) == 0 or now?.details.kind == kind
   })
 }
 

@@ -1,0 +1,49 @@
+// The only way to read a student's work.
+part of access
+
+// The right to read one student's target, work and verdicts in one course.
+pub check Portfolio {
+  pub readonly course_id: Text,
+  pub readonly student_id: Text,
+  pub readonly enrollment: Enrollment,
+  reader: Reader,
+}
+
+pub fn portfolio(db: State, asker: Member, student_id: Str) -> Portfolio {
+  claim if succeeds {
+    asker.user_id == student_id or db.teaches(asker.user_id, asker.course_id)
+  }
+
+  claim if succeeds {
+    result.reader.owner == owner_of_work(asker.course_id, student_id)
+  }
+
+  course_id = asker.course_id
+  if asker.user_id != student_id and not db.teaches(asker.user_id, course_id) {
+    fail calls.forbidden("You can only see your own work.")
+  }
+
+  enrollment = db.enrollments.get((course_id, student_id))
+    else fail calls.not_found("That's only there for the course's students.")
+  reader = private_rows.read_as(owner_of_work(course_id, student_id))
+  Portfolio { course_id, student_id, enrollment, reader }
+}
+
+pub fn Portfolio.newest_number(self, db: State, assignment_id: Str) -> Int {
+  db.newest_number((@course_id, assignment_id, @student_id))
+}
+
+pub fn Portfolio.status(self, db: State, assignment_id: Str) -> Status {
+  db.status((@course_id, assignment_id, @student_id), @reader)
+}
+
+pub fn Portfolio.version(self, db: State, assignment_id: Str, number: Int) -> Version? {
+  stored = try db.versions.get((@course_id, assignment_id, @student_id, number))
+  stored.read(@reader)
+}
+
+// The verdicts on one version, oldest first.
+pub fn Portfolio.verdicts(self, db: State, assignment_id: Str, number: Int) -> List<Verdict> {
+  stored = db.verdicts.all().under((@course_id, assignment_id, @student_id, number)).values()
+  stored.filter_map(verdict => copy verdict.read(@reader))
+}

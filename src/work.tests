@@ -1,0 +1,81 @@
+import server/scenarios { wait }
+import ../share/grades { bundle_of, essay, lab }
+import ../share/scheme { scheme_of }
+import ../share/syllabus { AssignmentDetails }
+import ./assignments
+import ./classroom { published_course }
+import ./main { play }
+
+with scenarios
+
+test "each version is kept, and a blank or repeated one is refused" {
+  play(() => {
+    course = published_course()
+    (ann, pond) = (course.enroll("Ann"), course.post("Pond", lab))
+    expect ann.history(pond).status is :not_started
+    expect ann.hand_in(pond, " \n") fails e and e.message == "There's nothing to hand in yet."
+    ann.hand_in(pond, "Frogs.")
+    expect ann.hand_in(pond, "Frogs. ") fails e
+      and e.message == "This is the same as your last version."
+    ann.hand_in(pond, "Frogs and newts.")
+    expect ann.history(pond).versions.map(it => copy it.text) == ["Frogs.", "Frogs and newts."]
+    expect ann.history(pond).status is :waiting
+  })
+}
+
+test "a version that was held up doesn't overtake a later one" {
+  play(() => {
+    course = published_course()
+    (ann, pond) = (course.enroll("Ann"), course.post("Pond", lab))
+    held_up = ann.handing_in(pond, "A rough draft.")
+    ann.hand_in(pond, "The final text.")
+    expect ann.client.send(held_up) fails e
+      and e.message.starts_with("You've handed in another version")
+  })
+}
+
+test "work is taken until the course closes, and again if it's reopened" {
+  play(() => {
+    course = published_course()
+    (ann, pond) = (course.enroll("Ann"), course.post("Pond", lab))
+    course.close_at(Clock.now() + 1h)
+    ann.hand_in(pond, "In time.")
+    wait(1h)
+    expect ann.hand_in(pond, "Too late.") fails e
+      and e.message.starts_with("This course has closed")
+    course.close_at(none)
+    ann.hand_in(pond, "In time again.")
+  })
+}
+
+test "the first piece of work fixes the grades, apart from easing them" {
+  play(() => {
+    course = published_course()
+    (ann, pond) = (course.enroll("Ann"), course.post("Pond", lab))
+    course.publish(scheme_of([bundle_of(:a, 9, 2), bundle_of(:b, 2, 1)]))
+    ann.hand_in(pond)
+    for harder in [
+      scheme_of([bundle_of(:a, 9, 2)]),
+      scheme_of([bundle_of(:a, 3, 3), bundle_of(:b, 2, 1)]),
+    ] {
+      expect course.publish(harder) fails e
+        and e.message == "Work has been handed in, so no grade can be made harder or removed."
+    }
+
+    course.publish(scheme_of([bundle_of(:a, 3, 2), bundle_of(:b, 2, 1), bundle_of(:c, 1, 0)]))
+  })
+}
+
+test "an assignment that has work can't be deleted, or count as another kind" {
+  play(() => {
+    course = published_course()
+    (ida, pond) = (copy course.instructor, course.post("Pond", lab))
+    course.enroll("Ann").hand_in(pond)
+    shown = copy ida.send(Server.assignments.list(course.id))[0]
+    as_essay = calls.Edit.of(shown.details, AssignmentDetails { ..shown.details, kind: essay })
+    expect ida.send(Server.assignments.update(course.id, pond, as_essay)) fails e
+      and e.message.ends_with("so its kind can't change.")
+    expect ida.send(Server.assignments.delete(course.id, Seen.of(shown))) fails e
+      and e.message.ends_with("so it can't be deleted.")
+  })
+}
