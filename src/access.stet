@@ -59,6 +59,15 @@ pub fn member(db: State, user: User, course_id: Str) -> Member {
   find_member(db, user, course_id) else fail calls.not_found("You aren't in that course.")
 }
 
+pub fn student(db: State, user: User, course_id: Str) -> Member {
+  found = member(db, user, course_id)
+  if not db.attends(user.id, course_id) {
+    fail calls.forbidden("That's only for the course's students.")
+  }
+
+  found
+}
+
 // The courses that the user is in, newest first.
 pub fn memberships(db: State, user: User) -> List<Member> {
   taught = db.courses.all_with_key(it => it.instructor, user.id).keys()

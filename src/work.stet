@@ -57,7 +57,7 @@ export mutation hand_in(
   follows: Seen<Int>,
   text: Writing,
 ) {
-  member = access.member(db, user, course_id)
+  member = access.student(db, user, course_id)
   portfolio = access.portfolio(db, member, user.id)
   _ = member.assignment(db, assignment_id)
   if member.course.details.is_closed(tx.now) {
