@@ -3,6 +3,7 @@ import calls { Edit, ExportCall, Seen }
 import test_tabs { BrowserTab }
 import server/scenarios { TestClient }
 import ../share/grades { KindId }
+import ../share/pieces { Outcome }
 import ../share/scheme { Scheme, usual_scheme }
 import ../share/syllabus { AssignmentDetails, CourseDetails }
 import ./assignments
@@ -10,6 +11,7 @@ import ./courses
 import ./enrollment
 import ./people { invited }
 import ./schemes
+import ./verdicts { Reading }
 import ./work { History }
 
 pub data Classroom { id: Text, instructor: TestClient }
@@ -74,4 +76,34 @@ pub fn Learner.handing_in(self, assignment_id: Str, text: Str) -> ExportCall<()>
 
 pub fn Learner.hand_in(self, assignment_id: Str, text: Str = "My answer.") {
   @client.send(@handing_in(assignment_id, text))
+}
+
+// The call that would mark the version of theirs that's newest now.
+pub fn Learner.marking(
+  self,
+  assignment_id: Str,
+  outcome: Outcome,
+  feedback: Str,
+) -> ExportCall<Bool> {
+  newest = copy (@history(assignment_id).versions.last() else panic("nothing was handed in"))
+  reading = Reading {
+    course_id: @course_id,
+    assignment_id,
+    student_id: @id,
+    number: newest.number,
+    verdict_count: newest.verdicts.size,
+  }
+
+  Server.verdicts.give(Seen.of(reading), outcome, feedback)
+}
+
+pub fn Classroom.mark(
+  self,
+  student: Learner,
+  assignment_id: Str,
+  outcome: Outcome,
+  feedback: Str = "My feedback.",
+) {
+  was_newest = @instructor.send(student.marking(assignment_id, outcome, feedback))
+  expect was_newest
 }

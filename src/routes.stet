@@ -10,6 +10,7 @@ import ./people
 import ./reset
 import ./schemes
 import ./state { database }
+import ./verdicts
 import ./work
 
 // To keep one user from filling the server, add `calls_per_tenant` (`stet doc OVERLOAD`).
@@ -28,6 +29,7 @@ pub fn add(edit router: backend.Router) {
   people.add_routes(edit router)
   reset.add_routes(edit router)
   schemes.add_routes(edit router)
+  verdicts.add_routes(edit router)
   work.add_routes(edit router)
   backend.add_sign_out(edit router, database)
   router.background(() => account_mail.send_codes(database))

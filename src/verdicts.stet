@@ -1,0 +1,63 @@
+// Accepting a version, or returning it for revision.
+import calls { Seen }
+import server/backend { Tx, User }
+import server/private_rows { Private }
+import ../share/pieces { Feedback, Outcome }
+import ./access
+import ./state { owner_of_work, State, Verdict, VerdictKey }
+
+// The version that the instructor has read, and how many verdicts it had then.
+pub data Reading {
+  course_id: Text,
+  assignment_id: Text,
+  student_id: Text,
+  number: Int,
+  verdict_count: Int,
+}
+
+// Returns whether that was the newest version. If it wasn't, the verdict is still saved, and the
+// piece stands as it did.
+export mutation give(
+  user: User,
+  edit db: State,
+  edit tx: Tx,
+  reading: Seen<Reading>,
+  outcome: Outcome,
+  feedback: Feedback,
+) -> Bool {
+  // The verdicts on every other version stay as they were, so a newer revision stays unmarked.
+  spec version_read = (
+    reading.value.course_id,
+    reading.value.assignment_id,
+    reading.value.student_id,
+    reading.value.number,
+  )
+  claim every key: VerdictKey {
+    if (key.0, key.1, key.2, key.3) != version_read {
+      identical(db.verdicts.row(key), (old db).verdicts.row(key))
+    }
+  }
+
+  Reading { course_id, assignment_id, student_id, number, .. } = reading.value
+  portfolio = access.portfolio(db, access.instructor(db, user, course_id).as_member(), student_id)
+  if student_id == user.id { fail calls.forbidden("You can't mark your own work.") }
+  if portfolio.version(db, assignment_id, number) is none {
+    fail calls.not_found("That version hasn't been handed in.")
+  }
+
+  verdict_count = portfolio.verdicts(db, assignment_id, number).size
+  reading.check_unchanged(
+    Reading { ..reading.value, verdict_count },
+    message: "This version has been marked since you opened it.",
+  )
+  if outcome is :returned and feedback.is_blank() {
+    fail calls.invalid("Say what needs to change, so that they can revise it.", field: "feedback")
+  }
+
+  verdict = Verdict { outcome, feedback, given_at: tx.now }
+  db.verdicts.insert(
+    (course_id, assignment_id, student_id, number, verdict_count + 1),
+    Private(owner_of_work(course_id, student_id), verdict),
+  )
+  number == portfolio.newest_number(db, assignment_id)
+}
