@@ -23,4 +23,9 @@ pub data AssignmentDetails {
   due: Moment? = none,
 }
 
+// Only a piece's first version can be late, since revising is expected to go on after that.
+pub fn AssignmentDetails.is_late(self, first_handed_in_at: Moment) -> Bool {
+  @due is some(due) and first_handed_in_at > due
+}
+
 pub data Assignment { key id: Text, details: AssignmentDetails }

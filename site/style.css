@@ -31,3 +31,7 @@ fieldset[name=code] { display: contents }
 .kind-7 { --kind: light-dark(#59636e, #aeb7c2) }
 
 .bundles { display: grid; gap: 1rem; grid-template-columns: repeat(auto-fill, minmax(min(13rem, 45%), 1fr)) }
+
+/* A piece of writing, with its verdicts and instructions in the margin. */
+.desk { display: grid; gap: 2rem; grid-template-columns: minmax(0, 1fr); align-items: start }
+@media (min-width: 62rem) { .desk { grid-template-columns: minmax(0, 1fr) 21rem } }

@@ -12,7 +12,7 @@ import ./state { owner_of_work, State }
 pub data Verdict { outcome: Outcome, feedback: Text, given_at: Moment }
 
 // The verdicts are oldest first, and the last one stands.
-pub data Version { key number: Int, text: Text, handed_in_at: Moment, verdicts: List<Verdict> }
+pub data Version { key number: Int, text: Writing, handed_in_at: Moment, verdicts: List<Verdict> }
 
 // The versions are oldest first.
 pub data History { assignment: Assignment, status: Status, versions: List<Version> }

@@ -8,6 +8,7 @@ import ./assignments_screen
 import ./grades_screen
 import ./home_screen
 import ./people_screen
+import ./piece_screen
 import ./reset_screens
 import ./settings_screen
 import ./sign_in { SignInForm }

@@ -1,4 +1,5 @@
 // Goes around every screen of a course.
+import drafts
 import icons { Icon }
 import router
 import ../../src/account
@@ -36,6 +37,7 @@ pub view CourseLayout(course_id: Text, children: view()) at "/courses/{course_id
         if @course.is_closed { <span class="badge">"Closed"</span> }
       </p>
       children()
+      <drafts.UnsavedDrafts/>
     </main>
   </div>
 }

@@ -1,0 +1,104 @@
+// Where a student writes a piece, reads its verdicts and revises it.
+import calls { Seen }
+import drafts
+import editing { Draft }
+import icons { Icon }
+import locale
+import widgets/toasts
+import ../../share/pieces { Writing }
+import ../../src/courses
+import ../../src/work { History, Version }
+import ./course_layout { CourseLayout }
+import ./status_badge { StatusBadge }
+import ./version_reader { Instructions, length_in_words, Verdicts, VersionReader }
+
+view PieceScreen(
+  course_id: Text,
+  assignment_id: Text,
+) at "/courses/{course_id}/work/{assignment_id}" in CourseLayout {
+  live course = await Server.courses.one(course_id)
+  live history = await Server.work.history(course_id, assignment_id, none)
+  live details = @history.assignment.details
+  live may_hand_in = not @course.is_closed and @history.status is not :accepted
+  var is_revising = false
+  live is_writing = @may_hand_in and (@is_revising or @history.status is :not_started)
+
+  <title>{@details.title}</title>
+  <header>
+    <hgroup>
+      <h1>{@details.title}</h1>
+      <p>
+        <StatusBadge status={@history.status}/>
+        if @details.due is some(due) { " Due {locale.date_time(due)}" }
+      </p>
+    </hgroup>
+    if @may_hand_in and not @is_writing {
+      <button class.primary={@history.status is :returned} on.click={@is_revising = true}>
+        <Icon name={icons.pencil}/>"Revise"
+      </button>
+    }
+  </header>
+  <div class="desk">
+    <div class="stack">
+      if @course.is_closed {
+        <p class="alert">"This course has closed, so no more work can be handed in."</p>
+      }
+      if @is_writing {
+        <HandInForm
+          course_id={course_id}
+          assignment_id={assignment_id}
+          newest={@history.versions.last()}
+          on.close={@is_revising = false}
+        />
+      } else {
+        <HandedIn history={@history} key={@history.versions.size}/>
+      }
+    </div>
+    <aside class="stack">
+      for version in @history.versions.reversed() { <Verdicts version={version}/> }
+      <Instructions details={@details}/>
+    </aside>
+  </div>
+}
+
+view HandedIn(history: History) {
+  var number: Int = history.versions.size
+
+  if history.versions.first_where(it => it.number == @number) is some(version) {
+    <VersionReader history={history} version={version} on.select={@number = value}/>
+  }
+}
+
+// A revision starts from the text of the newest version.
+view HandInForm(course_id: Text, assignment_id: Text, newest: Version?, on.close) {
+  live follows = newest?.number else 0
+  var draft = Draft<Writing>.blank()
+    .preset((edit new) => if newest is some(version) { new.set(version.text) })
+
+  <form
+    edits={edit @draft}
+    key={assignment_id}
+    on.submit={
+      await Server.work.hand_in(course_id, assignment_id, Seen.of(@follows), form)
+      form.reset()
+      toasts.show("Your work is handed in.", kind: :success)
+      await on.close()
+    }
+  >
+    <div>
+      <textarea
+        aria-label="Your work"
+        placeholder="Write or paste your work here."
+        value={edit @draft}
+      ></textarea>
+    </div>
+    <drafts.Autosave name="your work"/>
+    <div class="row">
+      <button class="primary">"Hand in version {@follows + 1}"</button>
+      if newest is not none {
+        <button type="button" on.click={on.close()}>"Finish later"</button>
+      }
+      <small class="muted end">{length_in_words(@draft.text())}</small>
+    </div>
+  </form>
+}

@@ -1,0 +1,80 @@
+import test_tabs { css }
+import server/scenarios { becomes_true, wait }
+import ../share/grades { lab }
+import ./classroom { published_course }
+import ./main { play }
+
+with scenarios, test_tabs
+
+test "a student hands in a piece, reads its verdict, and revises it" {
+  play(() => {
+    course = published_course()
+    (ann, pond) = (course.enroll("Ann"), course.post("Pond", lab))
+    tab = ann.open("work/{pond}")
+    tab.type("Your work", "I saw some frogs.")
+    expect tab.is_visible("4 words")
+    tab.click("Hand in version 1")
+    expect tab.is_visible("Awaiting marking")
+
+    course.mark(ann, pond, :returned, "Count them.")
+    expect becomes_true(15s, () => tab.is_visible("Count them."))
+      and tab.is_visible("Needs revision")
+    tab.click("Revise")
+    expect tab.value("Your work") == "I saw some frogs."
+    tab.type("Your work", "I saw nine frogs.")
+    tab.click("Hand in version 2")
+    expect tab.texts(css(".paper")) == ["I saw nine frogs."]
+    tab.click("Show changes")
+    expect tab.has_text(css(".paper del"), "some") and tab.has_text(css(".paper ins"), "nine")
+    tab.click("Version 1")
+    expect tab.texts(css(".paper")) == ["I saw some frogs."]
+
+    course.mark(ann, pond, :returned)
+    course.mark(ann, pond, :accepted)
+    expect becomes_true(15s, () => tab.is_visible("Accepted")) and not tab.is_visible("Revise")
+    expect tab.texts(css(".verdict strong"))
+      == ["Version 2 accepted", "Version 2 returned (since corrected)", "Version 1 returned"]
+  })
+}
+
+test "a draft survives a reload, and is handed in once whatever the network does" {
+  play(() => {
+    course = published_course()
+    (ann, pond) = (course.enroll("Ann"), course.post("Pond", lab))
+    tab = ann.open("work/{pond}")
+    tab.type("Your work", "Frogs.")
+    wait(2s)
+    tab.reload()
+    tab.set_network(each(:lost_request(1), :lost_reply(1), :repeat(5s)))
+    tab.click("Hand in version 1")
+    wait(45s)
+    expect ann.history(pond).versions.size == 1 and tab.texts(css(".paper")) == ["Frogs."]
+  })
+}
+
+test "a revision that's put aside is there to finish later" {
+  play(() => {
+    course = published_course()
+    (ann, pond) = (course.enroll("Ann"), course.post("Pond", lab))
+    ann.hand_in(pond, "Frogs.")
+    tab = ann.open("work/{pond}")
+    tab.click("Revise")
+    tab.type("Your work", "Frogs and")
+    tab.click("Finish later")
+    tab.reload()
+    tab.click("Revise")
+    expect tab.value("Your work") == "Frogs and"
+  })
+}
+
+test "late work is taken and flagged, until the course closes" {
+  play(() => {
+    course = published_course()
+    (ann, pond) = (course.enroll("Ann"), course.post("Pond", lab, due: Clock.now() - 1h))
+    ann.hand_in(pond)
+    tab = ann.open("work/{pond}")
+    expect tab.is_visible("Late") and tab.is_visible("Revise")
+    course.close_at(Clock.now())
+    expect becomes_true(15s, () => not tab.is_visible("Revise"))
+  })
+}
