@@ -107,3 +107,11 @@ pub fn Classroom.mark(
   was_newest = @instructor.send(student.marking(assignment_id, outcome, feedback))
   expect was_newest
 }
+
+// Has the student hand in each of these, and the instructor accept it.
+pub fn Classroom.accept(self, student: Learner, assignment_ids: [Text]) {
+  for id in assignment_ids {
+    student.hand_in(id)
+    @mark(student, id, :accepted)
+  }
+}

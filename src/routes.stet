@@ -7,6 +7,7 @@ import ./assignments
 import ./courses
 import ./enrollment
 import ./people
+import ./progress
 import ./reset
 import ./schemes
 import ./state { database }
@@ -27,6 +28,7 @@ pub fn add(edit router: backend.Router) {
   courses.add_routes(edit router)
   enrollment.add_routes(edit router)
   people.add_routes(edit router)
+  progress.add_routes(edit router)
   reset.add_routes(edit router)
   schemes.add_routes(edit router)
   verdicts.add_routes(edit router)

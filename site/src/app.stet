@@ -11,6 +11,7 @@ import ./people_screen
 import ./piece_screen
 import ./reset_screens
 import ./settings_screen
+import ./work_screen
 import ./sign_in { SignInForm }
 
 // The page's settings.

@@ -26,6 +26,10 @@ pub view CourseLayout(course_id: Text, children: view()) at "/courses/{course_id
           <SectionLink course_id={course_id} section="settings">
             <Icon name={icons.settings}/>"Settings"
           </SectionLink>
+        } else {
+          <SectionLink course_id={course_id} section="work">
+            <Icon name={icons.file_text}/>"Assignments"
+          </SectionLink>
         }
       </nav>
       <AccountLinks name={@name}/>
