@@ -17,7 +17,9 @@ test "a student joins by the code, however they type it" with test_tabs {
     tab.type("Join code", code.lower_ascii().replace("-", " "))
     tab.click("Join course")
     expect tab.texts(css(".bundle .seal")) == ["A", "B", "C"]
-    expect not tab.is_visible("Settings") and not tab.is_visible("Change grades")
+    expect not tab.is_visible("Settings")
+    tab.visit(tab.address().replace("progress", "grades"))
+    expect tab.count(css(".bundle")) == 3 and not tab.is_visible("Change grades")
   })
 }
 

@@ -1,5 +1,7 @@
 // A student's standing, and their choice of target.
+import calls
 import server/backend { User }
+import ../share/grades { Letter }
 import ../share/standing { Piece, Standing }
 import ./access
 import ./access { Member, Portfolio }
@@ -27,4 +29,12 @@ pub fn standing_of(db: State, member: Member, portfolio: Portfolio) -> Standing 
     target: portfolio.enrollment.target,
     pieces,
   }
+}
+
+export mutation choose_target(user: User, edit db: State, course_id: Text, target: Letter) {
+  if access.student(db, user, course_id).course.scheme.bundle(target) is none {
+    fail calls.invalid("This course doesn't offer the grade {target.label}.")
+  }
+
+  _ = db.enrollments.update((course_id, user.id), enrollment => { enrollment.target = target })
 }

@@ -9,6 +9,7 @@ import ./grades_screen
 import ./home_screen
 import ./people_screen
 import ./piece_screen
+import ./progress_screen
 import ./reset_screens
 import ./settings_screen
 import ./work_screen

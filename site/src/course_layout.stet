@@ -16,20 +16,10 @@ pub view CourseLayout(course_id: Text, children: view()) at "/courses/{course_id
     <header>
       <Brand/>
       <nav aria-label="Course">
-        <SectionLink course_id={course_id} section="grades">
-          <Icon name={icons.layers}/>"Grades"
-        </SectionLink>
         if @course.is_teaching {
-          <SectionLink course_id={course_id} section="assignments">
-            <Icon name={icons.file_text}/>"Assignments"
-          </SectionLink>
-          <SectionLink course_id={course_id} section="settings">
-            <Icon name={icons.settings}/>"Settings"
-          </SectionLink>
+          <InstructorLinks course_id={course_id}/>
         } else {
-          <SectionLink course_id={course_id} section="work">
-            <Icon name={icons.file_text}/>"Assignments"
-          </SectionLink>
+          <StudentLinks course_id={course_id}/>
         }
       </nav>
       <AccountLinks name={@name}/>
@@ -44,6 +34,27 @@ pub view CourseLayout(course_id: Text, children: view()) at "/courses/{course_id
       <drafts.UnsavedDrafts/>
     </main>
   </div>
+}
+
+view InstructorLinks(course_id: Str) {
+  <SectionLink course_id={course_id} section="assignments">
+    <Icon name={icons.file_text}/>"Assignments"
+  </SectionLink>
+  <SectionLink course_id={course_id} section="grades">
+    <Icon name={icons.layers}/>"Grades"
+  </SectionLink>
+  <SectionLink course_id={course_id} section="settings">
+    <Icon name={icons.settings}/>"Settings"
+  </SectionLink>
+}
+
+view StudentLinks(course_id: Str) {
+  <SectionLink course_id={course_id} section="progress">
+    <Icon name={icons.target}/>"Your grade"
+  </SectionLink>
+  <SectionLink course_id={course_id} section="work">
+    <Icon name={icons.file_text}/>"Assignments"
+  </SectionLink>
 }
 
 view SectionLink(course_id: Str, section: Str, children: view()) {

@@ -35,8 +35,10 @@ view HomeScreen() at "/" in HomeLayout {
 }
 
 view CourseCard(course: CourseSummary) {
+  section = if course.is_teaching { "grades" } else { "progress" }
+
   <article class="card course-card">
-    <h2><a href="/courses/{course.id}/grades">{course.details.title}</a></h2>
+    <h2><a href="/courses/{course.id}/{section}">{course.details.title}</a></h2>
     <p class="muted">
       {course.instructor}
       if not course.details.term.is_blank() { " · {course.details.term}" }
@@ -53,7 +55,7 @@ view JoinForm() {
       on.submit={
         id = await Server.enrollment.join(form)
         form.reset()
-        router.push("/courses/{id}/grades")
+        router.push("/courses/{id}/progress")
       }
     >
       <div>

@@ -1,0 +1,68 @@
+// Draws a slot for each piece that a target takes, and fills the slots with the student's pieces
+// that are nearest to being accepted.
+import icons { Icon }
+import locale
+import ../../share/grades { Bundle, Need }
+import ../../share/standing { Piece, Standing }
+import ./bundle_card { color_of }
+import ./status_badge { status_label }
+
+pub view TargetPlan(course_id: Text, standing: Standing, target: Bundle) {
+  <section>
+    <header>
+      <hgroup>
+        <h2>"Your way to {target.letter.label}"</h2>
+        <p>"Any assignment of the right kind can fill a slot. These are your nearest."</p>
+      </hgroup>
+      <a href="/courses/{course_id}/work">"All assignments"</a>
+    </header>
+    for need in target.needs if need.count > 0 key need.kind {
+      <Slots course_id={course_id} standing={standing} need={need}/>
+    }
+  </section>
+}
+
+view Slots(course_id: Text, standing: Standing, need: Need) {
+  nearest_first =
+    standing.pieces.filter(piece => piece.kind == need.kind).sorted_by(piece => Int(piece.status))
+  accepted = nearest_first.count(piece => piece.status is :accepted)
+
+  <div class="plan kind-{color_of(standing.scheme, need.kind)}">
+    <h3>
+      "{min(accepted, need.count)} of {standing.scheme.describe([need])} accepted"
+      if accepted > need.count {
+        <small class="muted">", and {accepted - need.count} extra"</small>
+      }
+    </h3>
+    <ul>
+      for slot in 0..need.count {
+        <li>
+          if nearest_first.get(slot) is some(piece) {
+            <FilledSlot course_id={course_id} piece={piece}/>
+          } else {
+            <span class="slot unposted">"Not posted yet"</span>
+          }
+        </li>
+      }
+    </ul>
+  </div>
+}
+
+view FilledSlot(course_id: Text, piece: Piece) {
+  <a class="slot {piece.status.name}" href="/courses/{course_id}/work/{piece.assignment_id}">
+    <strong>{piece.title}</strong>
+    <small>
+      match piece.status {
+        :accepted => <Icon name={icons.check}/>
+        :waiting => <Icon name={icons.hourglass}/>
+        :returned => <Icon name={icons.undo_2}/>
+        :not_started => <Icon name={icons.pencil}/>
+      }
+      if piece.status is :not_started and piece.due is some(due) {
+        "Due {locale.moment_date(due, :month_and_day)}"
+      } else {
+        {status_label(piece.status)}
+      }
+    </small>
+  </a>
+}
