@@ -61,7 +61,7 @@ pub fn member(db: State, user: User, course_id: Str) -> Member {
 
 pub fn student(db: State, user: User, course_id: Str) -> Member {
   found = member(db, user, course_id)
-  if not db.attends(user.id, course_id) {
+  if found.is_instructor() or not db.attends(user.id, course_id) {
     fail calls.forbidden("That's only for the course's students.")
   }
 

@@ -1,5 +1,5 @@
 // Where a student writes a piece, reads its verdicts and revises it.
-import calls { Seen }
+import calls
 import drafts
 import editing { Draft }
 import icons { Icon }
@@ -72,6 +72,7 @@ view HandedIn(history: History) {
 // A revision starts from the text of the newest version.
 view HandInForm(course_id: Text, assignment_id: Text, newest: Version?, on.close) {
   live follows = newest?.number else 0
+  live decision = calls.deciding_on(@follows)
   var draft = Draft<Writing>.blank()
     .preset((edit new) => if newest is some(version) { new.set(version.text) })
 
@@ -79,7 +80,7 @@ view HandInForm(course_id: Text, assignment_id: Text, newest: Version?, on.close
     edits={edit @draft}
     key={assignment_id}
     on.submit={
-      await Server.work.hand_in(course_id, assignment_id, Seen.of(@follows), form)
+      await Server.work.hand_in(course_id, assignment_id, @decision.seen, form)
       form.reset()
       toasts.show("Your work is handed in.", kind: :success)
       await on.close()
