@@ -6,6 +6,7 @@ import ./account_mail
 import ./assignments
 import ./courses
 import ./enrollment
+import ./marking
 import ./people
 import ./progress
 import ./reset
@@ -27,6 +28,7 @@ pub fn add(edit router: backend.Router) {
   assignments.add_routes(edit router)
   courses.add_routes(edit router)
   enrollment.add_routes(edit router)
+  marking.add_routes(edit router)
   people.add_routes(edit router)
   progress.add_routes(edit router)
   reset.add_routes(edit router)

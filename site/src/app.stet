@@ -7,6 +7,7 @@ import ./account_screen
 import ./assignments_screen
 import ./grades_screen
 import ./home_screen
+import ./marking_screen
 import ./people_screen
 import ./piece_screen
 import ./progress_screen

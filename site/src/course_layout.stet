@@ -37,6 +37,9 @@ pub view CourseLayout(course_id: Text, children: view()) at "/courses/{course_id
 }
 
 view InstructorLinks(course_id: Str) {
+  <SectionLink course_id={course_id} section="marking">
+    <Icon name={icons.inbox}/>"Marking"
+  </SectionLink>
   <SectionLink course_id={course_id} section="assignments">
     <Icon name={icons.file_text}/>"Assignments"
   </SectionLink>

@@ -35,7 +35,7 @@ view HomeScreen() at "/" in HomeLayout {
 }
 
 view CourseCard(course: CourseSummary) {
-  section = if course.is_teaching { "grades" } else { "progress" }
+  section = if course.is_teaching { "marking" } else { "progress" }
 
   <article class="card course-card">
     <h2><a href="/courses/{course.id}/{section}">{course.details.title}</a></h2>

@@ -1,0 +1,38 @@
+// The list of work that's waiting for an instructor.
+import server/backend { User }
+import ./access
+import ./access { Member, Portfolio }
+import ./marking_order { effect_of_accepting, in_marking_order, WaitingPiece }
+import ./progress { standing_of }
+import ./state { State }
+
+export query list(user: User, db: State, course_id: Text) -> List<WaitingPiece> {
+  instructor = access.instructor(db, user, course_id)
+  member = instructor.as_member()
+  var waiting = List<WaitingPiece>()
+  for student_id in instructor.student_ids(db) {
+    portfolio = access.portfolio(db, member, student_id)
+    if not portfolio.enrollment.is_removed { waiting += waiting_in(db, member, portfolio) }
+  }
+
+  in_marking_order(waiting)
+}
+
+fn waiting_in(db: State, member: Member, portfolio: Portfolio) -> List<WaitingPiece> {
+  standing = standing_of(db, member, portfolio)
+  standing.pieces.filter(piece => piece.status is :waiting).map(piece => {
+    number = portfolio.newest_number(db, piece.assignment_id)
+    newest = portfolio.version(db, piece.assignment_id, number)
+      else panic("a piece that's waiting has a version")
+    WaitingPiece {
+      student_id: portfolio.student_id,
+      student: standing.student,
+      assignment_id: piece.assignment_id,
+      title: piece.title,
+      kind: standing.scheme.kind(piece.kind)?.singular else "",
+      number,
+      handed_in_at: newest.handed_in_at,
+      effect: effect_of_accepting(standing, piece.kind),
+    }
+  })
+}
