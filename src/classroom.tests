@@ -84,7 +84,7 @@ pub fn Learner.marking(
   assignment_id: Str,
   outcome: Outcome,
   feedback: Str,
-) -> ExportCall<Bool> {
+) -> ExportCall<()> {
   newest = copy (@history(assignment_id).versions.last() else panic("nothing was handed in"))
   reading = Reading {
     course_id: @course_id,
@@ -104,8 +104,7 @@ pub fn Classroom.mark(
   outcome: Outcome,
   feedback: Str = "My feedback.",
 ) {
-  was_newest = @instructor.send(student.marking(assignment_id, outcome, feedback))
-  expect was_newest
+  @instructor.send(student.marking(assignment_id, outcome, feedback))
 }
 
 // Has the student hand in each of these, and the instructor accept it.

@@ -71,7 +71,7 @@ test "an assignment counts once, however many of its versions are accepted" {
     ann.hand_in(pond, "Frogs.")
     accepting_first = ann.marking(pond, :accepted, "")
     ann.hand_in(pond, "Toads.")
-    _ = course.instructor.send(accepting_first)
+    course.instructor.send(accepting_first)
     expect ann.open("progress").texts(css(".bundle li"))[0] == "0 of 3 labs"
     course.mark(ann, pond, :accepted)
     expect ann.open("progress").texts(css(".bundle li"))[0] == "1 of 3 labs"

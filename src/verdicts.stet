@@ -15,8 +15,8 @@ pub data Reading {
   verdict_count: Int,
 }
 
-// Returns whether that was the newest version. If it wasn't, the verdict is still saved, and the
-// piece stands as it did.
+// If a newer version has come meanwhile, the verdict is still saved, and the piece stands as it
+// did.
 export mutation give(
   user: User,
   edit db: State,
@@ -24,7 +24,7 @@ export mutation give(
   reading: Seen<Reading>,
   outcome: Outcome,
   feedback: Feedback,
-) -> Bool {
+) {
   // The verdicts on every other version stay as they were, so a newer revision stays unmarked.
   spec version_read = (
     reading.value.course_id,
@@ -59,5 +59,4 @@ export mutation give(
     (course_id, assignment_id, student_id, number, verdict_count + 1),
     Private(owner_of_work(course_id, student_id), verdict),
   )
-  number == portfolio.newest_number(db, assignment_id)
 }

@@ -30,7 +30,7 @@ test "a verdict lands on the version that was read, and a newer one stays unmark
     ann.hand_in(pond, "Frogs.")
     marking = ann.marking(pond, each(:accepted, :returned), "I read about frogs.")
     ann.hand_in(pond, "Toads.")
-    expect not course.instructor.send(marking)
+    course.instructor.send(marking)
     expect ann.history(pond).versions.map(it => it.verdicts.size) == [1, 0]
     expect ann.history(pond).status is :waiting
   })

@@ -11,6 +11,7 @@ import ./marking_screen
 import ./people_screen
 import ./piece_screen
 import ./progress_screen
+import ./reading_screen
 import ./reset_screens
 import ./settings_screen
 import ./work_screen

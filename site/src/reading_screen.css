@@ -1,0 +1,2 @@
+textarea { min-height: 8rem }
+form > button { width: 100% }
