@@ -33,7 +33,7 @@ Who may see and do what:
 | A visitor | The sign-in form | Create an account |
 | Anyone with an account | Their own list of courses | Join a course by its code |
 | A student in a course | Its grades and assignments, and their own target, work and verdicts | Choose their target, and hand in work |
-| An instructor | Everything in the courses that they made, and nothing in others | Make courses. In their own: set the grades and assignments, mark work, and remove students |
+| An instructor | Everything in the courses that they made, including their students' email addresses, and nothing in others | Make courses. In their own: set the grades and assignments, mark work, and remove students |
 | An admin | Every account's name, address and role, but no more of a course than anyone else | What an instructor may, and invite people, give roles and disable accounts |
 
 ## Other rules

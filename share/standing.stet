@@ -10,6 +10,7 @@ pub data Piece {
   kind: KindId,
   due: Moment? = none,
   status: Status,
+  newest_number: Int,
 }
 
 // There's one piece for each assignment, whether or not the student has started it.

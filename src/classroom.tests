@@ -2,7 +2,7 @@
 import calls { Edit, ExportCall, Seen }
 import test_tabs { BrowserTab }
 import server/scenarios { TestClient }
-import ../share/grades { KindId }
+import ../share/grades { KindId, Letter }
 import ../share/pieces { Outcome }
 import ../share/scheme { Scheme, usual_scheme }
 import ../share/syllabus { AssignmentDetails, CourseDetails }
@@ -10,6 +10,7 @@ import ./assignments
 import ./courses
 import ./enrollment
 import ./people { invited }
+import ./progress
 import ./schemes
 import ./verdicts { Reading }
 import ./work { History }
@@ -62,6 +63,10 @@ pub fn Classroom.enroll(self, name: Str) -> Learner {
 
 pub fn Learner.open(self, section: Str) -> BrowserTab {
   @client.open_tab("/courses/{@course_id}/{section}")
+}
+
+pub fn Learner.aim_for(self, target: Letter) {
+  @client.send(Server.progress.choose_target(@course_id, target))
 }
 
 pub fn Learner.history(self, assignment_id: Str) -> History {

@@ -24,10 +24,11 @@ NewCode is backend.Change {
 }
 
 // Returns the course's id. Joining a second time changes nothing.
-export mutation join(user: User, edit db: State, code: Text) -> Text {
+export mutation join(user: User, edit db: State, edit tx: Tx, code: Text) -> Text {
   course_id = access.course_to_join(db, user, code)
   if not db.enrollments.has((course_id, user.id)) {
-    db.enrollments.insert((course_id, user.id), Enrollment {})
+    email = tx.members.get(user.id)?.name else panic("whoever is signed in has an account")
+    db.enrollments.insert((course_id, user.id), Enrollment { email })
   }
 
   course_id

@@ -21,8 +21,7 @@ export query list(user: User, db: State, course_id: Text) -> List<WaitingPiece> 
 fn waiting_in(db: State, member: Member, portfolio: Portfolio) -> List<WaitingPiece> {
   standing = standing_of(db, member, portfolio)
   standing.pieces.filter(piece => piece.status is :waiting).map(piece => {
-    number = portfolio.newest_number(db, piece.assignment_id)
-    newest = portfolio.version(db, piece.assignment_id, number)
+    newest = portfolio.version(db, piece.assignment_id, piece.newest_number)
       else panic("a piece that's waiting has a version")
     WaitingPiece {
       student_id: portfolio.student_id,
@@ -30,7 +29,7 @@ fn waiting_in(db: State, member: Member, portfolio: Portfolio) -> List<WaitingPi
       assignment_id: piece.assignment_id,
       title: piece.title,
       kind: standing.scheme.kind(piece.kind)?.singular else "",
-      number,
+      number: piece.newest_number,
       handed_in_at: newest.handed_in_at,
       effect: effect_of_accepting(standing, piece.kind),
     }

@@ -21,6 +21,7 @@ pub fn standing_of(db: State, member: Member, portfolio: Portfolio) -> Standing 
     kind: assignment.details.kind,
     due: assignment.details.due,
     status: portfolio.status(db, assignment.id),
+    newest_number: portfolio.newest_number(db, assignment.id),
   })
 
   Standing {

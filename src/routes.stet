@@ -10,6 +10,7 @@ import ./marking
 import ./people
 import ./progress
 import ./reset
+import ./roster
 import ./schemes
 import ./state { database }
 import ./verdicts
@@ -32,6 +33,7 @@ pub fn add(edit router: backend.Router) {
   people.add_routes(edit router)
   progress.add_routes(edit router)
   reset.add_routes(edit router)
+  roster.add_routes(edit router)
   schemes.add_routes(edit router)
   verdicts.add_routes(edit router)
   work.add_routes(edit router)

@@ -94,7 +94,8 @@ fn enrollments_are_own(before: State, after: State, tx: saved_state.Tx) -> Bool 
   after.enrollments.all_changes(before.enrollments, ((course_id, student_id), was, now) => {
     enrollment = now else return false
     if before.teaches(tx.user_id, course_id) {
-      was is some(earlier) and earlier.target == enrollment.target
+      was is some(earlier)
+        and enrollment == Enrollment { ..earlier, is_removed: enrollment.is_removed }
     } else {
       student_id == tx.user_id and enrollment.is_removed == (was?.is_removed else false)
     }

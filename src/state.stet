@@ -33,7 +33,8 @@ pub CourseIndexes is store.Indexes<Text, Course> {
 }
 
 // A student who has been removed keeps their row, so that the code doesn't let them back in.
-pub data Enrollment { target: Letter? = none, is_removed: Bool = false }
+// People choose their own names, so the instructor goes by `email` to tell who someone is.
+pub data Enrollment { email: Text = "", target: Letter? = none, is_removed: Bool = false }
 
 pub data EnrollmentIndexes { student: store.Index<Text> }
 

@@ -13,7 +13,9 @@ import ./piece_screen
 import ./progress_screen
 import ./reading_screen
 import ./reset_screens
+import ./roster_screen
 import ./settings_screen
+import ./student_screen
 import ./work_screen
 import ./sign_in { SignInForm }
 

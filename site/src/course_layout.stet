@@ -40,6 +40,9 @@ view InstructorLinks(course_id: Str) {
   <SectionLink course_id={course_id} section="marking">
     <Icon name={icons.inbox}/>"Marking"
   </SectionLink>
+  <SectionLink course_id={course_id} section="students">
+    <Icon name={icons.users}/>"Students"
+  </SectionLink>
   <SectionLink course_id={course_id} section="assignments">
     <Icon name={icons.file_text}/>"Assignments"
   </SectionLink>

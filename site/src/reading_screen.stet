@@ -37,7 +37,7 @@ view ReadingScreen(
     <hgroup>
       <h1>{details.title}</h1>
       <p>
-        {@standing.student}
+        <a href="/courses/{course_id}/students/{student_id}">{@standing.student}</a>
         if @standing.earned() is some(letter) { " · has earned {letter.label}" }
         if @standing.target_bundle() is some(target) { " · aiming for {target.letter.label}" }
       </p>

@@ -1,0 +1,2 @@
+.roster { --seal-size: 1rem }
+.row-link + small { display: block }
