@@ -9,7 +9,7 @@
 }
 
 .short-form { max-width: 32rem }
-.account-links { margin-inline-start: auto; flex-wrap: nowrap }
+.account-links { flex-wrap: nowrap; justify-content: space-between }
 .account-links a { display: flex; align-items: center; gap: .5rem; color: inherit; text-decoration: none }
 
 .sign-in { width: 100%; max-width: 24rem; margin-inline: auto }

@@ -36,9 +36,19 @@ test "pieces that would complete a bundle come first, and otherwise the oldest d
 
     expect tab.is_visible("6 pieces waiting")
     expect tab.texts(css("section h2, li a, li .badge")) == [
-      "Would complete a bundle", "Di: Pond", "Completes C", "Ann: Wolves", "Completes B",
-      "Would complete one together", "Cy: Pond", "Helps complete C", "Cy: Moss", "Helps complete C",
-      "Not deciding a grade yet", "Bo: Pond", "Ann: Soil",
+      "Would complete a bundle",
+      "Di: Pond",
+      "Completes C",
+      "Ann: Wolves",
+      "Completes B",
+      "Would complete a bundle along with their other work",
+      "Cy: Pond",
+      "Helps complete C",
+      "Cy: Moss",
+      "Helps complete C",
+      "Other work",
+      "Bo: Pond",
+      "Ann: Soil",
     ]
 
     course.mark(cy, moss, :accepted)

@@ -47,7 +47,8 @@ test "a revision that arrives during the reading isn't shown in its place, or ma
     expect tab.is_visible("Version 1 accepted") and tab.is_visible("Good frogs.")
     expect ann.history(pond).status is :waiting
     tab.click("Read version 2")
-    expect tab.texts(css(".paper")) == ["Toads."] and tab.count(css(".verdict")) == 0
+    expect tab.texts(css(".paper")) == ["Toads."]
+    expect tab.texts(css(".verdict strong")) == ["Version 1 accepted"]
     expect tab.is_visible("Verdict on version 2") and tab.value("Feedback") == ""
   })
 }

@@ -17,7 +17,7 @@ import ./roster_screen
 import ./settings_screen
 import ./student_screen
 import ./work_screen
-import ./sign_in { SignInForm }
+import ./welcome { Welcome }
 
 // The page's settings.
 const config = site.Config {}
@@ -27,7 +27,7 @@ const config = site.Config {}
 view ErrorPage(error: CallError) at else in Layout {
   // If a session has just ended, the layout is already offering a sign-in.
   if error.kind is :signed_out and not Server.session_ended {
-    <main class="flow narrow"><SignInForm/></main>
+    <Welcome/>
   } else {
     <main class="flow narrow">
       <h1>{error.message}</h1>

@@ -9,6 +9,7 @@
 
 .bundle.target { outline: 2px solid var(--ring); outline-offset: -1px }
 .bundle { display: flex; flex-direction: column; gap: 1rem }
+.bundle :global(button) { width: 100%; margin: 0 }
 .bundle header { display: flex; flex-wrap: wrap; align-items: center; gap: .5rem; margin: 0 }
 .bundle ul { display: grid; flex: 1; align-content: start; gap: .75rem; margin: 0; padding: 0; list-style: none }
 .pips { display: flex; flex-wrap: wrap; gap: .25rem; margin-top: .3rem }

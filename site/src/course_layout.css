@@ -1,2 +1,2 @@
-.course-name { color: var(--muted-foreground); margin-bottom: -1rem }
+.course-name { color: var(--muted-foreground); max-width: none; margin-bottom: .35rem }
 .course-name a { color: inherit }

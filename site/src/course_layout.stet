@@ -1,6 +1,7 @@
 // Goes around every screen of a course.
 import drafts
 import icons { Icon }
+import locale
 import router
 import ../../src/account
 import ../../src/courses
@@ -28,7 +29,11 @@ pub view CourseLayout(course_id: Text, children: view()) at "/courses/{course_id
       <p class="course-name">
         <a href="/">"Courses"</a>
         " / {@course.details.title} "
-        if @course.is_closed { <span class="badge">"Closed"</span> }
+        if @course.is_closed {
+          <span class="badge">"Closed"</span>
+        } else if @course.details.closes_at is some(closing) {
+          <span class="badge">"Closes {locale.date_time(closing)}"</span>
+        }
       </p>
       children()
       <drafts.UnsavedDrafts/>

@@ -4,3 +4,4 @@
 .course-card a { color: inherit; text-decoration: none }
 .course-card a::after { content: ""; position: absolute; inset: 0 }
 .course-card:hover a { color: var(--primary-text) }
+.course-card > * { margin: 0 }

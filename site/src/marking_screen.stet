@@ -12,8 +12,8 @@ pub fn address_of(course_id: Str, piece: WaitingPiece) -> Href {
 
 table heading(effect: Effect) -> Str {
   :completes(_)      => "Would complete a bundle"
-  :helps_complete(_) => "Would complete one together"
-  :completes_nothing => "Not deciding a grade yet"
+  :helps_complete(_) => "Would complete a bundle along with their other work"
+  :completes_nothing => "Other work"
 }
 
 view MarkingScreen(course_id: Text) at "/courses/{course_id}/marking" in CourseLayout {

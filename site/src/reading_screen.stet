@@ -67,6 +67,9 @@ view ReadingScreen(
           reading={Reading { course_id, assignment_id, student_id, number, verdict_count }}
           next={@waiting.first()}
         />
+        for earlier in @history.versions.reversed() if earlier.number < number {
+          <Verdicts version={earlier}/>
+        }
         <Instructions details={details}/>
       </aside>
     </div>

@@ -8,7 +8,7 @@ import ../../src/schemes
 import ./bundle_card { Seal }
 
 // A new course starts from this, since an example explains the idea better than a blank form does.
-const suggestion = Scheme {
+pub const suggestion = Scheme {
   kinds: [
     Kind { id: 1, singular: "lab", plural: "labs" },
     Kind { id: 2, singular: "essay", plural: "essays" },

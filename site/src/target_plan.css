@@ -1,4 +1,4 @@
-h3 { margin-bottom: .5rem; color: var(--kind); font: 600 1rem var(--font-sans) }
+h3 { margin-block: .5rem; color: var(--kind); font: 600 1rem var(--font-sans) }
 ul { display: grid; gap: .6rem; grid-template-columns: repeat(auto-fill, minmax(min(11rem, 45%), 1fr)); margin: 0; padding: 0; list-style: none }
 li { margin: 0 }
 
@@ -15,4 +15,4 @@ a.slot:hover strong { text-decoration: underline }
 .waiting { background: color-mix(in srgb, var(--kind) 14%, transparent) }
 .returned { border-color: var(--warning-mark); background: var(--warning-soft) }
 .not_started { border-style: dashed }
-.unposted { justify-content: center; align-items: center; border: 1.5px dashed var(--border); color: var(--muted-foreground) }
+.unposted { justify-content: center; align-items: center; border: 1.5px dashed var(--input); color: var(--muted-foreground) }
