@@ -1,4 +1,4 @@
-// How students get into a course.
+// How students get into a course, and are removed from it.
 import calls
 import server/backend { After, Tx, User }
 import ./access
@@ -32,4 +32,20 @@ export mutation join(user: User, edit db: State, edit tx: Tx, code: Text) -> Tex
   }
 
   course_id
+}
+
+// A student's work is kept, so letting them back in restores their grade.
+export mutation set_removed(
+  user: User,
+  edit db: State,
+  course_id: Text,
+  student_id: Text,
+  is_removed: Bool,
+) {
+  _ = access.instructor(db, user, course_id)
+  is_found = db.enrollments.update((course_id, student_id), enrollment => {
+    enrollment.is_removed = is_removed
+  })
+
+  if not is_found { fail calls.not_found("That student isn't in this course.") }
 }

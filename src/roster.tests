@@ -2,7 +2,10 @@ import test_tabs { css }
 import server/scenarios
 import ../share/grades { essay, lab }
 import ./classroom { published_course }
+import ./courses
+import ./enrollment
 import ./main { play }
+import ./marking
 
 with scenarios, test_tabs
 
@@ -22,7 +25,7 @@ test "the roster and its download have each student's grade" {
 
     tab = course.open("students")
     expect tab.texts(css("tbody a")) == ["Ann", "Bo", "Cy"]
-    expect tab.texts(css("tbody tr > :not(:first-child)")) == [
+    expect tab.texts(css("tbody tr > :not(:first-child):not(:last-child)")) == [
       "B", "A", "1 lab and 1 essay", "3", "0", "–", "C", "2 labs", "1", "0", "–", "–", "", "0", "1",
     ]
 
@@ -34,5 +37,31 @@ test "the roster and its download have each student's grade" {
     expect tab.texts(css("li .badge")) == ["Awaiting marking", "Not started", "Not started"]
     tab.click("Moss")
     expect tab.texts(css(".paper")) == ["Soft and green."]
+  })
+}
+
+test "a removed student is shut out, and gets their grade back if they're let in again" {
+  play(() => {
+    course = published_course()
+    (ann, wolves) = (course.enroll("Ann"), course.post("Wolves", essay))
+    course.accept(ann, [course.post("Moss", lab), course.post("Pond", lab)])
+    ann.aim_for(:b)
+    ann.hand_in(wolves)
+    revising = ann.handing_in(wolves, "More wolves.")
+    tab = course.open("students")
+    tab.click("Remove Ann")
+    tab.click("Remove student")
+    tab.click("Download grades")
+    expect tab.is_visible("0 enrolled") and not tab.downloads()[0].text().contains("Ann")
+    expect course.instructor.send(Server.marking.list(course.id)).is_empty()
+    expect ann.client.send(Server.courses.mine()).courses.is_empty()
+    expect ann.open("progress").is_visible("You aren't in that course.")
+    expect ann.client.send(revising) fails e and e.kind is :not_found
+    joining = Server.enrollment.join(course.code())
+    expect ann.client.send(joining) fails e and e.message.starts_with("You were removed")
+
+    tab.click("Let Ann back in")
+    _ = ann.client.send(joining)
+    expect ann.open("progress").texts(css(".standing .seal")) == ["C", "B"]
   })
 }

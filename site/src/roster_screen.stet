@@ -3,6 +3,8 @@ import browser
 import csv
 import icons { Icon }
 import extra/data_table { column, DataTable }
+import widgets/dialog
+import ../../src/enrollment
 import ../../src/roster { RosterRow }
 import ./bundle_card { Seal }
 import ./course_layout { CourseLayout }
@@ -10,6 +12,7 @@ import ./course_layout { CourseLayout }
 view RosterScreen(course_id: Text) at "/courses/{course_id}/students" in CourseLayout {
   live everyone = await Server.roster.list(course_id)
   live attending = @everyone.filter(student => not student.is_removed)
+  live removed = @everyone.filter(student => student.is_removed)
 
   <title>"Students"</title>
   <header>
@@ -29,6 +32,9 @@ view RosterScreen(course_id: Text) at "/courses/{course_id}/students" in CourseL
   } else {
     <RosterTable course_id={course_id} students={@attending}/>
   }
+  if not @removed.is_empty() {
+    <RemovedStudents course_id={course_id} students={@removed}/>
+  }
 }
 
 view RosterTable(course_id: Text, students: List<RosterRow>) {
@@ -39,6 +45,7 @@ view RosterTable(course_id: Text, students: List<RosterRow>) {
     column("missing", "Still needed", sortable: false, cell_class: "wrap"),
     column("accepted", "Accepted"),
     column("waiting", "Waiting"),
+    data_table.actions_column("Remove"),
   ]
   live table = data_table.table(students, student => student.id, @columns, default_sort: "name")
 
@@ -51,10 +58,51 @@ view RosterTable(course_id: Text, students: List<RosterRow>) {
         </div>
         "earned" => <Seal letter={student.earned} is_earned={student.earned is not none}/>
         "target" => <Seal letter={student.target}/>
+        "actions" => <RemoveButton course_id={course_id} student={student}/>
         else => "{@table.cell_text(student, field)}"
       }
     }
   </DataTable>
+}
+
+view RemoveButton(course_id: Text, student: RosterRow) {
+  <button
+    class="ghost icon"
+    aria-label="Remove {student.name}"
+    on.click={
+      detail =
+        "They won't be able to open the course. Their work is kept, and you can let them back in."
+      if await dialog.confirm(
+        "Remove {student.name}?",
+        detail: detail,
+        accept: "Remove student",
+        is_destructive: true,
+      ) {
+        await Server.enrollment.set_removed(course_id, student.id, true)
+      }
+    }
+  >
+    <Icon name={icons.user_minus}/>
+  </button>
+}
+
+view RemovedStudents(course_id: Text, students: List<RosterRow>) {
+  <section>
+    <h2>"Removed"</h2>
+    <ul class="list">
+      for student in students {
+        <li>
+          <div>{student.name}<small>{student.email}</small></div>
+          <button
+            aria-label="Let {student.name} back in"
+            on.click={await Server.enrollment.set_removed(course_id, student.id, false)}
+          >
+            "Let back in"
+          </button>
+        </li>
+      }
+    </ul>
+  </section>
 }
 
 fn download_grades(students: [RosterRow]) {
