@@ -19,7 +19,7 @@ test "a student joins by the code, however they type it" with test_tabs {
     expect tab.texts(css(".bundle .seal")) == ["A", "B", "C"]
     expect not tab.is_visible("Settings")
     tab.visit(tab.address().replace("progress", "grades"))
-    expect tab.count(css(".bundle")) == 3 and not tab.is_visible("Change grades")
+    expect tab.is_visible("That's only for the course's instructor.")
   })
 }
 

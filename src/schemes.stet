@@ -10,6 +10,11 @@ export query published(user: User, db: State, course_id: Text) -> Scheme {
   access.member(db, user, course_id).course.scheme
 }
 
+// Whether it's too late to make a grade harder.
+export query is_binding(user: User, db: State, course_id: Text) -> Bool {
+  access.instructor(db, user, course_id).has_work(db)
+}
+
 export mutation publish(
   user: User,
   edit db: State,

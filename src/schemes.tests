@@ -1,6 +1,6 @@
-import test_tabs { BrowserTab, css }
+import test_tabs { css }
 import server/scenarios
-import ../share/grades { bundle_of }
+import ../share/grades { bundle_of, lab }
 import ../share/scheme { scheme_of, usual_scheme }
 import ./classroom { published_course, unpublished_course }
 import ./main { play }
@@ -49,5 +49,21 @@ test "a form that's out of date doesn't overwrite the grades" {
     expect course.instructor.send(Server.schemes.publish(course.id, stale)) fails e
       and e.code == "changed_elsewhere"
     expect course.instructor.send(Server.schemes.published(course.id)) == usual_scheme()
+  })
+}
+
+test "easing a grade asks first, and then raises the grades that it reaches" with test_tabs {
+  play(() => {
+    course = published_course()
+    ann = course.enroll("Ann")
+    course.accept(ann, [course.post("Moss", lab)])
+    tab = course.open("grades")
+    tab.click("Change grades")
+    tab.type("labs for C", "1")
+    tab.click("Publish grades")
+    expect tab.is_visible("Change the grades for good?")
+    expect ann.open("progress").texts(css(".standing .seal"))[0] == "–"
+    tab.click("Publish")
+    expect ann.open("progress").texts(css(".standing .seal"))[0] == "C"
   })
 }

@@ -1,6 +1,7 @@
 // The form for a course's kinds of work, and for how many of each a grade takes.
 import editing { Draft }
 import icons { Icon }
+import widgets/dialog
 import widgets/toasts
 import ../../share/grades { Bundle, Count, KindId, Letter, Need }
 import ../../share/scheme { Kind, max_kinds, Scheme }
@@ -20,7 +21,7 @@ fn suggest(letter: Letter, labs: Count, essays: Count) -> Bundle {
   Bundle { letter, needs: [Need { kind: 1, count: labs }, Need { kind: 2, count: essays }] }
 }
 
-pub view SchemeEditor(course_id: Text, scheme: Scheme, on.close) {
+pub view SchemeEditor(course_id: Text, scheme: Scheme, is_binding: Bool, on.close) {
   var draft =
     Draft.of(scheme).preset((edit new) => if not scheme.is_published() { new.set(suggestion) })
 
@@ -29,11 +30,19 @@ pub view SchemeEditor(course_id: Text, scheme: Scheme, on.close) {
     edits={edit @draft}
     key={course_id}
     on.submit={
+      if is_binding and not await confirm_easing() { return }
       await Server.schemes.publish(course_id, form)
       toasts.show("The grades are published.", kind: :success)
       on.close()
     }
   >
+    <p class="alert">
+      if is_binding {
+        "Work has been handed in, so you can ease a grade or add one, but not make one harder."
+      } else {
+        "Check these with care. Once the first piece is handed in, a grade can only be made easier."
+      }
+    </p>
     <KindsEditor draft={edit @draft}/>
     <BundlesEditor draft={edit @draft}/>
     <footer>
@@ -43,6 +52,11 @@ pub view SchemeEditor(course_id: Text, scheme: Scheme, on.close) {
       }
     </footer>
   </form>
+}
+
+fn confirm_easing() -> Bool {
+  detail = "This can't be undone, since a grade can't be made harder again."
+  await dialog.confirm("Change the grades for good?", detail: detail, accept: "Publish")
 }
 
 view KindsEditor(edit draft: Draft<Scheme>) {
