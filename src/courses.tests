@@ -1,5 +1,6 @@
 import test_tabs { css, open_tab }
 import server/scenarios
+import ../share/grades { essay, lab }
 import ./account { join_by_form, joined }
 import ./classroom { published_course }
 import ./main { play }
@@ -51,5 +52,23 @@ test "a course's new title and its closing reach its students" with test_tabs {
       15s,
       () => student.has_text(css(".course-name"), "Field Ecology Closed"),
     )
+  })
+}
+
+test "a course's card shows a student their grade, and an instructor what's to mark"
+    with test_tabs {
+  play(() => {
+    course = published_course()
+    (ann, wolves) = (course.enroll("Ann"), course.post("Wolves", essay))
+    course.accept(ann, [course.post("Moss", lab), course.post("Pond", lab)])
+    ann.aim_for(:a)
+    for id in [copy wolves, course.post("Soil", lab), course.post("Tide", lab)] { ann.hand_in(id) }
+    course.mark(ann, wolves, :returned)
+    (student, instructor) = (ann.client.open_tab("/"), course.instructor.open_tab("/"))
+    expect student.texts(css(".badge")) == ["Earned C", "Aiming for A", "1 to revise"]
+    expect instructor.texts(css(".badge")) == ["Teaching", "2 to mark"]
+    student.click("Ecology with Ida")
+    instructor.click("Ecology with Ida")
+    expect student.texts(css("h1")) == ["Your grade"] and instructor.texts(css("h1")) == ["Marking"]
   })
 }

@@ -5,3 +5,4 @@
 .course-card a::after { content: ""; position: absolute; inset: 0 }
 .course-card:hover a { color: var(--primary-text) }
 .course-card > * { margin: 0 }
+.course-card .row { min-height: 2rem; margin-top: auto; padding-top: .5rem }

@@ -3,6 +3,8 @@ import icons { Icon }
 import router
 import widgets/dialog
 import ../../src/courses { CourseSummary }
+import ../../src/marking
+import ../../src/progress
 import ./layout { Field, HomeLayout }
 import ../../src/enrollment
 
@@ -43,7 +45,40 @@ view CourseCard(course: CourseSummary) {
       {course.instructor}
       if not course.details.term.is_blank() { " · {course.details.term}" }
     </p>
+    if course.is_teaching {
+      <MarkingGlance course_id={course.id}/>
+    } else {
+      <GradeGlance course_id={course.id}/>
+    }
   </article>
+}
+
+view MarkingGlance(course_id: Text) {
+  live waiting = Server.marking.list(course_id)
+
+  <div class="row">
+    <span class="badge">"Teaching"</span>
+    if @waiting is some(waiting) and not waiting.is_empty() {
+      <span class="badge warning">"{waiting.size} to mark"</span>
+    }
+  </div>
+}
+
+view GradeGlance(course_id: Text) {
+  live standing = Server.progress.standing(course_id, none)
+
+  <div class="row">
+    if @standing is some(standing) {
+      if standing.earned() is some(letter) {
+        <span class="badge success">"Earned {letter.label}"</span>
+      }
+      if standing.target_bundle() is some(target) {
+        <span class="badge primary">"Aiming for {target.letter.label}"</span>
+      }
+      to_revise = standing.kinds(:returned).size
+      if to_revise > 0 { <span class="badge warning">"{to_revise} to revise"</span> }
+    }
+  </div>
 }
 
 view JoinForm() {
