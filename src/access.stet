@@ -112,8 +112,3 @@ pub fn Instructor.has_work(self, db: State) -> Bool { db.versions.count_under(@c
 pub fn Instructor.has_work_for(self, db: State, assignment_id: Str) -> Bool {
   db.versions.count_under((@course_id, assignment_id)) > 0
 }
-
-// This includes the students who have been removed.
-pub fn Instructor.student_ids(self, db: State) -> List<Text> {
-  db.enrollments.all().under(@course_id).keys().map(key => key.1)
-}

@@ -5,8 +5,28 @@ import ../share/syllabus { Assignment, AssignmentDetails }
 import ./access
 import ./state { Course, SavedAssignment, State }
 
-export query list(user: User, db: State, course_id: Text) -> List<Assignment> {
-  access.instructor(db, user, course_id).as_member().assignments(db)
+// An assignment, and how many students' pieces for it have each status.
+pub data ListedAssignment {
+  assignment: Assignment,
+  accepted: Int,
+  waiting: Int,
+  returned: Int,
+  may_delete: Bool,
+}
+
+export query list(user: User, db: State, course_id: Text) -> List<ListedAssignment> {
+  instructor = access.instructor(db, user, course_id)
+  portfolios = instructor.current_portfolios(db)
+  instructor.as_member().assignments(db).map(assignment => {
+    statuses = portfolios.map(portfolio => portfolio.status(db, assignment.id))
+    ListedAssignment {
+      assignment,
+      accepted: statuses.count(status => status is :accepted),
+      waiting: statuses.count(status => status is :waiting),
+      returned: statuses.count(status => status is :returned),
+      may_delete: not instructor.has_work_for(db, assignment.id),
+    }
+  })
 }
 
 export mutation add(

@@ -1,6 +1,6 @@
 import test_tabs { css }
 import server/scenarios
-import ../share/grades { bundle_of, essay }
+import ../share/grades { bundle_of, essay, lab }
 import ../share/scheme { scheme_of }
 import ./classroom { published_course }
 import ./main { play }
@@ -39,5 +39,20 @@ test "every assignment is of a kind that its course has" {
     var labs_only = scheme_of([bundle_of(:a, 3, 0)])
     labs_only.kinds.truncate(1)
     expect course.publish(labs_only) fails e and e.message.contains("“Wolves”")
+  })
+}
+
+test "each assignment shows how the class is getting on with it" with test_tabs {
+  play(() => {
+    course = published_course()
+    (pond, _) = (course.post("Pond", lab), course.post("Soil", lab))
+    for name in ["Ann", "Bo", "Cy"] { course.accept(course.enroll(name), [copy pond]) }
+    for name in ["Di", "Ed"] { course.enroll(name).hand_in(pond) }
+    flo = course.enroll("Flo")
+    flo.hand_in(pond)
+    course.mark(flo, pond, :returned)
+    tab = course.open("assignments")
+    expect tab.texts(css("li .badge")) == ["3 accepted", "2 to mark", "1 returned"]
+    expect tab.is_disabled("Delete Pond") and not tab.is_disabled("Delete Soil")
   })
 }

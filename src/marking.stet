@@ -9,13 +9,7 @@ import ./state { State }
 export query list(user: User, db: State, course_id: Text) -> List<WaitingPiece> {
   instructor = access.instructor(db, user, course_id)
   member = instructor.as_member()
-  var waiting = List<WaitingPiece>()
-  for student_id in instructor.student_ids(db) {
-    portfolio = access.portfolio(db, member, student_id)
-    if not portfolio.enrollment.is_removed { waiting += waiting_in(db, member, portfolio) }
-  }
-
-  in_marking_order(waiting)
+  in_marking_order(instructor.current_portfolios(db).flat_map(it => waiting_in(db, member, it)))
 }
 
 fn waiting_in(db: State, member: Member, portfolio: Portfolio) -> List<WaitingPiece> {

@@ -29,6 +29,16 @@ pub fn portfolio(db: State, asker: Member, student_id: Str) -> Portfolio {
   Portfolio { course_id, student_id, enrollment, reader }
 }
 
+// This includes the students who have been removed.
+pub fn Instructor.portfolios(self, db: State) -> List<Portfolio> {
+  asker = @as_member()
+  db.enrollments.all().under(@course_id).keys().map(key => portfolio(db, asker, key.1))
+}
+
+pub fn Instructor.current_portfolios(self, db: State) -> List<Portfolio> {
+  @portfolios(db).filter(it => not it.enrollment.is_removed)
+}
+
 pub fn Portfolio.newest_number(self, db: State, assignment_id: Str) -> Int {
   db.newest_number((@course_id, assignment_id, @student_id))
 }

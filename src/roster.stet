@@ -25,7 +25,7 @@ pub RosterRow is fields.Fields
 export query list(user: User, db: State, course_id: Text) -> List<RosterRow> {
   instructor = access.instructor(db, user, course_id)
   member = instructor.as_member()
-  instructor.student_ids(db).map(id => row_for(db, member, access.portfolio(db, member, id)))
+  instructor.portfolios(db).map(portfolio => row_for(db, member, portfolio))
 }
 
 fn row_for(db: State, member: Member, portfolio: Portfolio) -> RosterRow {

@@ -71,7 +71,7 @@ test "an assignment that has work can't be deleted, or count as another kind" {
     course = published_course()
     (ida, pond) = (copy course.instructor, course.post("Pond", lab))
     course.enroll("Ann").hand_in(pond)
-    shown = copy ida.send(Server.assignments.list(course.id))[0]
+    shown = copy ida.send(Server.assignments.list(course.id))[0].assignment
     as_essay = calls.Edit.of(shown.details, AssignmentDetails { ..shown.details, kind: essay })
     expect ida.send(Server.assignments.update(course.id, pond, as_essay)) fails e
       and e.message.ends_with("so its kind can't change.")

@@ -4,8 +4,7 @@ import icons { Icon }
 import locale
 import widgets/dialog
 import ../../share/scheme { count_of, Kind, Scheme }
-import ../../share/syllabus { Assignment }
-import ../../src/assignments
+import ../../src/assignments { ListedAssignment }
 import ../../src/schemes
 import ./assignment_dialogs { EditAssignmentDialog, NewAssignmentDialog }
 import ./bundle_card { KindHeading }
@@ -35,12 +34,12 @@ view AssignmentsScreen(course_id: Text) at "/courses/{course_id}/assignments" in
       course_id={course_id}
       scheme={@scheme}
       kind={kind}
-      posted={@posted.filter(it => it.details.kind == kind.id)}
+      posted={@posted.filter(it => it.assignment.details.kind == kind.id)}
     />
   }
 }
 
-view KindSection(course_id: Text, scheme: Scheme, kind: Kind, posted: List<Assignment>) {
+view KindSection(course_id: Text, scheme: Scheme, kind: Kind, posted: List<ListedAssignment>) {
   live most_needed = scheme.bundles.map(bundle => count_of(bundle, kind.id)).max() else 0
   var is_adding = false
 
@@ -55,8 +54,8 @@ view KindSection(course_id: Text, scheme: Scheme, kind: Kind, posted: List<Assig
       <button on.click={@is_adding = true}><Icon name={icons.plus}/>"New {kind.singular}"</button>
     </header>
     <ul class="list">
-      for assignment in posted {
-        <AssignmentRow course_id={course_id} scheme={scheme} assignment={assignment}/>
+      for listed in posted key listed.assignment.id {
+        <AssignmentRow course_id={course_id} scheme={scheme} listed={listed}/>
       }
     </ul>
     if @is_adding {
@@ -70,22 +69,24 @@ view KindSection(course_id: Text, scheme: Scheme, kind: Kind, posted: List<Assig
   </section>
 }
 
-view AssignmentRow(course_id: Text, scheme: Scheme, assignment: Assignment) {
-  live title = assignment.details.title
-  live decision = calls.deciding_on(assignment)
+view AssignmentRow(course_id: Text, scheme: Scheme, listed: ListedAssignment) {
+  live title = listed.assignment.details.title
+  live decision = calls.deciding_on(listed.assignment)
   var is_editing = false
 
   <li>
     <div>
       <strong>{@title}</strong>
-      if assignment.details.due is some(due) { <small>"Due {locale.date_time(due)}"</small> }
+      if listed.assignment.details.due is some(due) { <small>"Due {locale.date_time(due)}"</small> }
     </div>
+    <Tally listed={listed}/>
     <button class="ghost icon" aria-label="Edit {@title}" on.click={@is_editing = true}>
       <Icon name={icons.pencil}/>
     </button>
     <button
       class="ghost icon"
       aria-label="Delete {@title}"
+      disabled={not listed.may_delete}
       on.click={
         if await dialog.confirm("Delete “{@title}”?", accept: "Delete", is_destructive: true) {
           await Server.assignments.delete(course_id, @decision.seen)
@@ -98,9 +99,23 @@ view AssignmentRow(course_id: Text, scheme: Scheme, assignment: Assignment) {
       <EditAssignmentDialog
         course_id={course_id}
         scheme={scheme}
-        assignment={assignment}
+        assignment={listed.assignment}
         on.close={@is_editing = false}
       />
     }
   </li>
+}
+
+view Tally(listed: ListedAssignment) {
+  <span class="row wide-only">
+    if listed.accepted > 0 {
+      <span class="badge success">"{listed.accepted} accepted"</span>
+    }
+    if listed.waiting > 0 {
+      <span class="badge primary">"{listed.waiting} to mark"</span>
+    }
+    if listed.returned > 0 {
+      <span class="badge warning">"{listed.returned} returned"</span>
+    }
+  </span>
 }
