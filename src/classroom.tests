@@ -9,6 +9,7 @@ import ../share/syllabus { AssignmentDetails, CourseDetails }
 import ./assignments
 import ./courses
 import ./enrollment
+import ./handing_in
 import ./people { invited }
 import ./progress
 import ./schemes
@@ -76,7 +77,7 @@ pub fn Learner.history(self, assignment_id: Str) -> History {
 // The call that their page would make now.
 pub fn Learner.handing_in(self, assignment_id: Str, text: Str) -> ExportCall<()> {
   follows = Seen<Int>.of(@history(assignment_id).versions.size)
-  Server.work.hand_in(@course_id, assignment_id, follows, text)
+  Server.handing_in.send(@course_id, assignment_id, follows, text, none)
 }
 
 pub fn Learner.hand_in(self, assignment_id: Str, text: Str = "My answer.") {

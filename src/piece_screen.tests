@@ -1,5 +1,5 @@
 import test_tabs { css }
-import server/scenarios { becomes_true, wait }
+import server/scenarios { anonymous, becomes_true, wait }
 import ../share/grades { lab }
 import ./classroom { published_course }
 import ./main { play }
@@ -76,5 +76,25 @@ test "late work is taken and flagged, until the course closes" {
     expect tab.is_visible("Late") and tab.is_visible("Revise")
     course.close_at(Clock.now())
     expect becomes_true(15s, () => not tab.is_visible("Revise"))
+  })
+}
+
+test "each version has its own file, which only its author and their instructor can fetch" {
+  play(() => {
+    course = published_course()
+    (ann, bo, pond) = (course.enroll("Ann"), course.enroll("Bo"), course.post("Pond", lab))
+    tab = ann.open("work/{pond}")
+    for (number, name) in [(1, "frogs.txt"), (2, "toads.txt")] {
+      tab.add_file(name, "text/plain", "All about {name}")
+      tab.type("Attach a file", name)
+      tab.click("Hand in version {number}")
+      expect becomes_true(15s, () => tab.texts(css(".attachment")) == [name])
+      tab.click("Revise")
+    }
+
+    address = course.open("marking/{pond}/{ann.id}/1").attribute("frogs.txt", "href") else ""
+    expect course.instructor.get(address).body == "All about frogs.txt"
+    expect ann.client.get(address).body == "All about frogs.txt"
+    expect bo.client.get(address).status() == 403 and anonymous().get(address).status() == 401
   })
 }

@@ -1,11 +1,13 @@
 // The server's routes.
 import server/backend
 import server/http
+import server/verbs { Verbs }
 import ./account
 import ./account_mail
 import ./assignments
 import ./courses
 import ./enrollment
+import ./handing_in
 import ./marking
 import ./people
 import ./progress
@@ -29,6 +31,7 @@ pub fn add(edit router: backend.Router) {
   assignments.add_routes(edit router)
   courses.add_routes(edit router)
   enrollment.add_routes(edit router)
+  handing_in.add_routes(edit router)
   marking.add_routes(edit router)
   people.add_routes(edit router)
   progress.add_routes(edit router)
@@ -37,6 +40,10 @@ pub fn add(edit router: backend.Router) {
   schemes.add_routes(edit router)
   verdicts.add_routes(edit router)
   work.add_routes(edit router)
+  router.stream(
+    "GET /attachments/:course_id/:assignment_id/:student_id/:number",
+    work.send_attachment,
+  )
   backend.add_sign_out(edit router, database)
   router.background(() => account_mail.send_codes(database))
   router.background(() => account_mail.send_links(database))

@@ -2,6 +2,8 @@
 // the reply is sent. rules.stet has the rules that every change has to follow.
 part rules
 
+import server/attachments
+import server/backend_uploads { SavedFile }
 import server/members
 import server/private_rows { Private, Reader }
 import server/saved_state
@@ -44,7 +46,7 @@ pub EnrollmentIndexes is store.Indexes<(Text, Text), Enrollment> {
 
 pub data SavedAssignment { details: AssignmentDetails }
 
-pub data Version { text: Writing, handed_in_at: Moment }
+pub data Version { text: Writing, attachment: SavedFile? = none, handed_in_at: Moment }
 pub data Verdict { outcome: Outcome, feedback: Feedback, given_at: Moment }
 
 // A course, an assignment and a student.
@@ -113,4 +115,6 @@ pub const store_options: saved_state.Options = saved_state.Options {
     names: :confirmed_emails,
     top_role: Role.admin.rank(),  // An admin who leaves can then be removed by another.
   },
+  // No version is ever erased, so without a quota one student could fill the disk.
+  files: attachments.Options { max_bytes_per_owner: 2_000_000_000, max_files_per_owner: 5_000 },
 }

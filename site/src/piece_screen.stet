@@ -1,16 +1,12 @@
 // Where a student writes a piece, reads its verdicts and revises it.
-import calls
-import drafts
-import editing { Draft }
 import icons { Icon }
 import locale
-import widgets/toasts
-import ../../share/pieces { Writing }
 import ../../src/courses
-import ../../src/work { History, Version }
+import ../../src/work { History }
 import ./course_layout { CourseLayout }
+import ./hand_in_form { HandInForm }
 import ./status_badge { StatusBadge }
-import ./version_reader { Instructions, length_in_words, Verdicts, VersionReader }
+import ./version_reader { Instructions, Verdicts, VersionReader }
 
 view PieceScreen(
   course_id: Text,
@@ -67,39 +63,4 @@ view HandedIn(history: History) {
   if history.versions.first_where(it => it.number == @number) is some(version) {
     <VersionReader history={history} version={version} on.select={@number = value}/>
   }
-}
-
-// A revision starts from the text of the newest version.
-view HandInForm(course_id: Text, assignment_id: Text, newest: Version?, on.close) {
-  live follows = newest?.number else 0
-  live decision = calls.deciding_on(@follows)
-  var draft = Draft<Writing>.blank()
-    .preset((edit new) => if newest is some(version) { new.set(version.text) })
-
-  <form
-    edits={edit @draft}
-    key={assignment_id}
-    on.submit={
-      await Server.work.hand_in(course_id, assignment_id, @decision.seen, form)
-      form.reset()
-      toasts.show("Your work is handed in.", kind: :success)
-      await on.close()
-    }
-  >
-    <div>
-      <textarea
-        aria-label="Your work"
-        placeholder="Write or paste your work here."
-        value={edit @draft}
-      ></textarea>
-    </div>
-    <drafts.Autosave name="your work"/>
-    <div class="row">
-      <button class="primary">"Hand in version {@follows + 1}"</button>
-      if newest is not none {
-        <button type="button" on.click={on.close()}>"Finish later"</button>
-      }
-      <small class="muted end">{length_in_words(@draft.text())}</small>
-    </div>
-  </form>
 }

@@ -11,3 +11,5 @@
 .accepted { --edge: var(--success) }
 .returned { --edge: var(--warning) }
 .corrected { --edge: var(--border); color: var(--muted-foreground) }
+
+.attachment { display: flex; align-items: center; gap: .5rem; font: 500 1rem var(--font-sans); overflow-wrap: anywhere }

@@ -1,4 +1,5 @@
 // A piece's versions and verdicts, as both its author and their instructor read them.
+import icons { Icon }
 import locale
 import extra/diff_view
 import extra/prose_diff
@@ -45,8 +46,23 @@ pub view VersionReader(history: History, version: Version, on.select: Int) {
       } else {
         <p class="writing">{version.text}</p>
       }
+      <AttachmentLink history={history} version={version}/>
     </div>
   </tabs.Panel>
+}
+
+view AttachmentLink(history: History, version: Version) {
+  name = version.attachment_name else return
+  History { course_id, assignment, student_id, .. } = history
+
+  <a
+    class="attachment"
+    href="/attachments/{course_id}/{assignment.id}/{student_id}/{version.number}"
+    target="_blank"
+  >
+    <Icon name={icons.paperclip}/>
+    {name}
+  </a>
 }
 
 // The verdict that stands comes first, and then any that it corrected.

@@ -1,0 +1,67 @@
+// Handing in a new version of a piece.
+import calls { Seen }
+import unicode
+import server/backend { After, Tx, User }
+import server/backend_uploads { SavedFile }
+import server/private_rows { Private }
+import ../share/pieces { Writing }
+import ./access
+import ./state { owner_of_work, State, Version }
+
+// `follows` is the newest version that the student knew of. Without it, a request that was held up
+// could become the newest version, in place of one that they sent later.
+export mutation send(
+  _: User,
+  course_id: Text,
+  assignment_id: Text,
+  follows: Seen<Int>,
+  text: Writing,
+  attachment: calls.Upload<10_000_000>?,
+) -> After<HandIn, ()> {
+  After(HandIn { course_id, assignment_id, follows, text, attachment })
+}
+
+data HandIn {
+  course_id: Text,
+  assignment_id: Text,
+  follows: Seen<Int>,
+  text: Writing,
+  attachment: calls.Upload<10_000_000>?,
+}
+
+// This is the transaction, which runs once any attachment is on the disk.
+HandIn is backend_uploads.Change {
+  fn save(self, user: User, edit db: State, edit tx: Tx, attachment: SavedFile?) {
+    member = access.student(db, user, @course_id)
+    portfolio = access.portfolio(db, member, user.id)
+    _ = member.assignment(db, @assignment_id)
+    if member.course.details.is_closed(tx.now) {
+      fail calls.invalid("This course has closed, so no more work can be handed in.")
+    }
+
+    newest = portfolio.newest_number(db, @assignment_id)
+    @follows.check_unchanged(
+      newest,
+      message: "You've handed in another version since this page was opened.",
+    )
+    if portfolio.status(db, @assignment_id) is :accepted {
+      fail calls.invalid("This has been accepted, so there's nothing more to hand in.")
+    }
+
+    version = Version { text: @text, attachment, handed_in_at: tx.now }
+    check_is_new(version, portfolio.version(db, @assignment_id, newest))
+    db.versions.insert(
+      (@course_id, @assignment_id, user.id, newest + 1),
+      Private(owner_of_work(@course_id, user.id), version),
+    )
+  }
+}
+
+fn check_is_new(version: Version, previous: Version?) {
+  if version.attachment is not none { return }
+  text = unicode.trim(version.text)
+  if text.is_empty() { fail calls.invalid("There's nothing to hand in yet.") }
+  if previous is some(last) and unicode.trim(last.text) == text {
+    fail calls.invalid("This is the same as your last version.")
+  }
+}
