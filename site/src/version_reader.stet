@@ -59,6 +59,7 @@ view AttachmentLink(history: History, version: Version) {
     class="attachment"
     href="/attachments/{course_id}/{assignment.id}/{student_id}/{version.number}"
     target="_blank"
+    rel="external"
   >
     <Icon name={icons.paperclip}/>
     {name}

@@ -75,7 +75,7 @@ test "an assignment that has work can't be deleted, or count as another kind" {
     as_essay = calls.Edit.of(shown.details, AssignmentDetails { ..shown.details, kind: essay })
     expect ida.send(Server.assignments.update(course.id, pond, as_essay)) fails e
       and e.message.ends_with("so its kind can't change.")
-    expect ida.send(Server.assignments.delete(course.id, calls.Seen.of(shown))) fails e
+    expect ida.send(Server.assignments.delete(course.id, Seen.of(shown))) fails e
       and e.message.ends_with("so it can't be deleted.")
   })
 }
