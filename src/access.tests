@@ -1,9 +1,19 @@
+import calls { Seen }
 import server/access_test { Customer }
-import server/scenarios { anonymous }
+import server/scenarios { TestClient, anonymous }
 import server/two_worlds
+import ../share/grades { lab }
+import ../share/scheme { usual_scheme }
 import ./account { joined, signed_in }
+import ./assignments
+import ./classroom { Classroom, Learner, published_course, unpublished_course }
+import ./enrollment
+import ./handing_in
 import ./main { play }
 import ./people { invited }
+import ./progress
+import ./verdicts { Reading }
+import ./work
 
 // This fails if a user can see or change what's another's, or use what's only for admins. It finds
 // each export by itself.
@@ -12,6 +22,9 @@ test "each route keeps users apart" with scenarios {
   access_test.run(play, set_up_users, [
     :shared("/_calls/account/join"),
     :shared("/_calls/reset/*"),
+    :shared_input("POST /_calls/enrollment/join", "code"),  // A code works for whoever has it.
+    // Someone who is removed from one course keeps their others. roster.tests covers this route.
+    :outlives_removal("/_calls/courses/mine"),
   ])
 }
 
@@ -30,17 +43,124 @@ test "a student can't tell what another's email address is" with scenarios {
   })
 }
 
-// This is called for each of two instructors, on one server.
+test "a classmate can't tell that a student has handed in work" with scenarios {
+  set_time_limit(5m)
+  two_worlds.run(play, worlds => {
+    (_, ann, pond, outsiders) = class_with_outsiders()
+    call = ann.handing_in(pond, "Frogs.")
+    _ = worlds.secretly(owner: ann.client, outsiders: outsiders, () => ann.client.post_call(call))
+    pry(ann, pond, outsiders)
+  })
+}
+
+test "a classmate can't tell what a student's verdict was" with scenarios {
+  set_time_limit(5m)
+  two_worlds.run(play, worlds => {
+    (course, ann, pond, outsiders) = class_with_outsiders()
+    ann.hand_in(pond)
+    _ = worlds.secretly_either(
+      owner: course.instructor,
+      outsiders: outsiders,
+      () => course.instructor.post_call(ann.marking(pond, :accepted, "Splendid.")),
+      () => course.instructor.post_call(ann.marking(pond, :returned, "Try again.")),
+    )
+    pry(ann, pond, outsiders)
+  })
+}
+
+test "a classmate can't tell what a student's target is" with scenarios {
+  set_time_limit(5m)
+  two_worlds.run(play, worlds => {
+    (course, ann, pond, outsiders) = class_with_outsiders()
+    _ = worlds.secretly_either(
+      owner: ann.client,
+      outsiders: outsiders,
+      () => ann.client.post_call(Server.progress.choose_target(course.id, :a)),
+      () => ann.client.post_call(Server.progress.choose_target(course.id, :c)),
+    )
+    pry(ann, pond, outsiders)
+  })
+}
+
+// Returns a course, Ann, an assignment, and a classmate and an admin who mustn't learn about her.
+fn class_with_outsiders() -> (Classroom, Learner, Text, List<TestClient>) {
+  course = published_course()
+  (ann, bo, pond) = (course.enroll("Ann"), course.enroll("Bo"), course.post("Pond", lab))
+
+  // The first hand-in that a server ever gets takes a few milliseconds longer, which would show in
+  // its time. That mustn't be the secret one.
+  bo.hand_in(course.post("Moss", lab))
+  (course, ann, pond, [bo.client, signed_in("admin")])
+}
+
+// These calls need several ids that agree, which two_worlds can't make up.
+fn pry(student: Learner, assignment_id: Str, outsiders: [TestClient]) {
+  course_id = student.course_id
+  reading = Reading {
+    course_id,
+    assignment_id,
+    student_id: student.id,
+    number: 1,
+    verdict_count: 0,
+  }
+
+  for outsider in outsiders {
+    expect outsider.send(Server.work.history(course_id, assignment_id, student.id)) fails _
+    expect outsider.send(Server.progress.standing(course_id, student.id)) fails _
+    expect outsider.send(Server.verdicts.give(Seen.of(reading), :accepted, "")) fails _
+    expect outsider.get("/attachments/{course_id}/{assignment_id}/{student.id}/1").status() is 403
+      | 404
+    _ = outsider.post_call(
+      Server.handing_in.send(course_id, assignment_id, Seen.of(0), "Frogs.", none)
+    )
+  }
+}
+
+// What a student may use is listed after `except`, so that a route that's added later is refused.
+const not_for_students = """
+  /_calls/* except /_calls/account/* /_calls/reset/* /_calls/session /_calls/sign_out /_calls/live
+  /_calls/courses/mine /_calls/courses/one /_calls/enrollment/join /_calls/schemes/published
+  /_calls/progress/* /_calls/work/* /_calls/handing_in/*
+  """
+
+// This is called twice, to set up two courses on one server.
 fn set_up_users(name: Str) -> Customer {
   (signed_out, admin) = (joined("old-{name}"), signed_in("admin"))
   expect signed_out.post("/_calls/sign_out", "").status() == 204
-  (instructor, _) = invited(name, :instructor)
-  (leaver, leaver_id) = invited("left-{name}", :admin)
+  course = unpublished_course(name)
+  var scheme = usual_scheme()
+  scheme.kinds[0].plural = "{name} labs"
+  course.publish(scheme)
+
+  (student, leaver) = (course.enroll("student-{name}"), course.enroll("left-{name}"))
+  (pond, _) = (course.post("Pond of {name}", lab), course.post("Soil of {name}", lab))
+  file: calls.Upload<10_000_000> = calls.Upload {
+    client_file_name: "{name}.txt",
+    client_content_type: "text/plain",
+    bytes: name.bytes,
+  }
+
+  for author in [copy student, copy leaver] {
+    author.client.send(Server.handing_in.send(course.id, pond, Seen.of(0), "By {name}", file))
+    expect author.client.get("/attachments/{course.id}/{pond}/{author.id}/1").status() == 200
+    course.mark(author, pond, :returned, "For {name}")
+  }
+
+  student.hand_in(course.post("Moss of {name}", lab), "By {name}")
+  _ = course.post("Spare of {name}", lab)
+  spare = copy course.instructor.send(Server.assignments.list(course.id))[3].assignment
+  course.instructor.send(Server.assignments.delete(course.id, Seen.of(spare)))
+
   Customer {
-    people: [instructor],
-    staff: [copy admin],
+    people: [copy course.instructor, copy student.client],
+    staff: [admin],
     staff_only: ["/_calls/people/*"],
-    refused: [(signed_out, "/_calls/account/my_name")],
-    leavers: [(leaver, admin.new_call(Server.people.set_disabled(leaver_id, true)))],
+    refused: [(signed_out, "/_calls/account/my_name"), (student.client, not_for_students)],
+    leavers: [
+      (
+        leaver.client,
+        course.instructor.new_call(Server.enrollment.set_removed(course.id, leaver.id, true)),
+      ),
+    ],
   }
 }
