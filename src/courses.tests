@@ -72,3 +72,14 @@ test "a course's card shows a student their grade, and an instructor what's to m
     expect student.texts(css("h1")) == ["Your grade"] and instructor.texts(css("h1")) == ["Marking"]
   })
 }
+
+test "students see the name that their instructor has changed to" with test_tabs {
+  play(() => {
+    course = published_course()
+    tab = course.instructor.open_tab("/account")
+    expect not tab.is_visible("People")
+    tab.type("Your name", "Dr. Okonkwo")
+    tab.click("Change name")
+    expect course.enroll("Ann").client.open_tab("/").texts(css(".course-card p")) == ["Dr. Okonkwo"]
+  })
+}

@@ -1,17 +1,15 @@
 // A user's own account.
-import ../../src/account
+import editing { Draft }
+import ../../src/account { UserName }
 import ./layout { Field, HomeLayout }
 
 view AccountScreen() at "/account" in HomeLayout {
-  live is_admin = await Server.account.is_admin()
+  live name = await Server.account.my_name()
   var is_changed = false
 
   <title>"Your account"</title>
-  <header>
-    <h1>"Your account"</h1>
-    <a class="button" href="/">"Your courses"</a>
-    if @is_admin { <a class="button" href="/people">"People"</a> }
-  </header>
+  <header><h1>"Your account"</h1></header>
+  <NameForm name={@name}/>
   <form
     class="card short-form"
     on.submit={
@@ -39,5 +37,14 @@ view AccountScreen() at "/account" in HomeLayout {
     <p role="status">
       if @is_changed { "Your password has been changed." }
     </p>
+  </form>
+}
+
+view NameForm(name: UserName) {
+  var draft = Draft.of(name)
+
+  <form class="card short-form" edits={edit @draft} key={1} on.submit={await Server.account.rename(form)}>
+    <Field label="Your name" value={edit @draft} required autocomplete="name"/>
+    <button>"Change name"</button>
   </form>
 }

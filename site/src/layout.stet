@@ -1,6 +1,7 @@
 // What the screens share.
 import avatar { Avatar }
 import icons { Icon }
+import router
 import widgets/dialog
 import widgets/toasts
 import ../../src/account
@@ -30,12 +31,19 @@ pub view VisitorLayout(children: view()) in Layout {
 // Goes around the screens that need an account, and aren't part of a course.
 pub view HomeLayout(children: view()) in Layout {
   live name = await Server.account.my_name()
+  live is_admin = await Server.account.is_admin()
 
   task live { await Server.follow_changes() }
 
   <div class="shell">
     <header>
       <Brand/>
+      <nav>
+        <a href="/" aria-current={if router.segments().is_empty() { "page" }}><Icon name={icons.library}/>"Courses"</a>
+        if @is_admin {
+          <a href="/people" aria-current={if router.segments().first() == "people" { "page" }}><Icon name={icons.users}/>"People"</a>
+        }
+      </nav>
       <AccountLinks name={@name}/>
     </header>
     <main class="flow">children()</main>

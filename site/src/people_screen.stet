@@ -8,8 +8,7 @@ view PeopleScreen() at "/people" in HomeLayout {
   live everyone = await Server.people.list()
 
   <title>"People"</title>
-  <nav><a href="/account">"Back"</a></nav>
-  <h1>"People"</h1>
+  <header><h1>"People"</h1></header>
   <ul class="list">
     for person in @everyone { <PersonRow person={person}/> }
   </ul>
