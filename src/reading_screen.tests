@@ -46,6 +46,7 @@ test "a revision that arrives during the reading isn't shown in its place, or ma
     tab.click("Accept")
     expect tab.is_visible("Version 1 accepted") and tab.is_visible("Good frogs.")
     expect ann.history(pond).status is :waiting
+    expect ann.open("work/{pond}").has_text(css(".alert"), "An earlier version was accepted")
     tab.click("Read version 2")
     expect tab.texts(css(".paper")) == ["Toads."]
     expect tab.texts(css(".verdict strong")) == ["Version 1 accepted"]

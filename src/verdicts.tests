@@ -11,6 +11,8 @@ test "a piece is returned, revised and accepted, and is then final" {
     course = published_course()
     (ann, pond) = (course.enroll("Ann"), course.post("Pond", lab))
     ann.hand_in(pond, "Frogs.")
+    expect ann.client.send(ann.marking(pond, :accepted, "")) fails e
+      and e.message == "That's only for the course's instructor."
     expect course.mark(ann, pond, :returned, " ") fails e and e.field == "feedback"
     course.mark(ann, pond, :returned, "Count them.")
     expect ann.history(pond).status is :returned

@@ -2,7 +2,7 @@
 import icons { Icon }
 import locale
 import ../../src/courses
-import ../../src/work { History }
+import ../../src/work { History, Version }
 import ./course_layout { CourseLayout }
 import ./hand_in_form { HandInForm }
 import ./status_badge { StatusBadge }
@@ -39,6 +39,9 @@ view PieceScreen(
       if @course.is_closed {
         <p class="alert">"This course has closed, so no more work can be handed in."</p>
       }
+      if @history.status is :waiting and @history.versions.any(is_accepted) {
+        <p class="alert">"An earlier version was accepted, but you'd handed in a newer one by then. This will count once that's accepted too."</p>
+      }
       if @is_writing {
         <HandInForm
           course_id={course_id}
@@ -56,6 +59,8 @@ view PieceScreen(
     </aside>
   </div>
 }
+
+fn is_accepted(version: Version) -> Bool { version.verdicts.last()?.outcome is some(:accepted) }
 
 view HandedIn(history: History) {
   var number: Int = history.versions.size
