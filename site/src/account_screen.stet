@@ -43,7 +43,12 @@ view AccountScreen() at "/account" in HomeLayout {
 view NameForm(name: UserName) {
   var draft = Draft.of(name)
 
-  <form class="card short-form" edits={edit @draft} key={1} on.submit={await Server.account.rename(form)}>
+  <form
+    class="card short-form"
+    edits={edit @draft}
+    key={1}
+    on.submit={await Server.account.rename(form)}
+  >
     <Field label="Your name" value={edit @draft} required autocomplete="name"/>
     <button>"Change name"</button>
   </form>

@@ -39,9 +39,13 @@ pub view HomeLayout(children: view()) in Layout {
     <header>
       <Brand/>
       <nav>
-        <a href="/" aria-current={if router.segments().is_empty() { "page" }}><Icon name={icons.library}/>"Courses"</a>
+        <a href="/" aria-current={if router.segments().is_empty() { "page" }}>
+          <Icon name={icons.library}/>"Courses"
+        </a>
         if @is_admin {
-          <a href="/people" aria-current={if router.segments().first() == "people" { "page" }}><Icon name={icons.users}/>"People"</a>
+          <a href="/people" aria-current={if router.segments().first() == "people" { "page" }}>
+            <Icon name={icons.users}/>"People"
+          </a>
         }
       </nav>
       <AccountLinks name={@name}/>

@@ -1,6 +1,6 @@
 // The admins' list of accounts. For anyone else the query is refused, and they get the error page.
-import extra/data_table { column, DataTable }
 import icons { Icon }
+import extra/data_table { column, DataTable }
 import widgets/menus { Menu, MenuItem }
 import ../../src/people { Person }
 import ../../src/roles { Role }
@@ -43,13 +43,17 @@ view PersonMenu(person: Person) {
   <Menu class="ghost icon" aria-label="Change {person.email}">
     view label() { <Icon name={icons.ellipsis}/> }
     for role in Role.all if role != person.role {
-      <MenuItem on.click={await Server.people.set_role(person.id, role)}>"Make {role.name}"</MenuItem>
+      <MenuItem on.click={await Server.people.set_role(person.id, role)}>
+        "Make {role.name}"
+      </MenuItem>
     }
     <MenuItem on.click={await Server.people.set_disabled(person.id, not person.is_disabled)}>
       if person.is_disabled { "Enable" } else { "Disable" }
     </MenuItem>
     if person.is_invited {
-      <MenuItem on.click={await Server.people.withdraw(person.id)}>"Withdraw the invitation"</MenuItem>
+      <MenuItem on.click={await Server.people.withdraw(person.id)}>
+        "Withdraw the invitation"
+      </MenuItem>
     }
   </Menu>
 }
@@ -69,7 +73,9 @@ view InvitationForm() {
       <select name="role" aria-label="Their role">
         for role in Role.all { <option value={role}>{role.name}</option> }
       </select>
-      <small>"An instructor can make courses. An admin can also demote or disable anyone, including you."</small>
+      <small>
+        "An instructor can make courses. An admin can also demote or disable anyone, including you."
+      </small>
     </label>
     <button class="primary">"Invite"</button>
   </form>

@@ -40,7 +40,9 @@ view PieceScreen(
         <p class="alert">"This course has closed, so no more work can be handed in."</p>
       }
       if @history.status is :waiting and @history.versions.any(is_accepted) {
-        <p class="alert">"An earlier version was accepted, but you'd handed in a newer one by then. This will count once that's accepted too."</p>
+        <p class="alert">
+          "An earlier version was accepted, but you'd handed in a newer one by then. This will count once that's accepted too."
+        </p>
       }
       if @is_writing {
         <HandInForm
