@@ -93,6 +93,16 @@ pub fn State.newest_number(self, piece: PieceKey) -> Int { @versions.count_under
 
 // Only the last verdict on the newest version counts.
 pub fn State.status(self, piece: PieceKey, reader: Reader) -> Status {
+  // A verdict on an older version never makes a piece accepted.
+  claim if result is :accepted {
+    any key: VerdictKey {
+      (key.0, key.1, key.2) == piece
+        and key.3 == @newest_number(piece)
+        and @verdicts.row(key) is some(stored)
+        and stored.read(reader)?.outcome is some(:accepted)
+    }
+  }
+
   (course_id, assignment_id, student_id) = piece
   newest = @newest_number(piece)
   if newest == 0 { return :not_started }
