@@ -98,3 +98,19 @@ test "each version has its own file, which only its author and their instructor 
     expect bo.client.get(address).status() == 403 and anonymous().get(address).status() == 401
   })
 }
+
+test "revising after the due date isn't late, and changes are from the version just before" {
+  play(() => {
+    course = published_course()
+    (ann, pond) = (course.enroll("Ann"), course.post("Pond", lab, due: Clock.now() + 1h))
+    for count in ["some", "nine", "twelve"] {
+      ann.hand_in(pond, "I saw {count} frogs.")
+      expect not ann.open("work/{pond}").is_visible("Late")
+      wait(2h)
+    }
+
+    tab = ann.open("work/{pond}")
+    tab.click("Show changes")
+    expect tab.has_text(css(".paper del"), "nine") and tab.has_text(css(".paper ins"), "twelve")
+  })
+}

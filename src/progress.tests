@@ -88,3 +88,17 @@ test "only a student can choose a target, and only one that's published" {
     expect course.instructor.send(aiming) fails e and e.kind is :forbidden
   })
 }
+
+test "a slot shows its due date only until the piece is started" {
+  play(() => {
+    course = published_course()
+    ann = course.enroll("Ann")
+    _ = course.post("Moss", lab, due: Clock.now() + 48h)
+    pond = course.post("Pond", lab, due: Clock.now() + 96h)
+    ann.hand_in(pond)
+    course.mark(ann, pond, :returned)
+    ann.aim_for(:c)
+    expect ann.open("progress").texts(css(".slot > *"))
+      == ["Pond", "Needs revision", "Moss", "Due Mar 3"]
+  })
+}
