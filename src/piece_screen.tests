@@ -102,11 +102,11 @@ test "each version has its own file, which only its author and their instructor 
 test "revising after the due date isn't late, and changes are from the version just before" {
   play(() => {
     course = published_course()
-    (ann, pond) = (course.enroll("Ann"), course.post("Pond", lab, due: Clock.now() + 1h))
+    (ann, pond) = (course.enroll("Ann"), course.post("Pond", lab, due: Clock.now() + 1m))
     for count in ["some", "nine", "twelve"] {
       ann.hand_in(pond, "I saw {count} frogs.")
       expect not ann.open("work/{pond}").is_visible("Late")
-      wait(2h)
+      wait(2m)
     }
 
     tab = ann.open("work/{pond}")
