@@ -37,3 +37,18 @@ Who may see and do what:
 | An admin | Every account's name, address and role, but no more of a course than anyone else | What an instructor may, and invite people, give roles and disable accounts |
 
 ## Other rules
+
+- The letters are A+ down to D, and a course offers any of them. A student who has completed no bundle has no grade, which is a dash on screen and a blank in the download.
+- A course has up to 8 kinds of work, and a count is from 0 to 99. A bundle takes at least one piece, and more of something than each bundle below it.
+- A kind can't be removed while it has assignments. A bundle may take more pieces than have been posted, and both the instructor and the students are shown that.
+- Work that's eased out of a bundle is kept, and easing a grade applies to everyone at once.
+- A student can change their target at any time, and can hand in work without one.
+- A student can revise as often as they like, even while a version awaits marking. A version that's blank or the same as the last is refused, unless it has a file.
+- A version has up to 60,000 characters, and one file of up to 10 MB, which isn't carried over to the next. An account can attach 2 GB or 5,000 files in all.
+- A due date refuses nothing. A piece whose first version came after it is shown as late, and counts as any other does.
+- Closing a course only stops work from being handed in. Its instructor can reopen it.
+- Returning work takes feedback, and accepting it doesn't.
+- An instructor can correct a verdict, which may lower a grade. The student sees both, and the later one stands.
+- After the pieces that would complete a bundle, the marking list has those that would do so along with the same student's other waiting work, and then the rest. Each group goes by when the newest version came, oldest first.
+- A removed student can't open the course or rejoin it by its code, and is left out of the marking list, the tallies and the download. Their work is kept, and their instructor can let them back in.
+- An instructor who loses that role keeps the courses that they have. A course can't be deleted or handed to someone else.
