@@ -36,6 +36,13 @@ pub fn Standing.earned(self) -> Letter? {
     }
   }
 
+  // Nobody is given less than a bundle that they've completed.
+  claim every bundle in @scheme.bundles {
+    if grades.meets_every_count(bundle, @kinds(:accepted)) {
+      result is some(letter) and not bundle.letter.is_above(letter)
+    }
+  }
+
   grades.earned(@scheme.bundles, @kinds(:accepted))
 }
 
