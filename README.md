@@ -17,7 +17,7 @@ That needs Node 22.15 or later, and prints any mail instead of sending it.
 `stet prove` proves these of the functions that work out grades (share/ and src/marking_order.stet):
 - A grade is the highest bundle whose every count is met by accepted pieces. Extra work of another kind never makes up for a shortfall.
 - What's missing from a bundle is exactly each kind's shortfall.
-- A change to the grades that passes the check for easing lowers nobody's grade.
+- A change to the grades that passes the check for easing lowers nobody's grade, and asks for no more of any kind of work, going by its name.
 - A piece is flagged as completing a bundle exactly when it would. Sorting the marking list puts the flagged pieces first, and loses none.
 
 It proves these of the server:

@@ -34,6 +34,8 @@ pub fn Scheme.describe(self, needs: [Need]) -> Text {
 
 // The form that's saved has its highest grade first, and one need for each kind in every bundle.
 pub fn Scheme.tidied(self) -> Scheme {
+  claim result.names_every_need()
+
   bundles = @bundles.sorted_by(bundle => Int(bundle.letter)).map(bundle => Bundle {
     letter: bundle.letter,
     needs: @kinds.map(kind => Need { kind: kind.id, count: count_of(bundle, kind.id) }),
@@ -85,13 +87,19 @@ fn asks_no_more(bundle: Bundle, other: Bundle) -> Bool {
   bundle.needs.all(need => need.count <= count_of(other, need.kind))
 }
 
+// Students know a kind by its name and not by its id, so renaming one changes what a grade takes.
+pub fn Scheme.keeps_names_of(self, earlier: Scheme) -> Bool {
+  @kinds.all(kind => earlier.kinds.all(was => was.id != kind.id or was == kind))
+}
+
 // Whether every grade in `earlier` is still offered, for no more of any kind of work.
 pub fn Scheme.honors(self, earlier: Scheme) -> Bool {
-  earlier.bundles.all(
-    promised => @bundles.any(
-      bundle => bundle.letter == promised.letter and asks_no_more(bundle, promised)
+  @keeps_names_of(earlier)
+    and earlier.bundles.all(
+      promised => @bundles.any(
+        bundle => bundle.letter == promised.letter and asks_no_more(bundle, promised)
+      )
     )
-  )
 }
 
 // A change that honors the earlier scheme lowers nobody's grade, whatever work they've done.
@@ -99,5 +107,31 @@ pub proof fn honoring_lowers_no_grade(earlier: Scheme, later: Scheme, accepted: 
   require later.honors(earlier)
   claim if grades.earned(earlier.bundles, accepted) is some(had) {
     grades.earned(later.bundles, accepted) is some(has) and not had.is_above(has)
+  }
+}
+
+// The same, as a student reads the grades. If one now takes 4 "essays", then it took at least 4 of
+// something that was called "essays" before.
+pub proof fn honoring_asks_no_more_by_name(earlier: Scheme, later: Scheme) {
+  require later.honors(earlier) and earlier.names_every_need()
+  claim every promised in earlier.bundles {
+    any bundle in later.bundles {
+      bundle.letter == promised.letter and every need in bundle.needs {
+        every kind in later.kinds {
+          if kind.id == need.kind and need.count > 0 {
+            earlier.kinds.has(kind)
+              and any was in promised.needs { was.kind == kind.id and was.count >= need.count }
+          }
+        }
+      }
+    }
+  }
+}
+
+pub spec fn Scheme.names_every_need(self) -> Bool {
+  every bundle in @bundles {
+    every need in bundle.needs {
+      any kind in @kinds { kind.id == need.kind }
+    }
   }
 }

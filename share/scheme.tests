@@ -14,6 +14,16 @@ pub fn usual_scheme() -> Scheme {
   scheme_of([bundle_of(:a, 3, 2), bundle_of(:b, 2, 1), bundle_of(:c, 2, 0)])
 }
 
+pub fn renamed(scheme: Scheme, id: KindId, singular: Str) -> Scheme {
+  kinds = scheme.kinds.map(kind => if kind.id == id {
+    Kind { id, singular, plural: "{singular}s" }
+  } else {
+    kind
+  })
+
+  Scheme { kinds, bundles: scheme.bundles }
+}
+
 test "a bundle is described in words" {
   var scheme = usual_scheme()
   scheme.kinds.push(Kind { id: 3, singular: "quiz", plural: "quizzes" })

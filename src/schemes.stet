@@ -27,9 +27,7 @@ export mutation publish(
   if entered.problem() is some(problem) { fail calls.invalid(problem) }
   scheme = entered.tidied()
   check_keeps_kinds(scheme, instructor.as_member().assignments(db))
-  if instructor.has_work(db) and not scheme.honors(course.scheme) {
-    fail calls.invalid("Work has been handed in, so no grade can be made harder or removed.")
-  }
+  if instructor.has_work(db) { check_honors(scheme, course.scheme) }
 
   db.courses.put(course_id, Course { ..course, scheme })
   scheme
@@ -40,4 +38,14 @@ fn check_keeps_kinds(scheme: Scheme, assignments: [Assignment]) {
   fail calls.invalid(
     "A kind of work can't be removed while it has assignments, such as “{orphan.details.title}”."
   )
+}
+
+fn check_honors(scheme: Scheme, promised: Scheme) {
+  if not scheme.keeps_names_of(promised) {
+    fail calls.invalid("Work has been handed in, so no kind of work can be renamed.")
+  }
+
+  if not scheme.honors(promised) {
+    fail calls.invalid("Work has been handed in, so no grade can be made harder or removed.")
+  }
 }

@@ -1,7 +1,7 @@
 import test_tabs { css }
 import server/scenarios
-import ../share/grades { bundle_of, lab }
-import ../share/scheme { scheme_of, usual_scheme }
+import ../share/grades { bundle_of, essay, lab }
+import ../share/scheme { renamed, scheme_of, usual_scheme }
 import ./classroom { published_course, unpublished_course }
 import ./main { play }
 
@@ -65,5 +65,41 @@ test "easing a grade asks first, and then raises the grades that it reaches" wit
     expect ann.open("progress").texts(css(".standing .seal"))[0] == "–"
     tab.click("Publish")
     expect ann.open("progress").texts(css(".standing .seal"))[0] == "C"
+  })
+}
+
+test "once work is in, an A of 4 labs and 1 essay can't be renamed into 4 essays and 1 lab" {
+  play(() => {
+    (course, promised) = (published_course(), scheme_of([bundle_of(:a, 4, 1)]))
+    swapped = renamed(renamed(promised, lab, "essay"), essay, "lab")
+    course.publish(swapped)
+    course.publish(promised)
+    course.enroll("Ann").hand_in(course.post("Pond", lab))
+
+    // A spare name would let them be swapped in three steps.
+    for changed in [swapped, renamed(promised, lab, "spare")] {
+      expect course.publish(changed) fails e
+        and e.message == "Work has been handed in, so no kind of work can be renamed."
+    }
+
+    expect course.instructor.send(Server.schemes.published(course.id)) == promised
+  })
+}
+
+test "once work is in, the form only lets a new kind be named" with test_tabs {
+  play(() => {
+    course = published_course()
+    course.enroll("Ann").hand_in(course.post("Pond", lab))
+    tab = course.open("grades")
+    tab.click("Change grades")
+    tab.click("Add a kind of work")
+    expect tab.count(css(".kind-row input[readonly]")) == 4
+    tab.type("Kind 3, singular", "quiz")
+    tab.type("Kind 3, plural", "quizzes")
+    tab.click("Add grade D")
+    tab.type("quizzes for D", "2")
+    tab.click("Publish grades")
+    tab.click("Publish")
+    expect tab.is_visible("2 quizzes")
   })
 }

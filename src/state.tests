@@ -1,7 +1,7 @@
 // These tests break each rule on purpose. The mutations never do, so nothing else would notice if a
 // rule were weakened or removed.
 import ../share/grades { bundle_of, essay, KindId, lab }
-import ../share/scheme { scheme_of }
+import ../share/scheme { renamed, scheme_of }
 
 // Ida teaches the course "bio". Ann takes it, and Rex has been removed from it. Ann's "moss" is
 // accepted, her "pond" is waiting, and nobody has started "soil".
@@ -102,6 +102,11 @@ test "no grade gets harder once work has been handed in" {
   expect not is_allowed("ida", db => set_labs_for_a(edit db, 4))
   expect not is_allowed("ida", db => db.courses.put("bio", course_of("ida")))
   expect not is_allowed("ida", db => db.courses.remove("bio"))
+  expect not is_allowed("ida", db => {
+    _ = db.courses.update("bio", course => {
+      course.scheme = renamed(course.scheme, lab, "thesis")
+    })
+  })
 
   var unstarted = State {}
   set_labs_for_a(edit unstarted, 3)

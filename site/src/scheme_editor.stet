@@ -38,12 +38,14 @@ pub view SchemeEditor(course_id: Text, scheme: Scheme, is_binding: Bool, on.clos
   >
     <p class="alert">
       if is_binding {
-        "Work has been handed in, so you can ease a grade or add one, but not make one harder."
+        "Work has been handed in, so you can ease a grade or add one, but not make one harder. "
+        "The kinds of work keep their names."
       } else {
-        "Check these with care. Once the first piece is handed in, a grade can only be made easier."
+        "Check these with care. Once the first piece is handed in, a grade can only be made easier, "
+        "and no kind of work can be renamed."
       }
     </p>
-    <KindsEditor draft={edit @draft}/>
+    <KindsEditor draft={edit @draft} promised={if is_binding { scheme } else { Scheme {} }}/>
     <BundlesEditor draft={edit @draft}/>
     <footer>
       <button class="primary">"Publish grades"</button>
@@ -59,7 +61,8 @@ fn confirm_easing() -> Bool {
   await dialog.confirm("Change the grades for good?", detail: detail, accept: "Publish")
 }
 
-view KindsEditor(edit draft: Draft<Scheme>) {
+// The kinds in `promised` can't be renamed.
+view KindsEditor(edit draft: Draft<Scheme>, promised: Scheme) {
   fn add_kind() {
     id = Random.below(1 << 50)
     @draft.kinds.add().id.set(id)
@@ -73,12 +76,14 @@ view KindsEditor(edit draft: Draft<Scheme>) {
 
   <h2>"Kinds of work"</h2>
   for i, kind in @draft.kinds {
+    is_fixed = promised.kinds.any(it => it.id == kind.id.value())
     <div class="kind-row">
       <span class="muted">"One"</span>
       <div>
         <input
           aria-label="Kind {i + 1}, singular"
           placeholder="quiz"
+          readonly={is_fixed}
           value={edit @draft.kinds[i].singular}
         />
       </div>
@@ -87,6 +92,7 @@ view KindsEditor(edit draft: Draft<Scheme>) {
         <input
           aria-label="Kind {i + 1}, plural"
           placeholder="quizzes"
+          readonly={is_fixed}
           value={edit @draft.kinds[i].plural}
         />
       </div>
