@@ -52,6 +52,10 @@ pub fn Portfolio.version(self, db: State, assignment_id: Str, number: Int) -> Ve
   stored.read(@reader)
 }
 
+pub fn Portfolio.verdict_count(self, db: State, assignment_id: Str, number: Int) -> Int {
+  db.verdicts.count_under((@course_id, assignment_id, @student_id, number))
+}
+
 // The verdicts on one version, oldest first.
 pub fn Portfolio.verdicts(self, db: State, assignment_id: Str, number: Int) -> List<Verdict> {
   stored = db.verdicts.all().under((@course_id, assignment_id, @student_id, number)).values()

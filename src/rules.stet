@@ -74,6 +74,16 @@ pub State is saved_state.Stored {
     kept_accepted = tx.keeps_rule("accepted work isn't replaced", replaces_nothing_accepted)
     proved require kept_accepted
   }
+
+  // Every change is proved to keep the numbering. So the rows only have to be walked as a new
+  // release starts, when `before` is empty.
+  fn invariants(before: State, after: State, edit checks: saved_state.Checks) {
+    has_no_gaps = before.versions.size() > 0 or after.has_no_gaps()
+    checks.guard_rule("versions and verdicts are numbered in order", has_no_gaps)
+    proved require if before.is_numbered_in_order() and has_no_gaps and checks.have_passed() {
+      after.is_numbered_in_order()
+    }
+  }
 }
 
 fn names_are_own(before: State, after: State, tx: saved_state.Tx) -> Bool {
@@ -143,10 +153,30 @@ fn hand_ins_are_allowed(before: State, after: State, tx: saved_state.Tx) -> Bool
 fn verdicts_are_allowed(before: State, after: State, tx: saved_state.Tx) -> Bool {
   after.verdicts.all_changes(
     before.verdicts,
-    ((course_id, assignment_id, student_id, number, _), _, _) => {
+    ((course_id, assignment_id, student_id, number, verdict_number), _, _) => {
+      version = (course_id, assignment_id, student_id, number)
       before.teaches(tx.user_id, course_id)
         and student_id != tx.user_id
-        and before.versions.has((course_id, assignment_id, student_id, number))
+        and before.versions.has(version)
+        and verdict_number == before.verdicts.count_under(version) + 1
     },
   )
+}
+
+fn State.has_no_gaps(self) -> Bool {
+  claim if result { @is_numbered_in_order() }
+
+  versions_have_none = @versions.keys_in(:all).all(key => {
+    count = @versions.count_under((key.0, key.1, key.2))
+    1 <= key.3 <= count and @versions.has((key.0, key.1, key.2, count))
+  })
+
+  verdicts_have_none = @verdicts.keys_in(:all).all(key => {
+    count = @verdicts.count_under((key.0, key.1, key.2, key.3))
+    1 <= key.4 <= count
+      and @verdicts.has((key.0, key.1, key.2, key.3, count))
+      and @versions.has((key.0, key.1, key.2, key.3))
+  })
+
+  versions_have_none and verdicts_have_none
 }

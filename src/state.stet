@@ -1,5 +1,6 @@
 // What the server saves. Rows are held in memory, and each change is synced to a log on disk before
 // the reply is sent. rules.stet has the rules that every change has to follow.
+part history
 part rules
 
 import server/attachments
@@ -93,6 +94,8 @@ pub fn State.newest_number(self, piece: PieceKey) -> Int { @versions.count_under
 
 // Only the last verdict on the newest version counts.
 pub fn State.status(self, piece: PieceKey, reader: Reader) -> Status {
+  claim result == @saved_status(piece)
+
   // A verdict on an older version never makes a piece accepted.
   claim if result is :accepted {
     any key: VerdictKey {

@@ -36,10 +36,17 @@ fn put_version(
   )
 }
 
-fn put_verdict(edit db: State, assignment_id: Str, student_id: Str, number: Int, outcome: Outcome) {
+fn put_verdict(
+  edit db: State,
+  assignment_id: Str,
+  student_id: Str,
+  number: Int,
+  outcome: Outcome,
+  verdict_number: Int = 1,
+) {
   verdict = Verdict { outcome, feedback: "", given_at: Moment.epoch() }
   db.verdicts.put(
-    ("bio", assignment_id, student_id, number, 1),
+    ("bio", assignment_id, student_id, number, verdict_number),
     Private(owner_of_work("bio", student_id), verdict),
   )
 }
@@ -136,6 +143,8 @@ test "students hand in their own work, to an open course of theirs" {
 test "only the instructor marks, and only a version that was already there" {
   expect is_allowed("ida", db => put_verdict(edit db, "pond", "ann", 1, :accepted))
   expect not is_allowed("ida", db => put_verdict(edit db, "pond", "ann", 2, :accepted))
+  expect is_allowed("ida", db => put_verdict(edit db, "moss", "ann", 1, :returned, 2))
+  expect not is_allowed("ida", db => put_verdict(edit db, "moss", "ann", 1, :returned, each(0, 3)))
   expect not is_allowed(
     each("ann", "jo"),
     :admin,
@@ -160,4 +169,16 @@ test "no version or verdict is changed or erased" {
 
 test "accepted work isn't replaced" {
   expect not is_allowed("ann", db => put_version(edit db, "moss", "ann", 2))
+}
+
+test "a release would refuse to start on rows that are numbered out of order" {
+  var db = sample_state()
+  expect db.has_no_gaps()
+  match each(1..=3) {
+    1 => put_version(edit db, "pond", "ann", 3)
+    2 => put_verdict(edit db, "moss", "ann", 1, :returned, verdict_number: 3)
+    else => put_verdict(edit db, "pond", "ann", 2, :accepted)
+  }
+
+  expect not db.has_no_gaps()
 }

@@ -45,7 +45,7 @@ export mutation give(
     fail calls.not_found("That version hasn't been handed in.")
   }
 
-  verdict_count = portfolio.verdicts(db, assignment_id, number).size
+  verdict_count = portfolio.verdict_count(db, assignment_id, number)
   reading.check_unchanged(
     Reading { ..reading.value, verdict_count },
     message: "This version has been marked since you opened it.",

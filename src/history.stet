@@ -1,0 +1,94 @@
+// What the saved versions and verdicts mean. The claims about grades are stated by `saved_status`,
+// and nothing here runs.
+part of state
+
+pub spec fn State.saved_status(self, piece: PieceKey) -> Status {
+  (course_id, assignment_id, student_id) = piece
+  newest = @version_count(piece)
+  last = @verdict_count((course_id, assignment_id, student_id, newest))
+  match unsealed(@verdicts.row((course_id, assignment_id, student_id, newest, last)))?.outcome {
+    _ if newest == 0 => :not_started
+    some(:accepted) => :accepted
+    some(:returned) => :returned
+    none => :waiting
+  }
+}
+
+// A proof's numbers have no limit, and these have to fit in a key.
+pub spec fn State.version_count(self, piece: PieceKey) -> Int {
+  min(@versions.count_in(:under(piece)), Int.max_value())
+}
+
+pub spec fn State.verdict_count(self, version: VersionKey) -> Int {
+  min(@verdicts.count_in(:under(version)), Int.max_value())
+}
+
+// What's in a private row. Only a claim can call this.
+pub spec fn unsealed<T: Copy>(row: Private<T>?) -> T? {
+  stored = try row
+  stored.read(private_rows.read_as(stored.owner))
+}
+
+// `saved_status` counts rows to find the newest version and its last verdict. That's right as long
+// as each count is also the highest number. This also says that each verdict has its version, and
+// `State.invariants` keeps it true.
+pub spec fn State.is_numbered_in_order(self) -> Bool {
+  versions_are = every key: VersionKey {
+    count = @version_count((key.0, key.1, key.2))
+    if @versions.row(key) is not none {
+      1 <= key.3 <= count and @versions.row((key.0, key.1, key.2, count)) is not none
+    }
+  }
+
+  verdicts_are = every key: VerdictKey {
+    count = @verdict_count((key.0, key.1, key.2, key.3))
+    if @verdicts.row(key) is not none {
+      1 <= key.4 <= count
+        and @verdicts.row((key.0, key.1, key.2, key.3, count)) is not none
+        and @versions.row((key.0, key.1, key.2, key.3)) is not none
+    }
+  }
+
+  versions_are and verdicts_are
+}
+
+pub proof fn new_state_is_numbered_in_order() { claim State {}.is_numbered_in_order() }
+
+// The rest says what a status means without counting anything.
+
+pub spec fn State.is_newest(self, key: VersionKey) -> Bool {
+  @versions.row(key) is not none and every number: Int {
+    if number > key.3 { @versions.row((key.0, key.1, key.2, number)) is none }
+  }
+}
+
+pub spec fn State.is_last(self, key: VerdictKey) -> Bool {
+  @verdicts.row(key) is not none and every number: Int {
+    if number > key.4 { @verdicts.row((key.0, key.1, key.2, key.3, number)) is none }
+  }
+}
+
+// So an acceptance counts until it's corrected, and no longer.
+pub proof fn last_verdict_on_newest_version_stands(db: State, key: VerdictKey) {
+  require db.is_numbered_in_order()
+  require db.is_newest((key.0, key.1, key.2, key.3)) and db.is_last(key)
+
+  spec status = db.saved_status((key.0, key.1, key.2))
+  spec outcome = unsealed(db.verdicts.row(key))?.outcome
+  claim if outcome is some(:accepted) { status is :accepted } else { status is :returned }
+}
+
+// This holds whatever was said of the older versions.
+pub proof fn unmarked_newest_version_waits(db: State, key: VersionKey) {
+  require db.is_numbered_in_order() and db.is_newest(key)
+  require every number: Int {
+    db.verdicts.row((key.0, key.1, key.2, key.3, number)) is none
+  }
+
+  claim db.saved_status((key.0, key.1, key.2)) is :waiting
+}
+
+pub proof fn piece_with_no_version_is_not_started(db: State, key: PieceKey) {
+  require every number: Int { db.versions.row((key.0, key.1, key.2, number)) is none }
+  claim db.saved_status(key) is :not_started
+}
