@@ -32,6 +32,10 @@ data HandIn {
 // This is the transaction, which runs once any attachment is on the disk.
 HandIn is backend_uploads.Change {
   fn save(self, user: User, edit db: State, edit tx: Tx, attachment: SavedFile?) {
+    // A new version starts unmarked, whatever was said of the older ones.
+    spec piece = (@course_id, @assignment_id, user.id)
+    claim if succeeds and (old db).is_numbered_in_order() { db.saved_status(piece) is :waiting }
+
     member = access.student(db, user, @course_id)
     portfolio = access.portfolio(db, member, user.id)
     _ = member.assignment(db, @assignment_id)

@@ -4,7 +4,7 @@ import server/backend { Tx, User }
 import server/private_rows { Private }
 import ../share/pieces { Feedback, Outcome }
 import ./access
-import ./state { owner_of_work, State, Verdict, VerdictKey }
+import ./state { owner_of_work, State, unsealed, Verdict, VerdictKey }
 
 // The version that the instructor has read, and how many verdicts it had then.
 pub data Reading {
@@ -38,6 +38,30 @@ export mutation give(
     }
   }
 
+  // A verdict on the newest version settles the piece, and one on an older version doesn't touch
+  // it.
+  spec piece = (version_read.0, version_read.1, version_read.2)
+  claim if succeeds and version_read.3 == db.version_count(piece) {
+    if outcome is :accepted {
+      db.saved_status(piece) is :accepted
+    } else {
+      db.saved_status(piece) is :returned
+    }
+  } else {
+    db.saved_status(piece) == (old db).saved_status(piece)
+  }
+
+  // The instructor isn't refused, if they've seen the earlier verdicts and give any feedback that's
+  // due.
+  claim if (old db).teaches(user.id, piece.0)
+      and user.id != piece.2
+      and (old db).enrollments.has((piece.0, piece.2))
+      and (old db).versions.row(version_read)?.owner == owner_of_work(piece.0, piece.2)
+      and reading.value.verdict_count == (old db).verdict_count(version_read)
+      and (outcome is :accepted or not feedback.is_blank()) {
+    succeeds
+  }
+
   Reading { course_id, assignment_id, student_id, number, .. } = reading.value
   portfolio = access.portfolio(db, access.instructor(db, user, course_id).as_member(), student_id)
   if student_id == user.id { fail calls.forbidden("You can't mark your own work.") }
@@ -59,4 +83,11 @@ export mutation give(
     (course_id, assignment_id, student_id, number, verdict_count + 1),
     Private(owner_of_work(course_id, student_id), verdict),
   )
+  prove db.version_count(piece) > 0
+  prove db.verdict_count(version_read) == verdict_count + 1
+  prove unsealed(
+    db.verdicts.row((course_id, assignment_id, student_id, number, verdict_count + 1))
+  )?.outcome == outcome
+  spec newest = (course_id, assignment_id, student_id, db.version_count(piece))
+  prove if newest.3 != number { db.verdict_count(newest) == (old db).verdict_count(newest) }
 }
