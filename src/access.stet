@@ -5,6 +5,7 @@ part portfolio
 import calls
 import server/backend { User }
 import server/private_rows { Reader }
+import ../share/grades { Letter }
 import ../share/pieces { Status }
 import ../share/syllabus { Assignment }
 import ./join_codes

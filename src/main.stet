@@ -13,11 +13,12 @@ import server/http
 import server/private_rows
 import server/saved_state
 import ./access
+import ./old_targets
 import ./people
 import ./routes
 import ./state { database }
 
-// Apart from the rules, only a Portfolio can look inside a saved version or verdict.
+// Apart from the rules, only a Portfolio can look inside a saved target, version or verdict.
 claim never uses private_rows.read_as except [access.portfolio, state.State.rules]
 
 fn main() {
@@ -30,6 +31,7 @@ fn main() {
     // After a deploy, a returning visitor then downloads only what has changed in the scripts.
     earlier_pages.remember(edit page, database.upload_folder().path)
     people.add_first_admin()
+    old_targets.make_private()
 
     // Up to four cores serve requests. They share what's provided above, and each has its own
     // copy of anything that's created inside this call (stet doc SERVICE.cores).

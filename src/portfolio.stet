@@ -39,6 +39,11 @@ pub fn Instructor.current_portfolios(self, db: State) -> List<Portfolio> {
   @portfolios(db).filter(it => not it.enrollment.is_removed)
 }
 
+pub fn Portfolio.target(self, db: State) -> Letter? {
+  stored = try db.targets.get((@course_id, @student_id))
+  stored.read(@reader)
+}
+
 pub fn Portfolio.newest_number(self, db: State, assignment_id: Str) -> Int {
   db.newest_number((@course_id, assignment_id, @student_id))
 }

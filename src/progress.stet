@@ -1,12 +1,13 @@
 // A student's standing, and their choice of target.
 import calls
 import server/backend { User }
+import server/private_rows { Private }
 import ../share/grades { Letter }
 import ../share/standing { Piece, Standing }
 import ./access
 import ./access { Member, Portfolio }
 import ./account
-import ./state { State }
+import ./state { owner_of_work, State }
 
 // With no `student_id`, this is the user's own standing.
 export query standing(user: User, db: State, course_id: Text, student_id: Text?) -> Standing {
@@ -27,7 +28,7 @@ pub fn standing_of(db: State, member: Member, portfolio: Portfolio) -> Standing 
   Standing {
     student: account.name_of(db, portfolio.student_id),
     scheme: member.course.scheme,
-    target: portfolio.enrollment.target,
+    target: portfolio.target(db),
     pieces,
   }
 }
@@ -37,5 +38,5 @@ export mutation choose_target(user: User, edit db: State, course_id: Text, targe
     fail calls.invalid("This course doesn't offer the grade {target.label}.")
   }
 
-  _ = db.enrollments.update((course_id, user.id), enrollment => { enrollment.target = target })
+  db.targets.put((course_id, user.id), Private(owner_of_work(course_id, user.id), target))
 }

@@ -10,7 +10,8 @@ pub State is saved_state.Stored {
 
   fn rules(before: State, after: State, edit tx: saved_state.Tx) {
     // A new table won't compile until it's listed here, as a reminder to give it a rule.
-    State { names: _, courses: _, enrollments: _, assignments: _, versions, verdicts } = after
+    State { names: _, courses: _, enrollments: _, targets: _, assignments: _, versions, verdicts } =
+      after
 
     kept_names =
       tx.keeps_rule("only an admin sets someone else's name", names_are_own(before, after, tx))
@@ -23,10 +24,20 @@ pub State is saved_state.Stored {
     proved require kept_courses
 
     kept_enrollments = tx.keeps_rule(
-      "students enroll themselves and choose their own targets",
+      "students enroll themselves, and only their instructor removes them",
       enrollments_are_own(before, after, tx),
     )
     proved require kept_enrollments
+
+    kept_targets =
+      tx.keeps_rule("students choose their own targets", targets_are_own(before, after, tx))
+    proved require kept_targets
+
+    kept_owners = tx.keeps_rule(
+      "a target, version or verdict is private to its student",
+      rows_are_private(before, after),
+    )
+    proved require kept_owners
 
     kept_assignments = tx.keeps_rule(
       "only a course's instructor sets its assignments",
@@ -104,6 +115,10 @@ fn courses_are_own(before: State, after: State, tx: saved_state.Tx) -> Bool {
 fn enrollments_are_own(before: State, after: State, tx: saved_state.Tx) -> Bool {
   after.enrollments.all_changes(before.enrollments, ((course_id, student_id), was, now) => {
     enrollment = now else return false
+    if was is some(earlier) and enrollment == Enrollment { ..earlier, old_target: none } {
+      return after.targets.has((course_id, student_id))
+    }
+
     if before.teaches(tx.user_id, course_id) {
       was is some(earlier)
         and enrollment == Enrollment { ..earlier, is_removed: enrollment.is_removed }
@@ -111,6 +126,28 @@ fn enrollments_are_own(before: State, after: State, tx: saved_state.Tx) -> Bool 
       student_id == tx.user_id and enrollment.is_removed == (was?.is_removed else false)
     }
   })
+}
+
+// Anyone may move an old target to its private row, as long as it stays the same.
+fn targets_are_own(before: State, after: State, tx: saved_state.Tx) -> Bool {
+  after.targets.all_changes(before.targets, ((course_id, student_id), _, now) => {
+    row = now else return false
+    if student_id == tx.user_id and before.attends(student_id, course_id) { return true }
+    before.enrollments.get((course_id, student_id))?.old_target is some(target)
+      and row == Private(row.owner, target)
+  })
+}
+
+fn rows_are_private(before: State, after: State) -> Bool {
+  after.enrollments.all_new_values(before.enrollments, it => it.old_target, it => it is none)
+    and after.targets.all_changes(before.targets, (key, _, now) => is_private(now, key.0, key.1))
+    and after.versions.all_changes(before.versions, (key, _, now) => is_private(now, key.0, key.2))
+    and after.verdicts.all_changes(before.verdicts, (key, _, now) => is_private(now, key.0, key.2))
+}
+
+fn is_private<T>(row: Private<T>?, course_id: Str, student_id: Str) -> Bool {
+  stored = row else return true
+  stored.owner == owner_of_work(course_id, student_id)
 }
 
 fn assignments_are_own(before: State, after: State, tx: saved_state.Tx) -> Bool {

@@ -37,7 +37,15 @@ pub CourseIndexes is store.Indexes<Text, Course> {
 
 // A student who has been removed keeps their row, so that the code doesn't let them back in.
 // People choose their own names, so the instructor goes by `email` to tell who someone is.
-pub data Enrollment { email: Text = "", target: Letter? = none, is_removed: Bool = false }
+pub data Enrollment {
+  email: Text = "",
+
+  // The first release kept targets here. A start moves them to `State.targets`, and leaves none.
+  old_target: Letter? = none,
+  is_removed: Bool = false,
+}
+
+pub Enrollment is store.Row { old_target as "target" }
 
 pub data EnrollmentIndexes { student: store.Index<Text> }
 
@@ -71,6 +79,9 @@ pub type State {
   // By course and student.
   pub enrollments: store.Table<(Text, Text), Enrollment, store.InMemory, EnrollmentIndexes> =
     store.Table(),
+
+  // By course and student, for those who have chosen one.
+  pub targets: store.Table<(Text, Text), Private<Letter>> = store.Table(),
 
   // By course and id.
   pub assignments: store.Table<(Text, Text), SavedAssignment> = store.Table(),

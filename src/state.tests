@@ -16,6 +16,10 @@ fn sample_state() -> State {
   sample
 }
 
+fn put_target(edit db: State, student_id: Str, target: Letter) {
+  db.targets.put(("bio", student_id), Private(owner_of_work("bio", student_id), target))
+}
+
 fn put_assignment(edit db: State, id: Str, kind: KindId) {
   db.assignments.put(("bio", id), SavedAssignment {
     details: AssignmentDetails { title: "A title", kind },
@@ -88,15 +92,50 @@ test "only its instructor makes or changes a course" {
   expect not is_allowed("jo", :admin, db => db.courses.put("bio", course_of("jo")))
 }
 
-test "students enroll themselves and choose their own targets" {
-  (aiming, removed) = (Enrollment { target: :a }, Enrollment { is_removed: true })
-  expect is_allowed("bo", db => db.enrollments.put(("bio", "bo"), aiming))
-  expect is_allowed("ann", db => db.enrollments.put(("bio", "ann"), aiming))
+test "students enroll themselves, and only their instructor removes them" {
+  (readdressed, removed) = (Enrollment { email: "x@example.com" }, Enrollment { is_removed: true })
+  expect is_allowed("bo", db => db.enrollments.put(("bio", "bo"), Enrollment {}))
   expect is_allowed("ida", db => db.enrollments.put(("bio", "ann"), removed))
-  expect not is_allowed(each("ida", "bo"), db => db.enrollments.put(("bio", "ann"), aiming))
+  expect not is_allowed("bo", db => db.enrollments.put(("bio", "ann"), removed))
+  expect not is_allowed(each("ida", "bo"), db => db.enrollments.put(("bio", "ann"), readdressed))
   expect not is_allowed("ida", db => db.enrollments.put(("bio", "ida"), Enrollment {}))
   expect not is_allowed("rex", db => db.enrollments.put(("bio", "rex"), Enrollment {}))
   expect not is_allowed("rex", db => db.enrollments.remove(("bio", "rex")))
+}
+
+test "students choose their own targets" {
+  expect is_allowed("ann", db => put_target(edit db, "ann", :a))
+  expect not is_allowed(each("ida", "bo", ""), db => put_target(edit db, "ann", :a))
+  expect not is_allowed("rex", db => put_target(edit db, "rex", :a))
+}
+
+test "an old target can't be changed or lost as it's moved" {
+  var unmoved = sample_state()
+  unmoved.enrollments.put(("bio", "ann"), Enrollment { old_target: :a })
+  moved: Letter? = each(some(Letter.a), some(Letter.b), none)
+  expect (moved == Letter.a) == is_allowed_from(unmoved, "", db => {
+    db.enrollments.put(("bio", "ann"), Enrollment {})
+    if moved is some(target) { put_target(edit db, "ann", target) }
+  })
+}
+
+test "a target, version or verdict is private to its student" {
+  owner = each("bio/bo", "art/ann")
+  version = Version { text: "Words", handed_in_at: Moment.epoch() }
+  verdict = Verdict { outcome: :accepted, feedback: "", given_at: Moment.epoch() }
+  expect not is_allowed("ann", db => db.enrollments.put(("bio", "ann"), Enrollment {
+    old_target: :a,
+  }))
+
+  expect not is_allowed("ann", db => db.targets.put(("bio", "ann"), Private(owner, Letter.a)))
+  expect not is_allowed(
+    "ann",
+    db => db.versions.put(("bio", "soil", "ann", 1), Private(owner, version)),
+  )
+  expect not is_allowed(
+    "ida",
+    db => db.verdicts.put(("bio", "pond", "ann", 1, 1), Private(owner, verdict)),
+  )
 }
 
 test "only a course's instructor sets its assignments" {
