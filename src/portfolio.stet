@@ -41,7 +41,7 @@ pub fn Instructor.current_portfolios(self, db: State) -> List<Portfolio> {
 
 pub fn Portfolio.target(self, db: State) -> Letter? {
   stored = try db.targets.get((@course_id, @student_id))
-  stored.read(@reader)
+  stored.read(@reader) else panic("the reader is for someone else's target")
 }
 
 pub fn Portfolio.newest_number(self, db: State, assignment_id: Str) -> Int {
