@@ -47,4 +47,11 @@ pub fn Standing.earned(self) -> Letter? {
 }
 
 // This is none if they haven't chosen a target, or chose one that's no longer offered.
-pub fn Standing.target_bundle(self) -> Bundle? { @scheme.bundle(try @target) }
+pub fn Standing.target_bundle(self) -> Bundle? {
+  claim match result {
+    some(bundle) => @target == bundle.letter and @scheme.bundles.has(bundle)
+    none => every bundle in @scheme.bundles { @target != bundle.letter }
+  }
+
+  @scheme.bundle(try @target)
+}

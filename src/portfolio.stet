@@ -18,6 +18,10 @@ pub fn portfolio(db: State, asker: Member, student_id: Str) -> Portfolio {
     result.reader.owner == owner_of_work(asker.course_id, student_id)
   }
 
+  claim if db.teaches(asker.user_id, asker.course_id) or asker.user_id == student_id {
+    succeeds == (db.enrollments.row((asker.course_id, student_id)) is not none)
+  }
+
   course_id = asker.course_id
   if asker.user_id != student_id and not db.teaches(asker.user_id, course_id) {
     fail calls.forbidden("You can only see your own work.")
@@ -31,6 +35,18 @@ pub fn portfolio(db: State, asker: Member, student_id: Str) -> Portfolio {
 
 // This includes the students who have been removed.
 pub fn Instructor.portfolios(self, db: State) -> List<Portfolio> {
+  claim if db.teaches(@course.instructor_id, @course_id) { succeeds }
+  claim if succeeds { result.all_distinct(it => it.student_id) }
+  claim if succeeds {
+    every it in result { it.course_id == @course_id and db.enrollments.row((@course_id, it.student_id)) == it.enrollment }
+  }
+
+  claim if succeeds {
+    every id: Text {
+      if db.enrollments.row((@course_id, id)) is not none { any it in result { it.student_id == id } }
+    }
+  }
+
   asker = @as_member()
   db.enrollments.all().under(@course_id).keys().map(key => portfolio(db, asker, key.1))
 }

@@ -2,9 +2,10 @@
 import fields
 import server/backend { User }
 import ../share/grades { Letter }
+import ../share/standing { Standing }
 import ./access
-import ./access { Member, Portfolio }
-import ./progress { standing_of }
+import ./access { Portfolio }
+import ./progress { is_as_saved, standing_of }
 import ./state { State }
 
 // `missing` is in words, and is blank for a student who has no target.
@@ -22,14 +23,52 @@ pub data RosterRow {
 
 pub RosterRow is fields.Fields
 
-export query list(user: User, db: State, course_id: Text) -> List<RosterRow> {
-  instructor = access.instructor(db, user, course_id)
-  member = instructor.as_member()
-  instructor.portfolios(db).map(portfolio => row_for(db, member, portfolio))
+// The row says just what the student's saved standing does.
+spec fn RosterRow.is_right(self, db: State, course_id: Text) -> Bool {
+  db.enrollments.row((course_id, @id)) is some(enrollment)
+    and enrollment.email == @email
+    and enrollment.is_removed == @is_removed
+    and any standing: Standing {
+      is_as_saved(standing, db, course_id, @id) and @sums_up(standing)
+    }
 }
 
-fn row_for(db: State, member: Member, portfolio: Portfolio) -> RosterRow {
-  standing = standing_of(db, member, portfolio)
+spec fn RosterRow.sums_up(self, standing: Standing) -> Bool {
+  shows_target = match standing.target_bundle() {
+    some(bundle) => @target == standing.target
+      and @missing == standing.scheme.describe(bundle.missing(standing.kinds(:accepted)))
+    none => @target is none and @missing == ""
+  }
+
+  shows_target
+    and @earned == standing.earned()
+    and @accepted == standing.pieces.count(piece => piece.status == :accepted)
+    and @waiting == standing.pieces.count(piece => piece.status == :waiting)
+}
+
+export query list(user: User, db: State, course_id: Text) -> List<RosterRow> {
+  claim succeeds == db.teaches(user.id, course_id)
+  claim if succeeds { result.all_distinct(row => row.id) }
+  claim if succeeds {
+    every row in result { row.is_right(db, course_id) }
+  }
+
+  claim if succeeds {
+    every id: Text {
+      if db.enrollments.row((course_id, id)) is not none {
+        any row in result { row.id == id }
+      }
+    }
+  }
+
+  instructor = access.instructor(db, user, course_id)
+  member = instructor.as_member()
+  instructor.portfolios(db).map(portfolio => row_for(portfolio, standing_of(db, member, portfolio)))
+}
+
+fn row_for(portfolio: Portfolio, standing: Standing) -> RosterRow {
+  claim result.sums_up(standing)
+
   (target, accepted) = (standing.target_bundle(), standing.kinds(:accepted))
   RosterRow {
     id: portfolio.student_id,
