@@ -79,9 +79,14 @@ pub fn memberships(db: State, user: User) -> List<Member> {
 // The soonest due come first, and those with no date come last, in the order that they were posted.
 pub fn Member.assignments(self, db: State) -> List<Assignment> {
   claim result.all_distinct(it => it.id)
-  claim every it in result { db.assignments.row((@course_id, it.id))?.details == it.details }
+  claim every it in result {
+    db.assignments.row((@course_id, it.id))?.details == it.details
+  }
+
   claim every id: Text {
-    if db.assignments.row((@course_id, id)) is not none { any it in result { it.id == id } }
+    if db.assignments.row((@course_id, id)) is not none {
+      any it in result { it.id == id }
+    }
   }
 
   posted = db.assignments.all()

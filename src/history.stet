@@ -54,6 +54,15 @@ pub spec fn State.is_numbered_in_order(self) -> Bool {
 
 pub proof fn new_state_is_numbered_in_order() { claim State {}.is_numbered_in_order() }
 
+pub proof fn next_verdict_keeps_order(before: State, after: State, key: VerdictKey) {
+  require before.is_numbered_in_order() and identical(after.versions, before.versions)
+  require before.versions.row((key.0, key.1, key.2, key.3)) is not none
+  require after.verdicts.differs_only_at(before.verdicts, key)
+  require before.verdicts.row(key) is none and after.verdicts.row(key) is not none
+  require key.4 == before.verdict_count((key.0, key.1, key.2, key.3)) + 1
+  claim after.is_numbered_in_order()
+}
+
 // The rest says what a status means without counting anything.
 
 pub spec fn State.is_newest(self, key: VersionKey) -> Bool {

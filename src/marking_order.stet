@@ -37,14 +37,17 @@ pub spec fn Effect.is_right_for(self, standing: Standing, kind: KindId) -> Bool 
   none_alone = not bundles.any(it => completes_alone(standing, it, kind))
   match self {
     :completes(letter) => is_highest(letter, bundles, it => completes_alone(standing, it, kind))
-    :helps_complete(letter) => none_alone and is_highest(letter, bundles, it => completes_with_others(standing, it, kind))
-    :completes_nothing => none_alone and not bundles.any(it => completes_with_others(standing, it, kind))
+    :helps_complete(letter) =>
+      none_alone and is_highest(letter, bundles, it => completes_with_others(standing, it, kind))
+    :completes_nothing =>
+      none_alone and not bundles.any(it => completes_with_others(standing, it, kind))
   }
 }
 
 spec fn is_highest(letter: Letter, bundles: [Bundle], fits: fn(Bundle) -> Bool) -> Bool {
-  (any bundle in bundles { fits(bundle) and bundle.letter == letter })
-    and every bundle in bundles { if fits(bundle) { not bundle.letter.is_above(letter) } }
+  (any bundle in bundles { fits(bundle) and bundle.letter == letter }) and every bundle in bundles {
+    if fits(bundle) { not bundle.letter.is_above(letter) }
+  }
 }
 
 pub fn effect_of_accepting(standing: Standing, kind: KindId) -> Effect {
@@ -76,7 +79,8 @@ pub spec fn is_in_marking_order(pieces: [WaitingPiece]) -> Bool {
       match (pieces[earlier].effect, pieces[later].effect) {
         (:completes(_), :completes(_))
           | (:helps_complete(_), :helps_complete(_))
-          | (:completes_nothing, :completes_nothing) => pieces[earlier].handed_in_at <= pieces[later].handed_in_at
+          | (:completes_nothing, :completes_nothing) =>
+            pieces[earlier].handed_in_at <= pieces[later].handed_in_at
         (:completes(_), _) | (_, :completes_nothing) => true
         else => false
       }

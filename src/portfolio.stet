@@ -38,12 +38,17 @@ pub fn Instructor.portfolios(self, db: State) -> List<Portfolio> {
   claim if db.teaches(@course.instructor_id, @course_id) { succeeds }
   claim if succeeds { result.all_distinct(it => it.student_id) }
   claim if succeeds {
-    every it in result { it.course_id == @course_id and db.enrollments.row((@course_id, it.student_id)) == it.enrollment }
+    every it in result {
+      it.course_id == @course_id
+        and db.enrollments.row((@course_id, it.student_id)) == it.enrollment
+    }
   }
 
   claim if succeeds {
     every id: Text {
-      if db.enrollments.row((@course_id, id)) is not none { any it in result { it.student_id == id } }
+      if db.enrollments.row((@course_id, id)) is not none {
+        any it in result { it.student_id == id }
+      }
     }
   }
 
@@ -52,6 +57,21 @@ pub fn Instructor.portfolios(self, db: State) -> List<Portfolio> {
 }
 
 pub fn Instructor.current_portfolios(self, db: State) -> List<Portfolio> {
+  claim if succeeds { result.all_distinct(it => it.student_id) }
+  claim if succeeds {
+    every it in result {
+      it.course_id == @course_id and db.attends(it.student_id, @course_id)
+    }
+  }
+
+  claim if succeeds {
+    every id: Text {
+      if db.attends(id, @course_id) {
+        any it in result { it.student_id == id }
+      }
+    }
+  }
+
   @portfolios(db).filter(it => not it.enrollment.is_removed)
 }
 

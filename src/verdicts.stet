@@ -90,4 +90,11 @@ export mutation give(
   )?.outcome == outcome
   spec newest = (course_id, assignment_id, student_id, db.version_count(piece))
   prove if newest.3 != number { db.verdict_count(newest) == (old db).verdict_count(newest) }
+  prove if (old db).is_numbered_in_order() { db.is_numbered_in_order() } by {
+    state.next_verdict_keeps_order(
+      old db,
+      db,
+      (course_id, assignment_id, student_id, number, verdict_count + 1),
+    )
+  }
 }
