@@ -73,7 +73,7 @@ export query list(user: User, db: State, course_id: Text) -> List<WaitingPiece> 
   in_marking_order(pieces)
 }
 
-fn waiting_in_all(db: State, member: Member, portfolios: [Portfolio]) -> List<WaitingPiece> {
+pub fn waiting_in_all(db: State, member: Member, portfolios: [Portfolio]) -> List<WaitingPiece> {
   proved require every it in portfolios { member.course_id == it.course_id }
   proved require db.courses.row(member.course_id) == member.course
   proved require portfolios.all_distinct(it => it.student_id)
@@ -85,25 +85,61 @@ fn waiting_in_all(db: State, member: Member, portfolios: [Portfolio]) -> List<Wa
   claim every piece in result { is_right(piece, db, member.course_id) }
   claim every it in portfolios { has_all_waiting(result, db, member.course_id, it.student_id) }
 
+  joined(waiting_by_student(db, member, portfolios))
+}
+
+pub fn waiting_by_student(
+  db: State,
+  member: Member,
+  portfolios: [Portfolio],
+) -> List<List<WaitingPiece>> {
+  proved require every it in portfolios { member.course_id == it.course_id }
+  proved require db.courses.row(member.course_id) == member.course
+  claim result.size == portfolios.size
+  claim every i, it in portfolios {
+    waiting_in(db, member, it) returns _ and identical(result[i], waiting_in(db, member, it))
+  }
+
+  portfolios.map(portfolio => waiting_in(db, member, portfolio))
+}
+
+fn joined(take groups: List<List<WaitingPiece>>) -> List<WaitingPiece> {
+  proved require every group in groups { group.all_distinct(piece => piece.assignment_id) }
+  proved require every later in 0..groups.size {
+    every earlier in 0..later {
+      every a in groups[earlier] {
+        every b in groups[later] { a.student_id != b.student_id }
+      }
+    }
+  }
+
+  claim result.all_distinct(piece => (piece.student_id, piece.assignment_id))
+  claim every piece in result {
+    any group in old groups { group.has(piece) }
+  }
+
+  claim every group in old groups {
+    every piece in group { result.has(piece) }
+  }
+
   var pieces = List<WaitingPiece>()
-  for done, portfolio in portfolios {
+  for done, group in take groups {
     invariant pieces.all_distinct(piece => (piece.student_id, piece.assignment_id))
     invariant every piece in pieces {
-      any i in 0..done { portfolios[i].student_id == piece.student_id }
+      any i in 0..done { (old groups)[i].has(piece) }
     }
 
-    invariant every piece in pieces { is_right(piece, db, member.course_id) }
     invariant every i in 0..done {
-      has_all_waiting(pieces, db, member.course_id, portfolios[i].student_id)
+      every piece in (old groups)[i] { pieces.has(piece) }
     }
 
-    pieces.append(waiting_in(db, member, portfolio))
+    pieces.append(group)
   }
 
   pieces
 }
 
-fn waiting_in(db: State, member: Member, portfolio: Portfolio) -> List<WaitingPiece> {
+pub fn waiting_in(db: State, member: Member, portfolio: Portfolio) -> List<WaitingPiece> {
   proved require member.course_id == portfolio.course_id
   proved require db.courses.row(member.course_id) == member.course
   claim result.all_distinct(piece => piece.assignment_id)

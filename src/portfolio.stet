@@ -84,6 +84,10 @@ pub fn Portfolio.newest_number(self, db: State, assignment_id: Str) -> Int {
   db.newest_number((@course_id, assignment_id, @student_id))
 }
 
+pub fn Portfolio.version_numbers(self, db: State, assignment_id: Str) -> List<Int> {
+  numbers_to(@newest_number(db, assignment_id))
+}
+
 pub fn Portfolio.status(self, db: State, assignment_id: Str) -> Status {
   db.status((@course_id, assignment_id, @student_id), @reader)
 }
@@ -99,6 +103,10 @@ pub fn Portfolio.verdict_count(self, db: State, assignment_id: Str, number: Int)
 
 // The verdicts on one version, oldest first.
 pub fn Portfolio.verdicts(self, db: State, assignment_id: Str, number: Int) -> List<Verdict> {
-  stored = db.verdicts.all().under((@course_id, assignment_id, @student_id, number)).values()
-  stored.filter_map(verdict => copy verdict.read(@reader))
+  stored = numbers_to(@verdict_count(db, assignment_id, number))
+    .map(nth => db.verdicts.get((@course_id, assignment_id, @student_id, number, nth)))
+  stored.filter_map(verdict => copy verdict?.read(@reader))
 }
+
+// Private rows are fetched by number, since privacy.stet's proofs can't follow a walk over them.
+fn numbers_to(last: Size) -> List<Int> { List.filled_by(last, i => i + 1) }

@@ -4,7 +4,7 @@ import server/backend { User }
 import ../share/grades { Letter }
 import ../share/standing { Standing }
 import ./access
-import ./access { Portfolio }
+import ./access { Member, Portfolio }
 import ./progress { is_as_saved, standing_of }
 import ./state { State }
 
@@ -62,8 +62,19 @@ export query list(user: User, db: State, course_id: Text) -> List<RosterRow> {
   }
 
   instructor = access.instructor(db, user, course_id)
-  member = instructor.as_member()
-  instructor.portfolios(db).map(portfolio => row_for(portfolio, standing_of(db, member, portfolio)))
+  rows_for(db, instructor.as_member(), instructor.portfolios(db))
+}
+
+pub fn rows_for(db: State, member: Member, portfolios: [Portfolio]) -> List<RosterRow> {
+  proved require every it in portfolios { member.course_id == it.course_id }
+  proved require db.courses.row(member.course_id) == member.course
+  claim result.size == portfolios.size
+  claim every i, it in portfolios {
+    standing_of(db, member, it) returns _
+      and identical(result[i], row_for(it, standing_of(db, member, it)))
+  }
+
+  portfolios.map(portfolio => row_for(portfolio, standing_of(db, member, portfolio)))
 }
 
 fn row_for(portfolio: Portfolio, standing: Standing) -> RosterRow {

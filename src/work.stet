@@ -39,11 +39,8 @@ export query history(
 ) -> History {
   member = access.member(db, user, course_id)
   portfolio = access.portfolio(db, member, student_id else user.id)
-  var versions = List<Version>()
-  for number in 1..=portfolio.newest_number(db, assignment_id) {
-    versions.push(shown_version(db, portfolio, assignment_id, number))
-  }
-
+  versions = portfolio.version_numbers(db, assignment_id)
+    .map(number => shown_version(db, portfolio, assignment_id, number))
   History {
     course_id,
     student_id: portfolio.student_id,
@@ -53,7 +50,7 @@ export query history(
   }
 }
 
-fn shown_version(db: State, portfolio: Portfolio, assignment_id: Str, number: Int) -> Version {
+pub fn shown_version(db: State, portfolio: Portfolio, assignment_id: Str, number: Int) -> Version {
   saved = portfolio.version(db, assignment_id, number) else panic("version numbers have no gaps")
   verdicts = portfolio.verdicts(db, assignment_id, number)
     .map(it => Verdict { outcome: it.outcome, feedback: it.feedback, given_at: it.given_at })
@@ -77,7 +74,18 @@ pub fn send_attachment(
 ) {
   folder = database.upload_folder()
   backend_uploads.send(request, caller, database.state(), folder, edit out, (db, user) => {
-    portfolio = access.portfolio(db, access.member(db, user, course_id), student_id)
-    portfolio.version(db, assignment_id, number)?.attachment else fail calls.not_found()
+    attachment(user, db, course_id, assignment_id, student_id, number)
   })
+}
+
+pub fn attachment(
+  user: User,
+  db: State,
+  course_id: Str,
+  assignment_id: Str,
+  student_id: Str,
+  number: Int,
+) -> backend_uploads.SavedFile {
+  portfolio = access.portfolio(db, access.member(db, user, course_id), student_id)
+  portfolio.version(db, assignment_id, number)?.attachment else fail calls.not_found()
 }

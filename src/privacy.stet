@@ -1,0 +1,200 @@
+// Proves that a student's target, work and verdicts make no difference to what anyone is told,
+// apart from that student and their instructor. Nothing calls this code. Add a proof for each new
+// export.
+part privacy_lemmas
+
+import server/backend { Now, User }
+import server/private_rows { Private }
+import ../share/grades { Letter }
+import ./access
+import ./access { Member, Portfolio }
+import ./account
+import ./assignments
+import ./courses
+import ./enrollment
+import ./marking
+import ./progress
+import ./roster
+import ./schemes
+import ./state { State, Verdict, Version, VersionKey }
+import ./work
+
+// Two states that the user mustn't be able to tell apart.
+pub type Worlds { user: User, one: State, other: State }
+  claim look_alike(@one, @other, @user.id)
+
+// This doesn't call `teaches`, or a mistake there would change the rule along with the code.
+spec fn look_alike(a: State, b: State, user_id: Text) -> Bool {
+  same_public_rows(a, b) and every course_id: Text {
+    same_portfolio(a, b, course_id, user_id)
+      and if a.courses.row(course_id)?.instructor_id == user_id { same_class(a, b, course_id) }
+  }
+}
+
+spec fn same_public_rows(a: State, b: State) -> Bool {
+  identical(a, State { ..b, targets: a.targets, versions: a.versions, verdicts: a.verdicts })
+}
+
+spec fn same_portfolio(a: State, b: State, course_id: Text, student_id: Text) -> Bool {
+  identical(a.targets.row((course_id, student_id)), b.targets.row((course_id, student_id)))
+    and every id: Text {
+      piece = (course_id, id, student_id)
+      a.versions.count_in(:under(piece)) == b.versions.count_in(:under(piece))
+        and every number: Int {
+          version = (course_id, id, student_id, number)
+          identical(a.versions.row(version), b.versions.row(version))
+            and a.verdicts.count_in(:under(version)) == b.verdicts.count_in(:under(version))
+            and every nth: Int {
+              verdict = (course_id, id, student_id, number, nth)
+              identical(a.verdicts.row(verdict), b.verdicts.row(verdict))
+            }
+        }
+    }
+}
+
+spec fn same_class(a: State, b: State, course_id: Text) -> Bool {
+  a.versions.count_in(:under(course_id)) == b.versions.count_in(:under(course_id))
+    and (every id: Text {
+      a.versions.count_in(:under((course_id, id))) == b.versions.count_in(:under((course_id, id)))
+    })
+    and every student_id: Text { same_portfolio(a, b, course_id, student_id) }
+}
+
+// One of a student's private rows. With none, it's removed.
+pub type Secret =
+  | target(Private<Letter>?)
+  | version(assignment_id: Text, number: Int, row: Private<Version>?)
+  | verdict(assignment_id: Text, number: Int, nth: Int, row: Private<Verdict>?)
+
+// Adding, changing or removing any row of a student's gives two such worlds for every outsider.
+pub fn worlds_for(
+  user: User,
+  db: State,
+  course_id: Text,
+  student_id: Text,
+  secret: Secret,
+) -> Worlds? {
+  claim (result is none)
+    == (user.id == student_id or db.courses.row(course_id)?.instructor_id == user.id)
+
+  if user.id == student_id or db.teaches(user.id, course_id) { return none }
+  var other = copy db
+  match secret {
+    :target(row) => {
+      key = (course_id, student_id)
+      if row is some(it) { other.targets.put(key, it) } else { other.targets.remove(key) }
+    }
+    :version(id, number, row) => {
+      key = (course_id, id, student_id, number)
+      if row is some(it) { other.versions.put(key, it) } else { other.versions.remove(key) }
+    }
+    :verdict(id, number, nth, row) => {
+      key = (course_id, id, student_id, number, nth)
+      if row is some(it) { other.verdicts.put(key, it) } else { other.verdicts.remove(key) }
+    }
+  }
+
+  Worlds { user, one: copy db, other }
+}
+
+// A refusal can give a secret away too, so those are compared as well.
+type Reply<T, E> = answer(T) | refusal(E)
+
+inline fn reply_to<T: Owned, E: Owned>(call: fn() -> T fails E) -> Reply<T, E> {
+  :answer(call() catch refusal { return :refusal(refusal) })
+}
+
+inline fn Worlds.answer_alike<T: Owned, E: Owned>(
+  self,
+  query: fn(User, State) -> T fails E,
+) -> ProofOnly<Bool> fails nothing {
+  one = reply_to(() => query(@user, @one))
+  other = reply_to(() => query(@user, @other))
+  proof_only(identical(one, other))
+}
+
+pub fn name_tells_nothing(worlds: Worlds) -> ProofOnly<Bool> {
+  claim result
+
+  worlds.answer_alike((user, db) => account.my_name(user, db))
+}
+
+pub fn course_list_tells_nothing(worlds: Worlds, now: Now) -> ProofOnly<Bool> {
+  claim result
+
+  worlds.answer_alike((user, db) => courses.mine(user, now, db))
+}
+
+pub fn course_tells_nothing(worlds: Worlds, now: Now, course_id: Text) -> ProofOnly<Bool> {
+  claim result
+
+  worlds.answer_alike((user, db) => courses.one(user, now, db, course_id))
+}
+
+pub fn join_code_tells_nothing(worlds: Worlds, course_id: Text) -> ProofOnly<Bool> {
+  claim result
+
+  worlds.answer_alike((user, db) => enrollment.join_code(user, db, course_id))
+}
+
+pub fn scheme_tells_nothing(worlds: Worlds, course_id: Text) -> ProofOnly<Bool> {
+  claim result
+
+  worlds.answer_alike((user, db) => schemes.published(user, db, course_id))
+}
+
+pub fn is_binding_tells_nothing(worlds: Worlds, course_id: Text) -> ProofOnly<Bool> {
+  claim result
+
+  worlds.answer_alike((user, db) => schemes.is_binding(user, db, course_id))
+}
+
+pub fn standing_tells_nothing(
+  worlds: Worlds,
+  course_id: Text,
+  student_id: Text?,
+) -> ProofOnly<Bool> {
+  claim result
+
+  proof standings_agree(worlds.one, worlds.other, worlds.user, course_id, student_id)
+  worlds.answer_alike((user, db) => progress.standing(user, db, course_id, student_id))
+}
+
+pub fn history_tells_nothing(
+  worlds: Worlds,
+  course_id: Text,
+  id: Text,
+  student_id: Text?,
+) -> ProofOnly<Bool> {
+  claim result
+
+  proof histories_agree(worlds.one, worlds.other, worlds.user, course_id, id, student_id)
+  worlds.answer_alike((user, db) => work.history(user, db, course_id, id, student_id))
+}
+
+pub fn attachment_tells_nothing(worlds: Worlds, key: VersionKey) -> ProofOnly<Bool> {
+  claim result
+
+  worlds.answer_alike((user, db) => work.attachment(user, db, key.0, key.1, key.2, key.3))
+}
+
+pub fn tallies_tell_nothing(worlds: Worlds, course_id: Text) -> ProofOnly<Bool> {
+  claim result
+
+  proof tallies_agree(worlds.one, worlds.other, worlds.user, course_id)
+  worlds.answer_alike((user, db) => assignments.list(user, db, course_id))
+}
+
+pub fn roster_tells_nothing(worlds: Worlds, course_id: Text) -> ProofOnly<Bool> {
+  claim result
+
+  proof rosters_agree(worlds.one, worlds.other, worlds.user, course_id)
+  worlds.answer_alike((user, db) => roster.list(user, db, course_id))
+}
+
+pub fn marking_list_tells_nothing(worlds: Worlds, course_id: Text) -> ProofOnly<Bool> {
+  claim result
+
+  proof marking_lists_agree(worlds.one, worlds.other, worlds.user, course_id)
+  worlds.answer_alike((user, db) => marking.list(user, db, course_id))
+}
