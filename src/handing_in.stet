@@ -21,7 +21,7 @@ export mutation send(
   After(HandIn { course_id, assignment_id, follows, text, attachment })
 }
 
-data HandIn {
+pub data HandIn {
   course_id: Text,
   assignment_id: Text,
   follows: Seen<Int>,
@@ -30,11 +30,16 @@ data HandIn {
 }
 
 // This is the transaction, which runs once any attachment is on the disk.
-HandIn is backend_uploads.Change {
+pub HandIn is backend_uploads.Change {
   fn save(self, user: User, edit db: State, edit tx: Tx, attachment: SavedFile?) {
     // A new version starts unmarked, whatever was said of the older ones.
     spec piece = (@course_id, @assignment_id, user.id)
     claim if succeeds and (old db).is_numbered_in_order() { db.saved_status(piece) is :waiting }
+
+    // Only one private row changes, so nothing is copied to where others could read it.
+    claim if succeeds {
+      db.has_only_added_version(old db, (piece.0, piece.1, piece.2, @follows.value + 1))
+    }
 
     member = access.student(db, user, @course_id)
     portfolio = access.portfolio(db, member, user.id)

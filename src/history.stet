@@ -54,11 +54,23 @@ pub spec fn State.is_numbered_in_order(self) -> Bool {
 
 pub proof fn new_state_is_numbered_in_order() { claim State {}.is_numbered_in_order() }
 
+pub spec fn State.has_only_added_verdict(self, before: State, key: VerdictKey) -> Bool {
+  identical(self, State { ..before, verdicts: @verdicts })
+    and @verdicts.differs_only_at(before.verdicts, key)
+    and before.verdicts.row(key) is none
+    and @verdicts.row(key) is not none
+}
+
+pub spec fn State.has_only_added_version(self, before: State, key: VersionKey) -> Bool {
+  identical(self, State { ..before, versions: @versions })
+    and @versions.differs_only_at(before.versions, key)
+    and before.versions.row(key) is none
+    and @versions.row(key) is not none
+}
+
 pub proof fn next_verdict_keeps_order(before: State, after: State, key: VerdictKey) {
-  require before.is_numbered_in_order() and identical(after.versions, before.versions)
+  require before.is_numbered_in_order() and after.has_only_added_verdict(before, key)
   require before.versions.row((key.0, key.1, key.2, key.3)) is not none
-  require after.verdicts.differs_only_at(before.verdicts, key)
-  require before.verdicts.row(key) is none and after.verdicts.row(key) is not none
   require key.4 == before.verdict_count((key.0, key.1, key.2, key.3)) + 1
   claim after.is_numbered_in_order()
 }

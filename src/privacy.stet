@@ -2,21 +2,29 @@
 // apart from that student and their instructor. Nothing calls this code. Add a proof for each new
 // export.
 part privacy_lemmas
+part privacy_of_changes
 
-import server/backend { Now, User }
+import calls { Edit, Seen }
+import server/backend { Now, Tx, User }
+import server/backend_uploads { Change, SavedFile }
 import server/private_rows { Private }
 import ../share/grades { Letter }
+import ../share/pieces { Feedback, Outcome }
+import ../share/scheme { Scheme }
+import ../share/syllabus { Assignment, AssignmentDetails, CourseDetails }
 import ./access
 import ./access { Member, Portfolio }
 import ./account
 import ./assignments
 import ./courses
 import ./enrollment
+import ./handing_in { HandIn }
 import ./marking
 import ./progress
 import ./roster
 import ./schemes
-import ./state { State, Verdict, Version, VersionKey }
+import ./state { State, Verdict, VerdictKey, Version, VersionKey }
+import ./verdicts { Reading }
 import ./work
 
 // Two states that the user mustn't be able to tell apart.

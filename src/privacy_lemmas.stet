@@ -176,3 +176,31 @@ proof fn marking_lists_agree(a: State, b: State, user: User, course_id: Text) {
     }
   }
 }
+
+proof fn same_version_keeps_worlds_alike(before: Worlds, a: State, b: State, key: VersionKey) {
+  require a.has_only_added_version(before.one, key) and b.has_only_added_version(before.other, key)
+  require identical(a.versions.row(key), b.versions.row(key))
+  claim look_alike(a, b, before.user.id)
+
+  prove every course_id: Text {
+    every student_id: Text {
+      if same_portfolio(before.one, before.other, course_id, student_id) {
+        same_portfolio(a, b, course_id, student_id)
+      }
+    }
+  }
+}
+
+proof fn same_verdict_keeps_worlds_alike(before: Worlds, a: State, b: State, key: VerdictKey) {
+  require a.has_only_added_verdict(before.one, key) and b.has_only_added_verdict(before.other, key)
+  require identical(a.verdicts.row(key), b.verdicts.row(key))
+  claim look_alike(a, b, before.user.id)
+
+  prove every course_id: Text {
+    every student_id: Text {
+      if same_portfolio(before.one, before.other, course_id, student_id) {
+        same_portfolio(a, b, course_id, student_id)
+      }
+    }
+  }
+}

@@ -71,6 +71,14 @@ pub fn standing_of(db: State, member: Member, portfolio: Portfolio) -> Standing 
 }
 
 export mutation choose_target(user: User, edit db: State, course_id: Text, target: Letter) {
+  claim if succeeds { unsealed(db.targets.row((course_id, user.id))) == target }
+
+  // Only one private row changes, so nothing is copied to where others could read it.
+  claim identical(db, State { ..old db, targets: db.targets })
+  claim if succeeds {
+    db.targets.differs_only_at((old db).targets, (course_id, user.id))
+  }
+
   if access.student(db, user, course_id).course.scheme.bundle(target) is none {
     fail calls.invalid("This course doesn't offer the grade {target.label}.")
   }

@@ -38,8 +38,16 @@ export mutation give(
     }
   }
 
-  // A verdict on the newest version settles the piece, and one on an older version doesn't touch
-  // it.
+  // It's saved as it was given, in one private row, and isn't copied to where others could read it.
+  claim if succeeds {
+    (course, assignment, student, version) = version_read
+    added: VerdictKey = (course, assignment, student, version, reading.value.verdict_count + 1)
+    given = Verdict { outcome, feedback, given_at: old tx.now }
+    db.has_only_added_verdict(old db, added)
+      and identical(db.verdicts.row(added), some(Private(owner_of_work(course, student), given)))
+  }
+
+  // A verdict on the newest version settles the piece, and one on an older version doesn't.
   spec piece = (version_read.0, version_read.1, version_read.2)
   claim if succeeds and version_read.3 == db.version_count(piece) {
     if outcome is :accepted {
@@ -51,8 +59,7 @@ export mutation give(
     db.saved_status(piece) == (old db).saved_status(piece)
   }
 
-  // The instructor isn't refused, if they've seen the earlier verdicts and give any feedback that's
-  // due.
+  // The instructor isn't refused if they've seen the earlier verdicts, and explain a return.
   claim if (old db).teaches(user.id, piece.0)
       and user.id != piece.2
       and (old db).enrollments.has((piece.0, piece.2))

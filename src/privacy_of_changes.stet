@@ -1,0 +1,190 @@
+// The same for mutations.
+part of privacy
+
+data DryRun<T, E> { reply: Reply<T, E>, db: State }
+
+inline fn dry_run<T: Owned, E: Owned>(
+  take db: State,
+  take tx: Tx,
+  mutation: fn(edit State, edit Tx) -> T fails E,
+) -> DryRun<T, E> fails nothing {
+  // allow(lost-edit): a dry run saves nothing.
+  reply = reply_to(() => mutation(edit db, edit tx))
+  DryRun { reply, db }
+}
+
+// The user gets the same reply in both worlds, and still can't tell them apart afterward. The store
+// saves nothing after a refusal.
+spec fn end_alike<T, E>(one: DryRun<T, E>, other: DryRun<T, E>, user: User) -> Bool {
+  identical(one.reply, other.reply)
+    and (one.reply is :refusal(_) or look_alike(one.db, other.db, user.id))
+}
+
+inline fn Worlds.change_alike<T: Owned, E: Owned>(
+  self,
+  tx: Tx,
+  mutation: fn(User, edit State, edit Tx) -> T fails E,
+) -> ProofOnly<Bool> fails nothing {
+  one = dry_run(copy @one, copy tx, (db, own_tx) => mutation(@user, edit db, edit own_tx))
+  other = dry_run(copy @other, copy tx, (db, own_tx) => mutation(@user, edit db, edit own_tx))
+  proof_only(end_alike(one, other, @user))
+}
+
+pub fn choosing_a_target_tells_nothing(
+  worlds: Worlds,
+  tx: Tx,
+  course_id: Text,
+  target: Letter,
+) -> ProofOnly<Bool> {
+  claim result
+
+  worlds.change_alike(tx, (user, db, _) => progress.choose_target(user, edit db, course_id, target))
+}
+
+// This and the next are `change_alike` written out, since they need a lemma at the end.
+pub fn handing_in_tells_nothing(
+  worlds: Worlds,
+  tx: Tx,
+  hand_in: HandIn,
+  file: SavedFile?,
+) -> ProofOnly<Bool> fails nothing {
+  claim result
+
+  user = worlds.user
+  one = dry_run(
+    copy worlds.one,
+    copy tx,
+    (db, own_tx) => hand_in.save(user, edit db, edit own_tx, file),
+  )
+  other = dry_run(
+    copy worlds.other,
+    copy tx,
+    (db, own_tx) => hand_in.save(user, edit db, edit own_tx, file),
+  )
+  prove identical(one.reply, other.reply)
+  if one.reply is :answer(_) {
+    key: VersionKey = (hand_in.course_id, hand_in.assignment_id, user.id, hand_in.follows.value + 1)
+    proof same_version_keeps_worlds_alike(worlds, one.db, other.db, key)
+  }
+
+  proof_only(end_alike(one, other, user))
+}
+
+pub fn marking_tells_nothing(
+  worlds: Worlds,
+  tx: Tx,
+  reading: Seen<Reading>,
+  outcome: Outcome,
+  feedback: Feedback,
+) -> ProofOnly<Bool> fails nothing {
+  claim result
+
+  user = worlds.user
+  one = dry_run(
+    copy worlds.one,
+    copy tx,
+    (db, own_tx) => verdicts.give(user, edit db, edit own_tx, reading, outcome, feedback),
+  )
+  other = dry_run(
+    copy worlds.other,
+    copy tx,
+    (db, own_tx) => verdicts.give(user, edit db, edit own_tx, reading, outcome, feedback),
+  )
+  Reading { course_id, assignment_id, student_id, number, verdict_count } = reading.value
+  spec version = (course_id, assignment_id, student_id, number)
+
+  // Anyone but the instructor is refused before these are read.
+  prove if worlds.one.teaches(user.id, course_id) {
+    identical(worlds.one.versions.row(version), worlds.other.versions.row(version))
+      and worlds.one.verdicts.count_in(:under(version))
+        == worlds.other.verdicts.count_in(:under(version))
+  }
+
+  prove identical(one.reply, other.reply) by { cases worlds.one.teaches(user.id, course_id) }
+  if one.reply is :answer(_) {
+    key: VerdictKey = (course_id, assignment_id, student_id, number, verdict_count + 1)
+    proof same_verdict_keeps_worlds_alike(worlds, one.db, other.db, key)
+  }
+
+  proof_only(end_alike(one, other, user))
+}
+
+pub fn publishing_tells_nothing(
+  worlds: Worlds,
+  tx: Tx,
+  course_id: Text,
+  change: Edit<Scheme>,
+) -> ProofOnly<Bool> {
+  claim result
+
+  worlds.change_alike(tx, (user, db, _) => schemes.publish(user, edit db, course_id, change))
+}
+
+pub fn posting_tells_nothing(
+  worlds: Worlds,
+  tx: Tx,
+  course_id: Text,
+  details: AssignmentDetails,
+) -> ProofOnly<Bool> {
+  claim result
+
+  worlds.change_alike(
+    tx,
+    (user, db, own_tx) => assignments.add(user, edit db, edit own_tx, course_id, details),
+  )
+}
+
+pub fn editing_an_assignment_tells_nothing(
+  worlds: Worlds,
+  tx: Tx,
+  course_id: Text,
+  id: Text,
+  change: Edit<AssignmentDetails>,
+) -> ProofOnly<Bool> {
+  claim result
+
+  worlds.change_alike(tx, (user, db, _) => assignments.update(user, edit db, course_id, id, change))
+}
+
+pub fn deleting_tells_nothing(
+  worlds: Worlds,
+  tx: Tx,
+  course_id: Text,
+  seen: Seen<Assignment>,
+) -> ProofOnly<Bool> {
+  claim result
+
+  worlds.change_alike(tx, (user, db, _) => assignments.delete(user, edit db, course_id, seen))
+}
+
+pub fn editing_a_course_tells_nothing(
+  worlds: Worlds,
+  tx: Tx,
+  course_id: Text,
+  change: Edit<CourseDetails>,
+) -> ProofOnly<Bool> {
+  claim result
+
+  worlds.change_alike(tx, (user, db, _) => courses.update(user, edit db, course_id, change))
+}
+
+pub fn joining_tells_nothing(worlds: Worlds, tx: Tx, code: Text) -> ProofOnly<Bool> {
+  claim result
+
+  worlds.change_alike(tx, (user, db, own_tx) => enrollment.join(user, edit db, edit own_tx, code))
+}
+
+pub fn removing_tells_nothing(
+  worlds: Worlds,
+  tx: Tx,
+  course_id: Text,
+  student_id: Text,
+  is_removed: Bool,
+) -> ProofOnly<Bool> {
+  claim result
+
+  worlds.change_alike(
+    tx,
+    (user, db, _) => enrollment.set_removed(user, edit db, course_id, student_id, is_removed),
+  )
+}
