@@ -1,92 +1,242 @@
 // Whole courses, run at random or through crashes.
-import server/scenarios { kill, start }
-import ../share/grades { essay, lab, Letter }
-import ../share/pieces { Outcome, Status }
+import calls { Seen }
+import random
+import server/scenarios { kill, start, wait }
+import ../share/grades { bundle_of, essay, lab, Letter }
+import ../share/pieces { Outcome }
+import ../share/scheme { Scheme, scheme_of }
+import ./assignments
 import ./classroom { Classroom, Learner, published_course }
+import ./enrollment
+import ./handing_in
 import ./main { play }
 import ./marking
 import ./progress
 import ./roster
+import ./term_model { Counts, Grade, Listed, Model, Position, Rung, Who }
+import ./verdicts { Reading }
+import ./work
+import ./schemes
 
 with scenarios
 
-// The first three assignments are labs, and the last two are essays.
-type Position = Int where 0 <= it <= 4
+// Only in the first of these does each bundle include the one below it.
+type Ladder = nested | crossed | essay_at_top
 
-type Event = hand_in | mark(Outcome) | mark_while_revising(Outcome) | hand_in_and_accept
+fn Ladder.grades(self) -> List<Grade> {
+  labs_and_essays = match self {
+    :nested => [(3, 2), (2, 1), (2, 0)]
+    :crossed => [(0, 2), (2, 1), (3, 0)]
+    :essay_at_top => [(0, 1), (3, 0), (2, 0)]
+  }
 
-// This is `usual_scheme` written out by hand, and shares no code with the server.
-fn model_grade(statuses: [Status]) -> Letter? {
-  labs = statuses[..3].count(status => status is :accepted)
-  essays = statuses[3..].count(status => status is :accepted)
-  if labs == 3 and essays == 2 { return Letter.a }
-  if labs >= 2 and essays >= 1 { return Letter.b }
-  if labs >= 2 { Letter.c } else { none }
+  List.filled_by(3, rung => {
+    (labs, essays) = labs_and_essays[rung]
+    Grade { letter: [Letter.a, :b, :c][rung], needs: Counts { labs, essays } }
+  })
 }
 
-table model_status(before: Status, event: Event) -> Status {
-  :not_started | :mark(_) or :mark_while_revising(_)     => :not_started
-  _            | :mark(:accepted) or :hand_in_and_accept => :accepted
-  _            | :mark(:returned)                        => :returned
-  :accepted    | :mark_while_revising(:returned)         => :returned
-  :accepted    | _                                       => :accepted
-  _            | _                                       => :waiting
+fn as_scheme(grades: [Grade]) -> Scheme {
+  scheme_of(grades.map(it => bundle_of(it.letter, it.needs.labs, it.needs.essays)))
 }
 
-fn act(course: Classroom, student: Learner, id: Str, event: Event, text: Str) {
-  status = student.history(id).status
-  if status is :not_started and event is :mark(_) | :mark_while_revising(_) { return }
+// `ease` and `harden` change a grade by one piece, of the kind that's at that position.
+type Event =
+  | hand_in(Who, Position)
+  | hand_in_and_accept(Who, Position)
+  | mark(Who, Position, Outcome)
+  | mark_while_revising(Who, Position, Outcome)
+  | aim(Who, Rung)
+  | ease(Rung, Position)
+  | harden(Rung, Position)
+  | set_removed(Who, Bool)
+  | set_closed(Bool)
+
+// A real course and its model, which take each step together.
+data Term { course: Classroom, students: List<Learner>, ids: List<Text>, model: Model }
+
+fn begin_term(ladder: Ladder) -> Term {
+  course = published_course()
+  course.publish(as_scheme(ladder.grades()))
+  students = ["Ann", "Bo", "Cy"].map(name => course.enroll(name))
+  ids = [lab, lab, lab, essay, essay].map(kind => course.post("Work", kind))
+  Term { course, students, ids, model: Model { grades: ladder.grades() } }
+}
+
+fn Term.run(edit self, events: [Event]) {
+  for event in events {
+    @act(event)
+    @check_students()
+    @check_lists()
+    wait(1s)
+  }
+}
+
+fn Term.act(edit self, event: Event) {
   match event {
-    :hand_in => try_to_hand_in(student, id, text)
-    :mark(outcome) => course.mark(student, id, outcome)
-    :mark_while_revising(outcome) => {
-      on_older_version = student.marking(id, outcome, "Noted.")
-      try_to_hand_in(student, id, text)
-      course.instructor.send(on_older_version)
+    :hand_in(who, position) => @hand_in(who, position)
+    :hand_in_and_accept(who, position) => {
+      @hand_in(who, position)
+      @mark(who, position, @newest(who, position), :accepted)
     }
-    :hand_in_and_accept => {
-      try_to_hand_in(student, id, text)
-      course.mark(student, id, :accepted)
+    :mark(who, position, outcome) => @mark(who, position, @newest(who, position), outcome)
+    :mark_while_revising(who, position, outcome) => {
+      version_read = @newest(who, position)
+      @hand_in(who, position)
+      @mark(who, position, version_read, outcome)
+    }
+    :aim(who, rung) => {
+      target = @model.grades[rung].letter
+      reply = @students[who].client.post_call(Server.progress.choose_target(@course.id, target))
+      expect was_allowed(reply) == @model.aim(who, target)
+    }
+    :ease(rung, position) => @change_grade(rung, position, -1)
+    :harden(rung, position) => @change_grade(rung, position, 1)
+    :set_removed(who, is_removed) => {
+      @course.instructor.send(
+        Server.enrollment.set_removed(@course.id, @students[who].id, is_removed)
+      )
+      @model.students[who].is_removed = is_removed
+    }
+    :set_closed(is_closed) => {
+      @course.close_at(if is_closed { some(Clock.now() - 1s) } else { none })
+      @model.is_closed = is_closed
     }
   }
 }
 
-fn try_to_hand_in(student: Learner, id: Str, text: Str) {
-  student.hand_in(id, text) catch e { expect e.message.starts_with("This has been accepted") }
+// A crash or a broken rule isn't a refusal.
+fn was_allowed(reply: scenarios.Reply) -> Bool {
+  expect reply.status() is 200 | 400 | 404
+  reply.status() == 200
 }
 
-fn check_against_model(course: Classroom, student: Learner, ids: [Text], statuses: [Status]) {
-  standing = student.client.send(Server.progress.standing(course.id, none))
-  expect standing.pieces.map(piece => piece.status) == statuses
-  expect course.instructor.send(Server.roster.list(course.id))[0].earned == model_grade(statuses)
+fn Term.newest(self, who: Who, position: Position) -> Int {
+  @model.students[who].work[position].versions
+}
 
-  waiting = course.instructor.send(Server.marking.list(course.id))
-  expect waiting.size == statuses.count(status => status is :waiting)
-  for piece in waiting {
-    var if_accepted: List<Status> = copy statuses
-    if_accepted[ids.find(piece.assignment_id) else panic("it was posted")] = :accepted
-    expect (piece.effect is :completes(_)) == (model_grade(if_accepted) != model_grade(statuses))
+fn Term.hand_in(edit self, who: Who, position: Position) {
+  newest = @newest(who, position)
+  call = Server.handing_in.send(@course.id, @ids[position], Seen.of(newest), "Draft {newest}", none)
+  expect was_allowed(@students[who].client.post_call(call)) == @model.hand_in(who, position)
+}
+
+fn Term.mark(edit self, who: Who, position: Position, number: Int, outcome: Outcome) {
+  if number == 0 { return }
+  (course_id, assignment_id, student_id) = (@course.id, @ids[position], @students[who].id)
+  history = @course.instructor.send(Server.work.history(course_id, assignment_id, student_id))
+  verdict_count = history.versions[number - 1].verdicts.size
+  reading = Reading { course_id, assignment_id, student_id, number, verdict_count }
+  @course.instructor.send(Server.verdicts.give(Seen.of(reading), outcome, "Noted."))
+  @model.mark(who, position, number, outcome)
+}
+
+fn Term.change_grade(edit self, rung: Rung, position: Position, more: Int) {
+  var changed = copy @model.grades
+  needs = changed[rung].needs.plus(position, more)
+  if not (0 <= needs.labs <= 4 and 0 <= needs.essays <= 4) { return }
+  changed[rung].needs = needs
+  change = calls.Edit.of(as_scheme(@model.grades), as_scheme(changed))
+  reply = @course.instructor.post_call(Server.schemes.publish(@course.id, change))
+  expect was_allowed(reply) == @model.publish(changed)
+}
+
+fn Term.check_students(self) {
+  rows = @course.instructor.send(Server.roster.list(@course.id))
+  expect rows.size == 3
+  for who, student in @model.students {
+    row = rows.first_where(it => it.id == @students[who].id) else panic("they're on the roster")
+    expect (row.earned, row.target, row.is_removed)
+      == (@model.earned(student), student.target, student.is_removed)
+    expect row.missing == @model.missing(student)
+    expect row.accepted == student.work.count(it => it.status is :accepted)
+    expect row.waiting == student.work.count(it => it.status is :waiting)
+
+    asking = Server.progress.standing(@course.id, none)
+    if student.is_removed {
+      expect @students[who].client.send(asking) fails e and e.kind is :not_found
+      continue
+    }
+
+    standing = @students[who].client.send(asking)
+    expect (standing.earned(), standing.target) == (row.earned, row.target)
+    expect standing.scheme == as_scheme(@model.grades)
+    expect standing.pieces.map(it => (it.status, it.newest_number))
+      == student.work.map(it => (it.status, it.versions))
   }
 }
 
-test "grades and the marking list follow a plain model, and last through a restart" (
-  events: [(Position, Event); 14],
+fn Term.check_lists(self) {
+  expect @marking_list() == @model.marking_list()
+  expect @course.instructor.send(Server.assignments.list(@course.id))
+      .map(it => (it.accepted, it.waiting, it.returned))
+    == List.filled_by(
+      5,
+      at => (@model.tally(at, :accepted), @model.tally(at, :waiting), @model.tally(at, :returned)),
+    )
+}
+
+fn Term.marking_list(self) -> List<Listed> {
+  @course.instructor.send(Server.marking.list(@course.id)).map(piece => Listed {
+    who: @students.find_where(it => it.id == piece.student_id) else panic("they were enrolled"),
+    position: @ids.find(piece.assignment_id) else panic("it was posted"),
+    version: piece.number,
+    effect: piece.effect,
+  })
+}
+
+// Most events are about work, or few terms would get as far as a grade.
+fn random_event(edit rng: random.Rng) -> Event {
+  (who, position, rung) = (rng.below(3), rng.below(5), rng.below(3))
+  outcome = Outcome.all[rng.below(2)]
+  match rng.below(24) {
+    0..=6 => :hand_in(who, position)
+    7..=9 => :hand_in_and_accept(who, position)
+    10..=12 => :mark(who, position, outcome)
+    13..=14 => :mark_while_revising(who, position, outcome)
+    15..=16 => :aim(who, rung)
+    17..=18 => :ease(rung, position)
+    19 => :harden(rung, position)
+    20..=21 => :set_removed(who, rng.below(2) == 0)
+    else => :set_closed(rng.below(4) == 0)
+  }
+}
+
+test "a class's term follows a plain model, and lasts through a restart" (
+  ladder: Ladder,
+  seed: u64,
 ) {
   set_time_limit(5m)
   play(() => {
-    course = published_course()
-    (ann, ids) =
-      (course.enroll("Ann"), [lab, lab, lab, essay, essay].map(kind => course.post("Work", kind)))
-    var statuses = List.filled(5, Status.not_started)
-    for step, (position, event) in events {
-      act(course, ann, ids[position], event, "Draft {step}")
-      statuses[position] = model_status(statuses[position], event)
-      check_against_model(course, ann, ids, statuses)
-    }
-
+    var term = begin_term(ladder), rng = random.new(seed)
+    for _ in 0..40 { term.run([random_event(edit rng)]) }
     kill()
     start([])
-    check_against_model(course, ann, ids, statuses)
+    term.check_students()
+    term.check_lists()
+  })
+}
+
+test "a piece that completes a bundle below the student's grade still comes first" {
+  play(() => {
+    var term = begin_term(:essay_at_top)
+    (ann, bo) = (0, 1)
+    term.run([
+      :hand_in(bo, 0),
+      :hand_in_and_accept(ann, 3),
+      :hand_in_and_accept(ann, 0),
+      :hand_in(ann, 1),
+    ])
+    expect term.model.earned(term.model.students[ann]) == Letter.a
+    expect term.marking_list() == [
+      Listed { who: ann, position: 1, version: 1, effect: :completes(:c) },
+      Listed { who: bo, position: 0, version: 1, effect: :completes_nothing },
+    ]
+
+    // Once a C takes one lab, Ann has that, and it's Bo's piece that would complete it.
+    term.run([:ease(2, 0), :set_closed(true)])
+    expect term.marking_list().map(it => (it.who, it.effect))
+      == [(bo, :completes(:c)), (ann, :completes_nothing)]
   })
 }
 
