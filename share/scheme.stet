@@ -36,6 +36,15 @@ pub fn Scheme.describe(self, needs: [Need]) -> Text {
 pub fn Scheme.tidied(self) -> Scheme {
   claim result.names_every_need()
 
+  // It has the same grades, and each takes just as many of each kind.
+  claim result.kinds == @kinds and result.bundles.size == @bundles.size
+  claim every entered in @bundles {
+    any bundle in result.bundles {
+      bundle.letter == entered.letter
+        and every kind in @kinds { count_of(bundle, kind.id) == count_of(entered, kind.id) }
+    }
+  }
+
   bundles = @bundles.sorted_by(bundle => Int(bundle.letter)).map(bundle => Bundle {
     letter: bundle.letter,
     needs: @kinds.map(kind => Need { kind: kind.id, count: count_of(bundle, kind.id) }),

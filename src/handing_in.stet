@@ -41,6 +41,19 @@ pub HandIn is backend_uploads.Change {
       db.has_only_added_version(old db, (piece.0, piece.1, piece.2, @follows.value + 1))
     }
 
+    // A student isn't refused the first version of a piece, in an open course that they're in.
+    claim if (old db).courses.row(@course_id) is some(course)
+        and course.instructor_id != user.id
+        and not course.details.is_closed(old tx.now)
+        and (old db).attends(user.id, @course_id)
+        and (old db).assignments.has((@course_id, @assignment_id))
+        and (old db).is_numbered_in_order()
+        and (old db).version_count(piece) == 0
+        and @follows.value == 0
+        and not unicode.trim(@text).is_empty() {
+      succeeds
+    }
+
     member = access.student(db, user, @course_id)
     portfolio = access.portfolio(db, member, user.id)
     _ = member.assignment(db, @assignment_id)

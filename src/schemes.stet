@@ -21,6 +21,11 @@ export mutation publish(
   course_id: Text,
   change: Edit<Scheme>,
 ) -> Scheme {
+  // `honoring_asks_no_more_by_name` relies on this.
+  claim if succeeds {
+    db.courses.row(course_id)?.scheme == result and result.names_every_need()
+  }
+
   instructor = access.instructor(db, user, course_id)
   course = instructor.course
   entered = change.over(course.scheme)
