@@ -14,32 +14,52 @@ That needs Node 22.15 or later, and prints any mail instead of sending it.
 
 ## What's proved, and what's only tested
 
-`stet prove` proves these of the functions that work out grades (share/ and src/marking_order.stet):
+`stet prove` proves what's listed here, for calls that don't panic. It takes Stet's store and sign-in on trust.
+
+**Grades** (share/, src/progress.stet and src/roster.stet)
 - A grade is the highest bundle whose every count is met by accepted pieces. Extra work of another kind never makes up for a shortfall.
 - What's missing from a bundle is exactly each kind's shortfall.
-- A change to the grades that passes the check for easing lowers nobody's grade, and asks for no more of any kind of work, going by its name.
-- A piece is flagged as completing a bundle exactly when it would. Sorting the marking list puts the flagged pieces first, and loses none.
+- The standing that's sent has the saved grades and target, and each of the course's assignments exactly once, with its saved kind and status. A student in the course and their instructor can get it, and nobody else can.
+- The roster has each student once, with the grade, target, counts and missing work of that standing.
 
-It proves these of the server:
-- Marking leaves the verdicts on every other version alone, and a piece is accepted only if its newest version has been.
+**Verdicts** (src/history.stet, src/verdicts.stet and src/handing_in.stet)
+- A piece is accepted exactly when the last verdict on its newest version accepts it. So an acceptance always counts until it's corrected, and never after.
+- A new version starts unmarked. A verdict is saved on the version that's named, and one on an older version leaves the piece as it was.
+- An instructor's verdict isn't refused if they've seen the earlier ones and explain a return. Nor is a student's first version, if it has some text and their course is open.
+
+**The marking list** (src/marking.stet and src/marking_order.stet)
+- It has each waiting piece of each student who is still in the course, once, as its newest version, and nothing else.
+- Each piece is in the right one of the three groups, and shows the highest letter that puts it there.
+- The groups come in order, and each has its oldest piece first.
+
+**Every change** (src/rules.stet, which also checks these on every save)
 - Only a course's instructor changes it or marks its work. They can only mark a version that's already there, and never their own.
-- Students hand in only their own work, to an open course that they're in, and never over an accepted piece.
-- No version or verdict is changed or erased.
-- Once there's work, every change to the grades passes the check for easing, and an assignment that has work stays and keeps its kind.
+- Students choose their own targets. They hand in only their own work, to an open course that they're in, and never over an accepted piece.
+- No version or verdict is changed or erased, and they're numbered in order. Each of them, and each target, is saved in a row that's private to its student.
+- Once there's work, no change to the grades lowers anybody's, renames a kind of work or has a grade take more of one. An assignment that has work stays, and keeps its kind.
 
-The last four are rules in src/rules.stet, which are also checked on every save. They say what can't happen, and not that a fair request succeeds.
+**Privacy** (src/privacy.stet and src/privacy_of_changes.stet)
+- A student's target, versions and verdicts make no difference to any answer or refusal that's for anyone but them and their instructor. That covers every query on a course, finding an attachment, and every mutation on a course except making it and replacing its code.
+- Choosing a target, handing in and marking each change one private row, and no other.
 
-`stet test --scripts` covers the rest, which is only tested:
-- Gathering a student's pieces for those functions, and that a corrected verdict gives way to the later one. Random courses are compared with a plain model.
-- The order of the letters, and the small helpers that say who teaches or attends a course and whether it has closed.
-- That only a student and their instructor can see that student's work, verdicts and target. The function that opens the private rows is proved to refuse anyone else, but that no reply leaks is tested.
-- Everything on the page, including that it sends the number of the version that it shows.
-- Stale screens, lost replies, races and crashes.
+### Where the proofs stop
+
+- **At the page.** Everything on it is only tested, including that it sends the number of the version that it shows. So are a piece's list of versions, each assignment's tallies, the names and titles in the lists, and putting what's missing into words.
+- **At a few helpers** that the claims share with the code, which are only tested: the order of the letters, who teaches or attends a course, and whether it has closed. So is the check that a scheme makes sense, such as that no letter or name comes twice.
+- **At a grade's counts and names.** Nothing stops an instructor from making a grade harder to reach in other ways: by deleting an assignment that nobody has started or changing its kind, by rewriting instructions, or by closing the course early.
+- **At the exports that the privacy proofs name.** Those for accounts, the two exceptions above, and any that's added later without a proof are only tested, in src/access.tests. So is whatever the library does around an export, such as storing and sending files. Nothing checks what timing gives away, including when a page is told to refresh. And a student can still draw conclusions from what their instructor does, such as that nobody had started an assignment that's deleted.
+- **At rows that the first release saved.** It kept targets in the enrollments. That a start moves them all to private rows is only tested. The numbering of older versions and verdicts is checked as a new release starts.
+
+### What's tested
+
+`stet test --scripts` covers those, and that other fair requests succeed. It also tries stale screens, lost replies, races and crashes.
+
+src/term.tests runs random terms beside a plain model. Three students hand in work and choose targets, while their instructor marks, corrects, changes the grades, removes students and closes the course. Two of its three schemes have bundles that don't include the ones below. After each step it compares what was refused, each grade, what's missing, the tallies and the whole marking list.
 
 ## The code
 
 - share/ has the arithmetic of grades, which both sides use. Start at grades.stet.
-- src/ is the server. state.stet is what's saved, rules.stet is how that may change, and access.stet is who may see it.
+- src/ is the server. state.stet is what's saved, rules.stet is how that may change, and access.stet is who may see it. history.stet and the privacy files are only for proofs.
 - site/ is the page, with a file for each screen.
 
 The page uses Stet's look, data table, diff view, tabs, menus, dialogs and toasts. It leaves out these parts:
