@@ -73,7 +73,7 @@ export query list(user: User, db: State, course_id: Text) -> List<WaitingPiece> 
   in_marking_order(pieces)
 }
 
-pub fn waiting_in_all(db: State, member: Member, portfolios: [Portfolio]) -> List<WaitingPiece> {
+fn waiting_in_all(db: State, member: Member, portfolios: [Portfolio]) -> List<WaitingPiece> {
   proved require every it in portfolios { member.course_id == it.course_id }
   proved require db.courses.row(member.course_id) == member.course
   proved require portfolios.all_distinct(it => it.student_id)
@@ -88,6 +88,7 @@ pub fn waiting_in_all(db: State, member: Member, portfolios: [Portfolio]) -> Lis
   joined(waiting_by_student(db, member, portfolios))
 }
 
+// This stands apart from the joining, so that privacy.stet can compare two runs of it.
 pub fn waiting_by_student(
   db: State,
   member: Member,
