@@ -73,6 +73,24 @@ pub proof fn next_verdict_keeps_order(before: State, after: State, key: VerdictK
   require before.versions.row((key.0, key.1, key.2, key.3)) is not none
   require key.4 == before.verdict_count((key.0, key.1, key.2, key.3)) + 1
   claim after.is_numbered_in_order()
+
+  marked = (key.0, key.1, key.2, key.3)
+  prove after.verdict_count(marked) == key.4
+  prove every other: VersionKey {
+    if other != marked { after.verdict_count(other) == before.verdict_count(other) }
+  }
+
+  prove every other: VerdictKey {
+    version = (other.0, other.1, other.2, other.3)
+    count = after.verdict_count(version)
+    if after.verdicts.row(other) is not none {
+      1 <= other.4 <= count
+        and after.verdicts.row((other.0, other.1, other.2, other.3, count)) is not none
+        and after.versions.row(version) is not none
+    }
+  } by {
+    cases (other.0, other.1, other.2, other.3) == marked
+  }
 }
 
 // The rest says what a status means without counting anything.

@@ -61,6 +61,14 @@ pub fn handing_in_tells_nothing(
     copy tx,
     (db, own_tx) => hand_in.save(user, edit db, edit own_tx, file),
   )
+
+  // These are all the private rows that decide the reply, and they're the user's own.
+  spec piece = (hand_in.course_id, hand_in.assignment_id, user.id)
+  spec newest = (piece.0, piece.1, piece.2, worlds.one.version_count(piece))
+  proof statuses_agree(worlds.one, worlds.other, hand_in.course_id, user.id)
+  prove worlds.one.saved_status(piece) == worlds.other.saved_status(piece)
+  prove worlds.other.version_count(piece) == newest.3
+  prove identical(worlds.one.versions.row(newest), worlds.other.versions.row(newest))
   prove identical(one.reply, other.reply)
   if one.reply is :answer(_) {
     key: VersionKey = (hand_in.course_id, hand_in.assignment_id, user.id, hand_in.follows.value + 1)
