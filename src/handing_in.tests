@@ -79,3 +79,43 @@ test "an assignment that has work can't be deleted, or count as another kind" {
       and e.message.ends_with("so it can't be deleted.")
   })
 }
+
+test "a piece takes 16 versions of the longest essay, and then only what still fits" {
+  play(() => {
+    course = published_course()
+    (ann, bo) = (course.enroll("Ann"), course.enroll("Bo"))
+    (pond, soil) = (course.post("Pond", lab), course.post("Soil", lab))
+    for follows in 0..16 { ann.client.send(writing(course.id, pond, follows, 60_000)) }
+    expect ann.client.send(writing(course.id, pond, 16, 40_001)) fails e
+      and e.message.ends_with("Clear the text, and attach it as a file.")
+    ann.client.send(writing(course.id, pond, 16, 40_000))
+
+    // A full piece can still be revised, and takes no room from any other.
+    file: calls.Upload<10_000_000> = calls.Upload {
+      client_file_name: "frogs.txt",
+      client_content_type: "text/plain",
+      bytes: "Frogs.".bytes,
+    }
+
+    ann.client.send(Server.handing_in.send(course.id, pond, Seen.of(17), "", file))
+    ann.client.send(writing(course.id, soil, 0, 60_000))
+    bo.client.send(writing(course.id, pond, 0, 60_000))
+  })
+}
+
+test "a piece takes 100 versions, and the last can still be accepted" {
+  play(() => {
+    course = published_course()
+    (ann, pond) = (course.enroll("Ann"), course.post("Pond", lab))
+    for follows in 0..100 { ann.client.send(writing(course.id, pond, follows, 10)) }
+    expect ann.hand_in(pond) fails e
+      and e.message == "A piece can only have 100 versions. Ask your instructor what to do."
+    course.mark(ann, pond, :accepted)
+    expect ann.history(pond).status is :accepted
+  })
+}
+
+fn writing(course_id: Str, assignment_id: Str, follows: Int, length: Int) -> calls.ExportCall<()> {
+  text = "{follows}".pad_start(length, 'x')
+  Server.handing_in.send(course_id, assignment_id, Seen.of(follows), text, none)
+}
