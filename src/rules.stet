@@ -74,7 +74,7 @@ pub State is saved_state.Stored {
     kept_history = tx.keeps_rule("no version or verdict is changed or erased", is_only_added_to)
     proved require kept_history
 
-    // This is written here because a helper that could read anyone's work might be misused.
+    // These two are written here because a helper that could read anyone's work might be misused.
     replaces_nothing_accepted = versions.all_changes(
       before.versions,
       ((course_id, assignment_id, student_id, _), _, _) => {
@@ -84,6 +84,19 @@ pub State is saved_state.Stored {
     )
     kept_accepted = tx.keeps_rule("accepted work isn't replaced", replaces_nothing_accepted)
     proved require kept_accepted
+
+    // A piece from before there were limits may be over them, and can still take a file.
+    stays_small = versions.all_changes(
+      before.versions,
+      ((course_id, assignment_id, student_id, number), _, now) => {
+        reader = private_rows.read_as(owner_of_work(course_id, student_id))
+        added = now?.read(reader)?.text.size else return false
+        earlier = before.text_bytes((course_id, assignment_id, student_id), reader)
+        number <= max_versions and (added == 0 or earlier + added <= max_text_bytes)
+      },
+    )
+    kept_small = tx.keeps_rule("no piece outgrows its limits", stays_small)
+    proved require kept_small
   }
 
   // Every change is proved to keep the numbering. So the rows only have to be walked as a new

@@ -10,7 +10,7 @@ import server/private_rows { Private, Reader }
 import server/saved_state
 import server/store
 import ../share/grades { Letter }
-import ../share/pieces { Feedback, Outcome, Status, Writing }
+import ../share/pieces { Feedback, max_text_bytes, max_versions, Outcome, Status, Writing }
 import ../share/scheme { Scheme }
 import ../share/syllabus { AssignmentDetails, CourseDetails }
 import ./join_codes
@@ -102,6 +102,18 @@ pub fn State.attends(self, user_id: Str, course_id: Str) -> Bool {
 
 // The number of a piece's newest version, which is 0 if nothing has been handed in.
 pub fn State.newest_number(self, piece: PieceKey) -> Int { @versions.count_under(piece) }
+
+// The size of the text in all of a piece's versions.
+pub fn State.text_bytes(self, piece: PieceKey, reader: Reader) -> Int {
+  sizes = List.filled_by(@newest_number(piece), i => {
+    stored = @versions.get((piece.0, piece.1, piece.2, i + 1))
+    Int(
+      stored?.read(reader)?.text.size else panic("the versions have no gaps, and are the reader's")
+    )
+  })
+
+  sizes.sum()
+}
 
 // Only the last verdict on the newest version counts.
 pub fn State.status(self, piece: PieceKey, reader: Reader) -> Status {

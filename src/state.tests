@@ -210,6 +210,27 @@ test "accepted work isn't replaced" {
   expect not is_allowed("ann", db => put_version(edit db, "moss", "ann", 2))
 }
 
+test "no piece outgrows its limits" {
+  var many = sample_state()
+  for number in 1..=99 { put_version(edit many, "soil", "ann", number) }
+  expect is_allowed_from(many, "ann", db => put_version(edit db, "soil", "ann", 100))
+  put_version(edit many, "soil", "ann", 100)
+  expect not is_allowed_from(many, "ann", db => put_version(edit db, "soil", "ann", 101))
+
+  // Each frog is four bytes, so four of these leave room for 10,000 more.
+  var long = sample_state()
+  for number in 1..=4 {
+    put_version(edit long, "soil", "ann", number, text: "🐸".repeat(60_000))
+  }
+
+  frogs = each(10_000, 10_001)
+  text = "🐸".repeat(frogs)
+  expect is_allowed_from(long, "ann", db => put_version(edit db, "soil", "ann", 5, text: text))
+    == (frogs == 10_000)
+  put_version(edit long, "soil", "ann", 5, text: text)
+  expect is_allowed_from(long, "ann", db => put_version(edit db, "soil", "ann", 6, text: ""))
+}
+
 test "a release would refuse to start on rows that are numbered out of order" {
   var db = sample_state()
   expect db.has_no_gaps()
