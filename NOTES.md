@@ -45,8 +45,9 @@ Who may see and do what:
 - A kind can't be removed while it has assignments. A bundle may take more pieces than have been posted, and both the instructor and the students are shown that.
 - Work that's eased out of a bundle is kept, and easing a grade applies to everyone at once.
 - A student can change their target at any time, and can hand in work without one.
-- A student can revise as often as they like, even while a version awaits marking. A version that's blank or the same as the last is refused, unless it has a file.
+- A student can revise even while a version awaits marking. A version that's blank or the same as the last is refused, unless it has a file.
 - A version has up to 60,000 characters, and one file of up to 10 MB, which isn't carried over to the next. An account can attach 2 GB or 5,000 files in all.
+- A piece has up to 100 versions, with 1 MB of text between them, which is 16 of the longest in English. After that much text, it still takes a version that's only a file.
 - A due date refuses nothing. A piece whose first version came after it is shown as late, and counts as any other does.
 - Closing a course only stops work from being handed in. Its instructor can reopen it.
 - Returning work takes feedback, and accepting it doesn't.

@@ -36,6 +36,7 @@ That needs Node 22.15 or later, and prints any mail instead of sending it.
 - Only a course's instructor changes it or marks its work. They can only mark a version that's already there, and never their own.
 - Students choose their own targets. They hand in only their own work, to an open course that they're in, and never over an accepted piece.
 - No version or verdict is changed or erased, and they're numbered in order. Each of them, and each target, is saved in a row that's private to its student.
+- No version takes a piece past 100 versions, or past 1 MB of text. Adding up its earlier text is only tested.
 - Once there's work, no change to the grades lowers anybody's, renames a kind of work or has a grade take more of one. An assignment that has work stays, and keeps its kind.
 
 **Privacy** (src/privacy.stet and src/privacy_of_changes.stet)

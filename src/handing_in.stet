@@ -4,8 +4,9 @@ import unicode
 import server/backend { After, Tx, User }
 import server/backend_uploads { SavedFile }
 import server/private_rows { Private }
-import ../share/pieces { Writing }
+import ../share/pieces { max_text_bytes, max_versions, Writing }
 import ./access
+import ./access { Portfolio }
 import ./state { owner_of_work, State, Version }
 
 // `follows` is the newest version that the student knew of. Without it, a request that was held up
@@ -72,6 +73,7 @@ pub HandIn is backend_uploads.Change {
 
     version = Version { text: @text, attachment, handed_in_at: tx.now }
     check_is_new(version, portfolio.version(db, @assignment_id, newest))
+    check_has_room(db, portfolio, @assignment_id, @text)
     db.versions.insert(
       (@course_id, @assignment_id, user.id, newest + 1),
       Private(owner_of_work(@course_id, user.id), version),
@@ -85,5 +87,19 @@ fn check_is_new(version: Version, previous: Version?) {
   if text.is_empty() { fail calls.invalid("There's nothing to hand in yet.") }
   if previous is some(last) and unicode.trim(last.text) == text {
     fail calls.invalid("This is the same as your last version.")
+  }
+}
+
+fn check_has_room(db: State, portfolio: Portfolio, assignment_id: Str, text: Str) {
+  if portfolio.newest_number(db, assignment_id) >= max_versions {
+    fail calls.invalid(
+      "A piece can only have {max_versions} versions. Ask your instructor what to do."
+    )
+  }
+
+  if not text.is_empty() and portfolio.text_bytes(db, assignment_id) > max_text_bytes - text.size {
+    fail calls.invalid(
+      "This piece has no room for that much more writing. Clear the text, and attach it as a file."
+    )
   }
 }

@@ -88,6 +88,10 @@ pub fn Portfolio.version_numbers(self, db: State, assignment_id: Str) -> List<In
   numbers_to(@newest_number(db, assignment_id))
 }
 
+pub fn Portfolio.text_bytes(self, db: State, assignment_id: Str) -> Int {
+  db.text_bytes((@course_id, assignment_id, @student_id), @reader)
+}
+
 pub fn Portfolio.status(self, db: State, assignment_id: Str) -> Status {
   db.status((@course_id, assignment_id, @student_id), @reader)
 }
