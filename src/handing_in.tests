@@ -23,6 +23,15 @@ test "each version is kept, and a blank or repeated one is refused" {
   })
 }
 
+test "a version that has only zero-width spaces is blank" {
+  play(() => {
+    course = published_course()
+    (ann, pond) = (course.enroll("Ann"), course.post("Pond", lab))
+    expect ann.hand_in(pond, "\u{200b} \u{2060}") fails e
+      and e.message == "There's nothing to hand in yet."
+  })
+}
+
 test "a version that was held up doesn't overtake a later one" {
   play(() => {
     course = published_course()
