@@ -51,7 +51,7 @@ pub HandIn is backend_uploads.Change {
         and (old db).is_numbered_in_order()
         and (old db).version_count(piece) == 0
         and @follows.value == 0
-        and not unicode.trim(@text).is_empty() {
+        and not @text.is_blank() {
       succeeds
     }
 
@@ -83,9 +83,8 @@ pub HandIn is backend_uploads.Change {
 
 fn check_is_new(version: Version, previous: Version?) {
   if version.attachment is not none { return }
-  text = unicode.trim(version.text)
-  if text.is_empty() { fail calls.invalid("There's nothing to hand in yet.") }
-  if previous is some(last) and unicode.trim(last.text) == text {
+  if version.text.is_blank() { fail calls.invalid("There's nothing to hand in yet.") }
+  if previous is some(last) and unicode.trim(last.text) == unicode.trim(version.text) {
     fail calls.invalid("This is the same as your last version.")
   }
 }
