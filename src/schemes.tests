@@ -1,7 +1,7 @@
 import test_tabs { css }
 import server/scenarios
 import ../share/grades { bundle_of, essay, lab }
-import ../share/scheme { renamed, scheme_of, usual_scheme }
+import ../share/scheme { Kind, renamed, scheme_of, usual_scheme }
 import ./classroom { published_course, unpublished_course }
 import ./main { play }
 
@@ -101,5 +101,18 @@ test "once work is in, the form only lets a new kind be named" with test_tabs {
     tab.click("Publish grades")
     tab.click("Publish")
     expect tab.is_visible("2 quizzes")
+  })
+}
+
+test "a second kind can't also be called a lab" {
+  play(() => {
+    course = published_course()
+    course.enroll("Ann").hand_in(course.post("Pond", lab))
+    for (singular, plural) in [("lab", "lab reports"), ("Labs ", "lab sets"), ("report", "lab")] {
+      var scheme = usual_scheme()
+      scheme.kinds.push(Kind { id: 3, singular, plural })
+      expect course.publish(scheme) fails e
+        and e.message == "Each kind of work can only be listed once."
+    }
   })
 }
