@@ -144,3 +144,17 @@ pub spec fn Scheme.names_every_need(self) -> Bool {
     }
   }
 }
+
+pub spec fn Scheme.has_clear_names(self) -> Bool {
+  every one in @kinds {
+    every other in @kinds {
+      every name: Text {
+        if one.is_called(name) and other.is_called(name) { one.id == other.id }
+      }
+    }
+  }
+}
+
+spec fn Kind.is_called(self, name: Text) -> Bool {
+  unicode.name_key(@singular) == name or unicode.name_key(@plural) == name
+}

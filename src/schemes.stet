@@ -26,6 +26,13 @@ export mutation publish(
     db.courses.row(course_id)?.scheme == result and result.names_every_need()
   }
 
+  // A name stands for just one kind, so "1 lab" says what will count.
+  claim if succeeds
+      and (old db).courses.row(course_id) is some(was)
+      and was.scheme.has_clear_names() {
+    result.has_clear_names()
+  }
+
   instructor = access.instructor(db, user, course_id)
   course = instructor.course
   entered = change.over(course.scheme)
