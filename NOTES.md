@@ -42,6 +42,7 @@ Who may see and do what:
 
 - The letters are A+ down to D, and a course offers any of them. A student who has completed no bundle has no grade, which is a dash on screen and a blank in the download.
 - A course has up to 8 kinds of work, and a count is from 0 to 99. A bundle takes at least one piece, and more of something than each bundle below it.
+- No two kinds share a name, whether singular or plural, and whatever its capitals. Two that were published like that by an earlier release can stay.
 - A kind can't be removed while it has assignments. A bundle may take more pieces than have been posted, and both the instructor and the students are shown that.
 - Work that's eased out of a bundle is kept, and easing a grade applies to everyone at once.
 - A student can change their target at any time, and can hand in work without one.

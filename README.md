@@ -19,6 +19,7 @@ That needs Node 22.15 or later, and prints any mail instead of sending it.
 **Grades** (share/, src/progress.stet and src/roster.stet)
 - A grade is the highest bundle whose every count is met by accepted pieces. Extra work of another kind never makes up for a shortfall.
 - What's missing from a bundle is exactly each kind's shortfall.
+- Publishing never gives two kinds of work the same name, unless the course had such a pair already.
 - The standing that's sent has the saved grades and target, and each of the course's assignments exactly once, with its saved kind and status. A student in the course and their instructor can get it, and nobody else can.
 - The roster has each student once, with the grade, target, counts and missing work of that standing.
 
@@ -46,7 +47,7 @@ That needs Node 22.15 or later, and prints any mail instead of sending it.
 ### Where the proofs stop
 
 - **At the page.** Everything on it is only tested, including that it sends the number of the version that it shows. So are a piece's list of versions, each assignment's tallies, the names and titles in the lists, and putting what's missing into words.
-- **At a few helpers** that the claims share with the code, which are only tested: the order of the letters, who teaches or attends a course, and whether it has closed. So is the check that a scheme makes sense, such as that no letter or name comes twice.
+- **At a few helpers** that the claims share with the code, which are only tested: the order of the letters, who teaches or attends a course, and whether it has closed. So is the rest of the check that a scheme makes sense, such as that no letter comes twice.
 - **At a grade's counts and names.** Nothing stops an instructor from making a grade harder to reach in other ways: by deleting an assignment that nobody has started or changing its kind, by rewriting instructions, or by closing the course early.
 - **At the exports that the privacy proofs name.** Those for accounts, the two exceptions above, and any that's added later without a proof are only tested, in src/access.tests. So is whatever the library does around an export, such as storing and sending files. Nothing checks what timing gives away, including when a page is told to refresh. And a student can still draw conclusions from what their instructor does, such as that nobody had started an assignment that's deleted.
 - **At rows that the first release saved.** It kept targets in the enrollments. That a start moves them all to private rows is only tested. The numbering of older versions and verdicts is checked as a new release starts.

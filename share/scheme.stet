@@ -57,11 +57,10 @@ pub fn count_of(bundle: Bundle, kind: KindId) -> Count {
   bundle.needs.first_where(need => need.kind == kind)?.count else 0
 }
 
-// Says why this can't be published, or returns none if it can.
-pub fn Scheme.problem(self) -> Text? {
+// Says why this can't be published in place of `earlier`, or returns none if it can.
+pub fn Scheme.problem(self, earlier: Scheme = Scheme {}) -> Text? {
   if not 1 <= @kinds.size <= max_kinds { return "Have from 1 to {max_kinds} kinds of work." }
-  if has_repeats(@kinds.map(kind => kind.id))
-      or has_repeats(@kinds.map(kind => unicode.name_key(kind.plural))) {
+  if has_repeats(@kinds.map(kind => kind.id)) or @repeats_a_name(earlier) {
     return "Each kind of work can only be listed once."
   }
 
@@ -74,6 +73,20 @@ pub fn Scheme.problem(self) -> Text? {
 }
 
 fn has_repeats<T: Key + Copy + Owned>(items: [T]) -> Bool { Set.of(items).size < items.size }
+
+// Two kinds that already share a name are let off. Once there's work they can't be renamed, so
+// refusing them would stop the grades from ever being eased.
+fn Scheme.repeats_a_name(self, earlier: Scheme) -> Bool {
+  @kinds.any(
+    kind => not earlier.kinds.has(kind)
+      and @kinds.any(other => other.id != kind.id and kind.shares_a_name_with(other))
+  )
+}
+
+fn Kind.shares_a_name_with(self, other: Kind) -> Bool {
+  names = [unicode.name_key(@singular), unicode.name_key(@plural)]
+  names.has(unicode.name_key(other.singular)) or names.has(unicode.name_key(other.plural))
+}
 
 fn problem_with_counts(bundles: [Bundle]) -> Text? {
   for bundle in bundles {

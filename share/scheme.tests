@@ -50,6 +50,18 @@ test "a scheme that makes no sense is explained" {
   expect repeated.problem() == "Each kind of work can only be listed once."
 }
 
+test "one kind's two names may be the same, and a name that was already shared may stay" {
+  var earlier = usual_scheme()
+  earlier.kinds.push(Kind { id: 3, singular: "series", plural: "series" })
+  expect earlier.problem() is none
+
+  earlier.kinds.push(Kind { id: 4, singular: "lab", plural: "lab reports" })
+  var later = Scheme { ..earlier, bundles: [bundle_of(:a, 1, 1)] }
+  expect later.problem(earlier: earlier) is none
+  later.kinds.push(Kind { id: 5, singular: "lab", plural: "lab notes" })
+  expect later.problem(earlier: earlier) == "Each kind of work can only be listed once."
+}
+
 test "a need for a kind that isn't listed doesn't make a bundle" {
   scheme = scheme_of([Bundle { letter: :a, needs: [Need { kind: 9, count: 4 }] }])
   expect scheme.problem() == "Grade A has to take at least one piece of work."

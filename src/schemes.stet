@@ -36,7 +36,7 @@ export mutation publish(
   instructor = access.instructor(db, user, course_id)
   course = instructor.course
   entered = change.over(course.scheme)
-  if entered.problem() is some(problem) { fail calls.invalid(problem) }
+  if entered.problem(earlier: course.scheme) is some(problem) { fail calls.invalid(problem) }
   scheme = entered.tidied()
   check_keeps_kinds(scheme, instructor.as_member().assignments(db))
   if instructor.has_work(db) { check_honors(scheme, course.scheme) }
