@@ -2,7 +2,7 @@ import test_tabs { css }
 import server/scenarios
 import ../share/grades { bundle_of, essay, lab }
 import ../share/scheme { scheme_of }
-import ./classroom { published_course }
+import ./classroom { Classroom, published_course }
 import ./main { play }
 
 with scenarios
@@ -55,4 +55,45 @@ test "each assignment shows how the class is getting on with it" with test_tabs 
     expect tab.texts(css("li .badge")) == ["3 accepted", "2 to mark", "1 returned"]
     expect tab.is_disabled("Delete Pond") and not tab.is_disabled("Delete Soil")
   })
+}
+
+test "once work is in, the last lab that an A takes stays until it's replaced or the A is eased" {
+  play(() => {
+    (course, removal) = (published_course(), each(Removal.all))
+    ids = [lab, lab, lab, essay, essay].map(kind => course.post("Work", kind))
+    course.enroll("Ann").hand_in(ids[0])
+    expect take_away(course, ids[2], removal) fails e
+      and e.message.starts_with("That would put grade A out of reach.")
+
+    if each(true, false) {
+      _ = course.post("Spare", lab)
+    } else {
+      course.publish(scheme_of([bundle_of(:a, 2, 2), bundle_of(:b, 2, 1), bundle_of(:c, 2, 0)]))
+    }
+
+    take_away(course, ids[2], removal)
+  })
+}
+
+test "a lab can be taken away from a grade that wasn't in reach yet" {
+  play(() => {
+    course = published_course()
+    ids = [lab, lab, lab, essay].map(kind => course.post("Work", kind))
+    course.enroll("Ann").hand_in(ids[0])
+    take_away(course, ids[2], each(Removal.all))
+  })
+}
+
+type Removal = delete | make_an_essay
+
+fn take_away(course: Classroom, id: Str, removal: Removal) {
+  posted = course.instructor.send(Server.assignments.list(course.id))
+  shown = posted.first_where(it => it.assignment.id == id)?.assignment else panic("it was posted")
+  match removal {
+    :delete => course.instructor.send(Server.assignments.delete(course.id, Seen.of(shown)))
+    :make_an_essay => {
+      change = Edit.of(shown.details, AssignmentDetails { ..shown.details, kind: essay })
+      _ = course.instructor.send(Server.assignments.update(course.id, id, change))
+    }
+  }
 }
