@@ -51,6 +51,12 @@ pub State is saved_state.Stored {
     )
     proved require kept_promises
 
+    kept_in_reach = tx.keeps_rule(
+      "no grade is put out of reach once work has been handed in",
+      grades_stay_in_reach(before, after),
+    )
+    proved require kept_in_reach
+
     kept_kinds = tx.keeps_rule(
       "an assignment that has work stays, and keeps its kind",
       work_keeps_its_kind(before, after),
@@ -175,6 +181,16 @@ fn grades_get_no_harder(before: State, after: State) -> Bool {
     promised = was?.scheme else return true
     before.versions.count_under(id) == 0
       or (now is some(course) and (course.scheme == promised or course.scheme.honors(promised)))
+  })
+}
+
+// A grade is in reach if a student would earn it by having every assignment accepted.
+fn grades_stay_in_reach(before: State, after: State) -> Bool {
+  after.assignments.all_changes(before.assignments, ((course_id, _), was, _) => {
+    if was is none or before.versions.count_under(course_id) == 0 { return true }
+    course = before.courses.get(course_id) else return false
+    (posted, left) = (before.posted_kinds(course_id), after.posted_kinds(course_id))
+    course.scheme.bundles.all(bundle => bundle.is_complete(left) or not bundle.is_complete(posted))
   })
 }
 

@@ -9,7 +9,7 @@ import server/members
 import server/private_rows { Private, Reader }
 import server/saved_state
 import server/store
-import ../share/grades { Letter }
+import ../share/grades { KindId, Letter }
 import ../share/pieces { Feedback, max_text_bytes, max_versions, Outcome, Status, Writing }
 import ../share/scheme { Scheme }
 import ../share/syllabus { AssignmentDetails, CourseDetails }
@@ -98,6 +98,11 @@ pub fn State.teaches(self, user_id: Str, course_id: Str) -> Bool {
 
 pub fn State.attends(self, user_id: Str, course_id: Str) -> Bool {
   @enrollments.get((course_id, user_id)) is some(enrollment) and not enrollment.is_removed
+}
+
+// The kind of each of a course's assignments, which is the most work that a student could do.
+pub fn State.posted_kinds(self, course_id: Str) -> List<KindId> {
+  @assignments.all().under(course_id).values().map(it => it.details.kind)
 }
 
 // The number of a piece's newest version, which is 0 if nothing has been handed in.

@@ -159,10 +159,24 @@ test "no grade gets harder once work has been handed in" {
   expect is_allowed_from(unstarted, "ida", db => set_labs_for_a(edit db, 4))
 }
 
+// An A takes all three of the sample's labs, so this has a fourth.
+fn with_spare_lab() -> State {
+  var sample = sample_state()
+  put_assignment(edit sample, "tide", lab)
+  sample
+}
+
+test "no grade is put out of reach once work has been handed in" {
+  expect not is_allowed("ida", db => put_assignment(edit db, "soil", essay))
+  expect not is_allowed("ida", db => db.assignments.remove(("bio", "soil")))
+  expect is_allowed_from(with_spare_lab(), "ida", db => db.assignments.remove(("bio", "soil")))
+}
+
 test "an assignment that has work stays, and keeps its kind" {
-  expect is_allowed("ida", db => put_assignment(edit db, "soil", essay))
-  expect not is_allowed("ida", db => put_assignment(edit db, "pond", essay))
-  expect not is_allowed("ida", db => db.assignments.remove(("bio", "pond")))
+  before = with_spare_lab()
+  expect is_allowed_from(before, "ida", db => put_assignment(edit db, "soil", essay))
+  expect not is_allowed_from(before, "ida", db => put_assignment(edit db, "pond", essay))
+  expect not is_allowed_from(before, "ida", db => db.assignments.remove(("bio", "pond")))
 }
 
 test "students hand in their own work, to an open course of theirs" {
