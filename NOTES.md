@@ -5,7 +5,7 @@
 - **An older version is accepted after a newer one has arrived. Does the piece count?** Not yet. The verdict is kept on the version that was read, and the piece waits until its newest version is marked.
 - **May published grades change?** Freely, until the first piece is handed in. After that they can only be made easier, since students have planned around them.
 - **May a kind of work be renamed once work is in?** No, not even to mend a typo. The app can't tell a typo from a change of meaning, and swapping two names turns "4 labs and 1 essay" into "4 essays and 1 lab".
-- **May an instructor delete an assignment that a grade depends on?** Yes, if nobody has started it, since they may post another. That can leave a bundle out of reach until they do, though its counts stay the same.
+- **May an instructor delete an assignment that a grade depends on?** Not once work is in, if the posted assignments are enough for that grade and wouldn't be afterward. The same goes for changing its kind. They post another first, or ease the grade. The alternative is just to warn them.
 - **Must a higher bundle include the lower ones?** No. Each is judged by itself, so an A can be earned without a B. A piece that would complete any bundle goes to the top of the marking list, even a bundle below the student's grade.
 
 ## Rules that always hold
@@ -16,7 +16,7 @@ Grades:
 2. Extra work of one kind never replaces another.
 3. A student's grade is the highest bundle that they've completed, whatever their target is.
 4. An assignment counts once for a student, and exactly while the last verdict on its newest version accepts it.
-5. Once work has been handed in, no published grade is made harder or taken away, and no kind of work is renamed.
+5. Once work has been handed in, no published grade takes more work, is taken away or is put out of reach of the posted assignments, and no kind of work is renamed.
 
 Marking:
 

@@ -39,6 +39,7 @@ That needs Node 22.15 or later, and prints any mail instead of sending it.
 - No version or verdict is changed or erased, and they're numbered in order. Each of them, and each target, is saved in a row that's private to its student.
 - No version takes a piece past 100 versions, or past 1 MB of text. Adding up its earlier text is only tested.
 - Once there's work, no change to the grades lowers anybody's, renames a kind of work or has a grade take more of one. An assignment that has work stays, and keeps its kind.
+- Once there's work, no assignment is deleted or changed so as to leave too few for a grade that had enough. Counting the posted ones is only tested.
 
 **Privacy** (src/privacy.stet and src/privacy_of_changes.stet)
 - A student's target, versions and verdicts make no difference to any answer or refusal that's for anyone but them and their instructor. That covers every query on a course, finding an attachment, and every mutation on a course except making it and replacing its code.
@@ -48,7 +49,7 @@ That needs Node 22.15 or later, and prints any mail instead of sending it.
 
 - **At the page.** Everything on it is only tested, including that it sends the number of the version that it shows. So are a piece's list of versions, each assignment's tallies, the names and titles in the lists, and putting what's missing into words.
 - **At a few helpers** that the claims share with the code, which are only tested: the order of the letters, who teaches or attends a course, and whether it has closed. So is the rest of the check that a scheme makes sense, such as that no letter comes twice.
-- **At a grade's counts and names.** Nothing stops an instructor from making a grade harder to reach in other ways: by deleting an assignment that nobody has started or changing its kind, by rewriting instructions, or by closing the course early.
+- **At a grade's counts, names and assignments.** Nothing stops an instructor from making a grade harder to reach in other ways: by never posting enough for it, by rewriting instructions, or by closing the course early.
 - **At the exports that the privacy proofs name.** Those for accounts, the two exceptions above, and any that's added later without a proof are only tested, in src/access.tests. So is whatever the library does around an export, such as storing and sending files. Nothing checks what timing gives away, including when a page is told to refresh. And a student can still draw conclusions from what their instructor does, such as that nobody had started an assignment that's deleted.
 - **At rows that the first release saved.** It kept targets in the enrollments. That a start moves them all to private rows is only tested. The numbering of older versions and verdicts is checked as a new release starts.
 

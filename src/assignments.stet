@@ -1,6 +1,7 @@
 // Posting, changing and deleting a course's assignments.
 import calls { Edit, Seen }
 import server/backend { Tx, User }
+import ../share/grades { KindId }
 import ../share/syllabus { Assignment, AssignmentDetails }
 import ./access
 import ./state { Course, SavedAssignment, State }
@@ -57,7 +58,12 @@ export mutation update(
     fail calls.invalid("Work has been handed in for this, so its kind can't change.", field: "kind")
   }
 
+  posted = db.posted_kinds(course_id)
   db.assignments.put((course_id, id), SavedAssignment { details })
+  if instructor.has_work(db) {
+    check_reach(instructor.course, posted, db.posted_kinds(course_id))
+  }
+
   details
 }
 
@@ -69,7 +75,21 @@ export mutation delete(user: User, edit db: State, course_id: Text, seen: Seen<A
     fail calls.invalid("Work has been handed in for this, so it can't be deleted.")
   }
 
+  posted = db.posted_kinds(course_id)
   db.assignments.remove((course_id, id))
+  if instructor.has_work(db) {
+    check_reach(instructor.course, posted, db.posted_kinds(course_id))
+  }
+}
+
+// Takes the kinds of the course's assignments before and after a change.
+fn check_reach(course: Course, posted: [KindId], left: [KindId]) {
+  lost = course.scheme.bundles.first_where(
+    bundle => bundle.is_complete(posted) and not bundle.is_complete(left)
+  ) else return
+  fail calls.invalid(
+    "That would put grade {lost.letter.label} out of reach. First post another assignment of this kind, or ease the grade."
+  )
 }
 
 fn check_kind(course: Course, details: AssignmentDetails) {

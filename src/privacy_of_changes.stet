@@ -154,6 +154,7 @@ pub fn editing_an_assignment_tells_nothing(
   worlds.change_alike(tx, (user, db, _) => assignments.update(user, edit db, course_id, id, change))
 }
 
+// This is written out too, so that its steps can name what each run leaves.
 pub fn deleting_tells_nothing(
   worlds: Worlds,
   tx: Tx,
@@ -162,7 +163,21 @@ pub fn deleting_tells_nothing(
 ) -> ProofOnly<Bool> {
   claim result
 
-  worlds.change_alike(tx, (user, db, _) => assignments.delete(user, edit db, course_id, seen))
+  user = worlds.user
+  one = dry_run(
+    copy worlds.one,
+    copy tx,
+    (db, _) => assignments.delete(user, edit db, course_id, seen),
+  )
+  other = dry_run(
+    copy worlds.other,
+    copy tx,
+    (db, _) => assignments.delete(user, edit db, course_id, seen),
+  )
+  prove identical(one.db.assignments, other.db.assignments)
+  prove identical(one.db.posted_kinds(course_id), other.db.posted_kinds(course_id))
+  prove identical(one.reply, other.reply)
+  proof_only(end_alike(one, other, user))
 }
 
 pub fn editing_a_course_tells_nothing(
