@@ -68,3 +68,21 @@ test "a verdict that's slow or sent twice is saved once, on the version that was
     expect ann.history(pond).versions.map(it => it.verdicts.size) == [1, 0]
   })
 }
+
+test "feedback that's half written is still there after a look at the earlier version" {
+  play(() => {
+    course = published_course()
+    (ann, pond) = (course.enroll("Ann"), course.post("Pond", lab))
+    for text in ["Frogs.", "Toads."] { ann.hand_in(pond, text) }
+    tab = course.open("marking/{pond}/{ann.id}/2")
+    tab.type("Feedback", "Better than")
+    tab.click("Version 1")
+    expect tab.value("Feedback") == ""
+    tab.click("Version 2")
+    expect tab.value("Feedback") == "Better than"
+
+    tab.click("Accept")
+    tab.click("Correct this verdict")
+    expect tab.texts(css(".verdict p")) == ["Better than"] and tab.value("Feedback") == ""
+  })
+}
