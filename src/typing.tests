@@ -1,0 +1,72 @@
+// Each box for long text, against each way of leaving it that isn't a press on Cancel.
+import test_tabs { BrowserTab }
+import server/scenarios { wait }
+import ../share/grades { lab }
+import ./classroom { published_course }
+import ./main { play }
+
+with scenarios, test_tabs
+
+// `opener` is the button that shows the box, if it needs one.
+table TextBox          | label: Str                     | opener: Str {
+  revision             | "Your work"                    | "Revise"
+  feedback             | "Feedback"                     | ""
+  correction           | "Feedback"                     | "Correct this verdict"
+  new_instructions     | "What it takes to be accepted" | "New lab"
+  changed_instructions | "What it takes to be accepted" | "Edit Pond"
+}
+
+// Goes to the box's screen, in a course where Ann's first version has been returned and revised.
+fn TextBox.visit(self) -> BrowserTab {
+  course = published_course()
+  (ann, pond) = (course.enroll("Ann"), course.post("Pond", lab))
+  ann.hand_in(pond, "Frogs.")
+  course.mark(ann, pond, :returned)
+  ann.hand_in(pond, "Toads.")
+  match self {
+    :revision => ann.open("work/{pond}")
+    :feedback => course.open("marking/{pond}/{ann.id}/2")
+    :correction => course.open("marking/{pond}/{ann.id}/1")
+    :new_instructions | :changed_instructions => course.open("assignments")
+  }
+}
+
+fn TextBox.open(self, tab: BrowserTab) {
+  if @opener != "" { tab.click(@opener) }
+}
+
+type Exit = reload | link | own_control
+
+fn TextBox.leave(self, tab: BrowserTab, exit: Exit) {
+  match (exit, self) {
+    (:reload, _) => tab.reload()
+    (:link, _) => {
+      tab.click("Your account")
+      tab.back()
+    }
+    (_, :revision) => tab.click("Finish later")
+    (_, :feedback) => {
+      tab.click("Version 1")
+      tab.back()
+    }
+    (_, :correction) => {
+      tab.click("Read version 2")
+      tab.click("Version 1")
+    }
+    (_, :new_instructions | :changed_instructions) => tab.press("escape")
+  }
+}
+
+test "long text that hasn't been saved is back in its box when its writer returns" {
+  set_time_limit(2m)
+  play(() => {
+    (box, exit) = (each(TextBox.all), each(Exit.all))
+    tab = box.visit()
+    box.open(tab)
+    tab.type(box.label, "Half a thought")
+    wait(2s)
+    box.leave(tab, exit)
+    box.open(tab)
+    expect tab.value(box.label) == "Half a thought"
+  })
+}
