@@ -1,5 +1,5 @@
 // Each box for long text, against each way of leaving it that isn't a press on Cancel.
-import test_tabs { BrowserTab }
+import test_tabs { BrowserTab, css }
 import server/scenarios { wait }
 import ../share/grades { lab }
 import ./classroom { published_course }
@@ -41,7 +41,9 @@ fn TextBox.leave(self, tab: BrowserTab, exit: Exit) {
   match (exit, self) {
     (:reload, _) => tab.reload()
     (:link, _) => {
-      tab.click("Your account")
+      // The links can't be pressed while a dialog is over them.
+      if tab.is_visible(css("dialog")) { tab.visit("/account") } else { tab.click("Your account") }
+
       tab.back()
     }
     (_, :revision) => tab.click("Finish later")
@@ -68,5 +70,18 @@ test "long text that hasn't been saved is back in its box when its writer return
     box.leave(tab, exit)
     box.open(tab)
     expect tab.value(box.label) == "Half a thought"
+  })
+}
+
+test "Cancel throws an assignment's changes away" {
+  play(() => {
+    box = each(TextBox.new_instructions, TextBox.changed_instructions)
+    tab = box.visit()
+    box.open(tab)
+    tab.type(box.label, "Half a thought")
+    wait(2s)
+    tab.click("Cancel")
+    box.open(tab)
+    expect tab.value(box.label) == "" and not tab.screen().contains("Half a thought")
   })
 }

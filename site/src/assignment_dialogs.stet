@@ -1,4 +1,5 @@
-// The forms that post an assignment and change one.
+// The forms that post an assignment and change one. Escape keeps what was typed, and Cancel doesn't.
+import drafts
 import editing { Draft }
 import widgets/dialog
 import ../../share/scheme { Kind, Scheme }
@@ -20,8 +21,9 @@ pub view NewAssignmentDialog(course_id: Text, scheme: Scheme, kind: Kind, on.clo
     >
       <h2>"Post an assignment"</h2>
       <AssignmentFields scheme={scheme} draft={edit @draft}/>
+      <drafts.Autosave name="new assignment {kind.id}"/>
       <footer>
-        <button type="button" on.click={on.close()}>"Cancel"</button>
+        <button type="button" on.click={form.reset(); on.close()}>"Cancel"</button>
         <button class="primary">"Post"</button>
       </footer>
     </form>
@@ -42,8 +44,9 @@ pub view EditAssignmentDialog(course_id: Text, scheme: Scheme, assignment: Assig
     >
       <h2>"Change an assignment"</h2>
       <AssignmentFields scheme={scheme} draft={edit @draft}/>
+      <drafts.Autosave name="assignment {assignment.id}"/>
       <footer>
-        <button type="button" on.click={on.close()}>"Cancel"</button>
+        <button type="button" on.click={form.reset(); on.close()}>"Cancel"</button>
         <button class="primary">"Save"</button>
       </footer>
     </form>

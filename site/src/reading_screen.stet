@@ -1,8 +1,11 @@
 // Where an instructor reads one version and marks it. The version's number is in the address, so a
 // revision that arrives meanwhile never replaces the text that they're reading.
 import calls
+import drafts
+import editing { Draft }
 import icons { Icon }
 import router
+import ../../share/pieces { Feedback }
 import ../../src/marking
 import ../../src/marking_order { WaitingPiece }
 import ../../src/progress
@@ -99,10 +102,12 @@ view Decision(reading: Reading, next: WaitingPiece?) {
 
 view VerdictForm(reading: Reading) {
   live decision = calls.deciding_on(reading)
+  var draft = Draft<Feedback>.blank()
 
-  <form class="card" on.submit={await Server.verdicts.give(@decision.seen, form)}>
+  <form class="card" edits={edit @draft} key={reading.number} on.submit={await Server.verdicts.give(@decision.seen, form)}>
     <h2>"Verdict on version {reading.number}"</h2>
-    <div><label>"Feedback" <textarea name="feedback"></textarea></label></div>
+    <div><label>"Feedback" <textarea value={edit @draft}></textarea></label></div>
+    <drafts.Autosave name="feedback"/>
     <button class="primary" name="outcome" value="accepted">
       <Icon name={icons.check}/>"Accept"
     </button>
