@@ -87,13 +87,8 @@ test "a lab can be taken away from a grade that wasn't in reach yet" {
 type Removal = delete | make_an_essay
 
 fn take_away(course: Classroom, id: Str, removal: Removal) {
-  posted = course.instructor.send(Server.assignments.list(course.id))
-  shown = posted.first_where(it => it.assignment.id == id)?.assignment else panic("it was posted")
-  match removal {
-    :delete => course.instructor.send(Server.assignments.delete(course.id, Seen.of(shown)))
-    :make_an_essay => {
-      change = Edit.of(shown.details, AssignmentDetails { ..shown.details, kind: essay })
-      _ = course.instructor.send(Server.assignments.update(course.id, id, change))
-    }
-  }
+  if removal is :delete { return course.delete(id) }
+  details = course.assignment(id).details
+  change = Edit.of(details, AssignmentDetails { ..details, kind: essay })
+  _ = course.instructor.send(Server.assignments.update(course.id, id, change))
 }

@@ -5,7 +5,7 @@ import server/scenarios { TestClient }
 import ../share/grades { KindId, Letter }
 import ../share/pieces { Outcome }
 import ../share/scheme { Scheme, usual_scheme }
-import ../share/syllabus { AssignmentDetails, CourseDetails }
+import ../share/syllabus { Assignment, AssignmentDetails, CourseDetails }
 import ./assignments
 import ./courses
 import ./enrollment
@@ -53,6 +53,15 @@ pub fn Classroom.close_at(self, closes_at: Moment?) {
 // Posts an assignment, and returns its id.
 pub fn Classroom.post(self, title: Str, kind: KindId, due: Moment? = none) -> Text {
   @instructor.send(Server.assignments.add(@id, AssignmentDetails { title, kind, due }))
+}
+
+pub fn Classroom.assignment(self, id: Str) -> Assignment {
+  posted = @instructor.send(Server.assignments.list(@id))
+  posted.first_where(it => it.assignment.id == id)?.assignment else panic("it was posted")
+}
+
+pub fn Classroom.delete(self, id: Str) {
+  @instructor.send(Server.assignments.delete(@id, Seen.of(@assignment(id))))
 }
 
 pub data Learner { id: Text, course_id: Text, client: TestClient }

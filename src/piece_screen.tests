@@ -114,3 +114,19 @@ test "revising after the due date isn't late, and changes are from the version j
     expect tab.has_text(css(".paper del"), "nine") and tab.has_text(css(".paper ins"), "twelve")
   })
 }
+
+test "a student can still find their draft after its assignment is deleted" {
+  play(() => {
+    course = published_course()
+    (ann, pond) = (course.enroll("Ann"), course.post("Pond", lab))
+    tab = ann.open("work/{pond}")
+    tab.type("Your work", "A week of writing.")
+    wait(2s)
+    tab.close()
+    course.delete(pond)
+
+    next_day = ann.client.open_tab("/")
+    next_day.click(css(".unsent-drafts a"))
+    expect next_day.screen().contains("A week of writing.")
+  })
+}
