@@ -1,8 +1,9 @@
-// Each box for long text, against each way of leaving it that isn't a press on Cancel.
+// Long text that someone has typed is kept until they send it or throw it away.
 import test_tabs { BrowserTab, css }
 import server/scenarios { wait }
 import ../share/grades { lab }
 import ./classroom { published_course }
+import ./enrollment
 import ./main { play }
 
 with scenarios, test_tabs
@@ -83,5 +84,30 @@ test "Cancel throws an assignment's changes away" {
     tab.click("Cancel")
     box.open(tab)
     expect tab.value(box.label) == "" and not tab.screen().contains("Half a thought")
+  })
+}
+
+// Each thing that can take away the form for a student's work.
+type Upset = deleted | removed | closed | handed_in_elsewhere | accepted
+
+test "a student's first screen leads to their draft, whatever has become of its form" {
+  play(() => {
+    course = published_course()
+    (ann, pond) = (course.enroll("Ann"), course.post("Pond", lab))
+    tab = ann.open("work/{pond}")
+    tab.type("Your work", "Half a thought")
+    wait(2s)
+    tab.close()
+    match each(Upset.all) {
+      :deleted => course.delete(pond)
+      :removed => course.instructor.send(Server.enrollment.set_removed(course.id, ann.id, true))
+      :closed => course.close_at(Clock.now())
+      :handed_in_elsewhere => ann.hand_in(pond)
+      :accepted => course.accept(ann, [pond])
+    }
+
+    next_day = ann.client.open_tab("/")
+    next_day.click(css(".unsent-drafts a"))
+    expect next_day.screen().contains("Half a thought") and next_day.count("Discard") == 1
   })
 }
