@@ -49,7 +49,7 @@ Who may see and do what:
 - A student can revise even while a version awaits marking. A version that's blank or the same as the last is refused, unless it has a file.
 - A version has up to 60,000 characters, and one file of up to 10 MB, which isn't carried over to the next. An account can attach 2 GB or 5,000 files in all.
 - A piece has up to 100 versions, with 1 MB of text between them, which is 16 of the longest in English. After that much text, it still takes a version that's only a file.
-- Work, feedback and assignments that haven't been sent are kept on the device that they were typed on, for that account. Cancel throws an assignment's changes away, and Escape doesn't.
+- Work, feedback and assignments that haven't been sent are kept on the device that they were typed on, for that account. The first screen links to each, even once its assignment is deleted or its student removed. Cancel throws an assignment's changes away, and Escape doesn't.
 - A due date refuses nothing. A piece whose first version came after it is shown as late, and counts as any other does.
 - Closing a course only stops work from being handed in. Its instructor can reopen it.
 - Returning work takes feedback, and accepting it doesn't.

@@ -1,6 +1,7 @@
 // The page. Each screen is a view with an address. To add one, write it in a file of its own and
 // import that file here.
 import calls { CallError }
+import drafts
 import site
 import ./layout { Layout }
 import ./account_screen
@@ -32,6 +33,9 @@ view ErrorPage(error: CallError) at else in Layout {
     <main class="flow narrow">
       <h1>{error.message}</h1>
       <a href="/">"Go to your courses"</a>
+
+      // Each screen that has drafts draws this too. Their layout can't, since it may be refused.
+      <drafts.UnsavedDrafts/>
     </main>
   }
 }

@@ -1,5 +1,6 @@
 // An instructor's assignments, under their kinds.
 import calls
+import drafts
 import icons { Icon }
 import locale
 import widgets/dialog
@@ -37,6 +38,7 @@ view AssignmentsScreen(course_id: Text) at "/courses/{course_id}/assignments" in
       posted={@posted.filter(it => it.assignment.details.kind == kind.id)}
     />
   }
+  <drafts.UnsavedDrafts/>
 }
 
 view KindSection(course_id: Text, scheme: Scheme, kind: Kind, posted: List<ListedAssignment>) {

@@ -1,5 +1,4 @@
 // Goes around every screen of a course.
-import drafts
 import icons { Icon }
 import locale
 import router
@@ -36,7 +35,6 @@ pub view CourseLayout(course_id: Text, children: view()) at "/courses/{course_id
         }
       </p>
       children()
-      <drafts.UnsavedDrafts/>
     </main>
   </div>
 }

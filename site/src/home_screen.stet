@@ -1,4 +1,5 @@
 // The first screen lists the courses that someone teaches or takes.
+import drafts
 import icons { Icon }
 import router
 import widgets/dialog
@@ -32,6 +33,7 @@ view HomeScreen() at "/" in HomeLayout {
       for course in @home.courses { <CourseCard course={course}/> }
     </div>
   }
+  <UnsentDrafts/>
   <JoinForm/>
   if @is_creating { <NewCourseDialog on.close={@is_creating = false}/> }
 }
@@ -79,6 +81,27 @@ view GradeGlance(course_id: Text) {
       if to_revise > 0 { <span class="badge warning">"{to_revise} to revise"</span> }
     }
   </div>
+}
+
+// If a draft's assignment has been deleted, this is the only link that's left to it.
+view UnsentDrafts() {
+  live unsent = drafts.on_other_screens()
+
+  if @unsent.is_empty() { return }
+  <section class="unsent-drafts">
+    <h2>"Unsent drafts"</h2>
+    <p class="muted">"These are only on this device."</p>
+    <ul class="list">
+      for draft in @unsent key draft.id {
+        <li><a href={Href.on_this_site(draft.path)}>{first_words(draft)}</a></li>
+      }
+    </ul>
+  </section>
+}
+
+fn first_words(draft: drafts.Summary) -> Text {
+  field = draft.unshown.first() else return "A draft"
+  "{field.label}: {field.text.first_bytes(60)}…"
 }
 
 view JoinForm() {

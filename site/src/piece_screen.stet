@@ -1,4 +1,5 @@
 // Where a student writes a piece, reads its verdicts and revises it.
+import drafts
 import icons { Icon }
 import locale
 import ../../src/courses
@@ -60,6 +61,7 @@ view PieceScreen(
       <Instructions details={@details}/>
     </aside>
   </div>
+  <drafts.UnsavedDrafts/>
 }
 
 fn is_accepted(version: Version) -> Bool { version.verdicts.last()?.outcome is some(:accepted) }

@@ -79,6 +79,7 @@ view ReadingScreen(
   } else {
     <p class="empty">"That version hasn't been handed in."</p>
   }
+  <drafts.UnsavedDrafts/>
 }
 
 // Marking doesn't move on by itself, or a double click could accept the next piece unread.
