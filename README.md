@@ -24,9 +24,10 @@ That needs Node 22.15 or later, and prints any mail instead of sending it.
 - The roster has each student once, with the grade, target, counts and missing work of that standing.
 
 **Verdicts** (src/history.stet, src/verdicts.stet and src/handing_in.stet)
-- A piece is accepted exactly when the last verdict on its newest version accepts it. So an acceptance always counts until it's corrected, and never after.
-- A new version starts unmarked. A verdict is saved on the version that's named, and one on an older version leaves the piece as it was.
-- An instructor's verdict isn't refused if they've seen the earlier ones and explain a return. Nor is a student's first version, if it has some text and their course is open.
+- A piece is accepted exactly when the last verdict on its newest version accepts it. So accepting the newest version counts until it's corrected, and never after.
+- A new version is saved with the text and file that were sent and the time that it came, and starts unmarked. A verdict is saved on the version that's named, and one on an older version leaves the piece as it was.
+- An instructor's verdict isn't refused if they've seen the earlier ones and explain a return.
+- A version is refused from the closing time on, from a removed student, and from a page that hasn't seen the newest version. Otherwise a student's new text is taken, unless the piece is accepted or full.
 
 **The marking list** (src/marking.stet and src/marking_order.stet)
 - It has each waiting piece of each student who is still in the course, once, as its newest version, and nothing else.

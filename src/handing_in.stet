@@ -7,7 +7,7 @@ import server/private_rows { Private }
 import ../share/pieces { max_text_bytes, max_versions, Writing }
 import ./access
 import ./access { Portfolio }
-import ./state { owner_of_work, State, Version }
+import ./state { owner_of_work, State, unsealed, Version, VersionKey }
 
 // `follows` is the newest version that the student knew of. Without it, a request that was held up
 // could become the newest version, in place of one that they sent later.
@@ -35,23 +35,46 @@ pub HandIn is backend_uploads.Change {
   fn save(self, user: User, edit db: State, edit tx: Tx, attachment: SavedFile?) {
     // A new version starts unmarked, whatever was said of the older ones.
     spec piece = (@course_id, @assignment_id, user.id)
-    claim if succeeds and (old db).is_numbered_in_order() { db.saved_status(piece) is :waiting }
-
-    // Only one private row changes, so nothing is copied to where others could read it.
-    claim if succeeds {
-      db.has_only_added_version(old db, (piece.0, piece.1, piece.2, @follows.value + 1))
+    claim if succeeds and (old db).is_numbered_in_order() {
+      db.is_numbered_in_order() and db.saved_status(piece) is :waiting
     }
 
-    // A student isn't refused the first version of a piece, in an open course that they're in.
-    claim if (old db).courses.row(@course_id) is some(course)
-        and course.instructor_id != user.id
-        and not course.details.is_closed(old tx.now)
-        and (old db).attends(user.id, @course_id)
-        and (old db).assignments.has((@course_id, @assignment_id))
+    // It's saved as it was sent, in one private row, and isn't copied to where others could read
+    // it.
+    claim if succeeds {
+      added: VersionKey = (piece.0, piece.1, piece.2, @follows.value + 1)
+      sent = Version { text: @text, attachment, handed_in_at: old tx.now }
+      db.has_only_added_version(old db, added)
+        and identical(unsealed(db.versions.row(added)), some(sent))
+    }
+
+    // This reads the rows itself, so that a slip in `is_closed` or `attends` can't change it too.
+    spec may_hand_in = (old db).courses.row(@course_id) is some(course)
+      and course.instructor_id != user.id
+      and (if course.details.closes_at is some(closing) { old tx.now < closing })
+      and (old db).enrollments.row((@course_id, user.id))?.is_removed == false
+      and (old db).assignments.has((@course_id, @assignment_id))
+      and (old db).saved_status(piece) is not :accepted
+      and (old db).version_count(piece) == @follows.value
+    claim if succeeds { may_hand_in }
+
+    // Such a student's first version isn't refused, and nor is a revision with new text that fits.
+    spec followed = (piece.0, piece.1, piece.2, @follows.value)
+    claim if may_hand_in
         and (old db).is_numbered_in_order()
-        and (old db).version_count(piece) == 0
         and @follows.value == 0
         and not @text.is_blank() {
+      succeeds
+    }
+
+    claim if may_hand_in
+        and not @text.is_blank()
+        and unsealed((old db).versions.row(followed)) is some(last)
+        and unicode.trim(last.text) != unicode.trim(@text)
+        and @follows.value < 100
+        and (old db).text_bytes(piece, private_rows.read_as(owner_of_work(@course_id, user.id)))
+            + @text.size
+          <= 1_000_000 {
       succeeds
     }
 
@@ -78,6 +101,9 @@ pub HandIn is backend_uploads.Change {
       (@course_id, @assignment_id, user.id, newest + 1),
       Private(owner_of_work(@course_id, user.id), version),
     )
+    prove if (old db).is_numbered_in_order() { db.is_numbered_in_order() } by {
+      state.next_version_keeps_order(old db, db, (@course_id, @assignment_id, user.id, newest + 1))
+    }
   }
 }
 

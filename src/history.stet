@@ -68,6 +68,27 @@ pub spec fn State.has_only_added_version(self, before: State, key: VersionKey) -
     and @versions.row(key) is not none
 }
 
+pub proof fn next_version_keeps_order(before: State, after: State, key: VersionKey) {
+  require before.is_numbered_in_order() and after.has_only_added_version(before, key)
+  require key.3 == before.version_count((key.0, key.1, key.2)) + 1
+  claim after.is_numbered_in_order()
+
+  revised = (key.0, key.1, key.2)
+  prove after.version_count(revised) == key.3
+  prove every other: PieceKey {
+    if other != revised { after.version_count(other) == before.version_count(other) }
+  }
+
+  prove every other: VersionKey {
+    count = after.version_count((other.0, other.1, other.2))
+    if after.versions.row(other) is not none {
+      1 <= other.3 <= count and after.versions.row((other.0, other.1, other.2, count)) is not none
+    }
+  } by {
+    cases (other.0, other.1, other.2) == revised
+  }
+}
+
 pub proof fn next_verdict_keeps_order(before: State, after: State, key: VerdictKey) {
   require before.is_numbered_in_order() and after.has_only_added_verdict(before, key)
   require before.versions.row((key.0, key.1, key.2, key.3)) is not none

@@ -25,6 +25,13 @@ proof fn statuses_agree(a: State, b: State, course_id: Text, student_id: Text) {
   }
 }
 
+proof fn text_bytes_agree(a: State, b: State, portfolio: Portfolio, id: Text) {
+  require same_portfolio(a, b, portfolio.course_id, portfolio.student_id)
+  claim if portfolio.text_bytes(a, id) returns x {
+    if portfolio.text_bytes(b, id) returns y { x == y }
+  }
+}
+
 proof fn standings_of_agree(a: State, b: State, member: Member, portfolio: Portfolio) {
   require same_public_rows(a, b) and same_portfolio(a, b, portfolio.course_id, portfolio.student_id)
   require member.course_id == portfolio.course_id

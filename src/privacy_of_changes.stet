@@ -69,6 +69,14 @@ pub fn handing_in_tells_nothing(
   prove worlds.one.saved_status(piece) == worlds.other.saved_status(piece)
   prove worlds.other.version_count(piece) == newest.3
   prove identical(worlds.one.versions.row(newest), worlds.other.versions.row(newest))
+  proof {
+    if access.student(worlds.one, user, hand_in.course_id) returns member {
+      if access.portfolio(worlds.one, member, user.id) returns portfolio {
+        text_bytes_agree(worlds.one, worlds.other, portfolio, hand_in.assignment_id)
+      }
+    }
+  }
+
   prove identical(one.reply, other.reply)
   if one.reply is :answer(_) {
     key: VersionKey = (hand_in.course_id, hand_in.assignment_id, user.id, hand_in.follows.value + 1)

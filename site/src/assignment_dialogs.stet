@@ -1,4 +1,5 @@
-// The forms that post an assignment and change one. Escape keeps what was typed, and Cancel doesn't.
+// The forms that post an assignment and change one. Escape keeps what was typed, and Cancel
+// doesn't.
 import drafts
 import editing { Draft }
 import widgets/dialog
@@ -23,7 +24,15 @@ pub view NewAssignmentDialog(course_id: Text, scheme: Scheme, kind: Kind, on.clo
       <AssignmentFields scheme={scheme} draft={edit @draft}/>
       <drafts.Autosave name="new assignment {kind.id}"/>
       <footer>
-        <button type="button" on.click={form.reset(); on.close()}>"Cancel"</button>
+        <button
+          type="button"
+          on.click={
+            form.reset()
+            on.close()
+          }
+        >
+          "Cancel"
+        </button>
         <button class="primary">"Post"</button>
       </footer>
     </form>
@@ -46,7 +55,15 @@ pub view EditAssignmentDialog(course_id: Text, scheme: Scheme, assignment: Assig
       <AssignmentFields scheme={scheme} draft={edit @draft}/>
       <drafts.Autosave name="assignment {assignment.id}"/>
       <footer>
-        <button type="button" on.click={form.reset(); on.close()}>"Cancel"</button>
+        <button
+          type="button"
+          on.click={
+            form.reset()
+            on.close()
+          }
+        >
+          "Cancel"
+        </button>
         <button class="primary">"Save"</button>
       </footer>
     </form>

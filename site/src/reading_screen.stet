@@ -105,7 +105,12 @@ view VerdictForm(reading: Reading) {
   live decision = calls.deciding_on(reading)
   var draft = Draft<Feedback>.blank()
 
-  <form class="card" edits={edit @draft} key={reading.number} on.submit={await Server.verdicts.give(@decision.seen, form)}>
+  <form
+    class="card"
+    edits={edit @draft}
+    key={reading.number}
+    on.submit={await Server.verdicts.give(@decision.seen, form)}
+  >
     <h2>"Verdict on version {reading.number}"</h2>
     <div><label>"Feedback" <textarea value={edit @draft}></textarea></label></div>
     <drafts.Autosave name="feedback"/>
