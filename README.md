@@ -26,6 +26,7 @@ That needs Node 22.15 or later, and prints any mail instead of sending it.
 **Verdicts** (src/history.stet, src/verdicts.stet and src/handing_in.stet)
 - A piece is accepted exactly when the last verdict on its newest version accepts it. So accepting the newest version counts until it's corrected, and never after.
 - A new version is saved with the text and file that were sent and the time that it came, and starts unmarked. A verdict is saved on the version that's named, and one on an older version leaves the piece as it was.
+- A piece is sent with all of its versions in order, each under its own number with its saved text, time and verdicts. A version's address finds its own file.
 - An instructor's verdict isn't refused if they've seen the earlier ones and explain a return.
 - A version is refused from the closing time on, from a removed student, and from a page that hasn't seen the newest version. Otherwise a student's new text is taken, unless the piece is accepted or full.
 
@@ -48,7 +49,7 @@ That needs Node 22.15 or later, and prints any mail instead of sending it.
 
 ### Where the proofs stop
 
-- **At the page.** Everything on it is only tested, including that it sends the number of the version that it shows. So are a piece's list of versions, each assignment's tallies, the names and titles in the lists, and putting what's missing into words.
+- **At the page.** Everything on it is only tested, including that it sends the number of the version that it shows. So are each assignment's tallies, the names and titles in the lists, and putting what's missing into words.
 - **At a few helpers** that the claims share with the code, which are only tested: the order of the letters, who teaches or attends a course, and whether it has closed. So is the rest of the check that a scheme makes sense, such as that no letter comes twice.
 - **At a grade's counts, names and assignments.** Nothing stops an instructor from making a grade harder to reach in other ways: by never posting enough for it, by rewriting instructions, or by closing the course early.
 - **At the exports that the privacy proofs name.** Those for accounts, the two exceptions above, and any that's added later without a proof are only tested, in src/access.tests. So is whatever the library does around an export, such as storing and sending files. Nothing checks what timing gives away, including when a page is told to refresh. And a student can still draw conclusions from what their instructor does, such as that nobody had started an assignment that's deleted.

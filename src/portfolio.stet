@@ -107,9 +107,10 @@ pub fn Portfolio.verdict_count(self, db: State, assignment_id: Str, number: Int)
 
 // The verdicts on one version, oldest first.
 pub fn Portfolio.verdicts(self, db: State, assignment_id: Str, number: Int) -> List<Verdict> {
-  stored = numbers_to(@verdict_count(db, assignment_id, number))
-    .map(nth => db.verdicts.get((@course_id, assignment_id, @student_id, number, nth)))
-  stored.filter_map(verdict => copy verdict?.read(@reader))
+  numbers_to(@verdict_count(db, assignment_id, number)).map(nth => {
+    stored = db.verdicts.get((@course_id, assignment_id, @student_id, number, nth))
+    copy (stored?.read(@reader) else panic("the verdicts have no gaps, and are the reader's"))
+  })
 }
 
 // Private rows are fetched by number, since privacy.stet's proofs can't follow a walk over them.

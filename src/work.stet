@@ -7,7 +7,7 @@ import ../share/pieces { Outcome, Status, Writing }
 import ../share/syllabus { Assignment }
 import ./access
 import ./access { Portfolio }
-import ./state { database, State }
+import ./state { database, State, unsealed, VersionKey }
 
 pub data Verdict { outcome: Outcome, feedback: Text, given_at: Moment }
 
@@ -18,6 +18,22 @@ pub data Version {
   attachment_name: Text?,
   handed_in_at: Moment,
   verdicts: List<Verdict>,
+}
+
+// A verdict names a version by its number, so what's shown under a number has to be that version.
+spec fn Version.is_as_saved(self, db: State, key: VersionKey) -> Bool {
+  verdicts_are = @verdicts.size == db.verdict_count(key) and every i, shown in @verdicts {
+    unsealed(db.verdicts.row((key.0, key.1, key.2, key.3, i + 1))) is some(given)
+      and (shown.outcome, shown.feedback, shown.given_at)
+        == (given.outcome, given.feedback, given.given_at)
+  }
+
+  unsealed(db.versions.row(key)) is some(saved)
+    and @number == key.3
+    and @text == saved.text
+    and @attachment_name == saved.attachment?.name
+    and @handed_in_at == saved.handed_in_at
+    and verdicts_are
 }
 
 // The versions are oldest first.
@@ -37,6 +53,19 @@ export query history(
   assignment_id: Text,
   student_id: Text?,
 ) -> History {
+  spec piece = (course_id, assignment_id, student_id else user.id)
+  claim if succeeds {
+    (result.course_id, result.assignment.id, result.student_id) == piece
+      and result.status == db.saved_status(piece)
+      and result.versions.size == db.version_count(piece)
+  }
+
+  claim if succeeds {
+    every i, version in result.versions {
+      version.is_as_saved(db, (piece.0, piece.1, piece.2, i + 1))
+    }
+  }
+
   member = access.member(db, user, course_id)
   portfolio = access.portfolio(db, member, student_id else user.id)
   versions = portfolio.version_numbers(db, assignment_id)
@@ -51,6 +80,8 @@ export query history(
 }
 
 pub fn shown_version(db: State, portfolio: Portfolio, assignment_id: Str, number: Int) -> Version {
+  claim result.is_as_saved(db, (portfolio.course_id, assignment_id, portfolio.student_id, number))
+
   saved = portfolio.version(db, assignment_id, number) else panic("version numbers have no gaps")
   verdicts = portfolio.verdicts(db, assignment_id, number)
     .map(it => Verdict { outcome: it.outcome, feedback: it.feedback, given_at: it.given_at })
@@ -86,6 +117,9 @@ pub fn attachment(
   student_id: Str,
   number: Int,
 ) -> backend_uploads.SavedFile {
+  spec saved = unsealed(db.versions.row((course_id, assignment_id, student_id, number)))
+  claim if succeeds { identical(saved?.attachment, some(result)) }
+
   portfolio = access.portfolio(db, access.member(db, user, course_id), student_id)
   portfolio.version(db, assignment_id, number)?.attachment else fail calls.not_found()
 }
