@@ -35,6 +35,10 @@ That needs Node 22.15 or later, and prints any mail instead of sending it.
 - Each piece is in the right one of the three groups, and shows the highest letter that puts it there.
 - The groups come in order, and each has its oldest piece first.
 
+**Joining and leaving** (src/enrollment.stet and src/access.stet)
+- A code enrolls someone in the course that has it, and in no other.
+- Removing a student or letting them back in does that, and to nobody else. A course opens for just its instructor and the students who haven't been removed.
+
 **Every change** (src/rules.stet, which also checks these on every save)
 - Only a course's instructor changes it or marks its work. They can only mark a version that's already there, and never their own.
 - Students choose their own targets. They hand in only their own work, to an open course that they're in, and never over an accepted piece.

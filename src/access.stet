@@ -57,6 +57,12 @@ pub fn member(db: State, user: User, course_id: Str) -> Member {
     db.teaches(user.id, course_id) or db.attends(user.id, course_id)
   }
 
+  // This reads the rows itself, so that a slip in `attends` can't change it too.
+  claim succeeds
+    == (db.courses.row(course_id) is some(course)
+      and (course.instructor_id == user.id
+        or db.enrollments.row((course_id, user.id))?.is_removed == false))
+
   find_member(db, user, course_id) else fail calls.not_found("You aren't in that course.")
 }
 

@@ -25,6 +25,14 @@ NewCode is backend.Change {
 
 // Returns the course's id. Joining a second time changes nothing.
 export mutation join(user: User, edit db: State, edit tx: Tx, code: Text) -> Text {
+  // A code enrolls them in the course that has it, and in no other.
+  claim if succeeds {
+    db.courses.row(result) is some(course)
+      and join_codes.lookup_key(course.join_code) == join_codes.lookup_key(code)
+      and db.enrollments.row((result, user.id))?.is_removed == false
+      and db.enrollments.differs_only_at((old db).enrollments, (result, user.id))
+  }
+
   course_id = access.course_to_join(db, user, code)
   if not db.enrollments.has((course_id, user.id)) {
     email = tx.members.get(user.id)?.name else panic("whoever is signed in has an account")
@@ -42,6 +50,11 @@ export mutation set_removed(
   student_id: Text,
   is_removed: Bool,
 ) {
+  claim if succeeds {
+    db.enrollments.row((course_id, student_id))?.is_removed == is_removed
+      and db.enrollments.differs_only_at((old db).enrollments, (course_id, student_id))
+  }
+
   _ = access.instructor(db, user, course_id)
   is_found = db.enrollments.update((course_id, student_id), enrollment => {
     enrollment.is_removed = is_removed

@@ -130,7 +130,7 @@ fn courses_are_own(before: State, after: State, tx: saved_state.Tx) -> Bool {
     )
 }
 
-// All that an instructor can change is whether a student has been removed, and a student can't.
+// A student only adds their own row, and an instructor only changes whether they've been removed.
 fn enrollments_are_own(before: State, after: State, tx: saved_state.Tx) -> Bool {
   after.enrollments.all_changes(before.enrollments, ((course_id, student_id), was, now) => {
     enrollment = now else return false
@@ -142,7 +142,7 @@ fn enrollments_are_own(before: State, after: State, tx: saved_state.Tx) -> Bool 
       was is some(earlier)
         and enrollment == Enrollment { ..earlier, is_removed: enrollment.is_removed }
     } else {
-      student_id == tx.user_id and enrollment.is_removed == (was?.is_removed else false)
+      student_id == tx.user_id and was is none and not enrollment.is_removed
     }
   })
 }

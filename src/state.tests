@@ -97,7 +97,10 @@ test "students enroll themselves, and only their instructor removes them" {
   expect is_allowed("bo", db => db.enrollments.put(("bio", "bo"), Enrollment {}))
   expect is_allowed("ida", db => db.enrollments.put(("bio", "ann"), removed))
   expect not is_allowed("bo", db => db.enrollments.put(("bio", "ann"), removed))
-  expect not is_allowed(each("ida", "bo"), db => db.enrollments.put(("bio", "ann"), readdressed))
+  expect not is_allowed(
+    each("ida", "ann", "bo"),
+    db => db.enrollments.put(("bio", "ann"), readdressed),
+  )
   expect not is_allowed("ida", db => db.enrollments.put(("bio", "ida"), Enrollment {}))
   expect not is_allowed("rex", db => db.enrollments.put(("bio", "rex"), Enrollment {}))
   expect not is_allowed("rex", db => db.enrollments.remove(("bio", "rex")))
