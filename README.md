@@ -19,7 +19,7 @@ That needs Node 22.15 or later, and prints any mail instead of sending it.
 **Grades** (share/, src/progress.stet and src/roster.stet)
 - A grade is the highest bundle whose every count is met by accepted pieces. Extra work of another kind never makes up for a shortfall.
 - What's missing from a bundle is exactly each kind's shortfall.
-- Publishing never gives two kinds of work the same name, unless the course had such a pair already.
+- Publishing saves the grades and counts that were entered. It never gives two kinds of work the same name, unless the course had such a pair already.
 - The standing that's sent has the saved grades and target, and each of the course's assignments exactly once, with its saved kind and status. A student in the course and their instructor can get it, and nobody else can.
 - The roster has each student once, with the grade, target, counts and missing work of that standing.
 

@@ -49,6 +49,7 @@ pub fn Bundle.is_complete(self, accepted: [KindId]) -> Bool {
 // What's still to be accepted, for each kind that's short.
 pub fn Bundle.missing(self, accepted: [KindId]) -> List<Need> {
   claim result.is_empty() == meets_every_count(self, accepted)
+  claim result.size == @needs.count(need => need.shortfall(accepted) > 0)
   claim every need in @needs {
     if need.shortfall(accepted) > 0 {
       any gap in result {

@@ -26,6 +26,11 @@ export mutation publish(
     db.courses.row(course_id)?.scheme == result and result.names_every_need()
   }
 
+  // What's published is what was entered.
+  claim if succeeds and (old db).courses.row(course_id) is some(was) {
+    change.over(was.scheme) returns typed and identical(result, typed.tidied())
+  }
+
   // A name stands for just one kind, so "1 lab" says what will count.
   claim if succeeds
       and (old db).courses.row(course_id) is some(was)
