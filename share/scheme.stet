@@ -23,9 +23,9 @@ pub fn Scheme.bundle(self, letter: Letter) -> Bundle? {
 
 // Gives "4 labs, 2 essays and 1 talk", leaving out each kind that isn't needed.
 pub fn Scheme.describe(self, needs: [Need]) -> Text {
-  var parts = needs.filter(need => need.count > 0).filter_map(need => {
-    kind = try @kind(need.kind)
-    some(need.count.with_noun(kind.singular, kind.plural))
+  var parts = needs.filter(need => need.count > 0).map(need => {
+    kind = @kind(need.kind) else panic("a published scheme names every need")
+    need.count.with_noun(kind.singular, kind.plural)
   })
 
   last = parts.pop() else return "nothing"

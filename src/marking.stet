@@ -157,7 +157,7 @@ pub fn waiting_in(db: State, member: Member, portfolio: Portfolio) -> List<Waiti
       student: standing.student,
       assignment_id: piece.assignment_id,
       title: piece.title,
-      kind: standing.scheme.kind(piece.kind)?.singular else "",
+      kind: standing.scheme.kind(piece.kind)?.singular else panic("an assignment's kind stays"),
       number: piece.newest_number,
       handed_in_at: newest.handed_in_at,
       effect: effect_of_accepting(standing, piece.kind),
