@@ -45,9 +45,9 @@ export mutation create(_: User, details: CourseDetails) -> After<NewCourse, Text
   After(NewCourse { details, join_code: join_codes.random() })
 }
 
-data NewCourse { details: CourseDetails, join_code: Text }
+pub data NewCourse { details: CourseDetails, join_code: Text }
 
-NewCourse is backend.Change {
+pub NewCourse is backend.Change {
   fn save(self, user: User, edit db: State, edit tx: Tx) -> Text {
     access.check_may_make_courses(user)
     id = tx.new_id()

@@ -14,9 +14,9 @@ export mutation replace_code(_: User, course_id: Text) -> After<NewCode, ()> {
   After(NewCode { course_id, join_code: join_codes.random() })
 }
 
-data NewCode { course_id: Text, join_code: Text }
+pub data NewCode { course_id: Text, join_code: Text }
 
-NewCode is backend.Change {
+pub NewCode is backend.Change {
   fn save(self, user: User, edit db: State, edit _tx: Tx) {
     course = access.instructor(db, user, @course_id).course
     db.courses.put(@course_id, Course { ..course, join_code: @join_code })

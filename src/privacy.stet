@@ -16,8 +16,8 @@ import ./access
 import ./access { Member, Portfolio }
 import ./account
 import ./assignments
-import ./courses
-import ./enrollment
+import ./courses { NewCourse }
+import ./enrollment { NewCode }
 import ./handing_in { HandIn }
 import ./marking
 import ./progress

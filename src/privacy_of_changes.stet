@@ -41,7 +41,8 @@ pub fn choosing_a_target_tells_nothing(
   worlds.change_alike(tx, (user, db, _) => progress.choose_target(user, edit db, course_id, target))
 }
 
-// This and the next are `change_alike` written out, since they need a lemma at the end.
+// This is for the change that `handing_in.send` returns. It and the next are `change_alike` written
+// out, since they need a lemma at the end.
 pub fn handing_in_tells_nothing(
   worlds: Worlds,
   tx: Tx,
@@ -186,6 +187,25 @@ pub fn deleting_tells_nothing(
   prove identical(one.db.posted_kinds(course_id), other.db.posted_kinds(course_id))
   prove identical(one.reply, other.reply)
   proof_only(end_alike(one, other, user))
+}
+
+// This is for the change that `courses.create` returns. It only compares the public rows afterward,
+// since a proof doesn't know that no work is saved under a new id.
+pub fn making_a_course_tells_nothing(worlds: Worlds, tx: Tx, change: NewCourse) -> ProofOnly<Bool> {
+  claim result
+
+  user = worlds.user
+  one = dry_run(copy worlds.one, copy tx, (db, own_tx) => change.save(user, edit db, edit own_tx))
+  other =
+    dry_run(copy worlds.other, copy tx, (db, own_tx) => change.save(user, edit db, edit own_tx))
+  proof_only(identical(one.reply, other.reply) and same_public_rows(one.db, other.db))
+}
+
+// This is for the change that `enrollment.replace_code` returns.
+pub fn replacing_a_code_tells_nothing(worlds: Worlds, tx: Tx, change: NewCode) -> ProofOnly<Bool> {
+  claim result
+
+  worlds.change_alike(tx, (user, db, own_tx) => change.save(user, edit db, edit own_tx))
 }
 
 pub fn editing_a_course_tells_nothing(
