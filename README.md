@@ -57,7 +57,7 @@ That needs Node 22.15 or later, and prints any mail instead of sending it.
 - **At a few helpers** that the claims share with the code, which are only tested: the order of the letters, who teaches or attends a course, and whether it has closed. So is the rest of the check that a scheme makes sense, such as that no letter comes twice.
 - **At a grade's counts, names and assignments.** Nothing stops an instructor from making a grade harder to reach in other ways: by never posting enough for it, by rewriting instructions, or by closing the course early.
 - **At the exports that the privacy proofs name.** A script fails if they leave out an export on a course. Those for accounts are only tested, in src/access.tests, and so is keeping a course's code and its list of students from others. So is whatever the library does around an export, such as making ids, and storing and sending files. Nothing checks what timing gives away, including when a page is told to refresh. And a student can still draw conclusions from what their instructor does, such as that nobody had started an assignment that's deleted.
-- **At rows that the first release saved.** It kept targets in the enrollments. That a start moves them all to private rows is only tested. The numbering of older versions and verdicts is checked as a new release starts.
+- **At rows that the first release saved.** It kept targets in the enrollments. The move to private rows is proved to run before any request is served, but that it moves them all is only tested. The numbering of older versions and verdicts is checked as a new release starts.
 
 ### What's tested
 

@@ -23,6 +23,9 @@ import ./state { database }
 claim never uses private_rows.read_as except [access.portfolio, state.State.rules]
 
 fn main() {
+  // Otherwise a student who chose a target in the first release would seem to have none.
+  claim before http.serve { old_targets.make_private() returned _ }
+
   system.private_file_modes()  // so that this machine's other users can't read what it saves
   host = settings.host("HOST") else "127.0.0.1"
   port = settings.port("PORT") else 8080
