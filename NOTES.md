@@ -2,6 +2,14 @@
 
 ## Open questions
 
+The first five can each harm someone, so please settle them before a release.
+
+- **May an instructor close a course sooner than they'd announced?** Yes, even at once, so a student can lose the time that they'd planned on for a grade. The alternative is that a closing time can only be put off once work is in.
+- **May an instructor rewrite an assignment that has work?** Yes. Its old title and instructions aren't kept, and an earlier due date makes work that was on time show as late. The alternative is to fix those once it has work, typos included.
+- **May anyone make as many accounts as they have addresses?** Yes. With a join code, each can store 1 MB of text in memory for each assignment, and 2 GB of files, and removing them frees none of it. Enough of them would fill the server. The alternatives are accounts by invitation only (share/joining.stet), or having instructors approve who joins.
+- **Should guessing a join code be limited?** It isn't, and a closed course's code still works. At 2,000 guesses a second, finding one of 100 courses takes about seven weeks. The guesser would be a student in it, shown on its roster. The alternative is a few wrong codes an hour.
+- **May a student take a classmate's name?** Yes. Only the roster and the download show addresses, so while marking, an instructor could blame the wrong person for a piece. Its verdict still goes to its real author. The alternative is to show the address wherever the name is.
+- **Are 100 versions and 1 MB of text enough for a piece?** The spec has no limit, but with none, two accounts could fill the server in seconds. A piece whose 100th version is returned can only be accepted by correcting that verdict.
 - **An older version is accepted after a newer one has arrived. Does the piece count?** Not yet. The verdict is kept on the version that was read, and the piece waits until its newest version is marked.
 - **May published grades change?** Freely, until the first piece is handed in. After that they can only be made easier, since students have planned around them.
 - **May a kind of work be renamed once work is in?** No, not even to mend a typo. The app can't tell a typo from a change of meaning, and swapping two names turns "4 labs and 1 essay" into "4 essays and 1 lab".
@@ -46,7 +54,7 @@ Who may see and do what:
 - A kind can't be removed while it has assignments. A bundle may take more pieces than have been posted, and both the instructor and the students are shown that.
 - Work that's eased out of a bundle is kept, and easing a grade applies to everyone at once.
 - A student can change their target at any time, and can hand in work without one.
-- A student can revise even while a version awaits marking. A version that's blank or the same as the last is refused, unless it has a file.
+- A student can revise even while a version awaits marking. A version with no file is refused if its text is blank or the same as the last's, even if the last had a file.
 - A version has up to 60,000 characters, and one file of up to 10 MB, which isn't carried over to the next. An account can attach 2 GB or 5,000 files in all.
 - A piece has up to 100 versions, with 1 MB of text between them, which is 16 of the longest in English. After that much text, it still takes a version that's only a file.
 - Work, feedback and assignments that haven't been sent are kept on the device that they were typed on, for that account. The first screen links to each, even once its assignment is deleted or its student removed. Cancel throws an assignment's changes away, and Escape doesn't.

@@ -36,7 +36,7 @@ That needs Node 22.15 or later, and prints any mail instead of sending it.
 - The groups come in order, and each has its oldest piece first.
 
 **Joining and leaving** (src/enrollment.stet and src/access.stet)
-- A code enrolls someone in the course that has it, and in no other.
+- A code never enrolls someone in any course but the one that has it.
 - Removing a student or letting them back in does that, and to nobody else. A course opens for just its instructor and the students who haven't been removed.
 
 **Every change** (src/rules.stet, which also checks these on every save)
@@ -54,14 +54,14 @@ That needs Node 22.15 or later, and prints any mail instead of sending it.
 ### Where the proofs stop
 
 - **At the page.** Everything on it is only tested, including that it sends the number of the version that it shows. So are each assignment's tallies, the names and titles in the lists, and putting what's missing into words.
-- **At a few helpers** that the claims share with the code, which are only tested: the order of the letters, who teaches or attends a course, and whether it has closed. So is the rest of the check that a scheme makes sense, such as that no letter comes twice.
+- **At a few helpers** that the claims share with the code, which are only tested: the order of the letters, how join codes are compared, and, in the lists and the rules on every change, who teaches or attends a course. So is the rest of the check that a scheme makes sense, such as that no letter comes twice.
 - **At a grade's counts, names and assignments.** Nothing stops an instructor from making a grade harder to reach in other ways: by never posting enough for it, by rewriting instructions, or by closing the course early.
 - **At the exports that the privacy proofs name.** A script fails if they leave out an export on a course. Those for accounts are only tested, in src/access.tests, and so is keeping a course's code and its list of students from others. So is whatever the library does around an export, such as making ids, and storing and sending files. Nothing checks what timing gives away, including when a page is told to refresh. And a student can still draw conclusions from what their instructor does, such as that nobody had started an assignment that's deleted.
 - **At rows that the first release saved.** It kept targets in the enrollments. The move to private rows is proved to run before any request is served, but that it moves them all is only tested. The numbering of older versions and verdicts is checked as a new release starts.
 
 ### What's tested
 
-`stet test --scripts` covers those, and that other fair requests succeed. It also tries stale screens, lost replies, races and crashes.
+`stet test --scripts` covers those, and that other fair requests succeed. It also tries stale screens, lost replies, races, crashes, and the ways to lose a draft.
 
 src/term.tests runs random terms beside a plain model. Three students hand in work and choose targets, while their instructor marks, corrects, changes the grades, removes students and closes the course. Two of its three schemes have bundles that don't include the ones below. After each step it compares what was refused, each grade, what's missing, the tallies and the whole marking list.
 
