@@ -45,7 +45,7 @@ pub HandIn is backend_uploads.Change {
       added: VersionKey = (piece.0, piece.1, piece.2, @follows.value + 1)
       sent = Version { text: @text, attachment, handed_in_at: old tx.now }
       db.has_only_added_version(old db, added)
-        and identical(unsealed(db.versions.row(added)), some(sent))
+        and identical(db.versions.row(added), some(Private(owner_of_work(piece.0, piece.2), sent)))
     }
 
     // This reads the rows itself, so that a slip in `is_closed` or `attends` can't change it too.
