@@ -57,6 +57,12 @@ pub State is saved_state.Stored {
     )
     proved require kept_in_reach
 
+    kept_closings = tx.keeps_rule(
+      "a course that has work closes sooner only with 7 days' notice",
+      closings_have_notice(before, after, tx),
+    )
+    proved require kept_closings
+
     kept_kinds = tx.keeps_rule(
       "an assignment that has work stays, and keeps its kind",
       work_keeps_its_kind(before, after),
@@ -191,6 +197,14 @@ fn grades_stay_in_reach(before: State, after: State) -> Bool {
     course = before.courses.get(course_id) else return false
     (posted, left) = (before.posted_kinds(course_id), after.posted_kinds(course_id))
     course.scheme.bundles.all(bundle => bundle.is_complete(left) or not bundle.is_complete(posted))
+  })
+}
+
+fn closings_have_notice(before: State, after: State, tx: saved_state.Tx) -> Bool {
+  after.courses.all_changes(before.courses, (id, was, now) => {
+    announced = was?.details else return true
+    before.versions.count_under(id) == 0
+      or notice.is_enough(announced.closes_at, now?.details.closes_at, tx.now)
   })
 }
 

@@ -14,6 +14,7 @@ import ../share/pieces { Feedback, max_text_bytes, max_versions, Outcome, Status
 import ../share/scheme { Scheme }
 import ../share/syllabus { AssignmentDetails, CourseDetails }
 import ./join_codes
+import ./notice
 import ./roles { Role }
 
 pub type UserName = Text

@@ -175,6 +175,22 @@ test "no grade is put out of reach once work has been handed in" {
   expect is_allowed_from(with_spare_lab(), "ida", db => db.assignments.remove(("bio", "soil")))
 }
 
+fn set_closing(edit db: State, closes_at: Moment?) {
+  _ = db.courses.update("bio", course => { course.details.closes_at = closes_at })
+}
+
+test "a course that has work closes sooner only with 7 days' notice" {
+  week = Moment.epoch() + 168h
+  var before = sample_state()
+  set_closing(edit before, each(none, some(week), some(week + 24h)))
+  expect is_allowed_from(before, "ida", db => set_closing(edit db, week))
+  expect not is_allowed_from(before, "ida", db => set_closing(edit db, week - 1ms))
+
+  var unstarted = State {}
+  set_labs_for_a(edit unstarted, 3)
+  expect is_allowed_from(unstarted, "ida", db => set_closing(edit db, Moment.epoch()))
+}
+
 test "an assignment that has work stays, and keeps its kind" {
   before = with_spare_lab()
   expect is_allowed_from(before, "ida", db => put_assignment(edit db, "soil", essay))
@@ -192,7 +208,7 @@ test "students hand in their own work, to an open course of theirs" {
   expect not is_allowed(outsider, db => put_version(edit db, "soil", outsider, 1))
 
   var closed = sample_state()
-  _ = closed.courses.update("bio", course => { course.details.closes_at = Moment.epoch() })
+  set_closing(edit closed, Moment.epoch())
   expect not is_allowed_from(closed, "ann", db => put_version(edit db, "pond", "ann", 2))
 }
 

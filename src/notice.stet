@@ -1,0 +1,14 @@
+// The notice that students get of an earlier date, once work is in.
+
+// Whether a date may go from `was` to `date` at this moment. None means that there's no date.
+pub fn is_enough(was: Moment?, date: Moment?, now: Moment) -> Bool {
+  // Until 168 hours from now, whatever came before the old date comes before the new one.
+  claim result == every moment: Moment {
+    if moment < now + 168h and (if was is some(earlier) { moment < earlier }) {
+      if date is some(later) { moment < later }
+    }
+  }
+
+  new = date else return true
+  (was is some(earlier) and new >= earlier) or new >= now + 168h
+}
