@@ -2,9 +2,8 @@
 
 ## Open questions
 
-The first five can each harm someone, so please settle them before a release.
+The first four can each harm someone, so please settle them before a release.
 
-- **May an instructor close a course sooner than they'd announced?** Yes, even at once, so a student can lose the time that they'd planned on for a grade. The alternative is that a closing time can only be put off once work is in.
 - **May an instructor rewrite an assignment that has work?** Yes. Its old title and instructions aren't kept, and an earlier due date makes work that was on time show as late. The alternative is to fix those once it has work, typos included.
 - **May anyone make as many accounts as they have addresses?** Yes. With a join code, each can store 1 MB of text in memory for each assignment, and 2 GB of files, and removing them frees none of it. Enough of them would fill the server. The alternatives are accounts by invitation only (share/joining.stet), or having instructors approve who joins.
 - **Should guessing a join code be limited?** It isn't, and a closed course's code still works. At 2,000 guesses a second, finding one of 100 courses takes about seven weeks. The guesser would be a student in it, shown on its roster. The alternative is a few wrong codes an hour.
@@ -36,6 +35,10 @@ Marking:
 11. An assignment that has work keeps its kind, and can't be deleted.
 12. The marking list puts first the pieces that would complete a bundle.
 
+Dates:
+
+13. Once work is in, a closing time is never brought forward with less than 7 days' notice.
+
 Who may see and do what:
 
 | Person | May see | May do |
@@ -60,6 +63,7 @@ Who may see and do what:
 - Work, feedback and assignments that haven't been sent are kept on the device that they were typed on, for that account. The first screen links to each, even once its assignment is deleted or its student removed. Cancel throws an assignment's changes away, and Escape doesn't.
 - A due date refuses nothing. A piece whose first version came after it is shown as late, and counts as any other does.
 - Closing a course only stops work from being handed in. Its instructor can reopen it.
+- Once a course has work, even a removed student's, its closing can only be brought forward to a time at least 168 hours after that's saved. Setting one where there was none counts as bringing it forward. Putting it off, clearing it or leaving it is always allowed, so a closed course can be reopened for a day. A refusal saves no part of the change.
 - Returning work takes feedback, and accepting it doesn't.
 - An instructor can correct a verdict, which may lower a grade. The student sees both, and the later one stands.
 - After the pieces that would complete a bundle, the marking list has those that would do so along with the same student's other waiting work, and then the rest. Each group goes by when the newest version came, oldest first.

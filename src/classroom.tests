@@ -1,7 +1,7 @@
 // Sets up a course for the other files' scenes.
 import calls { Edit, ExportCall, Seen }
 import test_tabs { BrowserTab }
-import server/scenarios { TestClient }
+import server/scenarios { TestClient, wait }
 import ../share/grades { KindId, Letter }
 import ../share/pieces { Outcome }
 import ../share/scheme { Scheme, usual_scheme }
@@ -48,6 +48,12 @@ pub fn Classroom.close_at(self, closes_at: Moment?) {
     ..details,
     closes_at,
   })))
+}
+
+// Gives the notice that a course with work takes, and waits until it has closed.
+pub fn Classroom.close_after_notice(self) {
+  @close_at(Clock.now() + 169h)
+  wait(169h)
 }
 
 // Posts an assignment, and returns its id.

@@ -6,6 +6,7 @@ import ./access
 import ./access { Member }
 import ./account
 import ./join_codes
+import ./notice
 import ./state { Course, State }
 
 pub data CourseSummary {
@@ -64,11 +65,17 @@ pub NewCourse is backend.Change {
 export mutation update(
   user: User,
   edit db: State,
+  edit tx: Tx,
   course_id: Text,
   change: Edit<CourseDetails>,
 ) -> CourseDetails {
-  course = access.instructor(db, user, course_id).course
+  instructor = access.instructor(db, user, course_id)
+  course = instructor.course
   details = change.over(course.details)
+  if instructor.has_work(db) {
+    notice.check(course.details.closes_at, details.closes_at, tx.now, "closes_at")
+  }
+
   db.courses.put(course_id, Course { ..course, details })
   details
 }

@@ -1,4 +1,5 @@
 // The notice that students get of an earlier date, once work is in.
+import calls
 
 // Whether a date may go from `was` to `date` at this moment. None means that there's no date.
 pub fn is_enough(was: Moment?, date: Moment?, now: Moment) -> Bool {
@@ -11,4 +12,13 @@ pub fn is_enough(was: Moment?, date: Moment?, now: Moment) -> Bool {
 
   new = date else return true
   (was is some(earlier) and new >= earlier) or new >= now + 168h
+}
+
+pub fn check(was: Moment?, date: Moment?, now: Moment, field: Str) {
+  if not is_enough(was, date, now) {
+    fail calls.invalid(
+      "Work has been handed in, so students need 7 days' notice. Choose a time at least 7 days from now.",
+      field: field,
+    )
+  }
 }

@@ -74,7 +74,7 @@ test "late work is taken and flagged, until the course closes" {
     ann.hand_in(pond)
     tab = ann.open("work/{pond}")
     expect tab.is_visible("Late") and tab.is_visible("Revise")
-    course.close_at(Clock.now())
+    course.close_after_notice()
     expect becomes_true(15s, () => not tab.is_visible("Revise"))
   })
 }

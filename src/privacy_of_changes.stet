@@ -216,7 +216,10 @@ pub fn editing_a_course_tells_nothing(
 ) -> ProofOnly<Bool> {
   claim result
 
-  worlds.change_alike(tx, (user, db, _) => courses.update(user, edit db, course_id, change))
+  worlds.change_alike(
+    tx,
+    (user, db, own_tx) => courses.update(user, edit db, edit own_tx, course_id, change),
+  )
 }
 
 pub fn joining_tells_nothing(worlds: Worlds, tx: Tx, code: Text) -> ProofOnly<Bool> {

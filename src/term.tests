@@ -5,8 +5,10 @@ import server/scenarios { kill, start, wait }
 import ../share/grades { bundle_of, essay, lab, Letter }
 import ../share/pieces { Outcome }
 import ../share/scheme { Scheme, scheme_of }
+import ../share/syllabus { CourseDetails }
 import ./assignments
 import ./classroom { Classroom, Learner, published_course }
+import ./courses
 import ./enrollment
 import ./handing_in
 import ./main { play }
@@ -40,7 +42,8 @@ fn as_scheme(grades: [Grade]) -> Scheme {
   scheme_of(grades.map(it => bundle_of(it.letter, it.needs.labs, it.needs.essays)))
 }
 
-// `ease` and `harden` change a grade by one piece, of the kind that's at that position.
+// `ease` and `harden` change a grade by one piece, of the kind that's at that position. Dates are
+// in days from today.
 type Event =
   | hand_in(Who, Position)
   | hand_in_and_accept(Who, Position)
@@ -50,18 +53,28 @@ type Event =
   | ease(Rung, Position)
   | harden(Rung, Position)
   | set_removed(Who, Bool)
-  | set_closed(Bool)
+  | set_closing(Int?)
+  | pass_days(Int)
 
 // A real course and its model, which take each step together.
-data Term { course: Classroom, students: List<Learner>, ids: List<Text>, model: Model }
+data Term {
+  course: Classroom,
+  students: List<Learner>,
+  ids: List<Text>,
+  model: Model,
+  began: Moment,
+}
 
 fn begin_term(ladder: Ladder) -> Term {
   course = published_course()
   course.publish(as_scheme(ladder.grades()))
   students = ["Ann", "Bo", "Cy"].map(name => course.enroll(name))
   ids = [lab, lab, lab, essay, essay].map(kind => course.post("Work", kind))
-  Term { course, students, ids, model: Model { grades: ladder.grades() } }
+  Term { course, students, ids, model: Model { grades: ladder.grades() }, began: Clock.now() }
 }
+
+// Each day's events are over long before this.
+fn Term.end_of(self, day: Int) -> Moment { @began + 24h * day + 12h }
 
 fn Term.run(edit self, events: [Event]) {
   for event in events {
@@ -98,9 +111,11 @@ fn Term.act(edit self, event: Event) {
       )
       @model.students[who].is_removed = is_removed
     }
-    :set_closed(is_closed) => {
-      @course.close_at(if is_closed { some(Clock.now() - 1s) } else { none })
-      @model.is_closed = is_closed
+    :set_closing(days) => @set_closing(days.map(it => @model.today + it))
+    :pass_days(days) => {
+      if @model.today + days >= 30 { return }  // Everyone would be signed out.
+      wait(24h * days, jumps: 1)
+      @model.today += days
     }
   }
 }
@@ -129,6 +144,15 @@ fn Term.mark(edit self, who: Who, position: Position, number: Int, outcome: Outc
   reading = Reading { course_id, assignment_id, student_id, number, verdict_count }
   @course.instructor.send(Server.verdicts.give(Seen.of(reading), outcome, "Noted."))
   @model.mark(who, position, number, outcome)
+}
+
+fn Term.set_closing(edit self, day: Int?) {
+  details = @course.instructor.send(Server.courses.one(@course.id)).details
+  expect details.closes_at == @model.last_day.map(it => @end_of(it))
+  change =
+    calls.Edit.of(details, CourseDetails { ..details, closes_at: day.map(it => @end_of(it)) })
+  reply = @course.instructor.post_call(Server.courses.update(@course.id, change))
+  expect was_allowed(reply) == @model.set_last_day(day)
 }
 
 fn Term.change_grade(edit self, rung: Rung, position: Position, more: Int) {
@@ -189,7 +213,8 @@ fn Term.marking_list(self) -> List<Listed> {
 fn random_event(edit rng: random.Rng) -> Event {
   (who, position, rung) = (rng.below(3), rng.below(5), rng.below(3))
   outcome = Outcome.all[rng.below(2)]
-  match rng.below(24) {
+  days: Int? = [none, some(-1), some(0), some(6), some(7), some(7), some(9)][rng.below(7)]
+  match rng.below(27) {
     0..=6 => :hand_in(who, position)
     7..=9 => :hand_in_and_accept(who, position)
     10..=12 => :mark(who, position, outcome)
@@ -198,7 +223,8 @@ fn random_event(edit rng: random.Rng) -> Event {
     17..=18 => :ease(rung, position)
     19 => :harden(rung, position)
     20..=21 => :set_removed(who, rng.below(2) == 0)
-    else => :set_closed(rng.below(4) == 0)
+    22..=24 => :set_closing(days)
+    else => :pass_days([1, 8][rng.below(2)])
   }
 }
 
@@ -234,7 +260,7 @@ test "a piece that completes a bundle below the student's grade still comes firs
     ]
 
     // Once a C takes one lab, Ann has that, and it's Bo's piece that would complete it.
-    term.run([:ease(2, 0), :set_closed(true)])
+    term.run([:ease(2, 0), :set_closing(7), :pass_days(8)])
     expect term.marking_list().map(it => (it.who, it.effect))
       == [(bo, :completes(:c)), (ann, :completes_nothing)]
   })

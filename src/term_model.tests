@@ -43,13 +43,32 @@ fn Student.counts(self, statuses: [Status]) -> Counts {
 pub data Model {
   grades: List<Grade>,
   students: List<Student> = List.filled(3, Student {}),
-  is_closed: Bool = false,
+  today: Int = 0,
+
+  // A course closes at the end of this day.
+  last_day: Int? = none,
   turns: Int = 0,
 }
 
-// This and the next two return whether the server should allow it.
+fn Model.is_closed(self) -> Bool { @last_day is some(last) and @today > last }
+
+fn Model.is_short_notice(self, was: Int?, day: Int?) -> Bool {
+  match (was, day) {
+    (_, none) => false
+    (none, some(set)) => set - @today < 7
+    (some(announced), some(set)) => set < announced and set - @today < 7
+  }
+}
+
+// This and the next three return whether the server should allow it.
+pub fn Model.set_last_day(edit self, day: Int?) -> Bool {
+  if @turns > 0 and @is_short_notice(@last_day, day) { return false }
+  @last_day = day
+  true
+}
+
 pub fn Model.hand_in(edit self, who: Who, position: Position) -> Bool {
-  if @is_closed or @students[who].is_removed { return false }
+  if @is_closed() or @students[who].is_removed { return false }
   edit work = @students[who].work[position]
   if work.status is :accepted { return false }
   @turns += 1

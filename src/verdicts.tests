@@ -67,7 +67,7 @@ test "a verdict can be corrected, even after closing, but not by a tab that hasn
     course.mark(ann, pond, :accepted)
     expect course.instructor.send(stale) fails e
       and e.message == "This version has been marked since you opened it."
-    course.close_at(Clock.now() - 1h)
+    course.close_after_notice()
     course.mark(ann, pond, :returned, "I pressed the wrong button.")
     expect ann.history(pond).status is :returned
     expect ann.history(pond).versions[0].verdicts.map(it => it.outcome)

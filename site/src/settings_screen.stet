@@ -37,7 +37,7 @@ view DetailsForm(course_id: Text, details: CourseDetails) {
     <Field label="Term" value={edit @draft.term}/>
     <Field label="Closes" type="datetime-local" value={edit @draft.closes_at}/>
     <p class="muted">
-      "Nothing can be handed in once the course has closed, though you can still mark. Leave it blank to stay open."
+      "Nothing can be handed in once the course has closed, though you can still mark. Leave it blank to stay open. Once work is in, closing sooner takes 7 days' notice."
     </p>
     <footer><button class="primary">"Save"</button></footer>
   </form>
