@@ -1,10 +1,11 @@
 // Once work is in, students get 7 days' notice of an earlier date.
 import test_tabs { BrowserTab, css }
 import time
-import server/scenarios { wait }
+import server/scenarios { move_clock, wait }
 import ../share/grades { lab }
 import ./classroom { Classroom, published_course }
 import ./courses
+import ./enrollment
 import ./main { play }
 
 with scenarios, test_tabs
@@ -69,5 +70,48 @@ test "a closing that's near can be kept, put off or cleared, but a new one takes
     expect saved_closing(course) is none and asks_for_notice(tab, "Closes")
     save(tab, "Closes", "2027-03-15T12:00")
     expect saved_closing(course) == moment("2027-03-15T12:00")
+  })
+}
+
+test "an assignment that has work, even a removed student's, is only due sooner with notice" {
+  play(() => {
+    (course, due) = (published_course(), moment("2027-03-31T12:00"))
+    (first, second) = (course.post("Lab 1", lab, due: due), course.post("Lab 2", lab, due: due))
+    ann = course.enroll("Ann")
+    ann.hand_in(first)
+    course.instructor.send(Server.enrollment.set_removed(course.id, ann.id, true))
+    wait_until("2027-03-01T12:00")
+    (tab, before) = (course.open("assignments"), course.assignment(first))
+    tab.click("Edit Lab 1")
+    tab.type("What it takes to be accepted", "Count the frogs.")
+    for too_soon in ["2027-02-28T12:00", "2027-03-02T12:00"] {
+      save(tab, "Due (optional)", too_soon)
+      expect course.assignment(first) == before
+      expect asks_for_notice(tab, "Due (optional)") and tab.value("Due (optional)") == too_soon
+    }
+
+    save(tab, "Due (optional)", "2027-03-08T12:00")
+    expect course.assignment(first).details.due == moment("2027-03-08T12:00")
+    expect course.assignment(first).details.instructions == "Count the frogs."
+    tab.click("Edit Lab 2")
+    save(tab, "Due (optional)", "2027-03-02T12:00")
+    expect course.assignment(second).details.due == moment("2027-03-02T12:00")
+  })
+}
+
+test "work that was on time stays so, even if the server's clock has been set back since" {
+  play(() => {
+    course = published_course()
+    (ann, pond) = (course.enroll("Ann"), course.post("Pond", lab, due: moment("2027-03-31T12:00")))
+    move_clock(24h * 20)
+    ann.hand_in(pond)
+    move_clock(24h * -20)
+    tab = course.open("assignments")
+    tab.click("Edit Pond")
+    save(tab, "Due (optional)", "2027-03-15T12:00")
+    expect not ann.open("work/{pond}").is_visible("Late")
+    expect tab.has_text(css("label + .field-error"), "handed in on time")
+    save(tab, "Due (optional)", "2027-03-22T12:00")
+    expect course.assignment(pond).details.due == moment("2027-03-22T12:00")
   })
 }
