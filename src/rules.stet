@@ -63,6 +63,12 @@ pub State is saved_state.Stored {
     )
     proved require kept_closings
 
+    kept_due_dates = tx.keeps_rule(
+      "an assignment that has work is due sooner only with 7 days' notice",
+      due_dates_have_notice(before, after, tx),
+    )
+    proved require kept_due_dates
+
     kept_kinds = tx.keeps_rule(
       "an assignment that has work stays, and keeps its kind",
       work_keeps_its_kind(before, after),
@@ -86,7 +92,7 @@ pub State is saved_state.Stored {
     kept_history = tx.keeps_rule("no version or verdict is changed or erased", is_only_added_to)
     proved require kept_history
 
-    // These two are written here because a helper that could read anyone's work might be misused.
+    // These three are written here because a helper that could read anyone's work might be misused.
     replaces_nothing_accepted = versions.all_changes(
       before.versions,
       ((course_id, assignment_id, student_id, _), _, _) => {
@@ -109,6 +115,22 @@ pub State is saved_state.Stored {
     )
     kept_small = tx.keeps_rule("no piece outgrows its limits", stays_small)
     proved require kept_small
+
+    // A removed student keeps their enrollment, so this covers their work too.
+    makes_nothing_late = after.assignments.all_changes(
+      before.assignments,
+      ((course_id, assignment_id), was, now) => {
+        (some(announced), some(changed)) = (was?.details, now?.details) else return true
+        before.enrollments.all().under(course_id).keys().all(((_, student_id)) => {
+          reader = private_rows.read_as(owner_of_work(course_id, student_id))
+          first = before.versions.get((course_id, assignment_id, student_id, 1))
+          handed_in_at = first?.read(reader)?.handed_in_at else return true
+          announced.is_late(handed_in_at) or not changed.is_late(handed_in_at)
+        })
+      },
+    )
+    kept_on_time = tx.keeps_rule("a piece that was on time never becomes late", makes_nothing_late)
+    proved require kept_on_time
   }
 
   // Every change is proved to keep the numbering. So the rows only have to be walked as a new
@@ -205,6 +227,14 @@ fn closings_have_notice(before: State, after: State, tx: saved_state.Tx) -> Bool
     announced = was?.details else return true
     before.versions.count_under(id) == 0
       or notice.is_enough(announced.closes_at, now?.details.closes_at, tx.now)
+  })
+}
+
+fn due_dates_have_notice(before: State, after: State, tx: saved_state.Tx) -> Bool {
+  after.assignments.all_changes(before.assignments, (key, was, now) => {
+    announced = was?.details else return true
+    before.versions.count_under(key) == 0
+      or notice.is_enough(announced.due, now?.details.due, tx.now)
   })
 }
 

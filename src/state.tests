@@ -191,6 +191,33 @@ test "a course that has work closes sooner only with 7 days' notice" {
   expect is_allowed_from(unstarted, "ida", db => set_closing(edit db, Moment.epoch()))
 }
 
+fn set_due(edit db: State, id: Str, due: Moment?) {
+  _ = db.assignments.update(("bio", id), assignment => { assignment.details.due = due })
+}
+
+test "an assignment that has work is due sooner only with 7 days' notice" {
+  week = Moment.epoch() + 168h
+  expect is_allowed("ida", db => set_due(edit db, "pond", week))
+  expect not is_allowed("ida", db => set_due(edit db, "pond", week - 1ms))
+  expect is_allowed("ida", db => set_due(edit db, "soil", Moment.epoch()))
+}
+
+test "a piece that was on time never becomes late" {
+  // The clock has been set back by a month since this came.
+  (author, handed_in_at) = (each("ann", "rex"), Moment.epoch() + 720h)
+  var before = sample_state()
+  before.versions.put(("bio", "soil", author, 1), Private(owner_of_work("bio", author), Version {
+    text: "Words",
+    handed_in_at,
+  }))
+
+  expect is_allowed_from(before, "ida", db => set_due(edit db, "soil", handed_in_at))
+  expect not is_allowed_from(before, "ida", db => set_due(edit db, "soil", handed_in_at - 1ms))
+
+  set_due(edit before, "soil", handed_in_at - 1ms)
+  expect is_allowed_from(before, "ida", db => set_due(edit db, "soil", handed_in_at - 1h))
+}
+
 test "an assignment that has work stays, and keeps its kind" {
   before = with_spare_lab()
   expect is_allowed_from(before, "ida", db => put_assignment(edit db, "soil", essay))
