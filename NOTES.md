@@ -2,9 +2,8 @@
 
 ## Open questions
 
-The first four can each harm someone, so please settle them before a release.
+The first three can each harm someone, so please settle them before a release.
 
-- **May an instructor rewrite an assignment that has work?** Yes. Its old title and instructions aren't kept, and an earlier due date makes work that was on time show as late. The alternative is to fix those once it has work, typos included.
 - **May anyone make as many accounts as they have addresses?** Yes. With a join code, each can store 1 MB of text in memory for each assignment, and 2 GB of files, and removing them frees none of it. Enough of them would fill the server. The alternatives are accounts by invitation only (share/joining.stet), or having instructors approve who joins.
 - **Should guessing a join code be limited?** It isn't, and a closed course's code still works. At 2,000 guesses a second, finding one of 100 courses takes about seven weeks. The guesser would be a student in it, shown on its roster. The alternative is a few wrong codes an hour.
 - **May a student take a classmate's name?** Yes. Only the roster and the download show addresses, so while marking, an instructor could blame the wrong person for a piece. Its verdict still goes to its real author. The alternative is to show the address wherever the name is.
@@ -38,6 +37,7 @@ Marking:
 Dates:
 
 13. Once work is in, a closing time is never brought forward with less than 7 days' notice.
+14. A piece that was on time never becomes late.
 
 Who may see and do what:
 
@@ -64,6 +64,8 @@ Who may see and do what:
 - A due date refuses nothing. A piece whose first version came after it is shown as late, and counts as any other does.
 - Closing a course only stops work from being handed in. Its instructor can reopen it.
 - Once a course has work, even a removed student's, its closing can only be brought forward to a time at least 168 hours after that's saved. Setting one where there was none counts as bringing it forward. Putting it off, clearing it or leaving it is always allowed, so a closed course can be reopened for a day. A refusal saves no part of the change.
+- Once an assignment has work, even a removed student's, its due date follows that same rule. If the server's clock has been set back by over a week, a date that gives notice can still be too early for a piece that was on time, and is then refused too.
+- An assignment's title and instructions can still be changed after it has work, and the old ones aren't kept.
 - Returning work takes feedback, and accepting it doesn't.
 - An instructor can correct a verdict, which may lower a grade. The student sees both, and the later one stands.
 - After the pieces that would complete a bundle, the marking list has those that would do so along with the same student's other waiting work, and then the rest. Each group goes by when the newest version came, oldest first.

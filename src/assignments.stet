@@ -4,6 +4,7 @@ import server/backend { Tx, User }
 import ../share/grades { KindId }
 import ../share/syllabus { Assignment, AssignmentDetails }
 import ./access
+import ./notice
 import ./state { Course, SavedAssignment, State }
 
 // An assignment, and how many students' pieces for it have each status.
@@ -46,6 +47,7 @@ export mutation add(
 export mutation update(
   user: User,
   edit db: State,
+  edit tx: Tx,
   course_id: Text,
   id: Text,
   change: Edit<AssignmentDetails>,
@@ -54,8 +56,16 @@ export mutation update(
   saved = instructor.as_member().assignment(db, id).details
   details = change.over(saved)
   check_kind(instructor.course, details)
-  if details.kind != saved.kind and instructor.has_work_for(db, id) {
-    fail calls.invalid("Work has been handed in for this, so its kind can't change.", field: "kind")
+  if instructor.has_work_for(db, id) {
+    if details.kind != saved.kind {
+      fail calls.invalid(
+        "Work has been handed in for this, so its kind can't change.",
+        field: "kind",
+      )
+    }
+
+    notice.check(saved.due, details.due, tx.now, "due")
+    check_none_made_late(instructor.first_hand_ins(db, id), saved, details)
   }
 
   posted = db.posted_kinds(course_id)
@@ -79,6 +89,13 @@ export mutation delete(user: User, edit db: State, course_id: Text, seen: Seen<A
   db.assignments.remove((course_id, id))
   if instructor.has_work(db) {
     check_reach(instructor.course, posted, db.posted_kinds(course_id))
+  }
+}
+
+// Notice alone sees to this, unless the server's clock has been set back by over a week.
+fn check_none_made_late(hand_ins: [Moment?], saved: AssignmentDetails, details: AssignmentDetails) {
+  if hand_ins.any(it => it is some(at) and not saved.is_late(at) and details.is_late(at)) {
+    fail calls.invalid("Work that was handed in on time would be late by that date.", field: "due")
   }
 }
 

@@ -41,6 +41,7 @@ pub fn Instructor.portfolios(self, db: State) -> List<Portfolio> {
     every it in result {
       it.course_id == @course_id
         and db.enrollments.row((@course_id, it.student_id)) == it.enrollment
+        and it.reader.owner == owner_of_work(@course_id, it.student_id)
     }
   }
 
@@ -73,6 +74,19 @@ pub fn Instructor.current_portfolios(self, db: State) -> List<Portfolio> {
   }
 
   @portfolios(db).filter(it => not it.enrollment.is_removed)
+}
+
+// When each student's first version came, including the students who have been removed.
+pub fn Instructor.first_hand_ins(self, db: State, assignment_id: Str) -> List<Moment?> {
+  claim if succeeds {
+    every id: Text {
+      reader = private_rows.read_as(owner_of_work(@course_id, id))
+      first = db.versions.row((@course_id, assignment_id, id, 1))
+      if db.enrollments.has((@course_id, id)) { result.has(first?.read(reader)?.handed_in_at) }
+    }
+  }
+
+  @portfolios(db).map(it => it.version(db, assignment_id, 1)?.handed_in_at)
 }
 
 pub fn Portfolio.target(self, db: State) -> Letter? {

@@ -122,6 +122,15 @@ proof fn classes_agree(a: State, b: State, instructor: access.Instructor) {
   }
 }
 
+proof fn first_hand_ins_agree(a: State, b: State, instructor: access.Instructor, id: Text) {
+  require same_public_rows(a, b) and same_class(a, b, instructor.course_id)
+  claim if instructor.first_hand_ins(a, id) returns x {
+    if instructor.first_hand_ins(b, id) returns y { identical(x, y) }
+  }
+
+  classes_agree(a, b, instructor)
+}
+
 proof fn roster_rows_agree(a: State, b: State, member: Member, portfolios: [Portfolio]) {
   require same_public_rows(a, b) and same_class(a, b, member.course_id)
   require a.courses.row(member.course_id) == member.course

@@ -151,6 +151,7 @@ pub fn posting_tells_nothing(
   )
 }
 
+// This and the next are written out too, so that their steps can name what each run leaves.
 pub fn editing_an_assignment_tells_nothing(
   worlds: Worlds,
   tx: Tx,
@@ -160,10 +161,29 @@ pub fn editing_an_assignment_tells_nothing(
 ) -> ProofOnly<Bool> {
   claim result
 
-  worlds.change_alike(tx, (user, db, _) => assignments.update(user, edit db, course_id, id, change))
+  user = worlds.user
+  one = dry_run(
+    copy worlds.one,
+    copy tx,
+    (db, own_tx) => assignments.update(user, edit db, edit own_tx, course_id, id, change),
+  )
+  other = dry_run(
+    copy worlds.other,
+    copy tx,
+    (db, own_tx) => assignments.update(user, edit db, edit own_tx, course_id, id, change),
+  )
+  proof {
+    if access.instructor(worlds.one, user, course_id) returns instructor {
+      first_hand_ins_agree(worlds.one, worlds.other, instructor, id)
+    }
+  }
+
+  prove identical(one.db.assignments, other.db.assignments)
+  prove identical(one.db.posted_kinds(course_id), other.db.posted_kinds(course_id))
+  prove identical(one.reply, other.reply)
+  proof_only(end_alike(one, other, user))
 }
 
-// This is written out too, so that its steps can name what each run leaves.
 pub fn deleting_tells_nothing(
   worlds: Worlds,
   tx: Tx,

@@ -5,7 +5,7 @@ import server/scenarios { kill, start, wait }
 import ../share/grades { bundle_of, essay, lab, Letter }
 import ../share/pieces { Outcome }
 import ../share/scheme { Scheme, scheme_of }
-import ../share/syllabus { CourseDetails }
+import ../share/syllabus { AssignmentDetails, CourseDetails }
 import ./assignments
 import ./classroom { Classroom, Learner, published_course }
 import ./courses
@@ -54,6 +54,7 @@ type Event =
   | harden(Rung, Position)
   | set_removed(Who, Bool)
   | set_closing(Int?)
+  | set_due(Position, Int?)
   | pass_days(Int)
 
 // A real course and its model, which take each step together.
@@ -112,6 +113,7 @@ fn Term.act(edit self, event: Event) {
       @model.students[who].is_removed = is_removed
     }
     :set_closing(days) => @set_closing(days.map(it => @model.today + it))
+    :set_due(position, days) => @set_due(position, days.map(it => @model.today + it))
     :pass_days(days) => {
       if @model.today + days >= 30 { return }  // Everyone would be signed out.
       wait(24h * days, jumps: 1)
@@ -155,6 +157,15 @@ fn Term.set_closing(edit self, day: Int?) {
   expect was_allowed(reply) == @model.set_last_day(day)
 }
 
+fn Term.set_due(edit self, position: Position, day: Int?) {
+  details = @course.assignment(@ids[position]).details
+  expect details.due == @model.due_days[position].map(it => @end_of(it))
+  change = calls.Edit.of(details, AssignmentDetails { ..details, due: day.map(it => @end_of(it)) })
+  reply =
+    @course.instructor.post_call(Server.assignments.update(@course.id, @ids[position], change))
+  expect was_allowed(reply) == @model.set_due_day(position, day)
+}
+
 fn Term.change_grade(edit self, rung: Rung, position: Position, more: Int) {
   var changed = copy @model.grades
   needs = changed[rung].needs.plus(position, more)
@@ -185,8 +196,9 @@ fn Term.check_students(self) {
     standing = @students[who].client.send(asking)
     expect (standing.earned(), standing.target) == (row.earned, row.target)
     expect standing.scheme == as_scheme(@model.grades)
-    expect standing.pieces.map(it => (it.status, it.newest_number))
-      == student.work.map(it => (it.status, it.versions))
+    expect standing.pieces.map(it => (it.assignment_id, it.status, it.newest_number))
+      == @model.by_due_day()
+        .map(at => (@ids[at], student.work[at].status, student.work[at].versions))
   }
 }
 
@@ -194,9 +206,8 @@ fn Term.check_lists(self) {
   expect @marking_list() == @model.marking_list()
   expect @course.instructor.send(Server.assignments.list(@course.id))
       .map(it => (it.accepted, it.waiting, it.returned))
-    == List.filled_by(
-      5,
-      at => (@model.tally(at, :accepted), @model.tally(at, :waiting), @model.tally(at, :returned)),
+    == @model.by_due_day().map(
+      at => (@model.tally(at, :accepted), @model.tally(at, :waiting), @model.tally(at, :returned))
     )
 }
 
@@ -214,7 +225,7 @@ fn random_event(edit rng: random.Rng) -> Event {
   (who, position, rung) = (rng.below(3), rng.below(5), rng.below(3))
   outcome = Outcome.all[rng.below(2)]
   days: Int? = [none, some(-1), some(0), some(6), some(7), some(7), some(9)][rng.below(7)]
-  match rng.below(27) {
+  match rng.below(30) {
     0..=6 => :hand_in(who, position)
     7..=9 => :hand_in_and_accept(who, position)
     10..=12 => :mark(who, position, outcome)
@@ -224,6 +235,7 @@ fn random_event(edit rng: random.Rng) -> Event {
     19 => :harden(rung, position)
     20..=21 => :set_removed(who, rng.below(2) == 0)
     22..=24 => :set_closing(days)
+    25..=27 => :set_due(position, days)
     else => :pass_days([1, 8][rng.below(2)])
   }
 }
@@ -235,7 +247,7 @@ test "a class's term follows a plain model, and lasts through a restart" (
   set_time_limit(5m)
   play(() => {
     var term = begin_term(ladder), rng = random.new(seed)
-    for _ in 0..40 { term.run([random_event(edit rng)]) }
+    for _ in 0..50 { term.run([random_event(edit rng)]) }
     kill()
     start([])
     term.check_students()

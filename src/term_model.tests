@@ -45,8 +45,9 @@ pub data Model {
   students: List<Student> = List.filled(3, Student {}),
   today: Int = 0,
 
-  // A course closes at the end of this day.
+  // The course closes, and each assignment is due, at the end of its day.
   last_day: Int? = none,
+  due_days: List<Int?> = List.filled(5, none),
   turns: Int = 0,
 }
 
@@ -60,10 +61,17 @@ fn Model.is_short_notice(self, was: Int?, day: Int?) -> Bool {
   }
 }
 
-// This and the next three return whether the server should allow it.
+// This and the next four return whether the server should allow it.
 pub fn Model.set_last_day(edit self, day: Int?) -> Bool {
   if @turns > 0 and @is_short_notice(@last_day, day) { return false }
   @last_day = day
+  true
+}
+
+pub fn Model.set_due_day(edit self, position: Position, day: Int?) -> Bool {
+  has_work = @students.any(student => student.work[position].versions > 0)
+  if has_work and @is_short_notice(@due_days[position], day) { return false }
+  @due_days[position] = day
   true
 }
 
@@ -162,4 +170,11 @@ pub fn Model.marking_list(self) -> List<Listed> {
 
 pub fn Model.tally(self, position: Position, status: Status) -> Int {
   @students.count(student => not student.is_removed and student.work[position].status == status)
+}
+
+// The order that assignments are listed in. Those with no date come last.
+pub fn Model.by_due_day(self) -> List<Position> {
+  positions: List<Position> = [0, 1, 2, 3, 4]
+  positions.filter(at => @due_days[at] is not none).sorted_by(at => @due_days[at] else 0)
+    + positions.filter(at => @due_days[at] is none)
 }
