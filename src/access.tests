@@ -1,6 +1,6 @@
 import calls { Seen }
 import server/access_test { Customer }
-import server/scenarios { TestClient, anonymous }
+import server/scenarios { Reply, TestClient, anonymous }
 import server/two_worlds
 import ../share/grades { lab }
 import ../share/scheme { usual_scheme }
@@ -10,6 +10,8 @@ import ./classroom { Classroom, Learner, published_course, unpublished_course }
 import ./enrollment
 import ./handing_in
 import ./main { play }
+import ./marking
+import ./namesakes { ann_lee }
 import ./people { invited }
 import ./progress
 import ./verdicts { Reading }
@@ -43,13 +45,34 @@ test "a student can't tell what another's email address is" with scenarios {
   })
 }
 
+test "a classmate can't tell what a student's email address is" with scenarios {
+  set_time_limit(5m)
+  two_worlds.run(
+    play,
+    worlds => {
+      course = published_course()
+      (bo, pond) = (course.enroll("Bo"), course.post("Pond", lab))
+      _ = worlds.secretly_either(
+        owner: course.instructor,
+        outsiders: [copy bo.client],
+        () => hand_in_as_ann_lee(course, pond, "ann"),
+        () => hand_in_as_ann_lee(course, pond, "amy"),
+      )
+      ann_id = copy course.instructor.send(Server.marking.list(course.id))[0].student_id
+      pry(course.id, ann_id, pond, [copy bo.client])
+    },
+    // Bo would try the password that every test user has, and be signed in as her.
+    except: ["POST /_calls/account/sign_in"],
+  )
+}
+
 test "a classmate can't tell that a student has handed in work" with scenarios {
   set_time_limit(5m)
   two_worlds.run(play, worlds => {
-    (_, ann, pond, outsiders) = class_with_outsiders()
+    (course, ann, pond, outsiders) = class_with_outsiders()
     call = ann.handing_in(pond, "Frogs.")
     _ = worlds.secretly(owner: ann.client, outsiders: outsiders, () => ann.client.post_call(call))
-    pry(ann, pond, outsiders)
+    pry(course.id, ann.id, pond, outsiders)
   })
 }
 
@@ -64,7 +87,7 @@ test "a classmate can't tell what a student's verdict was" with scenarios {
       () => course.instructor.post_call(ann.marking(pond, :accepted, "Splendid.")),
       () => course.instructor.post_call(ann.marking(pond, :returned, "Try again.")),
     )
-    pry(ann, pond, outsiders)
+    pry(course.id, ann.id, pond, outsiders)
   })
 }
 
@@ -78,8 +101,13 @@ test "a classmate can't tell what a student's target is" with scenarios {
       () => ann.client.post_call(Server.progress.choose_target(course.id, :a)),
       () => ann.client.post_call(Server.progress.choose_target(course.id, :c)),
     )
-    pry(ann, pond, outsiders)
+    pry(course.id, ann.id, pond, outsiders)
   })
+}
+
+fn hand_in_as_ann_lee(course: Classroom, assignment_id: Str, mailbox: Str) -> Reply {
+  student = ann_lee(course, mailbox)
+  student.client.post_call(student.handing_in(assignment_id, "Frogs."))
 }
 
 // Returns a course, Ann, an assignment, and a classmate and an admin who mustn't learn about her.
@@ -94,21 +122,13 @@ fn class_with_outsiders() -> (Classroom, Learner, Text, List<TestClient>) {
 }
 
 // These calls need several ids that agree, which two_worlds can't make up.
-fn pry(student: Learner, assignment_id: Str, outsiders: [TestClient]) {
-  course_id = student.course_id
-  reading = Reading {
-    course_id,
-    assignment_id,
-    student_id: student.id,
-    number: 1,
-    verdict_count: 0,
-  }
-
+fn pry(course_id: Text, student_id: Text, assignment_id: Str, outsiders: [TestClient]) {
+  reading = Reading { course_id, assignment_id, student_id, number: 1, verdict_count: 0 }
   for outsider in outsiders {
-    expect outsider.send(Server.work.history(course_id, assignment_id, student.id)) fails _
-    expect outsider.send(Server.progress.standing(course_id, student.id)) fails _
+    expect outsider.send(Server.work.history(course_id, assignment_id, student_id)) fails _
+    expect outsider.send(Server.progress.standing(course_id, student_id)) fails _
     expect outsider.send(Server.verdicts.give(Seen.of(reading), :accepted, "")) fails _
-    expect outsider.get("/attachments/{course_id}/{assignment_id}/{student.id}/1").status() is 403
+    expect outsider.get("/attachments/{course_id}/{assignment_id}/{student_id}/1").status() is 403
       | 404
     _ = outsider.post_call(
       Server.handing_in.send(course_id, assignment_id, Seen.of(0), "Frogs.", none)

@@ -5,12 +5,13 @@ import server/scenarios
 import ../share/grades { lab }
 import ./account
 import ./classroom { Classroom, Learner, published_course }
+import ./enrollment
 import ./main { play }
 
 with scenarios, test_tabs
 
 // Enrolls someone whose address is at example.com, and who then calls themselves Ann Lee.
-fn ann_lee(course: Classroom, mailbox: Str) -> Learner {
+pub fn ann_lee(course: Classroom, mailbox: Str) -> Learner {
   student = course.enroll(mailbox)
   _ = student.client.send(Server.account.rename(Edit<account.UserName>.of(mailbox, "Ann Lee")))
   student
@@ -31,5 +32,64 @@ test "an instructor can tell two students of the same name apart while marking" 
     expect tab.texts(css("hgroup a, .address, .paper")) == ["Ann Lee", address, text]
     tab.click(css("hgroup a"))
     expect tab.texts(css("h1, .address")) == ["Ann Lee", address]
+  })
+}
+
+// What has become of a student's piece, or of them.
+type Stage = waiting | returned | revised | accepted | removed
+
+test "each screen that names a student to their instructor has their address, and nobody else's" {
+  set_time_limit(2m)
+  play(() => {
+    (course, stage) = (published_course(), each(Stage.all))
+    (lee, pond) = (ann_lee(course, "lee"), course.post("Pond", lab))
+    _ = course.enroll("Bo")
+    lee.hand_in(pond, "Frogs.")
+    match stage {
+      :waiting => {}
+      :returned => course.mark(lee, pond, :returned)
+      :revised => lee.hand_in(pond, "Toads.")
+      :accepted => course.mark(lee, pond, :accepted)
+      :removed => course.instructor.send(Server.enrollment.set_removed(course.id, lee.id, true))
+    }
+
+    tab = course.open("marking")
+    of_the_class: List<Text> = ["marking", "students", "assignments", "grades", "settings"]
+    of_lee: List<Text> = [
+      "students/{lee.id}",
+      "marking/{pond}/{lee.id}/1",
+      "marking/{pond}/{lee.id}/2",
+    ]
+    for section in of_the_class + of_lee {
+      tab.visit("/courses/{course.id}/{section}")
+      shown = tab.screen()
+      expect shown.contains("Ann Lee") == shown.contains("lee@example.com")
+      if of_lee.has(section) {
+        expect shown.contains("Ann Lee") and not shown.contains("bo@example.com")
+      }
+    }
+  })
+}
+
+test "a student isn't sent a namesake's address, even on the instructor's screens" {
+  play(() => {
+    course = published_course()
+    (ann, lee, pond) = (ann_lee(course, "ann"), ann_lee(course, "lee"), course.post("Pond", lab))
+    for student in [copy ann, copy lee] { student.hand_in(pond) }
+    (asker, other, address) =
+      each((copy ann, copy lee, "lee@example.com"), (copy lee, copy ann, "ann@example.com"))
+    tab = asker.open("progress")
+    for section in [
+      "work",
+      "work/{pond}",
+      "marking",
+      "marking/{pond}/{other.id}/1",
+      "students",
+      "students/{other.id}",
+    ] {
+      tab.visit("/courses/{course.id}/{section}")
+    }
+
+    expect tab.received_text().contains("Ann Lee") and not tab.received_text().contains(address)
   })
 }
