@@ -8,6 +8,9 @@
   --font-size: 15px;
 }
 
+/* An email address has no spaces to wrap at, and its end may be what tells it from another. */
+.address { overflow-wrap: anywhere }
+
 .short-form { max-width: 32rem }
 .account-links { flex-wrap: nowrap; justify-content: space-between }
 .account-links a { display: flex; align-items: center; gap: .5rem; color: inherit; text-decoration: none }

@@ -59,6 +59,13 @@ export query list(user: User, db: State, course_id: Text) -> List<WaitingPiece> 
     }
   }
 
+  // Each piece has its own author's address.
+  claim if succeeds {
+    every piece in result {
+      db.enrollments.row((course_id, piece.student_id))?.email == piece.email
+    }
+  }
+
   instructor = access.instructor(db, user, course_id)
   portfolios = instructor.current_portfolios(db)
   pieces = waiting_in_all(db, instructor.as_member(), portfolios)
@@ -79,7 +86,9 @@ fn waiting_in_all(db: State, member: Member, portfolios: [Portfolio]) -> List<Wa
   proved require portfolios.all_distinct(it => it.student_id)
   claim result.all_distinct(piece => (piece.student_id, piece.assignment_id))
   claim every piece in result {
-    any it in portfolios { it.student_id == piece.student_id }
+    any it in portfolios {
+      it.student_id == piece.student_id and it.enrollment.email == piece.email
+    }
   }
 
   claim every piece in result { is_right(piece, db, member.course_id) }
@@ -145,6 +154,7 @@ pub fn waiting_in(db: State, member: Member, portfolio: Portfolio) -> List<Waiti
   proved require db.courses.row(member.course_id) == member.course
   claim result.all_distinct(piece => piece.assignment_id)
   claim every piece in result { piece.student_id == portfolio.student_id }
+  claim every piece in result { piece.email == portfolio.enrollment.email }
   claim every piece in result { is_right(piece, db, member.course_id) }
   claim has_all_waiting(result, db, member.course_id, portfolio.student_id)
 
@@ -155,6 +165,7 @@ pub fn waiting_in(db: State, member: Member, portfolio: Portfolio) -> List<Waiti
     WaitingPiece {
       student_id: portfolio.student_id,
       student: standing.student,
+      email: standing.email,
       assignment_id: piece.assignment_id,
       title: piece.title,
       kind: standing.scheme.kind(piece.kind)?.singular else panic("an assignment's kind stays"),

@@ -68,6 +68,7 @@ test "a piece that has been revised is listed once, as its newest version" {
     wait(1h)
     ann.hand_in(pond, "Toads.")
     wait(5m)
-    expect course.open("marking").texts(css("li small")) == ["lab · version 2 · 5 minutes ago"]
+    expect course.open("marking").texts(css("li small"))
+      == ["ann@example.com", "lab · version 2 · 5 minutes ago"]
   })
 }

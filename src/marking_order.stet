@@ -9,6 +9,7 @@ pub type Effect = completes(Letter) | helps_complete(Letter) | completes_nothing
 pub data WaitingPiece {
   student_id: Text,
   student: Text,
+  email: Text,
   assignment_id: Text,
   title: Text,
   kind: Text,

@@ -1,6 +1,6 @@
 // People choose their own names, so an instructor tells students apart by their addresses.
 import calls { Edit }
-import test_tabs { css }
+import test_tabs { browser_only, css }
 import server/scenarios
 import ../share/grades { lab }
 import ./account
@@ -91,5 +91,18 @@ test "a student isn't sent a namesake's address, even on the instructor's screen
     }
 
     expect tab.received_text().contains("Ann Lee") and not tab.received_text().contains(address)
+  })
+}
+
+test "a long address fits on a phone" {
+  browser_only()
+  play(() => {
+    (course, mailbox) = (published_course(), "annlee".repeat(10))
+    (lee, pond) = (ann_lee(course, mailbox), course.post("Pond", lab))
+    lee.hand_in(pond)
+    tab = course.open(each("marking", "marking/{pond}/{lee.id}/1", "students/{lee.id}"))
+    tab.resize(320, 640)
+    expect tab.texts(css(".address")) == ["{mailbox}@example.com"]
+    expect not tab.overflows_horizontally(css("html, hgroup, .address"))
   })
 }

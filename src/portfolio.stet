@@ -61,7 +61,9 @@ pub fn Instructor.current_portfolios(self, db: State) -> List<Portfolio> {
   claim if succeeds { result.all_distinct(it => it.student_id) }
   claim if succeeds {
     every it in result {
-      it.course_id == @course_id and db.attends(it.student_id, @course_id)
+      it.course_id == @course_id
+        and db.attends(it.student_id, @course_id)
+        and db.enrollments.row((@course_id, it.student_id)) == it.enrollment
     }
   }
 

@@ -36,6 +36,7 @@ pub spec fn is_as_saved(standing: Standing, db: State, course_id: Text, student_
 export query standing(user: User, db: State, course_id: Text, student_id: Text?) -> Standing {
   spec student = student_id else user.id
   claim if succeeds { is_as_saved(result, db, course_id, student) }
+  claim if succeeds { db.enrollments.row((course_id, student))?.email == result.email }
 
   // It's there for the student and their instructor, and for nobody else.
   claim succeeds
@@ -52,6 +53,7 @@ pub fn standing_of(db: State, member: Member, portfolio: Portfolio) -> Standing 
   proved require member.course_id == portfolio.course_id
   proved require db.courses.row(member.course_id) == member.course
   claim is_as_saved(result, db, portfolio.course_id, portfolio.student_id)
+  claim result.email == portfolio.enrollment.email
 
   pieces = member.assignments(db).map(assignment => Piece {
     assignment_id: assignment.id,
@@ -64,6 +66,7 @@ pub fn standing_of(db: State, member: Member, portfolio: Portfolio) -> Standing 
 
   Standing {
     student: account.name_of(db, portfolio.student_id),
+    email: portfolio.enrollment.email,
     scheme: member.course.scheme,
     target: portfolio.target(db),
     pieces,

@@ -15,9 +15,10 @@ test "an instructor works through the marking list, and corrects a slip" {
     bo.hand_in(pond, "Newts.")
     tab = course.open("marking")
     tab.click("Start marking")
-    expect tab.texts(css("hgroup p, header .badge, .paper")) == ["Bo", "Completes C", "Newts."]
+    expect tab.texts(css("hgroup p, header .badge, .paper"))
+      == ["Bo", "bo@example.com", "Completes C", "Newts."]
     tab.click("Accept")
-    expect tab.texts(css("hgroup p")) == ["Bo · has earned C"]
+    expect tab.texts(css("hgroup p")) == ["Bo · has earned C", "bo@example.com"]
 
     tab.click("Next piece")
     tab.click("Return for revision")

@@ -56,6 +56,7 @@ view WaitingRow(course_id: Str, piece: WaitingPiece) {
     <Avatar name={piece.student}/>
     <div>
       <a href={address_of(course_id, piece)}>"{piece.student}: {piece.title}"</a>
+      <small class="address">{piece.email}</small>
       <small>
         "{piece.kind} · version {piece.number} · "
         <RelativeTime at={piece.handed_in_at} is_past={true}/>

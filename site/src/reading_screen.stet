@@ -44,6 +44,7 @@ view ReadingScreen(
         if @standing.earned() is some(letter) { " · has earned {letter.label}" }
         if @standing.target_bundle() is some(target) { " · aiming for {target.letter.label}" }
       </p>
+      <p><small class="address">{@standing.email}</small></p>
     </hgroup>
     if @listed is some(piece) { <EffectBadge effect={piece.effect}/> }
   </header>

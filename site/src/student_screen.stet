@@ -11,7 +11,12 @@ view StudentScreen(
   live standing = await Server.progress.standing(course_id, student_id)
 
   <title>{@standing.student}</title>
-  <header><h1>{@standing.student}</h1></header>
+  <header>
+    <hgroup>
+      <h1>{@standing.student}</h1>
+      <p class="address">{@standing.email}</p>
+    </hgroup>
+  </header>
   <StandingSummary standing={@standing}/>
   <PieceLists standing={@standing}>
     view title(piece) {
