@@ -14,7 +14,13 @@ pub data Piece {
 }
 
 // There's one piece for each assignment, whether or not the student has started it.
-pub data Standing { student: Text, email: Text, scheme: Scheme, target: Letter?, pieces: List<Piece> }
+pub data Standing {
+  student: Text,
+  email: Text,
+  scheme: Scheme,
+  target: Letter?,
+  pieces: List<Piece>,
+}
 
 // The kind of each piece that has this status.
 pub fn Standing.kinds(self, status: Status) -> List<KindId> {

@@ -11,6 +11,9 @@
 /* An email address has no spaces to wrap at, and its end may be what tells it from another. */
 .address { overflow-wrap: anywhere }
 
+/* A list's row cuts its small print short, and that would include a dialog that the row draws. */
+.field-error { white-space: normal }
+
 .short-form { max-width: 32rem }
 .account-links { flex-wrap: nowrap; justify-content: space-between }
 .account-links a { display: flex; align-items: center; gap: .5rem; color: inherit; text-decoration: none }

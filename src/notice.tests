@@ -1,5 +1,5 @@
 // Once work is in, students get 7 days' notice of an earlier date.
-import test_tabs { BrowserTab, css }
+import test_tabs { browser_only, BrowserTab, css }
 import time
 import server/scenarios { move_clock, wait }
 import ../share/grades { lab }
@@ -113,5 +113,17 @@ test "work that was on time stays so, even if the server's clock has been set ba
     expect tab.has_text(css("label + .field-error"), "handed in on time")
     save(tab, "Due (optional)", "2027-03-22T12:00")
     expect course.assignment(pond).details.due == moment("2027-03-22T12:00")
+  })
+}
+
+test "all of a due date's refusal can be read on a phone" {
+  browser_only()
+  play(() => {
+    tab = course_with_work(closes: "2027-03-31T12:00").open("assignments")
+    tab.resize(320, 640)
+    tab.click("Edit Pond")
+    save(tab, "Due (optional)", "2027-03-02T12:00")
+    expect asks_for_notice(tab, "Due (optional)")
+    expect not tab.overflows_horizontally(css(".field-error"))
   })
 }

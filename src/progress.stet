@@ -36,7 +36,9 @@ pub spec fn is_as_saved(standing: Standing, db: State, course_id: Text, student_
 export query standing(user: User, db: State, course_id: Text, student_id: Text?) -> Standing {
   spec student = student_id else user.id
   claim if succeeds { is_as_saved(result, db, course_id, student) }
-  claim if succeeds { db.enrollments.row((course_id, student))?.email == result.email }
+  claim if succeeds {
+    db.enrollments.row((course_id, student))?.email == result.email
+  }
 
   // It's there for the student and their instructor, and for nobody else.
   claim succeeds
