@@ -1,9 +1,11 @@
 import test_tabs { css }
-import server/scenarios
+import server/scenarios { wait }
+import ../share/grades { lab }
 import ./account { joined }
 import ./classroom { published_course }
 import ./courses
 import ./main { play }
+import ./roster
 
 with scenarios
 
@@ -46,5 +48,33 @@ test "an instructor can take another's course, but not their own" {
       == [false, true]
     expect own.instructor.send(Server.enrollment.join_code(other.id)) fails e
       and e.kind is :forbidden
+  })
+}
+
+test "a closed course's code enrolls nobody new, until the course is reopened" with test_tabs {
+  play(() => {
+    course = published_course()
+    (ann, rex, cy) = (course.enroll("Ann"), course.enroll("Rex"), joined("Cy"))
+    ann.hand_in(course.post("Pond", lab))
+    course.instructor.send(Server.enrollment.set_removed(course.id, rex.id, true))
+    course.close_after_notice()
+    wait(24h)
+    (tab, joining) = (cy.open_tab("/"), Server.enrollment.join(course.code()))
+    tab.type("Join code", course.code())
+    tab.click("Join course")
+    expect course.instructor.send(Server.roster.list(course.id)).map(it => it.name).sorted()
+      == ["Ann", "Rex"]
+    expect tab.is_visible("That course has closed, so it isn't taking new students.")
+    expect ann.client.send(joining) == course.id
+    expect rex.client.send(joining) fails e and e.message.starts_with("You were removed")
+
+    course.close_at(Clock.now() + 24h)
+    tab.click("Join course")
+    expect tab.address() == "/courses/{course.id}/progress"
+
+    unstarted = published_course("Jo")
+    unstarted.close_at(Clock.now())
+    expect cy.send(Server.enrollment.join(unstarted.code())) fails e
+      and e.message.starts_with("That course has closed")
   })
 }
