@@ -29,6 +29,10 @@ pub State is saved_state.Stored {
     )
     proved require kept_enrollments
 
+    kept_closed =
+      tx.keeps_rule("nobody joins a closed course", joins_are_in_time(before, after, tx))
+    proved require kept_closed
+
     kept_targets =
       tx.keeps_rule("students choose their own targets", targets_are_own(before, after, tx))
     proved require kept_targets
@@ -172,6 +176,13 @@ fn enrollments_are_own(before: State, after: State, tx: saved_state.Tx) -> Bool 
     } else {
       student_id == tx.user_id and was is none and not enrollment.is_removed
     }
+  })
+}
+
+fn joins_are_in_time(before: State, after: State, tx: saved_state.Tx) -> Bool {
+  after.enrollments.all_changes(before.enrollments, ((course_id, _), was, _) => {
+    was is not none
+      or (before.courses.get(course_id) is some(course) and not course.details.is_closed(tx.now))
   })
 }
 

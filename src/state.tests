@@ -106,6 +106,15 @@ test "students enroll themselves, and only their instructor removes them" {
   expect not is_allowed("rex", db => db.enrollments.remove(("bio", "rex")))
 }
 
+test "nobody joins a closed course" {
+  var before = sample_state()
+  set_closing(edit before, Moment.epoch() + 1ms)
+  expect is_allowed_from(before, "bo", db => db.enrollments.put(("bio", "bo"), Enrollment {}))
+  set_closing(edit before, Moment.epoch())
+  expect not is_allowed_from(before, "bo", db => db.enrollments.put(("bio", "bo"), Enrollment {}))
+  expect is_allowed_from(before, "ida", db => db.enrollments.put(("bio", "rex"), Enrollment {}))
+}
+
 test "students choose their own targets" {
   expect is_allowed("ann", db => put_target(edit db, "ann", :a))
   expect not is_allowed(each("ida", "bo", ""), db => put_target(edit db, "ann", :a))
