@@ -5,7 +5,7 @@
 The first two can each harm someone, so please settle them before a release.
 
 - **May anyone make as many accounts as they have addresses?** Yes. With a join code, each can store 1 MB of text in memory for each assignment, and 2 GB of files, and removing them frees none of it. Enough of them would fill the server. The alternatives are accounts by invitation only (share/joining.stet), or having instructors approve who joins.
-- **Should guessing a join code be limited?** It isn't, and a closed course's code still works. At 2,000 guesses a second, finding one of 100 courses takes about seven weeks. The guesser would be a student in it, shown on its roster. The alternative is a few wrong codes an hour.
+- **Should guessing a join code be limited?** It isn't. At 2,000 guesses a second, finding one of 100 courses takes about seven weeks. The guesser would be a student in it, shown on its roster. The alternative is a few wrong codes an hour.
 - **Are 100 versions and 1 MB of text enough for a piece?** The spec has no limit, but with none, two accounts could fill the server in seconds. A piece whose 100th version is returned can only be accepted by correcting that verdict.
 - **An older version is accepted after a newer one has arrived. Does the piece count?** Not yet. The verdict is kept on the version that was read, and the piece waits until its newest version is marked.
 - **May published grades change?** Freely, until the first piece is handed in. After that they can only be made easier, since students have planned around them.
@@ -63,7 +63,7 @@ Who may see and do what:
 - A piece has up to 100 versions, with 1 MB of text between them, which is 16 of the longest in English. After that much text, it still takes a version that's only a file.
 - Work, feedback and assignments that haven't been sent are kept on the device that they were typed on, for that account. The first screen links to each, even once its assignment is deleted or its student removed. Cancel throws an assignment's changes away, and Escape doesn't.
 - A due date refuses nothing. A piece whose first version came after it is shown as late, and counts as any other does.
-- Closing a course only stops work from being handed in. Its instructor can reopen it.
+- Closing a course only stops work from being handed in, and new students from joining. Its code still takes those who are in it to the course. Its instructor can reopen it, and the code then works again.
 - Once a course has work, even a removed student's, its closing can only be brought forward to a time at least 168 hours after that's saved. Setting one where there was none counts as bringing it forward. Putting it off, clearing it or leaving it is always allowed, so a closed course can be reopened for a day. A refusal saves no part of the change.
 - Once an assignment has work, even a removed student's, its due date follows that same rule. If the server's clock has been set back by over a week, a date that gives notice can still be too early for a piece that was on time, and is then refused too.
 - An assignment's title and instructions can still be changed after it has work, and the old ones aren't kept.

@@ -21,8 +21,8 @@ pub fn check_may_make_courses(user: User) {
 }
 
 // Returns the id of the course that has this code.
-pub fn course_to_join(db: State, user: User, code: Str) -> Text {
-  (course_id, _) = db.courses.find(it => it.join_code, join_codes.lookup_key(code))
+pub fn course_to_join(db: State, user: User, code: Str, now: Moment) -> Text {
+  (course_id, course) = db.courses.find(it => it.join_code, join_codes.lookup_key(code))
     else fail calls.invalid(
       "No course has that code. Check it with your instructor.",
       field: "code",
@@ -33,6 +33,10 @@ pub fn course_to_join(db: State, user: User, code: Str) -> Text {
 
   if db.enrollments.get((course_id, user.id))?.is_removed == true {
     fail calls.forbidden("You were removed from that course. Its instructor can let you back in.")
+  }
+
+  if course.details.is_closed(now) and not db.attends(user.id, course_id) {
+    fail calls.forbidden("That course has closed, so it isn't taking new students.")
   }
 
   course_id

@@ -33,7 +33,12 @@ export mutation join(user: User, edit db: State, edit tx: Tx, code: Text) -> Tex
       and db.enrollments.differs_only_at((old db).enrollments, (result, user.id))
   }
 
-  course_id = access.course_to_join(db, user, code)
+  // Nobody new gets in from the closing time on.
+  claim if succeeds and not (old db).enrollments.has((result, user.id)) {
+    if db.courses.row(result)?.details.closes_at is some(closing) { old tx.now < closing }
+  }
+
+  course_id = access.course_to_join(db, user, code, tx.now)
   if not db.enrollments.has((course_id, user.id)) {
     email = tx.members.get(user.id)?.name else panic("whoever is signed in has an account")
     db.enrollments.insert((course_id, user.id), Enrollment { email })

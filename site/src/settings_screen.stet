@@ -47,7 +47,7 @@ view JoinCode(course_id: Text, code: Str) {
   <div class="card stack">
     <h2>"Join code"</h2>
     <p class="muted">
-      "Students create an account, and enter this on their first screen. Anyone who has it can join."
+      "Students create an account, and enter this on their first screen. Anyone who has it can join, until the course closes."
     </p>
     <p class="join-code">{code}</p>
     <div>
