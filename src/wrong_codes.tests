@@ -1,0 +1,65 @@
+import calls
+import tasks
+import test_tabs
+import server/scenarios { TestClient, wait }
+import ../share/grades { lab }
+import ./account { joined }
+import ./classroom { published_course }
+import ./courses
+import ./enrollment
+import ./handing_in
+import ./main { play }
+
+with scenarios
+
+// No course can have this, since codes have no zeros.
+const wrong_code = "0000-0000"
+
+type Answer = enrolled | no_such_code | try_later
+
+fn answer_to(client: TestClient, code: Str) -> Answer {
+  _ = client.send(Server.enrollment.join(code)) catch e {
+    if e.message.starts_with("No course has that code.") { return :no_such_code }
+    expect e.message == "You've tried too many wrong codes. Try again later."
+    return :try_later
+  }
+
+  :enrolled
+}
+
+test "after ten wrong codes in an hour, even a right one has to wait" with test_tabs {
+  play(() => {
+    (ecology, botany) = (published_course("Ida"), published_course("Jo"))
+    (cy, di, pond) = (joined("Cy"), joined("Di"), ecology.post("Pond", lab))
+    for _ in 0..9 { expect answer_to(cy, wrong_code) is :no_such_code }
+    wait(5m)
+    expect answer_to(cy, ecology.code()) is :enrolled
+    wait(5m)
+    expect answer_to(cy, wrong_code) is :no_such_code
+
+    wait(20m)
+    replies = [botany.code(), wrong_code].map(code => cy.post_call(Server.enrollment.join(code)))
+    expect (replies[0].status(), replies[0].body) == (replies[1].status(), replies[1].body)
+    tab = cy.open_tab("/")
+    tab.type("Join code", botany.code())
+    tab.click("Join course")
+    expect tab.is_visible("You've tried too many wrong codes. Try again later.")
+    expect cy.send(Server.courses.mine()).courses.map(it => it.id) == [ecology.id]
+    cy.send(Server.handing_in.send(ecology.id, pond, calls.Seen.of(0), "Frogs.", none))
+    expect answer_to(di, botany.code()) is :enrolled
+
+    wait(31m)
+    tab.click("Join course")
+    expect tab.address() == "/courses/{botany.id}/progress"
+  })
+}
+
+test "of 50 wrong codes that are sent at once, ten are looked up" {
+  set_time_limit(2m)
+  play(() => {
+    cy = joined("Cy")
+    answers = simulate(only: [], () => tasks.map_index(50, i => answer_to(cy, "0000-{i}")))
+    expect answers.count(it => it is :no_such_code) == 10
+    expect answers.count(it => it is :try_later) == 40
+  })
+}
