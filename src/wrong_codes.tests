@@ -1,4 +1,5 @@
 import calls
+import random
 import tasks
 import test_tabs
 import server/scenarios { TestClient, wait }
@@ -15,11 +16,12 @@ with scenarios
 // No course can have this, since codes have no zeros.
 const wrong_code = "0000-0000"
 
-type Answer = enrolled | no_such_code | try_later
+type Answer = enrolled | closed | no_such_code | try_later
 
 fn answer_to(client: TestClient, code: Str) -> Answer {
   _ = client.send(Server.enrollment.join(code)) catch e {
     if e.message.starts_with("No course has that code.") { return :no_such_code }
+    if e.message.starts_with("That course has closed") { return :closed }
     expect e.message == "You've tried too many wrong codes. Try again later."
     return :try_later
   }
@@ -61,5 +63,47 @@ test "of 50 wrong codes that are sent at once, ten are looked up" {
     answers = simulate(only: [], () => tasks.map_index(50, i => answer_to(cy, "0000-{i}")))
     expect answers.count(it => it is :no_such_code) == 10
     expect answers.count(it => it is :try_later) == 40
+  })
+}
+
+test "a wrong code counts for just an hour" {
+  play(() => {
+    cy = joined("Cy")
+    for _ in 0..10 { expect answer_to(cy, wrong_code) is :no_such_code }
+    wait(1h - 5s)
+    expect answer_to(cy, wrong_code) is :try_later
+    wait(10s)
+    for _ in 0..10 { expect answer_to(cy, wrong_code) is :no_such_code }
+  })
+}
+
+test "a code is looked up exactly when its account has had under ten wrong ones in the hour" (
+  seed: u64,
+) {
+  set_time_limit(2m)
+  play(() => {
+    (open, closed) = (published_course("Ida"), published_course("Jo"))
+    closed.close_at(Clock.now())
+    (clients, open_code, closed_code) = ([joined("Cy"), joined("Di")], open.code(), closed.code())
+    var rng = random.new(seed), minute = 0, wrong = List<(Int, Int)>()
+    for _ in 0..120 {
+      // No number of these makes exactly an hour.
+      if rng.below(10) == 0 {
+        wait(11m, jumps: 1)
+        minute += 11
+      }
+
+      who = rng.below(2)
+      (code, usual) = match rng.below(6) {
+        0 => (copy open_code, Answer.enrolled)
+        1 => (copy closed_code, Answer.closed)
+        else => (Text(wrong_code), Answer.no_such_code)
+      }
+
+      recent = wrong.count(((whose, at)) => whose == who and minute - at < 60)
+      expected: Answer = if recent < 10 { usual } else { :try_later }
+      expect answer_to(clients[who], code) == expected
+      if expected is :no_such_code { wrong.push((who, minute)) }
+    }
   })
 }
