@@ -2,10 +2,9 @@
 
 ## Open questions
 
-The first two can each harm someone, so please settle them before a release.
+The first can harm someone, so please settle it before a release.
 
 - **May anyone make as many accounts as they have addresses?** Yes. With a join code, each can store 1 MB of text in memory for each assignment, and 2 GB of files, and removing them frees none of it. Enough of them would fill the server. The alternatives are accounts by invitation only (share/joining.stet), or having instructors approve who joins.
-- **Should guessing a join code be limited?** It isn't. At 2,000 guesses a second, finding one of 100 courses takes about seven weeks. The guesser would be a student in it, shown on its roster. The alternative is a few wrong codes an hour.
 - **Are 100 versions and 1 MB of text enough for a piece?** The spec has no limit, but with none, two accounts could fill the server in seconds. A piece whose 100th version is returned can only be accepted by correcting that verdict.
 - **An older version is accepted after a newer one has arrived. Does the piece count?** Not yet. The verdict is kept on the version that was read, and the piece waits until its newest version is marked.
 - **May published grades change?** Freely, until the first piece is handed in. After that they can only be made easier, since students have planned around them.
@@ -70,6 +69,7 @@ Who may see and do what:
 - Returning work takes feedback, and accepting it doesn't.
 - An instructor can correct a verdict, which may lower a grade. The student sees both, and the later one stands.
 - After the pieces that would complete a bundle, the marking list has those that would do so along with the same student's other waiting work, and then the rest. Each group goes by when the newest version came, oldest first.
+- An account gets 10 wrong codes in any hour, where a wrong code is one that no course has. While it has 10 in the past hour, every code that it tries gets the same refusal, and isn't counted. A right code doesn't clear the count, and a restart does. If the reply to a wrong code is lost, and the page sends it again, it counts again.
 - Names may repeat. So the roster, the marking list, and the instructor's screens for one student's piece or standing show the student's address with their name.
 - A removed student can't open the course or rejoin it by its code, and is left out of the marking list, the tallies and the download. Their work is kept, and their instructor can let them back in.
 - An instructor who loses that role keeps the courses that they have. A course can't be deleted or handed to someone else.

@@ -20,13 +20,18 @@ pub fn check_may_make_courses(user: User) {
   }
 }
 
+pub fn is_wrong_code(db: State, code: Str) -> Bool {
+  db.courses.count_by(it => it.join_code, join_codes.lookup_key(code)) == 0
+}
+
+pub fn no_such_code() -> calls.CallError {
+  calls.invalid("No course has that code. Check it with your instructor.", field: "code")
+}
+
 // Returns the id of the course that has this code.
 pub fn course_to_join(db: State, user: User, code: Str, now: Moment) -> Text {
   (course_id, course) = db.courses.find(it => it.join_code, join_codes.lookup_key(code))
-    else fail calls.invalid(
-      "No course has that code. Check it with your instructor.",
-      field: "code",
-    )
+    else fail no_such_code()
   if db.teaches(user.id, course_id) {
     fail calls.forbidden("You teach that course, so you can't take it.")
   }

@@ -13,14 +13,20 @@ import server/http
 import server/private_rows
 import server/saved_state
 import ./access
+import ./enrollment
 import ./old_targets
 import ./people
 import ./privacy
 import ./routes
 import ./state { database }
+import ./wrong_codes { WrongCodes }
 
 // Apart from the rules, only a Portfolio can look inside a saved target, version or verdict.
 claim never uses private_rows.read_as except [access.portfolio, state.State.rules]
+
+// Nothing else looks up a join code, or it would get around the limit on wrong ones.
+claim never uses access.is_wrong_code except [enrollment.join]
+claim never uses access.course_to_join except [enrollment.Joining.save]
 
 fn main() {
   // Otherwise a student who chose a target in the first release would seem to have none.
@@ -31,7 +37,7 @@ fn main() {
   port = settings.port("PORT") else 8080
   routes.config().validate(host)  // so that a bad setting stops it before it upgrades the data
   var page = built_page.load()
-  with saved_state.Store = database.open(state.store_options) {
+  with saved_state.Store = database.open(state.store_options), WrongCodes = wrong_codes.Counts {} {
     // After a deploy, a returning visitor then downloads only what has changed in the scripts.
     earlier_pages.remember(edit page, database.upload_folder().path)
     people.add_first_admin()

@@ -17,7 +17,7 @@ import ./access { Member, Portfolio }
 import ./account
 import ./assignments
 import ./courses { NewCourse }
-import ./enrollment { NewCode }
+import ./enrollment { Joining, NewCode }
 import ./handing_in { HandIn }
 import ./marking
 import ./progress
@@ -143,6 +143,13 @@ pub fn join_code_tells_nothing(worlds: Worlds, course_id: Text) -> ProofOnly<Boo
   claim result
 
   worlds.answer_alike((user, db) => enrollment.join_code(user, db, course_id))
+}
+
+// This is all that `enrollment.join` reads before it returns its change.
+pub fn trying_a_code_tells_nothing(worlds: Worlds, code: Text) -> ProofOnly<Bool> {
+  claim result
+
+  worlds.answer_alike((_, db) => access.is_wrong_code(db, code))
 }
 
 pub fn scheme_tells_nothing(worlds: Worlds, course_id: Text) -> ProofOnly<Bool> {

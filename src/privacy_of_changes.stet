@@ -242,10 +242,11 @@ pub fn editing_a_course_tells_nothing(
   )
 }
 
-pub fn joining_tells_nothing(worlds: Worlds, tx: Tx, code: Text) -> ProofOnly<Bool> {
+// This is for the change that `enrollment.join` returns.
+pub fn joining_tells_nothing(worlds: Worlds, tx: Tx, change: Joining) -> ProofOnly<Bool> {
   claim result
 
-  worlds.change_alike(tx, (user, db, own_tx) => enrollment.join(user, edit db, edit own_tx, code))
+  worlds.change_alike(tx, (user, db, own_tx) => change.save(user, edit db, edit own_tx))
 }
 
 pub fn removing_tells_nothing(
