@@ -1,17 +1,5 @@
 # Notes
 
-## Open questions
-
-The first can harm someone, so please settle it before a release.
-
-- **May anyone make as many accounts as they have addresses?** Yes. With a join code, each can store 1 MB of text in memory for each assignment, and 2 GB of files, and removing them frees none of it. Enough of them would fill the server. The alternatives are accounts by invitation only (share/joining.stet), or having instructors approve who joins.
-- **Are 100 versions and 1 MB of text enough for a piece?** The spec has no limit, but with none, two accounts could fill the server in seconds. A piece whose 100th version is returned can only be accepted by correcting that verdict.
-- **An older version is accepted after a newer one has arrived. Does the piece count?** Not yet. The verdict is kept on the version that was read, and the piece waits until its newest version is marked.
-- **May published grades change?** Freely, until the first piece is handed in. After that they can only be made easier, since students have planned around them.
-- **May a kind of work be renamed once work is in?** No, not even to mend a typo. The app can't tell a typo from a change of meaning, and swapping two names turns "4 labs and 1 essay" into "4 essays and 1 lab".
-- **May an instructor delete an assignment that a grade depends on?** Not once work is in, if the posted assignments are enough for that grade and wouldn't be afterward. The same goes for changing its kind. They post another first, or ease the grade. The alternative is just to warn them.
-- **Must a higher bundle include the lower ones?** No. Each is judged by itself, so an A can be earned without a B. A piece that would complete any bundle goes to the top of the marking list, even a bundle below the student's grade.
-
 ## Rules that always hold
 
 Grades:
@@ -39,7 +27,7 @@ Dates:
 
 Who may see and do what:
 
-15. No student is shown another student's address. An admin still sees every account's under People, even if they take a course.
+15. No student is shown another student's address. Only the roles below show one: an admin or an instructor who also takes a course still sees what that role does.
 
 | Person | May see | May do |
 |-|-|-|
@@ -51,15 +39,19 @@ Who may see and do what:
 
 ## Other rules
 
+- Anyone may make an account, and as many as they have addresses. README.md says what that risks, and how to turn it off.
 - The letters are A+ down to D, and a course offers any of them. A student who has completed no bundle has no grade, which is a dash on screen and a blank in the download.
 - A course has up to 8 kinds of work, and a count is from 0 to 99. A bundle takes at least one piece, and more of something than each bundle below it.
+- A higher bundle needn't include the lower ones, so an A can be earned without a B. A piece that would complete any bundle goes to the top of the marking list, even a bundle below the student's grade.
+- Grades can change freely until the first piece is handed in. After that they can only be eased, and no kind is renamed, even to mend a typo.
+- Once there's work, an assignment isn't deleted or given another kind if the posted ones are enough for a grade and wouldn't be afterward. The instructor posts another first, or eases the grade.
 - No two kinds share a name, whether singular or plural, and whatever its capitals. Two that were published like that by an earlier release can stay.
 - A kind can't be removed while it has assignments. A bundle may take more pieces than have been posted, and both the instructor and the students are shown that.
 - Work that's eased out of a bundle is kept, and easing a grade applies to everyone at once.
 - A student can change their target at any time, and can hand in work without one.
 - A student can revise even while a version awaits marking. A version with no file is refused if its text is blank or the same as the last's, even if the last had a file.
 - A version has up to 60,000 characters, and one file of up to 10 MB, which isn't carried over to the next. An account can attach 2 GB or 5,000 files in all.
-- A piece has up to 100 versions, with 1 MB of text between them, which is 16 of the longest in English. After that much text, it still takes a version that's only a file.
+- A piece has up to 100 versions, with 1 MB of text between them, which is 16 of the longest in English. After that much text, it still takes a version that's only a file. If its 100th version is returned, it can only be accepted by correcting that verdict.
 - Work, feedback and assignments that haven't been sent are kept on the device that they were typed on, for that account. The first screen links to each, even once its assignment is deleted or its student removed. Cancel throws an assignment's changes away, and Escape doesn't.
 - A due date refuses nothing. A piece whose first version came after it is shown as late, and counts as any other does.
 - Closing a course only stops work from being handed in, and new students from joining. Its code still takes those who are in it to the course. Its instructor can reopen it, and the code then works again.
@@ -67,6 +59,7 @@ Who may see and do what:
 - Once an assignment has work, even a removed student's, its due date follows that same rule. If the server's clock has been set back by over a week, a date that gives notice can still be too early for a piece that was on time, and is then refused too.
 - An assignment's title and instructions can still be changed after it has work, and the old ones aren't kept.
 - Returning work takes feedback, and accepting it doesn't.
+- A piece counts only when its newest version is accepted. If an older one is accepted after a newer has come, that verdict is kept, and the piece waits.
 - An instructor can correct a verdict, which may lower a grade. The student sees both, and the later one stands.
 - After the pieces that would complete a bundle, the marking list has those that would do so along with the same student's other waiting work, and then the rest. Each group goes by when the newest version came, oldest first.
 - An account gets 10 wrong codes in any hour, where a wrong code is one that no course has. While it has 10 in the past hour, every code that it tries gets the same refusal, and isn't counted. A right code doesn't clear the count, and a restart does. If the reply to a wrong code is lost, and the page sends it again, it counts again.

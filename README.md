@@ -22,6 +22,7 @@ That needs Node 22.15 or later, and prints any mail instead of sending it.
 - Publishing saves the grades and counts that were entered. It never gives two kinds of work the same name, unless the course had such a pair already.
 - The standing that's sent has the saved grades and target, and each of the course's assignments exactly once, with its saved kind and status. A student in the course and their instructor can get it, and nobody else can.
 - The roster has each student once, with the grade, target, counts and missing work of that standing.
+- The address in a standing or a roster's row is that student's own.
 
 **Verdicts** (src/history.stet, src/verdicts.stet and src/handing_in.stet)
 - A piece is accepted exactly when the last verdict on its newest version accepts it. So accepting the newest version counts until it's corrected, and never after.
@@ -31,12 +32,13 @@ That needs Node 22.15 or later, and prints any mail instead of sending it.
 - A version is refused from the closing time on, from a removed student, and from a page that hasn't seen the newest version. Otherwise a student's new text is taken, unless the piece is accepted or full.
 
 **The marking list** (src/marking.stet and src/marking_order.stet)
-- It has each waiting piece of each student who is still in the course, once, as its newest version, and nothing else.
+- It has each waiting piece of each student who is still in the course, once, as its newest version and with its author's address, and nothing else. Only the instructor can get it.
 - Each piece is in the right one of the three groups, and shows the highest letter that puts it there.
 - The groups come in order, and each has its oldest piece first.
 
 **Joining and leaving** (src/enrollment.stet and src/access.stet)
-- A code never enrolls someone in any course but the one that has it.
+- A code never enrolls someone in any course but the one that has it, and enrolls nobody new from the closing time on.
+- Each code is put to its account's limit on wrong ones, and enrolls nobody unless that lets it through. The counting, of 10 in any hour, is only tested.
 - Removing a student or letting them back in does that, and to nobody else. A course opens for just its instructor and the students who haven't been removed.
 
 **Every change** (src/rules.stet, which also checks these on every save)
@@ -46,6 +48,8 @@ That needs Node 22.15 or later, and prints any mail instead of sending it.
 - No version takes a piece past 100 versions, or past 1 MB of text. Adding up its earlier text is only tested.
 - Once there's work, no change to the grades lowers anybody's, renames a kind of work or has a grade take more of one. An assignment that has work stays, and keeps its kind.
 - Once there's work, no assignment is deleted or changed so as to leave too few for a grade that had enough. Counting the posted ones is only tested.
+- Once a course or an assignment has work, its closing time or due date is only brought forward, or set where there was none, to a time at least 168 hours off. That other changes of date are taken is only tested.
+- No change to an assignment makes a piece late that was on time, for any student on the roster, removed or not.
 
 **Privacy** (src/privacy.stet and src/privacy_of_changes.stet)
 - A student's target, versions and verdicts make no difference to any answer or refusal that's for anyone but them and their instructor. That covers every query on a course, finding an attachment, and every mutation on a course.
@@ -54,16 +58,16 @@ That needs Node 22.15 or later, and prints any mail instead of sending it.
 ### Where the proofs stop
 
 - **At the page.** Everything on it is only tested, including that it sends the number of the version that it shows. So are each assignment's tallies, the names and titles in the lists, and putting what's missing into words.
-- **At a few helpers** that the claims share with the code, which are only tested: the order of the letters, how join codes are compared, and, in the lists and the rules on every change, who teaches or attends a course. So is the rest of the check that a scheme makes sense, such as that no letter comes twice.
-- **At a grade's counts, names and assignments.** Nothing stops an instructor from making a grade harder to reach in other ways: by never posting enough for it, by rewriting instructions, or by closing the course early.
-- **At the exports that the privacy proofs name.** A script fails if they leave out an export on a course. Those for accounts are only tested, in src/access.tests, and so is keeping a course's code and its list of students from others. So is whatever the library does around an export, such as making ids, and storing and sending files. Nothing checks what timing gives away, including when a page is told to refresh. And a student can still draw conclusions from what their instructor does, such as that nobody had started an assignment that's deleted.
+- **At a few helpers** that the claims share with the code, which are only tested: the order of the letters, how join codes are compared, what counts as late, and, in the lists and the rules on every change, who teaches or attends a course. So is the rest of the check that a scheme makes sense, such as that no letter comes twice.
+- **At a grade's counts, names and assignments.** Nothing stops an instructor from making a grade harder to reach in other ways: by never posting enough for it, by rewriting instructions, or by closing the course early with 7 days' notice.
+- **At the exports that the privacy proofs name.** A script fails if they leave out an export on a course. Those for accounts are only tested, in src/access.tests, and so is keeping a course's code, its list of students and their addresses from others. So is whatever the library does around an export, such as making ids, and storing and sending files. Nothing checks what timing gives away, including when a page is told to refresh. And a student can still draw conclusions from what their instructor does, such as that nobody had started an assignment that's deleted.
 - **At rows that the first release saved.** It kept targets in the enrollments. The move to private rows is proved to run before any request is served, but that it moves them all is only tested. The numbering of older versions and verdicts is checked as a new release starts.
 
 ### What's tested
 
-`stet test --scripts` covers those, and that other fair requests succeed. It also tries stale screens, lost replies, races, crashes, and the ways to lose a draft.
+`stet test --scripts` covers those, and that other fair requests succeed. It also tries stale screens, lost replies, races, crashes, and the ways to lose a draft. Two tests of the layout on a phone only run with `stet test --browser`.
 
-src/term.tests runs random terms beside a plain model. Three students hand in work and choose targets, while their instructor marks, corrects, changes the grades, removes students and closes the course. Two of its three schemes have bundles that don't include the ones below. After each step it compares what was refused, each grade, what's missing, the tallies and the whole marking list.
+src/term.tests runs random terms beside a plain model. Three students hand in work and choose targets, while their instructor marks, corrects, changes the grades, removes students, and moves the closing time and the due dates as days pass. Two of its three schemes have bundles that don't include the ones below. After each step it compares what was refused, each grade, what's missing, the tallies and the whole marking list. src/wrong_codes.tests checks random runs of join codes against a plain count, and sends 50 at once.
 
 ## The code
 
@@ -85,3 +89,5 @@ For a hosting service, run `stet release --verify --target x86_64-linux-gnu` and
 - DATA is the folder that it saves in, which has to be on a disk that lasts. After the first start, set DATA_THERE=1, so that it won't start empty if that disk is missing. Back it up with `out/backup --from FOLDER --to NEW_FOLDER`, and never with cp.
 - ADMIN_EMAIL and ADMIN_PASSWORD add an admin. Use an address that's yours, since its mail can reset the password. If no admin can sign in, a new address adds another.
 - SMTP is the mail relay's HOST:PORT, and SMTP_LOGIN is user:password@HOST if it needs a login. MAIL_FROM is the sender's address, and SITE_URL is where a mail's links lead.
+
+**Anyone may make an account, and enough accounts with a join code can fill the server.** Each can store 1 MB of text in memory for each assignment, and 2 GB of files, and removing a student frees none of it. Each also gets its own 10 wrong codes an hour. To allow accounts by invitation only, set `anyone_may_join` to false in share/joining.stet, and build and deploy again. An admin then invites each person under People. Existing accounts stay, and an admin can disable them there.
