@@ -30,8 +30,8 @@ pub fn no_such_code() -> calls.CallError {
 
 // Returns the id of the course that has this code.
 pub fn course_to_join(db: State, user: User, code: Str, now: Moment) -> Text {
-  (course_id, course) = db.courses.find(it => it.join_code, join_codes.lookup_key(code))
-    else fail no_such_code()
+  (course_id, course) =
+    db.courses.find(it => it.join_code, join_codes.lookup_key(code)) else fail no_such_code()
   if db.teaches(user.id, course_id) {
     fail calls.forbidden("You teach that course, so you can't take it.")
   }
