@@ -73,6 +73,17 @@ test "a closing that's near can be kept, put off or cleared, but a new one takes
   })
 }
 
+test "a closing that the field can't show exactly isn't moved by a change of title" {
+  play(() => {
+    (course, closing) = (published_course(), moment("2027-03-02T12:00") + 30_500ms)
+    course.close_at(closing)
+    course.enroll("Ann").hand_in(course.post("Pond", lab))
+    tab = course.open("settings")
+    save(tab, "Title", "Field Ecology")
+    expect tab.has_text(css(".course-name"), "Field Ecology") and saved_closing(course) == closing
+  })
+}
+
 test "an assignment that has work, even a removed student's, is only due sooner with notice" {
   play(() => {
     (course, due) = (published_course(), moment("2027-03-31T12:00"))

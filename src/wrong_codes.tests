@@ -66,6 +66,15 @@ test "of 50 wrong codes that are sent at once, ten are looked up" {
   })
 }
 
+test "of two codes that race to be an account's tenth wrong one, only one is looked up" {
+  play(() => {
+    cy = joined("Cy")
+    for _ in 0..9 { _ = answer_to(cy, wrong_code) }
+    answers = simulate(only: [], () => tasks.map_index(2, _ => answer_to(cy, wrong_code)))
+    expect answers.has(:no_such_code) and answers.has(:try_later)
+  })
+}
+
 test "a wrong code counts for just an hour" {
   play(() => {
     cy = joined("Cy")
