@@ -1,5 +1,10 @@
 # Notes
 
+## Open questions
+
+- Does "extra tokens, up to 20 in all" count the allowance too? For now it doesn't, so a student can have 20 extra on top of an allowance of 20.
+- Should a new assignment in a course with tokens take notice too? For now only a posted one's date does. So an instructor can post one that's already overdue, and then delete a cheaper one that has no work, along with its extensions. That takes nobody's tokens, but can make a target take more.
+
 ## Rules that always hold
 
 Grades:
@@ -25,16 +30,22 @@ Dates:
 13. Once work is in, a closing time is never brought forward with less than 7 days' notice.
 14. A piece that was on time never becomes late.
 
+Tokens and extensions:
+
+15. Once work is in, a student's tokens drop only by their own hand-in, never by more than they were shown, and never below zero.
+16. Accepted work counts the same, whatever it cost.
+17. Only a student and their instructor can learn of that student's tokens or extensions.
+
 Who may see and do what:
 
-15. No student is shown another student's address. Only the roles below show one: an admin or an instructor who also takes a course still sees what that role does.
+18. No student is shown another student's address. Only the roles below show one: an admin or an instructor who also takes a course still sees what that role does.
 
 | Person | May see | May do |
 |-|-|-|
 | A visitor | The sign-in form | Create an account |
 | Anyone with an account | Their own list of courses | Join a course by its code |
-| A student in a course | Its grades and assignments, and their own target, work and verdicts | Choose their target, and hand in work |
-| An instructor | Everything in the courses that they made, including their students' email addresses, and nothing in others | Make courses. In their own: set the grades and assignments, mark work, and remove students |
+| A student in a course | Its grades and assignments, and their own target, work, verdicts, tokens and extensions | Choose their target, and hand in work |
+| An instructor | Everything in the courses that they made, including their students' email addresses, and nothing in others | Make courses. In their own: set the grades, assignments and allowance, mark work, give tokens and extensions, and remove students |
 | An admin | Every account's name, address and role, but no more of a course than anyone else | What an instructor may, and invite people, give roles and disable accounts |
 
 ## Other rules
@@ -53,10 +64,10 @@ Who may see and do what:
 - A version has up to 60,000 characters, and one file of up to 10 MB, which isn't carried over to the next. An account can attach 2 GB or 5,000 files in all.
 - A piece has up to 100 versions, with 1 MB of text between them, which is 16 of the longest in English. After that much text, it still takes a version that's only a file. If its 100th version is returned, it can only be accepted by correcting that verdict.
 - Work, feedback and assignments that haven't been sent are kept on the device that they were typed on, for that account. The first screen links to each, even once its assignment is deleted or its student removed. Cancel throws an assignment's changes away, and Escape doesn't.
-- A due date refuses nothing. A piece whose first version came after it is shown as late, and counts as any other does.
+- A due date refuses nothing by itself, though a version after it may cost a token. A piece whose first version came after the student's due date is shown as late, in the marking list too, and counts as any other does.
 - Closing a course only stops work from being handed in, and new students from joining. Its code still takes those who are in it to the course. Its instructor can reopen it, and the code then works again.
 - Once a course has work, even a removed student's, its closing can only be brought forward to a time at least 168 hours after that's saved. Setting one where there was none counts as bringing it forward. Putting it off, clearing it or leaving it is always allowed, so a closed course can be reopened for a day. A refusal saves no part of the change.
-- Once an assignment has work, even a removed student's, its due date follows that same rule. If the server's clock has been set back by over a week, a date that gives notice can still be too early for a piece that was on time, and is then refused too.
+- Once an assignment has work, even a removed student's, its due date follows that same rule. In a course with tokens, every assignment's does once the course has any work. If the server's clock has been set back by over a week, a due date or an extension that gives notice can still be too early for a piece that was on time, or for a version whose token came back, and is then refused too.
 - An assignment's title and instructions can still be changed after it has work, and the old ones aren't kept.
 - Returning work takes feedback, and accepting it doesn't.
 - A piece counts only when its newest version is accepted. If an older one is accepted after a newer has come, that verdict is kept, and the piece waits.
@@ -64,5 +75,22 @@ Who may see and do what:
 - After the pieces that would complete a bundle, the marking list has those that would do so along with the same student's other waiting work, and then the rest. Each group goes by when the newest version came, oldest first.
 - An account gets 10 wrong codes in any hour, where a wrong code is one that no course has. While it has 10 in the past hour, every code that it tries gets the same refusal, and isn't counted. A right code doesn't clear the count, and a restart does. If the reply to a wrong code is lost, and the page sends it again, it counts again.
 - Names may repeat. So the roster, the marking list, and the instructor's screens for one student's piece or standing show the student's address with their name.
-- A removed student can't open the course or rejoin it by its code, and is left out of the marking list, the tallies and the download. Their work is kept, and their instructor can let them back in.
+- A removed student can't open the course or rejoin it by its code, and is left out of the marking list, the tallies and the download. Their work, tokens and extensions are kept, and their instructor can let them back in.
 - An instructor who loses that role keeps the courses that they have. A course can't be deleted or handed to someone else.
+
+Extensions:
+
+- In any course, the instructor can give a student an extension on an assignment that has a due date. The student's due date is the later of the two, and their lists go by it.
+- A first extension can be to any time, even a past one. After that it can be put off, is brought forward only to a time at least 168 hours off, and can't be removed.
+- An extension can be to a time after the closing, but no work is taken then.
+- If an assignment's due date is cleared, it's due for nobody. Its extensions are kept, and apply again if it gets another.
+
+Tokens:
+
+- A course's tokens are off, as they are at first, or each student has an allowance of 0 to 20. Once there's work, even a removed student's, the allowance can only be raised or turned off. While it's off, everything is free, and students see nothing about tokens.
+- While tokens are on, the instructor can give a student extra ones, up to 20 between all the gifts, and can't take them back.
+- A version that's handed in while its piece stands returned is a revision. A piece's first revision is free, and each later one costs a token, whatever the date. Any other version is free up to and including the student's due date, or if there's none, and costs a token after it.
+- A version is refused if the student can't pay for it, or if it costs more than their form showed. The draft is kept. If the cost rises on a form that's open, the next press is stopped once, since they may not have noticed. A cost that has fallen stops nothing.
+- A token that was paid for lateness comes back once an extension or a changed due date makes that version on time. Nothing else refunds one, not even a corrected verdict.
+- What a target takes is the fewest tokens, if the rest were handed in now. Waiting work and each next version are taken to be accepted, and assignments that haven't been posted to be free. A returned piece that has 100 versions is left out, since it has no next one. Once the course has closed, only accepted and waiting work is in reach.
+- A student who can't afford their target is told the highest grade that they can, or that there's none, and the roster flags them. Their plan suggests cheaper assignments first. A course without tokens shows none of this, even once it has closed.
