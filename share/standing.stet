@@ -4,11 +4,13 @@ import ./grades { Bundle, KindId, Letter }
 import ./pieces { Status }
 import ./scheme { Scheme }
 
+// `due` is the student's own due date, with any extension.
 pub data Piece {
   key assignment_id: Text,
   title: Text,
   kind: KindId,
   due: Moment? = none,
+  extension: Moment? = none,
   status: Status,
   newest_number: Int,
 }

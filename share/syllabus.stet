@@ -23,9 +23,18 @@ pub data AssignmentDetails {
   due: Moment? = none,
 }
 
-// Only a piece's first version can be late, since revising is expected to go on after that.
-pub fn AssignmentDetails.is_late(self, first_handed_in_at: Moment) -> Bool {
-  @due is some(due) and first_handed_in_at > due
+// One student's due date. An assignment that has none is due for nobody.
+pub fn extended(due: Moment?, extension: Moment?) -> Moment? {
+  claim every at: Moment {
+    is_late(result, at) == (is_late(due, at) and if extension is some(until) { at > until })
+  }
+
+  max(try due, extension else return due)
+}
+
+// A piece is only late by its first version, since revising is expected to go on after that.
+pub fn is_late(due: Moment?, handed_in_at: Moment) -> Bool {
+  due is some(last) and handed_in_at > last
 }
 
 pub data Assignment { key id: Text, details: AssignmentDetails }

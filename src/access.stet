@@ -7,7 +7,7 @@ import server/backend { User }
 import server/private_rows { Reader }
 import ../share/grades { Letter }
 import ../share/pieces { Status }
-import ../share/syllabus { Assignment }
+import ../share/syllabus { Assignment, extended, is_late }
 import ./join_codes
 import ./roles { Role }
 import ./state { Course, Enrollment, owner_of_work, State, Verdict, Version }

@@ -6,7 +6,7 @@ import ../share/grades { lab }
 import ../share/scheme { usual_scheme }
 import ./account { joined, signed_in }
 import ./assignments
-import ./classroom { Classroom, Learner, published_course, unpublished_course }
+import ./classroom { at, Classroom, Learner, published_course, unpublished_course }
 import ./enrollment
 import ./handing_in
 import ./main { play }
@@ -105,6 +105,21 @@ test "a classmate can't tell what a student's target is" with scenarios {
   })
 }
 
+test "a classmate can't tell that a student has an extension" with scenarios {
+  set_time_limit(5m)
+  two_worlds.run(play, worlds => {
+    (course, ann, pond, outsiders) = class_with_outsiders()
+    course.set_due(pond, at("03-08T12:00"))
+    call = ann.extending(pond, at("03-15T12:00"))
+    _ = worlds.secretly(
+      owner: course.instructor,
+      outsiders: outsiders,
+      () => course.instructor.post_call(call),
+    )
+    pry(course.id, ann.id, pond, outsiders)
+  })
+}
+
 fn hand_in_as_ann_lee(course: Classroom, assignment_id: Str, mailbox: Str) -> Reply {
   student = ann_lee(course, mailbox)
   student.client.post_call(student.handing_in(assignment_id, "Frogs."))
@@ -166,10 +181,10 @@ fn set_up_users(name: Str) -> Customer {
     course.mark(author, pond, :returned, "For {name}")
   }
 
-  student.hand_in(course.post("Moss of {name}", lab), "By {name}")
-  _ = course.post("Spare of {name}", lab)
-  spare = copy course.instructor.send(Server.assignments.list(course.id))[3].assignment
-  course.instructor.send(Server.assignments.delete(course.id, Seen.of(spare)))
+  moss = course.post("Moss of {name}", lab, due: at("03-20T12:00"))
+  student.hand_in(moss, "By {name}")
+  course.extend(student, moss, at("03-25T12:00"))
+  course.delete(course.post("Spare of {name}", lab))
 
   Customer {
     people: [copy course.instructor, copy student.client],

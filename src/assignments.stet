@@ -65,7 +65,7 @@ export mutation update(
     }
 
     notice.check(saved.due, details.due, tx.now, "due")
-    check_none_made_late(instructor.first_hand_ins(db, id), saved, details)
+    if instructor.would_make_late(db, id, saved.due, details.due) { fail notice.makes_work_late() }
   }
 
   posted = db.posted_kinds(course_id)
@@ -89,13 +89,6 @@ export mutation delete(user: User, edit db: State, course_id: Text, seen: Seen<A
   db.assignments.remove((course_id, id))
   if instructor.has_work(db) {
     check_reach(instructor.course, posted, db.posted_kinds(course_id))
-  }
-}
-
-// Notice alone sees to this, unless the server's clock has been set back by over a week.
-fn check_none_made_late(hand_ins: [Moment?], saved: AssignmentDetails, details: AssignmentDetails) {
-  if hand_ins.any(it => it is some(at) and not saved.is_late(at) and details.is_late(at)) {
-    fail calls.invalid("Work that was handed in on time would be late by that date.", field: "due")
   }
 }
 

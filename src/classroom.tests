@@ -1,20 +1,30 @@
 // Sets up a course for the other files' scenes.
 import calls { Edit, ExportCall, Seen }
 import test_tabs { BrowserTab }
-import server/scenarios { TestClient, wait }
+import time
+import server/scenarios { move_clock, TestClient, wait }
 import ../share/grades { KindId, Letter }
 import ../share/pieces { Outcome }
 import ../share/scheme { Scheme, usual_scheme }
+import ../share/standing { Standing }
 import ../share/syllabus { Assignment, AssignmentDetails, CourseDetails }
 import ./assignments
 import ./courses
 import ./enrollment
+import ./extensions { Extension }
 import ./handing_in
 import ./people { invited }
 import ./progress
 import ./schemes
 import ./verdicts { Reading }
 import ./work { History }
+
+// Takes a day and a time in 2027, such as "03-08T12:00".
+pub fn at(day_and_time: Str) -> Moment {
+  time.parse("2027-{day_and_time}:00Z") else panic("that's a time")
+}
+
+pub fn set_clock(day_and_time: Str) { move_clock(at(day_and_time) - Clock.now()) }
 
 pub data Classroom { id: Text, instructor: TestClient }
 
@@ -66,6 +76,12 @@ pub fn Classroom.assignment(self, id: Str) -> Assignment {
   posted.first_where(it => it.assignment.id == id)?.assignment else panic("it was posted")
 }
 
+pub fn Classroom.set_due(self, id: Str, due: Moment?) {
+  details = @assignment(id).details
+  change = Edit.of(details, AssignmentDetails { ..details, due })
+  _ = @instructor.send(Server.assignments.update(@id, id, change))
+}
+
 pub fn Classroom.delete(self, id: Str) {
   @instructor.send(Server.assignments.delete(@id, Seen.of(@assignment(id))))
 }
@@ -87,6 +103,21 @@ pub fn Learner.aim_for(self, target: Letter) {
 
 pub fn Learner.history(self, assignment_id: Str) -> History {
   @client.send(Server.work.history(@course_id, assignment_id, none))
+}
+
+pub fn Learner.standing(self) -> Standing {
+  @client.send(Server.progress.standing(@course_id, none))
+}
+
+// The call that would give them an extension, or change the one that they have.
+pub fn Learner.extending(self, assignment_id: Str, due: Moment?) -> ExportCall<Extension> {
+  was = @standing().pieces.first_where(it => it.assignment_id == assignment_id)?.extension
+  change = Edit.of(Extension { due: was }, Extension { due })
+  Server.extensions.give(@course_id, assignment_id, @id, change)
+}
+
+pub fn Classroom.extend(self, student: Learner, assignment_id: Str, due: Moment?) {
+  _ = @instructor.send(student.extending(assignment_id, due))
 }
 
 // The call that their page would make now.

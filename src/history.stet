@@ -14,6 +14,12 @@ pub spec fn State.saved_status(self, piece: PieceKey) -> Status {
   }
 }
 
+// The later of the assignment's due date and the student's extension.
+pub spec fn State.saved_due(self, piece: PieceKey) -> Moment? {
+  due = try @assignments.row((piece.0, piece.1))?.details.due
+  if unsealed(@extensions.row(piece)) is some(until) and until > due { until } else { due }
+}
+
 // A proof's numbers have no limit, and these have to fit in a key.
 pub spec fn State.version_count(self, piece: PieceKey) -> Int {
   min(@versions.count_in(:under(piece)), Int.max_value())

@@ -21,7 +21,7 @@ import ./routes
 import ./state { database }
 import ./wrong_codes { WrongCodes }
 
-// Apart from the rules, only a Portfolio can look inside a saved target, version or verdict.
+// Apart from the rules, only a Portfolio can look inside a student's private rows.
 claim never uses private_rows.read_as except [access.portfolio, state.State.rules]
 
 // Nothing else looks up a join code, or it would get around the limit on wrong ones.

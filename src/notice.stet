@@ -22,3 +22,8 @@ pub fn check(was: Moment?, date: Moment?, now: Moment, field: Str) {
     )
   }
 }
+
+// Notice alone rules this out, unless the server's clock has been set back by over a week.
+pub fn makes_work_late() -> calls.CallError {
+  calls.invalid("Work that was handed in on time would be late by that date.", field: "due")
+}

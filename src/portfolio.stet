@@ -1,7 +1,7 @@
 // The only way to read a student's work.
 part of access
 
-// The right to read one student's target, work and verdicts in one course.
+// The right to read one student's target, work, verdicts and extensions in one course.
 pub check Portfolio {
   pub readonly course_id: Text,
   pub readonly student_id: Text,
@@ -78,17 +78,38 @@ pub fn Instructor.current_portfolios(self, db: State) -> List<Portfolio> {
   @portfolios(db).filter(it => not it.enrollment.is_removed)
 }
 
-// When each student's first version came, including the students who have been removed.
-pub fn Instructor.first_hand_ins(self, db: State, assignment_id: Str) -> List<Moment?> {
-  claim if succeeds {
-    every id: Text {
-      reader = private_rows.read_as(owner_of_work(@course_id, id))
-      first = db.versions.row((@course_id, assignment_id, id, 1))
-      if db.enrollments.has((@course_id, id)) { result.has(first?.read(reader)?.handed_in_at) }
-    }
-  }
+// Whether moving an assignment's due date would make anyone's work late, even a removed student's.
+pub fn Instructor.would_make_late(
+  self,
+  db: State,
+  assignment_id: Str,
+  was: Moment?,
+  due: Moment?,
+) -> Bool {
+  @portfolios(db).any(it => {
+    extension = it.extension(db, assignment_id)
+    it.would_make_late(db, assignment_id, extended(was, extension), extended(due, extension))
+  })
+}
 
-  @portfolios(db).map(it => it.version(db, assignment_id, 1)?.handed_in_at)
+// The same for one student's own due date.
+pub fn Portfolio.would_make_late(
+  self,
+  db: State,
+  assignment_id: Str,
+  was: Moment?,
+  due: Moment?,
+) -> Bool {
+  at = @version(db, assignment_id, 1)?.handed_in_at else return false
+  not is_late(was, at) and is_late(due, at)
+}
+
+pub fn Portfolio.extension(self, db: State, assignment_id: Str) -> Moment? {
+  db.extension((@course_id, assignment_id, @student_id), @reader)
+}
+
+pub fn Portfolio.due(self, db: State, assignment_id: Str) -> Moment? {
+  db.due((@course_id, assignment_id, @student_id), @reader)
 }
 
 pub fn Portfolio.target(self, db: State) -> Letter? {

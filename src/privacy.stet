@@ -1,4 +1,4 @@
-// Proves that a student's target, work and verdicts make no difference to what anyone is told,
+// Proves that a student's target, work, verdicts and extensions make no difference to what anyone is told,
 // apart from that student and their instructor. Nothing calls this code. Add a proof for each new
 // export.
 part privacy_lemmas
@@ -18,6 +18,7 @@ import ./account
 import ./assignments
 import ./courses { NewCourse }
 import ./enrollment { Joining, NewCode }
+import ./extensions { Extension }
 import ./handing_in { HandIn }
 import ./marking
 import ./progress
@@ -40,14 +41,15 @@ spec fn look_alike(a: State, b: State, user_id: Text) -> Bool {
 }
 
 spec fn same_public_rows(a: State, b: State) -> Bool {
-  identical(a, State { ..b, targets: a.targets, versions: a.versions, verdicts: a.verdicts })
+  identical(a, State { ..b, targets: a.targets, extensions: a.extensions, versions: a.versions, verdicts: a.verdicts })
 }
 
 spec fn same_portfolio(a: State, b: State, course_id: Text, student_id: Text) -> Bool {
   identical(a.targets.row((course_id, student_id)), b.targets.row((course_id, student_id)))
     and every id: Text {
       piece = (course_id, id, student_id)
-      a.versions.count_in(:under(piece)) == b.versions.count_in(:under(piece))
+      identical(a.extensions.row(piece), b.extensions.row(piece))
+        and a.versions.count_in(:under(piece)) == b.versions.count_in(:under(piece))
         and every number: Int {
           version = (course_id, id, student_id, number)
           identical(a.versions.row(version), b.versions.row(version))
@@ -71,6 +73,7 @@ spec fn same_class(a: State, b: State, course_id: Text) -> Bool {
 // One of a student's private rows. With none, it's removed.
 pub type Secret =
   | target(Private<Letter>?)
+  | extension(assignment_id: Text, row: Private<Moment>?)
   | version(assignment_id: Text, number: Int, row: Private<Version>?)
   | verdict(assignment_id: Text, number: Int, nth: Int, row: Private<Verdict>?)
 
@@ -91,6 +94,10 @@ pub fn worlds_for(
     :target(row) => {
       key = (course_id, student_id)
       if row is some(it) { other.targets.put(key, it) } else { other.targets.remove(key) }
+    }
+    :extension(id, row) => {
+      key = (course_id, id, student_id)
+      if row is some(it) { other.extensions.put(key, it) } else { other.extensions.remove(key) }
     }
     :version(id, number, row) => {
       key = (course_id, id, student_id, number)

@@ -122,10 +122,10 @@ proof fn classes_agree(a: State, b: State, instructor: access.Instructor) {
   }
 }
 
-proof fn first_hand_ins_agree(a: State, b: State, instructor: access.Instructor, id: Text) {
+proof fn lateness_agrees(a: State, b: State, instructor: access.Instructor, id: Text, was: Moment?, due: Moment?) {
   require same_public_rows(a, b) and same_class(a, b, instructor.course_id)
-  claim if instructor.first_hand_ins(a, id) returns x {
-    if instructor.first_hand_ins(b, id) returns y { identical(x, y) }
+  claim if instructor.would_make_late(a, id, was, due) returns x {
+    if instructor.would_make_late(b, id, was, due) returns y { x == y }
   }
 
   classes_agree(a, b, instructor)

@@ -126,6 +126,20 @@ pub fn marking_tells_nothing(
   proof_only(end_alike(one, other, user))
 }
 
+pub fn extending_tells_nothing(
+  worlds: Worlds,
+  tx: Tx,
+  piece: state.PieceKey,
+  change: Edit<Extension>,
+) -> ProofOnly<Bool> {
+  claim result
+
+  worlds.change_alike(
+    tx,
+    (user, db, own_tx) => extensions.give(user, edit db, edit own_tx, piece.0, piece.1, piece.2, change),
+  )
+}
+
 pub fn publishing_tells_nothing(
   worlds: Worlds,
   tx: Tx,
@@ -174,7 +188,11 @@ pub fn editing_an_assignment_tells_nothing(
   )
   proof {
     if access.instructor(worlds.one, user, course_id) returns instructor {
-      first_hand_ins_agree(worlds.one, worlds.other, instructor, id)
+      if worlds.one.assignments.row((course_id, id)) is some(saved) {
+        if change.over(saved.details) returns details {
+          lateness_agrees(worlds.one, worlds.other, instructor, id, saved.details.due, details.due)
+        }
+      }
     }
   }
 

@@ -4,17 +4,19 @@ import server/backend { User }
 import server/private_rows { Private }
 import ../share/grades { Letter }
 import ../share/standing { Piece, Standing }
+import ../share/syllabus { extended }
 import ./access
 import ./access { Member, Portfolio }
 import ./account
 import ./state { owner_of_work, State, unsealed }
 
 // The standing has the course's scheme, the student's target, and exactly one piece for each of the
-// course's assignments, with its saved kind and status.
+// course's assignments, with its saved kind and status, and the student's own due date.
 pub spec fn is_as_saved(standing: Standing, db: State, course_id: Text, student_id: Text) -> Bool {
   are_saved = every piece in standing.pieces {
     key = (course_id, piece.assignment_id, student_id)
     db.assignments.row((course_id, piece.assignment_id))?.details.kind == piece.kind
+      and piece.due == db.saved_due(key)
       and piece.status == db.saved_status(key)
       and piece.newest_number == db.version_count(key)
   }
@@ -57,13 +59,17 @@ pub fn standing_of(db: State, member: Member, portfolio: Portfolio) -> Standing 
   claim is_as_saved(result, db, portfolio.course_id, portfolio.student_id)
   claim result.email == portfolio.enrollment.email
 
-  pieces = member.assignments(db).map(assignment => Piece {
-    assignment_id: assignment.id,
-    title: assignment.details.title,
-    kind: assignment.details.kind,
-    due: assignment.details.due,
-    status: portfolio.status(db, assignment.id),
-    newest_number: portfolio.newest_number(db, assignment.id),
+  pieces = member.assignments(db).map(assignment => {
+    extension = portfolio.extension(db, assignment.id)
+    Piece {
+      assignment_id: assignment.id,
+      title: assignment.details.title,
+      kind: assignment.details.kind,
+      due: extended(assignment.details.due, extension),
+      extension,
+      status: portfolio.status(db, assignment.id),
+      newest_number: portfolio.newest_number(db, assignment.id),
+    }
   })
 
   Standing {
@@ -71,7 +77,7 @@ pub fn standing_of(db: State, member: Member, portfolio: Portfolio) -> Standing 
     email: portfolio.enrollment.email,
     scheme: member.course.scheme,
     target: portfolio.target(db),
-    pieces,
+    pieces: pieces.sorted_by(it => (it.due is none, it.due else Moment.epoch())),
   }
 }
 

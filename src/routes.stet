@@ -7,6 +7,7 @@ import ./account_mail
 import ./assignments
 import ./courses
 import ./enrollment
+import ./extensions
 import ./handing_in
 import ./marking
 import ./people
@@ -31,6 +32,7 @@ pub fn add(edit router: backend.Router) {
   assignments.add_routes(edit router)
   courses.add_routes(edit router)
   enrollment.add_routes(edit router)
+  extensions.add_routes(edit router)
   handing_in.add_routes(edit router)
   marking.add_routes(edit router)
   people.add_routes(edit router)

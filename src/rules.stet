@@ -10,8 +10,16 @@ pub State is saved_state.Stored {
 
   fn rules(before: State, after: State, edit tx: saved_state.Tx) {
     // A new table won't compile until it's listed here, as a reminder to give it a rule.
-    State { names: _, courses: _, enrollments: _, targets: _, assignments: _, versions, verdicts } =
-      after
+    State {
+      names: _,
+      courses: _,
+      enrollments: _,
+      targets: _,
+      assignments: _,
+      extensions,
+      versions,
+      verdicts,
+    } = after
 
     kept_names =
       tx.keeps_rule("only an admin sets someone else's name", names_are_own(before, after, tx))
@@ -38,7 +46,7 @@ pub State is saved_state.Stored {
     proved require kept_targets
 
     kept_owners = tx.keeps_rule(
-      "a target, version or verdict is private to its student",
+      "a target, extension, version or verdict is private to its student",
       rows_are_private(before, after),
     )
     proved require kept_owners
@@ -73,6 +81,17 @@ pub State is saved_state.Stored {
     )
     proved require kept_due_dates
 
+    kept_extensions = tx.keeps_rule(
+      "only the instructor gives an extension, which stays, and ends sooner only with 7 days' notice",
+      extensions.all_changes(before.extensions, (piece, was, now) => {
+        reader = private_rows.read_as(owner_of_work(piece.0, piece.2))
+        until = now?.read(reader) else return false
+        before.teaches(tx.user_id, piece.0)
+          and (was is none or notice.is_enough(was?.read(reader), until, tx.now))
+      }),
+    )
+    proved require kept_extensions
+
     kept_kinds = tx.keeps_rule(
       "an assignment that has work stays, and keeps its kind",
       work_keeps_its_kind(before, after),
@@ -96,7 +115,7 @@ pub State is saved_state.Stored {
     kept_history = tx.keeps_rule("no version or verdict is changed or erased", is_only_added_to)
     proved require kept_history
 
-    // These three are written here because a helper that could read anyone's work might be misused.
+    // These are written here because a helper that could read anyone's work might be misused.
     replaces_nothing_accepted = versions.all_changes(
       before.versions,
       ((course_id, assignment_id, student_id, _), _, _) => {
@@ -124,16 +143,21 @@ pub State is saved_state.Stored {
     makes_nothing_late = after.assignments.all_changes(
       before.assignments,
       ((course_id, assignment_id), was, now) => {
-        (some(announced), some(changed)) = (was?.details, now?.details) else return true
+        if was is none or now is none { return true }
         before.enrollments.all().under(course_id).keys().all(((_, student_id)) => {
           reader = private_rows.read_as(owner_of_work(course_id, student_id))
-          first = before.versions.get((course_id, assignment_id, student_id, 1))
-          handed_in_at = first?.read(reader)?.handed_in_at else return true
-          announced.is_late(handed_in_at) or not changed.is_late(handed_in_at)
+          stays_on_time(before, after, (course_id, assignment_id, student_id), reader)
         })
       },
     )
-    kept_on_time = tx.keeps_rule("a piece that was on time never becomes late", makes_nothing_late)
+    extensions_make_nothing_late = extensions.all_changes(before.extensions, (piece, _, _) => {
+      stays_on_time(before, after, piece, private_rows.read_as(owner_of_work(piece.0, piece.2)))
+    })
+
+    kept_on_time = tx.keeps_rule(
+      "a piece that was on time never becomes late",
+      makes_nothing_late and extensions_make_nothing_late,
+    )
     proved require kept_on_time
   }
 
@@ -199,6 +223,10 @@ fn targets_are_own(before: State, after: State, tx: saved_state.Tx) -> Bool {
 fn rows_are_private(before: State, after: State) -> Bool {
   after.enrollments.all_new_values(before.enrollments, it => it.old_target, it => it is none)
     and after.targets.all_changes(before.targets, (key, _, now) => is_private(now, key.0, key.1))
+    and after.extensions.all_changes(
+      before.extensions,
+      (key, _, now) => is_private(now, key.0, key.2),
+    )
     and after.versions.all_changes(before.versions, (key, _, now) => is_private(now, key.0, key.2))
     and after.verdicts.all_changes(before.verdicts, (key, _, now) => is_private(now, key.0, key.2))
 }
@@ -247,6 +275,12 @@ fn due_dates_have_notice(before: State, after: State, tx: saved_state.Tx) -> Boo
     before.versions.count_under(key) == 0
       or notice.is_enough(announced.due, now?.details.due, tx.now)
   })
+}
+
+fn stays_on_time(before: State, after: State, piece: PieceKey, reader: Reader) -> Bool {
+  first = before.versions.get((piece.0, piece.1, piece.2, 1))
+  at = first?.read(reader)?.handed_in_at else return true
+  is_late(before.due(piece, reader), at) or not is_late(after.due(piece, reader), at)
 }
 
 fn work_keeps_its_kind(before: State, after: State) -> Bool {

@@ -12,7 +12,7 @@ import server/store
 import ../share/grades { KindId, Letter }
 import ../share/pieces { Feedback, max_text_bytes, max_versions, Outcome, Status, Writing }
 import ../share/scheme { Scheme }
-import ../share/syllabus { AssignmentDetails, CourseDetails }
+import ../share/syllabus { AssignmentDetails, CourseDetails, extended, is_late }
 import ./join_codes
 import ./notice
 import ./roles { Role }
@@ -87,6 +87,7 @@ pub type State {
   // By course and id.
   pub assignments: store.Table<(Text, Text), SavedAssignment> = store.Table(),
 
+  pub extensions: store.Table<PieceKey, Private<Moment>> = store.Table(),
   pub versions: store.Table<VersionKey, Private<Version>> = store.Table(),
   pub verdicts: store.Table<VerdictKey, Private<Verdict>> = store.Table(),
 }
@@ -104,6 +105,16 @@ pub fn State.attends(self, user_id: Str, course_id: Str) -> Bool {
 // The kind of each of a course's assignments, which is the most work that a student could do.
 pub fn State.posted_kinds(self, course_id: Str) -> List<KindId> {
   @assignments.all().under(course_id).values().map(it => it.details.kind)
+}
+
+pub fn State.extension(self, piece: PieceKey, reader: Reader) -> Moment? {
+  stored = try @extensions.get(piece)
+  stored.read(reader) else panic("the reader is for someone else's extension")
+}
+
+// When a piece is due for its own student.
+pub fn State.due(self, piece: PieceKey, reader: Reader) -> Moment? {
+  extended(@assignments.get((piece.0, piece.1))?.details.due, @extension(piece, reader))
 }
 
 // The number of a piece's newest version, which is 0 if nothing has been handed in.

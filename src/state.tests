@@ -131,7 +131,7 @@ test "an old target can't be changed or lost as it's moved" {
   })
 }
 
-test "a target, version or verdict is private to its student" {
+test "a target, extension, version or verdict is private to its student" {
   owner = each("bio/bo", "art/ann")
   version = Version { text: "Words", handed_in_at: Moment.epoch() }
   verdict = Verdict { outcome: :accepted, feedback: "", given_at: Moment.epoch() }
@@ -140,6 +140,10 @@ test "a target, version or verdict is private to its student" {
   }))
 
   expect not is_allowed("ann", db => db.targets.put(("bio", "ann"), Private(owner, Letter.a)))
+  expect not is_allowed(
+    "ida",
+    db => db.extensions.put(("bio", "soil", "ann"), Private(owner, Moment.epoch())),
+  )
   expect not is_allowed(
     "ann",
     db => db.versions.put(("bio", "soil", "ann", 1), Private(owner, version)),
@@ -225,6 +229,37 @@ test "a piece that was on time never becomes late" {
 
   set_due(edit before, "soil", handed_in_at - 1ms)
   expect is_allowed_from(before, "ida", db => set_due(edit db, "soil", handed_in_at - 1h))
+}
+
+fn extend(edit db: State, student_id: Str, until: Moment) {
+  db.extensions.put(("bio", "soil", student_id), Private(owner_of_work("bio", student_id), until))
+}
+
+test "only the instructor gives an extension, which stays, and ends sooner only with 7 days' notice" {
+  week = Moment.epoch() + 168h
+  expect is_allowed("ida", db => extend(edit db, "ann", Moment.epoch()))
+  expect not is_allowed(each("ann", "jo"), :admin, db => extend(edit db, "ann", week))
+
+  var before = sample_state()
+  extend(edit before, "ann", week + 24h)
+  expect is_allowed_from(before, "ida", db => extend(edit db, "ann", week))
+  expect not is_allowed_from(before, "ida", db => extend(edit db, "ann", week - 1ms))
+  expect not is_allowed_from(before, "ida", db => db.extensions.remove(("bio", "soil", "ann")))
+}
+
+test "a piece that was on time by an extension never becomes late" {
+  // The clock has been set back by a month since this came.
+  handed_in_at = Moment.epoch() + 720h
+  var before = sample_state()
+  before.versions.put(("bio", "soil", "ann", 1), Private(owner_of_work("bio", "ann"), Version {
+    text: "Words",
+    handed_in_at,
+  }))
+
+  set_due(edit before, "soil", Moment.epoch())
+  extend(edit before, "ann", handed_in_at + 1h)
+  expect is_allowed_from(before, "ida", db => extend(edit db, "ann", handed_in_at))
+  expect not is_allowed_from(before, "ida", db => extend(edit db, "ann", handed_in_at - 1ms))
 }
 
 test "an assignment that has work stays, and keeps its kind" {

@@ -36,7 +36,7 @@ spec fn Version.is_as_saved(self, db: State, key: VersionKey) -> Bool {
     and verdicts_are
 }
 
-// The versions are oldest first.
+// The versions are oldest first, and the assignment has the student's own due date.
 pub data History {
   course_id: Text,
   student_id: Text,
@@ -56,6 +56,7 @@ export query history(
   spec piece = (course_id, assignment_id, student_id else user.id)
   claim if succeeds {
     (result.course_id, result.assignment.id, result.student_id) == piece
+      and result.assignment.details.due == db.saved_due(piece)
       and result.status == db.saved_status(piece)
       and result.versions.size == db.version_count(piece)
   }
@@ -70,10 +71,12 @@ export query history(
   portfolio = access.portfolio(db, member, student_id else user.id)
   versions = portfolio.version_numbers(db, assignment_id)
     .map(number => shown_version(db, portfolio, assignment_id, number))
+  var assignment = member.assignment(db, assignment_id)
+  assignment.details.due = portfolio.due(db, assignment_id)
   History {
     course_id,
     student_id: portfolio.student_id,
-    assignment: member.assignment(db, assignment_id),
+    assignment,
     status: portfolio.status(db, assignment_id),
     versions,
   }

@@ -4,7 +4,7 @@ import locale
 import extra/diff_view
 import extra/prose_diff
 import widgets/tabs
-import ../../share/syllabus { AssignmentDetails }
+import ../../share/syllabus { AssignmentDetails, is_late }
 import ../../src/work { History, Verdict, Version }
 
 pub fn length_in_words(text: Str) -> Text { text.words().list().size.with_noun("word", "words") }
@@ -27,7 +27,7 @@ pub view VersionReader(history: History, version: Version, on.select: Int) {
       <small class="muted">
         "{locale.date_time(version.handed_in_at)} · {length_in_words(version.text)}"
       </small>
-      if version.number == 1 and history.assignment.details.is_late(version.handed_in_at) {
+      if version.number == 1 and is_late(history.assignment.details.due, version.handed_in_at) {
         <span class="badge warning">"Late"</span>
       }
       if @previous is not none {
