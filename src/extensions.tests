@@ -76,3 +76,31 @@ test "work that an extension covers stays on time, even if the server's clock ha
     expect not ann.open("work/{pond}").is_visible("Late")
   })
 }
+
+test "an instructor gives and changes an extension on a student's standing" {
+  play(() => {
+    course = published_course()
+    (ann, pond) = (course.enroll("Ann"), course.post("Pond", lab, due: at("03-01T12:00")))
+    _ = course.post("Soil", lab)
+    tab = course.open("students/{ann.id}")
+    expect not tab.is_visible("Extend Soil")
+    tab.click("Extend Pond")
+    tab.type("Extended to", "2027-03-05T12:00")
+    tab.click("Save")
+    expect ann.history(pond).assignment.details.due == at("03-05T12:00")
+    expect tab.has_text(css("li small"), "Due Mar 5")
+      and tab.has_text(css("li small"), "(extended)")
+
+    tab.click("Extend Pond")
+    expect tab.value("Extended to") == "2027-03-05T12:00"
+    for (typed, reason) in [("2027-03-04T12:00", "7 days' notice"), ("", "can't be removed")] {
+      tab.type("Extended to", typed)
+      tab.click("Save")
+      expect tab.has_text(css("label + .field-error"), reason)
+    }
+
+    tab.type("Extended to", "2027-03-06T12:00")
+    tab.click("Save")
+    expect ann.history(pond).assignment.details.due == at("03-06T12:00")
+  })
+}

@@ -4,7 +4,7 @@ import ../../share/standing { Piece, Standing }
 import ./bundle_card { KindHeading }
 import ./status_badge { StatusBadge }
 
-pub view PieceLists(standing: Standing, title: view(Piece)) {
+pub view PieceLists(standing: Standing, title: view(Piece), actions: view(Piece) = view(_piece) {}) {
   if standing.pieces.is_empty() { <p class="empty">"No assignments have been posted yet."</p> }
   for kind in standing.scheme.kinds if standing.pieces.any(piece => piece.kind == kind.id) {
     <section>
@@ -14,8 +14,14 @@ pub view PieceLists(standing: Standing, title: view(Piece)) {
           <li>
             <div>
               title(piece)
-              if piece.due is some(due) { <small>"Due {locale.date_time(due)}"</small> }
+              if piece.due is some(due) {
+                <small>
+                  "Due {locale.date_time(due)}"
+                  if piece.extension == due { " (extended)" }
+                </small>
+              }
             </div>
+            actions(piece)
             <StatusBadge status={piece.status}/>
           </li>
         }

@@ -1,6 +1,7 @@
 // One student's standing and work, for their instructor.
 import ../../src/progress
 import ./course_layout { CourseLayout }
+import ./extension_dialog { ExtensionButton }
 import ./piece_lists { PieceLists }
 import ./standing_summary { StandingSummary }
 
@@ -26,6 +27,11 @@ view StudentScreen(
         <a href="/courses/{course_id}/marking/{piece.assignment_id}/{student_id}/{piece.newest_number}">
           {piece.title}
         </a>
+      }
+    }
+    view actions(piece) {
+      if piece.due is not none {
+        <ExtensionButton course_id={course_id} student_id={student_id} piece={piece}/>
       }
     }
   </PieceLists>
