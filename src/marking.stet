@@ -1,6 +1,7 @@
 // The list of work that's waiting for an instructor.
 import server/backend { User }
 import ../share/standing { Standing }
+import ../share/syllabus { is_late }
 import ./access
 import ./access { Member, Portfolio }
 import ./marking_order { effect_of_accepting, in_marking_order, is_in_marking_order, WaitingPiece }
@@ -8,7 +9,7 @@ import ./progress { is_as_saved, standing_of }
 import ./state { State, unsealed }
 
 // The piece is waiting, and is shown as its newest version, with the effect that it would have on
-// the student's saved standing.
+// the student's saved standing. It's late if its first version came after their own due date.
 spec fn is_right(piece: WaitingPiece, db: State, course_id: Text) -> Bool {
   opaque
 
@@ -17,6 +18,8 @@ spec fn is_right(piece: WaitingPiece, db: State, course_id: Text) -> Bool {
     and piece.number == db.version_count(key)
     and unsealed(db.versions.row((key.0, key.1, key.2, piece.number)))?.handed_in_at
       == piece.handed_in_at
+    and unsealed(db.versions.row((key.0, key.1, key.2, 1))) is some(first)
+    and piece.is_late == (db.saved_due(key) is some(due) and first.handed_in_at > due)
     and db.assignments.row((course_id, piece.assignment_id)) is some(assignment)
     and any standing: Standing {
       is_as_saved(standing, db, course_id, piece.student_id)
@@ -160,6 +163,7 @@ pub fn waiting_in(db: State, member: Member, portfolio: Portfolio) -> List<Waiti
 
   standing = standing_of(db, member, portfolio)
   standing.pieces.filter(piece => piece.status is :waiting).map(piece => {
+    first = portfolio.version(db, piece.assignment_id, 1) else panic("version numbers have no gaps")
     newest = portfolio.version(db, piece.assignment_id, piece.newest_number)
       else panic("a piece that's waiting has a version")
     WaitingPiece {
@@ -171,6 +175,7 @@ pub fn waiting_in(db: State, member: Member, portfolio: Portfolio) -> List<Waiti
       kind: standing.scheme.kind(piece.kind)?.singular else panic("an assignment's kind stays"),
       number: piece.newest_number,
       handed_in_at: newest.handed_in_at,
+      is_late: is_late(piece.due, first.handed_in_at),
       effect: effect_of_accepting(standing, piece.kind),
     }
   })

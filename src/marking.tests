@@ -1,7 +1,7 @@
 import test_tabs { css }
 import server/scenarios { becomes_true, wait }
 import ../share/grades { essay, lab }
-import ./classroom { published_course }
+import ./classroom { at, published_course, set_clock }
 import ./main { play }
 
 with scenarios, test_tabs
@@ -70,5 +70,26 @@ test "a piece that has been revised is listed once, as its newest version" {
     wait(5m)
     expect course.open("marking").texts(css("li small"))
       == ["ann@example.com", "lab · version 2 · 5 minutes ago"]
+  })
+}
+
+test "a piece is labeled late by its first version and its student's due date, and keeps its place" {
+  play(() => {
+    course = published_course()
+    (ann, bo, cy) = (course.enroll("Ann"), course.enroll("Bo"), course.enroll("Cy"))
+    pond = course.post("Pond", lab, due: at("03-01T12:00"))
+    ann.hand_in(pond, "Frogs.")
+    set_clock("03-05T12:00")
+    for student in [copy bo, copy ann, copy cy] {
+      student.hand_in(pond)
+      wait(1m)
+    }
+
+    expect course.open("marking").texts(css("li a, li .badge"))
+      == ["Bo: Pond", "Late", "Ann: Pond", "Cy: Pond", "Late"]
+    course.extend(bo, pond, at("03-07T12:00"))
+    course.extend(cy, pond, at("03-04T12:00"))
+    expect course.open("marking").texts(css("li a, li .badge"))
+      == ["Bo: Pond", "Ann: Pond", "Cy: Pond", "Late"]
   })
 }

@@ -15,6 +15,7 @@ pub data WaitingPiece {
   kind: Text,
   number: Int,
   handed_in_at: Moment,
+  is_late: Bool,
   effect: Effect,
 }
 

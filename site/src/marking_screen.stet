@@ -62,6 +62,7 @@ view WaitingRow(course_id: Str, piece: WaitingPiece) {
         <RelativeTime at={piece.handed_in_at} is_past={true}/>
       </small>
     </div>
+    if piece.is_late { <span class="badge warning">"Late"</span> }
     <EffectBadge effect={piece.effect}/>
   </li>
 }
