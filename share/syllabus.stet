@@ -1,13 +1,14 @@
 // What an instructor writes about a course. A form shows the message that follows each `where`.
 import ./grades { KindId }
+import ./tokens { TokenCount }
 
 pub type Title = Text
   where not it.is_blank() and it.char_count() <= 120, "Enter a title of up to 120 characters."
 
 pub type Term = Text where it.char_count() <= 60, "Keep the term to 60 characters."
 
-// No work is taken from `closes_at` on.
-pub data CourseDetails { title: Title, term: Term = "", closes_at: Moment? = none }
+// No work is taken from `closes_at` on. With no `allowance`, tokens are off.
+pub data CourseDetails { title: Title, term: Term = "", closes_at: Moment? = none, allowance: TokenCount? = none }
 
 pub fn CourseDetails.is_closed(self, now: Moment) -> Bool {
   @closes_at is some(closing) and now >= closing

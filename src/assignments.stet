@@ -56,6 +56,10 @@ export mutation update(
   saved = instructor.as_member().assignment(db, id).details
   details = change.over(saved)
   check_kind(instructor.course, details)
+  if instructor.course.details.allowance is not none and instructor.has_work(db) {
+    notice.check(saved.due, details.due, tx.now, "due")
+  }
+
   if instructor.has_work_for(db, id) {
     if details.kind != saved.kind {
       fail calls.invalid(

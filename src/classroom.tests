@@ -3,11 +3,12 @@ import calls { Edit, ExportCall, Seen }
 import test_tabs { BrowserTab }
 import time
 import server/scenarios { move_clock, TestClient, wait }
-import ../share/grades { KindId, Letter }
+import ../share/grades { bundle_of, essay, KindId, lab, Letter }
 import ../share/pieces { Outcome }
-import ../share/scheme { Scheme, usual_scheme }
+import ../share/scheme { Scheme, scheme_of, usual_scheme }
 import ../share/standing { Standing }
 import ../share/syllabus { Assignment, AssignmentDetails, CourseDetails }
+import ../share/tokens { TokenCount }
 import ./assignments
 import ./courses
 import ./enrollment
@@ -40,6 +41,18 @@ pub fn published_course(name: Str = "Ida") -> Classroom {
   course
 }
 
+// Returns the course, and the ids of Labs 1, 2 and 3 and of the essay, which has no due date.
+pub fn ecology(allowance: TokenCount? = 2) -> (Classroom, List<Text>, Text) {
+  course = unpublished_course()
+  course.publish(scheme_of([bundle_of(:a, 3, 1), bundle_of(:b, 2, 1), bundle_of(:c, 1, 0)]))
+  course.close_at(at("03-31T12:00"))
+  course.set_allowance(allowance)
+  labs = [(1, "03-01T12:00"), (2, "03-08T12:00"), (3, "03-15T12:00")]
+    .map(((number, due)) => course.post("Lab {number}", lab, due: at(due)))
+  wolves = course.post("Wolves", essay)
+  (course, labs, wolves)
+}
+
 pub fn Classroom.publish(self, scheme: Scheme) {
   current = @instructor.send(Server.schemes.published(@id))
   _ = @instructor.send(Server.schemes.publish(@id, Edit.of(current, scheme)))
@@ -58,6 +71,12 @@ pub fn Classroom.close_at(self, closes_at: Moment?) {
     ..details,
     closes_at,
   })))
+}
+
+pub fn Classroom.set_allowance(self, allowance: TokenCount?) {
+  details = @instructor.send(Server.courses.one(@id)).details
+  change = Edit.of(details, CourseDetails { ..details, allowance })
+  _ = @instructor.send(Server.courses.update(@id, change))
 }
 
 // Gives the notice that a course with work takes, and waits until it has closed.

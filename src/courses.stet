@@ -2,6 +2,7 @@
 import calls { Edit }
 import server/backend { After, Now, Tx, User }
 import ../share/syllabus { CourseDetails }
+import ../share/tokens { is_no_stricter }
 import ./access
 import ./access { Member }
 import ./account
@@ -74,6 +75,12 @@ export mutation update(
   details = change.over(course.details)
   if instructor.has_work(db) {
     notice.check(course.details.closes_at, details.closes_at, tx.now, "closes_at")
+    if not is_no_stricter(course.details.allowance, details.allowance) {
+      fail calls.invalid(
+        "Work has been handed in, so tokens can't be lowered or turned on.",
+        field: "allowance",
+      )
+    }
   }
 
   db.courses.put(course_id, Course { ..course, details })

@@ -76,10 +76,16 @@ pub State is saved_state.Stored {
     proved require kept_closings
 
     kept_due_dates = tx.keeps_rule(
-      "an assignment that has work is due sooner only with 7 days' notice",
+      "an assignment is due sooner only with 7 days' notice, once it or its course with tokens has work",
       due_dates_have_notice(before, after, tx),
     )
     proved require kept_due_dates
+
+    kept_allowances = tx.keeps_rule(
+      "tokens aren't lowered or turned on once work has been handed in",
+      allowances_get_no_stricter(before, after),
+    )
+    proved require kept_allowances
 
     kept_extensions = tx.keeps_rule(
       "only the instructor gives an extension, which stays, and ends sooner only with 7 days' notice",
@@ -272,8 +278,18 @@ fn closings_have_notice(before: State, after: State, tx: saved_state.Tx) -> Bool
 fn due_dates_have_notice(before: State, after: State, tx: saved_state.Tx) -> Bool {
   after.assignments.all_changes(before.assignments, (key, was, now) => {
     announced = was?.details else return true
-    before.versions.count_under(key) == 0
-      or notice.is_enough(announced.due, now?.details.due, tx.now)
+    has_tokens = before.courses.get(key.0)?.details.allowance is not none
+    is_binding = before.versions.count_under(key) > 0
+      or (has_tokens and before.versions.count_under(key.0) > 0)
+    not is_binding or notice.is_enough(announced.due, now?.details.due, tx.now)
+  })
+}
+
+fn allowances_get_no_stricter(before: State, after: State) -> Bool {
+  after.courses.all_changes(before.courses, (id, was, now) => {
+    announced = was?.details else return true
+    before.versions.count_under(id) == 0
+      or is_no_stricter(announced.allowance, now?.details.allowance)
   })
 }
 

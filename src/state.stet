@@ -13,6 +13,7 @@ import ../share/grades { KindId, Letter }
 import ../share/pieces { Feedback, max_text_bytes, max_versions, Outcome, Status, Writing }
 import ../share/scheme { Scheme }
 import ../share/syllabus { AssignmentDetails, CourseDetails, extended, is_late }
+import ../share/tokens { is_no_stricter }
 import ./join_codes
 import ./notice
 import ./roles { Role }

@@ -231,6 +231,28 @@ test "a piece that was on time never becomes late" {
   expect is_allowed_from(before, "ida", db => set_due(edit db, "soil", handed_in_at - 1h))
 }
 
+fn set_allowance(edit db: State, allowance: Int?) {
+  _ = db.courses.update("bio", course => { course.details.allowance = allowance })
+}
+
+fn with_tokens(allowance: Int) -> State {
+  var sample = sample_state()
+  set_allowance(edit sample, allowance)
+  sample
+}
+
+test "once a course with tokens has work, every assignment is due sooner only with notice" {
+  week = Moment.epoch() + 168h
+  expect is_allowed_from(with_tokens(2), "ida", db => set_due(edit db, "soil", week))
+  expect not is_allowed_from(with_tokens(2), "ida", db => set_due(edit db, "soil", week - 1ms))
+}
+
+test "tokens aren't lowered or turned on once work has been handed in" {
+  expect is_allowed_from(with_tokens(2), "ida", db => set_allowance(edit db, each(some(3), none)))
+  expect not is_allowed_from(with_tokens(2), "ida", db => set_allowance(edit db, 1))
+  expect not is_allowed("ida", db => set_allowance(edit db, 20))
+}
+
 fn extend(edit db: State, student_id: Str, until: Moment) {
   db.extensions.put(("bio", "soil", student_id), Private(owner_of_work("bio", student_id), until))
 }

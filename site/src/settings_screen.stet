@@ -3,6 +3,7 @@ import editing { Draft }
 import widgets/dialog
 import widgets/toasts
 import ../../share/syllabus { CourseDetails }
+import ../../share/tokens { max_tokens }
 import ../../src/courses
 import ../../src/enrollment
 import ./course_layout { CourseLayout }
@@ -38,6 +39,18 @@ view DetailsForm(course_id: Text, details: CourseDetails) {
     <Field label="Closes" type="datetime-local" value={edit @draft.closes_at}/>
     <p class="muted">
       "Nothing can be handed in once the course has closed, though you can still mark. Leave it blank to stay open. Once work is in, closing sooner takes 7 days' notice."
+    </p>
+    <div>
+      <label>
+        "Tokens for each student"
+        <select value={edit @draft.allowance}>
+          <option value="">"Off"</option>
+          for count in 0..=max_tokens { <option value={count}>"{count}"</option> }
+        </select>
+      </label>
+    </div>
+    <p class="muted">
+      "A late version costs a token, and so does each revision of a piece after its first. With tokens off, everything is free. Once work is in, you can raise the number or turn them off, but can't lower it or turn them on."
     </p>
     <footer><button class="primary">"Save"</button></footer>
   </form>
