@@ -6,6 +6,7 @@ import ../share/grades { lab }
 import ../share/scheme { usual_scheme }
 import ./account { joined, signed_in }
 import ./assignments
+import ./budgets
 import ./classroom { at, Classroom, Learner, published_course, unpublished_course }
 import ./enrollment
 import ./handing_in
@@ -142,11 +143,12 @@ fn pry(course_id: Text, student_id: Text, assignment_id: Str, outsiders: [TestCl
   for outsider in outsiders {
     expect outsider.send(Server.work.history(course_id, assignment_id, student_id)) fails _
     expect outsider.send(Server.progress.standing(course_id, student_id)) fails _
+    expect outsider.send(Server.budgets.one(course_id, student_id)) fails _
     expect outsider.send(Server.verdicts.give(Seen.of(reading), :accepted, "")) fails _
     expect outsider.get("/attachments/{course_id}/{assignment_id}/{student_id}/1").status() is 403
       | 404
     _ = outsider.post_call(
-      Server.handing_in.send(course_id, assignment_id, Seen.of(0), "Frogs.", none)
+      Server.handing_in.send(course_id, assignment_id, Seen.of(0), 0, "Frogs.", none)
     )
   }
 }
@@ -155,7 +157,7 @@ fn pry(course_id: Text, student_id: Text, assignment_id: Str, outsiders: [TestCl
 const not_for_students = """
   /_calls/* except /_calls/account/* /_calls/reset/* /_calls/session /_calls/sign_out /_calls/live
   /_calls/courses/mine /_calls/courses/one /_calls/enrollment/join /_calls/schemes/published
-  /_calls/progress/* /_calls/work/* /_calls/handing_in/*
+  /_calls/progress/* /_calls/work/* /_calls/handing_in/* /_calls/budgets/one
   """
 
 // This is called twice, to set up two courses on one server.
@@ -166,6 +168,7 @@ fn set_up_users(name: Str) -> Customer {
   var scheme = usual_scheme()
   scheme.kinds[0].plural = "{name} labs"
   course.publish(scheme)
+  course.set_allowance(2)
 
   (student, leaver) = (course.enroll("student-{name}"), course.enroll("left-{name}"))
   (pond, _) = (course.post("Pond of {name}", lab), course.post("Soil of {name}", lab))
@@ -176,7 +179,7 @@ fn set_up_users(name: Str) -> Customer {
   }
 
   for author in [copy student, copy leaver] {
-    author.client.send(Server.handing_in.send(course.id, pond, Seen.of(0), "By {name}", file))
+    author.client.send(Server.handing_in.send(course.id, pond, Seen.of(0), 0, "By {name}", file))
     expect author.client.get("/attachments/{course.id}/{pond}/{author.id}/1").status() == 200
     course.mark(author, pond, :returned, "For {name}")
   }

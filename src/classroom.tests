@@ -10,6 +10,7 @@ import ../share/standing { Standing }
 import ../share/syllabus { Assignment, AssignmentDetails, CourseDetails }
 import ../share/tokens { TokenCount }
 import ./assignments
+import ./budgets
 import ./courses
 import ./enrollment
 import ./extensions { Extension }
@@ -128,6 +129,8 @@ pub fn Learner.standing(self) -> Standing {
   @client.send(Server.progress.standing(@course_id, none))
 }
 
+pub fn Learner.tokens_left(self) -> Int? { @client.send(Server.budgets.one(@course_id, none))?.left }
+
 // The call that would give them an extension, or change the one that they have.
 pub fn Learner.extending(self, assignment_id: Str, due: Moment?) -> ExportCall<Extension> {
   was = @standing().pieces.first_where(it => it.assignment_id == assignment_id)?.extension
@@ -139,14 +142,14 @@ pub fn Classroom.extend(self, student: Learner, assignment_id: Str, due: Moment?
   _ = @instructor.send(student.extending(assignment_id, due))
 }
 
-// The call that their page would make now.
-pub fn Learner.handing_in(self, assignment_id: Str, text: Str) -> ExportCall<()> {
+// The call that their page would make now, if it showed that cost.
+pub fn Learner.handing_in(self, assignment_id: Str, text: Str, cost: Int = 0) -> ExportCall<()> {
   follows = Seen<Int>.of(@history(assignment_id).versions.size)
-  Server.handing_in.send(@course_id, assignment_id, follows, text, none)
+  Server.handing_in.send(@course_id, assignment_id, follows, cost, text, none)
 }
 
-pub fn Learner.hand_in(self, assignment_id: Str, text: Str = "My answer.") {
-  @client.send(@handing_in(assignment_id, text))
+pub fn Learner.hand_in(self, assignment_id: Str, text: Str = "My answer.", cost: Int = 0) {
+  @client.send(@handing_in(assignment_id, text, cost: cost))
 }
 
 // The call that would mark the version of theirs that's newest now.

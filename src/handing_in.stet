@@ -5,27 +5,31 @@ import server/backend { After, Tx, User }
 import server/backend_uploads { SavedFile }
 import server/private_rows { Private }
 import ../share/pieces { max_text_bytes, max_versions, Writing }
+import ../share/tokens { cost_rose, Price }
 import ./access
 import ./access { Portfolio }
 import ./state { owner_of_work, State, unsealed, Version, VersionKey }
 
 // `follows` is the newest version that the student knew of. Without it, a request that was held up
-// could become the newest version, in place of one that they sent later.
+// could become the newest version, in place of one that they sent later. `shown_cost` is how many
+// tokens their form said that it takes.
 export mutation send(
   _: User,
   course_id: Text,
   assignment_id: Text,
   follows: Seen<Int>,
+  shown_cost: Int,
   text: Writing,
   attachment: calls.Upload<10_000_000>?,
 ) -> After<HandIn, ()> {
-  After(HandIn { course_id, assignment_id, follows, text, attachment })
+  After(HandIn { course_id, assignment_id, follows, shown_cost, text, attachment })
 }
 
 pub data HandIn {
   course_id: Text,
   assignment_id: Text,
   follows: Seen<Int>,
+  shown_cost: Int,
   text: Writing,
   attachment: calls.Upload<10_000_000>?,
 }
@@ -39,11 +43,19 @@ pub HandIn is backend_uploads.Change {
       db.is_numbered_in_order() and db.saved_status(piece) is :waiting
     }
 
+    spec reader = private_rows.read_as(owner_of_work(@course_id, user.id))
+    spec due_price = (old db).next_price(piece, reader, old tx.now)
+    spec can_pay = due_price.tokens == 0
+      or (due_price.tokens <= @shown_cost
+        and (old db).tokens_left(@course_id, user.id, reader) is some(left)
+        and due_price.tokens <= left)
+    claim if succeeds { can_pay }
+
     // It's saved as it was sent, in one private row, and isn't copied to where others could read
     // it.
     claim if succeeds {
       added: VersionKey = (piece.0, piece.1, piece.2, @follows.value + 1)
-      sent = Version { text: @text, attachment, handed_in_at: old tx.now }
+      sent = Version { text: @text, attachment, handed_in_at: old tx.now, price: due_price }
       db.has_only_added_version(old db, added)
         and identical(db.versions.row(added), some(Private(owner_of_work(piece.0, piece.2), sent)))
     }
@@ -58,9 +70,11 @@ pub HandIn is backend_uploads.Change {
       and (old db).version_count(piece) == @follows.value
     claim if succeeds { may_hand_in }
 
-    // Such a student's first version isn't refused, and nor is a revision with new text that fits.
+    // Such a student's first version isn't refused if they can pay, and nor is a later one with new
+    // text that fits.
     spec followed = (piece.0, piece.1, piece.2, @follows.value)
     claim if may_hand_in
+        and can_pay
         and (old db).is_numbered_in_order()
         and @follows.value == 0
         and not @text.is_blank() {
@@ -68,6 +82,7 @@ pub HandIn is backend_uploads.Change {
     }
 
     claim if may_hand_in
+        and can_pay
         and not @text.is_blank()
         and unsealed((old db).versions.row(followed)) is some(last)
         and unicode.trim(last.text) != unicode.trim(@text)
@@ -94,9 +109,11 @@ pub HandIn is backend_uploads.Change {
       fail calls.invalid("This has been accepted, so there's nothing more to hand in.")
     }
 
-    version = Version { text: @text, attachment, handed_in_at: tx.now }
+    price = portfolio.next_price(db, @assignment_id, tx.now)
+    version = Version { text: @text, attachment, handed_in_at: tx.now, price }
     check_is_new(version, portfolio.version(db, @assignment_id, newest))
     check_has_room(db, portfolio, @assignment_id, @text)
+    check_can_pay(db, portfolio, price, @shown_cost)
     db.versions.insert(
       (@course_id, @assignment_id, user.id, newest + 1),
       Private(owner_of_work(@course_id, user.id), version),
@@ -126,5 +143,18 @@ fn check_has_room(db: State, portfolio: Portfolio, assignment_id: Str, text: Str
     fail calls.invalid(
       "This piece has no room for that much more writing. Clear the text, and attach it as a file."
     )
+  }
+}
+
+fn check_can_pay(db: State, portfolio: Portfolio, price: Price, shown_cost: Int) {
+  if price.tokens == 0 { return }
+  left = portfolio.tokens_left(db) else panic("only a course with tokens has prices")
+  if left < price.tokens {
+    fail calls.invalid("This version costs a token, and you have none left. Your draft is kept.")
+  }
+
+  if shown_cost < price.tokens {
+    fail calls.invalid("This version now costs a token. Hand it in again if you want to pay that.")
+      .with_code(cost_rose)
   }
 }

@@ -3,7 +3,7 @@ import ../share/grades { bundle_of, essay, lab }
 import ../share/scheme { scheme_of }
 import ../share/syllabus { AssignmentDetails }
 import ./assignments
-import ./classroom { published_course }
+import ./classroom { at, ecology, published_course, set_clock }
 import ./main { play }
 
 with scenarios
@@ -106,7 +106,7 @@ test "a piece takes 16 versions of the longest essay, and then only what still f
       bytes: "Frogs.".bytes,
     }
 
-    ann.client.send(Server.handing_in.send(course.id, pond, Seen.of(17), "", file))
+    ann.client.send(Server.handing_in.send(course.id, pond, Seen.of(17), 0, "", file))
     ann.client.send(writing(course.id, soil, 0, 60_000))
     bo.client.send(writing(course.id, pond, 0, 60_000))
   })
@@ -126,5 +126,22 @@ test "a piece takes 100 versions, and the last can still be accepted" {
 
 fn writing(course_id: Str, assignment_id: Str, follows: Int, length: Int) -> calls.ExportCall<()> {
   text = "{follows}".pad_start(length, 'x')
-  Server.handing_in.send(course_id, assignment_id, Seen.of(follows), text, none)
+  Server.handing_in.send(course_id, assignment_id, Seen.of(follows), 0, text, none)
+}
+
+test "a late version is taken only if its student was shown the cost and has a token" {
+  play(() => {
+    (course, labs, wolves) = ecology(allowance: 1)
+    ann = course.enroll("Ann")
+    set_clock("03-09T12:00")
+    expect ann.hand_in(labs[0]) fails e and e.message.starts_with("This version now costs a token")
+    ann.hand_in(labs[0], cost: 1)
+    expect ann.hand_in(labs[1], cost: each(0, 1, 9)) fails e
+      and e.message.contains("you have none left")
+
+    // A cost that's lower than the one shown stops nothing.
+    ann.hand_in(wolves, cost: 1)
+    course.set_due(labs[0], at("03-10T12:00"))
+    ann.hand_in(labs[1], cost: 1)
+  })
 }

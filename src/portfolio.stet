@@ -92,7 +92,7 @@ pub fn Instructor.would_make_late(
   })
 }
 
-// The same for one student's own due date.
+// The same for one student's own due date. A token that has come back would be spent again too.
 pub fn Portfolio.would_make_late(
   self,
   db: State,
@@ -100,8 +100,17 @@ pub fn Portfolio.would_make_late(
   was: Moment?,
   due: Moment?,
 ) -> Bool {
-  at = @version(db, assignment_id, 1)?.handed_in_at else return false
-  not is_late(was, at) and is_late(due, at)
+  db.receipts((@course_id, assignment_id, @student_id), @reader).any(
+    it => (it.number == 1 or it.price is :lateness) and not is_late(was, it.handed_in_at) and is_late(due, it.handed_in_at)
+  )
+}
+
+pub fn Portfolio.tokens_left(self, db: State) -> Int? {
+  db.tokens_left(@course_id, @student_id, @reader)
+}
+
+pub fn Portfolio.next_price(self, db: State, assignment_id: Str, now: Moment) -> Price {
+  db.next_price((@course_id, assignment_id, @student_id), @reader, now)
 }
 
 pub fn Portfolio.extension(self, db: State, assignment_id: Str) -> Moment? {

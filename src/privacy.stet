@@ -1,4 +1,4 @@
-// Proves that a student's target, work, verdicts and extensions make no difference to what anyone is told,
+// Proves that a student's target, work, verdicts, tokens and extensions make no difference to what anyone is told,
 // apart from that student and their instructor. Nothing calls this code. Add a proof for each new
 // export.
 part privacy_lemmas
@@ -16,6 +16,7 @@ import ./access
 import ./access { Member, Portfolio }
 import ./account
 import ./assignments
+import ./budgets
 import ./courses { NewCourse }
 import ./enrollment { Joining, NewCode }
 import ./extensions { Extension }
@@ -180,6 +181,17 @@ pub fn standing_tells_nothing(
 
   proof standings_agree(worlds.one, worlds.other, worlds.user, course_id, student_id)
   worlds.answer_alike((user, db) => progress.standing(user, db, course_id, student_id))
+}
+
+pub fn budget_tells_nothing(
+  worlds: Worlds,
+  now: Now,
+  course_id: Text,
+  student_id: Text?,
+) -> ProofOnly<Bool> {
+  claim result
+
+  worlds.answer_alike((user, db) => budgets.one(user, now, db, course_id, student_id))
 }
 
 pub fn history_tells_nothing(

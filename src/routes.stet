@@ -5,6 +5,7 @@ import server/verbs { Verbs }
 import ./account
 import ./account_mail
 import ./assignments
+import ./budgets
 import ./courses
 import ./enrollment
 import ./extensions
@@ -30,6 +31,7 @@ pub fn config() -> http.Config {
 pub fn add(edit router: backend.Router) {
   account.add_routes(edit router)
   assignments.add_routes(edit router)
+  budgets.add_routes(edit router)
   courses.add_routes(edit router)
   enrollment.add_routes(edit router)
   extensions.add_routes(edit router)

@@ -145,6 +145,20 @@ pub State is saved_state.Stored {
     kept_small = tx.keeps_rule("no piece outgrows its limits", stays_small)
     proved require kept_small
 
+    are_paid_for = versions.all_changes(
+      before.versions,
+      ((course_id, assignment_id, student_id, _), _, now) => {
+        reader = private_rows.read_as(owner_of_work(course_id, student_id))
+        price = now?.read(reader)?.price else return false
+        price == before.next_price((course_id, assignment_id, student_id), reader, tx.now)
+          and (price.tokens == 0
+            or (before.tokens_left(course_id, student_id, reader) is some(left)
+              and price.tokens <= left))
+      },
+    )
+    kept_paid = tx.keeps_rule("a version has its price, which its student can pay", are_paid_for)
+    proved require kept_paid
+
     // A removed student keeps their enrollment, so this covers their work too.
     makes_nothing_late = after.assignments.all_changes(
       before.assignments,
@@ -156,12 +170,13 @@ pub State is saved_state.Stored {
         })
       },
     )
-    extensions_make_nothing_late = extensions.all_changes(before.extensions, (piece, _, _) => {
-      stays_on_time(before, after, piece, private_rows.read_as(owner_of_work(piece.0, piece.2)))
+    extensions_make_nothing_late = extensions.all_changes(before.extensions, (piece, _, now) => {
+      reader = private_rows.read_as(owner_of_work(piece.0, piece.2))
+      is_private(now, piece.0, piece.2) and stays_on_time(before, after, piece, reader)
     })
 
     kept_on_time = tx.keeps_rule(
-      "a piece that was on time never becomes late",
+      "a piece that was on time never becomes late, and a token that came back stays",
       makes_nothing_late and extensions_make_nothing_late,
     )
     proved require kept_on_time
@@ -293,10 +308,13 @@ fn allowances_get_no_stricter(before: State, after: State) -> Bool {
   })
 }
 
+// A first version would make its piece late, and one that paid for lateness would cost again.
 fn stays_on_time(before: State, after: State, piece: PieceKey, reader: Reader) -> Bool {
-  first = before.versions.get((piece.0, piece.1, piece.2, 1))
-  at = first?.read(reader)?.handed_in_at else return true
-  is_late(before.due(piece, reader), at) or not is_late(after.due(piece, reader), at)
+  (was, due) = (before.due(piece, reader), after.due(piece, reader))
+  before.receipts(piece, reader).all(it => {
+    is_made_late = not is_late(was, it.handed_in_at) and is_late(due, it.handed_in_at)
+    not (is_made_late and (it.number == 1 or it.price is :lateness))
+  })
 }
 
 fn work_keeps_its_kind(before: State, after: State) -> Bool {

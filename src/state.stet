@@ -1,6 +1,7 @@
 // What the server saves. Rows are held in memory, and each change is synced to a log on disk before
 // the reply is sent. rules.stet has the rules that every change has to follow.
 part history
+part ledger
 part rules
 
 import server/attachments
@@ -13,7 +14,7 @@ import ../share/grades { KindId, Letter }
 import ../share/pieces { Feedback, max_text_bytes, max_versions, Outcome, Status, Writing }
 import ../share/scheme { Scheme }
 import ../share/syllabus { AssignmentDetails, CourseDetails, extended, is_late }
-import ../share/tokens { is_no_stricter }
+import ../share/tokens { is_no_stricter, Price, price_at, Receipt }
 import ./join_codes
 import ./notice
 import ./roles { Role }
@@ -57,7 +58,13 @@ pub EnrollmentIndexes is store.Indexes<(Text, Text), Enrollment> {
 
 pub data SavedAssignment { details: AssignmentDetails }
 
-pub data Version { text: Writing, attachment: SavedFile? = none, handed_in_at: Moment }
+pub data Version {
+  text: Writing,
+  attachment: SavedFile? = none,
+  handed_in_at: Moment,
+  price: Price = :free,
+}
+
 pub data Verdict { outcome: Outcome, feedback: Feedback, given_at: Moment }
 
 // A course, an assignment and a student.

@@ -32,8 +32,9 @@ fn put_version(
   student_id: Str,
   number: Int,
   text: Str = "Words",
+  price: Price = :free,
 ) {
-  version = Version { text, handed_in_at: Moment.epoch() }
+  version = Version { text, handed_in_at: Moment.epoch(), price }
   db.versions.put(
     ("bio", assignment_id, student_id, number),
     Private(owner_of_work("bio", student_id), version),
@@ -282,6 +283,34 @@ test "a piece that was on time by an extension never becomes late" {
   extend(edit before, "ann", handed_in_at + 1h)
   expect is_allowed_from(before, "ida", db => extend(edit db, "ann", handed_in_at))
   expect not is_allowed_from(before, "ida", db => extend(edit db, "ann", handed_in_at - 1ms))
+}
+
+test "a token that came back stays" {
+  // The clock has been set back by a month since this replacement came.
+  handed_in_at = Moment.epoch() + 720h
+  var before = with_tokens(2)
+  put_version(edit before, "soil", "ann", 1)
+  before.versions.put(("bio", "soil", "ann", 2), Private(owner_of_work("bio", "ann"), Version {
+    text: "Words",
+    handed_in_at,
+    price: :lateness,
+  }))
+
+  expect is_allowed_from(before, "ida", db => set_due(edit db, "soil", handed_in_at))
+  expect not is_allowed_from(before, "ida", db => set_due(edit db, "soil", handed_in_at - 1ms))
+  set_due(edit before, "soil", Moment.epoch())
+  extend(edit before, "ann", handed_in_at)
+  expect not is_allowed_from(before, "ida", db => extend(edit db, "ann", handed_in_at - 1ms))
+}
+
+test "a version has its price, which its student can pay" {
+  (allowance, price) = (each(0, 1), each(Price.all))
+  var before = with_tokens(allowance)
+  set_due(edit before, "soil", Moment.epoch() - 1ms)
+  expect is_allowed_from(before, "ann", db => put_version(edit db, "soil", "ann", 1, price: price))
+    == (allowance == 1 and price is :lateness)
+  expect is_allowed("ann", db => put_version(edit db, "soil", "ann", 1, price: price))
+    == (price is :free)
 }
 
 test "an assignment that has work stays, and keeps its kind" {

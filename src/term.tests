@@ -134,7 +134,7 @@ fn Term.newest(self, who: Who, position: Position) -> Int {
 
 fn Term.hand_in(edit self, who: Who, position: Position) {
   newest = @newest(who, position)
-  call = Server.handing_in.send(@course.id, @ids[position], Seen.of(newest), "Draft {newest}", none)
+  call = Server.handing_in.send(@course.id, @ids[position], Seen.of(newest), 0, "Draft {newest}", none)
   expect was_allowed(@students[who].client.post_call(call)) == @model.hand_in(who, position)
 }
 

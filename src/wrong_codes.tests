@@ -47,7 +47,7 @@ test "after ten wrong codes in an hour, even a right one has to wait" with test_
     tab.click("Join course")
     expect tab.is_visible("You've tried too many wrong codes. Try again later.")
     expect cy.send(Server.courses.mine()).courses.map(it => it.id) == [ecology.id]
-    cy.send(Server.handing_in.send(ecology.id, pond, calls.Seen.of(0), "Frogs.", none))
+    cy.send(Server.handing_in.send(ecology.id, pond, calls.Seen.of(0), 0, "Frogs.", none))
     expect answer_to(di, botany.code()) is :enrolled
 
     wait(31m)

@@ -3,15 +3,30 @@ import calls
 import drafts
 import editing { Draft }
 import widgets/toasts
+import ../../share/budget { Budget }
 import ../../share/pieces { Writing }
+import ../../share/tokens { cost_rose, Price }
 import ../../src/handing_in
 import ../../src/work { Version }
 import ./version_reader { length_in_words }
 
+table in_words(price: Price) -> Str {
+  :free           => "This version is free."
+  :first_revision => "This is your first revision, so it's free."
+  :lateness       => "This version costs 1 token, since it's past your due date."
+  :later_revision => "This version costs 1 token, since you've used this piece's free revision."
+}
+
 // A revision starts from the text of the newest version.
-pub view HandInForm(course_id: Text, assignment_id: Text, newest: Version?, on.close) {
+pub view HandInForm(course_id: Text, assignment_id: Text, newest: Version?, budget: Budget?, on.close) {
   live follows = newest?.number else 0
   live decision = calls.deciding_on(@follows)
+  live price = budget?.prospect(assignment_id)?.next_price
+  live cost: Int = @price?.tokens else 0
+
+  // Someone who is writing may not see the cost rise, so that only counts as shown once it has been
+  // refused. `deciding_on` would stop them a second time, and for a cost that has fallen.
+  var knows_it_costs = @cost > 0
   var draft = Draft<Writing>.blank()
     .preset((edit new) => if newest is some(version) { new.set(version.text) })
 
@@ -19,7 +34,11 @@ pub view HandInForm(course_id: Text, assignment_id: Text, newest: Version?, on.c
     edits={edit @draft}
     key={assignment_id}
     on.submit={
-      await Server.handing_in.send(course_id, assignment_id, @decision.seen, form)
+      shown_cost = if @knows_it_costs { @cost } else { 0 }
+      await Server.handing_in.send(course_id, assignment_id, @decision.seen, shown_cost, form) catch e {
+        if e.code == cost_rose { @knows_it_costs = true }
+        fail e
+      }
       form.reset()
       toasts.show("Your work is handed in.", kind: :success)
       await on.close()
@@ -44,6 +63,11 @@ pub view HandInForm(course_id: Text, assignment_id: Text, newest: Version?, on.c
       </label>
     </div>
     <drafts.Autosave name="your work"/>
+    if budget?.left is some(left) and @price is some(price) {
+      <p class="alert cost" class.warning={price.tokens > 0}>
+        "{in_words(price)} You have {left.with_noun("token", "tokens")} left."
+      </p>
+    }
     <div class="row">
       <button class="primary">"Hand in version {@follows + 1}"</button>
       if newest is not none {

@@ -2,6 +2,7 @@
 import drafts
 import icons { Icon }
 import locale
+import ../../src/budgets
 import ../../src/courses
 import ../../src/work { History, Version }
 import ./course_layout { CourseLayout }
@@ -15,6 +16,7 @@ view PieceScreen(
 ) at "/courses/{course_id}/work/{assignment_id}" in CourseLayout {
   live course = await Server.courses.one(course_id)
   live history = await Server.work.history(course_id, assignment_id, none)
+  live budget = await Server.budgets.one(course_id, none)
   live details = @history.assignment.details
   live may_hand_in = not @course.is_closed and @history.status is not :accepted
   var is_revising = false
@@ -50,6 +52,7 @@ view PieceScreen(
           course_id={course_id}
           assignment_id={assignment_id}
           newest={@history.versions.last()}
+          budget={@budget}
           on.close={@is_revising = false}
         />
       } else {

@@ -1,0 +1,36 @@
+// A student's tokens. No balance is saved. It's worked out from the price that each version keeps,
+// so it can't disagree with the work.
+part of state
+
+pub fn State.allowance(self, course_id: Str) -> Int? { @courses.get(course_id)?.details.allowance }
+
+// One for each of a piece's versions, oldest first. This doesn't copy their text.
+pub fn State.receipts(self, piece: PieceKey, reader: Reader) -> List<Receipt> {
+  List.filled_by(@newest_number(piece), i => {
+    receipt = @versions.read((piece.0, piece.1, piece.2, i + 1), stored => {
+      version = stored.read(reader) else panic("the reader is for someone else's work")
+      Receipt { number: i + 1, price: version.price, handed_in_at: version.handed_in_at }
+    })
+
+    receipt else panic("the versions have no gaps")
+  })
+}
+
+// The versions of a piece whose tokens haven't come back.
+pub fn State.spent_on(self, piece: PieceKey, reader: Reader) -> List<Receipt> {
+  due = @due(piece, reader)
+  @receipts(piece, reader).filter(receipt => receipt.is_spent(due))
+}
+
+// This is none if the course's tokens are off.
+pub fn State.tokens_left(self, course_id: Str, student_id: Str, reader: Reader) -> Int? {
+  allowance = try @allowance(course_id)
+  posted = @assignments.all().under(course_id).keys()
+  allowance - posted.sum(key => @spent_on((course_id, key.1, student_id), reader).size)
+}
+
+pub fn State.next_price(self, piece: PieceKey, reader: Reader, now: Moment) -> Price {
+  if @allowance(piece.0) is none { return :free }
+  has_revised = @receipts(piece, reader).any(receipt => receipt.price is :first_revision)
+  price_at(now, @due(piece, reader), @status(piece, reader), has_revised)
+}
