@@ -8,7 +8,7 @@ import server/private_rows { Reader }
 import ../share/grades { Letter }
 import ../share/pieces { Status }
 import ../share/syllabus { Assignment, extended, is_late }
-import ../share/tokens { Price }
+import ../share/tokens { Price, Receipt }
 import ./join_codes
 import ./roles { Role }
 import ./state { Course, Enrollment, owner_of_work, State, Verdict, Version }

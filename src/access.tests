@@ -106,16 +106,19 @@ test "a classmate can't tell what a student's target is" with scenarios {
   })
 }
 
-test "a classmate can't tell that a student has an extension" with scenarios {
+test "a classmate can't tell that a student has been given an extension or a token" with scenarios {
   set_time_limit(5m)
   two_worlds.run(play, worlds => {
     (course, ann, pond, outsiders) = class_with_outsiders()
     course.set_due(pond, at("03-08T12:00"))
-    call = ann.extending(pond, at("03-15T12:00"))
+    (extending, giving) = (ann.extending(pond, at("03-15T12:00")), ann.giving_tokens(1))
     _ = worlds.secretly(
       owner: course.instructor,
       outsiders: outsiders,
-      () => course.instructor.post_call(call),
+      () => {
+        course.instructor.send(giving)
+        course.instructor.post_call(extending)
+      },
     )
     pry(course.id, ann.id, pond, outsiders)
   })
@@ -129,6 +132,7 @@ fn hand_in_as_ann_lee(course: Classroom, assignment_id: Str, mailbox: Str) -> Re
 // Returns a course, Ann, an assignment, and a classmate and an admin who mustn't learn about her.
 fn class_with_outsiders() -> (Classroom, Learner, Text, List<TestClient>) {
   course = published_course()
+  course.set_allowance(2)
   (ann, bo, pond) = (course.enroll("Ann"), course.enroll("Bo"), course.post("Pond", lab))
 
   // The first hand-in that a server ever gets takes a few milliseconds longer, which would show in
@@ -187,6 +191,7 @@ fn set_up_users(name: Str) -> Customer {
   moss = course.post("Moss of {name}", lab, due: at("03-20T12:00"))
   student.hand_in(moss, "By {name}")
   course.extend(student, moss, at("03-25T12:00"))
+  course.instructor.send(student.giving_tokens(1))
   course.delete(course.post("Spare of {name}", lab))
 
   Customer {

@@ -1,11 +1,14 @@
-// Reading a student's tokens.
+// Reading a student's tokens, and giving them more.
+import calls { Seen }
 import server/backend { Now, User }
+import server/private_rows { Private }
 import ../share/budget { Budget, Prospect }
 import ../share/pieces { max_versions }
 import ../share/syllabus { Assignment }
+import ../share/tokens { max_tokens, TokenCount }
 import ./access
 import ./access { Member, Portfolio }
-import ./state { State }
+import ./state { owner_of_work, State, unsealed }
 
 // With no `student_id`, this is the user's own. It's none if the course's tokens are off.
 export query one(user: User, now: Now, db: State, course_id: Text, student_id: Text?) -> Budget? {
@@ -14,10 +17,10 @@ export query one(user: User, now: Now, db: State, course_id: Text, student_id: T
 }
 
 pub fn budget_of(db: State, member: Member, portfolio: Portfolio, now: Moment) -> Budget? {
-  left = try portfolio.tokens_left(db)
+  (allowance, left) = (try member.course.details.allowance, try portfolio.tokens_left(db))
   is_closed = member.course.details.is_closed(now)
   prospects = member.assignments(db).map(it => prospect_for(db, portfolio, it, is_closed, now))
-  Budget { left, prospects }
+  Budget { allowance, extra: portfolio.extra_tokens(db), left, prospects }
 }
 
 pub fn prospect_for(
@@ -32,6 +35,42 @@ pub fn prospect_for(
     is_closed or status is :accepted or portfolio.newest_number(db, assignment.id) >= max_versions
   Prospect {
     assignment_id: assignment.id,
+    title: assignment.details.title,
+    spent: portfolio.spent_on(db, assignment.id),
     next_price: if is_over { none } else { portfolio.next_price(db, assignment.id, now) },
   }
+}
+
+pub type Gift = Int where 1 <= it <= max_tokens, "Enter 1 to 20."
+
+// `given` is how many extra they had. A gift can't be taken back, so it mustn't be made twice.
+export mutation give(
+  user: User,
+  edit db: State,
+  course_id: Text,
+  student_id: Text,
+  given: Seen<Int>,
+  count: Gift,
+) {
+  // They get just that many more, in one private row.
+  spec key = (course_id, student_id)
+  claim identical(db, State { ..old db, extra_tokens: db.extra_tokens })
+  claim if succeeds {
+    db.extra_tokens.differs_only_at((old db).extra_tokens, key)
+      and unsealed(db.extra_tokens.row(key)) is some(extra)
+      and extra == (unsealed((old db).extra_tokens.row(key)) else 0) + count
+  }
+
+  instructor = access.instructor(db, user, course_id)
+  had = access.portfolio(db, instructor.as_member(), student_id).extra_tokens(db)
+  if instructor.course.details.allowance is none {
+    fail calls.invalid("This course's tokens are off.")
+  }
+
+  given.check_unchanged(had, message: "They've been given tokens since this page was opened.")
+  total = TokenCount.of(had + count) else fail calls.invalid(
+    "A student can be given {max_tokens} extra tokens in all, and they've had {had}.",
+    field: "count",
+  )
+  db.extra_tokens.put((course_id, student_id), Private(owner_of_work(course_id, student_id), total))
 }

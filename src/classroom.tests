@@ -131,6 +131,12 @@ pub fn Learner.standing(self) -> Standing {
 
 pub fn Learner.tokens_left(self) -> Int? { @client.send(Server.budgets.one(@course_id, none))?.left }
 
+// The call that would give them this many more.
+pub fn Learner.giving_tokens(self, count: Int) -> ExportCall<()> {
+  given: Int = @client.send(Server.budgets.one(@course_id, none))?.extra else 0
+  Server.budgets.give(@course_id, @id, Seen.of(given), count)
+}
+
 // The call that would give them an extension, or change the one that they have.
 pub fn Learner.extending(self, assignment_id: Str, due: Moment?) -> ExportCall<Extension> {
   was = @standing().pieces.first_where(it => it.assignment_id == assignment_id)?.extension

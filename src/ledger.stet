@@ -4,6 +4,11 @@ part of state
 
 pub fn State.allowance(self, course_id: Str) -> Int? { @courses.get(course_id)?.details.allowance }
 
+pub fn State.extra(self, course_id: Str, student_id: Str, reader: Reader) -> TokenCount {
+  stored = @extra_tokens.get((course_id, student_id)) else return 0
+  stored.read(reader) else panic("the reader is for someone else's tokens")
+}
+
 // One for each of a piece's versions, oldest first. This doesn't copy their text.
 pub fn State.receipts(self, piece: PieceKey, reader: Reader) -> List<Receipt> {
   List.filled_by(@newest_number(piece), i => {
@@ -26,7 +31,8 @@ pub fn State.spent_on(self, piece: PieceKey, reader: Reader) -> List<Receipt> {
 pub fn State.tokens_left(self, course_id: Str, student_id: Str, reader: Reader) -> Int? {
   allowance = try @allowance(course_id)
   posted = @assignments.all().under(course_id).keys()
-  allowance - posted.sum(key => @spent_on((course_id, key.1, student_id), reader).size)
+  spent = posted.sum(key => @spent_on((course_id, key.1, student_id), reader).size)
+  allowance + @extra(course_id, student_id, reader) - spent
 }
 
 pub fn State.next_price(self, piece: PieceKey, reader: Reader, now: Moment) -> Price {

@@ -1,7 +1,7 @@
 // The only way to read a student's work.
 part of access
 
-// The right to read one student's target, work, verdicts and extensions in one course.
+// The right to read one student's target, work, verdicts, tokens and extensions in one course.
 pub check Portfolio {
   pub readonly course_id: Text,
   pub readonly student_id: Text,
@@ -107,6 +107,12 @@ pub fn Portfolio.would_make_late(
 
 pub fn Portfolio.tokens_left(self, db: State) -> Int? {
   db.tokens_left(@course_id, @student_id, @reader)
+}
+
+pub fn Portfolio.extra_tokens(self, db: State) -> Int { db.extra(@course_id, @student_id, @reader) }
+
+pub fn Portfolio.spent_on(self, db: State, assignment_id: Str) -> List<Receipt> {
+  db.spent_on((@course_id, assignment_id, @student_id), @reader)
 }
 
 pub fn Portfolio.next_price(self, db: State, assignment_id: Str, now: Moment) -> Price {

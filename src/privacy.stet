@@ -12,6 +12,7 @@ import ../share/grades { Letter }
 import ../share/pieces { Feedback, Outcome }
 import ../share/scheme { Scheme }
 import ../share/syllabus { Assignment, AssignmentDetails, CourseDetails }
+import ../share/tokens { TokenCount }
 import ./access
 import ./access { Member, Portfolio }
 import ./account
@@ -42,11 +43,12 @@ spec fn look_alike(a: State, b: State, user_id: Text) -> Bool {
 }
 
 spec fn same_public_rows(a: State, b: State) -> Bool {
-  identical(a, State { ..b, targets: a.targets, extensions: a.extensions, versions: a.versions, verdicts: a.verdicts })
+  identical(a, State { ..b, targets: a.targets, extra_tokens: a.extra_tokens, extensions: a.extensions, versions: a.versions, verdicts: a.verdicts })
 }
 
 spec fn same_portfolio(a: State, b: State, course_id: Text, student_id: Text) -> Bool {
   identical(a.targets.row((course_id, student_id)), b.targets.row((course_id, student_id)))
+    and identical(a.extra_tokens.row((course_id, student_id)), b.extra_tokens.row((course_id, student_id)))
     and every id: Text {
       piece = (course_id, id, student_id)
       identical(a.extensions.row(piece), b.extensions.row(piece))
@@ -74,6 +76,7 @@ spec fn same_class(a: State, b: State, course_id: Text) -> Bool {
 // One of a student's private rows. With none, it's removed.
 pub type Secret =
   | target(Private<Letter>?)
+  | extra_tokens(Private<TokenCount>?)
   | extension(assignment_id: Text, row: Private<Moment>?)
   | version(assignment_id: Text, number: Int, row: Private<Version>?)
   | verdict(assignment_id: Text, number: Int, nth: Int, row: Private<Verdict>?)
@@ -95,6 +98,10 @@ pub fn worlds_for(
     :target(row) => {
       key = (course_id, student_id)
       if row is some(it) { other.targets.put(key, it) } else { other.targets.remove(key) }
+    }
+    :extra_tokens(row) => {
+      key = (course_id, student_id)
+      if row is some(it) { other.extra_tokens.put(key, it) } else { other.extra_tokens.remove(key) }
     }
     :extension(id, row) => {
       key = (course_id, id, student_id)

@@ -140,6 +140,19 @@ pub fn extending_tells_nothing(
   )
 }
 
+pub fn giving_tokens_tells_nothing(
+  worlds: Worlds,
+  tx: Tx,
+  course_id: Text,
+  student_id: Text,
+  given: Seen<Int>,
+  count: budgets.Gift,
+) -> ProofOnly<Bool> {
+  claim result
+
+  worlds.change_alike(tx, (user, db, _) => budgets.give(user, edit db, course_id, student_id, given, count))
+}
+
 pub fn publishing_tells_nothing(
   worlds: Worlds,
   tx: Tx,

@@ -15,6 +15,7 @@ pub State is saved_state.Stored {
       courses: _,
       enrollments: _,
       targets: _,
+      extra_tokens,
       assignments: _,
       extensions,
       versions,
@@ -46,7 +47,7 @@ pub State is saved_state.Stored {
     proved require kept_targets
 
     kept_owners = tx.keeps_rule(
-      "a target, extension, version or verdict is private to its student",
+      "a target, gift of tokens, extension, version or verdict is private to its student",
       rows_are_private(before, after),
     )
     proved require kept_owners
@@ -86,6 +87,16 @@ pub State is saved_state.Stored {
       allowances_get_no_stricter(before, after),
     )
     proved require kept_allowances
+
+    kept_gifts = tx.keeps_rule(
+      "only the instructor gives extra tokens, and nobody takes them back",
+      extra_tokens.all_changes(before.extra_tokens, ((course_id, student_id), was, now) => {
+        reader = private_rows.read_as(owner_of_work(course_id, student_id))
+        extra = now?.read(reader) else return false
+        before.teaches(tx.user_id, course_id) and extra >= (was?.read(reader) else 0)
+      }),
+    )
+    proved require kept_gifts
 
     kept_extensions = tx.keeps_rule(
       "only the instructor gives an extension, which stays, and ends sooner only with 7 days' notice",
@@ -244,6 +255,10 @@ fn targets_are_own(before: State, after: State, tx: saved_state.Tx) -> Bool {
 fn rows_are_private(before: State, after: State) -> Bool {
   after.enrollments.all_new_values(before.enrollments, it => it.old_target, it => it is none)
     and after.targets.all_changes(before.targets, (key, _, now) => is_private(now, key.0, key.1))
+    and after.extra_tokens.all_changes(
+      before.extra_tokens,
+      (key, _, now) => is_private(now, key.0, key.1),
+    )
     and after.extensions.all_changes(
       before.extensions,
       (key, _, now) => is_private(now, key.0, key.2),

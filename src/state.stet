@@ -14,7 +14,7 @@ import ../share/grades { KindId, Letter }
 import ../share/pieces { Feedback, max_text_bytes, max_versions, Outcome, Status, Writing }
 import ../share/scheme { Scheme }
 import ../share/syllabus { AssignmentDetails, CourseDetails, extended, is_late }
-import ../share/tokens { is_no_stricter, Price, price_at, Receipt }
+import ../share/tokens { is_no_stricter, Price, price_at, Receipt, TokenCount }
 import ./join_codes
 import ./notice
 import ./roles { Role }
@@ -91,6 +91,9 @@ pub type State {
 
   // By course and student, for those who have chosen one.
   pub targets: store.Table<(Text, Text), Private<Letter>> = store.Table(),
+
+  // By course and student, for those who have been given any.
+  pub extra_tokens: store.Table<(Text, Text), Private<TokenCount>> = store.Table(),
 
   // By course and id.
   pub assignments: store.Table<(Text, Text), SavedAssignment> = store.Table(),

@@ -132,7 +132,7 @@ test "an old target can't be changed or lost as it's moved" {
   })
 }
 
-test "a target, extension, version or verdict is private to its student" {
+test "a target, gift of tokens, extension, version or verdict is private to its student" {
   owner = each("bio/bo", "art/ann")
   version = Version { text: "Words", handed_in_at: Moment.epoch() }
   verdict = Verdict { outcome: :accepted, feedback: "", given_at: Moment.epoch() }
@@ -141,6 +141,10 @@ test "a target, extension, version or verdict is private to its student" {
   }))
 
   expect not is_allowed("ann", db => db.targets.put(("bio", "ann"), Private(owner, Letter.a)))
+  expect not is_allowed(
+    "ida",
+    db => db.extra_tokens.put(("bio", "ann"), Private<TokenCount>(owner, 1)),
+  )
   expect not is_allowed(
     "ida",
     db => db.extensions.put(("bio", "soil", "ann"), Private(owner, Moment.epoch())),
@@ -252,6 +256,19 @@ test "tokens aren't lowered or turned on once work has been handed in" {
   expect is_allowed_from(with_tokens(2), "ida", db => set_allowance(edit db, each(some(3), none)))
   expect not is_allowed_from(with_tokens(2), "ida", db => set_allowance(edit db, 1))
   expect not is_allowed("ida", db => set_allowance(edit db, 20))
+}
+
+fn put_extra(edit db: State, extra: TokenCount) {
+  db.extra_tokens.put(("bio", "ann"), Private(owner_of_work("bio", "ann"), extra))
+}
+
+test "only the instructor gives extra tokens, and nobody takes them back" {
+  var before = with_tokens(2)
+  put_extra(edit before, 2)
+  expect is_allowed_from(before, "ida", db => put_extra(edit db, 3))
+  expect not is_allowed_from(before, each("ann", "jo"), :admin, db => put_extra(edit db, 3))
+  expect not is_allowed_from(before, "ida", db => put_extra(edit db, 1))
+  expect not is_allowed_from(before, "ida", db => db.extra_tokens.remove(("bio", "ann")))
 }
 
 fn extend(edit db: State, student_id: Str, until: Moment) {

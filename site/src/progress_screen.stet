@@ -1,12 +1,15 @@
 // A student's first screen: the grade that they've earned, and what their target still takes.
+import ../../src/budgets
 import ../../src/progress
 import ./bundle_card { BundleProgress }
 import ./course_layout { CourseLayout }
 import ./standing_summary { StandingSummary }
 import ./target_plan { TargetPlan }
+import ./token_summary { TokenSummary }
 
 view ProgressScreen(course_id: Text) at "/courses/{course_id}/progress" in CourseLayout {
   live standing = await Server.progress.standing(course_id, none)
+  live budget = await Server.budgets.one(course_id, none)
 
   <title>"Your grade"</title>
   <header><h1>"Your grade"</h1></header>
@@ -16,6 +19,7 @@ view ProgressScreen(course_id: Text) at "/courses/{course_id}/progress" in Cours
   }
 
   <StandingSummary standing={@standing}/>
+  if @budget is some(budget) { <TokenSummary budget={budget}/> }
   if @standing.target_bundle() is some(target) {
     <TargetPlan course_id={course_id} standing={@standing} target={target}/>
   }

@@ -1,15 +1,19 @@
 // One student's standing and work, for their instructor.
+import calls
+import ../../src/budgets
 import ../../src/progress
 import ./course_layout { CourseLayout }
 import ./extension_dialog { ExtensionButton }
 import ./piece_lists { PieceLists }
 import ./standing_summary { StandingSummary }
+import ./token_summary { TokenSummary }
 
 view StudentScreen(
   course_id: Text,
   student_id: Text,
 ) at "/courses/{course_id}/students/{student_id}" in CourseLayout {
   live standing = await Server.progress.standing(course_id, student_id)
+  live budget = await Server.budgets.one(course_id, student_id)
 
   <title>{@standing.student}</title>
   <header>
@@ -19,6 +23,11 @@ view StudentScreen(
     </hgroup>
   </header>
   <StandingSummary standing={@standing}/>
+  if @budget is some(budget) {
+    <TokenSummary budget={budget}>
+      <GiftForm course_id={course_id} student_id={student_id} given={budget.extra}/>
+    </TokenSummary>
+  }
   <PieceLists standing={@standing}>
     view title(piece) {
       if piece.status is :not_started {
@@ -35,4 +44,26 @@ view StudentScreen(
       }
     }
   </PieceLists>
+}
+
+view GiftForm(course_id: Text, student_id: Text, given: Int) {
+  live decision = calls.deciding_on(given)
+
+  <form
+    class="short-form"
+    key={student_id}
+    on.submit={
+      await Server.budgets.give(course_id, student_id, @decision.seen, form)
+      form.reset()
+    }
+  >
+    <div>
+      <label>
+        "Extra tokens"
+        <input name="count" inputmode="numeric" value="1" aria-label="Extra tokens"/>
+        <small>"A student can be given 20 in all, and they can't be taken back."</small>
+      </label>
+    </div>
+    <div><button>"Give tokens"</button></div>
+  </form>
 }
