@@ -20,7 +20,7 @@ pub fn budget_of(db: State, member: Member, portfolio: Portfolio, now: Moment) -
   (allowance, left) = (try member.course.details.allowance, try portfolio.tokens_left(db))
   is_closed = member.course.details.is_closed(now)
   prospects = member.assignments(db).map(it => prospect_for(db, portfolio, it, is_closed, now))
-  Budget { allowance, extra: portfolio.extra_tokens(db), left, prospects }
+  Budget { allowance, extra: portfolio.extra_tokens(db), left, is_closed, prospects }
 }
 
 pub fn prospect_for(
@@ -36,6 +36,8 @@ pub fn prospect_for(
   Prospect {
     assignment_id: assignment.id,
     title: assignment.details.title,
+    kind: assignment.details.kind,
+    status,
     spent: portfolio.spent_on(db, assignment.id),
     next_price: if is_over { none } else { portfolio.next_price(db, assignment.id, now) },
   }

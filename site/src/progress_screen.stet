@@ -19,9 +19,9 @@ view ProgressScreen(course_id: Text) at "/courses/{course_id}/progress" in Cours
   }
 
   <StandingSummary standing={@standing}/>
-  if @budget is some(budget) { <TokenSummary budget={budget}/> }
+  if @budget is some(budget) { <TokenSummary budget={budget} standing={@standing}/> }
   if @standing.target_bundle() is some(target) {
-    <TargetPlan course_id={course_id} standing={@standing} target={target}/>
+    <TargetPlan course_id={course_id} standing={@standing} budget={@budget} target={target}/>
   }
   <section>
     <hgroup>

@@ -24,7 +24,7 @@ view StudentScreen(
   </header>
   <StandingSummary standing={@standing}/>
   if @budget is some(budget) {
-    <TokenSummary budget={budget}>
+    <TokenSummary budget={budget} standing={@standing}>
       <GiftForm course_id={course_id} student_id={student_id} given={budget.extra}/>
     </TokenSummary>
   }

@@ -1,13 +1,14 @@
 // Draws a slot for each piece that a target takes, and fills the slots with the student's pieces
-// that are nearest to being accepted.
+// that are nearest to being accepted. In a course with tokens, the cheaper ones go first.
 import icons { Icon }
 import locale
+import ../../share/budget { Budget }
 import ../../share/grades { Bundle, Need }
 import ../../share/standing { Piece, Standing }
 import ./bundle_card { color_of }
 import ./status_badge { status_label }
 
-pub view TargetPlan(course_id: Text, standing: Standing, target: Bundle) {
+pub view TargetPlan(course_id: Text, standing: Standing, budget: Budget?, target: Bundle) {
   <section>
     <header>
       <hgroup>
@@ -17,14 +18,23 @@ pub view TargetPlan(course_id: Text, standing: Standing, target: Bundle) {
       <a href="/courses/{course_id}/work">"All assignments"</a>
     </header>
     for need in target.needs if need.count > 0 key need.kind {
-      <Slots course_id={course_id} standing={standing} need={need}/>
+      <Slots course_id={course_id} standing={standing} budget={budget} need={need}/>
     }
   </section>
 }
 
-view Slots(course_id: Text, standing: Standing, need: Need) {
-  nearest_first =
-    standing.pieces.filter(piece => piece.kind == need.kind).sorted_by(piece => Int(piece.status))
+// Without tokens, everything is free.
+fn cost_of(piece: Piece, budget: Budget?) -> Int? {
+  tokens = budget else return 0
+  tokens.prospect(piece.assignment_id)?.cost()
+}
+
+view Slots(course_id: Text, standing: Standing, budget: Budget?, need: Need) {
+  nearest_first = standing.pieces.filter(piece => piece.kind == need.kind).sorted_by(piece => {
+    cost = cost_of(piece, budget)
+    (cost is none, cost else 0, Int(piece.status))
+  })
+
   accepted = nearest_first.count(piece => piece.status is :accepted)
 
   <div class="plan kind-{color_of(standing.scheme, need.kind)}">
@@ -38,7 +48,7 @@ view Slots(course_id: Text, standing: Standing, need: Need) {
       for slot in 0..need.count {
         <li>
           if nearest_first.get(slot) is some(piece) {
-            <FilledSlot course_id={course_id} piece={piece}/>
+            <FilledSlot course_id={course_id} piece={piece} cost={cost_of(piece, budget)}/>
           } else {
             <span class="slot unposted">"Not posted yet"</span>
           }
@@ -48,7 +58,7 @@ view Slots(course_id: Text, standing: Standing, need: Need) {
   </div>
 }
 
-view FilledSlot(course_id: Text, piece: Piece) {
+view FilledSlot(course_id: Text, piece: Piece, cost: Int?) {
   <a class="slot {piece.status.name}" href="/courses/{course_id}/work/{piece.assignment_id}">
     <strong>{piece.title}</strong>
     <small>
@@ -63,6 +73,7 @@ view FilledSlot(course_id: Text, piece: Piece) {
       } else {
         {status_label(piece.status)}
       }
+      if cost is some(tokens) and tokens > 0 { " · {tokens.with_noun("token", "tokens")}" }
     </small>
   </a>
 }

@@ -1,8 +1,10 @@
-// A student's tokens and what each was spent on, for them and for their instructor.
+// A student's tokens, what each was spent on and what's in reach, for them and for their instructor.
 import locale
 import ../../share/budget { Budget }
+import ../../share/grades { Bundle }
+import ../../share/standing { Standing }
 
-pub view TokenSummary(budget: Budget, children: view() = view() {}) {
+pub view TokenSummary(budget: Budget, standing: Standing, children: view() = view() {}) {
   <section class="tokens">
     <hgroup>
       <h2>"{budget.left.with_noun("token", "tokens")} left"</h2>
@@ -12,9 +14,34 @@ pub view TokenSummary(budget: Budget, children: view() = view() {}) {
         ". A late version costs one, and so does each revision of a piece after its first."
       </p>
     </hgroup>
+    if standing.target_bundle() is some(target) {
+      <Reach budget={budget} target={target} bundles={standing.scheme.bundles}/>
+    }
     if budget.prospects.any(it => not it.spent.is_empty()) { <Spending budget={budget}/> }
     children()
   </section>
+}
+
+view Reach(budget: Budget, target: Bundle, bundles: List<Bundle>) {
+  label = target.letter.label
+
+  <p class="alert reach" class.warning={not budget.can_reach(target)}>
+    if budget.is_closed {
+      "The course has closed, so only accepted and waiting work is in reach. "
+    }
+    if budget.fewest_for(target) is some(fewest) {
+      "{label} would take {fewest.with_noun("token", "tokens")}"
+      if not budget.is_closed { " if the rest were handed in now and accepted" }
+      ". "
+    }
+    if not budget.can_reach(target) {
+      <strong>"{label} is out of reach."</strong>
+      match budget.highest_in_reach(bundles) {
+        some(letter) => " The highest grade in reach is {letter.label}."
+        none => " No grade is in reach."
+      }
+    }
+  </p>
 }
 
 view Spending(budget: Budget) {
