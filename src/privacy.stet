@@ -226,11 +226,11 @@ pub fn tallies_tell_nothing(worlds: Worlds, course_id: Text) -> ProofOnly<Bool> 
   worlds.answer_alike((user, db) => assignments.list(user, db, course_id))
 }
 
-pub fn roster_tells_nothing(worlds: Worlds, course_id: Text) -> ProofOnly<Bool> {
+pub fn roster_tells_nothing(worlds: Worlds, now: Now, course_id: Text) -> ProofOnly<Bool> {
   claim result
 
-  proof rosters_agree(worlds.one, worlds.other, worlds.user, course_id)
-  worlds.answer_alike((user, db) => roster.list(user, db, course_id))
+  proof rosters_agree(worlds.one, worlds.other, worlds.user, now, course_id)
+  worlds.answer_alike((user, db) => roster.list(user, now, db, course_id))
 }
 
 pub fn marking_list_tells_nothing(worlds: Worlds, course_id: Text) -> ProofOnly<Bool> {

@@ -131,12 +131,12 @@ proof fn lateness_agrees(a: State, b: State, instructor: access.Instructor, id: 
   classes_agree(a, b, instructor)
 }
 
-proof fn roster_rows_agree(a: State, b: State, member: Member, portfolios: [Portfolio]) {
+proof fn roster_rows_agree(a: State, b: State, member: Member, portfolios: [Portfolio], now: Moment) {
   require same_public_rows(a, b) and same_class(a, b, member.course_id)
   require a.courses.row(member.course_id) == member.course
   require every it in portfolios { it.course_id == member.course_id }
-  claim if roster.rows_for(a, member, portfolios) returns x {
-    if roster.rows_for(b, member, portfolios) returns y { identical(x, y) }
+  claim if roster.rows_for(a, member, portfolios, now) returns x {
+    if roster.rows_for(b, member, portfolios, now) returns y { identical(x, y) }
   }
 
   prove every it in portfolios {
@@ -148,16 +148,16 @@ proof fn roster_rows_agree(a: State, b: State, member: Member, portfolios: [Port
   }
 }
 
-proof fn rosters_agree(a: State, b: State, user: User, course_id: Text) {
+proof fn rosters_agree(a: State, b: State, user: User, now: Now, course_id: Text) {
   require look_alike(a, b, user.id)
-  claim if roster.list(user, a, course_id) returns x {
-    if roster.list(user, b, course_id) returns y { identical(x, y) }
+  claim if roster.list(user, now, a, course_id) returns x {
+    if roster.list(user, now, b, course_id) returns y { identical(x, y) }
   }
 
   if access.instructor(a, user, course_id) returns instructor {
     classes_agree(a, b, instructor)
     if instructor.portfolios(a) returns portfolios {
-      roster_rows_agree(a, b, instructor.as_member(), portfolios)
+      roster_rows_agree(a, b, instructor.as_member(), portfolios, now)
     }
   }
 }

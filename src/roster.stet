@@ -1,14 +1,17 @@
 // An instructor's view of the whole class.
 import fields
-import server/backend { User }
+import server/backend { Now, User }
+import ../share/budget { Budget }
 import ../share/grades { Letter }
 import ../share/standing { Standing }
 import ./access
 import ./access { Member, Portfolio }
+import ./budgets { budget_of }
 import ./progress { is_as_saved, standing_of }
 import ./state { State }
 
-// `missing` is in words, and is blank for a student who has no target.
+// `missing` is in words, and is blank for a student who has no target. `tokens_left` is none if the
+// course's tokens are off.
 pub data RosterRow {
   key id: Text,
   name: Text,
@@ -18,6 +21,8 @@ pub data RosterRow {
   missing: Text,
   accepted: Int,
   waiting: Int,
+  tokens_left: Int?,
+  is_out_of_reach: Bool,
   is_removed: Bool,
 }
 
@@ -46,7 +51,7 @@ spec fn RosterRow.sums_up(self, standing: Standing) -> Bool {
     and @waiting == standing.pieces.count(piece => piece.status == :waiting)
 }
 
-export query list(user: User, db: State, course_id: Text) -> List<RosterRow> {
+export query list(user: User, now: Now, db: State, course_id: Text) -> List<RosterRow> {
   claim succeeds == db.teaches(user.id, course_id)
   claim if succeeds { result.all_distinct(row => row.id) }
   claim if succeeds {
@@ -62,22 +67,31 @@ export query list(user: User, db: State, course_id: Text) -> List<RosterRow> {
   }
 
   instructor = access.instructor(db, user, course_id)
-  rows_for(db, instructor.as_member(), instructor.portfolios(db))
+  rows_for(db, instructor.as_member(), instructor.portfolios(db), now)
 }
 
-pub fn rows_for(db: State, member: Member, portfolios: [Portfolio]) -> List<RosterRow> {
+pub fn rows_for(
+  db: State,
+  member: Member,
+  portfolios: [Portfolio],
+  now: Moment,
+) -> List<RosterRow> {
   proved require every it in portfolios { member.course_id == it.course_id }
   proved require db.courses.row(member.course_id) == member.course
   claim result.size == portfolios.size
   claim every i, it in portfolios {
     standing_of(db, member, it) returns _
-      and identical(result[i], row_for(it, standing_of(db, member, it)))
+      and budget_of(db, member, it, now) returns _
+      and identical(
+        result[i],
+        row_for(it, standing_of(db, member, it), budget_of(db, member, it, now)),
+      )
   }
 
-  portfolios.map(portfolio => row_for(portfolio, standing_of(db, member, portfolio)))
+  portfolios.map(it => row_for(it, standing_of(db, member, it), budget_of(db, member, it, now)))
 }
 
-fn row_for(portfolio: Portfolio, standing: Standing) -> RosterRow {
+fn row_for(portfolio: Portfolio, standing: Standing, budget: Budget?) -> RosterRow {
   claim result.sums_up(standing)
 
   (target, accepted) = (standing.target_bundle(), standing.kinds(:accepted))
@@ -90,6 +104,8 @@ fn row_for(portfolio: Portfolio, standing: Standing) -> RosterRow {
     missing: target.map(bundle => standing.scheme.describe(bundle.missing(accepted))) else "",
     accepted: accepted.size,
     waiting: standing.kinds(:waiting).size,
+    tokens_left: budget?.left,
+    is_out_of_reach: target is some(bundle) and budget?.can_reach(bundle) == false,
     is_removed: portfolio.enrollment.is_removed,
   }
 }

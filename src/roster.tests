@@ -1,7 +1,7 @@
 import test_tabs { css }
 import server/scenarios
 import ../share/grades { essay, lab }
-import ./classroom { published_course }
+import ./classroom { at, ecology, published_course, set_clock }
 import ./courses
 import ./enrollment
 import ./main { play }
@@ -63,5 +63,28 @@ test "a removed student is shut out, and gets their grade back if they're let in
     tab.click("Let Ann back in")
     _ = ann.client.send(joining)
     expect ann.open("progress").texts(css(".standing .seal")) == ["C", "B"]
+  })
+}
+
+test "the roster has tokens left and flags a target that's out of reach, and its download doesn't" {
+  play(() => {
+    (course, labs, _) = ecology()
+    (ann, cy, _) = (course.enroll("Ann"), course.enroll("Cy"), course.enroll("Ed"))
+    ann.aim_for(:b)
+    cy.aim_for(:a)
+    set_clock("03-16T12:00")
+    ann.hand_in(labs[0], cost: 1)
+    tab = course.open("students")
+    expect tab.texts(css("tbody tr > :nth-child(7)")) == ["1", "2", "2"]
+    expect tab.texts(css("tbody a, tbody .badge")) == ["Ann", "Cy", "Out of reach", "Ed"]
+    tab.click("Download grades")
+    expect tab.downloads()[0].text().replace(`"`, "").lines()[1] == "Ann,ann@example.com,"
+
+    course.extend(cy, labs[2], at("03-20T12:00"))
+    tab.reload()
+    expect tab.texts(css("tbody a, tbody .badge")) == ["Ann", "Cy", "Ed"]
+    course.set_allowance(none)
+    tab.reload()
+    expect not tab.screen().contains("Tokens")
   })
 }

@@ -38,6 +38,7 @@ view RosterScreen(course_id: Text) at "/courses/{course_id}/students" in CourseL
 }
 
 view RosterTable(course_id: Text, students: List<RosterRow>) {
+  live has_tokens = students.any(student => student.tokens_left is not none)
   live columns = [
     column("name", "Student", also_shows: ["email"]),
     column("earned", "Earned"),
@@ -45,8 +46,9 @@ view RosterTable(course_id: Text, students: List<RosterRow>) {
     column("missing", "Still needed", sortable: false, cell_class: "wrap"),
     column("accepted", "Accepted"),
     column("waiting", "Waiting"),
+    column("tokens_left", "Tokens left"),
     data_table.actions_column("Remove"),
-  ]
+  ].filter(it => @has_tokens or it.field != "tokens_left")
   live table = data_table.table(students, student => student.id, @columns, default_sort: "name")
 
   <DataTable table={@table} label="Students" class="roster">
@@ -57,7 +59,10 @@ view RosterTable(course_id: Text, students: List<RosterRow>) {
           <small class="muted">{student.email}</small>
         </div>
         "earned" => <Seal letter={student.earned} is_earned={student.earned is not none}/>
-        "target" => <Seal letter={student.target}/>
+        "target" => <div class="row">
+          <Seal letter={student.target}/>
+          if student.is_out_of_reach { <span class="badge warning">"Out of reach"</span> }
+        </div>
         "actions" => <RemoveButton course_id={course_id} student={student}/>
         else => "{@table.cell_text(student, field)}"
       }
