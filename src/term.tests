@@ -7,9 +7,11 @@ import ../share/pieces { Outcome }
 import ../share/scheme { Scheme, scheme_of }
 import ../share/syllabus { AssignmentDetails, CourseDetails }
 import ./assignments
+import ./budgets
 import ./classroom { Classroom, Learner, published_course }
 import ./courses
 import ./enrollment
+import ./extensions { Extension }
 import ./handing_in
 import ./main { play }
 import ./marking
@@ -46,6 +48,8 @@ fn as_scheme(grades: [Grade]) -> Scheme {
 // in days from today.
 type Event =
   | hand_in(Who, Position)
+  | hand_in_if_free(Who, Position)
+  | hand_in_and_return(Who, Position)
   | hand_in_and_accept(Who, Position)
   | mark(Who, Position, Outcome)
   | mark_while_revising(Who, Position, Outcome)
@@ -55,6 +59,9 @@ type Event =
   | set_removed(Who, Bool)
   | set_closing(Int?)
   | set_due(Position, Int?)
+  | extend(Who, Position, Int?)
+  | set_allowance(Int?)
+  | give_tokens(Who, Int)
   | pass_days(Int)
 
 // A real course and its model, which take each step together.
@@ -79,16 +86,45 @@ fn Term.end_of(self, day: Int) -> Moment { @began + 24h * day + 12h }
 
 fn Term.run(edit self, events: [Event]) {
   for event in events {
+    had = if @model.turns > 0 { @balances() } else { List<Int?>() }
     @act(event)
+    @check_no_tokens_taken(had, event)
     @check_students()
+    @check_tokens()
     @check_lists()
     wait(1s)
+  }
+}
+
+fn Term.balances(self) -> List<Int?> {
+  @course.instructor.send(Server.roster.list(@course.id)).map(row => row.tokens_left)
+}
+
+// This doesn't ask the model.
+fn Term.check_no_tokens_taken(self, had: [Int?], event: Event) {
+  spender: Text? = match event {
+    :hand_in(who, _)
+      | :hand_in_and_accept(who, _)
+      | :hand_in_and_return(who, _)
+      | :mark_while_revising(who, _, _) => @students[who].id
+    else => none
+  }
+
+  rows = @course.instructor.send(Server.roster.list(@course.id))
+  for i, before in had {
+    left = rows[i].tokens_left else continue
+    expect before is some(was) and left >= max(0, if spender == rows[i].id { was - 1 } else { was })
   }
 }
 
 fn Term.act(edit self, event: Event) {
   match event {
     :hand_in(who, position) => @hand_in(who, position)
+    :hand_in_if_free(who, position) => @hand_in(who, position, shown_cost: 0)
+    :hand_in_and_return(who, position) => {
+      @hand_in(who, position)
+      @mark(who, position, @newest(who, position), :returned)
+    }
     :hand_in_and_accept(who, position) => {
       @hand_in(who, position)
       @mark(who, position, @newest(who, position), :accepted)
@@ -114,6 +150,13 @@ fn Term.act(edit self, event: Event) {
     }
     :set_closing(days) => @set_closing(days.map(it => @model.today + it))
     :set_due(position, days) => @set_due(position, days.map(it => @model.today + it))
+    :extend(who, position, days) => @extend(who, position, days.map(it => @model.today + it))
+    :set_allowance(allowance) => @set_allowance(allowance)
+    :give_tokens(who, count) => {
+      given = Seen.of(@model.students[who].extra)
+      call = Server.budgets.give(@course.id, @students[who].id, given, count)
+      expect was_allowed(@course.instructor.post_call(call)) == @model.give_tokens(who, count)
+    }
     :pass_days(days) => {
       if @model.today + days >= 30 { return }  // Everyone would be signed out.
       wait(24h * days, jumps: 1)
@@ -132,10 +175,18 @@ fn Term.newest(self, who: Who, position: Position) -> Int {
   @model.students[who].work[position].versions
 }
 
-fn Term.hand_in(edit self, who: Who, position: Position) {
+fn Term.hand_in(edit self, who: Who, position: Position, shown_cost: Int = 1) {
   newest = @newest(who, position)
-  call = Server.handing_in.send(@course.id, @ids[position], Seen.of(newest), 0, "Draft {newest}", none)
-  expect was_allowed(@students[who].client.post_call(call)) == @model.hand_in(who, position)
+  call = Server.handing_in.send(
+    @course.id,
+    @ids[position],
+    Seen.of(newest),
+    shown_cost,
+    "Draft {newest}",
+    none,
+  )
+  expect was_allowed(@students[who].client.post_call(call))
+    == @model.hand_in(who, position, shown_cost)
 }
 
 fn Term.mark(edit self, who: Who, position: Position, number: Int, outcome: Outcome) {
@@ -166,6 +217,23 @@ fn Term.set_due(edit self, position: Position, day: Int?) {
   expect was_allowed(reply) == @model.set_due_day(position, day)
 }
 
+fn Term.extend(edit self, who: Who, position: Position, day: Int?) {
+  was = @model.students[who].work[position].extension_day
+  change = calls.Edit.of(
+    Extension { due: was.map(it => @end_of(it)) },
+    Extension { due: day.map(it => @end_of(it)) },
+  )
+  call = Server.extensions.give(@course.id, @ids[position], @students[who].id, change)
+  expect was_allowed(@course.instructor.post_call(call)) == @model.extend(who, position, day)
+}
+
+fn Term.set_allowance(edit self, allowance: Int?) {
+  details = @course.instructor.send(Server.courses.one(@course.id)).details
+  change = calls.Edit.of(details, CourseDetails { ..details, allowance })
+  reply = @course.instructor.post_call(Server.courses.update(@course.id, change))
+  expect was_allowed(reply) == @model.set_allowance(allowance)
+}
+
 fn Term.change_grade(edit self, rung: Rung, position: Position, more: Int) {
   var changed = copy @model.grades
   needs = changed[rung].needs.plus(position, more)
@@ -184,6 +252,9 @@ fn Term.check_students(self) {
     expect (row.earned, row.target, row.is_removed)
       == (@model.earned(student), student.target, student.is_removed)
     expect row.missing == @model.missing(student)
+    expect row.tokens_left == @model.tokens_left(student)
+    expect row.is_out_of_reach
+      == (student.target is some(target) and not @model.in_reach(student).has(target))
     expect row.accepted == student.work.count(it => it.status is :accepted)
     expect row.waiting == student.work.count(it => it.status is :waiting)
 
@@ -197,8 +268,26 @@ fn Term.check_students(self) {
     expect (standing.earned(), standing.target) == (row.earned, row.target)
     expect standing.scheme == as_scheme(@model.grades)
     expect standing.pieces.map(it => (it.assignment_id, it.status, it.newest_number))
-      == @model.by_due_day()
+      == @model.by_own_due_day(student)
         .map(at => (@ids[at], student.work[at].status, student.work[at].versions))
+  }
+}
+
+fn Term.check_tokens(self) {
+  if @model.allowance is none { return }
+  bundles = as_scheme(@model.grades).bundles
+  for who, student in @model.students {
+    budget = @course.instructor.send(Server.budgets.one(@course.id, @students[who].id))
+      else panic("tokens are on")
+    expect budget.left == @model.tokens_left(student)
+    expect budget.prospects.sum(it => it.spent.size) == student.spent
+    expect bundles.map(it => budget.fewest_for(it))
+      == @model.grades.map(it => @model.fewest_tokens(student, it))
+    expect budget.highest_in_reach(bundles) == @model.in_reach(student).first()
+    for position, id in @ids {
+      price = budget.prospect(id)?.next_price else continue
+      expect price.tokens == @model.next_cost(student, position)
+    }
   }
 }
 
@@ -217,6 +306,7 @@ fn Term.marking_list(self) -> List<Listed> {
     position: @ids.find(piece.assignment_id) else panic("it was posted"),
     version: piece.number,
     effect: piece.effect,
+    is_late: piece.is_late,
   })
 }
 
@@ -252,6 +342,39 @@ test "a class's term follows a plain model, and lasts through a restart" (
     start([])
     term.check_students()
     term.check_lists()
+  })
+}
+
+// These come back to the same few pieces, or few would get as far as a second revision.
+fn random_token_event(edit rng: random.Rng) -> Event {
+  (who, position) = (rng.below(2), [0, 0, 1, 3][rng.below(4)])
+  days: Int? = [none, some(-2), some(-1), some(0), some(6), some(7), some(9)][rng.below(7)]
+  match rng.below(40) {
+    0..=4 => :hand_in(who, position)
+    5..=7 => :hand_in_if_free(who, position)
+    8..=15 => :hand_in_and_return(who, position)
+    16..=21 => :extend(who, position, days)
+    22..=23 => :give_tokens(who, [1, 1, 1, 19][rng.below(4)])
+    24 => :set_allowance([none, some(0), some(2), some(3), some(4)][rng.below(5)])
+    25..=26 => :pass_days(1)
+    else => random_event(edit rng)
+  }
+}
+
+test "a term with tokens follows the model too, and only a student's own hand-in takes one" (
+  ladder: Ladder,
+  seed: u64,
+) {
+  set_time_limit(5m)
+  play(() => {
+    var term = begin_term(ladder), rng = random.new(seed)
+    term.run([:set_allowance(rng.below(4)), :aim(0, 0), :aim(1, 1)])
+    for position in 0..4 { term.run([:set_due(position, position - 1)]) }
+    for _ in 0..50 { term.run([random_token_event(edit rng)]) }
+    kill()
+    start([])
+    term.check_students()
+    term.check_tokens()
   })
 }
 

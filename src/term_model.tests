@@ -24,13 +24,24 @@ pub fn Counts.plus(self, position: Position, more: Int) -> Counts {
 
 pub data Grade { letter: Letter, needs: Counts }
 
-// `turn` says when the newest version came, among all that were handed in.
-pub data Work { status: Status = :not_started, versions: Int = 0, turn: Int = 0 }
+// `turn` says when the newest version came, among all that were handed in. `late_days` has the day
+// of each version whose token for lateness hasn't come back.
+pub data Work {
+  status: Status = :not_started,
+  versions: Int = 0,
+  turn: Int = 0,
+  first_day: Int = 0,
+  revisions: Int = 0,
+  late_days: List<Int> = [],
+  extension_day: Int? = none,
+}
 
 pub data Student {
   work: List<Work> = List.filled(5, Work {}),
   target: Letter? = none,
   is_removed: Bool = false,
+  extra: Int = 0,
+  spent: Int = 0,
 }
 
 fn Student.counts(self, statuses: [Status]) -> Counts {
@@ -49,6 +60,7 @@ pub data Model {
   last_day: Int? = none,
   due_days: List<Int?> = List.filled(5, none),
   turns: Int = 0,
+  allowance: Int? = none,
 }
 
 fn Model.is_closed(self) -> Bool { @last_day is some(last) and @today > last }
@@ -61,7 +73,37 @@ fn Model.is_short_notice(self, was: Int?, day: Int?) -> Bool {
   }
 }
 
-// This and the next four return whether the server should allow it.
+fn Model.own_due_day(self, student: Student, position: Position) -> Int? {
+  day = try @due_days[position]
+  max(day, student.work[position].extension_day else day)
+}
+
+fn Model.is_overdue(self, student: Student, position: Position, day: Int) -> Bool {
+  @own_due_day(student, position) is some(due) and day > due
+}
+
+pub fn Model.tokens_left(self, student: Student) -> Int? {
+  @allowance.map(it => it + student.extra - student.spent)
+}
+
+pub fn Model.next_cost(self, student: Student, position: Position) -> Int {
+  work = student.work[position]
+  costs = if work.status is :returned { work.revisions > 0 } else { @is_overdue(student, position, @today) }
+  if costs and @allowance is not none { 1 } else { 0 }
+}
+
+// Unlike the server, this keeps a balance, and pays each token back when a date moves.
+fn Model.refund(edit self, position: Position) {
+  for who in 0..3 {
+    student = copy @students[who]
+    paid = student.work[position].late_days
+    still_late = paid.filter(day => @is_overdue(student, position, day))
+    @students[who].spent -= paid.size - still_late.size
+    @students[who].work[position].late_days = still_late
+  }
+}
+
+// This and the next seven return whether the server should allow it.
 pub fn Model.set_last_day(edit self, day: Int?) -> Bool {
   if @turns > 0 and @is_short_notice(@last_day, day) { return false }
   @last_day = day
@@ -70,17 +112,52 @@ pub fn Model.set_last_day(edit self, day: Int?) -> Bool {
 
 pub fn Model.set_due_day(edit self, position: Position, day: Int?) -> Bool {
   has_work = @students.any(student => student.work[position].versions > 0)
+    or (@allowance is not none and @turns > 0)
   if has_work and @is_short_notice(@due_days[position], day) { return false }
   @due_days[position] = day
+  @refund(position)
   true
 }
 
-pub fn Model.hand_in(edit self, who: Who, position: Position) -> Bool {
+pub fn Model.extend(edit self, who: Who, position: Position, day: Int?) -> Bool {
+  was = @students[who].work[position].extension_day
+  if day is none or @due_days[position] is none { return false }
+  if was is not none and @is_short_notice(was, day) { return false }
+  @students[who].work[position].extension_day = day
+  @refund(position)
+  true
+}
+
+pub fn Model.set_allowance(edit self, allowance: Int?) -> Bool {
+  is_stricter = match (@allowance, allowance) {
+    (_, none) => false
+    (none, some(_)) => true
+    (some(was), some(set)) => set < was
+  }
+
+  if @turns > 0 and is_stricter { return false }
+  @allowance = allowance
+  true
+}
+
+pub fn Model.give_tokens(edit self, who: Who, count: Int) -> Bool {
+  if @allowance is none or @students[who].extra + count > 20 { return false }
+  @students[who].extra += count
+  true
+}
+
+pub fn Model.hand_in(edit self, who: Who, position: Position, shown_cost: Int) -> Bool {
   if @is_closed() or @students[who].is_removed { return false }
-  edit work = @students[who].work[position]
-  if work.status is :accepted { return false }
+  cost = @next_cost(@students[who], position)
+  if cost > shown_cost or (@tokens_left(@students[who]) is some(left) and cost > left) { return false }
+  if @students[who].work[position].status is :accepted { return false }
+  @students[who].spent += cost
   @turns += 1
-  work = Work { status: :waiting, versions: work.versions + 1, turn: @turns }
+
+  edit work = @students[who].work[position]
+  if work.versions == 0 { work.first_day = @today }
+  if work.status is :returned { work.revisions += 1 } else if cost > 0 { work.late_days.push(@today) }
+  work = Work { ..work, status: :waiting, versions: work.versions + 1, turn: @turns }
   true
 }
 
@@ -124,6 +201,36 @@ pub fn Model.missing(self, student: Student) -> Text {
   }
 }
 
+// This tries every choice of the five assignments.
+pub fn Model.fewest_tokens(self, student: Student, grade: Grade) -> Int? {
+  var costs = List<Int>()
+  for choice in 0..32 {
+    var has = Counts {}, cost = 0
+    if not @is_closed() {
+      has = Counts { labs: max(0, grade.needs.labs - 3), essays: max(0, grade.needs.essays - 2) }
+    }
+
+    for position, work in student.work {
+      is_in = work.status is :accepted | :waiting
+      if (choice >> position) % 2 == 0 or (@is_closed() and not is_in) { continue }
+      has = has.plus(position, 1)
+      if not is_in { cost += @next_cost(student, position) }
+    }
+
+    if has.covers(grade.needs) { costs.push(cost) }
+  }
+
+  costs.min()
+}
+
+// The grades that they can afford, highest first.
+pub fn Model.in_reach(self, student: Student) -> List<Letter> {
+  left = @tokens_left(student) else return @grades.map(grade => grade.letter)
+  @grades
+    .filter(grade => @fewest_tokens(student, grade) is some(fewest) and fewest <= left)
+    .map(grade => grade.letter)
+}
+
 // Any bundle counts here, even one that's below the student's grade.
 fn Model.effect(self, student: Student, position: Position) -> Effect {
   (has, at_best) = (student.counts([:accepted]), student.counts([:accepted, :waiting]))
@@ -144,7 +251,7 @@ fn Model.effect(self, student: Student, position: Position) -> Effect {
   :completes_nothing
 }
 
-pub data Listed { who: Who, position: Position, version: Int, effect: Effect }
+pub data Listed { who: Who, position: Position, version: Int, effect: Effect, is_late: Bool = false }
 
 pub fn Model.marking_list(self) -> List<Listed> {
   var oldest_first = List<Listed>()
@@ -157,6 +264,7 @@ pub fn Model.marking_list(self) -> List<Listed> {
             position,
             version: work.versions,
             effect: @effect(student, position),
+            is_late: @is_overdue(student, position, work.first_day),
           })
         }
       }
@@ -177,4 +285,8 @@ pub fn Model.by_due_day(self) -> List<Position> {
   positions: List<Position> = [0, 1, 2, 3, 4]
   positions.filter(at => @due_days[at] is not none).sorted_by(at => @due_days[at] else 0)
     + positions.filter(at => @due_days[at] is none)
+}
+
+pub fn Model.by_own_due_day(self, student: Student) -> List<Position> {
+  @by_due_day().sorted_by(at => @own_due_day(student, at) else 1_000)
 }
