@@ -56,13 +56,13 @@ view WaitingRow(course_id: Str, piece: WaitingPiece) {
     <Avatar name={piece.student}/>
     <div>
       <a href={address_of(course_id, piece)}>"{piece.student}: {piece.title}"</a>
+      if piece.is_late { " " <span class="badge warning">"Late"</span> }
       <small class="address">{piece.email}</small>
       <small>
         "{piece.kind} · version {piece.number} · "
         <RelativeTime at={piece.handed_in_at} is_past={true}/>
       </small>
     </div>
-    if piece.is_late { <span class="badge warning">"Late"</span> }
     <EffectBadge effect={piece.effect}/>
   </li>
 }

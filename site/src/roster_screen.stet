@@ -59,9 +59,10 @@ view RosterTable(course_id: Text, students: List<RosterRow>) {
           <small class="muted">{student.email}</small>
         </div>
         "earned" => <Seal letter={student.earned} is_earned={student.earned is not none}/>
-        "target" => <div class="row">
-          <Seal letter={student.target}/>
-          if student.is_out_of_reach { <span class="badge warning">"Out of reach"</span> }
+        "target" => <Seal letter={student.target}/>
+        "missing" => <div>
+          {student.missing}
+          if student.is_out_of_reach { <div><span class="badge warning">"Out of reach"</span></div> }
         </div>
         "actions" => <RemoveButton course_id={course_id} student={student}/>
         else => "{@table.cell_text(student, field)}"

@@ -25,23 +25,25 @@ pub view TokenSummary(budget: Budget, standing: Standing, children: view() = vie
 view Reach(budget: Budget, target: Bundle, bundles: List<Bundle>) {
   label = target.letter.label
 
-  <p class="alert reach" class.warning={not budget.can_reach(target)}>
-    if budget.is_closed {
-      "The course has closed, so only accepted and waiting work is in reach. "
-    }
-    if budget.fewest_for(target) is some(fewest) {
-      "{label} would take {fewest.with_noun("token", "tokens")}"
-      if not budget.is_closed { " if the rest were handed in now and accepted" }
-      ". "
-    }
-    if not budget.can_reach(target) {
-      <strong>"{label} is out of reach."</strong>
-      match budget.highest_in_reach(bundles) {
-        some(letter) => " The highest grade in reach is {letter.label}."
-        none => " No grade is in reach."
+  <div class="alert reach" class.warning={not budget.can_reach(target)}>
+    <p>
+      if budget.is_closed {
+        "The course has closed, so only accepted and waiting work is in reach. "
       }
-    }
-  </p>
+      if budget.fewest_for(target) is some(fewest) {
+        "{label} would take {fewest.with_noun("token", "tokens")}"
+        if not budget.is_closed { " if the rest were handed in now and accepted" }
+        ". "
+      }
+      if not budget.can_reach(target) {
+        <strong>"{label} is out of reach."</strong>
+        match budget.highest_in_reach(bundles) {
+          some(letter) => " The highest grade in reach is {letter.label}."
+          none => " No grade is in reach."
+        }
+      }
+    </p>
+  </div>
 }
 
 view Spending(budget: Budget) {
