@@ -108,7 +108,9 @@ pub fn would_complete(bundles: [Bundle], accepted: [KindId], more: [KindId]) -> 
   )
 }
 
-pub fn highest(bundles: [Bundle]) -> Letter? { bundles.min_by(bundle => Int(bundle.letter))?.letter }
+pub fn highest(bundles: [Bundle]) -> Letter? {
+  bundles.min_by(bundle => Int(bundle.letter))?.letter
+}
 
 // A student who is short of one kind stays just as short, however much else is accepted.
 pub proof fn other_work_never_makes_up(

@@ -8,7 +8,12 @@ pub type Title = Text
 pub type Term = Text where it.char_count() <= 60, "Keep the term to 60 characters."
 
 // No work is taken from `closes_at` on. With no `allowance`, tokens are off.
-pub data CourseDetails { title: Title, term: Term = "", closes_at: Moment? = none, allowance: TokenCount? = none }
+pub data CourseDetails {
+  title: Title,
+  term: Term = "",
+  closes_at: Moment? = none,
+  allowance: TokenCount? = none,
+}
 
 pub fn CourseDetails.is_closed(self, now: Moment) -> Bool {
   @closes_at is some(closing) and now >= closing

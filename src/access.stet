@@ -11,7 +11,7 @@ import ../share/syllabus { Assignment, extended, is_late }
 import ../share/tokens { Price, Receipt }
 import ./join_codes
 import ./roles { Role }
-import ./state { Course, Enrollment, owner_of_work, State, Verdict, Version }
+import ./state { Course, Enrollment, owner_of_work, State, unsealed, Verdict, Version }
 
 pub fn may_make_courses(user: User) -> Bool { user.role >= Role.instructor.rank() }
 

@@ -5,7 +5,6 @@ import server/two_worlds
 import ../share/grades { lab }
 import ../share/scheme { usual_scheme }
 import ./account { joined, signed_in }
-import ./assignments
 import ./budgets
 import ./classroom { at, Classroom, Learner, published_course, unpublished_course }
 import ./enrollment
@@ -112,14 +111,11 @@ test "a classmate can't tell that a student has been given an extension or a tok
     (course, ann, pond, outsiders) = class_with_outsiders()
     course.set_due(pond, at("03-08T12:00"))
     (extending, giving) = (ann.extending(pond, at("03-15T12:00")), ann.giving_tokens(1))
-    _ = worlds.secretly(
-      owner: course.instructor,
-      outsiders: outsiders,
-      () => {
-        course.instructor.send(giving)
-        course.instructor.post_call(extending)
-      },
-    )
+    _ = worlds.secretly(owner: course.instructor, outsiders: outsiders, () => {
+      course.instructor.send(giving)
+      course.instructor.post_call(extending)
+    })
+
     pry(course.id, ann.id, pond, outsiders)
   })
 }

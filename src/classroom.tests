@@ -48,8 +48,9 @@ pub fn ecology(allowance: TokenCount? = 2) -> (Classroom, List<Text>, Text) {
   course.publish(scheme_of([bundle_of(:a, 3, 1), bundle_of(:b, 2, 1), bundle_of(:c, 1, 0)]))
   course.close_at(at("03-31T12:00"))
   course.set_allowance(allowance)
-  labs = [(1, "03-01T12:00"), (2, "03-08T12:00"), (3, "03-15T12:00")]
-    .map(((number, due)) => course.post("Lab {number}", lab, due: at(due)))
+  labs = [(1, "03-01T12:00"), (2, "03-08T12:00"), (3, "03-15T12:00")].map(
+    ((number, due)) => course.post("Lab {number}", lab, due: at(due))
+  )
   wolves = course.post("Wolves", essay)
   (course, labs, wolves)
 }
@@ -129,7 +130,9 @@ pub fn Learner.standing(self) -> Standing {
   @client.send(Server.progress.standing(@course_id, none))
 }
 
-pub fn Learner.tokens_left(self) -> Int? { @client.send(Server.budgets.one(@course_id, none))?.left }
+pub fn Learner.tokens_left(self) -> Int? {
+  @client.send(Server.budgets.one(@course_id, none))?.left
+}
 
 // The call that would give them this many more.
 pub fn Learner.giving_tokens(self, count: Int) -> ExportCall<()> {

@@ -44,12 +44,19 @@ pub HandIn is backend_uploads.Change {
     }
 
     spec reader = private_rows.read_as(owner_of_work(@course_id, user.id))
-    spec due_price = (old db).next_price(piece, reader, old tx.now)
+    spec due_price = (old db).saved_price(piece, old tx.now)
     spec can_pay = due_price.tokens == 0
       or (due_price.tokens <= @shown_cost
-        and (old db).tokens_left(@course_id, user.id, reader) is some(left)
-        and due_price.tokens <= left)
-    claim if succeeds { can_pay }
+        and (old db).tokens_left(@course_id, user.id, reader) is some(tokens)
+        and due_price.tokens <= tokens)
+
+    // It takes its price from their tokens. Whatever that is, they lose no more than they were
+    // shown, and don't go below zero.
+    claim if succeeds and (old db).tokens_left(@course_id, user.id, reader) returns some(had) {
+      if db.tokens_left(@course_id, user.id, reader) returns some(left) {
+        left == had - due_price.tokens and (left == had or left >= max(0, had - @shown_cost))
+      }
+    }
 
     // It's saved as it was sent, in one private row, and isn't copied to where others could read
     // it.
@@ -118,6 +125,7 @@ pub HandIn is backend_uploads.Change {
       (@course_id, @assignment_id, user.id, newest + 1),
       Private(owner_of_work(@course_id, user.id), version),
     )
+    proof state.version_takes_its_price(old db, db, piece, tx.now, reader)
     prove if (old db).is_numbered_in_order() { db.is_numbered_in_order() } by {
       state.next_version_keeps_order(old db, db, (@course_id, @assignment_id, user.id, newest + 1))
     }

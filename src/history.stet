@@ -20,6 +20,20 @@ pub spec fn State.saved_due(self, piece: PieceKey) -> Moment? {
   if unsealed(@extensions.row(piece)) is some(until) and until > due { until } else { due }
 }
 
+// Whether going from one due date to the other makes the piece late, or a version that paid for
+// lateness late again.
+pub spec fn State.is_made_late(self, piece: PieceKey, was: Moment?, due: Moment?) -> Bool {
+  opaque
+
+  any i in 0..@version_count(piece) {
+    unsealed(@versions.row((piece.0, piece.1, piece.2, i + 1))) is some(version)
+      and (i == 0 or version.price is :lateness)
+      and (if was is some(last) { version.handed_in_at <= last })
+      and due is some(sooner)
+      and version.handed_in_at > sooner
+  }
+}
+
 // A proof's numbers have no limit, and these have to fit in a key.
 pub spec fn State.version_count(self, piece: PieceKey) -> Int {
   min(@versions.count_in(:under(piece)), Int.max_value())

@@ -86,6 +86,15 @@ pub fn Instructor.would_make_late(
   was: Moment?,
   due: Moment?,
 ) -> Bool {
+  claim if succeeds {
+    result == any id: Text {
+      piece = (@course_id, assignment_id, id)
+      extension = unsealed(db.extensions.row(piece))
+      db.enrollments.has((@course_id, id))
+        and db.is_made_late(piece, extended(was, extension), extended(due, extension))
+    }
+  }
+
   @portfolios(db).any(it => {
     extension = it.extension(db, assignment_id)
     it.would_make_late(db, assignment_id, extended(was, extension), extended(due, extension))
@@ -100,8 +109,12 @@ pub fn Portfolio.would_make_late(
   was: Moment?,
   due: Moment?,
 ) -> Bool {
+  claim result == db.is_made_late((@course_id, assignment_id, @student_id), was, due)
+
   db.receipts((@course_id, assignment_id, @student_id), @reader).any(
-    it => (it.number == 1 or it.price is :lateness) and not is_late(was, it.handed_in_at) and is_late(due, it.handed_in_at)
+    it => (it.number == 1 or it.price is :lateness)
+      and not is_late(was, it.handed_in_at)
+      and is_late(due, it.handed_in_at)
   )
 }
 

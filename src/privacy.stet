@@ -1,17 +1,17 @@
-// Proves that a student's target, work, verdicts, tokens and extensions make no difference to what anyone is told,
-// apart from that student and their instructor. Nothing calls this code. Add a proof for each new
-// export.
+// Proves that a student's target, work, verdicts, tokens and extensions make no difference to what
+// anyone is told, apart from that student and their instructor. Nothing calls this code. Add a
+// proof for each new export.
 part privacy_lemmas
 part privacy_of_changes
 
 import calls { Edit, Seen }
 import server/backend { Now, Tx, User }
 import server/backend_uploads { Change, SavedFile }
-import server/private_rows { Private }
+import server/private_rows { Private, Reader }
 import ../share/grades { Letter }
 import ../share/pieces { Feedback, Outcome }
 import ../share/scheme { Scheme }
-import ../share/syllabus { Assignment, AssignmentDetails, CourseDetails }
+import ../share/syllabus { Assignment, AssignmentDetails, CourseDetails, extended }
 import ../share/tokens { TokenCount }
 import ./access
 import ./access { Member, Portfolio }
@@ -26,7 +26,7 @@ import ./marking
 import ./progress
 import ./roster
 import ./schemes
-import ./state { State, Verdict, VerdictKey, Version, VersionKey }
+import ./state { PieceKey, State, unsealed, Verdict, VerdictKey, Version, VersionKey }
 import ./verdicts { Reading }
 import ./work
 
@@ -43,12 +43,22 @@ spec fn look_alike(a: State, b: State, user_id: Text) -> Bool {
 }
 
 spec fn same_public_rows(a: State, b: State) -> Bool {
-  identical(a, State { ..b, targets: a.targets, extra_tokens: a.extra_tokens, extensions: a.extensions, versions: a.versions, verdicts: a.verdicts })
+  identical(a, State {
+    ..b,
+    targets: a.targets,
+    extra_tokens: a.extra_tokens,
+    extensions: a.extensions,
+    versions: a.versions,
+    verdicts: a.verdicts,
+  })
 }
 
 spec fn same_portfolio(a: State, b: State, course_id: Text, student_id: Text) -> Bool {
   identical(a.targets.row((course_id, student_id)), b.targets.row((course_id, student_id)))
-    and identical(a.extra_tokens.row((course_id, student_id)), b.extra_tokens.row((course_id, student_id)))
+    and identical(
+      a.extra_tokens.row((course_id, student_id)),
+      b.extra_tokens.row((course_id, student_id)),
+    )
     and every id: Text {
       piece = (course_id, id, student_id)
       identical(a.extensions.row(piece), b.extensions.row(piece))
@@ -198,6 +208,7 @@ pub fn budget_tells_nothing(
 ) -> ProofOnly<Bool> {
   claim result
 
+  proof budgets_agree(worlds.one, worlds.other, worlds.user, now, course_id, student_id)
   worlds.answer_alike((user, db) => budgets.one(user, now, db, course_id, student_id))
 }
 
@@ -215,6 +226,10 @@ pub fn history_tells_nothing(
 
 pub fn attachment_tells_nothing(worlds: Worlds, key: VersionKey) -> ProofOnly<Bool> {
   claim result
+
+  prove if worlds.user.id == key.2 or worlds.one.teaches(worlds.user.id, key.0) {
+    identical(worlds.one.versions.row(key), worlds.other.versions.row(key))
+  }
 
   worlds.answer_alike((user, db) => work.attachment(user, db, key.0, key.1, key.2, key.3))
 }

@@ -122,16 +122,168 @@ proof fn classes_agree(a: State, b: State, instructor: access.Instructor) {
   }
 }
 
-proof fn lateness_agrees(a: State, b: State, instructor: access.Instructor, id: Text, was: Moment?, due: Moment?) {
+proof fn own_lateness_agrees(a: State, b: State, piece: PieceKey) {
+  require same_portfolio(a, b, piece.0, piece.2)
+  claim every was: Moment? {
+    every due: Moment? {
+      a.is_made_late(piece, was, due) == b.is_made_late(piece, was, due)
+    }
+  }
+}
+
+proof fn lateness_agrees(
+  a: State,
+  b: State,
+  instructor: access.Instructor,
+  id: Text,
+  was: Moment?,
+  due: Moment?,
+) {
   require same_public_rows(a, b) and same_class(a, b, instructor.course_id)
   claim if instructor.would_make_late(a, id, was, due) returns x {
     if instructor.would_make_late(b, id, was, due) returns y { x == y }
   }
 
-  classes_agree(a, b, instructor)
+  prove every student_id: Text {
+    piece = (instructor.course_id, id, student_id)
+    extension = unsealed(a.extensions.row(piece))
+    (earlier, later) = (extended(was, extension), extended(due, extension))
+    extension == unsealed(b.extensions.row(piece))
+      and a.is_made_late(piece, earlier, later) == b.is_made_late(piece, earlier, later)
+  } by {
+    own_lateness_agrees(a, b, (instructor.course_id, id, student_id))
+  }
 }
 
-proof fn roster_rows_agree(a: State, b: State, member: Member, portfolios: [Portfolio], now: Moment) {
+proof fn prices_agree(a: State, b: State, piece: PieceKey, now: Moment) {
+  require same_public_rows(a, b) and same_portfolio(a, b, piece.0, piece.2)
+  claim a.saved_price(piece, now) == b.saved_price(piece, now)
+
+  statuses_agree(a, b, piece.0, piece.2)
+  prove a.saved_due(piece) == b.saved_due(piece)
+  prove a.version_count(piece) == b.version_count(piece)
+  prove a.has_revised(piece) == b.has_revised(piece)
+}
+
+proof fn receipts_agree(a: State, b: State, piece: PieceKey, reader: Reader) {
+  require same_portfolio(a, b, piece.0, piece.2)
+  claim if a.receipts(piece, reader) returns x {
+    if b.receipts(piece, reader) returns y { identical(x, y) }
+  }
+}
+
+proof fn spent_tokens_agree(a: State, b: State, piece: PieceKey, reader: Reader) {
+  require same_public_rows(a, b) and same_portfolio(a, b, piece.0, piece.2)
+  claim if a.spent_on(piece, reader) returns x {
+    if b.spent_on(piece, reader) returns y { identical(x, y) }
+  }
+
+  receipts_agree(a, b, piece, reader)
+}
+
+proof fn balances_agree(a: State, b: State, course_id: Text, student_id: Text, reader: Reader) {
+  require same_public_rows(a, b) and same_portfolio(a, b, course_id, student_id)
+  claim if a.tokens_left(course_id, student_id, reader) returns x {
+    if b.tokens_left(course_id, student_id, reader) returns y { x == y }
+  }
+
+  if a.posted_ids(course_id) returns ids {
+    if a.spent_on_each(course_id, ids, student_id, reader) returns x {
+      if b.spent_on_each(course_id, ids, student_id, reader) returns y {
+        prove every i in 0..ids.size { x[i] == y[i] } by {
+          spent_tokens_agree(a, b, (course_id, ids[i], student_id), reader)
+        }
+
+        prove identical(x, y)
+      }
+    }
+  }
+}
+
+proof fn own_balances_agree(a: State, b: State, portfolio: Portfolio) {
+  require same_public_rows(a, b) and same_portfolio(a, b, portfolio.course_id, portfolio.student_id)
+  claim if portfolio.tokens_left(a) returns x {
+    if portfolio.tokens_left(b) returns y { x == y }
+  }
+
+  prove every reader: Reader {
+    if a.tokens_left(portfolio.course_id, portfolio.student_id, reader) returns x {
+      if b.tokens_left(portfolio.course_id, portfolio.student_id, reader) returns y { x == y }
+    }
+  } by {
+    balances_agree(a, b, portfolio.course_id, portfolio.student_id, reader)
+  }
+}
+
+proof fn prospects_agree(
+  a: State,
+  b: State,
+  portfolio: Portfolio,
+  assignment: Assignment,
+  is_closed: Bool,
+  now: Moment,
+) {
+  require same_public_rows(a, b) and same_portfolio(a, b, portfolio.course_id, portfolio.student_id)
+  claim if budgets.prospect_for(a, portfolio, assignment, is_closed, now) returns x {
+    if budgets.prospect_for(b, portfolio, assignment, is_closed, now) returns y { identical(x, y) }
+  }
+
+  piece = (portfolio.course_id, assignment.id, portfolio.student_id)
+  statuses_agree(a, b, piece.0, piece.2)
+  prices_agree(a, b, piece, now)
+  prove every reader: Reader {
+    if a.spent_on(piece, reader) returns x {
+      if b.spent_on(piece, reader) returns y { identical(x, y) }
+    }
+  } by {
+    spent_tokens_agree(a, b, piece, reader)
+  }
+}
+
+proof fn budgets_of_agree(a: State, b: State, member: Member, portfolio: Portfolio, now: Moment) {
+  require same_public_rows(a, b) and same_portfolio(a, b, portfolio.course_id, portfolio.student_id)
+  claim if budgets.budget_of(a, member, portfolio, now) returns x {
+    if budgets.budget_of(b, member, portfolio, now) returns y { identical(x, y) }
+  }
+
+  own_balances_agree(a, b, portfolio)
+  is_closed = member.course.details.is_closed(now)
+  prove every it: Assignment {
+    if budgets.prospect_for(a, portfolio, it, is_closed, now) returns x {
+      if budgets.prospect_for(b, portfolio, it, is_closed, now) returns y { identical(x, y) }
+    }
+  } by {
+    prospects_agree(a, b, portfolio, it, is_closed, now)
+  }
+}
+
+proof fn budgets_agree(
+  a: State,
+  b: State,
+  user: User,
+  now: Now,
+  course_id: Text,
+  student_id: Text?,
+) {
+  require look_alike(a, b, user.id)
+  claim if budgets.one(user, now, a, course_id, student_id) returns x {
+    if budgets.one(user, now, b, course_id, student_id) returns y { identical(x, y) }
+  }
+
+  if access.member(a, user, course_id) returns member {
+    if access.portfolio(a, member, student_id else user.id) returns portfolio {
+      budgets_of_agree(a, b, member, portfolio, now)
+    }
+  }
+}
+
+proof fn roster_rows_agree(
+  a: State,
+  b: State,
+  member: Member,
+  portfolios: [Portfolio],
+  now: Moment,
+) {
   require same_public_rows(a, b) and same_class(a, b, member.course_id)
   require a.courses.row(member.course_id) == member.course
   require every it in portfolios { it.course_id == member.course_id }
@@ -145,6 +297,14 @@ proof fn roster_rows_agree(a: State, b: State, member: Member, portfolios: [Port
     }
   } by {
     standings_of_agree(a, b, member, it)
+  }
+
+  prove every it in portfolios {
+    if budgets.budget_of(a, member, it, now) returns x {
+      if budgets.budget_of(b, member, it, now) returns y { identical(x, y) }
+    }
+  } by {
+    budgets_of_agree(a, b, member, it, now)
   }
 }
 
@@ -210,6 +370,23 @@ proof fn same_version_keeps_worlds_alike(before: Worlds, a: State, b: State, key
 proof fn same_verdict_keeps_worlds_alike(before: Worlds, a: State, b: State, key: VerdictKey) {
   require a.has_only_added_verdict(before.one, key) and b.has_only_added_verdict(before.other, key)
   require identical(a.verdicts.row(key), b.verdicts.row(key))
+  claim look_alike(a, b, before.user.id)
+
+  prove every course_id: Text {
+    every student_id: Text {
+      if same_portfolio(before.one, before.other, course_id, student_id) {
+        same_portfolio(a, b, course_id, student_id)
+      }
+    }
+  }
+}
+
+proof fn same_extension_keeps_worlds_alike(before: Worlds, a: State, b: State, key: PieceKey) {
+  require identical(a, State { ..before.one, extensions: a.extensions })
+  require identical(b, State { ..before.other, extensions: b.extensions })
+  require a.extensions.differs_only_at(before.one.extensions, key)
+  require b.extensions.differs_only_at(before.other.extensions, key)
+  require identical(a.extensions.row(key), b.extensions.row(key))
   claim look_alike(a, b, before.user.id)
 
   prove every course_id: Text {

@@ -41,8 +41,8 @@ pub fn choosing_a_target_tells_nothing(
   worlds.change_alike(tx, (user, db, _) => progress.choose_target(user, edit db, course_id, target))
 }
 
-// This is for the change that `handing_in.send` returns. It and the next are `change_alike` written
-// out, since they need a lemma at the end.
+// This is for the change that `handing_in.send` returns. It and the next two are `change_alike`
+// written out, since they need a lemma at the end.
 pub fn handing_in_tells_nothing(
   worlds: Worlds,
   tx: Tx,
@@ -67,12 +67,14 @@ pub fn handing_in_tells_nothing(
   spec piece = (hand_in.course_id, hand_in.assignment_id, user.id)
   spec newest = (piece.0, piece.1, piece.2, worlds.one.version_count(piece))
   proof statuses_agree(worlds.one, worlds.other, hand_in.course_id, user.id)
+  proof prices_agree(worlds.one, worlds.other, piece, tx.now)
   prove worlds.one.saved_status(piece) == worlds.other.saved_status(piece)
   prove worlds.other.version_count(piece) == newest.3
   prove identical(worlds.one.versions.row(newest), worlds.other.versions.row(newest))
   proof {
     if access.student(worlds.one, user, hand_in.course_id) returns member {
       if access.portfolio(worlds.one, member, user.id) returns portfolio {
+        own_balances_agree(worlds.one, worlds.other, portfolio)
         text_bytes_agree(worlds.one, worlds.other, portfolio, hand_in.assignment_id)
       }
     }
@@ -129,15 +131,39 @@ pub fn marking_tells_nothing(
 pub fn extending_tells_nothing(
   worlds: Worlds,
   tx: Tx,
-  piece: state.PieceKey,
+  piece: PieceKey,
   change: Edit<Extension>,
-) -> ProofOnly<Bool> {
+) -> ProofOnly<Bool> fails nothing {
   claim result
 
-  worlds.change_alike(
-    tx,
-    (user, db, own_tx) => extensions.give(user, edit db, edit own_tx, piece.0, piece.1, piece.2, change),
+  user = worlds.user
+  (course_id, id, student_id) = piece
+  one = dry_run(
+    copy worlds.one,
+    copy tx,
+    (db, own_tx) => extensions.give(user, edit db, edit own_tx, course_id, id, student_id, change),
   )
+  other = dry_run(
+    copy worlds.other,
+    copy tx,
+    (db, own_tx) => extensions.give(user, edit db, edit own_tx, course_id, id, student_id, change),
+  )
+  proof {
+    if worlds.one.teaches(user.id, course_id) {
+      own_lateness_agrees(worlds.one, worlds.other, piece)
+    }
+  }
+
+  prove if worlds.one.teaches(user.id, course_id) {
+    identical(worlds.one.extensions.row(piece), worlds.other.extensions.row(piece))
+  }
+
+  prove identical(one.reply, other.reply) by { cases worlds.one.teaches(user.id, course_id) }
+  if one.reply is :answer(_) {
+    proof same_extension_keeps_worlds_alike(worlds, one.db, other.db, piece)
+  }
+
+  proof_only(end_alike(one, other, user))
 }
 
 pub fn giving_tokens_tells_nothing(
@@ -150,7 +176,10 @@ pub fn giving_tokens_tells_nothing(
 ) -> ProofOnly<Bool> {
   claim result
 
-  worlds.change_alike(tx, (user, db, _) => budgets.give(user, edit db, course_id, student_id, given, count))
+  worlds.change_alike(
+    tx,
+    (user, db, _) => budgets.give(user, edit db, course_id, student_id, given, count),
+  )
 }
 
 pub fn publishing_tells_nothing(

@@ -175,10 +175,13 @@ pub State is saved_state.Stored {
       before.assignments,
       ((course_id, assignment_id), was, now) => {
         if was is none or now is none { return true }
-        before.enrollments.all().under(course_id).keys().all(((_, student_id)) => {
+        for (_, student_id) in before.enrollments.all().under(course_id).keys() {
           reader = private_rows.read_as(owner_of_work(course_id, student_id))
-          stays_on_time(before, after, (course_id, assignment_id, student_id), reader)
-        })
+          piece = (course_id, assignment_id, student_id)
+          if not stays_on_time(before, after, piece, reader) { return false }
+        }
+
+        true
       },
     )
     extensions_make_nothing_late = extensions.all_changes(before.extensions, (piece, _, now) => {
@@ -325,6 +328,8 @@ fn allowances_get_no_stricter(before: State, after: State) -> Bool {
 
 // A first version would make its piece late, and one that paid for lateness would cost again.
 fn stays_on_time(before: State, after: State, piece: PieceKey, reader: Reader) -> Bool {
+  claim result == not before.is_made_late(piece, before.saved_due(piece), after.saved_due(piece))
+
   (was, due) = (before.due(piece, reader), after.due(piece, reader))
   before.receipts(piece, reader).all(it => {
     is_made_late = not is_late(was, it.handed_in_at) and is_late(due, it.handed_in_at)

@@ -1,5 +1,6 @@
 // What the server saves. Rows are held in memory, and each change is synced to a log on disk before
 // the reply is sent. rules.stet has the rules that every change has to follow.
+part balances
 part history
 part ledger
 part rules
@@ -125,6 +126,8 @@ pub fn State.extension(self, piece: PieceKey, reader: Reader) -> Moment? {
 
 // When a piece is due for its own student.
 pub fn State.due(self, piece: PieceKey, reader: Reader) -> Moment? {
+  claim result == @saved_due(piece)
+
   extended(@assignments.get((piece.0, piece.1))?.details.due, @extension(piece, reader))
 }
 

@@ -88,7 +88,12 @@ pub fn Model.tokens_left(self, student: Student) -> Int? {
 
 pub fn Model.next_cost(self, student: Student, position: Position) -> Int {
   work = student.work[position]
-  costs = if work.status is :returned { work.revisions > 0 } else { @is_overdue(student, position, @today) }
+  costs = if work.status is :returned {
+    work.revisions > 0
+  } else {
+    @is_overdue(student, position, @today)
+  }
+
   if costs and @allowance is not none { 1 } else { 0 }
 }
 
@@ -149,14 +154,22 @@ pub fn Model.give_tokens(edit self, who: Who, count: Int) -> Bool {
 pub fn Model.hand_in(edit self, who: Who, position: Position, shown_cost: Int) -> Bool {
   if @is_closed() or @students[who].is_removed { return false }
   cost = @next_cost(@students[who], position)
-  if cost > shown_cost or (@tokens_left(@students[who]) is some(left) and cost > left) { return false }
+  if cost > shown_cost or (@tokens_left(@students[who]) is some(left) and cost > left) {
+    return false
+  }
+
   if @students[who].work[position].status is :accepted { return false }
   @students[who].spent += cost
   @turns += 1
 
   edit work = @students[who].work[position]
   if work.versions == 0 { work.first_day = @today }
-  if work.status is :returned { work.revisions += 1 } else if cost > 0 { work.late_days.push(@today) }
+  if work.status is :returned {
+    work.revisions += 1
+  } else if cost > 0 {
+    work.late_days.push(@today)
+  }
+
   work = Work { ..work, status: :waiting, versions: work.versions + 1, turn: @turns }
   true
 }
@@ -251,7 +264,13 @@ fn Model.effect(self, student: Student, position: Position) -> Effect {
   :completes_nothing
 }
 
-pub data Listed { who: Who, position: Position, version: Int, effect: Effect, is_late: Bool = false }
+pub data Listed {
+  who: Who,
+  position: Position,
+  version: Int,
+  effect: Effect,
+  is_late: Bool = false,
+}
 
 pub fn Model.marking_list(self) -> List<Listed> {
   var oldest_first = List<Listed>()

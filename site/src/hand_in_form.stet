@@ -18,7 +18,13 @@ table in_words(price: Price) -> Str {
 }
 
 // A revision starts from the text of the newest version.
-pub view HandInForm(course_id: Text, assignment_id: Text, newest: Version?, budget: Budget?, on.close) {
+pub view HandInForm(
+  course_id: Text,
+  assignment_id: Text,
+  newest: Version?,
+  budget: Budget?,
+  on.close,
+) {
   live follows = newest?.number else 0
   live decision = calls.deciding_on(@follows)
   live price = budget?.prospect(assignment_id)?.next_price
@@ -35,7 +41,9 @@ pub view HandInForm(course_id: Text, assignment_id: Text, newest: Version?, budg
     key={assignment_id}
     on.submit={
       shown_cost = if @knows_it_costs { @cost } else { 0 }
-      await Server.handing_in.send(course_id, assignment_id, @decision.seen, shown_cost, form) catch e {
+      await Server.handing_in.send(
+        course_id, assignment_id, @decision.seen, shown_cost, form,
+      ) catch e {
         if e.code == cost_rose { @knows_it_costs = true }
         fail e
       }

@@ -4,7 +4,11 @@ import ../../share/standing { Piece, Standing }
 import ./bundle_card { KindHeading }
 import ./status_badge { StatusBadge }
 
-pub view PieceLists(standing: Standing, title: view(Piece), actions: view(Piece) = view(_piece) {}) {
+pub view PieceLists(
+  standing: Standing,
+  title: view(Piece),
+  actions: view(Piece) = view(_piece) {},
+) {
   if standing.pieces.is_empty() { <p class="empty">"No assignments have been posted yet."</p> }
   for kind in standing.scheme.kinds if standing.pieces.any(piece => piece.kind == kind.id) {
     <section>

@@ -62,7 +62,9 @@ view RosterTable(course_id: Text, students: List<RosterRow>) {
         "target" => <Seal letter={student.target}/>
         "missing" => <div>
           {student.missing}
-          if student.is_out_of_reach { <div><span class="badge warning">"Out of reach"</span></div> }
+          if student.is_out_of_reach {
+            <div><span class="badge warning">"Out of reach"</span></div>
+          }
         </div>
         "actions" => <RemoveButton course_id={course_id} student={student}/>
         else => "{@table.cell_text(student, field)}"

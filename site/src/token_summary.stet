@@ -1,4 +1,5 @@
-// A student's tokens, what each was spent on and what's in reach, for them and for their instructor.
+// A student's tokens, what each was spent on and what's in reach, for them and for their
+// instructor.
 import locale
 import ../../share/budget { Budget }
 import ../../share/grades { Bundle }
@@ -56,7 +57,11 @@ view Spending(budget: Budget) {
             <small>{locale.date_time(receipt.handed_in_at)}</small>
           </div>
           <span>
-            if receipt.price is :lateness { "1 token for lateness" } else { "1 token for a revision" }
+            if receipt.price is :lateness {
+              "1 token for lateness"
+            } else {
+              "1 token for a revision"
+            }
           </span>
         </li>
       }
