@@ -66,20 +66,18 @@ export mutation update(
   saved = instructor.as_member().assignment(db, id).details
   details = change.over(saved)
   check_kind(instructor.course, details)
-  if instructor.course.details.allowance is not none and instructor.has_work(db) {
+  has_work = instructor.has_work_for(db, id)
+  if has_work and details.kind != saved.kind {
+    fail calls.invalid("Work has been handed in for this, so its kind can't change.", field: "kind")
+  }
+
+  // With tokens, a sooner date can cost those who haven't started yet.
+  if has_work or (instructor.course.details.allowance is not none and instructor.has_work(db)) {
     notice.check(saved.due, details.due, tx.now, "due")
   }
 
-  if instructor.has_work_for(db, id) {
-    if details.kind != saved.kind {
-      fail calls.invalid(
-        "Work has been handed in for this, so its kind can't change.",
-        field: "kind",
-      )
-    }
-
-    notice.check(saved.due, details.due, tx.now, "due")
-    if instructor.would_make_late(db, id, saved.due, details.due) { fail notice.makes_work_late() }
+  if has_work and instructor.would_make_late(db, id, saved.due, details.due) {
+    fail notice.makes_work_late()
   }
 
   posted = db.posted_kinds(course_id)

@@ -12,6 +12,27 @@ import ./state { owner_of_work, State, unsealed }
 
 // With no `student_id`, this is the user's own. It's none if the course's tokens are off.
 export query one(user: User, now: Now, db: State, course_id: Text, student_id: Text?) -> Budget? {
+  // It's there for the student and their instructor, and for nobody else.
+  spec student = student_id else user.id
+  claim succeeds
+    == (db.courses.has(course_id)
+      and db.enrollments.has((course_id, student))
+      and (db.teaches(user.id, course_id)
+        or (student == user.id and db.attends(student, course_id))))
+
+  claim if succeeds {
+    (result is none) == (db.courses.row(course_id)?.details.allowance is none)
+  }
+
+  // The price that a form shows is the one that a hand-in would be charged.
+  claim if succeeds and result is some(budget) {
+    every it in budget.prospects {
+      piece = (course_id, it.assignment_id, student)
+      it.status == db.saved_status(piece)
+        and if it.next_price is some(price) { price == db.saved_price(piece, now) }
+    }
+  }
+
   member = access.member(db, user, course_id)
   budget_of(db, member, access.portfolio(db, member, student_id else user.id), now)
 }

@@ -1,5 +1,6 @@
 // One student's standing and work, for their instructor.
 import calls
+import ../../share/tokens { max_tokens }
 import ../../src/budgets
 import ../../src/progress
 import ./course_layout { CourseLayout }
@@ -61,7 +62,7 @@ view GiftForm(course_id: Text, student_id: Text, given: Int) {
       <label>
         "Extra tokens"
         <input name="count" inputmode="numeric" value="1" aria-label="Extra tokens"/>
-        <small>"A student can be given 20 in all, and they can't be taken back."</small>
+        <small>"A student can be given {max_tokens} in all, and they can't be taken back."</small>
       </label>
     </div>
     <div><button>"Give tokens"</button></div>
