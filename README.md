@@ -1,6 +1,6 @@
 # Choose Your Grade
 
-A course tracker where each letter grade is a published bundle of accepted work, such as four labs and two essays. Students pick a target, hand in their writing, and see exactly what's still needed. The instructor accepts each piece or returns it for revision, starting with those that would complete a bundle. There are no points. NOTES.md has the rules.
+A course tracker where each letter grade is a published bundle of accepted work, such as four labs and two essays. Students pick a target, hand in their writing, and see exactly what's still needed. The instructor accepts each piece or returns it for revision, starting with those that would complete a bundle. There are no points. A course can ration late work and revisions with tokens, and any student can be given an extension. NOTES.md has the rules.
 
 ## Starting it
 
@@ -9,7 +9,7 @@ A course tracker where each letter grade is a published bundle of accepted work,
 That needs Node 22.15 or later, and prints any mail instead of sending it.
 
 1. Sign in at http://127.0.0.1:8081. An admin can teach, and can make others instructors under People. Admins can also demote or disable each other.
-2. Make a course, publish its grades and post some assignments.
+2. Make a course, publish its grades and post some assignments. If you want tokens, turn them on in Settings before any work comes in.
 3. Give students the code in its Settings. They create their own accounts, and join by that.
 
 ## What's proved, and what's only tested
@@ -20,7 +20,7 @@ That needs Node 22.15 or later, and prints any mail instead of sending it.
 - A grade is the highest bundle whose every count is met by accepted pieces. Extra work of another kind never makes up for a shortfall.
 - What's missing from a bundle is exactly each kind's shortfall.
 - Publishing saves the grades and counts that were entered. It never gives two kinds of work the same name, unless the course had such a pair already.
-- The standing that's sent has the saved grades and target, and each of the course's assignments exactly once, with its saved kind and status. A student in the course and their instructor can get it, and nobody else can.
+- The standing that's sent has the saved grades and target, and each of the course's assignments exactly once, with its saved kind and status and the student's own due date. A student in the course and their instructor can get it, and nobody else can.
 - The roster has each student once, with the grade, target, counts and missing work of that standing.
 - The address in a standing or a roster's row is that student's own.
 
@@ -29,11 +29,20 @@ That needs Node 22.15 or later, and prints any mail instead of sending it.
 - A new version is saved with the text and file that were sent and the time that it came, and starts unmarked. A verdict is saved on the version that's named, and one on an older version leaves the piece as it was.
 - A piece is sent with all of its versions in order, each under its own number with its saved text, time and verdicts. A version's address finds its own file.
 - An instructor's verdict isn't refused if they've seen the earlier ones and explain a return.
-- A version is refused from the closing time on, from a removed student, and from a page that hasn't seen the newest version. Otherwise a student's new text is taken, unless the piece is accepted or full.
+- A version is refused from the closing time on, from a removed student, and from a page that hasn't seen the newest version. Otherwise a student's new text is taken, unless the piece is accepted or full, or it costs more than they have or were shown.
+
+**Tokens and extensions** (share/tokens.stet, share/budget.stet, src/balances.stet, src/budgets.stet and src/extensions.stet)
+- A version is saved at the price that NOTES.md gives, and that's the price that its form is sent. Without tokens it's free.
+- A hand-in takes just that price from its student's tokens. That's never more than the cost that their page says it showed, and never takes them below zero.
+- A token for lateness counts as spent exactly while its version is late, and one for a revision always does. That the balance is the allowance and the gifts less those is only tested.
+- A gift adds just the number that was entered, and an extension is saved as it was entered. A student's due date is the later of the class's and their extension.
+- For each kind of work, no cheaper choice of pieces meets a grade's count, and the highest grade in reach is the highest that they can afford. Adding up the kinds, deciding which pieces can still take a version, and the roster's tokens and flags are only tested.
+- A student in the course and their instructor can get that student's tokens, and nobody else can.
 
 **The marking list** (src/marking.stet and src/marking_order.stet)
 - It has each waiting piece of each student who is still in the course, once, as its newest version and with its author's address, and nothing else. Only the instructor can get it.
 - Each piece is in the right one of the three groups, and shows the highest letter that puts it there.
+- A piece is labeled late exactly when its first version came after its student's due date.
 - The groups come in order, and each has its oldest piece first.
 
 **Joining and leaving** (src/enrollment.stet and src/access.stet)
@@ -44,22 +53,24 @@ That needs Node 22.15 or later, and prints any mail instead of sending it.
 **Every change** (src/rules.stet, which also checks these on every save)
 - Only a course's instructor changes it or marks its work. They can only mark a version that's already there, and never their own.
 - Students choose their own targets. They hand in only their own work, to an open course that they're in, and never over an accepted piece.
-- No version or verdict is changed or erased, and they're numbered in order. Each of them, and each target, is saved in a row that's private to its student.
+- No version or verdict is changed or erased, and they're numbered in order. Each of them, and each target, extension and gift of tokens, is saved in a row that's private to its student.
 - No version takes a piece past 100 versions, or past 1 MB of text. Adding up its earlier text is only tested.
 - Once there's work, no change to the grades lowers anybody's, renames a kind of work or has a grade take more of one. An assignment that has work stays, and keeps its kind.
 - Once there's work, no assignment is deleted or changed so as to leave too few for a grade that had enough. Counting the posted ones is only tested.
-- Once a course or an assignment has work, its closing time or due date is only brought forward, or set where there was none, to a time at least 168 hours off. That other changes of date are taken is only tested.
-- No change to an assignment makes a piece late that was on time, for any student on the roster, removed or not.
+- Once a course or an assignment has work, its closing time or due date is only brought forward, or set where there was none, to a time at least 168 hours off. Once a course with tokens has work, that goes for all of its due dates. That other changes of date are taken is only tested.
+- No change to an assignment or an extension makes a piece late that was on time, or spends again a token that came back, for any student on the roster, removed or not.
+- Only the instructor gives an extension or extra tokens, and neither is taken away. An extension is only brought forward to a time at least 168 hours off.
+- Once there's work, tokens aren't lowered or turned on. Each version is saved at its price, and only if its student has that many. That these rules together let nothing but their own hand-in lower a student's tokens is only tested.
 
 **Privacy** (src/privacy.stet and src/privacy_of_changes.stet)
-- A student's target, versions and verdicts make no difference to any answer or refusal that's for anyone but them and their instructor. That covers every query on a course, finding an attachment, and every mutation on a course.
-- Choosing a target, handing in and marking each change one private row, and no other.
+- A student's target, versions, verdicts, tokens and extensions make no difference to any answer or refusal that's for anyone but them and their instructor. That covers every query on a course, finding an attachment, and every mutation on a course.
+- Choosing a target, handing in, marking, and giving tokens or an extension each change one private row, and no other.
 
 ### Where the proofs stop
 
-- **At the page.** Everything on it is only tested, including that it sends the number of the version that it shows. So are each assignment's tallies, the names and titles in the lists, and putting what's missing into words.
-- **At a few helpers** that the claims share with the code, which are only tested: the order of the letters, how join codes are compared, what counts as late, and, in the lists and the rules on every change, who teaches or attends a course. So is the rest of the check that a scheme makes sense, such as that no letter comes twice.
-- **At a grade's counts, names and assignments.** Nothing stops an instructor from making a grade harder to reach in other ways: by never posting enough for it, by rewriting instructions, or by closing the course early with 7 days' notice.
+- **At the page.** Everything on it is only tested, including that it sends the number of the version and the cost that it shows, and that a plan has cheaper assignments first. So are each assignment's tallies, the names and titles in the lists, and putting what's missing into words.
+- **At a few helpers** that the claims share with the code, which are only tested: the order of the letters, how join codes are compared, a student's balance, what a piece would cost at best, and, in the lists and the rules on every change, who teaches or attends a course. So is the rest of the check that a scheme makes sense, such as that no letter comes twice.
+- **At a grade's counts, names and assignments.** Nothing stops an instructor from making a grade harder to reach in other ways: by never posting enough for it, by rewriting instructions, by replacing an assignment that has no work with one that's overdue, or by closing the course early with 7 days' notice.
 - **At the exports that the privacy proofs name.** A script fails if they leave out an export on a course. Those for accounts are only tested, in src/access.tests, and so is keeping a course's code, its list of students and their addresses from others. So is whatever the library does around an export, such as making ids, and storing and sending files. Nothing checks what timing gives away, including when a page is told to refresh. And a student can still draw conclusions from what their instructor does, such as that nobody had started an assignment that's deleted.
 - **At rows that the first release saved.** It kept targets in the enrollments. The move to private rows is proved to run before any request is served, but that it moves them all is only tested. The numbering of older versions and verdicts is checked as a new release starts.
 
@@ -67,12 +78,12 @@ That needs Node 22.15 or later, and prints any mail instead of sending it.
 
 `stet test --scripts` covers those, and that other fair requests succeed. It also tries stale screens, lost replies, races, crashes, and the ways to lose a draft. Two tests of the layout on a phone only run with `stet test --browser`.
 
-src/term.tests runs random terms beside a plain model. Three students hand in work and choose targets, while their instructor marks, corrects, changes the grades, removes students, and moves the closing time and the due dates as days pass. Two of its three schemes have bundles that don't include the ones below. After each step it compares what was refused, each grade, what's missing, the tallies and the whole marking list. src/wrong_codes.tests checks random runs of join codes against a plain count, and sends 50 at once.
+src/term.tests runs random terms beside a plain model. Three students hand in work and choose targets, while their instructor marks, corrects, changes the grades, removes students, and moves the closing time and the due dates as days pass. Other terms add tokens, gifts and extensions, where the model keeps a running balance and tries every choice of assignments for each grade. Two of its three schemes have bundles that don't include the ones below. After each step it compares what was refused, each grade, what's missing, the tallies, the tokens, what's in reach and the whole marking list. src/wrong_codes.tests checks random runs of join codes against a plain count, and sends 50 at once.
 
 ## The code
 
 - share/ has the arithmetic of grades, which both sides use. Start at grades.stet.
-- src/ is the server. state.stet is what's saved, rules.stet is how that may change, and access.stet is who may see it. history.stet and the privacy files are only for proofs.
+- src/ is the server. state.stet is what's saved, rules.stet is how that may change, access.stet is who may see it, and ledger.stet works out a student's tokens. history.stet, balances.stet and the privacy files are only for proofs.
 - site/ is the page, with a file for each screen.
 
 The page uses Stet's look, data table, diff view, tabs, menus, dialogs and toasts. It leaves out these parts:
@@ -89,5 +100,7 @@ For a hosting service, run `stet release --verify --target x86_64-linux-gnu` and
 - DATA is the folder that it saves in, which has to be on a disk that lasts. After the first start, set DATA_THERE=1, so that it won't start empty if that disk is missing. Back it up with `out/backup --from FOLDER --to NEW_FOLDER`, and never with cp.
 - ADMIN_EMAIL and ADMIN_PASSWORD add an admin. Use an address that's yours, since its mail can reset the password. If no admin can sign in, a new address adds another.
 - SMTP is the mail relay's HOST:PORT, and SMTP_LOGIN is user:password@HOST if it needs a login. MAIL_FROM is the sender's address, and SITE_URL is where a mail's links lead.
+
+Back up before you upgrade to the release that has tokens. It opens older data, but an earlier release refuses what it saves.
 
 **Anyone may make an account, and enough accounts with a join code can fill the server.** Each can store 1 MB of text in memory for each assignment, and 2 GB of files, and removing a student frees none of it. Each also gets its own 10 wrong codes an hour. To allow accounts by invitation only, set `anyone_may_join` to false in share/joining.stet, and build and deploy again. An admin then invites each person under People. Existing accounts stay, and an admin can disable them there.
