@@ -1,4 +1,4 @@
-import calls { Seen }
+import calls { Edit, Seen }
 import server/access_test { Customer }
 import server/scenarios { Reply, TestClient, anonymous }
 import server/two_worlds
@@ -8,6 +8,7 @@ import ./account { joined, signed_in }
 import ./budgets
 import ./classroom { at, Classroom, Learner, published_course, unpublished_course }
 import ./enrollment
+import ./extensions { Extension }
 import ./handing_in
 import ./main { play }
 import ./marking
@@ -140,10 +141,15 @@ fn class_with_outsiders() -> (Classroom, Learner, Text, List<TestClient>) {
 // These calls need several ids that agree, which two_worlds can't make up.
 fn pry(course_id: Text, student_id: Text, assignment_id: Str, outsiders: [TestClient]) {
   reading = Reading { course_id, assignment_id, student_id, number: 1, verdict_count: 0 }
+  change = Edit.of(Extension { due: none }, Extension { due: at("03-30T12:00") })
   for outsider in outsiders {
     expect outsider.send(Server.work.history(course_id, assignment_id, student_id)) fails _
     expect outsider.send(Server.progress.standing(course_id, student_id)) fails _
     expect outsider.send(Server.budgets.one(course_id, student_id)) fails _
+    expect outsider.send(Server.budgets.give(course_id, student_id, Seen.of(0), 1)) fails _
+    expect outsider.send(
+      Server.extensions.give(course_id, assignment_id, student_id, change)
+    ) fails _
     expect outsider.send(Server.verdicts.give(Seen.of(reading), :accepted, "")) fails _
     expect outsider.get("/attachments/{course_id}/{assignment_id}/{student_id}/1").status() is 403
       | 404

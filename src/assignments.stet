@@ -53,14 +53,7 @@ export mutation update(
   change: Edit<AssignmentDetails>,
 ) -> AssignmentDetails {
   // No piece becomes late, and no token that came back is spent again.
-  claim if succeeds {
-    every student_id: Text {
-      piece = (course_id, id, student_id)
-      if db.enrollments.has((course_id, student_id)) {
-        not (old db).is_made_late(piece, (old db).saved_due(piece), db.saved_due(piece))
-      }
-    }
-  }
+  claim if succeeds { db.keeps_all_on_time(old db, course_id, id) }
 
   instructor = access.instructor(db, user, course_id)
   saved = instructor.as_member().assignment(db, id).details

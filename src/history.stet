@@ -34,6 +34,17 @@ pub spec fn State.is_made_late(self, piece: PieceKey, was: Moment?, due: Moment?
   }
 }
 
+pub spec fn State.keeps_all_on_time(self, before: State, course_id: Text, id: Text) -> Bool {
+  opaque
+
+  every student_id: Text {
+    piece = (course_id, id, student_id)
+    if before.enrollments.has((course_id, student_id)) {
+      not before.is_made_late(piece, before.saved_due(piece), @saved_due(piece))
+    }
+  }
+}
+
 // A proof's numbers have no limit, and these have to fit in a key.
 pub spec fn State.version_count(self, piece: PieceKey) -> Int {
   min(@versions.count_in(:under(piece)), Int.max_value())

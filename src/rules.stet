@@ -175,13 +175,13 @@ pub State is saved_state.Stored {
       before.assignments,
       ((course_id, assignment_id), was, now) => {
         if was is none or now is none { return true }
-        for (_, student_id) in before.enrollments.all().under(course_id).keys() {
-          reader = private_rows.read_as(owner_of_work(course_id, student_id))
-          piece = (course_id, assignment_id, student_id)
-          if not stays_on_time(before, after, piece, reader) { return false }
-        }
-
-        true
+        all_stay_on_time(
+          before,
+          after,
+          course_id,
+          assignment_id,
+          student_id => private_rows.read_as(owner_of_work(course_id, student_id)),
+        )
       },
     )
     extensions_make_nothing_late = extensions.all_changes(before.extensions, (piece, _, now) => {
@@ -323,6 +323,20 @@ fn allowances_get_no_stricter(before: State, after: State) -> Bool {
     announced = was?.details else return true
     before.versions.count_under(id) == 0
       or is_no_stricter(announced.allowance, now?.details.allowance)
+  })
+}
+
+fn all_stay_on_time(
+  before: State,
+  after: State,
+  course_id: Text,
+  assignment_id: Text,
+  reader_for: fn(Text) -> Reader,
+) -> Bool {
+  claim result == after.keeps_all_on_time(before, course_id, assignment_id)
+
+  before.enrollments.all().under(course_id).keys().all(((_, student_id)) => {
+    stays_on_time(before, after, (course_id, assignment_id, student_id), reader_for(student_id))
   })
 }
 
