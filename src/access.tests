@@ -184,15 +184,15 @@ fn set_up_users(name: Str) -> Customer {
     bytes: name.bytes,
   }
 
-  for author in [copy student, copy leaver] {
+  for author in [copy leaver, copy student] {
     author.client.send(Server.handing_in.send(course.id, pond, Seen.of(0), 0, "By {name}", file))
     expect author.client.get("/attachments/{course.id}/{pond}/{author.id}/1").status() == 200
     course.mark(author, pond, :returned, "For {name}")
   }
 
-  moss = course.post("Moss of {name}", lab, due: at("03-20T12:00"))
-  student.hand_in(moss, "By {name}")
-  course.extend(student, moss, at("03-25T12:00"))
+  student.hand_in(course.post("Moss of {name}", lab), "By {name}")
+  tide = course.post("Tide of {name}", lab, due: at("03-20T12:00"))
+  course.extend(student, tide, at("03-25T12:00"))
   course.instructor.send(student.giving_tokens(1))
   course.delete(course.post("Spare of {name}", lab))
 
