@@ -2,8 +2,7 @@
 
 ## Open questions
 
-- Does "extra tokens, up to 20 in all" count the allowance too? For now it doesn't, so a student can have 20 extra on top of an allowance of 20.
-- Should a new assignment in a course with tokens take notice too? For now only a posted one's date does. So an instructor can post one that's already overdue, and then delete a cheaper one that has no work, along with its extensions. That takes nobody's tokens, but can make a target take more.
+- Should "Accept all" cover work that comes in while its page is open? The ticket says "every piece that's waiting", but rule 6 keeps a verdict to the version that was read. For now rule 6 wins, so such a piece or revision stays waiting, and the page says so.
 
 ## Rules that always hold
 
@@ -18,7 +17,7 @@ Grades:
 Marking:
 
 6. A verdict applies only to the version that the instructor read, so a newer revision stays unmarked.
-7. Only a course's instructor marks its work, and nobody marks their own.
+7. Only a course's instructor marks its work or sees an assignment's waiting pieces, and nobody marks their own.
 8. Nobody hands in work in someone else's name, in a course that they aren't in, or after it has closed.
 9. Accepted work can't be replaced.
 10. No version or verdict is ever changed or erased.
@@ -33,7 +32,7 @@ Dates:
 Tokens and extensions:
 
 15. Once work is in, a student's tokens drop only by their own hand-in, never by more than they were shown, and never below zero.
-16. Accepted work counts the same, whatever it cost.
+16. Accepted work counts the same, whatever it cost, and whether it was accepted alone or with others.
 17. Only a student and their instructor can learn of that student's tokens or extensions.
 
 Who may see and do what:
@@ -68,15 +67,23 @@ Who may see and do what:
 - Closing a course only stops work from being handed in, and new students from joining. Its code still takes those who are in it to the course. Its instructor can reopen it, and the code then works again.
 - Once a course has work, even a removed student's, its closing can only be brought forward to a time at least 168 hours after that's saved. Setting one where there was none counts as bringing it forward. Putting it off, clearing it or leaving it is always allowed, so a closed course can be reopened for a day. A refusal saves no part of the change.
 - Once an assignment has work, even a removed student's, its due date follows that same rule. In a course with tokens, every assignment's does once the course has any work. If the server's clock has been set back by over a week, a due date or an extension that gives notice can still be too early for a piece that was on time, or for a version whose token came back, and is then refused too.
+- A newly posted assignment takes no notice, even in a course with tokens, so it can be overdue from the start.
 - An assignment's title and instructions can still be changed after it has work, and the old ones aren't kept.
 - Returning work takes feedback, and accepting it doesn't.
 - A piece counts only when its newest version is accepted. If an older one is accepted after a newer has come, that verdict is kept, and the piece waits.
 - An instructor can correct a verdict, which may lower a grade. The student sees both, and the later one stands.
 - After the pieces that would complete a bundle, the marking list has those that would do so along with the same student's other waiting work, and then the rest. Each group goes by when the newest version came, oldest first.
 - An account gets 10 wrong codes in any hour, where a wrong code is one that no course has. While it has 10 in the past hour, every code that it tries gets the same refusal, and isn't counted. A right code doesn't clear the count, and a restart does. If the reply to a wrong code is lost, and the page sends it again, it counts again.
-- Names may repeat. So the roster, the marking list, and the instructor's screens for one student's piece or standing show the student's address with their name.
+- Names may repeat. So the roster, the marking list, an assignment's waiting work, and the instructor's screens for one student's piece or standing show the student's address with their name.
 - A removed student can't open the course or rejoin it by its code, and is left out of the marking list, the tallies and the download. Their work, tokens and extensions are kept, and their instructor can let them back in.
 - An instructor who loses that role keeps the courses that they have. A course can't be deleted or handed to someone else.
+
+Accepting in one go:
+
+- On Assignments, "3 to mark" leads to a page with that assignment's waiting pieces, in the marking list's order. Each is its newest version, with its text, any file and late label, and a link to its marking screen.
+- "Accept all" gives each piece on that page an ordinary verdict with the same feedback, which may be blank, and says how many were accepted. It works after the closing, and changes nobody's tokens. With nothing waiting, there's no button.
+- It leaves alone a piece that has been marked or revised, or whose student has been removed, since the page showed it. That piece gets no verdict and isn't counted, and the rest are still accepted.
+- While the page is open, such pieces drop off it, and no piece or revision is added. It says how many have come in, and shows them when the instructor asks. Opening it again, even by Back, shows all that's waiting then.
 
 Extensions:
 
@@ -88,7 +95,7 @@ Extensions:
 Tokens:
 
 - A course's tokens are off, as they are at first, or each student has an allowance of 0 to 20. Once there's work, even a removed student's, the allowance can only be raised or turned off. While it's off, everything is free, and students see nothing about tokens.
-- While tokens are on, the instructor can give a student extra ones, up to 20 between all the gifts, and can't take them back.
+- While tokens are on, the instructor can give a student extra ones, up to 20 between all the gifts and on top of the allowance, and can't take them back.
 - A version that's handed in while its piece stands returned is a revision. A piece's first revision is free, and each later one costs a token, whatever the date. Any other version is free up to and including the student's due date, or if there's none, and costs a token after it.
 - A version is refused if the student can't pay for it, or if it costs more than their form showed. The draft is kept. If the cost rises on a form that's open, the next press is stopped once, since they may not have noticed. A cost that has fallen stops nothing.
 - A token that was paid for lateness comes back once an extension or a changed due date makes that version on time. Nothing else refunds one, not even a corrected verdict.
