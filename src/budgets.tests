@@ -7,7 +7,7 @@ import ./main { play }
 with scenarios, test_tabs
 
 fn shown_tokens(tab: BrowserTab) -> List<Text> {
-  tab.texts(css(".tokens h2, .tokens li strong, .tokens li span"))
+  tab.texts(css(".tokens h2, .tokens h3, .tokens li strong, .tokens li span"))
 }
 
 test "a revision that can't be paid for is kept, and is taken once the instructor gives a token" {
@@ -56,11 +56,11 @@ test "a student and their instructor see what each token was spent on, until it 
     tab = if each(true, false) { bo.open("progress") } else { course.open("students/{bo.id}") }
     revision: List<Text> = ["Wolves, version 3", "1 token for a revision"]
     expect shown_tokens(tab)
-      == ["1 token left", "Lab 1, version 1", "1 token for lateness"] + revision
+      == ["1 token left", "Spent", "Lab 1, version 1", "1 token for lateness"] + revision
     set_clock("03-06T12:00")
     course.extend(bo, labs[0], at("03-07T12:00"))
     tab.reload()
-    expect shown_tokens(tab) == ["2 tokens left"] + revision
+    expect shown_tokens(tab) == ["2 tokens left", "Spent"] + revision
     expect not bo.open("work/{labs[0]}").is_visible("Late")
     expect shown_tokens(cy.open("progress")) == ["3 tokens left"]
   })
@@ -76,15 +76,16 @@ test "only the instructor gives extra tokens, once for each press and up to 20 i
     expect ida.send(giving) fails e and e.message.starts_with("They've been given tokens since")
 
     tab = course.open("students/{cy.id}")
+    expect tab.has_text(css("form label"), "Tokens to give")
     for (typed, reason) in [
       ("6", "they've had 15"), ("0", "Enter 1 to 20"), ("-1", "Enter 1 to 20"),
     ] {
-      tab.type("Extra tokens", typed)
+      tab.type("Tokens to give", typed)
       tab.click("Give tokens")
       expect tab.has_text(css(".field-error"), reason)
     }
 
-    tab.type("Extra tokens", "5")
+    tab.type("Tokens to give", "5")
     tab.click("Give tokens")
     expect cy.tokens_left() == 40
     course.set_allowance(none)

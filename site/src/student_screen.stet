@@ -60,8 +60,8 @@ view GiftForm(course_id: Text, student_id: Text, given: Int) {
   >
     <div>
       <label>
-        "Extra tokens"
-        <input name="count" inputmode="numeric" value="1" aria-label="Extra tokens"/>
+        "Tokens to give"
+        <input name="count" inputmode="numeric" value="1" aria-label="Tokens to give"/>
         <small>"A student can be given {max_tokens} in all, and they can't be taken back."</small>
       </label>
     </div>

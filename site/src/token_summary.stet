@@ -48,6 +48,7 @@ view Reach(budget: Budget, target: Bundle, bundles: List<Bundle>) {
 }
 
 view Spending(budget: Budget) {
+  <h3>"Spent"</h3>
   <ul class="list" aria-label="Tokens spent">
     for piece in budget.prospects {
       for receipt in piece.spent key receipt.number {
