@@ -5,6 +5,7 @@ import server/two_worlds
 import ../share/grades { lab }
 import ../share/scheme { usual_scheme }
 import ./account { joined, signed_in }
+import ./batches
 import ./budgets
 import ./classroom { at, Classroom, Learner, published_course, unpublished_course }
 import ./enrollment
@@ -144,6 +145,7 @@ fn pry(course_id: Text, student_id: Text, assignment_id: Str, outsiders: [TestCl
   change = Edit.of(Extension { due: none }, Extension { due: at("03-30T12:00") })
   for outsider in outsiders {
     expect outsider.send(Server.work.history(course_id, assignment_id, student_id)) fails _
+    expect outsider.send(Server.batches.waiting(course_id, assignment_id)) fails _
     expect outsider.send(Server.progress.standing(course_id, student_id)) fails _
     expect outsider.send(Server.budgets.one(course_id, student_id)) fails _
     expect outsider.send(Server.budgets.give(course_id, student_id, Seen.of(0), 1)) fails _

@@ -54,7 +54,14 @@ test "each screen that names a student to their instructor has their address, an
     }
 
     tab = course.open("marking")
-    of_the_class: List<Text> = ["marking", "students", "assignments", "grades", "settings"]
+    of_the_class: List<Text> = [
+      "marking",
+      "students",
+      "assignments",
+      "assignments/{pond}/waiting",
+      "grades",
+      "settings",
+    ]
     of_lee: List<Text> = [
       "students/{lee.id}",
       "marking/{pond}/{lee.id}/1",
@@ -82,6 +89,7 @@ test "a student isn't sent a namesake's address, even on the instructor's screen
     for section in [
       "work",
       "work/{pond}",
+      "assignments/{pond}/waiting",
       "marking",
       "marking/{pond}/{other.id}/1",
       "students",

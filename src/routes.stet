@@ -5,6 +5,7 @@ import server/verbs { Verbs }
 import ./account
 import ./account_mail
 import ./assignments
+import ./batches
 import ./budgets
 import ./courses
 import ./enrollment
@@ -31,6 +32,7 @@ pub fn config() -> http.Config {
 pub fn add(edit router: backend.Router) {
   account.add_routes(edit router)
   assignments.add_routes(edit router)
+  batches.add_routes(edit router)
   budgets.add_routes(edit router)
   courses.add_routes(edit router)
   enrollment.add_routes(edit router)

@@ -6,6 +6,7 @@ import site
 import ./layout { Layout }
 import ./account_screen
 import ./assignments_screen
+import ./batch_screen
 import ./grades_screen
 import ./home_screen
 import ./marking_screen

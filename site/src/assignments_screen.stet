@@ -81,7 +81,7 @@ view AssignmentRow(course_id: Text, scheme: Scheme, listed: ListedAssignment) {
       <strong>{@title}</strong>
       if listed.assignment.details.due is some(due) { <small>"Due {locale.date_time(due)}"</small> }
     </div>
-    <Tally listed={listed}/>
+    <Tally course_id={course_id} listed={listed}/>
     <button class="ghost icon" aria-label="Edit {@title}" on.click={@is_editing = true}>
       <Icon name={icons.pencil}/>
     </button>
@@ -108,16 +108,19 @@ view AssignmentRow(course_id: Text, scheme: Scheme, listed: ListedAssignment) {
   </li>
 }
 
-view Tally(listed: ListedAssignment) {
-  <span class="row wide-only">
+// A phone only has room for the count that's a link.
+view Tally(course_id: Text, listed: ListedAssignment) {
+  <span class="row" class.wide-only={listed.waiting == 0}>
     if listed.accepted > 0 {
-      <span class="badge success">"{listed.accepted} accepted"</span>
+      <span class="badge success wide-only">"{listed.accepted} accepted"</span>
     }
     if listed.waiting > 0 {
-      <span class="badge primary">"{listed.waiting} to mark"</span>
+      <a class="badge primary" href="/courses/{course_id}/assignments/{listed.assignment.id}/waiting">
+        "{listed.waiting} to mark"
+      </a>
     }
     if listed.returned > 0 {
-      <span class="badge warning">"{listed.returned} returned"</span>
+      <span class="badge warning wide-only">"{listed.returned} returned"</span>
     }
   </span>
 }

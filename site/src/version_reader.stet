@@ -46,18 +46,22 @@ pub view VersionReader(history: History, version: Version, on.select: Int) {
       } else {
         <p class="writing">{version.text}</p>
       }
-      <AttachmentLink history={history} version={version}/>
+      <AttachmentLink
+        course_id={history.course_id}
+        assignment_id={history.assignment.id}
+        student_id={history.student_id}
+        version={version}
+      />
     </div>
   </tabs.Panel>
 }
 
-view AttachmentLink(history: History, version: Version) {
+pub view AttachmentLink(course_id: Str, assignment_id: Str, student_id: Str, version: Version) {
   name = version.attachment_name else return
-  History { course_id, assignment, student_id, .. } = history
 
   <a
     class="attachment"
-    href="/attachments/{course_id}/{assignment.id}/{student_id}/{version.number}"
+    href="/attachments/{course_id}/{assignment_id}/{student_id}/{version.number}"
     target="_blank"
     rel="external"
   >

@@ -1,0 +1,1 @@
+li small { white-space: normal }
