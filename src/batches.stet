@@ -12,6 +12,9 @@ pub data Entry { piece: WaitingPiece, version: Version }
 
 pub data Batch { title: Text, entries: List<Entry> }
 
+// Names the version of a student's piece that a page has shown.
+pub data Shown { student_id: Text, number: Int }
+
 export query waiting(user: User, db: State, course_id: Text, assignment_id: Text) -> Batch {
   member = access.instructor(db, user, course_id).as_member()
   title = member.assignment(db, assignment_id).details.title

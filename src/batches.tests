@@ -1,6 +1,6 @@
 import calls { Seen }
 import test_tabs { browser_only, BrowserTab, css }
-import server/scenarios { wait }
+import server/scenarios { becomes_true, wait }
 import ./classroom { Classroom, ecology, Learner, set_clock }
 import ./handing_in
 import ./main { play }
@@ -73,6 +73,22 @@ test "a piece is shown as its newest version, and links to that version's markin
     tab.click("Accept")
     tab.back()
     expect tab.is_visible("Nothing is waiting") and authors(tab) == []
+  })
+}
+
+test "work that comes in while the page is open is announced, and only shown when that's asked for" {
+  play(() => {
+    (course, labs, _) = ecology()
+    students = handed_in_by(course, labs[0], ["Ann", "Bo", "Cy"])
+    tab = open_batch(course, labs[0])
+    students[0].hand_in(labs[0], "Toads.")
+    course.mark(students[1], labs[0], :returned)
+    _ = handed_in_by(course, labs[0], ["Di"])
+    expect becomes_true(15s, () => authors(tab) == ["Cy"])
+    expect tab.has_text(css(".alert"), "2 pieces have come in or been revised")
+    tab.click("Show the new work")
+    expect tab.texts(css(".writing")) == ["Notes by Cy.", "Toads.", "Notes by Di."]
+    expect not tab.is_visible(css(".alert"))
   })
 }
 

@@ -1,16 +1,24 @@
-// One assignment's waiting pieces, one under another.
+// One assignment's waiting pieces, one under another. Work that comes in meanwhile isn't shown
+// until the instructor asks, since it could land among the pieces that they've already read.
 import icons { Icon }
 import widgets/relative_time { RelativeTime }
-import ../../src/batches { Entry }
+import ../../src/batches { Entry, Shown }
 import ./course_layout { CourseLayout }
 import ./marking_screen { address_of }
 import ./version_reader { AttachmentLink }
+
+fn as_shown(entry: Entry) -> Shown {
+  Shown { student_id: entry.piece.student_id, number: entry.version.number }
+}
 
 view BatchScreen(
   course_id: Text,
   assignment_id: Text,
 ) at "/courses/{course_id}/assignments/{assignment_id}/waiting" in CourseLayout {
   live batch = await Server.batches.waiting(course_id, assignment_id)
+  var opened_with = Set.of(@batch.entries.map(as_shown))
+  live entries = @batch.entries.filter(it => @opened_with.has(as_shown(it)))
+  live unshown = @batch.entries.size - @entries.size
 
   <title>"{@batch.title}: waiting work"</title>
   <header>
@@ -26,8 +34,18 @@ view BatchScreen(
       <a href="/courses/{course_id}/assignments">"Back to the assignments"</a>
     </div>
   }
-  for entry in @batch.entries key entry.piece.student_id {
+  for entry in @entries key entry.piece.student_id {
     <EntryCard course_id={course_id} entry={entry}/>
+  }
+  if @unshown > 0 {
+    <div class="alert warning">
+      <p>
+        "{@unshown.with_noun("piece has", "pieces have")} come in or been revised since you opened this page. "
+        <button class="link" on.click={@opened_with = Set.of(@batch.entries.map(as_shown))}>
+          "Show the new work"
+        </button>
+      </p>
+    </div>
   }
 }
 
