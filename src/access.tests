@@ -5,7 +5,7 @@ import server/two_worlds
 import ../share/grades { lab }
 import ../share/scheme { usual_scheme }
 import ./account { joined, signed_in }
-import ./batches
+import ./batches { Shown }
 import ./budgets
 import ./classroom { at, Classroom, Learner, published_course, unpublished_course }
 import ./enrollment
@@ -143,9 +143,11 @@ fn class_with_outsiders() -> (Classroom, Learner, Text, List<TestClient>) {
 fn pry(course_id: Text, student_id: Text, assignment_id: Str, outsiders: [TestClient]) {
   reading = Reading { course_id, assignment_id, student_id, number: 1, verdict_count: 0 }
   change = Edit.of(Extension { due: none }, Extension { due: at("03-30T12:00") })
+  shown: List<Shown> = [Shown { student_id, number: 1 }]
   for outsider in outsiders {
     expect outsider.send(Server.work.history(course_id, assignment_id, student_id)) fails _
     expect outsider.send(Server.batches.waiting(course_id, assignment_id)) fails _
+    expect outsider.send(Server.batches.accept(course_id, assignment_id, shown, "")) fails _
     expect outsider.send(Server.progress.standing(course_id, student_id)) fails _
     expect outsider.send(Server.budgets.one(course_id, student_id)) fails _
     expect outsider.send(Server.budgets.give(course_id, student_id, Seen.of(0), 1)) fails _
@@ -186,6 +188,10 @@ fn set_up_users(name: Str) -> Customer {
     bytes: name.bytes,
   }
 
+  fern = course.post("Fern of {name}", lab)
+  leaver.hand_in(fern, "By {name}")
+  expect course.instructor.send(course.accepting_all(fern, "For {name}")) == 1
+
   for author in [copy leaver, copy student] {
     author.client.send(Server.handing_in.send(course.id, pond, Seen.of(0), 0, "By {name}", file))
     expect author.client.get("/attachments/{course.id}/{pond}/{author.id}/1").status() == 200
@@ -197,6 +203,10 @@ fn set_up_users(name: Str) -> Customer {
   course.extend(student, tide, at("03-25T12:00"))
   course.instructor.send(student.giving_tokens(1))
   course.delete(course.post("Spare of {name}", lab))
+  admin.send(Server.people.invite("guest-{name}", "guest-{name}@example.com", :student))
+  for guest in admin.send(Server.people.list()).filter(it => it.is_invited) {
+    admin.send(Server.people.withdraw(guest.id))
+  }
 
   Customer {
     people: [copy course.instructor, copy student.client],

@@ -10,6 +10,7 @@ import ../share/standing { Standing }
 import ../share/syllabus { Assignment, AssignmentDetails, CourseDetails }
 import ../share/tokens { TokenCount }
 import ./assignments
+import ./batches { Shown }
 import ./budgets
 import ./courses
 import ./enrollment
@@ -188,6 +189,13 @@ pub fn Classroom.mark(
   feedback: Str = "My feedback.",
 ) {
   @instructor.send(student.marking(assignment_id, outcome, feedback))
+}
+
+// The call that "Accept all" would make, on a page that's opened now.
+pub fn Classroom.accepting_all(self, assignment_id: Str, feedback: Str = "") -> ExportCall<Int> {
+  shown = @instructor.send(Server.batches.waiting(@id, assignment_id)).entries
+    .map(it => Shown { student_id: it.piece.student_id, number: it.version.number })
+  Server.batches.accept(@id, assignment_id, shown, feedback)
 }
 
 // Has the student hand in each of these, and the instructor accept it.

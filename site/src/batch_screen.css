@@ -1,4 +1,4 @@
-article { max-width: 48rem }
+article, form, .alert { max-width: 48rem }
 .byline { display: flex; align-items: start; justify-content: space-between; gap: 1rem }
 .byline > div { display: grid; gap: .15rem; min-width: 0; overflow-wrap: anywhere }
 .byline > a { flex: none }

@@ -1,7 +1,11 @@
 // One assignment's waiting pieces, one under another. Work that comes in meanwhile isn't shown
 // until the instructor asks, since it could land among the pieces that they've already read.
+import drafts
+import editing { Draft }
 import icons { Icon }
 import widgets/relative_time { RelativeTime }
+import widgets/toasts
+import ../../share/pieces { Feedback }
 import ../../src/batches { Entry, Shown }
 import ./course_layout { CourseLayout }
 import ./marking_screen { address_of }
@@ -17,7 +21,8 @@ view BatchScreen(
 ) at "/courses/{course_id}/assignments/{assignment_id}/waiting" in CourseLayout {
   live batch = await Server.batches.waiting(course_id, assignment_id)
   var opened_with = Set.of(@batch.entries.map(as_shown))
-  live entries = @batch.entries.filter(it => @opened_with.has(as_shown(it)))
+  var asked_for = Set.of(@batch.entries.map(as_shown))
+  live entries = @batch.entries.filter(it => @asked_for.has(as_shown(it)))
   live unshown = @batch.entries.size - @entries.size
 
   <title>"{@batch.title}: waiting work"</title>
@@ -35,21 +40,50 @@ view BatchScreen(
     </div>
   }
   for entry in @entries key entry.piece.student_id {
-    <EntryCard course_id={course_id} entry={entry}/>
+    <EntryCard course_id={course_id} entry={entry} is_new={not @opened_with.has(as_shown(entry))}/>
   }
   if @unshown > 0 {
     <div class="alert warning">
       <p>
         "{@unshown.with_noun("piece has", "pieces have")} come in or been revised since you opened this page. "
-        <button class="link" on.click={@opened_with = Set.of(@batch.entries.map(as_shown))}>
+        if not @entries.is_empty() { "“Accept all” only covers what's shown above. " }
+        <button class="link" on.click={@asked_for = Set.of(@batch.entries.map(as_shown))}>
           "Show the new work"
         </button>
       </p>
     </div>
   }
+  if not @entries.is_empty() {
+    <AcceptForm course_id={course_id} assignment_id={assignment_id} shown={@entries.map(as_shown)}/>
+  }
+  <drafts.UnsavedDrafts/>
 }
 
-view EntryCard(course_id: Text, entry: Entry) {
+view AcceptForm(course_id: Text, assignment_id: Text, shown: List<Shown>) {
+  var draft = Draft<Feedback>.blank()
+
+  <form
+    edits={edit @draft}
+    key={assignment_id}
+    on.submit={
+      count = await Server.batches.accept(course_id, assignment_id, shown, form)
+      form.reset()
+      toasts.show("{count.with_noun("piece was", "pieces were")} accepted.", kind: :success)
+    }
+  >
+    <div>
+      <label>
+        "Feedback"
+        <textarea aria-label="Feedback" value={edit @draft}></textarea>
+        <small>"This is optional, and goes to each student above."</small>
+      </label>
+    </div>
+    <drafts.Autosave name="feedback"/>
+    <div><button class="primary"><Icon name={icons.check}/>"Accept all"</button></div>
+  </form>
+}
+
+view EntryCard(course_id: Text, entry: Entry, is_new: Bool) {
   Entry { piece, version } = entry
 
   <article class="card stack">
@@ -61,6 +95,7 @@ view EntryCard(course_id: Text, entry: Entry) {
           "Version {version.number} · "
           <RelativeTime at={version.handed_in_at} is_past={true}/>
           if piece.is_late { " " <span class="badge warning">"Late"</span> }
+          if is_new { " " <span class="badge primary">"New"</span> }
         </small>
       </div>
       <a class="button small" href={address_of(course_id, piece)} aria-label="Mark alone: {piece.student}">"Mark alone"</a>
