@@ -1,4 +1,5 @@
 import calls { Seen }
+import tasks
 import test_tabs { browser_only, BrowserTab, css }
 import server/scenarios { becomes_true, wait }
 import ../share/grades { Letter }
@@ -248,6 +249,54 @@ test "a request that names a piece twice, or work that isn't there, accepts each
     expect course.instructor.send(Server.batches.accept(course.id, labs[1], shown, "")) == 0
     expect course.instructor.send(Server.batches.accept(course.id, labs[0], shown, "")) == 1
     expect verdict_counts(students, labs[0]) == [[1], [0]]
+  })
+}
+
+test "when two tabs' presses race a revision, each piece is accepted once, and never the revision" {
+  set_time_limit(2m)
+  play(() => {
+    (course, labs, _) = ecology()
+    students = handed_in_by(course, labs[0], ["Ann", "Bo"])
+    (accepting, revising) =
+      (course.accepting_all(labs[0]), students[1].handing_in(labs[0], "Toads."))
+    students_turn = each(0, 1, 2)
+    counts = simulate(only: [], () => tasks.map_index(3, turn => {
+      if turn != students_turn { return course.instructor.send(accepting) }
+      _ = students[1].client.post_call(revising)
+      0
+    }))
+
+    match counts.sum() {
+      1 => expect verdict_counts(students, labs[0]) == [[1], [0, 0]]
+      2 => expect verdict_counts(students, labs[0]) == [[1], [1]]
+      else => expect false
+    }
+  })
+}
+
+test "after the closing, one press on a phone accepts a class of 150" {
+  set_time_limit(5m)
+  play(() => {
+    (course, labs, _) = ecology()
+    for number in 1..=150 {
+      course.enroll("S{number}").hand_in(labs[0], "frog ".repeat(300))
+    }
+
+    set_clock("04-01T12:00")
+
+    // A month has passed, so Ida has to sign in again.
+    tab = signed_in("Ida").open_tab("/courses/{course.id}/assignments")
+    tab.resize(390, 800)
+    expect tab.is_visible("Closed")
+    tab.click("150 to mark")
+    expect authors(tab).size == 150
+    tab.click("Accept all")
+    expect tab.is_visible("150 pieces were accepted.")
+    tab.click("Students")
+    for page in 1..=6 {
+      if page > 1 { tab.click("Next page") }
+      expect tab.texts(css("tbody .seal.earned")) == List.filled(25, Text("C"))
+    }
   })
 }
 

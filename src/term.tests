@@ -7,6 +7,7 @@ import ../share/pieces { Outcome }
 import ../share/scheme { Scheme, scheme_of }
 import ../share/syllabus { AssignmentDetails, CourseDetails }
 import ./assignments
+import ./batches { Shown }
 import ./budgets
 import ./classroom { Classroom, Learner, published_course }
 import ./courses
@@ -15,6 +16,7 @@ import ./extensions { Extension }
 import ./handing_in
 import ./main { play }
 import ./marking
+import ./marking_order { WaitingPiece }
 import ./progress
 import ./roster
 import ./term_model { Counts, Grade, Listed, Model, Position, Rung, Who }
@@ -53,6 +55,8 @@ type Event =
   | hand_in_and_accept(Who, Position)
   | mark(Who, Position, Outcome)
   | mark_while_revising(Who, Position, Outcome)
+  | open_batch(Position)
+  | accept_all
   | aim(Who, Rung)
   | ease(Rung, Position)
   | harden(Rung, Position)
@@ -64,6 +68,9 @@ type Event =
   | give_tokens(Who, Int)
   | pass_days(Int)
 
+// An assignment's waiting work, as a page that never refreshes would show it.
+data OpenBatch { position: Position = 0, pieces: List<Listed> = [] }
+
 // A real course and its model, which take each step together.
 data Term {
   course: Classroom,
@@ -71,6 +78,7 @@ data Term {
   ids: List<Text>,
   model: Model,
   began: Moment,
+  batch: OpenBatch = OpenBatch {},
 }
 
 fn begin_term(ladder: Ladder) -> Term {
@@ -135,6 +143,8 @@ fn Term.act(edit self, event: Event) {
       @hand_in(who, position)
       @mark(who, position, version_read, outcome)
     }
+    :open_batch(position) => @open_batch(position)
+    :accept_all => @accept_all()
     :aim(who, rung) => {
       target = @model.grades[rung].letter
       reply = @students[who].client.post_call(Server.progress.choose_target(@course.id, target))
@@ -197,6 +207,22 @@ fn Term.mark(edit self, who: Who, position: Position, number: Int, outcome: Outc
   reading = Reading { course_id, assignment_id, student_id, number, verdict_count }
   @course.instructor.send(Server.verdicts.give(Seen.of(reading), outcome, "Noted."))
   @model.mark(who, position, number, outcome)
+}
+
+fn Term.open_batch(edit self, position: Position) {
+  entries = @course.instructor.send(Server.batches.waiting(@course.id, @ids[position])).entries
+  pieces = entries.map(it => @as_listed(it.piece))
+  expect pieces == @model.batch(position)
+  expect entries.map(it => it.version.text) == pieces.map(it => "Draft {it.version - 1}")
+  @batch = OpenBatch { position, pieces }
+}
+
+fn Term.accept_all(edit self) {
+  shown = @batch.pieces.map(it => Shown { student_id: @students[it.who].id, number: it.version })
+  had = @balances()
+  call = Server.batches.accept(@course.id, @ids[@batch.position], shown, "")
+  expect @course.instructor.send(call) == @model.accept_all(@batch.pieces)
+  expect @balances() == had
 }
 
 fn Term.set_closing(edit self, day: Int?) {
@@ -301,13 +327,17 @@ fn Term.check_lists(self) {
 }
 
 fn Term.marking_list(self) -> List<Listed> {
-  @course.instructor.send(Server.marking.list(@course.id)).map(piece => Listed {
+  @course.instructor.send(Server.marking.list(@course.id)).map(piece => @as_listed(piece))
+}
+
+fn Term.as_listed(self, piece: WaitingPiece) -> Listed {
+  Listed {
     who: @students.find_where(it => it.id == piece.student_id) else panic("they were enrolled"),
     position: @ids.find(piece.assignment_id) else panic("it was posted"),
     version: piece.number,
     effect: piece.effect,
     is_late: piece.is_late,
-  })
+  }
 }
 
 // Most events are about work, or few terms would get as far as a grade.
@@ -315,7 +345,7 @@ fn random_event(edit rng: random.Rng) -> Event {
   (who, position, rung) = (rng.below(3), rng.below(5), rng.below(3))
   outcome = Outcome.all[rng.below(2)]
   days: Int? = [none, some(-1), some(0), some(6), some(7), some(7), some(9)][rng.below(7)]
-  match rng.below(30) {
+  match rng.below(36) {
     0..=6 => :hand_in(who, position)
     7..=9 => :hand_in_and_accept(who, position)
     10..=12 => :mark(who, position, outcome)
@@ -326,6 +356,8 @@ fn random_event(edit rng: random.Rng) -> Event {
     20..=21 => :set_removed(who, rng.below(2) == 0)
     22..=24 => :set_closing(days)
     25..=27 => :set_due(position, days)
+    28..=30 => :open_batch(position)
+    31..=33 => :accept_all
     else => :pass_days([1, 8][rng.below(2)])
   }
 }
@@ -337,7 +369,7 @@ test "a class's term follows a plain model, and lasts through a restart" (
   set_time_limit(5m)
   play(() => {
     var term = begin_term(ladder), rng = random.new(seed)
-    for _ in 0..50 { term.run([random_event(edit rng)]) }
+    for _ in 0..60 { term.run([random_event(edit rng)]) }
     kill()
     start([])
     term.check_students()
@@ -415,5 +447,20 @@ test "a verdict and a revision are each saved once, even if the server crashes o
     instructor.send(returning)
     student.send(revising)
     expect ann.history(pond).versions.map(it => it.verdicts.size) == [1, 0]
+  })
+}
+
+test "a batch is accepted whole or not at all, and once, even if the server crashes or its disk fails" {
+  set_time_limit(5m)
+  play(() => {
+    course = published_course()
+    (students, pond) = (["Ann", "Bo"].map(name => course.enroll(name)), course.post("Pond", lab))
+    for student in students { student.hand_in(pond) }
+    accepting = course.accepting_all(pond)
+    instructor = course.instructor.with_header("idempotency-key", "the-batch")
+    _ = simulate(() => instructor.post_call(accepting))
+    expect students[0].history(pond).status == students[1].history(pond).status
+    expect instructor.send(accepting) == 2
+    expect students.map(it => it.history(pond).versions[0].verdicts.size) == [1, 1]
   })
 }

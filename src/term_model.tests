@@ -198,6 +198,25 @@ pub fn Model.mark(edit self, who: Who, position: Position, version: Int, outcome
   }
 }
 
+// One assignment's part of the marking list.
+pub fn Model.batch(self, position: Position) -> List<Listed> {
+  @marking_list().filter(it => it.position == position)
+}
+
+// Marks them one at a time, and returns how many that was.
+pub fn Model.accept_all(edit self, shown: [Listed]) -> Int {
+  var count = 0
+  for piece in shown {
+    student = copy @students[piece.who]
+    work = student.work[piece.position]
+    if student.is_removed or work.status is not :waiting or work.versions > piece.version { continue }
+    @mark(piece.who, piece.position, piece.version, :accepted)
+    count += 1
+  }
+
+  count
+}
+
 pub fn Model.earned(self, student: Student) -> Letter? {
   @grades.first_where(grade => student.counts([:accepted]).covers(grade.needs))?.letter
 }
