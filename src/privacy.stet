@@ -17,12 +17,14 @@ import ./access
 import ./access { Member, Portfolio }
 import ./account
 import ./assignments
+import ./batches { Shown }
 import ./budgets
 import ./courses { NewCourse }
 import ./enrollment { Joining, NewCode }
 import ./extensions { Extension }
 import ./handing_in { HandIn }
 import ./marking
+import ./marking_order { WaitingPiece }
 import ./progress
 import ./roster
 import ./schemes
@@ -253,4 +255,11 @@ pub fn marking_list_tells_nothing(worlds: Worlds, course_id: Text) -> ProofOnly<
 
   proof marking_lists_agree(worlds.one, worlds.other, worlds.user, course_id)
   worlds.answer_alike((user, db) => marking.list(user, db, course_id))
+}
+
+pub fn batch_tells_nothing(worlds: Worlds, course_id: Text, id: Text) -> ProofOnly<Bool> {
+  claim result
+
+  proof batches_agree(worlds.one, worlds.other, worlds.user, course_id, id)
+  worlds.answer_alike((user, db) => batches.waiting(user, db, course_id, id))
 }

@@ -353,6 +353,74 @@ proof fn marking_lists_agree(a: State, b: State, user: User, course_id: Text) {
   }
 }
 
+proof fn entries_agree(a: State, b: State, member: Member, piece: WaitingPiece) {
+  require same_public_rows(a, b) and same_class(a, b, member.course_id)
+  claim if batches.entry_for(a, member, piece) returns x {
+    if batches.entry_for(b, member, piece) returns y { identical(x, y) }
+  }
+
+  if access.portfolio(a, member, piece.student_id) returns portfolio {
+    versions_agree(a, b, portfolio, piece.assignment_id, piece.number)
+  }
+}
+
+proof fn all_entries_agree(a: State, b: State, member: Member, pieces: [WaitingPiece]) {
+  require same_public_rows(a, b) and same_class(a, b, member.course_id)
+  claim if batches.entries_for(a, member, pieces) returns x {
+    if batches.entries_for(b, member, pieces) returns y { identical(x, y) }
+  }
+
+  prove every it in pieces {
+    if batches.entry_for(a, member, it) returns x {
+      if batches.entry_for(b, member, it) returns y { identical(x, y) }
+    }
+  } by {
+    entries_agree(a, b, member, it)
+  }
+}
+
+proof fn batches_agree(a: State, b: State, user: User, course_id: Text, id: Text) {
+  require look_alike(a, b, user.id)
+  claim if batches.waiting(user, a, course_id, id) returns x {
+    if batches.waiting(user, b, course_id, id) returns y { identical(x, y) }
+  }
+
+  marking_lists_agree(a, b, user, course_id)
+  if access.instructor(a, user, course_id) returns instructor {
+    if marking.list(user, a, course_id) returns all {
+      all_entries_agree(a, b, instructor.as_member(), all.filter(it => it.assignment_id == id))
+    }
+  }
+}
+
+proof fn pieces_to_accept_agree(
+  a: State,
+  b: State,
+  instructor: access.Instructor,
+  id: Text,
+  shown: [Shown],
+) {
+  require same_public_rows(a, b) and same_class(a, b, instructor.course_id)
+  claim if batches.still_waiting(a, instructor, id, shown) returns x {
+    if batches.still_waiting(b, instructor, id, shown) returns y { identical(x, y) }
+  }
+
+  classes_agree(a, b, instructor)
+  prove every student_id: Text {
+    piece = (instructor.course_id, id, student_id)
+    a.saved_status(piece) == b.saved_status(piece)
+      and a.version_count(piece) == b.version_count(piece)
+  } by {
+    statuses_agree(a, b, instructor.course_id, student_id)
+  }
+
+  if instructor.current_portfolios(a) returns portfolios {
+    prove if batches.waiting_versions(a, portfolios, id) returns x {
+      if batches.waiting_versions(b, portfolios, id) returns y { identical(x, y) }
+    }
+  }
+}
+
 proof fn same_version_keeps_worlds_alike(before: Worlds, a: State, b: State, key: VersionKey) {
   require a.has_only_added_version(before.one, key) and b.has_only_added_version(before.other, key)
   require identical(a.versions.row(key), b.versions.row(key))
@@ -370,6 +438,28 @@ proof fn same_version_keeps_worlds_alike(before: Worlds, a: State, b: State, key
 proof fn same_verdict_keeps_worlds_alike(before: Worlds, a: State, b: State, key: VerdictKey) {
   require a.has_only_added_verdict(before.one, key) and b.has_only_added_verdict(before.other, key)
   require identical(a.verdicts.row(key), b.verdicts.row(key))
+  claim look_alike(a, b, before.user.id)
+
+  prove every course_id: Text {
+    every student_id: Text {
+      if same_portfolio(before.one, before.other, course_id, student_id) {
+        same_portfolio(a, b, course_id, student_id)
+      }
+    }
+  }
+}
+
+proof fn same_batch_keeps_worlds_alike(
+  before: Worlds,
+  a: State,
+  b: State,
+  course: Text,
+  id: Text,
+  pieces: [Shown],
+  given: Verdict,
+) {
+  require batches.has_only_marked(a, before.one, course, id, pieces, given)
+  require batches.has_only_marked(b, before.other, course, id, pieces, given)
   claim look_alike(a, b, before.user.id)
 
   prove every course_id: Text {

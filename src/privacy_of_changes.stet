@@ -128,6 +128,42 @@ pub fn marking_tells_nothing(
   proof_only(end_alike(one, other, user))
 }
 
+pub fn accepting_a_batch_tells_nothing(
+  worlds: Worlds,
+  tx: Tx,
+  course_id: Text,
+  id: Text,
+  shown: List<Shown>,
+  feedback: Feedback,
+) -> ProofOnly<Bool> fails nothing {
+  claim result
+
+  user = worlds.user
+  one = dry_run(
+    copy worlds.one,
+    copy tx,
+    (db, own_tx) => batches.accept(user, edit db, edit own_tx, course_id, id, shown, feedback),
+  )
+  other = dry_run(
+    copy worlds.other,
+    copy tx,
+    (db, own_tx) => batches.accept(user, edit db, edit own_tx, course_id, id, shown, feedback),
+  )
+  proof {
+    if access.instructor(worlds.one, user, course_id) returns instructor {
+      pieces_to_accept_agree(worlds.one, worlds.other, instructor, id, shown)
+      if one.reply is :answer(_)
+          and batches.still_waiting(worlds.one, instructor, id, shown) returns pieces {
+        given = Verdict { outcome: :accepted, feedback, given_at: tx.now }
+        same_batch_keeps_worlds_alike(worlds, one.db, other.db, course_id, id, pieces, given)
+      }
+    }
+  }
+
+  prove identical(one.reply, other.reply)
+  proof_only(end_alike(one, other, user))
+}
+
 pub fn extending_tells_nothing(
   worlds: Worlds,
   tx: Tx,

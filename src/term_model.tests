@@ -209,7 +209,10 @@ pub fn Model.accept_all(edit self, shown: [Listed]) -> Int {
   for piece in shown {
     student = copy @students[piece.who]
     work = student.work[piece.position]
-    if student.is_removed or work.status is not :waiting or work.versions > piece.version { continue }
+    if student.is_removed or work.status is not :waiting or work.versions > piece.version {
+      continue
+    }
+
     @mark(piece.who, piece.position, piece.version, :accepted)
     count += 1
   }

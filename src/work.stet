@@ -21,7 +21,7 @@ pub data Version {
 }
 
 // A verdict names a version by its number, so what's shown under a number has to be that version.
-spec fn Version.is_as_saved(self, db: State, key: VersionKey) -> Bool {
+pub spec fn Version.is_as_saved(self, db: State, key: VersionKey) -> Bool {
   verdicts_are = @verdicts.size == db.verdict_count(key) and every i, shown in @verdicts {
     unsealed(db.verdicts.row((key.0, key.1, key.2, key.3, i + 1))) is some(given)
       and (shown.outcome, shown.feedback, shown.given_at)

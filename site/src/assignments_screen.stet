@@ -115,7 +115,10 @@ view Tally(course_id: Text, listed: ListedAssignment) {
       <span class="badge success wide-only">"{listed.accepted} accepted"</span>
     }
     if listed.waiting > 0 {
-      <a class="badge primary" href="/courses/{course_id}/assignments/{listed.assignment.id}/waiting">
+      <a
+        class="badge primary"
+        href="/courses/{course_id}/assignments/{listed.assignment.id}/waiting"
+      >
         "{listed.waiting} to mark"
       </a>
     }

@@ -98,7 +98,13 @@ view EntryCard(course_id: Text, entry: Entry, is_new: Bool) {
           if is_new { " " <span class="badge primary">"New"</span> }
         </small>
       </div>
-      <a class="button small" href={address_of(course_id, piece)} aria-label="Mark alone: {piece.student}">"Mark alone"</a>
+      <a
+        class="button small"
+        href={address_of(course_id, piece)}
+        aria-label="Mark alone: {piece.student}"
+      >
+        "Mark alone"
+      </a>
     </div>
     if not version.text.is_blank() { <p class="writing">{version.text}</p> }
     <AttachmentLink
