@@ -222,6 +222,22 @@ test "a revision or a piece that the page hasn't shown stays unmarked, whenever 
   })
 }
 
+test "going back to the page doesn't slip in a revision, and following its link afresh shows all" {
+  play(() => {
+    (course, labs, _) = ecology()
+    students = handed_in_by(course, labs[0], ["Ann", "Bo", "Cy"])
+    tab = open_batch(course, labs[0])
+    tab.click("Mark alone: Cy")
+    students[0].hand_in(labs[0], "Toads.")
+    wait(15s)
+    tab.back()
+    expect authors(tab) == ["Bo", "Cy"] and tab.is_visible("Show the new work")
+    tab.click("Assignments")
+    tab.click("3 to mark")
+    expect authors(tab) == ["Bo", "Cy", "Ann"] and not tab.is_visible("Show the new work")
+  })
+}
+
 test "a stale press leaves alone those who were marked or removed since, and accepts the rest" {
   play(() => {
     (course, labs, _) = ecology()

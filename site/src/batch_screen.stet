@@ -3,6 +3,7 @@
 import drafts
 import editing { Draft }
 import icons { Icon }
+import router
 import widgets/relative_time { RelativeTime }
 import widgets/toasts
 import ../../share/pieces { Feedback }
@@ -15,15 +16,28 @@ fn as_shown(entry: Entry) -> Shown {
   Shown { student_id: entry.piece.student_id, number: entry.version.number }
 }
 
+// By assignment. Back returns someone to the middle of the page, so it brings no new work either.
+var last_shown = Map<Text, Set<Shown>>()
+
 view BatchScreen(
   course_id: Text,
   assignment_id: Text,
 ) at "/courses/{course_id}/assignments/{assignment_id}/waiting" in CourseLayout {
   live batch = await Server.batches.waiting(course_id, assignment_id)
-  var opened_with = Set.of(@batch.entries.map(as_shown))
-  var asked_for = Set.of(@batch.entries.map(as_shown))
+  var opened_with = if router.arrival is :back_forward and @last_shown.get(assignment_id) is some(earlier) {
+    earlier
+  } else {
+    Set.of(@batch.entries.map(as_shown))
+  }
+  var asked_for = @opened_with
   live entries = @batch.entries.filter(it => @asked_for.has(as_shown(it)))
   live unshown = @batch.entries.size - @entries.size
+
+  task remember {
+    restart on @asked_for
+
+    @last_shown[assignment_id] = @asked_for
+  }
 
   <title>"{@batch.title}: waiting work"</title>
   <header>
