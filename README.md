@@ -1,6 +1,6 @@
 # Choose Your Grade
 
-A course tracker where each letter grade is a published bundle of accepted work, such as four labs and two essays. Students pick a target, hand in their writing, and see exactly what's still needed. The instructor accepts each piece or returns it for revision, starting with those that would complete a bundle. There are no points. A course can ration late work and revisions with tokens, and any student can be given an extension. NOTES.md has the rules.
+A course tracker where each letter grade is a published bundle of accepted work, such as four labs and two essays. Students pick a target, hand in their writing, and see exactly what's still needed. The instructor accepts each piece or returns it for revision, starting with those that would complete a bundle, or accepts an assignment's waiting pieces in one go. There are no points. A course can ration late work and revisions with tokens, and any student can be given an extension. NOTES.md has the rules.
 
 ## Starting it
 
@@ -45,6 +45,12 @@ That needs Node 22.15 or later, and prints any mail instead of sending it.
 - A piece is labeled late exactly when its first version came after its student's due date.
 - The groups come in order, and each has its oldest piece first.
 
+**Accepting in one go** (src/batches.stet)
+- An assignment's page is sent just that assignment's part of the marking list, in the same order, and each piece has the saved text and file name of the version that it names.
+- "Accept all" accepts exactly the versions that its page names and that are still waiting, from students who are still in the course. Every other piece stands as it did, so a newer revision stays unmarked.
+- Each gets one verdict with the feedback, saved just as a single acceptance is. Nothing else is saved, and the number that's sent back is how many verdicts that was. That this leaves everyone's tokens as they were is only tested.
+- The course's instructor can get the page and accept from it, even after the closing, and nobody else can. It would panic, and save nothing, if a waiting piece couldn't be accepted alone. That this doesn't happen is only tested.
+
 **Joining and leaving** (src/enrollment.stet and src/access.stet)
 - A code never enrolls someone in any course but the one that has it, and enrolls nobody new from the closing time on.
 - Each code is put to its account's limit on wrong ones, and enrolls nobody unless that lets it through. The counting, of 10 in any hour, is only tested.
@@ -64,21 +70,21 @@ That needs Node 22.15 or later, and prints any mail instead of sending it.
 
 **Privacy** (src/privacy.stet and src/privacy_of_changes.stet)
 - A student's target, versions, verdicts, tokens and extensions make no difference to any answer or refusal that's for anyone but them and their instructor. That covers every query on a course, finding an attachment, and every mutation on a course.
-- Choosing a target, handing in, marking, and giving tokens or an extension each change one private row, and no other.
+- Choosing a target, handing in, marking a piece, and giving tokens or an extension each change one private row, and no other. "Accept all" adds one for each piece.
 
 ### Where the proofs stop
 
-- **At the page.** Everything on it is only tested, including that it sends the number of the version and the cost that it shows, and that a plan has cheaper assignments first. So are each assignment's tallies, the names and titles in the lists, and putting what's missing into words.
+- **At the page.** Everything on it is only tested, including that it sends the number of the version and the cost that it shows, that "Accept all" names only the versions on its page, and that a plan has cheaper assignments first. So are each assignment's tallies, the names and titles in the lists, and putting what's missing into words.
 - **At a few helpers** that the claims share with the code, which are only tested: the order of the letters, how join codes are compared, a student's balance, what a piece would cost at best, and, in the lists and the rules on every change, who teaches or attends a course. So is the rest of the check that a scheme makes sense, such as that no letter comes twice.
 - **At a grade's counts, names and assignments.** Nothing stops an instructor from making a grade harder to reach in other ways: by never posting enough for it, by rewriting instructions, by replacing an assignment that has no work with one that's overdue, or by closing the course early with 7 days' notice.
-- **At the exports that the privacy proofs name.** A script fails if they leave out an export on a course. Those for accounts are only tested, in src/access.tests, and so is keeping a course's code, its list of students and their addresses from others. So is whatever the library does around an export, such as making ids, and storing and sending files. Nothing checks what timing gives away, including when a page is told to refresh. And a student can still draw conclusions from what their instructor does, such as that nobody had started an assignment that's deleted.
+- **At the exports that the privacy proofs name.** A script fails if they leave out an export on a course. Those for accounts are only tested, in src/access.tests, and so is keeping a course's code, its list of students and their addresses from others. So is whatever the library does around an export, such as making ids, and storing and sending files. Nothing checks what timing gives away, including when a page is told to refresh, or what the size of an instructor's compressed reply would tell a student who can watch the network. And a student can still draw conclusions from what their instructor does, such as that nobody had started an assignment that's deleted.
 - **At rows that the first release saved.** It kept targets in the enrollments. The move to private rows is proved to run before any request is served, but that it moves them all is only tested. The numbering of older versions and verdicts is checked as a new release starts.
 
 ### What's tested
 
-`stet test --scripts` covers those, and that other fair requests succeed. It also tries stale screens, lost replies, races, crashes, and the ways to lose a draft. Two tests of the layout on a phone only run with `stet test --browser`.
+`stet test --scripts` covers those, and that other fair requests succeed. It also tries stale screens, lost replies, races, crashes, and the ways to lose a draft. Three tests of the layout on a phone only run with `stet test --browser`.
 
-src/term.tests runs random terms beside a plain model. Three students hand in work and choose targets, while their instructor marks, corrects, changes the grades, removes students, and moves the closing time and the due dates as days pass. Other terms add tokens, gifts and extensions, where the model keeps a running balance and tries every choice of assignments for each grade. Two of its three schemes have bundles that don't include the ones below. After each step it compares what was refused, each grade, what's missing, the tallies, the tokens, what's in reach and the whole marking list. src/wrong_codes.tests checks random runs of join codes against a plain count, and sends 50 at once.
+src/term.tests runs random terms beside a plain model. Three students hand in work and choose targets, while their instructor marks, corrects, accepts all from pages that have gone stale, changes the grades, removes students, and moves the closing time and the due dates as days pass. Other terms add tokens, gifts and extensions, where the model keeps a running balance and tries every choice of assignments for each grade. Two of its three schemes have bundles that don't include the ones below. After each step it compares what was refused, each grade, what's missing, the tallies, the tokens, what's in reach and the whole marking list. src/wrong_codes.tests checks random runs of join codes against a plain count, and sends 50 at once.
 
 ## The code
 
@@ -89,6 +95,7 @@ src/term.tests runs random terms beside a plain model. Three students hand in wo
 The page uses Stet's look, data table, diff view, tabs, menus, dialogs and toasts. It leaves out these parts:
 - `uploads`' queue, which sends each file as it's chosen. A version's text and file have to be saved together, so the form has a file field.
 - The data table's `grid`, for the grades. Its edits apply cell by cell, where a scheme is one form that's checked and published whole.
+- The data table, for an assignment's waiting pieces. They're writing to read through in a fixed order, with no columns to sort or filter.
 - `sortable`, since every list's order follows from letters, dates or the marking rule.
 - `panes`, since an essay should scroll with the page, with its verdict below it on a phone.
 
