@@ -10,7 +10,7 @@ import ./state { State, unsealed }
 
 // The piece is waiting, and is shown as its newest version, with the effect that it would have on
 // the student's saved standing. It's late if its first version came after their own due date.
-pub spec fn is_right(piece: WaitingPiece, db: State, course_id: Text) -> Bool {
+spec fn is_right(piece: WaitingPiece, db: State, course_id: Text) -> Bool {
   opaque
 
   key = (course_id, piece.assignment_id, piece.student_id)

@@ -24,11 +24,13 @@ view BatchScreen(
   assignment_id: Text,
 ) at "/courses/{course_id}/assignments/{assignment_id}/waiting" in CourseLayout {
   live batch = await Server.batches.waiting(course_id, assignment_id)
-  var opened_with = if router.arrival is :back_forward and @last_shown.get(assignment_id) is some(earlier) {
+  var opened_with = if router.arrival is :back_forward
+      and @last_shown.get(assignment_id) is some(earlier) {
     earlier
   } else {
     Set.of(@batch.entries.map(as_shown))
   }
+
   var asked_for = @opened_with
   live entries = @batch.entries.filter(it => @asked_for.has(as_shown(it)))
   live unshown = @batch.entries.size - @entries.size
