@@ -14,46 +14,48 @@ That needs Node 22.15 or later, and prints any mail instead of sending it.
 
 ## What's proved, and what's only tested
 
-`stet prove` proves what's listed here, for calls that don't panic. It takes Stet's store and sign-in on trust.
+`stet prove` proves what's listed here, for calls that don't panic. It takes Stet's store and sign-in on trust. The proofs end at what the server sends and saves, and "Where the proofs stop" has the gaps that several rules share.
+
+A *piece* is one student's work on one assignment, and each hand-in adds a *version* to it. A *verdict* accepts or returns one version. A student's *standing* is their target and the status of each of their pieces.
 
 **Grades** (share/, src/progress.stet and src/roster.stet)
 - A grade is the highest bundle whose every count is met by accepted pieces. Extra work of another kind never makes up for a shortfall.
 - What's missing from a bundle is exactly each kind's shortfall.
 - Publishing saves the grades and counts that were entered. It never gives two kinds of work the same name, unless the course had such a pair already.
-- The standing that's sent has the saved grades and target, and each of the course's assignments exactly once, with its saved kind and status and the student's own due date. A student in the course and their instructor can get it, and nobody else can.
+- A standing has the published grades, the student's target, and each assignment once, with its kind, its status and the student's own due date. A student in the course and their instructor can get it, and nobody else can.
 - The roster has each student once, with the grade, target, counts and missing work of that standing.
 - The address in a standing or a roster's row is that student's own.
 
 **Verdicts** (src/history.stet, src/verdicts.stet and src/handing_in.stet)
 - A piece is accepted exactly when the last verdict on its newest version accepts it. So accepting the newest version counts until it's corrected, and never after.
 - A new version is saved with the text and file that were sent and the time that it came, and starts unmarked. A verdict is saved on the version that's named, and one on an older version leaves the piece as it was.
-- A piece is sent with all of its versions in order, each under its own number with its saved text, time and verdicts. A version's address finds its own file.
+- A piece is sent with all of its versions in order, each under its own number with its saved text, time and verdicts. A version's link never leads to another's file.
 - An instructor's verdict isn't refused if they've seen the earlier ones and explain a return.
 - A version is refused from the closing time on, from a removed student, and from a page that hasn't seen the newest version. Otherwise a student's new text is taken, unless the piece is accepted or full, or it costs more than they have or were shown.
 
 **Tokens and extensions** (share/tokens.stet, share/budget.stet, src/balances.stet, src/budgets.stet and src/extensions.stet)
 - A version is saved at the price that NOTES.md gives, and that's the price that its form is sent. Without tokens it's free.
-- A hand-in takes just that price from its student's tokens. That's never more than the cost that their page says it showed, and never takes them below zero.
-- A token for lateness counts as spent exactly while its version is late, and one for a revision always does. That the balance is the allowance and the gifts less those is only tested.
+- A hand-in takes just that price from its student's tokens. That's never more than the cost that their form sent with it, and never takes them below zero.
+- A token for lateness is spent exactly while its version is late, and one for a revision always is. That's proved of one version and one date. Adding up a student's balance is only tested, and so is that an extension gives a token back.
 - A gift adds just the number that was entered, and an extension is saved as it was entered. A student's due date is the later of the class's and their extension.
-- For each kind of work, no cheaper choice of pieces meets a grade's count, and the highest grade in reach is the highest that they can afford. Adding up the kinds, deciding which pieces can still take a version, and the roster's tokens and flags are only tested.
-- A student in the course and their instructor can get that student's tokens, and nobody else can.
+- What a grade would cost in one kind of work is the fewest tokens that meet its count. Whether a student can afford the whole grade is only tested, as is finding which pieces can still take a version. Of the grades that are found to be in reach, the highest is the one that's named.
+- A student in the course and their instructor can get that student's tokens, and nobody else can. That they're sent the right balance and list of what was spent is only tested, as are the roster's tokens and flags.
 
 **The marking list** (src/marking.stet and src/marking_order.stet)
 - It has each waiting piece of each student who is still in the course, once, as its newest version and with its author's address, and nothing else. Only the instructor can get it.
-- Each piece is in the right one of the three groups, and shows the highest letter that puts it there.
+- First come the pieces that would complete a bundle, then those that would along with their student's other waiting work, and then the rest. Each group has its oldest piece first.
+- A piece in the first two groups shows the highest letter that puts it there.
 - A piece is labeled late exactly when its first version came after its student's due date.
-- The groups come in order, and each has its oldest piece first.
 
 **Accepting in one go** (src/batches.stet)
 - An assignment's page is sent just that assignment's part of the marking list, in the same order, and each piece has the saved text and file name of the version that it names.
-- "Accept all" accepts exactly the versions that its page names and that are still waiting, from students who are still in the course. Every other piece stands as it did, so a newer revision stays unmarked.
+- "Accept all" accepts exactly the versions that its page names and that are still waiting, from students who are still in the course. Every other piece stands as it did. Which versions the page names is only tested, and nothing proves that the instructor has seen them.
 - Each gets one verdict with the feedback, saved just as a single acceptance is. Nothing else is saved, and the number that's sent back is how many verdicts that was. That this leaves everyone's tokens as they were is only tested.
 - The course's instructor can get the page and accept from it, even after the closing, and nobody else can. It would panic, and save nothing, if a waiting piece couldn't be accepted alone. That this doesn't happen is only tested.
 
 **Joining and leaving** (src/enrollment.stet and src/access.stet)
 - A code never enrolls someone in any course but the one that has it, and enrolls nobody new from the closing time on.
-- Each code is put to its account's limit on wrong ones, and enrolls nobody unless that lets it through. The counting, of 10 in any hour, is only tested.
+- A code enrolls nobody unless the limit on wrong codes lets their account through. That each wrong code is counted, and that the limit is 10 in any hour, are only tested.
 - Removing a student or letting them back in does that, and to nobody else. A course opens for just its instructor and the students who haven't been removed.
 
 **Every change** (src/rules.stet, which also checks these on every save)
@@ -66,18 +68,20 @@ That needs Node 22.15 or later, and prints any mail instead of sending it.
 - Once a course or an assignment has work, its closing time or due date is only brought forward, or set where there was none, to a time at least 168 hours off. Once a course with tokens has work, that goes for all of its due dates. That other changes of date are taken is only tested.
 - No change to an assignment or an extension makes a piece late that was on time, or spends again a token that came back, for any student on the roster, removed or not.
 - Only the instructor gives an extension or extra tokens, and neither is taken away. An extension is only brought forward to a time at least 168 hours off.
-- Once there's work, tokens aren't lowered or turned on. Each version is saved at its price, and only if its student has that many. That these rules together let nothing but their own hand-in lower a student's tokens is only tested.
+- Once there's work, tokens aren't lowered or turned on. Each version is saved at its price, and only if its student has that many. It's only tested that nothing but a student's own hand-in lowers their tokens.
 
 **Privacy** (src/privacy.stet and src/privacy_of_changes.stet)
-- A student's target, versions, verdicts, tokens and extensions make no difference to any answer or refusal that's for anyone but them and their instructor. That covers every query on a course, finding an attachment, and every mutation on a course.
+- A student's target, versions, verdicts, tokens and extensions make no difference to any answer or refusal that's for anyone but them and their instructor. That covers every request that reads or changes a course, and finding an attached file.
 - Choosing a target, handing in, marking a piece, and giving tokens or an extension each change one private row, and no other. "Accept all" adds one for each piece.
 
 ### Where the proofs stop
 
-- **At the page.** Everything on it is only tested, including that it sends the number of the version and the cost that it shows, that "Accept all" names only the versions on its page, and that a plan has cheaper assignments first. So are each assignment's tallies, the names and titles in the lists, and putting what's missing into words.
-- **At a few helpers** that the claims share with the code, which are only tested: the order of the letters, how join codes are compared, a student's balance, what a piece would cost at best, and, in the lists and the rules on every change, who teaches or attends a course. So is the rest of the check that a scheme makes sense, such as that no letter comes twice.
-- **At a grade's counts, names and assignments.** Nothing stops an instructor from making a grade harder to reach in other ways: by never posting enough for it, by rewriting instructions, by replacing an assignment that has no work with one that's overdue, or by closing the course early with 7 days' notice.
-- **At the exports that the privacy proofs name.** A script fails if they leave out an export on a course. Those for accounts are only tested, in src/access.tests, and so is keeping a course's code, its list of students and their addresses from others. So is whatever the library does around an export, such as making ids, and storing and sending files. Nothing checks what timing gives away, including when a page is told to refresh, or what the size of an instructor's compressed reply would tell a student who can watch the network. And a student can still draw conclusions from what their instructor does, such as that nobody had started an assignment that's deleted.
+- **At the page.** Everything on it is only tested, including that it sends the number of the version and the cost that it shows, that a plan has cheaper assignments first, and the download of grades. So are each assignment's tallies, the names and titles in the lists, and putting what's missing into words.
+- **At the step before a hand-in is saved.** Passing on its text, file and cost just as they came is only tested.
+- **At a few helpers** that the claims share with the code, which are only tested: the order of the letters, reading a count from the grades that were entered, how join codes are compared, a student's balance, and what a piece would cost at best. In the lists and the rules on every change, so is who teaches or attends a course. So are the other checks on grades before they're published, such as that no letter comes twice.
+- **At a grade's counts, names and assignments.** Nothing stops an instructor from making a grade harder to reach in other ways: by never posting enough for it, by rewriting instructions, by replacing an assignment that has no work with one that's overdue, which also drops its extensions, or by closing the course early with 7 days' notice.
+- **At the requests that the privacy proofs name.** A script fails if they leave out a request about a course. Those about accounts are only tested, in src/access.tests, and so is keeping a course's code, its list of students and their addresses from others. So is whatever Stet's library does around a request, such as making ids, and storing and sending files.
+- **At what can be learned indirectly.** Nothing checks what timing gives away, including when a page is told to refresh, or what the size of an instructor's compressed reply would tell a student who can watch the network. And a student can still draw conclusions from what their instructor does, such as that nobody had started an assignment that's deleted.
 - **At rows that the first release saved.** It kept targets in the enrollments. The move to private rows is proved to run before any request is served, but that it moves them all is only tested. The numbering of older versions and verdicts is checked as a new release starts.
 
 ### What's tested
