@@ -1,0 +1,170 @@
+// An instructor uses an assignment's waiting page at random, while the work on it comes and goes.
+// After each step, the page has to be what a plain list says.
+import random
+import test_tabs { BrowserTab, css }
+import server/scenarios { wait }
+import ./classroom { Classroom, ecology, Learner }
+import ./main { play }
+import ./marking
+import ./waiting_page { elsewhere, five_students, follow_link, hand_in_by_turns, writing }
+
+with scenarios, test_tabs
+
+type Who = Int where 0 <= it < 5
+
+// What can happen to the work, whether the instructor is on the page or not.
+type Change = hand_in(Who) | hand_in_essay(Who) | return_piece(Who)
+
+type Exit = mark_alone | mark_alone_and_reload | another_site | second_visit
+
+type Step = change(Change) | leave(Exit, List<Change>) | show_new_work | reload
+
+data Piece { student: Text, number: Int }
+data Card { piece: Piece, is_new: Bool }
+
+data Session {
+  course: Classroom,
+  lab_id: Text,
+  essay_id: Text,
+  students: List<Learner>,
+  tab: BrowserTab,
+  cards: List<Card> = [],  // what the page should have
+}
+
+fn begin_session() -> Session {
+  (course, labs, essay_id) = ecology(allowance: none)
+  students = five_students(course)
+
+  // With a lab accepted, handing in the essay moves a student up the marking list.
+  for student in students { course.accept(student, [copy labs[0]]) }
+  hand_in_by_turns(students[..4], labs[1])
+  tab = follow_link(course, 4)
+  var session = Session { course, lab_id: labs[1], essay_id, students, tab }
+  session.start_afresh()
+  session
+}
+
+fn Session.waiting(self) -> List<Piece> {
+  @course.instructor.send(Server.marking.list(@course.id))
+    .filter(it => it.assignment_id == @lab_id)
+    .map(it => Piece { student: it.student, number: it.number })
+}
+
+fn Session.unshown(self) -> List<Piece> {
+  @waiting().filter(piece => not @cards.any(it => it.piece == piece))
+}
+
+fn Session.start_afresh(edit self) {
+  @cards = @waiting().map(piece => Card { piece, is_new: false })
+}
+
+fn Session.make(self, change: Change) {
+  match change {
+    :hand_in(who) => {
+      versions = @students[who].history(@lab_id).versions.size
+      @students[who].hand_in(@lab_id, writing(301 + versions))
+    }
+    :hand_in_essay(who) => if @students[who].history(@essay_id).status is :not_started {
+      @students[who].hand_in(@essay_id)
+    }
+    :return_piece(who) => if @students[who].history(@lab_id).status is :waiting {
+      @course.mark(@students[who], @lab_id, :returned)
+    }
+  }
+
+  wait(3s)
+}
+
+fn Session.leave(self, exit: Exit, meanwhile: [Change]) {
+  match exit {
+    :mark_alone | :mark_alone_and_reload => @mark_alone()
+    :another_site => @tab.visit(elsewhere)
+    :second_visit => @tab.click("Assignments")
+  }
+
+  for change in meanwhile { @make(change) }
+  if exit is :mark_alone_and_reload { @tab.reload() }
+  if exit is :second_visit and not @waiting().is_empty() {
+    @tab.click(css("a[href*='{@lab_id}']"))
+    @tab.back()
+  }
+
+  @tab.back()
+}
+
+// With no piece to follow, this leaves by another link.
+fn Session.mark_alone(self) {
+  card = @cards.last() else return @tab.click("Marking")
+  @tab.click("Mark alone: {card.piece.student}")
+}
+
+fn Session.run(edit self, step: Step) {
+  match step {
+    :change(change) => @make(change)
+    :leave(exit, meanwhile) => @leave(exit, meanwhile)
+    :show_new_work => if not @unshown().is_empty() {
+      @tab.click("Show the new work")
+      @cards += @unshown().map(piece => Card { piece, is_new: true })
+    }
+    :reload => {
+      @tab.reload()
+      @start_afresh()
+    }
+  }
+
+  wait(1s)
+  waiting = @waiting()
+  @cards.retain(it => waiting.has(it.piece))
+  @check_page()
+}
+
+fn Session.check_page(self) {
+  names = @tab.texts(css("article h2"))
+  details = @tab.texts(css("article small:last-child"))
+  shown = List.filled_by(names.size, i => {
+    number = details[i].words().list()[1].to_int() else panic("it begins with the version")
+    Card { piece: Piece { student: names[i], number }, is_new: details[i].ends_with("New") }
+  })
+
+  expect shown.sorted_by(it => it.piece.student) == @cards.sorted_by(it => it.piece.student)
+  announced = @tab.texts(css("main > .alert")).map(it => it.cut(' ').0.to_int())
+  expect announced == [some(Int(@unshown().size))].filter(it => it != 0)
+}
+
+// It takes what's on the page, and leaves the rest waiting.
+fn Session.accept_all(self) {
+  if @cards.is_empty() { return }
+  unshown = @unshown()
+  @tab.click("Accept all")
+  expect @waiting() == unshown
+}
+
+fn random_change(edit rng: random.Rng) -> Change {
+  who = rng.below(5)
+  match rng.below(5) {
+    0..=2 => :hand_in(who)
+    3 => :hand_in_essay(who)
+    else => :return_piece(who)
+  }
+}
+
+fn random_step(edit rng: random.Rng) -> Step {
+  match rng.below(10) {
+    0..=2 => :change(random_change(edit rng))
+    3..=6 => {
+      exit = Exit.all[rng.below(Exit.all.size)]
+      :leave(exit, List.filled_by(rng.below(3), _ => random_change(edit rng)))
+    }
+    7..=8 => :show_new_work
+    else => :reload
+  }
+}
+
+test "whatever happens meanwhile, the page only gains what the instructor asks for" (seed: u64) {
+  set_time_limit(5m)
+  play(() => {
+    var session = begin_session(), rng = random.new(seed)
+    for _ in 0..20 { session.run(random_step(edit rng)) }
+    session.accept_all()
+  })
+}
