@@ -1,6 +1,6 @@
 // What an assignment's waiting page shows an instructor who reads it, leaves and comes Back.
 import test_tabs { BrowserTab, css }
-import server/scenarios { becomes_true, wait }
+import server/scenarios { wait }
 import ./classroom { Classroom, ecology, Learner }
 import ./main { play }
 
@@ -33,8 +33,11 @@ fn verdict_counts(student: Learner, assignment_id: Str) -> List<Int> {
   student.history(assignment_id).versions.map(it => Int(it.verdicts.size))
 }
 
-// This isn't one of the app's screens, so like another site it takes the whole page away.
-pub const elsewhere = "/healthz"
+// Like another site's, these pages take the whole app away. A browser may keep the app's page
+// frozen for Back, but only for the first few.
+pub fn browse_elsewhere(tab: BrowserTab, pages: Int) {
+  for number in 0..pages { tab.visit("/healthz?{number}") }
+}
 
 test "a revision stays off the page after Back from a reloaded screen or another site" {
   set_time_limit(2m)
@@ -42,11 +45,13 @@ test "a revision stays off the page after Back from a reloaded screen or another
     (course, labs, _) = ecology()
     students = five_students(course)
     hand_in_by_turns(students, labs[2])
-    (tab, stays_in_app) = (follow_link(course, 5), each(true, false))
-    if stays_in_app { tab.click("Mark alone: Di") } else { tab.visit(elsewhere) }
+    (tab, pages_elsewhere) = (follow_link(course, 5), each(0, 1, 8))
+    if pages_elsewhere == 0 { tab.click("Mark alone: Di") }
+    browse_elsewhere(tab, pages_elsewhere)
     students[0].hand_in(labs[2], "Toads.")
-    if stays_in_app { tab.reload() }
-    tab.back()
+    if pages_elsewhere == 0 { tab.reload() }
+    for _ in 0..max(1, pages_elsewhere) { tab.back() }
+    wait(5s)
     expect names_and_labels(tab) == ["Bo", "Cy", "Di", "Ed"]
     expect tab.has_text(css(".alert"), "1 piece has come in or been revised")
     tab.click("Accept all")
@@ -74,5 +79,31 @@ test "Back gives each visit to the page as it was left, labels and all" {
     expect names_and_labels(tab) == ["Ann", "Bo", "Cy", "New"]
     for _ in 0..2 { tab.forward() }
     expect names_and_labels(tab) == ["Ann", "Bo", "Cy", "Di"]
+  })
+}
+
+type Lapse = reload | storage_full | erased | damaged
+
+test "reloading shows all that's waiting, and so does Back if the page can't tell what it had shown" {
+  set_time_limit(2m)
+  play(() => {
+    (course, labs, _) = ecology()
+    students = five_students(course)
+    hand_in_by_turns(students[..3], labs[0])
+    tab = follow_link(course, 3)
+    lapse = each(Lapse.all)
+    if lapse is :storage_full { tab.set_storage_full(true) }
+    hand_in_by_turns(students[3..4], labs[0])
+    wait(5s)
+    tab.click("Show the new work")
+    if lapse is not :reload { tab.click("Mark alone: Di") }
+    hand_in_by_turns(students[4..], labs[0])
+    for key in tab.stored_keys(:session) {
+      if lapse is :erased { tab.store(:session, key, none) }
+      if lapse is :damaged { tab.store(:session, key, "[") }
+    }
+
+    if lapse is :reload { tab.reload() } else { tab.back() }
+    expect names_and_labels(tab) == ["Ann", "Bo", "Cy", "Di", "Ed"]
   })
 }

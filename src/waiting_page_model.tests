@@ -6,7 +6,7 @@ import server/scenarios { wait }
 import ./classroom { Classroom, ecology, Learner }
 import ./main { play }
 import ./marking
-import ./waiting_page { elsewhere, five_students, follow_link, hand_in_by_turns, writing }
+import ./waiting_page { browse_elsewhere, five_students, follow_link, hand_in_by_turns, writing }
 
 with scenarios, test_tabs
 
@@ -78,7 +78,7 @@ fn Session.make(self, change: Change) {
 fn Session.leave(self, exit: Exit, meanwhile: [Change]) {
   match exit {
     :mark_alone | :mark_alone_and_reload => @mark_alone()
-    :another_site => @tab.visit(elsewhere)
+    :another_site => browse_elsewhere(@tab, 1)
     :second_visit => @tab.click("Assignments")
   }
 
@@ -112,7 +112,7 @@ fn Session.run(edit self, step: Step) {
     }
   }
 
-  wait(1s)
+  wait(3s)
   waiting = @waiting()
   @cards.retain(it => waiting.has(it.piece))
   @check_page()

@@ -3,42 +3,46 @@
 import drafts
 import editing { Draft }
 import icons { Icon }
-import router
+import page
 import widgets/relative_time { RelativeTime }
 import widgets/toasts
 import ../../share/pieces { Feedback }
 import ../../src/batches { Entry, Shown }
 import ./course_layout { CourseLayout }
 import ./marking_screen { address_of }
+import ./saved_visits
 import ./version_reader { AttachmentLink }
+import ./visit { Row, Visit }
 
 fn as_shown(entry: Entry) -> Shown {
   Shown { student_id: entry.piece.student_id, number: entry.version.number }
 }
 
-// By assignment. Back returns someone to the middle of the page, so it brings no new work either.
-var last_shown = Map<Text, Set<Shown>>()
-
+// The page puts `visit_id` in its own address, since the tab's history may have several visits.
 view BatchScreen(
   course_id: Text,
   assignment_id: Text,
+  edit visit_id: Text = "",
 ) at "/courses/{course_id}/assignments/{assignment_id}/waiting" in CourseLayout {
   live batch = await Server.batches.waiting(course_id, assignment_id)
-  var opened_with = if router.arrival is :back_forward
-      and @last_shown.get(assignment_id) is some(earlier) {
-    earlier
-  } else {
-    Set.of(@batch.entries.map(as_shown))
-  }
-
-  var asked_for = @opened_with
-  live entries = @batch.entries.filter(it => @asked_for.has(as_shown(it)))
+  live waiting = @batch.entries.map(as_shown)
+  var visit = saved_visits.resume(@visit_id) else Visit.begin(page.uuid(), @waiting)
+  live entries = @batch.entries.filter(it => @visit.has(as_shown(it)))
   live unshown = @batch.entries.size - @entries.size
 
-  task remember {
-    restart on @asked_for
+  // The screen doesn't start over if Back goes straight from one visit to another.
+  task follow_address {
+    restart on @visit_id
 
-    @last_shown[assignment_id] = @asked_for
+    if @visit_id == @visit.id { return }
+    @visit = saved_visits.resume(@visit_id) else Visit.begin(page.uuid(), @waiting)
+    @visit_id = @visit.id
+  }
+
+  task save {
+    restart on @visit
+
+    saved_visits.save(@visit)
   }
 
   <title>"{@batch.title}: waiting work"</title>
@@ -56,14 +60,14 @@ view BatchScreen(
     </div>
   }
   for entry in @entries key entry.piece.student_id {
-    <EntryCard course_id={course_id} entry={entry} is_new={not @opened_with.has(as_shown(entry))}/>
+    <EntryCard course_id={course_id} entry={entry} is_new={@visit.rows.has(Row { shown: as_shown(entry), is_new: true })}/>
   }
   if @unshown > 0 {
     <div class="alert warning">
       <p>
         "{@unshown.with_noun("piece has", "pieces have")} come in or been revised since you opened this page. "
         if not @entries.is_empty() { "“Accept all” only covers what's shown above. " }
-        <button class="link" on.click={@asked_for = Set.of(@batch.entries.map(as_shown))}>
+        <button class="link" on.click={@visit.show_new_work(@waiting)}>
           "Show the new work"
         </button>
       </p>
