@@ -1,7 +1,8 @@
 // What an assignment's waiting page shows an instructor who reads it, leaves and comes Back.
-import test_tabs { BrowserTab, css }
+import test_tabs { BrowserTab, css, in_row }
 import server/scenarios { wait }
 import ./classroom { Classroom, ecology, Learner }
+import ./enrollment
 import ./main { play }
 
 with scenarios, test_tabs
@@ -105,5 +106,75 @@ test "reloading shows all that's waiting, and so does Back if the page can't tel
 
     if lapse is :reload { tab.reload() } else { tab.back() }
     expect names_and_labels(tab) == ["Ann", "Bo", "Cy", "Di", "Ed"]
+  })
+}
+
+// Whether a piece's name and first line are in the window, and clear of a phone's bar at the
+// bottom.
+fn shows_start(tab: BrowserTab, name: Str, window_height: F64 = 800.0) -> Bool {
+  tab.bounding_box(css("article h2", text: name)).y >= 0.0
+    and tab.bounding_box(in_row(name, css(".writing"))).y < window_height - 100.0
+}
+
+fn is_at_top(tab: BrowserTab) -> Bool { tab.bounding_box(css("html")).y == 0.0 }
+
+// Each has Lab 1 accepted, and the first four or five have Lab 2 waiting.
+fn on_their_second_lab(course: Classroom, labs: [Text], count: Int) -> List<Learner> {
+  students = five_students(course)
+  for student in students[..count] { course.accept(student, labs[..1]) }
+  hand_in_by_turns(students[..count], labs[1])
+  students
+}
+
+test "an open page keeps its order when the marking list's changes, until it's reloaded" {
+  set_time_limit(2m)
+  play(() => {
+    (course, labs, wolves) = ecology()
+    students = on_their_second_lab(course, labs, 5)
+    tab = follow_link(course, 5)
+    tab.hover("Mark alone: Cy")
+    students[4].hand_in(wolves)
+    wait(1m)
+    expect names_and_labels(tab) == ["Ann", "Bo", "Cy", "Di", "Ed"] and not is_at_top(tab)
+    tab.reload()
+    expect names_and_labels(tab) == ["Ed", "Ann", "Bo", "Cy", "Di"]
+    expect course.open("marking").texts(css("li a"))[0] == "Ed: Lab 2"
+  })
+}
+
+test "new work goes below the rest with its start in view, and stays there after Back" {
+  set_time_limit(2m)
+  play(() => {
+    (course, labs, _) = ecology()
+    students = on_their_second_lab(course, labs, 4)
+    tab = follow_link(course, 4)
+    tab.resize(each(1280, 390), 800)
+    hand_in_by_turns(students[4..], labs[1])
+    wait(5s)
+    tab.click("Show the new work")
+    expect names_and_labels(tab) == ["Ann", "Bo", "Cy", "Di", "Ed", "New"]
+      and shows_start(tab, "Ed")
+    tab.click("Mark alone: Ed")
+    tab.back()
+    expect names_and_labels(tab) == ["Ann", "Bo", "Cy", "Di", "Ed", "New"]
+    tab.click("Accept all")
+    expect tab.is_visible("5 pieces were accepted.")
+  })
+}
+
+test "a piece that dropped off is announced as new work when its student is let back in" {
+  play(() => {
+    (course, labs, _) = ecology()
+    students = five_students(course)
+    hand_in_by_turns(students[..3], labs[0])
+    tab = follow_link(course, 3)
+    for is_removed in [true, false] {
+      course.instructor.send(Server.enrollment.set_removed(course.id, students[1].id, is_removed))
+      wait(5s)
+      expect names_and_labels(tab) == ["Ann", "Cy"]
+    }
+
+    tab.click("Show the new work")
+    expect names_and_labels(tab) == ["Ann", "Cy", "Bo", "New"]
   })
 }
