@@ -4,6 +4,7 @@ import random
 import test_tabs { BrowserTab, css }
 import server/scenarios { wait }
 import ./classroom { Classroom, ecology, Learner }
+import ./enrollment
 import ./main { play }
 import ./marking
 import ./waiting_page { browse_elsewhere, five_students, follow_link, hand_in_by_turns, writing }
@@ -13,7 +14,7 @@ with scenarios, test_tabs
 type Who = Int where 0 <= it < 5
 
 // What can happen to the work, whether the instructor is on the page or not.
-type Change = hand_in(Who) | hand_in_essay(Who) | return_piece(Who)
+type Change = hand_in(Who) | hand_in_essay(Who) | return_piece(Who) | remove_or_restore(Who)
 
 type Exit = mark_alone | mark_alone_and_reload | another_site | second_visit
 
@@ -28,6 +29,7 @@ data Session {
   essay_id: Text,
   students: List<Learner>,
   tab: BrowserTab,
+  removed: List<Who> = [],
   cards: List<Card> = [],  // what the page should have
 }
 
@@ -58,8 +60,14 @@ fn Session.start_afresh(edit self) {
   @cards = @waiting().map(piece => Card { piece, is_new: false })
 }
 
-fn Session.make(self, change: Change) {
+fn Session.make(edit self, change: Change) {
   match change {
+    :remove_or_restore(who) => {
+      removes = not @removed.has(who)
+      @course.instructor.send(Server.enrollment.set_removed(@course.id, @students[who].id, removes))
+      if removes { @removed.push(who) } else { @removed.retain(it => it != who) }
+    }
+    :hand_in(who) | :hand_in_essay(who) | :return_piece(who) if @removed.has(who) => {}
     :hand_in(who) => {
       versions = @students[who].history(@lab_id).versions.size
       @students[who].hand_in(@lab_id, writing(301 + versions))
@@ -75,7 +83,7 @@ fn Session.make(self, change: Change) {
   wait(3s)
 }
 
-fn Session.leave(self, exit: Exit, meanwhile: [Change]) {
+fn Session.leave(edit self, exit: Exit, meanwhile: [Change]) {
   match exit {
     :mark_alone | :mark_alone_and_reload => @mark_alone()
     :another_site => browse_elsewhere(@tab, 1)
@@ -126,7 +134,7 @@ fn Session.check_page(self) {
     Card { piece: Piece { student: names[i], number }, is_new: details[i].ends_with("New") }
   })
 
-  expect shown.sorted_by(it => it.piece.student) == @cards.sorted_by(it => it.piece.student)
+  expect shown == @cards
   announced = @tab.texts(css("main > .alert")).map(it => it.cut(' ').0.to_int())
   expect announced == [some(Int(@unshown().size))].filter(it => it != 0)
 }
@@ -139,12 +147,14 @@ fn Session.accept_all(self) {
   expect @waiting() == unshown
 }
 
+// Only two are ever removed, so that they're soon let back in.
 fn random_change(edit rng: random.Rng) -> Change {
   who = rng.below(5)
-  match rng.below(5) {
+  match rng.below(8) {
     0..=2 => :hand_in(who)
-    3 => :hand_in_essay(who)
-    else => :return_piece(who)
+    3..=4 => :hand_in_essay(who)
+    5 => :return_piece(who)
+    else => :remove_or_restore(who % 2)
   }
 }
 
@@ -160,7 +170,9 @@ fn random_step(edit rng: random.Rng) -> Step {
   }
 }
 
-test "whatever happens meanwhile, the page only gains what the instructor asks for" (seed: u64) {
+test "whatever happens meanwhile, the page keeps its order, and only gains what's asked for" (
+  seed: u64,
+) {
   set_time_limit(5m)
   play(() => {
     var session = begin_session(), rng = random.new(seed)
