@@ -27,7 +27,8 @@ view BatchScreen(
   live batch = await Server.batches.waiting(course_id, assignment_id)
   live waiting = @batch.entries.map(as_shown)
   var visit = saved_visits.resume(@visit_id) else Visit.begin(page.uuid(), @waiting)
-  live entries = @batch.entries.filter(it => @visit.has(as_shown(it)))
+  live by_version = Map.of(@batch.entries, it => (as_shown(it), it))
+  live entries = @visit.rows.filter_map(row => @by_version.get(row.shown))
   live unshown = @batch.entries.size - @entries.size
 
   // The screen doesn't start over if Back goes straight from one visit to another.
@@ -39,10 +40,22 @@ view BatchScreen(
     @visit_id = @visit.id
   }
 
+  task drop_off {
+    restart on @waiting, @visit.id
+
+    @visit.keep_only(@waiting)
+  }
+
   task save {
     restart on @visit
 
     saved_visits.save(@visit)
+  }
+
+  fn show_new_work() {
+    first = @visit.rows.size
+    @visit.show_new_work(@waiting)
+    if @visit.rows.get(first) is some(row) { Window.scroll_to("piece-{row.shown.student_id}") }
   }
 
   <title>"{@batch.title}: waiting work"</title>
@@ -67,7 +80,7 @@ view BatchScreen(
       <p>
         "{@unshown.with_noun("piece has", "pieces have")} come in or been revised since you opened this page. "
         if not @entries.is_empty() { "“Accept all” only covers what's shown above. " }
-        <button class="link" on.click={@visit.show_new_work(@waiting)}>
+        <button class="link" on.click={show_new_work()}>
           "Show the new work"
         </button>
       </p>
@@ -106,7 +119,7 @@ view AcceptForm(course_id: Text, assignment_id: Text, shown: List<Shown>) {
 view EntryCard(course_id: Text, entry: Entry, is_new: Bool) {
   Entry { piece, version } = entry
 
-  <article class="card stack">
+  <article id="piece-{piece.student_id}" class="card stack">
     <div class="byline">
       <div>
         <h2>{piece.student}</h2>
