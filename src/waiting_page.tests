@@ -105,7 +105,8 @@ test "reloading shows all that's waiting, and so does Back if the page can't tel
     }
 
     if lapse is :reload { tab.reload() } else { tab.back() }
-    expect names_and_labels(tab) == ["Ann", "Bo", "Cy", "Di", "Ed"]
+    wait(1s)
+    expect names_and_labels(tab) == ["Ann", "Bo", "Cy", "Di", "Ed"] and is_at_top(tab)
   })
 }
 
@@ -137,7 +138,8 @@ test "an open page keeps its order when the marking list's changes, until it's r
     wait(1m)
     expect names_and_labels(tab) == ["Ann", "Bo", "Cy", "Di", "Ed"] and not is_at_top(tab)
     tab.reload()
-    expect names_and_labels(tab) == ["Ed", "Ann", "Bo", "Cy", "Di"]
+    wait(1s)
+    expect names_and_labels(tab) == ["Ed", "Ann", "Bo", "Cy", "Di"] and is_at_top(tab)
     expect course.open("marking").texts(css("li a"))[0] == "Ed: Lab 2"
   })
 }
@@ -176,5 +178,79 @@ test "a piece that dropped off is announced as new work when its student is let 
 
     tab.click("Show the new work")
     expect names_and_labels(tab) == ["Ann", "Cy", "Bo", "New"]
+  })
+}
+
+// Ann's piece is twice as long as the rest.
+fn open_after_long_piece(
+  course: Classroom,
+  lab_id: Str,
+  width: Int,
+) -> (List<Learner>, BrowserTab) {
+  students = five_students(course)
+  students[0].hand_in(lab_id, writing(600))
+  hand_in_by_turns(students[1..], lab_id)
+  tab = follow_link(course, 5)
+  tab.resize(width, 800)
+  wait(1s)
+  (students, tab)
+}
+
+test "Back comes to the start of the next piece, if the one that was left has gone" {
+  set_time_limit(2m)
+  play(() => {
+    (course, labs, _) = ecology()
+    (students, tab) = open_after_long_piece(course, labs[1], each(1280, 390))
+    tab.click("Mark alone: Bo")
+    tab.type("Feedback", "Count them.")
+    tab.click("Return for revision")
+    if each(true, false) {
+      students[0].hand_in(labs[1], "Toads.")
+    } else {
+      tab.click("Next piece")
+      wait(1s)
+      tab.click("Accept")
+      tab.back()
+    }
+
+    tab.back()
+    wait(3s)
+    expect names_and_labels(tab) == ["Cy", "Di", "Ed"] and shows_start(tab, "Cy")
+  })
+}
+
+test "Back comes to the piece that was left, or with no next one to the foot, however many have gone" {
+  set_time_limit(2m)
+  play(() => {
+    (course, labs, _) = ecology()
+    (students, tab) = open_after_long_piece(course, labs[1], each(1280, 390))
+    tab.hover("Mark alone: Ed")
+    left_at = tab.bounding_box("Mark alone: Ed").y
+    tab.click("Mark alone: Ed")
+    for student in students[..2] { course.mark(student, labs[1], :accepted) }
+    if each(true, false) { tab.reload() }
+    tab.back()
+    wait(3s)
+    expect (tab.bounding_box("Mark alone: Ed").y - left_at).abs() <= 1.0
+
+    tab.click("Mark alone: Ed")
+    tab.click("Accept")
+    tab.back()
+    wait(3s)
+    whole_page = tab.bounding_box(css("html"))
+    expect whole_page.y < 0.0 and (whole_page.y + whole_page.height - 800.0).abs() <= 1.0
+  })
+}
+
+test "if the piece that's being read drops off an open page, the next is shown from its start" {
+  set_time_limit(2m)
+  play(() => {
+    (course, labs, _) = ecology()
+    (students, tab) = open_after_long_piece(course, labs[1], 390)
+    tab.scroll_by(css("h1"), 0.0, 1200.0)
+    wait(1s)
+    students[0].hand_in(labs[1], "Toads.")
+    wait(5s)
+    expect names_and_labels(tab) == ["Bo", "Cy", "Di", "Ed"] and shows_start(tab, "Bo")
   })
 }
