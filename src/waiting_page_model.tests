@@ -1,5 +1,6 @@
 // An instructor uses an assignment's waiting page at random, while the work on it comes and goes.
-// After each step, the page has to be what a plain list says.
+// After each step, the page has to be what a plain list says. And whenever they reach its foot,
+// every line of every piece on it has to have passed through their window.
 import random
 import test_tabs { BrowserTab, css }
 import server/scenarios { wait }
@@ -16,12 +17,17 @@ type Who = Int where 0 <= it < 5
 // What can happen to the work, whether the instructor is on the page or not.
 type Change = hand_in(Who) | hand_in_essay(Who) | return_piece(Who) | remove_or_restore(Who)
 
-type Exit = mark_alone | mark_alone_and_reload | another_site | second_visit
+type Exit = mark_alone | return_alone | mark_alone_and_reload | another_site | second_visit
 
-type Step = change(Change) | leave(Exit, List<Change>) | show_new_work | reload
+type Step = change(Change) | leave(Exit, List<Change>) | read_on | show_new_work | reload
 
 data Piece { student: Text, number: Int }
-data Card { piece: Piece, is_new: Bool }
+
+// `read_to` is how many pixels of its text have been in the window, with no gap from its start.
+data Card { piece: Piece, is_new: Bool, read_to: F64 = 0.0 }
+
+// A phone's bar covers the bottom of the window, which is 800 pixels high.
+const visible_height = 700.0
 
 data Session {
   course: Classroom,
@@ -33,7 +39,7 @@ data Session {
   cards: List<Card> = [],  // what the page should have
 }
 
-fn begin_session() -> Session {
+fn begin_session(width: Int) -> Session {
   (course, labs, essay_id) = ecology(allowance: none)
   students = five_students(course)
 
@@ -41,8 +47,11 @@ fn begin_session() -> Session {
   for student in students { course.accept(student, [copy labs[0]]) }
   hand_in_by_turns(students[..4], labs[1])
   tab = follow_link(course, 4)
+  tab.resize(width, 800)
+  wait(1s)
   var session = Session { course, lab_id: labs[1], essay_id, students, tab }
   session.start_afresh()
+  session.look()
   session
 }
 
@@ -85,7 +94,7 @@ fn Session.make(edit self, change: Change) {
 
 fn Session.leave(edit self, exit: Exit, meanwhile: [Change]) {
   match exit {
-    :mark_alone | :mark_alone_and_reload => @mark_alone()
+    :mark_alone | :return_alone | :mark_alone_and_reload => @mark_alone(exit is :return_alone)
     :another_site => browse_elsewhere(@tab, 1)
     :second_visit => @tab.click("Assignments")
   }
@@ -100,17 +109,45 @@ fn Session.leave(edit self, exit: Exit, meanwhile: [Change]) {
   @tab.back()
 }
 
-// With no piece to follow, this leaves by another link.
-fn Session.mark_alone(self) {
-  card = @cards.last() else return @tab.click("Marking")
-  @tab.click("Mark alone: {card.piece.student}")
+// If no piece's link is in the window, this leaves by another.
+fn Session.mark_alone(self, returns_it: Bool) {
+  links = @cards.map(it => "Mark alone: {it.piece.student}")
+  link = links.last_where(it => 0.0 < @tab.bounding_box(it).y < visible_height)
+    else return @tab.click("Marking")
+  @tab.click(link)
+  if returns_it {
+    @tab.type("Feedback", "Count them.")
+    @tab.click("Return for revision")
+  }
+}
+
+fn Session.look(edit self) {
+  if @cards.is_empty() { return }
+  for i, text in @tab.bounding_boxes(css(".writing")) {
+    edit read_to = @cards[i].read_to
+    if -text.y <= read_to { read_to = max(read_to, visible_height - text.y) }
+  }
+}
+
+fn Session.read_on(edit self) {
+  @tab.scroll_by(css("nav"), 0.0, 600.0)
+  wait(100ms)
+  @look()
+}
+
+fn Session.read_to_foot(edit self) {
+  if @cards.is_empty() { return }
+  while @tab.bounding_box(css("textarea")).y > visible_height { @read_on() }
+  for i, text in @tab.bounding_boxes(css(".writing")) { expect @cards[i].read_to >= text.height }
 }
 
 fn Session.run(edit self, step: Step) {
   match step {
     :change(change) => @make(change)
     :leave(exit, meanwhile) => @leave(exit, meanwhile)
+    :read_on => @read_on()
     :show_new_work => if not @unshown().is_empty() {
+      @read_to_foot()
       @tab.click("Show the new work")
       @cards += @unshown().map(piece => Card { piece, is_new: true })
     }
@@ -124,6 +161,7 @@ fn Session.run(edit self, step: Step) {
   waiting = @waiting()
   @cards.retain(it => waiting.has(it.piece))
   @check_page()
+  @look()
 }
 
 fn Session.check_page(self) {
@@ -131,17 +169,18 @@ fn Session.check_page(self) {
   details = @tab.texts(css("article small:last-child"))
   shown = List.filled_by(names.size, i => {
     number = details[i].words().list()[1].to_int() else panic("it begins with the version")
-    Card { piece: Piece { student: names[i], number }, is_new: details[i].ends_with("New") }
+    (Piece { student: names[i], number }, details[i].ends_with("New"))
   })
 
-  expect shown == @cards
+  expect shown == @cards.map(it => (it.piece, it.is_new))
   announced = @tab.texts(css("main > .alert")).map(it => it.cut(' ').0.to_int())
   expect announced == [some(Int(@unshown().size))].filter(it => it != 0)
 }
 
 // It takes what's on the page, and leaves the rest waiting.
-fn Session.accept_all(self) {
+fn Session.accept_all(edit self) {
   if @cards.is_empty() { return }
+  @read_to_foot()
   unshown = @unshown()
   @tab.click("Accept all")
   expect @waiting() == unshown
@@ -159,24 +198,24 @@ fn random_change(edit rng: random.Rng) -> Change {
 }
 
 fn random_step(edit rng: random.Rng) -> Step {
-  match rng.below(10) {
+  match rng.below(14) {
     0..=2 => :change(random_change(edit rng))
     3..=6 => {
       exit = Exit.all[rng.below(Exit.all.size)]
       :leave(exit, List.filled_by(rng.below(3), _ => random_change(edit rng)))
     }
     7..=8 => :show_new_work
+    9..=12 => :read_on
     else => :reload
   }
 }
 
-test "whatever happens meanwhile, the page keeps its order, and only gains what's asked for" (
-  seed: u64,
-) {
+test "whatever happens meanwhile, reading the page through passes all that it accepts" (seed: u64) {
   set_time_limit(5m)
   play(() => {
-    var session = begin_session(), rng = random.new(seed)
-    for _ in 0..20 { session.run(random_step(edit rng)) }
+    var rng = random.new(seed)
+    var session = begin_session([1280, 390][rng.below(2)])
+    for _ in 0..30 { session.run(random_step(edit rng)) }
     session.accept_all()
   })
 }
