@@ -84,7 +84,8 @@ Accepting in one go:
 - "Accept all" gives each piece on that page an ordinary verdict with the same feedback, which may be blank, and says how many were accepted. It works after the closing, and changes nobody's tokens. With nothing waiting, there's no button.
 - It leaves alone a piece that has been marked or revised, or whose student has been removed, since the page showed it. That piece gets no verdict and isn't counted, and the rest are still accepted.
 - While the page is open, it keeps its order, such pieces drop off it, and nothing is added, not even a piece whose student is let back in. It says how many have come in. When the instructor asks, those go below the rest, in the marking list's order and labeled "New", with the start of the first in view. "Accept all" never covers work that its page hasn't shown.
-- Coming Back, even from another site or a reloaded screen, gives the page as it was left, with its order and labels, less the pieces that have dropped off. Following its link again, or reloading, shows all that's waiting then, in the marking list's order. So does coming Back if the page can't tell what it had shown, as after signing out, or if the tab's storage is full.
+- Coming Back, even from another site or a reloaded screen, gives the page as it was left, with its order and labels, less the pieces that have dropped off. Following its link again, or reloading, shows all that's waiting then, in the marking list's order, and starts at the top. So does coming Back if the page can't tell what it had shown, as after signing out, or if the tab's storage is full.
+- Back comes to the piece that was left, which is the one whose "Mark alone" was followed, or else the one at the top of the window. If that has gone, it comes to the start of the next that's still there, or with none to the foot. An open page does the same when the piece at the top of the window drops off.
 
 Extensions:
 

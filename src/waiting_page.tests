@@ -156,6 +156,7 @@ test "new work goes below the rest with its start in view, and stays there after
     tab.click("Show the new work")
     expect names_and_labels(tab) == ["Ann", "Bo", "Cy", "Di", "Ed", "New"]
       and shows_start(tab, "Ed")
+    expect tab.is_focused(css("article", showing: "ed@example.com"))
     tab.click("Mark alone: Ed")
     tab.back()
     expect names_and_labels(tab) == ["Ann", "Bo", "Cy", "Di", "Ed", "New"]

@@ -10,6 +10,7 @@ import ../../share/pieces { Feedback }
 import ../../src/batches { Entry, Shown }
 import ./course_layout { CourseLayout }
 import ./marking_screen { address_of }
+import ./reading_place { element_id, PlaceKeeper, share_passed }
 import ./saved_visits
 import ./version_reader { AttachmentLink }
 import ./visit { Row, Visit }
@@ -28,8 +29,9 @@ view BatchScreen(
   live waiting = @batch.entries.map(as_shown)
   var visit = saved_visits.resume(@visit_id) else Visit.begin(page.uuid(), @waiting)
   live by_version = Map.of(@batch.entries, it => (as_shown(it), it))
-  live entries = @visit.rows.filter_map(row => @by_version.get(row.shown))
-  live unshown = @batch.entries.size - @entries.size
+  live rows = @visit.rows()
+  live cards = @rows.filter_map(row => (copy row, try @by_version.get(row.shown)))
+  live unshown = @batch.entries.size - @cards.size
 
   // The screen doesn't start over if Back goes straight from one visit to another.
   task follow_address {
@@ -53,9 +55,8 @@ view BatchScreen(
   }
 
   fn show_new_work() {
-    first = @visit.rows.size
     @visit.show_new_work(@waiting)
-    if @visit.rows.get(first) is some(row) { Window.scroll_to("piece-{row.shown.student_id}") }
+    if @visit.ahead.first() is some(row) { Window.focus(element_id(row)) }
   }
 
   <title>"{@batch.title}: waiting work"</title>
@@ -72,24 +73,30 @@ view BatchScreen(
       <a href="/courses/{course_id}/assignments">"Back to the assignments"</a>
     </div>
   }
-  for entry in @entries key entry.piece.student_id {
-    <EntryCard course_id={course_id} entry={entry} is_new={@visit.rows.has(Row { shown: as_shown(entry), is_new: true })}/>
+  for position, (row, entry) in @cards key row.shown.student_id {
+    <EntryCard
+      course_id={course_id}
+      row={row}
+      entry={entry}
+      on.leave={@visit.move_to(position, :within(share_passed(row)))}
+    />
   }
   if @unshown > 0 {
     <div class="alert warning">
       <p>
         "{@unshown.with_noun("piece has", "pieces have")} come in or been revised since you opened this page. "
-        if not @entries.is_empty() { "“Accept all” only covers what's shown above. " }
+        if not @cards.is_empty() { "“Accept all” only covers what's shown above. " }
         <button class="link" on.click={show_new_work()}>
           "Show the new work"
         </button>
       </p>
     </div>
   }
-  if not @entries.is_empty() {
-    <AcceptForm course_id={course_id} assignment_id={assignment_id} shown={@entries.map(as_shown)}/>
+  if not @cards.is_empty() {
+    <AcceptForm course_id={course_id} assignment_id={assignment_id} shown={@cards.map(it => as_shown(it.1))}/>
   }
   <drafts.UnsavedDrafts/>
+  <PlaceKeeper visit={edit @visit}/>
 }
 
 view AcceptForm(course_id: Text, assignment_id: Text, shown: List<Shown>) {
@@ -116,10 +123,10 @@ view AcceptForm(course_id: Text, assignment_id: Text, shown: List<Shown>) {
   </form>
 }
 
-view EntryCard(course_id: Text, entry: Entry, is_new: Bool) {
+view EntryCard(course_id: Text, row: Row, entry: Entry, on.leave) {
   Entry { piece, version } = entry
 
-  <article id="piece-{piece.student_id}" class="card stack">
+  <article id={element_id(row)} class="card stack" tabindex="-1">
     <div class="byline">
       <div>
         <h2>{piece.student}</h2>
@@ -128,13 +135,14 @@ view EntryCard(course_id: Text, entry: Entry, is_new: Bool) {
           "Version {version.number} · "
           <RelativeTime at={version.handed_in_at} is_past={true}/>
           if piece.is_late { " " <span class="badge warning">"Late"</span> }
-          if is_new { " " <span class="badge primary">"New"</span> }
+          if row.is_new { " " <span class="badge primary">"New"</span> }
         </small>
       </div>
       <a
         class="button small"
         href={address_of(course_id, piece)}
         aria-label="Mark alone: {piece.student}"
+        on.click={on.leave()}
       >
         "Mark alone"
       </a>

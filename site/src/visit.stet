@@ -1,5 +1,5 @@
-// What one visit to an assignment's waiting page has shown. A visit begins when the page's link is
-// followed or it's reloaded, and goes on when the instructor comes Back to it.
+// What one visit to an assignment's waiting page has shown, and how far down it the instructor is.
+// A visit begins when the page's link is followed or it's reloaded, and goes on when they come Back.
 import json { Json }
 import ../../src/batches { Shown }
 
@@ -7,20 +7,63 @@ pub data Row { shown: Shown, is_new: Bool }
 
 Row is Json
 
-// The rows are in the page's order.
-pub data Visit { id: Text, rows: List<Row> }
+// The window's top edge is at the top of the page, at the start of a piece, or at a share of that
+// piece's height, which is below 0 if the piece starts further down. A distance down the page
+// wouldn't do, since pieces drop off it.
+pub type Spot = top | start | within(F64)
+
+Spot is Json
+
+// The page has the `passed` rows and then those `ahead`. The spot is in the first of those ahead,
+// and if there's none it's the foot.
+pub data Visit { id: Text, passed: List<Row>, ahead: List<Row>, spot: Spot }
 
 pub Visit is Json
 
 pub fn Visit.begin(id: Str, waiting: [Shown]) -> Visit {
-  Visit { id, rows: waiting.map(shown => Row { shown, is_new: false }) }
+  claim result.passed.is_empty() and result.spot is :top
+  claim result.ahead == waiting.map(shown => Row { shown, is_new: false })
+
+  Visit { id, passed: [], ahead: waiting.map(shown => Row { shown, is_new: false }), spot: :top }
 }
 
-fn Visit.has(self, shown: Shown) -> Bool { @rows.any(it => it.shown == shown) }
+pub fn Visit.rows(self) -> List<Row> { @passed + @ahead }
 
 // A piece that has dropped off is forgotten, so it's new work if it ever waits again.
-pub fn Visit.keep_only(edit self, waiting: [Shown]) { @rows.retain(it => waiting.has(it.shown)) }
+pub fn Visit.keep_only(edit self, waiting: [Shown]) {
+  claim @passed == (old @passed).filter(it => waiting.has(it.shown))
+  claim @ahead == (old @ahead).filter(it => waiting.has(it.shown))
+
+  // Nothing that's still to be read is lost or passed, and no piece is entered partway through.
+  claim every row in old @ahead { if waiting.has(row.shown) { @ahead.has(row) } }
+  claim if @spot is :within(_) { @ahead.first() == (old @ahead).first() }
+
+  if @spot is :within(_) and @ahead.first() is some(row) and not waiting.has(row.shown) {
+    @spot = :start
+  }
+
+  @passed = @passed.filter(it => waiting.has(it.shown))
+  @ahead = @ahead.filter(it => waiting.has(it.shown))
+}
 
 pub fn Visit.show_new_work(edit self, waiting: [Shown]) {
-  @rows += waiting.filter(it => not @has(it)).map(shown => Row { shown, is_new: true })
+  // What's added is below all the rest, is labeled, and is still to be read from its start.
+  claim @passed == (old self).rows() and @spot is :start
+  claim every row in @ahead { row.is_new and waiting.has(row.shown) }
+
+  rows = @rows()
+  @ahead = waiting.filter(shown => not rows.any(it => it.shown == shown))
+    .map(shown => Row { shown, is_new: true })
+  @passed = rows
+  @spot = :start
+}
+
+pub fn Visit.move_to(edit self, position: Size, spot: Spot) {
+  require position <= @rows().size
+  claim @rows() == (old self).rows()
+
+  rows = @rows()
+  @passed = rows[..position]
+  @ahead = rows[position..]
+  @spot = spot
 }
