@@ -1,0 +1,128 @@
+// A student uses their form at random, beside a plain model of which presses should go ahead.
+import random
+import test_tabs { BrowserTab }
+import server/scenarios { wait }
+import ./classroom { Classroom, ecology, Learner, set_clock }
+import ./hand_in_form { attach, hand_in, reminder_of, reminders }
+import ./main { play }
+
+with scenarios, test_tabs
+
+type Exit = reload | link_and_back | close_tab | finish_later | finish_later_and_discard
+
+type Step = write | attach | leave(Exit) | discard | press
+
+type DraftFile = nothing | attached(Text) | lost(Text)
+
+// The piece is overdue and has a version already, so its form opens by "Revise".
+data Desk {
+  course: Classroom,
+  lab_id: Text,
+  student: Learner,
+  tab: BrowserTab,
+  has_written: Bool = false,
+  file: DraftFile = :nothing,
+  was_stopped_for_file: Bool = false,
+}
+
+fn open_desk() -> Desk {
+  (course, labs, _) = ecology(allowance: 20)
+  student = course.enroll("Ann")
+  student.hand_in(labs[0])
+  set_clock("03-02T12:00")
+  tab = student.open("work/{labs[0]}")
+  tab.click("Revise")
+  Desk { course, lab_id: labs[0], student, tab }
+}
+
+fn Desk.clear_draft(edit self) {
+  @has_written = false
+  @file = :nothing
+}
+
+fn Desk.leave(edit self, exit: Exit) {
+  match exit {
+    :reload => @tab.reload()
+    :link_and_back => {
+      @tab.click("Your grade")
+      @tab.back()
+    }
+    :close_tab => {
+      @tab.close()
+      @tab = @student.open("work/{@lab_id}")
+    }
+    :finish_later | :finish_later_and_discard => @tab.click("Finish later")
+  }
+
+  wait(1s)
+  if exit is :finish_later_and_discard and (@has_written or @file is not :nothing) {
+    @tab.click("Discard")
+    @clear_draft()
+  }
+
+  @tab.click("Revise")
+  if @file is :attached(name) { @file = :lost(copy name) }
+  @was_stopped_for_file = false
+}
+
+fn Desk.press(edit self) {
+  (count, had) = (@student.history(@lab_id).versions.size, @tokens())
+  is_stopped = @file is :lost(_) and not @was_stopped_for_file
+  sent_file: Text? = if @file is :attached(name) { copy name } else { none }
+  hand_in(@tab, count + 1)
+  versions = @student.history(@lab_id).versions
+  if is_stopped or (not @has_written and sent_file is none) {
+    expect versions.size == count and @tokens() == had
+    if is_stopped { @was_stopped_for_file = true }
+    return
+  }
+
+  expect versions.size == count + 1 and versions[count].attachment_name == sent_file
+  expect @tokens() == had - 1
+  @clear_draft()
+  @tab.click("Revise")
+}
+
+fn Desk.tokens(self) -> Int { @student.tokens_left() else panic("the course has tokens") }
+
+fn Desk.run(edit self, step: Step, turn: Int) {
+  match step {
+    :write => {
+      @tab.type("Your work", "Draft {turn}.")
+      @has_written = true
+    }
+    :attach => {
+      attach(@tab, "{turn}.txt")
+      @file = :attached("{turn}.txt")
+    }
+    :leave(exit) => @leave(exit)
+    :discard => if @tab.is_visible("Discard") {
+      @tab.click("Discard")
+      @clear_draft()
+    }
+    :press => @press()
+  }
+
+  wait(2s)
+  expect reminders(@tab) == if @file is :lost(name) { [reminder_of(name)] } else { List<Text>() }
+}
+
+fn random_step(edit rng: random.Rng) -> Step {
+  match rng.below(11) {
+    0..=1 => :write
+    2..=3 => :attach
+    4..=6 => :leave(Exit.all[rng.below(Exit.all.size)])
+    7 => :discard
+    else => :press
+  }
+}
+
+test "no press hands in a draft that has lost its file, without being stopped once first" (
+  seed: u64,
+) {
+  set_time_limit(5m)
+  play(() => {
+    var desk = open_desk(), rng = random.new(seed)
+    for turn in 0..40 { desk.run(random_step(edit rng), turn) }
+  })
+}
