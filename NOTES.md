@@ -63,6 +63,7 @@ Who may see and do what:
 - A version has up to 60,000 characters, and one file of up to 10 MB, which isn't carried over to the next. An account can attach 2 GB or 5,000 files in all.
 - A piece has up to 100 versions, with 1 MB of text between them, which is 16 of the longest in English. After that much text, it still takes a version that's only a file. If its 100th version is returned, it can only be accepted by correcting that verdict.
 - Work, feedback and assignments that haven't been sent are kept on the device that they were typed on, for that account. The first screen links to each, even once its assignment is deleted or its student removed. Cancel throws an assignment's changes away, and Escape doesn't.
+- A draft's file isn't kept. A draft that comes back without it, after "Finish later" too, names the file and asks for it again, whether or not there are tokens. The first press without it is stopped, keeps the draft and costs nothing, and the next goes ahead. Attaching any file, discarding the draft or handing it in ends the reminder. Choosing a file is enough to begin a draft.
 - A due date refuses nothing by itself, though a version after it may cost a token. A piece whose first version came after the student's due date is shown as late, in the marking list too, and counts as any other does.
 - Closing a course only stops work from being handed in, and new students from joining. Its code still takes those who are in it to the course. Its instructor can reopen it, and the code then works again.
 - Once a course has work, even a removed student's, its closing can only be brought forward to a time at least 168 hours after that's saved. Setting one where there was none counts as bringing it forward. Putting it off, clearing it or leaving it is always allowed, so a closed course can be reopened for a day. A refusal saves no part of the change.

@@ -1,4 +1,5 @@
 // When a press on a student's form is stopped, so that nothing goes by surprise.
+import json
 import test_tabs { BrowserTab, css }
 import server/scenarios { wait }
 import ./classroom { ecology, Learner, set_clock }
@@ -82,5 +83,80 @@ test "after Finish later, a second press goes ahead with no file, and a draft th
     expect bo.history(labs[1]).versions[1].text == "Toads.\n\nAnd newts. "
     tab.click("Revise")
     expect reminders(tab) == []
+  })
+}
+
+// This is how the release before file names were kept stored a new piece's draft.
+fn store_old_draft(tab: BrowserTab, assignment_id: Str, text: Str) {
+  shape =
+    `{"kind":"text","isOptional":false,"names":[],"parts":[],"rowKey":null,"hasPassword":false}`
+  draft = json.fill(
+    `{"id":"old","place":?,"path":?,"key":?,"presets":[],"changedAt":?,"fields":{"":[{"label":"Your work","text":?}]},"changes":[[[],?,[0,"","",null,false,[]],[0,?,?,null,false,[]]]]}`,
+    "{tab.address()}#your work",
+    tab.address(),
+    "{assignment_id}[]",
+    Clock.now().ms(),
+    text,
+    shape,
+    text,
+    text,
+  )
+  tab.store(:unsent, "stet-draft/old", draft)
+}
+
+test "a draft that an earlier release kept is back in its box, and is kept from then on" {
+  play(() => {
+    (course, labs, _) = ecology()
+    ann = course.enroll("Ann")
+    tab = ann.open("work/{labs[0]}")
+    store_old_draft(tab, labs[0], "A week\nof writing.")
+    for _ in 0..2 {
+      tab.reload()
+      wait(2s)
+      expect tab.value("Your work") == "A week\nof writing." and reminders(tab) == []
+    }
+
+    hand_in(tab, 1)
+    expect ann.history(labs[0]).versions[0].text == "A week\nof writing."
+    expect not tab.is_visible("Discard")
+  })
+}
+
+test "a draft whose reply is lost isn't asked for its file again, once it's known to be handed in" {
+  play(() => {
+    (course, labs, _) = ecology()
+    ann = course.enroll("Ann")
+    tab = ann.open("work/{labs[0]}")
+    tab.type("Your work", "See attached.")
+    attach(tab, "lab.txt")
+    tab.set_network(:lost_reply(1))
+    hand_in(tab, 1)
+    tab.reload()
+    wait(45s)
+    tab.click("Revise")
+    expect files(ann, labs[0]) == [some("lab.txt")] and reminders(tab) == []
+    expect not tab.is_visible("Discard")
+  })
+}
+
+test "a draft that's continued in another tab asks for its file, or takes on the one that's there" {
+  play(() => {
+    (course, labs, _) = ecology()
+    (ann, had_file, finds_file) = (course.enroll("Ann"), each(true, false), each(true, false))
+    first = ann.open("work/{labs[0]}")
+    first.type("Your work", "See attached.")
+    if had_file { attach(first, "lab.txt") }
+    wait(2s)
+    second = ann.open("work/{labs[0]}")
+    if finds_file { attach(second, "map.png") }
+    wait(2s)
+    expect reminders(second) == []
+    second.click("Continue here")
+    wait(2s)
+    expect reminders(second) == [reminder_of("lab.txt")].filter(_ => had_file)
+    second.reload()
+    lost: Text? = if had_file { "lab.txt" } else if finds_file { "map.png" } else { none }
+    expect second.value("Your work") == "See attached."
+    expect reminders(second).first() == lost.map(it => reminder_of(it))
   })
 }

@@ -12,7 +12,8 @@ type Exit = reload | link_and_back | close_tab | finish_later | finish_later_and
 
 type Step = write | attach | leave(Exit) | discard | press
 
-type DraftFile = nothing | attached(Text) | lost(Text)
+// Discarding a draft leaves any file in its field, with no draft until something's written.
+type DraftFile = nothing | attached(Text) | left_in_field(Text) | lost(Text)
 
 // The piece is overdue and has a version already, so its form opens by "Revise".
 data Desk {
@@ -55,6 +56,7 @@ fn Desk.leave(edit self, exit: Exit) {
   }
 
   wait(1s)
+  if @file is :left_in_field(_) { @file = :nothing }
   if exit is :finish_later_and_discard and (@has_written or @file is not :nothing) {
     @tab.click("Discard")
     @clear_draft()
@@ -68,7 +70,7 @@ fn Desk.leave(edit self, exit: Exit) {
 fn Desk.press(edit self) {
   (count, had) = (@student.history(@lab_id).versions.size, @tokens())
   is_stopped = @file is :lost(_) and not @was_stopped_for_file
-  sent_file: Text? = if @file is :attached(name) { copy name } else { none }
+  sent_file: Text? = if @file is :attached(name) | :left_in_field(name) { copy name } else { none }
   hand_in(@tab, count + 1)
   versions = @student.history(@lab_id).versions
   if is_stopped or (not @has_written and sent_file is none) {
@@ -90,6 +92,7 @@ fn Desk.run(edit self, step: Step, turn: Int) {
     :write => {
       @tab.type("Your work", "Draft {turn}.")
       @has_written = true
+      if @file is :left_in_field(name) { @file = :attached(copy name) }
     }
     :attach => {
       attach(@tab, "{turn}.txt")
@@ -98,7 +101,8 @@ fn Desk.run(edit self, step: Step, turn: Int) {
     :leave(exit) => @leave(exit)
     :discard => if @tab.is_visible("Discard") {
       @tab.click("Discard")
-      @clear_draft()
+      @has_written = false
+      @file = if @file is :attached(name) { :left_in_field(copy name) } else { :nothing }
     }
     :press => @press()
   }

@@ -8,6 +8,7 @@ import ../../share/pieces { Writing }
 import ../../share/tokens { cost_rose, Price }
 import ../../src/handing_in
 import ../../src/work { Version }
+import ./old_drafts { TakeOverOldDraft }
 import ./version_reader { length_in_words }
 
 table in_words(price: Price) -> Str {
@@ -16,6 +17,11 @@ table in_words(price: Price) -> Str {
   :lateness       => "This version costs 1 token, since it's past your due date."
   :later_revision => "This version costs 1 token, since you've used this piece's free revision."
 }
+
+// The device doesn't keep a draft's file, so it keeps the name, to ask for the file again.
+data Work { text: Writing, file_name: Text? }
+
+const draft_name = "your work and its file"
 
 // A revision starts from the text of the newest version.
 pub view HandInForm(
@@ -33,13 +39,38 @@ pub view HandInForm(
   // Someone who is writing may not see the cost rise, so that only counts as shown once it has been
   // refused. `deciding_on` would stop them a second time, and for a cost that has fallen.
   var knows_it_costs = @cost > 0
-  var draft = Draft<Writing>.blank()
-    .preset((edit new) => if newest is some(version) { new.set(version.text) })
+  var draft = Draft<Work>.blank()
+    .preset((edit new) => if newest is some(version) { new.text.set(version.text) })
+  live has_written = @draft.text.text() != (newest?.text else "")
+  var chosen_file: Text? = none
+  live drafts_file = @draft.file_name.value()
+  live lost_file = if @drafts_file != @chosen_file { @drafts_file } else { none }
+  var knows_file_is_lost = false
+
+  task warn_afresh {
+    restart on @lost_file
+
+    @knows_file_is_lost = false
+  }
+
+  // A file stays in its field through "Discard" and "Continue here", so it joins the next draft.
+  task name_chosen_file {
+    restart on @has_written, @drafts_file
+
+    if @has_written and @drafts_file is none { @draft.file_name.set(@chosen_file) }
+  }
 
   <form
     edits={edit @draft}
     key={assignment_id}
     on.submit={
+      if @lost_file is some(name) and not @knows_file_is_lost {
+        // The form is busy meanwhile, so the rest of a double click isn't taken for a second press.
+        await sleep(500ms)
+        @knows_file_is_lost = true
+        fail calls.invalid("{name} isn't attached. Attach it, or press again to hand in without it.")
+      }
+
       shown_cost = if @knows_it_costs { @cost } else { 0 }
       await Server.handing_in.send(
         course_id, assignment_id, @decision.seen, shown_cost, form,
@@ -48,21 +79,31 @@ pub view HandInForm(
         fail e
       }
       form.reset()
+      @chosen_file = none
       toasts.show("Your work is handed in.", kind: :success)
       await on.close()
     }
   >
     <div>
       <textarea
+        name="text"
         aria-label="Your work"
         placeholder="Write or paste your work here."
-        value={edit @draft}
+        value={edit @draft.text}
       ></textarea>
     </div>
     <div>
       <label>
         "Attach a file"
-        <input type="file" name="attachment" aria-label="Attach a file"/>
+        <input
+          type="file"
+          name="attachment"
+          aria-label="Attach a file"
+          on.change={
+            @chosen_file = event.files.first().map(file => Files.name(file))
+            @draft.file_name.set(@chosen_file)
+          }
+        />
         if newest?.attachment_name is some(name) {
           <small>"{name} isn't carried over, so attach it again if this version needs it."</small>
         } else {
@@ -70,7 +111,11 @@ pub view HandInForm(
         }
       </label>
     </div>
-    <drafts.Autosave name="your work"/>
+    if @lost_file is some(name) {
+      <p class="alert warning lost-file">"Your draft had {name}, which wasn't kept. Attach it again."</p>
+    }
+    <drafts.Autosave name={draft_name}/>
+    <TakeOverOldDraft text={edit @draft.text} new_name={draft_name}/>
     if budget?.left is some(left) and @price is some(price) {
       <p class="alert cost" class.warning={price.tokens > 0}>
         "{in_words(price)} You have {left.with_noun("token", "tokens")} left."
@@ -81,7 +126,7 @@ pub view HandInForm(
       if newest is not none {
         <button type="button" on.click={on.close()}>"Finish later"</button>
       }
-      <small class="muted end">{length_in_words(@draft.text())}</small>
+      <small class="muted end">{length_in_words(@draft.text.text())}</small>
     </div>
   </form>
 }
