@@ -2,7 +2,7 @@
 import json
 import test_tabs { BrowserTab, css }
 import server/scenarios { wait }
-import ./classroom { ecology, Learner, set_clock }
+import ./classroom { at, ecology, Learner, set_clock }
 import ./main { play }
 
 with scenarios, test_tabs
@@ -158,5 +158,71 @@ test "a draft that's continued in another tab asks for its file, or takes on the
     lost: Text? = if had_file { "lab.txt" } else if finds_file { "map.png" } else { none }
     expect second.value("Your work") == "See attached."
     expect reminders(second).first() == lost.map(it => reminder_of(it))
+  })
+}
+
+fn shown_cost(tab: BrowserTab) -> Text { tab.texts(css(".cost")).join("") }
+
+test "a cost that falls and then rises stops one press, each time" {
+  play(() => {
+    (course, labs, _) = ecology()
+    bo = course.enroll("Bo")
+    set_clock("03-02T12:00")
+    tab = bo.open("work/{labs[0]}")
+    tab.type("Your work", "Frogs.")
+    for hour in 12..=each(12, 13) {
+      expect shown_cost(tab).contains("costs 1 token")
+      course.extend(bo, labs[0], at("03-02T{hour}:10"))
+      wait(15s)
+      expect shown_cost(tab).contains("is free")
+      set_clock("03-02T{hour}:15")
+      wait(15s)
+      hand_in(tab, 1)
+      expect files(bo, labs[0]) == [] and bo.tokens_left() == 2
+      expect tab.value("Your work") == "Frogs."
+    }
+
+    hand_in(tab, 1)
+    expect files(bo, labs[0]) == [none] and bo.tokens_left() == 1
+  })
+}
+
+test "a form that Back shows as free stops a press, if it then turns out to cost a token" {
+  play(() => {
+    (course, labs, _) = ecology()
+    bo = course.enroll("Bo")
+    set_clock("03-01T11:59")
+    tab = bo.open("work/{labs[0]}")
+    tab.type("Your work", "Frogs.")
+    tab.click("Your account")
+    wait(2m)
+    tab.set_network(:late_reply(1500ms), only: "/_calls/budgets/one")
+    tab.back()
+    expect shown_cost(tab).contains("is free")
+    wait(15s)
+    expect shown_cost(tab).contains("costs 1 token")
+    hand_in(tab, 1)
+    expect files(bo, labs[0]) == [] and bo.tokens_left() == 2
+    hand_in(tab, 1)
+    expect files(bo, labs[0]) == [none] and bo.tokens_left() == 1
+  })
+}
+
+test "a lost file and a cost that has risen stop just one press, which tells of both" {
+  play(() => {
+    (course, labs, _) = ecology()
+    bo = course.enroll("Bo")
+    tab = bo.open("work/{labs[0]}")
+    tab.type("Your work", "See attached.")
+    attach(tab, "lab.txt")
+    wait(2s)
+    tab.reload()
+    set_clock("03-01T12:05")
+    wait(15s)
+    hand_in(tab, 1)
+    expect tab.has_text(css(".form-error"), "lab.txt isn't attached")
+    expect tab.has_text(css(".form-error"), "now costs a token") and bo.tokens_left() == 2
+    hand_in(tab, 1)
+    expect files(bo, labs[0]) == [none] and bo.tokens_left() == 1
   })
 }
