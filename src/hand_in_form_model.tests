@@ -1,7 +1,7 @@
 // A student uses their form at random, beside a plain model of which presses should go ahead.
 import random
 import test_tabs { BrowserTab }
-import server/scenarios { wait }
+import server/scenarios { move_clock, wait }
 import ./classroom { Classroom, ecology, Learner, set_clock }
 import ./hand_in_form { attach, hand_in, reminder_of, reminders }
 import ./main { play }
@@ -10,7 +10,7 @@ with scenarios, test_tabs
 
 type Exit = reload | link_and_back | close_tab | finish_later | finish_later_and_discard
 
-type Step = write | attach | leave(Exit) | discard | press
+type Step = write | attach | leave(Exit) | discard | press | extend | run_out
 
 // Discarding a draft leaves any file in its field, with no draft until something's written.
 type DraftFile = nothing | attached(Text) | left_in_field(Text) | lost(Text)
@@ -24,6 +24,8 @@ data Desk {
   has_written: Bool = false,
   file: DraftFile = :nothing,
   was_stopped_for_file: Bool = false,
+  is_free: Bool = false,
+  has_risen: Bool = false,  // since the form opened, or a press was stopped for that
 }
 
 fn open_desk() -> Desk {
@@ -65,22 +67,28 @@ fn Desk.leave(edit self, exit: Exit) {
   @tab.click("Revise")
   if @file is :attached(name) { @file = :lost(copy name) }
   @was_stopped_for_file = false
+  @has_risen = false
 }
 
 fn Desk.press(edit self) {
   (count, had) = (@student.history(@lab_id).versions.size, @tokens())
-  is_stopped = @file is :lost(_) and not @was_stopped_for_file
   sent_file: Text? = if @file is :attached(name) | :left_in_field(name) { copy name } else { none }
+  is_new = @has_written or sent_file is not none
+  is_stopped = (@file is :lost(_) and not @was_stopped_for_file) or (@has_risen and is_new)
   hand_in(@tab, count + 1)
   versions = @student.history(@lab_id).versions
-  if is_stopped or (not @has_written and sent_file is none) {
+  if is_stopped or not is_new {
     expect versions.size == count and @tokens() == had
-    if is_stopped { @was_stopped_for_file = true }
+    if is_stopped {
+      @was_stopped_for_file = true
+      @has_risen = false
+    }
+
     return
   }
 
   expect versions.size == count + 1 and versions[count].attachment_name == sent_file
-  expect @tokens() == had - 1
+  expect @tokens() == if @is_free { had } else { had - 1 }
   @clear_draft()
   @tab.click("Revise")
 }
@@ -105,6 +113,18 @@ fn Desk.run(edit self, step: Step, turn: Int) {
       @file = if @file is :attached(name) { :left_in_field(copy name) } else { :nothing }
     }
     :press => @press()
+    :extend => {
+      @course.extend(@student, @lab_id, Clock.now() + 1h)
+      wait(3s)
+      @is_free = true
+      @has_risen = false
+    }
+    :run_out => {
+      move_clock(2h)
+      wait(3s)
+      if @is_free { @has_risen = true }
+      @is_free = false
+    }
   }
 
   wait(2s)
@@ -112,21 +132,21 @@ fn Desk.run(edit self, step: Step, turn: Int) {
 }
 
 fn random_step(edit rng: random.Rng) -> Step {
-  match rng.below(11) {
+  match rng.below(17) {
     0..=1 => :write
     2..=3 => :attach
     4..=6 => :leave(Exit.all[rng.below(Exit.all.size)])
     7 => :discard
+    8..=9 => :extend
+    10..=12 => :run_out
     else => :press
   }
 }
 
-test "no press hands in a draft that has lost its file, without being stopped once first" (
-  seed: u64,
-) {
+test "a lost file or a rise in cost stops one press, and nothing else does" (seed: u64) {
   set_time_limit(5m)
   play(() => {
     var desk = open_desk(), rng = random.new(seed)
-    for turn in 0..40 { desk.run(random_step(edit rng), turn) }
+    for turn in 0..60 { desk.run(random_step(edit rng), turn) }
   })
 }
