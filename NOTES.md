@@ -23,21 +23,23 @@ Marking:
 10. No version or verdict is ever changed or erased.
 11. An assignment that has work keeps its kind, and can't be deleted.
 12. The marking list puts first the pieces that would complete a bundle.
+13. Whatever anyone does meanwhile, and however the instructor leaves and comes Back, reading an assignment's page from top to bottom takes them past every version that "Accept all" accepts.
 
 Dates:
 
-13. Once work is in, a closing time is never brought forward with less than 7 days' notice.
-14. A piece that was on time never becomes late.
+14. Once work is in, a closing time is never brought forward with less than 7 days' notice.
+15. A piece that was on time never becomes late.
 
 Tokens and extensions:
 
-15. Once work is in, a student's tokens drop only by their own hand-in, never by more than they were shown, and never below zero.
-16. Accepted work counts the same, whatever it cost, and whether it was accepted alone or with others.
-17. Only a student and their instructor can learn of that student's tokens or extensions.
+16. Once work is in, a student's tokens drop only by their own hand-in, never by more than they were shown, and never below zero.
+17. Accepted work counts the same, whatever it cost, and whether it was accepted alone or with others.
+18. Only a student and their instructor can learn of that student's tokens or extensions.
+19. A student's press never spends a token on a cost that rose on their open form, or on a draft that lost its file, without being stopped once first.
 
 Who may see and do what:
 
-18. No student is shown another student's address. Only the roles below show one: an admin or an instructor who also takes a course still sees what that role does.
+20. No student is shown another student's address. Only the roles below show one: an admin or an instructor who also takes a course still sees what that role does.
 
 | Person | May see | May do |
 |-|-|-|
@@ -100,7 +102,7 @@ Tokens:
 - A course's tokens are off, as they are at first, or each student has an allowance of 0 to 20. Once there's work, even a removed student's, the allowance can only be raised or turned off. While it's off, everything is free, and students see nothing about tokens.
 - While tokens are on, the instructor can give a student extra ones, up to 20 between all the gifts and on top of the allowance, and can't take them back.
 - A version that's handed in while its piece stands returned is a revision. A piece's first revision is free, and each later one costs a token, whatever the date. Any other version is free up to and including the student's due date, or if there's none, and costs a token after it.
-- A version is refused if the student can't pay for it, or if it costs more than their form showed. The draft is kept. If the cost rises on a form that's open, the next press is stopped once, since they may not have noticed. A cost that has fallen stops nothing.
+- A version is refused if the student can't pay for it, or if it costs more than their form showed. The draft is kept. Each time that the cost rises on a form that's open, the next press is stopped once, since they may not have noticed. That includes a first version's form that they've come Back to within the app. A cost that has fallen stops nothing. If the draft has lost its file too, one stop tells of both.
 - A token that was paid for lateness comes back once an extension or a changed due date makes that version on time. Nothing else refunds one, not even a corrected verdict.
 - What a target takes is the fewest tokens, if the rest were handed in now. Waiting work and each next version are taken to be accepted, and assignments that haven't been posted to be free. A returned piece that has 100 versions is left out, since it has no next one. Once the course has closed, only accepted and waiting work is in reach.
 - A student who can't afford their target is told the highest grade that they can, or that there's none, and the roster flags them. Their plan suggests cheaper assignments first. A course without tokens shows none of this, even once it has closed.

@@ -2,6 +2,7 @@
 import calls
 import drafts
 import editing { Draft }
+import router
 import widgets/toasts
 import ../../share/budget { Budget }
 import ../../share/pieces { Writing }
@@ -23,6 +24,10 @@ data Work { text: Writing, file_name: Text? }
 
 const draft_name = "your work and its file"
 
+// Each assignment's last `knows_it_costs`. Back may draw a first version's form from old results,
+// and then start it over with a higher cost, which has to count as a rise too.
+var knew_it_costs = Map<Text, Bool>()
+
 // A revision starts from the text of the newest version.
 pub view HandInForm(
   course_id: Text,
@@ -38,7 +43,12 @@ pub view HandInForm(
 
   // Someone who is writing may not see the cost rise, so that only counts as shown once it has been
   // refused. `deciding_on` would stop them a second time, and for a cost that has fallen.
-  var knows_it_costs = @cost > 0
+  var knows_it_costs = if newest is none and router.arrival is :back_forward {
+    @knew_it_costs.get(assignment_id) else (@cost > 0)
+  } else {
+    @cost > 0
+  }
+
   var draft = Draft<Work>.blank()
     .preset((edit new) => if newest is some(version) { new.text.set(version.text) })
   live has_written = @draft.text.text() != (newest?.text else "")
@@ -46,6 +56,13 @@ pub view HandInForm(
   live drafts_file = @draft.file_name.value()
   live lost_file = if @drafts_file != @chosen_file { @drafts_file } else { none }
   var knows_file_is_lost = false
+
+  task notice_falls {
+    restart on @cost, @knows_it_costs
+
+    if @cost == 0 { @knows_it_costs = false }
+    @knew_it_costs[assignment_id] = @knows_it_costs
+  }
 
   task warn_afresh {
     restart on @lost_file
@@ -60,17 +77,21 @@ pub view HandInForm(
     if @has_written and @drafts_file is none { @draft.file_name.set(@chosen_file) }
   }
 
+  // This tells of any rise in the cost too, so that the next press goes ahead.
+  fn stop_for_lost_file(name: Text) {
+    // The form is busy meanwhile, so the rest of a double click isn't taken for a second press.
+    await sleep(500ms)
+    rise = if @cost > 0 and not @knows_it_costs { " This version now costs a token." } else { "" }
+    @knows_it_costs = @cost > 0
+    @knows_file_is_lost = true
+    fail calls.invalid("{name} isn't attached. Attach it, or press again to hand in without it.{rise}")
+  }
+
   <form
     edits={edit @draft}
     key={assignment_id}
     on.submit={
-      if @lost_file is some(name) and not @knows_file_is_lost {
-        // The form is busy meanwhile, so the rest of a double click isn't taken for a second press.
-        await sleep(500ms)
-        @knows_file_is_lost = true
-        fail calls.invalid("{name} isn't attached. Attach it, or press again to hand in without it.")
-      }
-
+      if @lost_file is some(name) and not @knows_file_is_lost { await stop_for_lost_file(name) }
       shown_cost = if @knows_it_costs { @cost } else { 0 }
       await Server.handing_in.send(
         course_id, assignment_id, @decision.seen, shown_cost, form,

@@ -49,6 +49,7 @@ view PieceScreen(
       }
       if @is_writing {
         <HandInForm
+          key={assignment_id}
           course_id={course_id}
           assignment_id={assignment_id}
           newest={@history.versions.last()}
