@@ -86,38 +86,47 @@ test "after Finish later, a second press goes ahead with no file, and a draft th
   })
 }
 
-// This is how the release before file names were kept stored a new piece's draft.
-fn store_old_draft(tab: BrowserTab, assignment_id: Str, text: Str) {
+// One change to a draft that's just a text, as it's stored.
+fn stored_change(from: Str, to: Str) -> Text {
   shape =
     `{"kind":"text","isOptional":false,"names":[],"parts":[],"rowKey":null,"hasPassword":false}`
-  draft = json.fill(
-    `{"id":"old","place":?,"path":?,"key":?,"presets":[],"changedAt":?,"fields":{"":[{"label":"Your work","text":?}]},"changes":[[[],?,[0,"","",null,false,[]],[0,?,?,null,false,[]]]]}`,
-    "{tab.address()}#your work",
-    tab.address(),
-    "{assignment_id}[]",
-    Clock.now().ms(),
-    text,
-    shape,
-    text,
-    text,
-  )
-  tab.store(:unsent, "stet-draft/old", draft)
+  json.fill(`[[[],?,[0,?,?,null,false,[]],[0,?,?,null,false,[]]]]`, shape, from, from, to, to)
+}
+
+// This is how a draft was stored before file names were kept. A revision begins with a `preset`.
+fn store_old_draft(tab: BrowserTab, assignment_id: Str, preset: Str, text: Str) {
+  presets: Text = if preset == "" { "[]" } else { stored_change("", preset) }
+  members = [
+    `"id":"old"`,
+    `"place":` + json.quote("{tab.address()}#your work"),
+    `"path":` + json.quote(tab.address()),
+    `"key":` + json.quote("{assignment_id}{presets}"),
+    `"presets":` + presets,
+    `"changes":` + stored_change(preset, text),
+    `"fields":` + json.fill(`{"":[{"label":"Your work","text":?}]}`, text),
+    `"changedAt":` + "{Clock.now().ms()}",
+  ]
+
+  tab.store(:unsent, "stet-draft/old", "\{{members.join(",")}\}")
 }
 
 test "a draft that an earlier release kept is back in its box, and is kept from then on" {
   play(() => {
     (course, labs, _) = ecology()
-    ann = course.enroll("Ann")
+    (ann, number) = (course.enroll("Ann"), each(1, 2))
+    if number == 2 { ann.hand_in(labs[0], "Frogs.") }
     tab = ann.open("work/{labs[0]}")
-    store_old_draft(tab, labs[0], "A week\nof writing.")
+    store_old_draft(tab, labs[0], if number == 2 { "Frogs." } else { "" }, "A week\nof writing.")
     for _ in 0..2 {
       tab.reload()
+      wait(2s)
+      if number == 2 { tab.click("Revise") }
       wait(2s)
       expect tab.value("Your work") == "A week\nof writing." and reminders(tab) == []
     }
 
-    hand_in(tab, 1)
-    expect ann.history(labs[0]).versions[0].text == "A week\nof writing."
+    hand_in(tab, number)
+    expect ann.history(labs[0]).versions[number - 1].text == "A week\nof writing."
     expect not tab.is_visible("Discard")
   })
 }

@@ -1,5 +1,5 @@
-// Earlier releases kept a student's draft as just its text, and Autosave can't put one of that shape
-// back in today's form. A device erases a draft after six months unopened.
+// Earlier releases kept a student's draft as just its text, and Autosave can't put one of that
+// shape back in today's form. A device erases a draft after six months unopened.
 import drafts
 import editing { Draft }
 import router
@@ -17,6 +17,7 @@ pub view TakeOverOldDraft(edit text: Draft<Writing>, new_name: Str) {
   }
 
   task take_over {
+    await next_draw()  // The form starts its draft afresh as it appears.
     await until @found is not none
     earlier = @found else panic("it was just found")
     field = earlier.unshown.first() else return
