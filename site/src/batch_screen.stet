@@ -86,14 +86,16 @@ view BatchScreen(
       <p>
         "{@unshown.with_noun("piece has", "pieces have")} come in or been revised since you opened this page. "
         if not @cards.is_empty() { "“Accept all” only covers what's shown above. " }
-        <button class="link" on.click={show_new_work()}>
-          "Show the new work"
-        </button>
+        <button class="link" on.click={show_new_work()}>"Show the new work"</button>
       </p>
     </div>
   }
   if not @cards.is_empty() {
-    <AcceptForm course_id={course_id} assignment_id={assignment_id} shown={@cards.map(it => as_shown(it.1))}/>
+    <AcceptForm
+      course_id={course_id}
+      assignment_id={assignment_id}
+      shown={@cards.map(it => as_shown(it.1))}
+    />
   }
   <drafts.UnsavedDrafts/>
   <PlaceKeeper visit={edit @visit}/>

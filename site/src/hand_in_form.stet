@@ -84,7 +84,9 @@ pub view HandInForm(
     rise = if @cost > 0 and not @knows_it_costs { " This version now costs a token." } else { "" }
     @knows_it_costs = @cost > 0
     @knows_file_is_lost = true
-    fail calls.invalid("{name} isn't attached. Attach it, or press again to hand in without it.{rise}")
+    fail calls.invalid(
+      "{name} isn't attached. Attach it, or press again to hand in without it.{rise}"
+    )
   }
 
   <form
@@ -133,7 +135,9 @@ pub view HandInForm(
       </label>
     </div>
     if @lost_file is some(name) {
-      <p class="alert warning lost-file">"Your draft had {name}, which wasn't kept. Attach it again."</p>
+      <p class="alert warning lost-file">
+        "Your draft had {name}, which wasn't kept. Attach it again."
+      </p>
     }
     <drafts.Autosave name={draft_name}/>
     <TakeOverOldDraft text={edit @draft.text} new_name={draft_name}/>

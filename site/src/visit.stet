@@ -1,5 +1,6 @@
 // What one visit to an assignment's waiting page has shown, and how far down it the instructor is.
-// A visit begins when the page's link is followed or it's reloaded, and goes on when they come Back.
+// A visit begins when the page's link is followed or it's reloaded, and goes on when they come
+// Back.
 import json { Json }
 import ../../src/batches { Shown }
 
@@ -35,7 +36,10 @@ pub fn Visit.keep_only(edit self, waiting: [Shown]) {
   claim @ahead == (old @ahead).filter(it => waiting.has(it.shown))
 
   // Nothing that's still to be read is lost or passed, and no piece is entered partway through.
-  claim every row in old @ahead { if waiting.has(row.shown) { @ahead.has(row) } }
+  claim every row in old @ahead {
+    if waiting.has(row.shown) { @ahead.has(row) }
+  }
+
   claim if @spot is :within(_) { @ahead.first() == (old @ahead).first() }
 
   if @spot is :within(_) and @ahead.first() is some(row) and not waiting.has(row.shown) {
@@ -52,7 +56,8 @@ pub fn Visit.show_new_work(edit self, waiting: [Shown]) {
   claim every row in @ahead { row.is_new and waiting.has(row.shown) }
 
   rows = @rows()
-  @ahead = waiting.filter(shown => not rows.any(it => it.shown == shown))
+  @ahead = waiting
+    .filter(shown => not rows.any(it => it.shown == shown))
     .map(shown => Row { shown, is_new: true })
   @passed = rows
   @spot = :start
