@@ -110,11 +110,14 @@ test "reloading shows all that's waiting, and so does Back if the page can't tel
   })
 }
 
-// Whether a piece's name and first line are in the window, and clear of a phone's bar at the
-// bottom.
-fn shows_start(tab: BrowserTab, name: Str, window_height: F64 = 800.0) -> Bool {
-  tab.bounding_box(css("article h2", text: name)).y >= 0.0
-    and tab.bounding_box(in_row(name, css(".writing"))).y < window_height - 100.0
+// The part of an 800-pixel window that's clear of a phone's bars.
+pub const visible_top = 60.0
+pub const visible_bottom = 700.0
+
+// Whether a piece's name and first line are in view.
+fn shows_start(tab: BrowserTab, name: Str) -> Bool {
+  tab.bounding_box(css("article h2", text: name)).y >= visible_top
+    and tab.bounding_box(in_row(name, css(".writing"))).y < visible_bottom
 }
 
 fn is_at_top(tab: BrowserTab) -> Bool { tab.bounding_box(css("html")).y == 0.0 }

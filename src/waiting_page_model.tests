@@ -8,7 +8,10 @@ import ./classroom { Classroom, ecology, Learner }
 import ./enrollment
 import ./main { play }
 import ./marking
-import ./waiting_page { browse_elsewhere, five_students, follow_link, hand_in_by_turns, writing }
+import ./waiting_page {
+  browse_elsewhere, five_students, follow_link, hand_in_by_turns, visible_bottom, visible_top,
+  writing,
+}
 
 with scenarios, test_tabs
 
@@ -25,9 +28,6 @@ data Piece { student: Text, number: Int }
 
 // `read_to` is how many pixels of its text have been in the window, with no gap from its start.
 data Card { piece: Piece, is_new: Bool, read_to: F64 = 0.0 }
-
-// A phone's bar covers the bottom of the window, which is 800 pixels high.
-const visible_height = 700.0
 
 data Session {
   course: Classroom,
@@ -112,7 +112,7 @@ fn Session.leave(edit self, exit: Exit, meanwhile: [Change]) {
 // If no piece's link is in the window, this leaves by another.
 fn Session.mark_alone(self, returns_it: Bool) {
   links = @cards.map(it => "Mark alone: {it.piece.student}")
-  link = links.last_where(it => 0.0 < @tab.bounding_box(it).y < visible_height)
+  link = links.last_where(it => visible_top < @tab.bounding_box(it).y < visible_bottom)
     else return @tab.click("Marking")
   @tab.click(link)
   if returns_it {
@@ -125,7 +125,7 @@ fn Session.look(edit self) {
   if @cards.is_empty() { return }
   for i, text in @tab.bounding_boxes(css(".writing")) {
     edit read_to = @cards[i].read_to
-    if -text.y <= read_to { read_to = max(read_to, visible_height - text.y) }
+    if visible_top - text.y <= read_to { read_to = max(read_to, visible_bottom - text.y) }
   }
 }
 
@@ -137,7 +137,7 @@ fn Session.read_on(edit self) {
 
 fn Session.read_to_foot(edit self) {
   if @cards.is_empty() { return }
-  while @tab.bounding_box(css("textarea")).y > visible_height { @read_on() }
+  while @tab.bounding_box(css("textarea")).y > visible_bottom { @read_on() }
   for i, text in @tab.bounding_boxes(css(".writing")) { expect @cards[i].read_to >= text.height }
 }
 

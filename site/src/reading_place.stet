@@ -5,28 +5,33 @@ import ./visit { Row, Visit }
 // In pixels, this is about the longest page that every browser can lay out.
 const far_down = 15_000_000
 
+// A spot is this far down the window, so that the bar along the top of a phone's doesn't cover it.
+const spot_y = 72.0
+
 pub fn element_id(row: Row) -> HtmlName { "piece-{row.shown.student_id}" }
 
 fn box(selector: Str) -> page.Rect { page.rect(selector) else panic("it has been drawn") }
 
 fn scrolled_by() -> F64 { -box("html").y }
 
-// How much of the piece is above the window.
+// How much of the piece is above the spot.
 pub fn share_passed(row: Row) -> F64 {
   piece = box(page.id_selector(element_id(row)))
-  -piece.y / piece.height
+  (spot_y - piece.y) / piece.height
+}
+
+fn scroll_into(row: Row, share: F64) {
+  piece = box(page.id_selector(element_id(row)))
+  top = scrolled_by() + piece.y + share * piece.height - spot_y
+  Window.scroll("html", 0, top.round().to_int() else panic("a page's height is a number"))
 }
 
 fn scroll_to_spot(visit: Visit) {
   match (visit.spot, visit.ahead.first()) {
     (:top, _) => Window.scroll("html", 0, 0)
     (_, none) => Window.scroll("html", 0, far_down)
-    (:start, some(row)) => Window.scroll_to(element_id(row))
-    (:within(share), some(row)) => {
-      piece = box(page.id_selector(element_id(row)))
-      top = scrolled_by() + piece.y + share * piece.height
-      Window.scroll("html", 0, top.round().to_int() else panic("a page's height is a number"))
-    }
+    (:start, some(row)) => scroll_into(row, 0.0)
+    (:within(share), some(row)) => scroll_into(row, share)
   }
 }
 

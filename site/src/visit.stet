@@ -8,8 +8,8 @@ pub data Row { shown: Shown, is_new: Bool }
 
 Row is Json
 
-// The window's top edge is at the top of the page, at the start of a piece, or at a share of that
-// piece's height, which is below 0 if the piece starts further down. A distance down the page
+// The instructor is at the top of the page, at the start of a piece, or at a share of that piece's
+// height, which is below 0 if it starts further down their window. A distance down the page
 // wouldn't do, since pieces drop off it.
 pub type Spot = top | start | within(F64)
 
