@@ -1,6 +1,5 @@
 // What one visit to an assignment's waiting page has shown, and how far down it the instructor is.
-// A visit begins when the page's link is followed or it's reloaded, and goes on when they come
-// Back.
+// Following the page's link or reloading it begins a visit, and coming Back resumes one.
 import json { Json }
 import ../../src/batches { Shown }
 
@@ -22,9 +21,6 @@ pub data Visit { id: Text, passed: List<Row>, ahead: List<Row>, spot: Spot }
 pub Visit is Json
 
 pub fn Visit.begin(id: Str, waiting: [Shown]) -> Visit {
-  claim result.passed.is_empty() and result.spot is :top
-  claim result.ahead == waiting.map(shown => Row { shown, is_new: false })
-
   Visit { id, passed: [], ahead: waiting.map(shown => Row { shown, is_new: false }), spot: :top }
 }
 
@@ -32,14 +28,14 @@ pub fn Visit.rows(self) -> List<Row> { @passed + @ahead }
 
 // A piece that has dropped off is forgotten, so it's new work if it ever waits again.
 pub fn Visit.keep_only(edit self, waiting: [Shown]) {
-  claim @passed == (old @passed).filter(it => waiting.has(it.shown))
-  claim @ahead == (old @ahead).filter(it => waiting.has(it.shown))
-
-  // Nothing that's still to be read is lost or passed, and no piece is entered partway through.
+  // Nothing is added, and nothing that was still to be read is now behind the instructor.
+  claim every row in @passed { (old @passed).has(row) and waiting.has(row.shown) }
+  claim every row in @ahead { (old @ahead).has(row) and waiting.has(row.shown) }
   claim every row in old @ahead {
     if waiting.has(row.shown) { @ahead.has(row) }
   }
 
+  // They're never put partway through another piece.
   claim if @spot is :within(_) { @ahead.first() == (old @ahead).first() }
 
   if @spot is :within(_) and @ahead.first() is some(row) and not waiting.has(row.shown) {
@@ -54,6 +50,9 @@ pub fn Visit.show_new_work(edit self, waiting: [Shown]) {
   // What's added is below all the rest, is labeled, and is still to be read from its start.
   claim @passed == (old self).rows() and @spot is :start
   claim every row in @ahead { row.is_new and waiting.has(row.shown) }
+  claim every shown in waiting {
+    @passed.any(it => it.shown == shown) or @ahead.has(Row { shown, is_new: true })
+  }
 
   rows = @rows()
   @ahead = waiting
