@@ -53,6 +53,11 @@ A *piece* is one student's work on one assignment, and each hand-in adds a *vers
 - Each gets one verdict with the feedback, saved just as a single acceptance is. Nothing else is saved, and the number that's sent back is how many verdicts that was. That this leaves everyone's tokens as they were is only tested.
 - The course's instructor can get the page and accept from it, even after the closing, and nobody else can. It would panic, and save nothing, if a waiting piece couldn't be accepted alone. That this doesn't happen is only tested.
 
+**An assignment's waiting page** (site/src/visit.stet)
+- When pieces drop off the page's list, nothing is added to it, and each piece that was still to be read stays ahead of the instructor's place. That place never moves to partway through another piece.
+- When new work is asked for, all of it goes below the rest, labeled, and the place is the start of the first.
+- That's proved of the list and the place that the page keeps. That the list keeps its order as pieces drop off is only tested. So are drawing it, scrolling the window to that place, and keeping both for Back.
+
 **Joining and leaving** (src/enrollment.stet and src/access.stet)
 - A code never enrolls someone in any course but the one that has it, and enrolls nobody new from the closing time on.
 - A code enrolls nobody unless the limit on wrong codes lets their account through. That each wrong code is counted, and that the limit is 10 in any hour, are only tested.
@@ -76,7 +81,7 @@ A *piece* is one student's work on one assignment, and each hand-in adds a *vers
 
 ### Where the proofs stop
 
-- **At the page.** Everything on it is only tested, including that it sends the number of the version and the cost that it shows, that a plan has cheaper assignments first, and the download of grades. So are each assignment's tallies, the names and titles in the lists, and putting what's missing into words.
+- **At the page.** Everything else on it is only tested, including that it sends the number of the version and the cost that it shows, that a rise in cost or a lost file stops a press, that a plan has cheaper assignments first, and the download of grades. So are each assignment's tallies, the names and titles in the lists, and putting what's missing into words.
 - **At the step before a hand-in is saved.** Passing on its text, file and cost just as they came is only tested.
 - **At a few helpers** that the claims share with the code, which are only tested: the order of the letters, reading a count from the grades that were entered, how join codes are compared, a student's balance, and what a piece would cost at best. In the lists and the rules on every change, so is who teaches or attends a course. So are the other checks on grades before they're published, such as that no letter comes twice.
 - **At a grade's counts, names and assignments.** Nothing stops an instructor from making a grade harder to reach in other ways: by never posting enough for it, by rewriting instructions, by replacing an assignment that has no work with one that's overdue, which also drops its extensions, or by closing the course early with 7 days' notice.
@@ -86,15 +91,17 @@ A *piece* is one student's work on one assignment, and each hand-in adds a *vers
 
 ### What's tested
 
-`stet test --scripts` covers those, and that other fair requests succeed. It also tries stale screens, lost replies, races, crashes, and the ways to lose a draft. Three tests of the layout on a phone only run with `stet test --browser`.
+`stet test --scripts` covers those, and that other fair requests succeed. It also tries stale screens, lost replies, races, crashes, and the ways to lose a draft. The tests of an assignment's waiting page need Chromium, and no other browser is tested. Three tests of the layout on a phone only run with `stet test --browser`.
 
 src/term.tests runs random terms beside a plain model. Three students hand in work and choose targets, while their instructor marks, corrects, accepts all from pages that have gone stale, changes the grades, removes students, and moves the closing time and the due dates as days pass. Other terms add tokens, gifts and extensions, where the model keeps a running balance and tries every choice of assignments for each grade. Two of its three schemes have bundles that don't include the ones below. After each step it compares what was refused, each grade, what's missing, the tallies, the tokens, what's in reach and the whole marking list. src/wrong_codes.tests checks random runs of join codes against a plain count, and sends 50 at once.
+
+src/waiting_page_model.tests has an instructor read an assignment's page a screen at a time, leave it and come Back at random, while work comes and goes. The page has to match a plain list, and by its foot every line of every piece has to have been in view. src/hand_in_form_model.tests has a student write, attach files, leave and press at random, while their cost falls and rises, and checks which presses are stopped and what the rest cost.
 
 ## The code
 
 - share/ has the arithmetic of grades, which both sides use. Start at grades.stet.
 - src/ is the server. state.stet is what's saved, rules.stet is how that may change, access.stet is who may see it, and ledger.stet works out a student's tokens. history.stet, balances.stet and the privacy files are only for proofs.
-- site/ is the page, with a file for each screen.
+- site/ is the page, with a file for each screen. For the waiting page, visit.stet is what it has shown, saved_visits.stet keeps that for Back, and reading_place.stet does the scrolling.
 
 The page uses Stet's look, data table, diff view, tabs, menus, dialogs and toasts. It leaves out these parts:
 - `uploads`' queue, which sends each file as it's chosen. A version's text and file have to be saved together, so the form has a file field.
