@@ -109,6 +109,10 @@ fn Desk.run(edit self, step: Step, turn: Int) {
     :leave(exit) => @leave(exit)
     :discard => if @tab.is_visible("Discard") {
       @tab.click("Discard")
+      wait(1s)
+
+      // The page asks first if the draft has changed since it came back.
+      if @tab.is_visible("Discard them all") { @tab.click("Discard them all") }
       @has_written = false
       @file = if @file is :attached(name) { :left_in_field(copy name) } else { :nothing }
     }
