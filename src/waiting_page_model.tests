@@ -210,7 +210,12 @@ fn random_step(edit rng: random.Rng) -> Step {
   }
 }
 
-test "whatever happens meanwhile, reading the page through passes all that it accepts" (seed: u64) {
+// Each run takes several seconds in Chromium.
+type Seed = u64 where it < 16
+
+test "whatever happens meanwhile, reading the page through passes all that it accepts" (
+  seed: Seed,
+) {
   set_time_limit(5m)
   play(() => {
     var rng = random.new(seed)
