@@ -49,12 +49,12 @@ test "a draft that has lost its file asks for it, and its first press is stopped
     }
 
     wait(1s)
-    expect tab.has_text(css(".form-error"), "lab.txt isn't attached")
+    expect tab.has_text(css(".stopped"), "lab.txt isn't attached")
     expect tab.value("Your work") == "See attached."
     expect files(ann, labs[0]) == [] and ann.tokens_left() == had
 
     attach(tab, "lab.txt")
-    expect reminders(tab) == []
+    expect reminders(tab) == [] and not tab.is_visible(css(".stopped"))
     hand_in(tab, 1)
     expect files(ann, labs[0]) == [some("lab.txt")] and ann.tokens_left() == had.map(it => it - 1)
   })
@@ -229,8 +229,8 @@ test "a lost file and a cost that has risen stop just one press, which tells of 
     set_clock("03-01T12:05")
     wait(15s)
     hand_in(tab, 1)
-    expect tab.has_text(css(".form-error"), "lab.txt isn't attached")
-    expect tab.has_text(css(".form-error"), "now costs a token") and bo.tokens_left() == 2
+    expect tab.has_text(css(".stopped"), "lab.txt isn't attached")
+    expect tab.has_text(css(".stopped"), "now costs a token") and bo.tokens_left() == 2
     hand_in(tab, 1)
     expect files(bo, labs[0]) == [none] and bo.tokens_left() == 1
   })

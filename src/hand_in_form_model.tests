@@ -1,6 +1,6 @@
 // A student uses their form at random, beside a plain model of which presses should go ahead.
 import random
-import test_tabs { BrowserTab }
+import test_tabs { BrowserTab, css }
 import server/scenarios { move_clock, wait }
 import ./classroom { Classroom, ecology, Learner, set_clock }
 import ./hand_in_form { attach, hand_in, reminder_of, reminders }
@@ -133,6 +133,7 @@ fn Desk.run(edit self, step: Step, turn: Int) {
 
   wait(2s)
   expect reminders(@tab) == if @file is :lost(name) { [reminder_of(name)] } else { List<Text>() }
+  expect @tab.is_visible(css(".stopped")) == (@file is :lost(_) and @was_stopped_for_file)
 }
 
 fn random_step(edit rng: random.Rng) -> Step {

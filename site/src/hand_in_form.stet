@@ -55,7 +55,7 @@ pub view HandInForm(
   var chosen_file: Text? = none
   live drafts_file = @draft.file_name.value()
   live lost_file = if @drafts_file != @chosen_file { @drafts_file } else { none }
-  var knows_file_is_lost = false
+  var why_stopped: Text? = none  // This lasts only while that file is lost.
 
   task notice_falls {
     restart on @cost, @knows_it_costs
@@ -67,7 +67,7 @@ pub view HandInForm(
   task warn_afresh {
     restart on @lost_file
 
-    @knows_file_is_lost = false
+    @why_stopped = none
   }
 
   // A file stays in its field through "Discard" and "Continue here", so it joins the next draft.
@@ -79,21 +79,23 @@ pub view HandInForm(
 
   // This tells of any rise in the cost too, so that the next press goes ahead.
   fn stop_for_lost_file(name: Text) {
+    rise = if @cost > 0 and not @knows_it_costs { " This version now costs a token." } else { "" }
+    @why_stopped = "{name} isn't attached. Attach it, or press again to hand in without it.{rise}"
+    @knows_it_costs = @cost > 0
+
     // The form is busy meanwhile, so the rest of a double click isn't taken for a second press.
     await sleep(500ms)
-    rise = if @cost > 0 and not @knows_it_costs { " This version now costs a token." } else { "" }
-    @knows_it_costs = @cost > 0
-    @knows_file_is_lost = true
-    fail calls.invalid(
-      "{name} isn't attached. Attach it, or press again to hand in without it.{rise}"
-    )
   }
 
   <form
     edits={edit @draft}
     key={assignment_id}
     on.submit={
-      if @lost_file is some(name) and not @knows_file_is_lost { await stop_for_lost_file(name) }
+      if @lost_file is some(name) and @why_stopped is none {
+        await stop_for_lost_file(name)
+        return
+      }
+
       shown_cost = if @knows_it_costs { @cost } else { 0 }
       await Server.handing_in.send(
         course_id, assignment_id, @decision.seen, shown_cost, form,
@@ -146,6 +148,7 @@ pub view HandInForm(
         "{in_words(price)} You have {left.with_noun("token", "tokens")} left."
       </p>
     }
+    if @why_stopped is some(why) { <p class="alert danger stopped" role="alert">{why}</p> }
     <div class="row">
       <button class="primary">"Hand in version {@follows + 1}"</button>
       if newest is not none {
