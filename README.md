@@ -84,18 +84,47 @@ A *piece* is one student's work on one assignment, and each hand-in adds a *vers
 - **At the page.** Everything else on it is only tested, including that it sends the number of the version and the cost that it shows, that a rise in cost or a lost file stops a press, that a plan has cheaper assignments first, and the download of grades. So are each assignment's tallies, the names and titles in the lists, and putting what's missing into words.
 - **At the step before a hand-in is saved.** Passing on its text, file and cost just as they came is only tested.
 - **At a few helpers** that the claims share with the code, which are only tested: the order of the letters, reading a count from the grades that were entered, how join codes are compared, a student's balance, and what a piece would cost at best. In the lists and the rules on every change, so is who teaches or attends a course. So are the other checks on grades before they're published, such as that no letter comes twice.
-- **At a grade's counts, names and assignments.** Nothing stops an instructor from making a grade harder to reach in other ways: by never posting enough for it, by rewriting instructions, by replacing an assignment that has no work with one that's overdue, which also drops its extensions, or by closing the course early with 7 days' notice.
 - **At the requests that the privacy proofs name.** A script fails if they leave out a request about a course. Those about accounts are only tested, in src/access.tests, and so is keeping a course's code, its list of students and their addresses from others. So is whatever Stet's library does around a request, such as making ids, and storing and sending files.
-- **At what can be learned indirectly.** Nothing checks what timing gives away, including when a page is told to refresh, or what the size of an instructor's compressed reply would tell a student who can watch the network. And a student can still draw conclusions from what their instructor does, such as that nobody had started an assignment that's deleted.
 - **At rows that the first release saved.** It kept targets in the enrollments. The move to private rows is proved to run before any request is served, but that it moves them all is only tested. The numbering of older versions and verdicts is checked as a new release starts.
 
 ### What's tested
 
-`stet test --scripts` covers those, and that other fair requests succeed. It also tries stale screens, lost replies, races, crashes, and the ways to lose a draft. The tests of an assignment's waiting page need Chromium, and no other browser is tested. Three tests of the layout on a phone only run with `stet test --browser`.
+`stet test --scripts` covers those, and that other fair requests succeed. It also tries stale screens, lost replies, races, crashes, and the ways to lose a draft. The tests of an assignment's waiting page need Chromium. Three tests of the layout on a phone only run with `stet test --browser`.
 
 src/term.tests runs random terms beside a plain model. Three students hand in work and choose targets, while their instructor marks, corrects, accepts all from pages that have gone stale, changes the grades, removes students, and moves the closing time and the due dates as days pass. Other terms add tokens, gifts and extensions, where the model keeps a running balance and tries every choice of assignments for each grade. Two of its three schemes have bundles that don't include the ones below. After each step it compares what was refused, each grade, what's missing, the tallies, the tokens, what's in reach and the whole marking list. src/wrong_codes.tests checks random runs of join codes against a plain count, and sends 50 at once.
 
 src/waiting_page_model.tests has an instructor read an assignment's page a screen at a time, leave it and come Back at random, while work comes and goes. The page has to match a plain list, and by its foot every line of every piece has to have been in view. src/hand_in_form_model.tests has a student write, attach files, leave and press at random, while their cost falls and rises, and checks which presses are stopped and what the rest cost.
+
+## Known limits
+
+**Marking**
+- A second press on "Next piece", about half a second after the first, can accept the next piece.
+- The question before removing a student doesn't show their address, though names may repeat.
+
+**Handing in**
+- If a piece is returned while its student is mending a typo, that version uses their free revision.
+- Work is timed from the end of its upload, so a large file that's sent just before a due date or the closing can miss it.
+- An empty file with no text counts as a version, and can cost a token.
+- A draft is kept only on the device that it was typed on, and without its file.
+- If a piece's 100th version is returned, its student can't revise it, and only a corrected verdict can accept it.
+
+**Running a course**
+- An instructor can still make a grade harder to reach. They can post too few assignments for it, or close the course early with 7 days' notice. They can rewrite an assignment's title and instructions after it has work, and the old ones aren't kept. A new assignment takes no notice, so they can also replace one that has no work with one that's overdue, which drops its extensions.
+- Once there's work, a typo in the name of a kind of work can't be mended.
+- A course can't be deleted or handed to someone else. If its instructor is disabled, it still takes work and tokens.
+
+**Sizes**
+- A course has up to 8 kinds of work, and a bundle takes 0 to 99 of each. An allowance is 0 to 20 tokens, and a student can be given up to 20 more in all.
+- A version has up to 60,000 characters, and one file of up to 10 MB. An account can attach 2 GB or 5,000 files in all.
+- A piece has up to 100 versions, with 1 MB of text between them. After that much text, it still takes a version that's only a file.
+
+**Abuse and privacy**
+- Anyone may make an account for each address that they have, and enough accounts with a join code can fill the server. Each can store 1 MB of text in memory for each assignment, as well as its files, and removing a student frees none of it. "Putting it online" says how to allow only invited people.
+- Each account gets its own 10 wrong join codes an hour, and a restart clears the count. A wrong code counts twice if its reply is lost and the page sends it again.
+- Nothing checks what timing gives away, such as when a page is told to refresh. The size of an instructor's compressed reply can confirm a guess about a classmate's work, for a student who can watch the network. A student can also draw conclusions from what their instructor does, such as that nobody had started an assignment that's deleted.
+
+**Browsers**
+- No browser but Chromium has been tested.
 
 ## The code
 
@@ -121,4 +150,4 @@ For a hosting service, run `stet release --verify --target x86_64-linux-gnu` and
 
 Back up before you upgrade to the release that has tokens. It opens older data, but an earlier release refuses what it saves.
 
-**Anyone may make an account, and enough accounts with a join code can fill the server.** Each can store 1 MB of text in memory for each assignment, and 2 GB of files, and removing a student frees none of it. Each also gets its own 10 wrong codes an hour. To allow accounts by invitation only, set `anyone_may_join` to false in share/joining.stet, and build and deploy again. An admin then invites each person under People. Existing accounts stay, and an admin can disable them there.
+Anyone may make an account. To allow accounts by invitation only, set `anyone_may_join` to false in share/joining.stet, and build and deploy again. An admin then invites each person under People. Existing accounts stay, and an admin can disable them there.
