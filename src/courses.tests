@@ -1,10 +1,10 @@
 import test_tabs { css, open_tab }
 import server/scenarios
-import ../share/grades { essay, lab }
-import ./account { join_by_form, joined }
-import ./classroom { published_course }
+import ../share/grades { essay, lab, Letter }
+import ./account { join_by_form, joined, signed_in }
+import ./classroom { ecology, published_course }
 import ./main { play }
-import ./people { invited }
+import ./people { id_of, invited }
 
 with scenarios
 
@@ -27,6 +27,24 @@ test "a student can't make a course" with test_tabs {
     ann = joined("Ann")
     expect not ann.open_tab("/").is_visible("New course")
     expect ann.send(Server.courses.create(CourseDetails { title: "Easy A" })) fails e
+      and e.message.starts_with("Only an instructor can make a course.")
+  })
+}
+
+test "an instructor who is made a student keeps their course, and can't make another"
+    with test_tabs {
+  play(() => {
+    (course, labs, _) = ecology()
+    (ann, admin) = (course.enroll("Ann"), signed_in("admin"))
+    ann.hand_in(labs[0])
+    admin.send(Server.people.set_role(id_of(admin, "Ida"), :student))
+    tab = course.instructor.open_tab("/")
+    expect tab.texts(css(".course-card h2, .badge"))
+      == ["Ecology with Ida", "Teaching", "1 to mark"]
+    expect not tab.is_visible("New course")
+    for control in ["Ecology with Ida", "Start marking", "Accept"] { tab.click(control) }
+    expect ann.standing().earned() == Letter.c
+    expect course.instructor.send(Server.courses.create(CourseDetails { title: "Botany" })) fails e
       and e.message.starts_with("Only an instructor can make a course.")
   })
 }

@@ -86,6 +86,25 @@ test "after Finish later, a second press goes ahead with no file, and a draft th
   })
 }
 
+test "a draft that was only a file is stopped for that, and is then refused as empty" {
+  play(() => {
+    (course, labs, _) = ecology()
+    bo = course.enroll("Bo")
+    set_clock("03-02T12:00")
+    tab = bo.open("work/{labs[0]}")
+    attach(tab, "lab.txt")
+    wait(2s)
+    tab.reload()
+    expect reminders(tab) == [reminder_of("lab.txt")]
+    hand_in(tab, 1)
+    expect tab.has_text(css(".stopped"), "lab.txt isn't attached")
+    expect not tab.is_visible(css(".form-error"))
+    hand_in(tab, 1)
+    expect tab.has_text(css(".form-error"), "There's nothing to hand in yet.")
+    expect files(bo, labs[0]) == [] and bo.tokens_left() == 2
+  })
+}
+
 // One change to a draft that's just a text, as it's stored.
 fn stored_change(from: Str, to: Str) -> Text {
   shape =
@@ -191,6 +210,25 @@ test "a cost that falls and then rises stops one press, each time" {
       expect tab.value("Your work") == "Frogs."
     }
 
+    hand_in(tab, 1)
+    expect files(bo, labs[0]) == [none] and bo.tokens_left() == 1
+  })
+}
+
+test "a double click after a rise in cost is one press, which is stopped" {
+  play(() => {
+    (course, labs, _) = ecology()
+    bo = course.enroll("Bo")
+    tab = bo.open("work/{labs[0]}")
+    tab.type("Your work", "Frogs.")
+    expect shown_cost(tab).contains("is free")
+    set_clock("03-01T12:15")
+    wait(15s)
+    expect shown_cost(tab).contains("costs 1 token")
+    tab.double_click("Hand in version 1")
+    wait(2s)
+    expect tab.has_text(css(".form-error"), "This version now costs a token")
+    expect files(bo, labs[0]) == [] and bo.tokens_left() == 2
     hand_in(tab, 1)
     expect files(bo, labs[0]) == [none] and bo.tokens_left() == 1
   })

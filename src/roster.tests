@@ -1,6 +1,7 @@
 import test_tabs { css }
 import server/scenarios
-import ../share/grades { essay, lab }
+import ../share/grades { bundle_of, essay, lab }
+import ../share/scheme { scheme_of }
 import ./classroom { at, ecology, published_course, set_clock }
 import ./courses
 import ./enrollment
@@ -37,6 +38,20 @@ test "the roster and its download have each student's grade" {
     expect tab.texts(css("li .badge")) == ["Awaiting marking", "Not started", "Not started"]
     tab.click("Moss")
     expect tab.texts(css(".paper")) == ["Soft and green."]
+  })
+}
+
+test "an A− has a minus sign on the roster, and a hyphen in the download" {
+  play(() => {
+    (course, labs, wolves) = ecology()
+    course.publish(scheme_of([bundle_of(:a, 3, 1), bundle_of(:a_minus, 2, 1), bundle_of(:c, 1, 0)]))
+    course.accept(course.enroll("Ann"), labs[..2] + [wolves])
+    tab = course.open("students")
+    expect tab.texts(css("tbody .seal.earned")) == ["A\u{2212}"]
+    tab.click("Download grades")
+    sheet = copy tab.downloads()[0]
+    expect sheet.body.starts_with([0xef, 0xbb, 0xbf])
+    expect sheet.text().replace(`"`, "").lines()[1..] == ["Ann,ann@example.com,A-"]
   })
 }
 

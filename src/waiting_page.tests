@@ -185,6 +185,30 @@ test "a piece that dropped off is announced as new work when its student is let 
   })
 }
 
+test "a revision that comes after Accept all is new work, and doesn't get the earlier feedback" {
+  play(() => {
+    (course, labs, _) = ecology()
+    (ann, bo) = (course.enroll("Ann"), course.enroll("Bo"))
+    hand_in_by_turns([copy ann, bo], labs[1])
+    tab = follow_link(course, 2)
+    tab.type("Feedback", "Well done.")
+    tab.click("Accept all")
+    course.mark(ann, labs[1], :returned)
+    ann.hand_in(labs[1], "Toads.")
+    wait(5s)
+    expect names_and_labels(tab) == []
+    expect tab.has_text(css(".alert"), "1 piece has come in or been revised")
+
+    tab.click("Show the new work")
+    expect names_and_labels(tab) == ["Ann", "New"] and tab.has_text(css("article"), "Version 2")
+    expect tab.texts(css(".writing")) == ["Toads."] and tab.value("Feedback") == ""
+    tab.click("Accept all")
+    expect ann.history(labs[1]).versions[1].verdicts.map(it => (it.outcome, it.feedback))
+      == [(:accepted, "")]
+    expect ann.tokens_left() == 2
+  })
+}
+
 // Ann's piece is twice as long as the rest.
 fn open_after_long_piece(
   course: Classroom,
@@ -256,5 +280,32 @@ test "if the piece that's being read drops off an open page, the next is shown f
     students[0].hand_in(labs[1], "Toads.")
     wait(5s)
     expect names_and_labels(tab) == ["Bo", "Cy", "Di", "Ed"] and shows_start(tab, "Bo")
+  })
+}
+
+test "if an earlier piece drops off an open page, the one that's being read stays where it was" {
+  set_time_limit(2m)
+  play(() => {
+    (course, labs, _) = ecology()
+    students = five_students(course)
+    for student in students {
+      student.hand_in(labs[1], writing(600))
+      wait(1s)
+    }
+
+    tab = follow_link(course, 5)
+    tab.resize(each(1280, 390), 800)
+    wait(1s)
+    bos_text = in_row("Bo", css(".writing"))
+    unread = tab.bounding_box(bos_text)
+    tab.scroll_by(css("h1"), 0.0, unread.y + unread.height / 2.0)
+    wait(1s)
+    was_at = tab.bounding_box(bos_text).y
+    expect -unread.height < was_at < 0.0
+
+    course.instructor.send(Server.enrollment.set_removed(course.id, students[0].id, true))
+    wait(5s)
+    expect names_and_labels(tab) == ["Bo", "Cy", "Di", "Ed"]
+    expect (tab.bounding_box(bos_text).y - was_at).abs() <= 2.0
   })
 }

@@ -2,7 +2,7 @@ import calls
 import random
 import tasks
 import test_tabs
-import server/scenarios { TestClient, wait }
+import server/scenarios { kill, start, TestClient, wait }
 import ../share/grades { lab }
 import ./account { joined }
 import ./classroom { published_course }
@@ -83,6 +83,18 @@ test "a wrong code counts for just an hour" {
     expect answer_to(cy, wrong_code) is :try_later
     wait(10s)
     for _ in 0..10 { expect answer_to(cy, wrong_code) is :no_such_code }
+  })
+}
+
+test "a restart clears the count of wrong codes" {
+  play(() => {
+    (course, di) = (published_course(), joined("Di"))
+    for _ in 0..10 { expect answer_to(di, wrong_code) is :no_such_code }
+    expect answer_to(di, course.code()) is :try_later
+    kill()
+    start([])
+    expect answer_to(di, course.code()) is :enrolled
+    expect di.send(Server.courses.mine()).courses.map(it => it.id) == [course.id]
   })
 }
 
