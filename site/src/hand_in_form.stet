@@ -2,14 +2,14 @@
 import calls
 import drafts
 import editing { Draft }
-import router
 import widgets/toasts
 import ../../share/budget { Budget }
 import ../../share/pieces { Writing }
-import ../../share/tokens { cost_rose, Price }
+import ../../share/tokens { Price }
 import ../../src/handing_in
 import ../../src/work { Version }
 import ./old_drafts { TakeOverOldDraft }
+import ./press_guard { FileStop, PressGuard }
 import ./version_reader { length_in_words }
 
 table in_words(price: Price) -> Str {
@@ -24,10 +24,6 @@ data Work { text: Writing, file_name: Text? }
 
 const draft_name = "your work and its file"
 
-// Each assignment's last `knows_it_costs`. Back may draw a first version's form from old results,
-// and then start it over with a higher cost, which has to count as a rise too.
-var knew_it_costs = Map<Text, Bool>()
-
 // A revision starts from the text of the newest version.
 pub view HandInForm(
   course_id: Text,
@@ -40,71 +36,40 @@ pub view HandInForm(
   live decision = calls.deciding_on(@follows)
   live price = budget?.prospect(assignment_id)?.next_price
   live cost: Int = @price?.tokens else 0
-
-  // Someone who is writing may not see the cost rise, so that only counts as shown once it has been
-  // refused. `deciding_on` would stop them a second time, and for a cost that has fallen.
-  var knows_it_costs = if newest is none and router.arrival is :back_forward {
-    @knew_it_costs.get(assignment_id) else (@cost > 0)
-  } else {
-    @cost > 0
-  }
-
   var draft = Draft<Work>.blank()
     .preset((edit new) => if newest is some(version) { new.text.set(version.text) })
-  live has_written = @draft.text.text() != (newest?.text else "")
-  var chosen_file: Text? = none
-  live drafts_file = @draft.file_name.value()
-  live lost_file = if @drafts_file != @chosen_file { @drafts_file } else { none }
-  var why_stopped: Text? = none  // This lasts only while that file is lost.
 
-  task notice_falls {
-    restart on @cost, @knows_it_costs
+  // A press sends the file that's in the field. If the draft names any other, that one is lost.
+  var file_in_field: Text? = none
+  live file_in_draft = @draft.file_name.value()
+  live lost_file = if @file_in_draft == @file_in_field { none } else { @file_in_draft }
 
-    if @cost == 0 { @knows_it_costs = false }
-    @knew_it_costs[assignment_id] = @knows_it_costs
-  }
+  var guard = PressGuard.begin(assignment_id, @cost, newest is none)
 
-  task warn_afresh {
-    restart on @lost_file
+  task keep_guard_up {
+    restart on @cost, @lost_file, @guard
 
-    @why_stopped = none
-  }
-
-  // A file stays in its field through "Discard" and "Continue here", so it joins the next draft.
-  task name_chosen_file {
-    restart on @has_written, @drafts_file
-
-    if @has_written and @drafts_file is none { @draft.file_name.set(@chosen_file) }
-  }
-
-  // This tells of any rise in the cost too, so that the next press goes ahead.
-  fn stop_for_lost_file(name: Text) {
-    rise = if @cost > 0 and not @knows_it_costs { " This version now costs a token." } else { "" }
-    @why_stopped = "{name} isn't attached. Attach it, or press again to hand in without it.{rise}"
-    @knows_it_costs = @cost > 0
-
-    // The form is busy meanwhile, so the rest of a double click isn't taken for a second press.
-    await sleep(500ms)
+    @guard.keep_up(@cost, @lost_file)
   }
 
   <form
     edits={edit @draft}
     key={assignment_id}
     on.submit={
-      if @lost_file is some(name) and @why_stopped is none {
-        await stop_for_lost_file(name)
+      :send(known_cost) = @guard.press(@cost, @lost_file) else {
+        // The form is busy meanwhile, so the rest of a double click isn't taken for a second press.
+        await sleep(500ms)
         return
       }
 
-      shown_cost = if @knows_it_costs { @cost } else { 0 }
       await Server.handing_in.send(
-        course_id, assignment_id, @decision.seen, shown_cost, form,
+        course_id, assignment_id, @decision.seen, known_cost, form,
       ) catch e {
-        if e.code == cost_rose { @knows_it_costs = true }
+        @guard.note_refusal(e)
         fail e
       }
       form.reset()
-      @chosen_file = none
+      @file_in_field = none
       toasts.show("Your work is handed in.", kind: :success)
       await on.close()
     }
@@ -117,25 +82,12 @@ pub view HandInForm(
         value={edit @draft.text}
       ></textarea>
     </div>
-    <div>
-      <label>
-        "Attach a file"
-        <input
-          type="file"
-          name="attachment"
-          aria-label="Attach a file"
-          on.change={
-            @chosen_file = event.files.first().map(file => Files.name(file))
-            @draft.file_name.set(@chosen_file)
-          }
-        />
-        if newest?.attachment_name is some(name) {
-          <small>"{name} isn't carried over, so attach it again if this version needs it."</small>
-        } else {
-          <small>"This is optional, and can be up to 10 MB."</small>
-        }
-      </label>
-    </div>
+    <FileField
+      name="attachment"
+      draft={edit @draft}
+      file_in_field={edit @file_in_field}
+      newest={newest}
+    />
     if @lost_file is some(name) {
       <p class="alert warning lost-file">
         "Your draft had {name}, which wasn't kept. Attach it again."
@@ -148,7 +100,7 @@ pub view HandInForm(
         "{in_words(price)} You have {left.with_noun("token", "tokens")} left."
       </p>
     }
-    if @why_stopped is some(why) { <p class="alert danger stopped" role="alert">{why}</p> }
+    if @guard.file_stop is some(stop) { <FileStopAlert stop={stop}/> }
     <div class="row">
       <button class="primary">"Hand in version {@follows + 1}"</button>
       if newest is not none {
@@ -157,4 +109,44 @@ pub view HandInForm(
       <small class="muted end">{length_in_words(@draft.text.text())}</small>
     </div>
   </form>
+}
+
+// Puts the name of the file that's chosen in the draft.
+view FileField(edit draft: Draft<Work>, edit file_in_field: Text?, newest: Version?, ...input) {
+  live has_written = @draft.text.text() != (newest?.text else "")
+  live file_in_draft = @draft.file_name.value()
+
+  // A file stays in its field through "Discard" and "Continue here", so it joins the next draft.
+  task join_next_draft {
+    restart on @has_written, @file_in_draft
+
+    if @has_written and @file_in_draft is none { @draft.file_name.set(@file_in_field) }
+  }
+
+  <div>
+    <label>
+      "Attach a file"
+      <input
+        type="file"
+        ...
+        aria-label="Attach a file"
+        on.change={
+          @file_in_field = event.files.first().map(file => Files.name(file))
+          @draft.file_name.set(@file_in_field)
+        }
+      />
+      if newest?.attachment_name is some(name) {
+        <small>"{name} isn't carried over, so attach it again if this version needs it."</small>
+      } else {
+        <small>"This is optional, and can be up to 10 MB."</small>
+      }
+    </label>
+  </div>
+}
+
+view FileStopAlert(stop: FileStop) {
+  <p class="alert danger stopped" role="alert">
+    "{stop.file_name} isn't attached. Attach it, or press again to hand in without it."
+    if stop.tells_of_rise { " This version now costs a token." }
+  </p>
 }
