@@ -26,14 +26,14 @@ A *piece* is one student's work on one assignment, and each hand-in adds a *vers
 - The roster has each student once, with the grade, target, counts and missing work of that standing.
 - The address in a standing or a roster's row is that student's own.
 
-**Verdicts** (src/history.stet, src/verdicts.stet and src/handing_in.stet)
+**Verdicts** (src/piece_specs.stet, src/verdicts.stet and src/handing_in.stet)
 - A piece is accepted exactly when the last verdict on its newest version accepts it. So accepting the newest version counts until it's corrected, and never after.
 - A new version is saved with the text and file that were sent and the time that it came, and starts unmarked. A verdict is saved on the version that's named, and one on an older version leaves the piece as it was.
 - A piece is sent with all of its versions in order, each under its own number with its saved text, time and verdicts. A version's link never leads to another's file.
 - An instructor's verdict isn't refused if they've seen the earlier ones and explain a return.
 - A version is refused from the closing time on, from a removed student, and from a page that hasn't seen the newest version. Otherwise a student's new text is taken, unless the piece is accepted or full, or it costs more than they have or were shown.
 
-**Tokens and extensions** (share/tokens.stet, share/budget.stet, src/balances.stet, src/budgets.stet and src/extensions.stet)
+**Tokens and extensions** (share/tokens.stet, share/token_budget.stet, src/token_specs.stet, src/budgets.stet and src/extensions.stet)
 - A version is saved at the price that NOTES.md gives, and that's the price that its form is sent. Without tokens it's free.
 - A hand-in takes just that price from its student's tokens. That's never more than the cost that their form sent with it, and never takes them below zero.
 - A token for lateness is spent exactly while its version is late, and one for a revision always is. That's proved of one version and one date. Adding up a student's balance is only tested, and so is that an extension gives a token back.
@@ -129,7 +129,7 @@ src/waiting_page_model.tests has an instructor read an assignment's page a scree
 ## The code
 
 - share/ has the arithmetic of grades, which both sides use. Start at grades.stet.
-- src/ is the server. state.stet is what's saved, rules.stet is how that may change, access.stet is who may see it, and ledger.stet works out a student's tokens. history.stet, balances.stet and the privacy files are only for proofs.
+- src/ is the server. state.stet is what's saved, rules.stet is how that may change, access.stet is who may see it, and token_ledger.stet works out a student's tokens. piece_specs.stet, token_specs.stet and the privacy files are only for proofs.
 - site/ is the page, with a file for each screen. For the waiting page, visit.stet is what it has shown, saved_visits.stet keeps that for Back, and reading_place.stet does the scrolling.
 
 The page uses Stet's look, data table, diff view, tabs, menus, dialogs and toasts. It leaves out these parts:

@@ -1,4 +1,4 @@
-// Tokens ration late work and revisions.
+// Tokens ration late work and revisions. This has what one version costs.
 import ./pieces { Status }
 import ./syllabus { is_late }
 

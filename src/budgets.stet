@@ -1,8 +1,9 @@
-// Reading a student's tokens, and giving them more.
+// The requests about tokens: reading a student's Budget, and giving them more. This file's name is
+// in their addresses.
 import calls { Seen }
 import server/backend { Now, User }
 import server/private_rows { Private }
-import ../share/budget { Budget, Prospect }
+import ../share/token_budget { Budget, Prospect }
 import ../share/pieces { max_versions }
 import ../share/syllabus { Assignment }
 import ../share/tokens { max_tokens, TokenCount }

@@ -1,7 +1,7 @@
 // An instructor's view of the whole class.
 import fields
 import server/backend { Now, User }
-import ../share/budget { Budget }
+import ../share/token_budget { Budget }
 import ../share/grades { Letter }
 import ../share/standing { Standing }
 import ./access

@@ -1,9 +1,9 @@
 // What the server saves. Rows are held in memory, and each change is synced to a log on disk before
 // the reply is sent. rules.stet has the rules that every change has to follow.
-part balances
-part history
-part ledger
+part piece_specs
 part rules
+part token_ledger
+part token_specs
 
 import server/attachments
 import server/backend_uploads { SavedFile }

@@ -3,7 +3,7 @@ import calls
 import drafts
 import editing { Draft }
 import widgets/toasts
-import ../../share/budget { Budget }
+import ../../share/token_budget { Budget }
 import ../../share/pieces { Writing }
 import ../../share/tokens { Price }
 import ../../src/handing_in

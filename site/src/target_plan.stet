@@ -2,7 +2,7 @@
 // that are nearest to being accepted. In a course with tokens, the cheaper ones go first.
 import icons { Icon }
 import locale
-import ../../share/budget { Budget }
+import ../../share/token_budget { Budget }
 import ../../share/grades { Bundle, Need }
 import ../../share/standing { Piece, Standing }
 import ./bundle_card { color_of }

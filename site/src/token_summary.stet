@@ -1,7 +1,7 @@
 // A student's tokens, what each was spent on and what's in reach, for them and for their
 // instructor.
 import locale
-import ../../share/budget { Budget }
+import ../../share/token_budget { Budget }
 import ../../share/grades { Bundle }
 import ../../share/standing { Standing }
 
