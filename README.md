@@ -53,7 +53,7 @@ A *piece* is one student's work on one assignment, and each hand-in adds a *vers
 - Each gets one verdict with the feedback, saved just as a single acceptance is. Nothing else is saved, and the number that's sent back is how many verdicts that was. That this leaves everyone's tokens as they were is only tested.
 - The course's instructor can get the page and accept from it, even after the closing, and nobody else can. It would panic, and save nothing, if a waiting piece couldn't be accepted alone. That this doesn't happen is only tested.
 
-**An assignment's waiting page** (site/src/visit.stet)
+**An assignment's waiting page** (site/src/waiting_page/visit.stet)
 - When pieces drop off the page's list, nothing is added to it, and each piece that was still to be read stays ahead of the instructor's place. That place never moves to partway through another piece.
 - When new work is asked for, all of it goes below the rest, labeled, and the place is the start of the first.
 - That's proved of the list and the place that the page keeps. That the list keeps its order as pieces drop off is only tested. So are drawing it, scrolling the window to that place, and keeping both for Back.
@@ -130,7 +130,7 @@ src/waiting_page_model.tests has an instructor read an assignment's page a scree
 
 - share/ has the arithmetic of grades, which both sides use. Start at grades.stet.
 - src/ is the server. state.stet is what's saved, rules.stet is how that may change, access.stet is who may see it, and token_ledger.stet works out a student's tokens. piece_specs.stet, token_specs.stet and the privacy files are only for proofs.
-- site/ is the page, with a file for each screen. For the waiting page, visit.stet is what it has shown, saved_visits.stet keeps that for Back, and reading_place.stet does the scrolling.
+- site/ is the page, with a file for each screen. For the waiting page, visit.stet is what it has shown, saved_visits.stet keeps that for Back, and place_keeper.stet does the scrolling.
 
 The page uses Stet's look, data table, diff view, tabs, menus, dialogs and toasts. It leaves out these parts:
 - `uploads`' queue, which sends each file as it's chosen. A version's text and file have to be saved together, so the form has a file field.

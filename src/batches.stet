@@ -1,4 +1,5 @@
-// One assignment's waiting work, which its instructor reads on one page and accepts in one go.
+// The waiting page's requests. A batch is one assignment's waiting work, which its instructor reads
+// there and accepts in one go. This file's name is in the requests' addresses.
 import calls { Seen }
 import server/backend { Tx, User }
 import server/private_rows { Private }

@@ -55,7 +55,7 @@ type Event =
   | hand_in_and_accept(Who, Position)
   | mark(Who, Position, Outcome)
   | mark_while_revising(Who, Position, Outcome)
-  | open_batch(Position)
+  | open_waiting_page(Position)
   | accept_all
   | aim(Who, Rung)
   | ease(Rung, Position)
@@ -69,7 +69,7 @@ type Event =
   | pass_days(Int)
 
 // An assignment's waiting work, as a page that never refreshes would show it.
-data OpenBatch { position: Position = 0, pieces: List<Listed> = [] }
+data WaitingPage { position: Position = 0, pieces: List<Listed> = [] }
 
 // A real course and its model, which take each step together.
 data Term {
@@ -78,7 +78,7 @@ data Term {
   ids: List<Text>,
   model: Model,
   began: Moment,
-  batch: OpenBatch = OpenBatch {},
+  waiting_page: WaitingPage = WaitingPage {},
 }
 
 fn begin_term(ladder: Ladder) -> Term {
@@ -143,7 +143,7 @@ fn Term.act(edit self, event: Event) {
       @hand_in(who, position)
       @mark(who, position, version_read, outcome)
     }
-    :open_batch(position) => @open_batch(position)
+    :open_waiting_page(position) => @open_waiting_page(position)
     :accept_all => @accept_all()
     :aim(who, rung) => {
       target = @model.grades[rung].letter
@@ -209,19 +209,20 @@ fn Term.mark(edit self, who: Who, position: Position, number: Int, outcome: Outc
   @model.mark(who, position, number, outcome)
 }
 
-fn Term.open_batch(edit self, position: Position) {
+fn Term.open_waiting_page(edit self, position: Position) {
   entries = @course.instructor.send(Server.batches.waiting(@course.id, @ids[position])).entries
   pieces = entries.map(it => @as_listed(it.piece))
-  expect pieces == @model.batch(position)
+  expect pieces == @model.waiting_page(position)
   expect entries.map(it => it.version.text) == pieces.map(it => "Draft {it.version - 1}")
-  @batch = OpenBatch { position, pieces }
+  @waiting_page = WaitingPage { position, pieces }
 }
 
 fn Term.accept_all(edit self) {
-  shown = @batch.pieces.map(it => Shown { student_id: @students[it.who].id, number: it.version })
+  shown =
+    @waiting_page.pieces.map(it => Shown { student_id: @students[it.who].id, number: it.version })
   had = @balances()
-  call = Server.batches.accept(@course.id, @ids[@batch.position], shown, "")
-  expect @course.instructor.send(call) == @model.accept_all(@batch.pieces)
+  call = Server.batches.accept(@course.id, @ids[@waiting_page.position], shown, "")
+  expect @course.instructor.send(call) == @model.accept_all(@waiting_page.pieces)
   expect @balances() == had
 }
 
@@ -356,7 +357,7 @@ fn random_event(edit rng: random.Rng) -> Event {
     20..=21 => :set_removed(who, rng.below(2) == 0)
     22..=24 => :set_closing(days)
     25..=27 => :set_due(position, days)
-    28..=30 => :open_batch(position)
+    28..=30 => :open_waiting_page(position)
     31..=33 => :accept_all
     else => :pass_days([1, 8][rng.below(2)])
   }

@@ -199,7 +199,7 @@ pub fn Model.mark(edit self, who: Who, position: Position, version: Int, outcome
 }
 
 // One assignment's part of the marking list.
-pub fn Model.batch(self, position: Position) -> List<Listed> {
+pub fn Model.waiting_page(self, position: Position) -> List<Listed> {
   @marking_list().filter(it => it.position == position)
 }
 

@@ -6,10 +6,9 @@ import site
 import ./layout { Layout }
 import ./account_screen
 import ./assignments_screen
-import ./batch_screen
 import ./grades_screen
 import ./home_screen
-import ./marking_screen
+import ./marking_list_screen
 import ./people_screen
 import ./piece_screen
 import ./progress_screen
@@ -18,6 +17,7 @@ import ./reset_screens
 import ./roster_screen
 import ./settings_screen
 import ./student_screen
+import ./waiting_page/screen
 import ./work_screen
 import ./welcome { Welcome }
 

@@ -12,7 +12,7 @@ import ../../src/progress
 import ../../src/verdicts { Reading }
 import ../../src/work
 import ./course_layout { CourseLayout }
-import ./marking_screen { address_of, EffectBadge }
+import ./marking_list_screen { address_of, EffectBadge }
 import ./version_reader { Instructions, Verdicts, VersionReader }
 
 view ReadingScreen(

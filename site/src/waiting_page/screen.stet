@@ -6,13 +6,13 @@ import icons { Icon }
 import page
 import widgets/relative_time { RelativeTime }
 import widgets/toasts
-import ../../share/pieces { Feedback }
-import ../../src/batches { Entry, Shown }
-import ./course_layout { CourseLayout }
-import ./marking_screen { address_of }
-import ./reading_place { element_id, PlaceKeeper, share_passed }
+import ../../../share/pieces { Feedback }
+import ../../../src/batches { Entry, Shown }
+import ../course_layout { CourseLayout }
+import ../marking_list_screen { address_of }
+import ./place_keeper { element_id, PlaceKeeper, share_passed }
 import ./saved_visits
-import ./version_reader { AttachmentLink }
+import ../version_reader { AttachmentLink }
 import ./visit { Row, Visit }
 
 fn as_shown(entry: Entry) -> Shown {
@@ -20,7 +20,7 @@ fn as_shown(entry: Entry) -> Shown {
 }
 
 // The page puts `visit_id` in its own address, since the tab's history may have several visits.
-view BatchScreen(
+view WaitingPage(
   course_id: Text,
   assignment_id: Text,
   edit visit_id: Text = "",

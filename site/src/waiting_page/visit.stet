@@ -1,7 +1,7 @@
 // What one visit to an assignment's waiting page has shown, and how far down it the instructor is.
 // Following the page's link or reloading it begins a visit, and coming Back resumes one.
 import json { Json }
-import ../../src/batches { Shown }
+import ../../../src/batches { Shown }
 
 pub data Row { shown: Shown, is_new: Bool }
 

@@ -16,7 +16,7 @@ table heading(effect: Effect) -> Str {
   :completes_nothing => "Other work"
 }
 
-view MarkingScreen(course_id: Text) at "/courses/{course_id}/marking" in CourseLayout {
+view MarkingListScreen(course_id: Text) at "/courses/{course_id}/marking" in CourseLayout {
   live waiting = await Server.marking.list(course_id)
   live headings = Set.of(@waiting.map(piece => Text(heading(piece.effect))))
 
