@@ -9,10 +9,10 @@ import ./assignments_screen
 import ./grades_screen
 import ./home_screen
 import ./marking_list_screen
+import ./marking_screen
 import ./people_screen
 import ./piece_screen
 import ./progress_screen
-import ./reading_screen
 import ./reset_screens
 import ./roster_screen
 import ./settings_screen

@@ -5,10 +5,8 @@ import widgets/relative_time { RelativeTime }
 import ../../src/marking
 import ../../src/marking_order { Effect, WaitingPiece }
 import ./course_layout { CourseLayout }
-
-pub fn address_of(course_id: Str, piece: WaitingPiece) -> Href {
-  "/courses/{course_id}/marking/{piece.assignment_id}/{piece.student_id}/{piece.number}"
-}
+import ./effect_badge { EffectBadge }
+import ./marking_screen { address_of }
 
 table heading(effect: Effect) -> Str {
   :completes(_)      => "Would complete a bundle"
@@ -65,12 +63,4 @@ view WaitingRow(course_id: Str, piece: WaitingPiece) {
     </div>
     <EffectBadge effect={piece.effect}/>
   </li>
-}
-
-pub view EffectBadge(effect: Effect) {
-  match effect {
-    :completes(letter) => <span class="badge success">"Completes {letter.label}"</span>
-    :helps_complete(letter) => <span class="badge primary">"Helps complete {letter.label}"</span>
-    :completes_nothing => {}
-  }
 }

@@ -5,6 +5,7 @@ import ../../src/budgets
 import ../../src/progress
 import ./course_layout { CourseLayout }
 import ./extension_dialog { ExtensionButton }
+import ./marking_screen
 import ./piece_lists { PieceLists }
 import ./standing_summary { StandingSummary }
 import ./token_summary { TokenSummary }
@@ -34,7 +35,11 @@ view StudentScreen(
       if piece.status is :not_started {
         {piece.title}
       } else {
-        <a href="/courses/{course_id}/marking/{piece.assignment_id}/{student_id}/{piece.newest_number}">
+        <a
+          href={marking_screen.address(
+            course_id, piece.assignment_id, student_id, piece.newest_number,
+          )}
+        >
           {piece.title}
         </a>
       }

@@ -9,7 +9,7 @@ import widgets/toasts
 import ../../../share/pieces { Feedback }
 import ../../../src/batches { Entry, Shown }
 import ../course_layout { CourseLayout }
-import ../marking_list_screen { address_of }
+import ../marking_screen { address_of }
 import ./place_keeper { element_id, PlaceKeeper, share_passed }
 import ./saved_visits
 import ../version_reader { AttachmentLink }

@@ -12,10 +12,18 @@ import ../../src/progress
 import ../../src/verdicts { Reading }
 import ../../src/work
 import ./course_layout { CourseLayout }
-import ./marking_list_screen { address_of, EffectBadge }
+import ./effect_badge { EffectBadge }
 import ./version_reader { Instructions, Verdicts, VersionReader }
 
-view ReadingScreen(
+pub fn address(course_id: Str, assignment_id: Str, student_id: Str, number: Int) -> Href {
+  "/courses/{course_id}/marking/{assignment_id}/{student_id}/{number}"
+}
+
+pub fn address_of(course_id: Str, piece: WaitingPiece) -> Href {
+  address(course_id, piece.assignment_id, piece.student_id, piece.number)
+}
+
+view MarkingScreen(
   course_id: Text,
   assignment_id: Text,
   student_id: Text,
@@ -30,7 +38,7 @@ view ReadingScreen(
   live newest = @history.versions.size
 
   fn open_version(other: Int) {
-    router.push("/courses/{course_id}/marking/{assignment_id}/{student_id}/{other}")
+    router.push(address(course_id, assignment_id, student_id, other))
   }
 
   details = @history.assignment.details
