@@ -7,14 +7,14 @@ import ../share/scheme { usual_scheme }
 import ./account { joined, signed_in }
 import ./batches { Shown }
 import ./budgets
-import ./classroom { at, Classroom, Learner, published_course, unpublished_course }
+import ./classroom { at, Classroom, Learner, published_course, text_file, unpublished_course }
 import ./enrollment
 import ./extensions { Extension }
 import ./handing_in
 import ./main { play }
 import ./marking
 import ./namesakes { ann_lee }
-import ./people { invited }
+import ./people { id_of, invited }
 import ./progress
 import ./verdicts { Reading }
 import ./work
@@ -182,18 +182,12 @@ fn set_up_users(name: Str) -> Customer {
 
   (student, leaver) = (course.enroll("student-{name}"), course.enroll("left-{name}"))
   (pond, _) = (course.post("Pond of {name}", lab), course.post("Soil of {name}", lab))
-  file: calls.Upload<10_000_000> = calls.Upload {
-    client_file_name: "{name}.txt",
-    client_content_type: "text/plain",
-    bytes: name.bytes,
-  }
-
   fern = course.post("Fern of {name}", lab)
   leaver.hand_in(fern, "By {name}")
   expect course.instructor.send(course.accepting_all(fern, "For {name}")) == 1
 
   for author in [copy leaver, copy student] {
-    author.client.send(Server.handing_in.send(course.id, pond, Seen.of(0), 0, "By {name}", file))
+    author.hand_in(pond, "By {name}", file: text_file("{name}.txt", name))
     expect author.client.get("/attachments/{course.id}/{pond}/{author.id}/1").status() == 200
     course.mark(author, pond, :returned, "For {name}")
   }
@@ -203,10 +197,11 @@ fn set_up_users(name: Str) -> Customer {
   course.extend(student, tide, at("03-25T12:00"))
   course.instructor.send(student.giving_tokens(1))
   course.delete(course.post("Spare of {name}", lab))
+
+  // Only an invitation that's still open can be withdrawn, and the test doesn't come to one by
+  // itself. Without this request to copy, it would leave that route untested.
   admin.send(Server.people.invite("guest-{name}", "guest-{name}@example.com", :student))
-  for guest in admin.send(Server.people.list()).filter(it => it.is_invited) {
-    admin.send(Server.people.withdraw(guest.id))
-  }
+  admin.send(Server.people.withdraw(id_of(admin, "guest-{name}")))
 
   Customer {
     people: [copy course.instructor, copy student.client],

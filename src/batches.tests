@@ -1,12 +1,9 @@
-import calls { Seen }
 import tasks
 import test_tabs { browser_only, BrowserTab, css }
 import server/scenarios { becomes_true, wait }
 import ../share/grades { Letter }
 import ./account { signed_in }
-import ./classroom { Classroom, ecology, Learner, published_course, set_clock }
-import ./enrollment
-import ./handing_in
+import ./classroom { Classroom, ecology, Learner, published_course, set_clock, text_file }
 import ./main { play }
 
 with scenarios, test_tabs
@@ -18,11 +15,6 @@ fn open_batch(course: Classroom, assignment_id: Str) -> BrowserTab {
 fn authors(tab: BrowserTab) -> List<Text> { tab.texts(css("article h2")) }
 
 fn grades_of(students: [Learner]) -> List<Letter?> { students.map(it => it.standing().earned()) }
-
-// How many verdicts each of their versions has.
-fn verdict_counts(students: [Learner], assignment_id: Str) -> List<List<Int>> {
-  students.map(student => student.history(assignment_id).versions.map(it => Int(it.verdicts.size)))
-}
 
 // Enrolls each of these students in turn, and has them hand in the assignment.
 fn handed_in_by(course: Classroom, assignment_id: Str, names: [Str]) -> List<Learner> {
@@ -68,13 +60,7 @@ test "the pieces go in the marking list's order, with any late label and file, a
     set_clock("03-07T12:00")
     ann.hand_in(labs[1])
     set_clock("03-09T12:00")
-    file: calls.Upload<10_000_000> = calls.Upload {
-      client_file_name: "pond.txt",
-      client_content_type: "text/plain",
-      bytes: "9",
-    }
-
-    bo.client.send(Server.handing_in.send(course.id, labs[1], Seen.of(0), 1, "Frogs.", file))
+    bo.hand_in(labs[1], "Frogs.", cost: 1, file: text_file("pond.txt", "9"))
 
     tab = open_batch(course, labs[1])
     expect tab.texts(css("article h2, article .badge, .attachment"))
@@ -151,12 +137,12 @@ test "a removed student's piece is left out, and is waiting when they're let bac
   play(() => {
     (course, labs, _) = ecology()
     di = copy handed_in_by(course, labs[0], ["Ann", "Di"])[1]
-    course.instructor.send(Server.enrollment.set_removed(course.id, di.id, true))
+    course.remove(di)
     tab = open_batch(course, labs[0])
     expect authors(tab) == ["Ann"]
     tab.click("Accept all")
     expect tab.is_visible("1 piece was accepted.")
-    course.instructor.send(Server.enrollment.set_removed(course.id, di.id, false))
+    course.let_back_in(di)
     expect di.history(labs[0]).status is :waiting
   })
 }
@@ -171,7 +157,7 @@ test "a press that's sent twice gives each piece one verdict, and counts them al
     tab.click("Accept all")
     expect becomes_true(45s, () => tab.is_visible("2 pieces were accepted."))
     wait(45s)
-    expect verdict_counts(students, labs[0]) == [[1], [1]]
+    expect students.map(it => it.verdict_counts(labs[0])) == [[1], [1]]
     tab.reload()
     expect tab.is_visible("Nothing is waiting") and not tab.is_visible("Accept all")
     expect not tab.screen().contains("Good field notes.")
@@ -213,12 +199,12 @@ test "a revision or a piece that the page hasn't shown stays unmarked, whenever 
     wait(15s)
     if not is_in_flight { tab.double_click("Accept all") }
     expect becomes_true(15s, () => authors(tab) == [])
-    expect verdict_counts(students, labs[0]) == [[1], [0, 0], [0]]
+    expect students.map(it => it.verdict_counts(labs[0])) == [[1], [0, 0], [0]]
     expect not tab.is_visible("Accept all") and not tab.is_visible("Nothing is waiting")
     tab.set_network(:ok)
     tab.click("Show the new work")
     tab.click("Accept all")
-    expect verdict_counts(students, labs[0]) == [[1], [0, 1], [1]]
+    expect students.map(it => it.verdict_counts(labs[0])) == [[1], [0, 1], [1]]
   })
 }
 
@@ -245,13 +231,13 @@ test "a stale press leaves alone those who were marked or removed since, and acc
     stale = course.accepting_all(labs[0])
     course.mark(students[0], labs[0], :accepted)
     course.mark(students[1], labs[0], :returned)
-    course.instructor.send(Server.enrollment.set_removed(course.id, students[2].id, true))
+    course.remove(students[2])
     expect course.instructor.send(stale) == 1
     expect course.instructor.send(stale) == 0
-    course.instructor.send(Server.enrollment.set_removed(course.id, students[2].id, false))
+    course.let_back_in(students[2])
     expect students.map(it => it.history(labs[0]).status)
       == [:accepted, :returned, :waiting, :accepted]
-    expect verdict_counts(students, labs[0]) == [[1], [1], [0], [1]]
+    expect students.map(it => it.verdict_counts(labs[0])) == [[1], [1], [0], [1]]
   })
 }
 
@@ -264,7 +250,7 @@ test "a request that names a piece twice, or work that isn't there, accepts each
     shown = named.map(((student_id, number)) => Shown { student_id, number })
     expect course.instructor.send(Server.batches.accept(course.id, labs[1], shown, "")) == 0
     expect course.instructor.send(Server.batches.accept(course.id, labs[0], shown, "")) == 1
-    expect verdict_counts(students, labs[0]) == [[1], [0]]
+    expect students.map(it => it.verdict_counts(labs[0])) == [[1], [0]]
   })
 }
 
@@ -283,8 +269,8 @@ test "when two tabs' presses race a revision, each piece is accepted once, and n
     }))
 
     match counts.sum() {
-      1 => expect verdict_counts(students, labs[0]) == [[1], [0, 0]]
-      2 => expect verdict_counts(students, labs[0]) == [[1], [1]]
+      1 => expect students.map(it => it.verdict_counts(labs[0])) == [[1], [0, 0]]
+      2 => expect students.map(it => it.verdict_counts(labs[0])) == [[1], [1]]
       else => expect false
     }
   })

@@ -1,7 +1,6 @@
 import test_tabs { BrowserTab, css }
 import server/scenarios { wait }
 import ./classroom { at, ecology, set_clock }
-import ./enrollment
 import ./main { play }
 
 with scenarios, test_tabs
@@ -101,9 +100,9 @@ test "a raise reaches everyone, and a student who is let back in has their token
     bo.hand_in(labs[0], cost: 1)
     course.instructor.send(bo.giving_tokens(4))
     course.extend(bo, labs[2], at("04-05T12:00"))
-    course.instructor.send(Server.enrollment.set_removed(course.id, bo.id, true))
+    course.remove(bo)
     course.set_allowance(3)
-    course.instructor.send(Server.enrollment.set_removed(course.id, bo.id, false))
+    course.let_back_in(bo)
     expect [ann, bo, course.enroll("Ed")].map(it => it.tokens_left()) == [3, 6, 3]
     expect bo.history(labs[2]).assignment.details.due == at("04-05T12:00")
   })

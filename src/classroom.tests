@@ -115,6 +115,14 @@ pub fn Classroom.enroll(self, name: Str) -> Learner {
   Learner { id, course_id: client.send(Server.enrollment.join(@code())), client }
 }
 
+pub fn Classroom.set_removed(self, student: Learner, is_removed: Bool) {
+  @instructor.send(Server.enrollment.set_removed(@id, student.id, is_removed))
+}
+
+pub fn Classroom.remove(self, student: Learner) { @set_removed(student, true) }
+
+pub fn Classroom.let_back_in(self, student: Learner) { @set_removed(student, false) }
+
 pub fn Learner.open(self, section: Str) -> BrowserTab {
   @client.open_tab("/courses/{@course_id}/{section}")
 }
@@ -125,6 +133,11 @@ pub fn Learner.aim_for(self, target: Letter) {
 
 pub fn Learner.history(self, assignment_id: Str) -> History {
   @client.send(Server.work.history(@course_id, assignment_id, none))
+}
+
+// How many verdicts each of their versions has.
+pub fn Learner.verdict_counts(self, assignment_id: Str) -> List<Int> {
+  @history(assignment_id).versions.map(it => Int(it.verdicts.size))
 }
 
 pub fn Learner.standing(self) -> Standing {
@@ -152,14 +165,32 @@ pub fn Classroom.extend(self, student: Learner, assignment_id: Str, due: Moment?
   _ = @instructor.send(student.extending(assignment_id, due))
 }
 
-// The call that their page would make now, if it showed that cost.
-pub fn Learner.handing_in(self, assignment_id: Str, text: Str, cost: Int = 0) -> ExportCall<()> {
-  follows = Seen<Int>.of(@history(assignment_id).versions.size)
-  Server.handing_in.send(@course_id, assignment_id, follows, cost, text, none)
+pub type Attachment = calls.Upload<10_000_000>
+
+pub fn text_file(name: Str, contents: Str) -> Attachment {
+  calls.Upload { client_file_name: name, client_content_type: "text/plain", bytes: contents.bytes }
 }
 
-pub fn Learner.hand_in(self, assignment_id: Str, text: Str = "My answer.", cost: Int = 0) {
-  @client.send(@handing_in(assignment_id, text, cost: cost))
+// The call that their page would make now, if it showed that cost.
+pub fn Learner.handing_in(
+  self,
+  assignment_id: Str,
+  text: Str,
+  cost: Int = 0,
+  file: Attachment? = none,
+) -> ExportCall<()> {
+  follows = Seen<Int>.of(@history(assignment_id).versions.size)
+  Server.handing_in.send(@course_id, assignment_id, follows, cost, text, file)
+}
+
+pub fn Learner.hand_in(
+  self,
+  assignment_id: Str,
+  text: Str = "My answer.",
+  cost: Int = 0,
+  file: Attachment? = none,
+) {
+  @client.send(@handing_in(assignment_id, text, cost: cost, file: file))
 }
 
 // The call that would mark the version of theirs that's newest now.

@@ -56,7 +56,7 @@ test "a closed course's code enrolls nobody new, until the course is reopened" w
     course = published_course()
     (ann, rex, cy) = (course.enroll("Ann"), course.enroll("Rex"), joined("Cy"))
     ann.hand_in(course.post("Pond", lab))
-    course.instructor.send(Server.enrollment.set_removed(course.id, rex.id, true))
+    course.remove(rex)
     course.close_after_notice()
     wait(24h)
     (tab, joining) = (cy.open_tab("/"), Server.enrollment.join(course.code()))

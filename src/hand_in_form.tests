@@ -12,6 +12,8 @@ pub fn attach(tab: BrowserTab, name: Str) {
   tab.type("Attach a file", name)
 }
 
+pub fn shown_cost(tab: BrowserTab) -> Text { tab.texts(css(".cost")).join("") }
+
 pub fn reminders(tab: BrowserTab) -> List<Text> { tab.texts(css(".lost-file")) }
 
 pub fn reminder_of(name: Str) -> Text {
@@ -188,8 +190,6 @@ test "a draft that's continued in another tab asks for its file, or takes on the
     expect reminders(second).first() == lost.map(it => reminder_of(it))
   })
 }
-
-fn shown_cost(tab: BrowserTab) -> Text { tab.texts(css(".cost")).join("") }
 
 test "a cost that falls and then rises stops one press, each time" {
   play(() => {

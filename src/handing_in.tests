@@ -3,7 +3,7 @@ import ../share/grades { bundle_of, essay, lab }
 import ../share/scheme { scheme_of }
 import ../share/syllabus { AssignmentDetails }
 import ./assignments
-import ./classroom { at, ecology, published_course, set_clock }
+import ./classroom { at, ecology, published_course, set_clock, text_file }
 import ./main { play }
 
 with scenarios
@@ -94,21 +94,18 @@ test "a piece takes 16 versions of the longest essay, and then only what still f
     course = published_course()
     (ann, bo) = (course.enroll("Ann"), course.enroll("Bo"))
     (pond, soil) = (course.post("Pond", lab), course.post("Soil", lab))
-    for follows in 0..16 { ann.client.send(writing(course.id, pond, follows, 60_000)) }
-    expect ann.client.send(writing(course.id, pond, 16, 40_001)) fails e
-      and e.message.ends_with("Clear the text, and attach it as a file.")
-    ann.client.send(writing(course.id, pond, 16, 40_000))
-
-    // A full piece can still be revised, and takes no room from any other.
-    file: calls.Upload<10_000_000> = calls.Upload {
-      client_file_name: "frogs.txt",
-      client_content_type: "text/plain",
-      bytes: "Frogs.".bytes,
+    for follows in 0..16 {
+      ann.client.send(version_of_length(course.id, pond, follows, 60_000))
     }
 
-    ann.client.send(Server.handing_in.send(course.id, pond, Seen.of(17), 0, "", file))
-    ann.client.send(writing(course.id, soil, 0, 60_000))
-    bo.client.send(writing(course.id, pond, 0, 60_000))
+    expect ann.client.send(version_of_length(course.id, pond, 16, 40_001)) fails e
+      and e.message.ends_with("Clear the text, and attach it as a file.")
+    ann.client.send(version_of_length(course.id, pond, 16, 40_000))
+
+    // A full piece can still be revised, and takes no room from any other.
+    ann.hand_in(pond, "", file: text_file("frogs.txt", "Frogs."))
+    ann.client.send(version_of_length(course.id, soil, 0, 60_000))
+    bo.client.send(version_of_length(course.id, pond, 0, 60_000))
   })
 }
 
@@ -116,7 +113,10 @@ test "a piece takes 100 versions, and the last can still be accepted" {
   play(() => {
     course = published_course()
     (ann, pond) = (course.enroll("Ann"), course.post("Pond", lab))
-    for follows in 0..100 { ann.client.send(writing(course.id, pond, follows, 10)) }
+    for follows in 0..100 {
+      ann.client.send(version_of_length(course.id, pond, follows, 10))
+    }
+
     expect ann.hand_in(pond) fails e
       and e.message == "A piece can only have 100 versions. Ask your instructor what to do."
     course.mark(ann, pond, :accepted)
@@ -124,7 +124,13 @@ test "a piece takes 100 versions, and the last can still be accepted" {
   })
 }
 
-fn writing(course_id: Str, assignment_id: Str, follows: Int, length: Int) -> calls.ExportCall<()> {
+// This makes the call without fetching the piece, which grows to a megabyte.
+fn version_of_length(
+  course_id: Str,
+  assignment_id: Str,
+  follows: Int,
+  length: Int,
+) -> calls.ExportCall<()> {
   text = "{follows}".pad_start(length, 'x')
   Server.handing_in.send(course_id, assignment_id, Seen.of(follows), 0, text, none)
 }

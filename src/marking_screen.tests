@@ -66,7 +66,7 @@ test "a verdict that's slow or sent twice is saved once, on the version that was
     tab.click("Return for revision")
     ann.hand_in(pond, "Toads.")
     wait(45s)
-    expect ann.history(pond).versions.map(it => it.verdicts.size) == [1, 0]
+    expect ann.verdict_counts(pond) == [1, 0]
   })
 }
 

@@ -5,7 +5,6 @@ import server/scenarios
 import ../share/grades { lab }
 import ./account
 import ./classroom { Classroom, Learner, published_course }
-import ./enrollment
 import ./main { play }
 
 with scenarios, test_tabs
@@ -50,7 +49,7 @@ test "each screen that names a student to their instructor has their address, an
       :returned => course.mark(lee, pond, :returned)
       :revised => lee.hand_in(pond, "Toads.")
       :accepted => course.mark(lee, pond, :accepted)
-      :removed => course.instructor.send(Server.enrollment.set_removed(course.id, lee.id, true))
+      :removed => course.remove(lee)
     }
 
     tab = course.open("marking")

@@ -5,7 +5,6 @@ import server/scenarios { move_clock, wait }
 import ../share/grades { lab }
 import ./classroom { Classroom, published_course }
 import ./courses
-import ./enrollment
 import ./main { play }
 
 with scenarios, test_tabs
@@ -90,7 +89,7 @@ test "an assignment that has work, even a removed student's, is only due sooner 
     (first, second) = (course.post("Lab 1", lab, due: due), course.post("Lab 2", lab, due: due))
     ann = course.enroll("Ann")
     ann.hand_in(first)
-    course.instructor.send(Server.enrollment.set_removed(course.id, ann.id, true))
+    course.remove(ann)
     wait_until("2027-03-01T12:00")
     (tab, before) = (course.open("assignments"), course.assignment(first))
     tab.click("Edit Lab 1")

@@ -2,6 +2,7 @@ import test_tabs { css }
 import server/scenarios { anonymous, becomes_true, wait }
 import ../share/grades { lab }
 import ./classroom { published_course }
+import ./hand_in_form { attach }
 import ./main { play }
 
 with scenarios, test_tabs
@@ -85,8 +86,7 @@ test "each version has its own file, which only its author and their instructor 
     (ann, bo, pond) = (course.enroll("Ann"), course.enroll("Bo"), course.post("Pond", lab))
     tab = ann.open("work/{pond}")
     for (number, name) in [(1, "frogs.txt"), (2, "toads.txt")] {
-      tab.add_file(name, "text/plain", "All about {name}")
-      tab.type("Attach a file", name)
+      attach(tab, name)
       tab.click("Hand in version {number}")
       expect becomes_true(15s, () => tab.texts(css(".attachment")) == [name])
       tab.click("Revise")

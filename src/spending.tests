@@ -1,13 +1,12 @@
 // What a version costs, and when its token comes back.
 import tasks
-import test_tabs { BrowserTab, css }
+import test_tabs { css }
 import server/scenarios { becomes_true, move_clock, wait }
 import ./classroom { at, Classroom, ecology, Learner, set_clock }
+import ./hand_in_form { shown_cost }
 import ./main { play }
 
 with scenarios, test_tabs
-
-fn shown_cost(tab: BrowserTab) -> Text { tab.texts(css(".cost")).join("") }
 
 test "a version is free up to and including its due date, and then costs a token" {
   play(() => {

@@ -11,7 +11,6 @@ import ./batches { Shown }
 import ./budgets
 import ./classroom { Classroom, Learner, published_course }
 import ./courses
-import ./enrollment
 import ./extensions { Extension }
 import ./handing_in
 import ./main { play }
@@ -153,9 +152,7 @@ fn Term.act(edit self, event: Event) {
     :ease(rung, position) => @change_grade(rung, position, -1)
     :harden(rung, position) => @change_grade(rung, position, 1)
     :set_removed(who, is_removed) => {
-      @course.instructor.send(
-        Server.enrollment.set_removed(@course.id, @students[who].id, is_removed)
-      )
+      @course.set_removed(@students[who], is_removed)
       @model.students[who].is_removed = is_removed
     }
     :set_closing(days) => @set_closing(days.map(it => @model.today + it))
@@ -447,7 +444,7 @@ test "a verdict and a revision are each saved once, even if the server crashes o
     _ = simulate(() => (instructor.post_call(returning), student.post_call(revising)))
     instructor.send(returning)
     student.send(revising)
-    expect ann.history(pond).versions.map(it => it.verdicts.size) == [1, 0]
+    expect ann.verdict_counts(pond) == [1, 0]
   })
 }
 

@@ -3,7 +3,6 @@ import test_tabs { BrowserTab, css }
 import server/scenarios { wait }
 import ../share/grades { lab }
 import ./classroom { published_course }
-import ./enrollment
 import ./main { play }
 
 with scenarios, test_tabs
@@ -100,7 +99,7 @@ test "a student's first screen leads to their draft, whatever has become of its 
     tab.close()
     match each(Upset.all) {
       :deleted => course.delete(pond)
-      :removed => course.instructor.send(Server.enrollment.set_removed(course.id, ann.id, true))
+      :removed => course.remove(ann)
       :closed => course.close_at(Clock.now())
       :handed_in_elsewhere => ann.hand_in(pond)
       :accepted => course.accept(ann, [pond])

@@ -33,7 +33,7 @@ test "a verdict lands on the version that was read, and a newer one stays unmark
     marking = ann.marking(pond, each(:accepted, :returned), "I read about frogs.")
     ann.hand_in(pond, "Toads.")
     course.instructor.send(marking)
-    expect ann.history(pond).versions.map(it => it.verdicts.size) == [1, 0]
+    expect ann.verdict_counts(pond) == [1, 0]
     expect ann.history(pond).status is :waiting
   })
 }

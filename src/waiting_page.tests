@@ -2,7 +2,6 @@
 import test_tabs { BrowserTab, css, in_row }
 import server/scenarios { wait }
 import ./classroom { Classroom, ecology, Learner }
-import ./enrollment
 import ./main { play }
 
 with scenarios, test_tabs
@@ -30,10 +29,6 @@ pub fn follow_link(course: Classroom, count: Int) -> BrowserTab {
 // The name on each piece, and then "New" if it has that label.
 fn names_and_labels(tab: BrowserTab) -> List<Text> { tab.texts(css("article h2, article .badge")) }
 
-fn verdict_counts(student: Learner, assignment_id: Str) -> List<Int> {
-  student.history(assignment_id).versions.map(it => Int(it.verdicts.size))
-}
-
 // Like another site's, these pages take the whole app away. A browser may keep the app's page
 // frozen for Back, but only for the first few.
 pub fn browse_elsewhere(tab: BrowserTab, pages: Int) {
@@ -57,7 +52,7 @@ test "a revision stays off the page after Back from a reloaded screen or another
     expect tab.has_text(css(".alert"), "1 piece has come in or been revised")
     tab.click("Accept all")
     expect tab.is_visible("4 pieces were accepted.")
-    expect verdict_counts(students[0], labs[2]) == [0, 0]
+    expect students[0].verdict_counts(labs[2]) == [0, 0]
   })
 }
 
@@ -175,7 +170,7 @@ test "a piece that dropped off is announced as new work when its student is let 
     hand_in_by_turns(students[..3], labs[0])
     tab = follow_link(course, 3)
     for is_removed in [true, false] {
-      course.instructor.send(Server.enrollment.set_removed(course.id, students[1].id, is_removed))
+      course.set_removed(students[1], is_removed)
       wait(5s)
       expect names_and_labels(tab) == ["Ann", "Cy"]
     }
@@ -303,7 +298,7 @@ test "if an earlier piece drops off an open page, the one that's being read stay
     was_at = tab.bounding_box(bos_text).y
     expect -unread.height < was_at < 0.0
 
-    course.instructor.send(Server.enrollment.set_removed(course.id, students[0].id, true))
+    course.remove(students[0])
     wait(5s)
     expect names_and_labels(tab) == ["Bo", "Cy", "Di", "Ed"]
     expect (tab.bounding_box(bos_text).y - was_at).abs() <= 2.0

@@ -5,7 +5,6 @@ import random
 import test_tabs { BrowserTab, css }
 import server/scenarios { wait }
 import ./classroom { Classroom, ecology, Learner }
-import ./enrollment
 import ./main { play }
 import ./marking
 import ./waiting_page {
@@ -73,7 +72,7 @@ fn Session.make(edit self, change: Change) {
   match change {
     :remove_or_restore(who) => {
       removes = not @removed.has(who)
-      @course.instructor.send(Server.enrollment.set_removed(@course.id, @students[who].id, removes))
+      @course.set_removed(@students[who], removes)
       if removes { @removed.push(who) } else { @removed.retain(it => it != who) }
     }
     :hand_in(who) | :hand_in_essay(who) | :return_piece(who) if @removed.has(who) => {}
