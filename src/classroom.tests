@@ -108,11 +108,15 @@ pub fn Classroom.delete(self, id: Str) {
   @instructor.send(Server.assignments.delete(@id, Seen.of(@assignment(id))))
 }
 
-pub data Learner { id: Text, course_id: Text, client: TestClient }
+pub data Learner { id: Text, name: Text, course_id: Text, client: TestClient }
 
 pub fn Classroom.enroll(self, name: Str) -> Learner {
   (client, id) = invited(name)
-  Learner { id, course_id: client.send(Server.enrollment.join(@code())), client }
+  Learner { id, name, course_id: client.send(Server.enrollment.join(@code())), client }
+}
+
+pub fn Classroom.enroll_each(self, names: [Str]) -> List<Learner> {
+  names.map(name => @enroll(name))
 }
 
 pub fn Classroom.set_removed(self, student: Learner, is_removed: Bool) {
@@ -191,6 +195,17 @@ pub fn Learner.hand_in(
   file: Attachment? = none,
 ) {
   @client.send(@handing_in(assignment_id, text, cost: cost, file: file))
+}
+
+pub fn padding(words: Int) -> Text { " frog".repeat(words) }
+
+// Each hands in "Notes by NAME." and that many more words. Five pieces of 300 make a waiting page
+// that's several screens long.
+pub fn hand_in_by_turns(students: [Learner], assignment_id: Str, more_words: Int = 300) {
+  for student in students {
+    student.hand_in(assignment_id, "Notes by {student.name}.{padding(more_words)}")
+    wait(1s)
+  }
 }
 
 // The call that would mark the version of theirs that's newest now.

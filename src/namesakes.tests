@@ -13,7 +13,7 @@ with scenarios, test_tabs
 pub fn ann_lee(course: Classroom, mailbox: Str) -> Learner {
   student = course.enroll(mailbox)
   _ = student.client.send(Server.account.rename(Edit<account.UserName>.of(mailbox, "Ann Lee")))
-  student
+  Learner { ..student, name: "Ann Lee" }
 }
 
 test "an instructor can tell two students of the same name apart while marking" {

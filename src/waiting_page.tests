@@ -1,23 +1,15 @@
-// What an assignment's waiting page shows an instructor who reads it, leaves and comes Back.
-import test_tabs { BrowserTab, css, in_row }
-import server/scenarios { wait }
-import ./classroom { Classroom, ecology, Learner }
+// What the waiting page shows while it's open, and what its button accepts.
+import test_tabs { browser_only, BrowserTab, css }
+import server/scenarios { becomes_true, wait }
+import ../share/grades { Letter }
+import ./account { signed_in }
+import ./classroom { Classroom, ecology, hand_in_by_turns, Learner, padding, set_clock, text_file }
 import ./main { play }
 
 with scenarios, test_tabs
 
-// Five pieces of 300 words make a page that's several screens long.
-pub fn writing(words: Int = 300) -> Text { "frog ".repeat(words) }
-
-pub fn five_students(course: Classroom) -> List<Learner> {
-  ["Ann", "Bo", "Cy", "Di", "Ed"].map(name => course.enroll(name))
-}
-
-pub fn hand_in_by_turns(students: [Learner], assignment_id: Str) {
-  for student in students {
-    student.hand_in(assignment_id, writing())
-    wait(1s)
-  }
+pub fn open_waiting_page(course: Classroom, assignment_id: Str) -> BrowserTab {
+  course.open("assignments/{assignment_id}/waiting")
 }
 
 pub fn follow_link(course: Classroom, count: Int) -> BrowserTab {
@@ -26,157 +18,181 @@ pub fn follow_link(course: Classroom, count: Int) -> BrowserTab {
   tab
 }
 
-// The name on each piece, and then "New" if it has that label.
-fn names_and_labels(tab: BrowserTab) -> List<Text> { tab.texts(css("article h2, article .badge")) }
-
-// Like another site's, these pages take the whole app away. A browser may keep the app's page
-// frozen for Back, but only for the first few.
-pub fn browse_elsewhere(tab: BrowserTab, pages: Int) {
-  for number in 0..pages { tab.visit("/healthz?{number}") }
+pub fn five_students(course: Classroom) -> List<Learner> {
+  course.enroll_each(["Ann", "Bo", "Cy", "Di", "Ed"])
 }
 
-test "a revision stays off the page after Back from a reloaded screen or another site" {
-  set_time_limit(2m)
-  play(() => {
-    (course, labs, _) = ecology()
-    students = five_students(course)
-    hand_in_by_turns(students, labs[2])
-    (tab, pages_elsewhere) = (follow_link(course, 5), each(0, 1, 8))
-    if pages_elsewhere == 0 { tab.click("Mark alone: Di") }
-    browse_elsewhere(tab, pages_elsewhere)
-    students[0].hand_in(labs[2], "Toads.")
-    if pages_elsewhere == 0 { tab.reload() }
-    for _ in 0..max(1, pages_elsewhere) { tab.back() }
-    wait(5s)
-    expect names_and_labels(tab) == ["Bo", "Cy", "Di", "Ed"]
-    expect tab.has_text(css(".alert"), "1 piece has come in or been revised")
-    tab.click("Accept all")
-    expect tab.is_visible("4 pieces were accepted.")
-    expect students[0].verdict_counts(labs[2]) == [0, 0]
-  })
+// The name on each piece, and then any labels that it has.
+pub fn names_and_labels(tab: BrowserTab) -> List<Text> {
+  tab.texts(css("article h2, article .badge"))
 }
 
-test "Back gives each visit to the page as it was left, labels and all" {
-  set_time_limit(2m)
-  play(() => {
-    (course, labs, _) = ecology()
-    students = five_students(course)
-    hand_in_by_turns(students[..2], labs[0])
-    tab = follow_link(course, 2)
-    hand_in_by_turns(students[2..3], labs[0])
-    wait(5s)
-    tab.click("Show the new work")
-    tab.click("Assignments")
-    hand_in_by_turns(students[3..4], labs[0])
-    wait(5s)
-    tab.click("4 to mark")
-    expect names_and_labels(tab) == ["Ann", "Bo", "Cy", "Di"]
-    for _ in 0..2 { tab.back() }
-    expect names_and_labels(tab) == ["Ann", "Bo", "Cy", "New"]
-    for _ in 0..2 { tab.forward() }
-    expect names_and_labels(tab) == ["Ann", "Bo", "Cy", "Di"]
-  })
-}
+fn grades_of(students: [Learner]) -> List<Letter?> { students.map(it => it.standing().earned()) }
 
-type Lapse = reload | storage_full | erased | damaged
-
-test "reloading shows all that's waiting, and so does Back if the page can't tell what it had shown" {
-  set_time_limit(2m)
-  play(() => {
-    (course, labs, _) = ecology()
-    students = five_students(course)
-    hand_in_by_turns(students[..3], labs[0])
-    tab = follow_link(course, 3)
-    lapse = each(Lapse.all)
-    if lapse is :storage_full { tab.set_storage_full(true) }
-    hand_in_by_turns(students[3..4], labs[0])
-    wait(5s)
-    tab.click("Show the new work")
-    if lapse is not :reload { tab.click("Mark alone: Di") }
-    hand_in_by_turns(students[4..], labs[0])
-    for key in tab.stored_keys(:session) {
-      if lapse is :erased { tab.store(:session, key, none) }
-      if lapse is :damaged { tab.store(:session, key, "[") }
-    }
-
-    if lapse is :reload { tab.reload() } else { tab.back() }
-    wait(1s)
-    expect names_and_labels(tab) == ["Ann", "Bo", "Cy", "Di", "Ed"] and is_at_top(tab)
-  })
-}
-
-// The part of an 800-pixel window that's clear of a phone's bars.
-pub const visible_top = 60.0
-pub const visible_bottom = 700.0
-
-// Whether a piece's name and first line are in view.
-fn shows_start(tab: BrowserTab, name: Str) -> Bool {
-  tab.bounding_box(css("article h2", text: name)).y >= visible_top
-    and tab.bounding_box(in_row(name, css(".writing"))).y < visible_bottom
-}
-
-fn is_at_top(tab: BrowserTab) -> Bool { tab.bounding_box(css("html")).y == 0.0 }
-
-// Each has Lab 1 accepted, and the first four or five have Lab 2 waiting.
-fn on_their_second_lab(course: Classroom, labs: [Text], count: Int) -> List<Learner> {
-  students = five_students(course)
-  for student in students[..count] { course.accept(student, labs[..1]) }
-  hand_in_by_turns(students[..count], labs[1])
-  students
-}
-
-test "an open page keeps its order when the marking list's changes, until it's reloaded" {
-  set_time_limit(2m)
+test "an assignment's count leads to its waiting pieces, which one press accepts" {
   play(() => {
     (course, labs, wolves) = ecology()
-    students = on_their_second_lab(course, labs, 5)
-    tab = follow_link(course, 5)
-    tab.hover("Mark alone: Cy")
-    students[4].hand_in(wolves)
-    wait(1m)
-    expect names_and_labels(tab) == ["Ann", "Bo", "Cy", "Di", "Ed"] and not is_at_top(tab)
-    tab.reload()
-    wait(1s)
-    expect names_and_labels(tab) == ["Ed", "Ann", "Bo", "Cy", "Di"] and is_at_top(tab)
-    expect course.open("marking").texts(css("li a"))[0] == "Ed: Lab 2"
-  })
-}
+    students = course.enroll_each(["Ann", "Bo", "Cy"])
+    hand_in_by_turns(students, labs[0], more_words: 0)
+    students[0].hand_in(wolves)
+    tab = course.open("assignments")
+    tab.click("3 to mark")
+    expect tab.texts(css("hgroup > *")) == ["Lab 1", "3 pieces waiting"]
+    expect names_and_labels(tab) == ["Ann", "Bo", "Cy"]
+    expect tab.texts(css(".address")) == ["ann@example.com", "bo@example.com", "cy@example.com"]
+    expect tab.texts(css(".writing")) == ["Notes by Ann.", "Notes by Bo.", "Notes by Cy."]
 
-test "new work goes below the rest with its start in view, and stays there after Back" {
-  set_time_limit(2m)
-  play(() => {
-    (course, labs, _) = ecology()
-    students = on_their_second_lab(course, labs, 4)
-    tab = follow_link(course, 4)
-    tab.resize(each(1280, 390), 800)
-    hand_in_by_turns(students[4..], labs[1])
-    wait(5s)
-    tab.click("Show the new work")
-    expect names_and_labels(tab) == ["Ann", "Bo", "Cy", "Di", "Ed", "New"]
-      and shows_start(tab, "Ed")
-    expect tab.is_focused(css("article", showing: "ed@example.com"))
-    tab.click("Mark alone: Ed")
-    tab.back()
-    expect names_and_labels(tab) == ["Ann", "Bo", "Cy", "Di", "Ed", "New"]
+    tab.type("Feedback", "Good field notes.")
     tab.click("Accept all")
-    expect tab.is_visible("5 pieces were accepted.")
-  })
-}
-
-test "a piece that dropped off is announced as new work when its student is let back in" {
-  play(() => {
-    (course, labs, _) = ecology()
-    students = five_students(course)
-    hand_in_by_turns(students[..3], labs[0])
-    tab = follow_link(course, 3)
-    for is_removed in [true, false] {
-      course.set_removed(students[1], is_removed)
-      wait(5s)
-      expect names_and_labels(tab) == ["Ann", "Cy"]
+    expect tab.is_visible("3 pieces were accepted.") and tab.is_visible("Nothing is waiting")
+    expect not tab.screen().contains("Good field notes.")
+    expect grades_of(students) == [Letter.c, :c, :c]
+    for student in students {
+      expect student.open("work/{labs[0]}").texts(css(".verdict strong, .verdict p"))
+        == ["Version 1 accepted", "Good field notes."]
     }
 
+    expect course.open("marking").texts(css("li a")) == ["Ann: Wolves"]
+  })
+}
+
+test "the pieces go in the marking list's order, with any late label and file, and keep their cost" {
+  play(() => {
+    (course, labs, _) = ecology()
+    (ann, bo) = (course.enroll("Ann"), course.enroll("Bo"))
+    course.accept(ann, [copy labs[0]])
+    set_clock("03-07T12:00")
+    ann.hand_in(labs[1])
+    set_clock("03-09T12:00")
+    bo.hand_in(labs[1], "Frogs.", cost: 1, file: text_file("pond.txt", "9"))
+
+    tab = open_waiting_page(course, labs[1])
+    expect tab.texts(css("article h2, article .badge, .attachment"))
+      == ["Bo", "Late", "pond.txt", "Ann"]
+    address = tab.attribute("pond.txt", "href") else panic("it's a link")
+    expect course.instructor.get(address).body == "9"
+
+    tab.click("Accept all")
+    expect (ann.tokens_left(), bo.tokens_left()) == (2, 1)
+    expect bo.open("progress").texts(css(".tokens h3, .tokens li strong"))
+      == ["Spent", "Lab 2, version 1"]
+    expect grades_of([ann, bo]) == [Letter.c, :c]
+  })
+}
+
+test "a piece is shown as its newest version, and links to that version's marking screen" {
+  play(() => {
+    (course, labs, _) = ecology()
+    ann = course.enroll("Ann")
+    for text in ["Frogs.", "Toads."] { ann.hand_in(labs[0], text) }
+    tab = open_waiting_page(course, labs[0])
+    expect tab.texts(css(".writing")) == ["Toads."]
+    tab.click("Mark alone: Ann")
+    expect tab.is_visible("Verdict on version 2")
+    tab.click("Accept")
+    tab.back()
+    expect tab.is_visible("Nothing is waiting") and names_and_labels(tab) == []
+  })
+}
+
+test "a piece that's returned first stays returned, and a verdict from the page can be corrected" {
+  play(() => {
+    (course, labs, _) = ecology()
+    students = course.enroll_each(["Ann", "Bo", "Cy"])
+    hand_in_by_turns(students, labs[0])
+    tab = open_waiting_page(course, labs[0])
+    tab.type("Feedback", "Good field notes.")
+    tab.click("Mark alone: Bo")
+    tab.type("Feedback", "Count them.")
+    tab.click("Return for revision")
+    tab.back()
+    expect names_and_labels(tab) == ["Ann", "Cy"] and tab.value("Feedback") == "Good field notes."
+    tab.click("Accept all")
+    expect tab.is_visible("2 pieces were accepted.")
+    expect students[1].history(labs[0]).status is :returned
+
+    tab.visit("/courses/{course.id}/marking/{labs[0]}/{students[2].id}/1")
+    tab.click("Correct this verdict")
+    tab.type("Feedback", "This is Ann's.")
+    tab.click("Return for revision")
+    expect students[2].open("work/{labs[0]}").texts(css(".verdict strong"))
+      == ["Version 1 returned", "Version 1 accepted (since corrected)"]
+    expect grades_of(students) == [Letter.c, none, none]
+  })
+}
+
+test "a removed student's piece is left out, and is waiting when they're let back in" {
+  play(() => {
+    (course, labs, _) = ecology()
+    (ann, di) = (course.enroll("Ann"), course.enroll("Di"))
+    hand_in_by_turns([ann, copy di], labs[0])
+    course.remove(di)
+    tab = open_waiting_page(course, labs[0])
+    expect names_and_labels(tab) == ["Ann"]
+    tab.click("Accept all")
+    expect tab.is_visible("1 piece was accepted.")
+    course.let_back_in(di)
+    expect di.history(labs[0]).status is :waiting
+  })
+}
+
+test "a press that's sent twice gives each piece one verdict, and counts them all" {
+  play(() => {
+    (course, labs, _) = ecology()
+    students = course.enroll_each(["Ann", "Bo"])
+    hand_in_by_turns(students, labs[0])
+    tab = open_waiting_page(course, labs[0])
+    tab.type("Feedback", "Good field notes.")
+    tab.set_network(each(:lost_reply(1), :repeat(5s)))
+    tab.click("Accept all")
+    expect becomes_true(45s, () => tab.is_visible("2 pieces were accepted."))
+    wait(45s)
+    expect students.map(it => it.verdict_counts(labs[0])) == [[1], [1]]
+    tab.reload()
+    expect tab.is_visible("Nothing is waiting") and not tab.is_visible("Accept all")
+    expect not tab.screen().contains("Good field notes.")
+  })
+}
+
+test "work that comes in while the page is open is announced, and only shown when that's asked for" {
+  play(() => {
+    (course, labs, _) = ecology()
+    students = course.enroll_each(["Ann", "Bo", "Cy"])
+    hand_in_by_turns(students, labs[0], more_words: 0)
+    tab = open_waiting_page(course, labs[0])
+    students[0].hand_in(labs[0], "Toads.")
+    course.mark(students[1], labs[0], :returned)
+    hand_in_by_turns([course.enroll("Di")], labs[0], more_words: 0)
+    expect becomes_true(15s, () => names_and_labels(tab) == ["Cy"])
+    expect tab.has_text(css(".alert"), "2 pieces have come in or been revised")
     tab.click("Show the new work")
-    expect names_and_labels(tab) == ["Ann", "Cy", "Bo", "New"]
+    expect tab.texts(css(".writing")) == ["Notes by Cy.", "Toads.", "Notes by Di."]
+    expect names_and_labels(tab) == ["Cy", "Ann", "New", "Di", "New"]
+    expect not tab.is_visible(css(".alert"))
+  })
+}
+
+test "a revision or a piece that the page hasn't shown stays unmarked, whenever it came" {
+  play(() => {
+    (course, labs, _) = ecology()
+    students = course.enroll_each(["Ann", "Bo", "Cy"])
+    hand_in_by_turns(students[..2], labs[0])
+    (tab, is_in_flight) = (open_waiting_page(course, labs[0]), each(true, false))
+    if is_in_flight {
+      tab.set_network(:late_request(5s))
+      tab.click("Accept all")
+    }
+
+    for student in students[1..] { student.hand_in(labs[0], "Toads.") }
+    wait(15s)
+    if not is_in_flight { tab.double_click("Accept all") }
+    expect becomes_true(15s, () => names_and_labels(tab) == [])
+    expect students.map(it => it.verdict_counts(labs[0])) == [[1], [0, 0], [0]]
+    expect not tab.is_visible("Accept all") and not tab.is_visible("Nothing is waiting")
+    tab.set_network(:ok)
+    tab.click("Show the new work")
+    tab.click("Accept all")
+    expect students.map(it => it.verdict_counts(labs[0])) == [[1], [0, 1], [1]]
   })
 }
 
@@ -204,103 +220,56 @@ test "a revision that comes after Accept all is new work, and doesn't get the ea
   })
 }
 
-// Ann's piece is twice as long as the rest.
-fn open_after_long_piece(
-  course: Classroom,
-  lab_id: Str,
-  width: Int,
-) -> (List<Learner>, BrowserTab) {
-  students = five_students(course)
-  students[0].hand_in(lab_id, writing(600))
-  hand_in_by_turns(students[1..], lab_id)
-  tab = follow_link(course, 5)
-  tab.resize(width, 800)
-  wait(1s)
-  (students, tab)
-}
-
-test "Back comes to the start of the next piece, if the one that was left has gone" {
-  set_time_limit(2m)
-  play(() => {
-    (course, labs, _) = ecology()
-    (students, tab) = open_after_long_piece(course, labs[1], each(1280, 390))
-    tab.click("Mark alone: Bo")
-    tab.type("Feedback", "Count them.")
-    tab.click("Return for revision")
-    if each(true, false) {
-      students[0].hand_in(labs[1], "Toads.")
-    } else {
-      tab.click("Next piece")
-      wait(1s)
-      tab.click("Accept")
-      tab.back()
-    }
-
-    tab.back()
-    wait(3s)
-    expect names_and_labels(tab) == ["Cy", "Di", "Ed"] and shows_start(tab, "Cy")
-  })
-}
-
-test "Back comes to the piece that was left, or with no next one to the foot, however many have gone" {
-  set_time_limit(2m)
-  play(() => {
-    (course, labs, _) = ecology()
-    (students, tab) = open_after_long_piece(course, labs[1], each(1280, 390))
-    tab.hover("Mark alone: Ed")
-    left_at = tab.bounding_box("Mark alone: Ed").y
-    tab.click("Mark alone: Ed")
-    for student in students[..2] { course.mark(student, labs[1], :accepted) }
-    if each(true, false) { tab.reload() }
-    tab.back()
-    wait(3s)
-    expect (tab.bounding_box("Mark alone: Ed").y - left_at).abs() <= 1.0
-
-    tab.click("Mark alone: Ed")
-    tab.click("Accept")
-    tab.back()
-    wait(3s)
-    whole_page = tab.bounding_box(css("html"))
-    expect whole_page.y < 0.0 and (whole_page.y + whole_page.height - 800.0).abs() <= 1.0
-  })
-}
-
-test "if the piece that's being read drops off an open page, the next is shown from its start" {
-  set_time_limit(2m)
-  play(() => {
-    (course, labs, _) = ecology()
-    (students, tab) = open_after_long_piece(course, labs[1], 390)
-    tab.scroll_by(css("h1"), 0.0, 1200.0)
-    wait(1s)
-    students[0].hand_in(labs[1], "Toads.")
-    wait(5s)
-    expect names_and_labels(tab) == ["Bo", "Cy", "Di", "Ed"] and shows_start(tab, "Bo")
-  })
-}
-
-test "if an earlier piece drops off an open page, the one that's being read stays where it was" {
-  set_time_limit(2m)
+test "a piece that dropped off is announced as new work when its student is let back in" {
   play(() => {
     (course, labs, _) = ecology()
     students = five_students(course)
-    for student in students {
-      student.hand_in(labs[1], writing(600))
-      wait(1s)
+    hand_in_by_turns(students[..3], labs[0])
+    tab = follow_link(course, 3)
+    for is_removed in [true, false] {
+      course.set_removed(students[1], is_removed)
+      wait(5s)
+      expect names_and_labels(tab) == ["Ann", "Cy"]
     }
 
-    tab = follow_link(course, 5)
-    tab.resize(each(1280, 390), 800)
-    wait(1s)
-    bos_text = in_row("Bo", css(".writing"))
-    unread = tab.bounding_box(bos_text)
-    tab.scroll_by(css("h1"), 0.0, unread.y + unread.height / 2.0)
-    wait(1s)
-    was_at = tab.bounding_box(bos_text).y
-    expect -unread.height < was_at < 0.0
+    tab.click("Show the new work")
+    expect names_and_labels(tab) == ["Ann", "Cy", "Bo", "New"]
+  })
+}
 
-    course.remove(students[0])
-    wait(5s)
-    expect names_and_labels(tab) == ["Bo", "Cy", "Di", "Ed"]
-    expect (tab.bounding_box(bos_text).y - was_at).abs() <= 2.0
+test "after the closing, one press on a phone accepts a class of 150" {
+  set_time_limit(5m)
+  play(() => {
+    (course, labs, _) = ecology()
+    for number in 1..=150 { course.enroll("S{number}").hand_in(labs[0], padding(300)) }
+
+    set_clock("04-01T12:00")
+
+    // A month has passed, so Ida has to sign in again.
+    tab = signed_in("Ida").open_tab("/courses/{course.id}/assignments")
+    tab.resize(390, 800)
+    expect tab.is_visible("Closed")
+    tab.click("150 to mark")
+    expect names_and_labels(tab).size == 150
+    tab.click("Accept all")
+    expect tab.is_visible("150 pieces were accepted.")
+    tab.click("Students")
+    for page in 1..=6 {
+      if page > 1 { tab.click("Next page") }
+      expect tab.texts(css("tbody .seal.earned")) == List.filled(25, Text("C"))
+    }
+  })
+}
+
+test "the link and the page fit on a phone" {
+  browser_only()
+  play(() => {
+    (course, labs, _) = ecology()
+    course.enroll("annlee".repeat(10)).hand_in(labs[0], "frogs".repeat(50))
+    tab = course.open("assignments")
+    tab.resize(320, 640)
+    expect not tab.overflows_horizontally(css("html"))
+    tab.click("1 to mark")
+    expect not tab.overflows_horizontally(css("html, article, .address, .writing"))
   })
 }

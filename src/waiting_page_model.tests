@@ -4,13 +4,11 @@
 import random
 import test_tabs { BrowserTab, css }
 import server/scenarios { wait }
-import ./classroom { Classroom, ecology, Learner }
+import ./classroom { Classroom, ecology, hand_in_by_turns, Learner, padding }
 import ./main { play }
 import ./marking
-import ./waiting_page {
-  browse_elsewhere, five_students, follow_link, hand_in_by_turns, visible_bottom, visible_top,
-  writing,
-}
+import ./waiting_page { five_students, follow_link }
+import ./waiting_page_place { browse_elsewhere, visible_bottom, visible_top }
 
 with scenarios, test_tabs
 
@@ -78,7 +76,7 @@ fn Session.make(edit self, change: Change) {
     :hand_in(who) | :hand_in_essay(who) | :return_piece(who) if @removed.has(who) => {}
     :hand_in(who) => {
       versions = @students[who].history(@lab_id).versions.size
-      @students[who].hand_in(@lab_id, writing(301 + versions))
+      @students[who].hand_in(@lab_id, padding(301 + versions))
     }
     :hand_in_essay(who) => if @students[who].history(@essay_id).status is :not_started {
       @students[who].hand_in(@essay_id)
