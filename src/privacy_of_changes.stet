@@ -20,13 +20,23 @@ spec fn end_alike<T, E>(one: DryRun<T, E>, other: DryRun<T, E>, user: User) -> B
     and (one.reply is :refusal(_) or look_alike(one.db, other.db, user.id))
 }
 
+inline fn Worlds.run_in_both<T: Owned, E: Owned>(
+  self,
+  tx: Tx,
+  mutation: fn(User, edit State, edit Tx) -> T fails E,
+) -> (DryRun<T, E>, DryRun<T, E>) fails nothing {
+  one = dry_run(copy @one, copy tx, (db, own_tx) => mutation(@user, edit db, edit own_tx))
+  other = dry_run(copy @other, copy tx, (db, own_tx) => mutation(@user, edit db, edit own_tx))
+  (one, other)
+}
+
+// A proof that needs steps about the two runs calls `run_in_both` and `end_alike` itself.
 inline fn Worlds.change_alike<T: Owned, E: Owned>(
   self,
   tx: Tx,
   mutation: fn(User, edit State, edit Tx) -> T fails E,
 ) -> ProofOnly<Bool> fails nothing {
-  one = dry_run(copy @one, copy tx, (db, own_tx) => mutation(@user, edit db, edit own_tx))
-  other = dry_run(copy @other, copy tx, (db, own_tx) => mutation(@user, edit db, edit own_tx))
+  (one, other) = @run_in_both(tx, mutation)
   proof_only(end_alike(one, other, @user))
 }
 
@@ -41,8 +51,7 @@ pub fn choosing_a_target_tells_nothing(
   worlds.change_alike(tx, (user, db, _) => progress.choose_target(user, edit db, course_id, target))
 }
 
-// This is for the change that `handing_in.send` returns. It and the next two are `change_alike`
-// written out, since they need a lemma at the end.
+// This is for the change that `handing_in.send` returns.
 pub fn handing_in_tells_nothing(
   worlds: Worlds,
   tx: Tx,
@@ -51,29 +60,20 @@ pub fn handing_in_tells_nothing(
 ) -> ProofOnly<Bool> fails nothing {
   claim result
 
-  user = worlds.user
-  one = dry_run(
-    copy worlds.one,
-    copy tx,
-    (db, own_tx) => hand_in.save(user, edit db, edit own_tx, file),
-  )
-  other = dry_run(
-    copy worlds.other,
-    copy tx,
-    (db, own_tx) => hand_in.save(user, edit db, edit own_tx, file),
-  )
+  (one, other) =
+    worlds.run_in_both(tx, (user, db, own_tx) => hand_in.save(user, edit db, edit own_tx, file))
 
   // These are all the private rows that decide the reply, and they're the user's own.
-  spec piece = (hand_in.course_id, hand_in.assignment_id, user.id)
+  spec piece = (hand_in.course_id, hand_in.assignment_id, worlds.user.id)
   spec newest = (piece.0, piece.1, piece.2, worlds.one.version_count(piece))
-  proof statuses_agree(worlds.one, worlds.other, hand_in.course_id, user.id)
+  proof statuses_agree(worlds.one, worlds.other, hand_in.course_id, worlds.user.id)
   proof prices_agree(worlds.one, worlds.other, piece, tx.now)
   prove worlds.one.saved_status(piece) == worlds.other.saved_status(piece)
   prove worlds.other.version_count(piece) == newest.3
   prove identical(worlds.one.versions.row(newest), worlds.other.versions.row(newest))
   proof {
-    if access.student(worlds.one, user, hand_in.course_id) returns member {
-      if access.portfolio(worlds.one, member, user.id) returns portfolio {
+    if access.student(worlds.one, worlds.user, hand_in.course_id) returns member {
+      if access.portfolio(worlds.one, member, worlds.user.id) returns portfolio {
         own_balances_agree(worlds.one, worlds.other, portfolio)
         text_bytes_agree(worlds.one, worlds.other, portfolio, hand_in.assignment_id)
       }
@@ -82,11 +82,12 @@ pub fn handing_in_tells_nothing(
 
   prove identical(one.reply, other.reply)
   if one.reply is :answer(_) {
-    key: VersionKey = (hand_in.course_id, hand_in.assignment_id, user.id, hand_in.follows.value + 1)
+    key: VersionKey =
+      (hand_in.course_id, hand_in.assignment_id, worlds.user.id, hand_in.follows.value + 1)
     proof same_version_keeps_worlds_alike(worlds, one.db, other.db, key)
   }
 
-  proof_only(end_alike(one, other, user))
+  proof_only(end_alike(one, other, worlds.user))
 }
 
 pub fn marking_tells_nothing(
@@ -98,34 +99,27 @@ pub fn marking_tells_nothing(
 ) -> ProofOnly<Bool> fails nothing {
   claim result
 
-  user = worlds.user
-  one = dry_run(
-    copy worlds.one,
-    copy tx,
-    (db, own_tx) => verdicts.give(user, edit db, edit own_tx, reading, outcome, feedback),
-  )
-  other = dry_run(
-    copy worlds.other,
-    copy tx,
-    (db, own_tx) => verdicts.give(user, edit db, edit own_tx, reading, outcome, feedback),
+  (one, other) = worlds.run_in_both(
+    tx,
+    (user, db, own_tx) => verdicts.give(user, edit db, edit own_tx, reading, outcome, feedback),
   )
   Reading { course_id, assignment_id, student_id, number, verdict_count } = reading.value
   spec version = (course_id, assignment_id, student_id, number)
 
   // Anyone but the instructor is refused before these are read.
-  prove if worlds.one.teaches(user.id, course_id) {
+  prove if worlds.one.teaches(worlds.user.id, course_id) {
     identical(worlds.one.versions.row(version), worlds.other.versions.row(version))
       and worlds.one.verdicts.count_in(:under(version))
         == worlds.other.verdicts.count_in(:under(version))
   }
 
-  prove identical(one.reply, other.reply) by { cases worlds.one.teaches(user.id, course_id) }
+  prove identical(one.reply, other.reply) by { cases worlds.one.teaches(worlds.user.id, course_id) }
   if one.reply is :answer(_) {
     key: VerdictKey = (course_id, assignment_id, student_id, number, verdict_count + 1)
     proof same_verdict_keeps_worlds_alike(worlds, one.db, other.db, key)
   }
 
-  proof_only(end_alike(one, other, user))
+  proof_only(end_alike(one, other, worlds.user))
 }
 
 pub fn accepting_a_batch_tells_nothing(
@@ -138,19 +132,12 @@ pub fn accepting_a_batch_tells_nothing(
 ) -> ProofOnly<Bool> fails nothing {
   claim result
 
-  user = worlds.user
-  one = dry_run(
-    copy worlds.one,
-    copy tx,
-    (db, own_tx) => batches.accept(user, edit db, edit own_tx, course_id, id, shown, feedback),
-  )
-  other = dry_run(
-    copy worlds.other,
-    copy tx,
-    (db, own_tx) => batches.accept(user, edit db, edit own_tx, course_id, id, shown, feedback),
-  )
+  (one, other) = worlds.run_in_both(tx, (user, db, own_tx) => {
+    batches.accept(user, edit db, edit own_tx, course_id, id, shown, feedback)
+  })
+
   proof {
-    if access.instructor(worlds.one, user, course_id) returns instructor {
+    if access.instructor(worlds.one, worlds.user, course_id) returns instructor {
       pieces_to_accept_agree(worlds.one, worlds.other, instructor, id, shown)
       if one.reply is :answer(_)
           and batches.still_waiting(worlds.one, instructor, id, shown) returns pieces {
@@ -161,7 +148,7 @@ pub fn accepting_a_batch_tells_nothing(
   }
 
   prove identical(one.reply, other.reply)
-  proof_only(end_alike(one, other, user))
+  proof_only(end_alike(one, other, worlds.user))
 }
 
 pub fn extending_tells_nothing(
@@ -172,34 +159,27 @@ pub fn extending_tells_nothing(
 ) -> ProofOnly<Bool> fails nothing {
   claim result
 
-  user = worlds.user
   (course_id, id, student_id) = piece
-  one = dry_run(
-    copy worlds.one,
-    copy tx,
-    (db, own_tx) => extensions.give(user, edit db, edit own_tx, course_id, id, student_id, change),
-  )
-  other = dry_run(
-    copy worlds.other,
-    copy tx,
-    (db, own_tx) => extensions.give(user, edit db, edit own_tx, course_id, id, student_id, change),
-  )
+  (one, other) = worlds.run_in_both(tx, (user, db, own_tx) => {
+    extensions.give(user, edit db, edit own_tx, course_id, id, student_id, change)
+  })
+
   proof {
-    if worlds.one.teaches(user.id, course_id) {
+    if worlds.one.teaches(worlds.user.id, course_id) {
       own_lateness_agrees(worlds.one, worlds.other, piece)
     }
   }
 
-  prove if worlds.one.teaches(user.id, course_id) {
+  prove if worlds.one.teaches(worlds.user.id, course_id) {
     identical(worlds.one.extensions.row(piece), worlds.other.extensions.row(piece))
   }
 
-  prove identical(one.reply, other.reply) by { cases worlds.one.teaches(user.id, course_id) }
+  prove identical(one.reply, other.reply) by { cases worlds.one.teaches(worlds.user.id, course_id) }
   if one.reply is :answer(_) {
     proof same_extension_keeps_worlds_alike(worlds, one.db, other.db, piece)
   }
 
-  proof_only(end_alike(one, other, user))
+  proof_only(end_alike(one, other, worlds.user))
 }
 
 pub fn giving_tokens_tells_nothing(
@@ -243,7 +223,6 @@ pub fn posting_tells_nothing(
   )
 }
 
-// This and the next are written out too, so that their steps can name what each run leaves.
 pub fn editing_an_assignment_tells_nothing(
   worlds: Worlds,
   tx: Tx,
@@ -253,19 +232,12 @@ pub fn editing_an_assignment_tells_nothing(
 ) -> ProofOnly<Bool> {
   claim result
 
-  user = worlds.user
-  one = dry_run(
-    copy worlds.one,
-    copy tx,
-    (db, own_tx) => assignments.update(user, edit db, edit own_tx, course_id, id, change),
-  )
-  other = dry_run(
-    copy worlds.other,
-    copy tx,
-    (db, own_tx) => assignments.update(user, edit db, edit own_tx, course_id, id, change),
+  (one, other) = worlds.run_in_both(
+    tx,
+    (user, db, own_tx) => assignments.update(user, edit db, edit own_tx, course_id, id, change),
   )
   proof {
-    if access.instructor(worlds.one, user, course_id) returns instructor {
+    if access.instructor(worlds.one, worlds.user, course_id) returns instructor {
       if worlds.one.assignments.row((course_id, id)) is some(saved) {
         if change.over(saved.details) returns details {
           lateness_agrees(worlds.one, worlds.other, instructor, id, saved.details.due, details.due)
@@ -277,7 +249,7 @@ pub fn editing_an_assignment_tells_nothing(
   prove identical(one.db.assignments, other.db.assignments)
   prove identical(one.db.posted_kinds(course_id), other.db.posted_kinds(course_id))
   prove identical(one.reply, other.reply)
-  proof_only(end_alike(one, other, user))
+  proof_only(end_alike(one, other, worlds.user))
 }
 
 pub fn deleting_tells_nothing(
@@ -288,21 +260,12 @@ pub fn deleting_tells_nothing(
 ) -> ProofOnly<Bool> {
   claim result
 
-  user = worlds.user
-  one = dry_run(
-    copy worlds.one,
-    copy tx,
-    (db, _) => assignments.delete(user, edit db, course_id, seen),
-  )
-  other = dry_run(
-    copy worlds.other,
-    copy tx,
-    (db, _) => assignments.delete(user, edit db, course_id, seen),
-  )
+  (one, other) =
+    worlds.run_in_both(tx, (user, db, _) => assignments.delete(user, edit db, course_id, seen))
   prove identical(one.db.assignments, other.db.assignments)
   prove identical(one.db.posted_kinds(course_id), other.db.posted_kinds(course_id))
   prove identical(one.reply, other.reply)
-  proof_only(end_alike(one, other, user))
+  proof_only(end_alike(one, other, worlds.user))
 }
 
 // This is for the change that `courses.create` returns. It only compares the public rows afterward,
@@ -310,10 +273,8 @@ pub fn deleting_tells_nothing(
 pub fn making_a_course_tells_nothing(worlds: Worlds, tx: Tx, change: NewCourse) -> ProofOnly<Bool> {
   claim result
 
-  user = worlds.user
-  one = dry_run(copy worlds.one, copy tx, (db, own_tx) => change.save(user, edit db, edit own_tx))
-  other =
-    dry_run(copy worlds.other, copy tx, (db, own_tx) => change.save(user, edit db, edit own_tx))
+  (one, other) =
+    worlds.run_in_both(tx, (user, db, own_tx) => change.save(user, edit db, edit own_tx))
   proof_only(identical(one.reply, other.reply) and same_public_rows(one.db, other.db))
 }
 
