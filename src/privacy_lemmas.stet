@@ -421,62 +421,35 @@ proof fn pieces_to_accept_agree(
   }
 }
 
-proof fn same_version_keeps_worlds_alike(before: Worlds, a: State, b: State, key: VersionKey) {
-  require a.has_only_added_version(before.one, key) and b.has_only_added_version(before.other, key)
-  require identical(a.versions.row(key), b.versions.row(key))
-  claim look_alike(a, b, before.user.id)
+// The changes to private rows whose proofs need the lemma below.
+type PrivateChange =
+  | version(VersionKey)
+  | verdict(VerdictKey)
+  | extension(PieceKey)
+  | batch(course_id: Text, id: Text, pieces: List<Shown>, given: Verdict)
 
-  prove every course_id: Text {
-    every student_id: Text {
-      if same_portfolio(before.one, before.other, course_id, student_id) {
-        same_portfolio(a, b, course_id, student_id)
-      }
-    }
+// Whether both worlds have had this change, with the same rows, and no other.
+spec fn PrivateChange.was_made_in_both(self, before: Worlds, a: State, b: State) -> Bool {
+  match self {
+    :version(key) => a.has_only_added_version(before.one, key)
+      and b.has_only_added_version(before.other, key)
+      and identical(a.versions.row(key), b.versions.row(key))
+    :verdict(key) => a.has_only_added_verdict(before.one, key)
+      and b.has_only_added_verdict(before.other, key)
+      and identical(a.verdicts.row(key), b.verdicts.row(key))
+    :extension(key) => identical(a, State { ..before.one, extensions: a.extensions })
+      and identical(b, State { ..before.other, extensions: b.extensions })
+      and a.extensions.differs_only_at(before.one.extensions, key)
+      and b.extensions.differs_only_at(before.other.extensions, key)
+      and identical(a.extensions.row(key), b.extensions.row(key))
+    :batch(course_id, id, pieces, given) => batches.has_only_marked(
+      a, before.one, course_id, id, pieces, given,
+    ) and batches.has_only_marked(b, before.other, course_id, id, pieces, given)
   }
 }
 
-proof fn same_verdict_keeps_worlds_alike(before: Worlds, a: State, b: State, key: VerdictKey) {
-  require a.has_only_added_verdict(before.one, key) and b.has_only_added_verdict(before.other, key)
-  require identical(a.verdicts.row(key), b.verdicts.row(key))
-  claim look_alike(a, b, before.user.id)
-
-  prove every course_id: Text {
-    every student_id: Text {
-      if same_portfolio(before.one, before.other, course_id, student_id) {
-        same_portfolio(a, b, course_id, student_id)
-      }
-    }
-  }
-}
-
-proof fn same_batch_keeps_worlds_alike(
-  before: Worlds,
-  a: State,
-  b: State,
-  course: Text,
-  id: Text,
-  pieces: [Shown],
-  given: Verdict,
-) {
-  require batches.has_only_marked(a, before.one, course, id, pieces, given)
-  require batches.has_only_marked(b, before.other, course, id, pieces, given)
-  claim look_alike(a, b, before.user.id)
-
-  prove every course_id: Text {
-    every student_id: Text {
-      if same_portfolio(before.one, before.other, course_id, student_id) {
-        same_portfolio(a, b, course_id, student_id)
-      }
-    }
-  }
-}
-
-proof fn same_extension_keeps_worlds_alike(before: Worlds, a: State, b: State, key: PieceKey) {
-  require identical(a, State { ..before.one, extensions: a.extensions })
-  require identical(b, State { ..before.other, extensions: b.extensions })
-  require a.extensions.differs_only_at(before.one.extensions, key)
-  require b.extensions.differs_only_at(before.other.extensions, key)
-  require identical(a.extensions.row(key), b.extensions.row(key))
+proof fn same_change_keeps_worlds_alike(before: Worlds, a: State, b: State, change: PrivateChange) {
+  require change.was_made_in_both(before, a, b)
   claim look_alike(a, b, before.user.id)
 
   prove every course_id: Text {

@@ -84,7 +84,7 @@ pub fn handing_in_tells_nothing(
   if one.reply is :answer(_) {
     key: VersionKey =
       (hand_in.course_id, hand_in.assignment_id, worlds.user.id, hand_in.follows.value + 1)
-    proof same_version_keeps_worlds_alike(worlds, one.db, other.db, key)
+    proof same_change_keeps_worlds_alike(worlds, one.db, other.db, :version(key))
   }
 
   proof_only(end_alike(one, other, worlds.user))
@@ -116,7 +116,7 @@ pub fn marking_tells_nothing(
   prove identical(one.reply, other.reply) by { cases worlds.one.teaches(worlds.user.id, course_id) }
   if one.reply is :answer(_) {
     key: VerdictKey = (course_id, assignment_id, student_id, number, verdict_count + 1)
-    proof same_verdict_keeps_worlds_alike(worlds, one.db, other.db, key)
+    proof same_change_keeps_worlds_alike(worlds, one.db, other.db, :verdict(key))
   }
 
   proof_only(end_alike(one, other, worlds.user))
@@ -142,7 +142,8 @@ pub fn accepting_a_batch_tells_nothing(
       if one.reply is :answer(_)
           and batches.still_waiting(worlds.one, instructor, id, shown) returns pieces {
         given = Verdict { outcome: :accepted, feedback, given_at: tx.now }
-        same_batch_keeps_worlds_alike(worlds, one.db, other.db, course_id, id, pieces, given)
+        batch = PrivateChange.batch(course_id, id, pieces, given)
+        same_change_keeps_worlds_alike(worlds, one.db, other.db, batch)
       }
     }
   }
@@ -176,7 +177,7 @@ pub fn extending_tells_nothing(
 
   prove identical(one.reply, other.reply) by { cases worlds.one.teaches(worlds.user.id, course_id) }
   if one.reply is :answer(_) {
-    proof same_extension_keeps_worlds_alike(worlds, one.db, other.db, piece)
+    proof same_change_keeps_worlds_alike(worlds, one.db, other.db, :extension(piece))
   }
 
   proof_only(end_alike(one, other, worlds.user))
