@@ -21,7 +21,8 @@ pub fn CourseDetails.is_closed(self, now: Moment) -> Bool {
 
 pub type Instructions = Text where it.char_count() <= 10_000, "Keep this to 10,000 characters."
 
-// Work is still taken after it's due, and is shown as late.
+// `due` is the class's date, which an extension can put off for one student. It refuses nothing by
+// itself, but a version that comes after it may cost a token.
 pub data AssignmentDetails {
   title: Title,
   kind: KindId,
@@ -38,7 +39,8 @@ pub fn extended(due: Moment?, extension: Moment?) -> Moment? {
   max(try due, extension else return due)
 }
 
-// A piece is only late by its first version, since revising is expected to go on after that.
+// This is asked of any version, for its price and its refund. But a piece is only labeled late by
+// its first, since revising is expected to go on after the due date.
 pub fn is_late(due: Moment?, handed_in_at: Moment) -> Bool {
   due is some(last) and handed_in_at > last
 }

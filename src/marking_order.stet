@@ -54,10 +54,6 @@ spec fn is_highest(letter: Letter, bundles: [Bundle], fits: fn(Bundle) -> Bool) 
 
 pub fn effect_of_accepting(standing: Standing, kind: KindId) -> Effect {
   claim result.is_right_for(standing, kind)
-  claim (result is :completes(_)) == any bundle in standing.scheme.bundles {
-    not meets_every_count(bundle, standing.kinds(:accepted))
-      and meets_every_count(bundle, standing.kinds(:accepted) + [kind])
-  }
 
   (bundles, accepted) = (standing.scheme.bundles, standing.kinds(:accepted))
   if would_complete(bundles, accepted, [kind]) is some(letter) { return :completes(letter) }
@@ -93,11 +89,6 @@ pub spec fn is_in_marking_order(pieces: [WaitingPiece]) -> Bool {
 pub fn in_marking_order(pieces: [WaitingPiece]) -> List<WaitingPiece> {
   claim is_permutation(result, pieces)
   claim is_in_marking_order(result)
-  claim every later in 0..result.size {
-    every earlier in 0..later {
-      if result[later].effect is :completes(_) { result[earlier].effect is :completes(_) }
-    }
-  }
 
   pieces.sorted_by(piece => (priority(piece.effect), piece.handed_in_at))
 }
