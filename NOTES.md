@@ -74,7 +74,7 @@ Dates:
 
 Tokens:
 
-- A course's tokens are off, as they are at first, or each student has an allowance. While they're off, everything is free, and students see nothing about tokens or what's in reach.
+- A course's tokens are off, as they are at first, or each student has an allowance. While they're off, everything is free, students see nothing about tokens, and nobody is shown what's in reach.
 - While they're on, the instructor can give a student extra ones, and can't take them back.
 - A version that's handed in while its piece stands returned is a revision. A piece's first revision is free, and each later one costs a token, whatever the date. Any other version is free up to and including the student's due date, or if there's none, and costs a token after it.
 - A version that its student can't pay for is refused, and the draft is kept.
