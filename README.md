@@ -20,7 +20,7 @@ First, set up a course as its instructor.
 
 Then open the same address in a private window, to be a student.
 
-6. Press **Create an account**, enter ann@example.com, the name Ann and a password of 8 or more characters, and press **Join**. Enter the code that the terminal prints, and press **Join** again.
+6. Press **Create an account**, enter ann@example.com, the name Ann and the password "nine green frogs", and press **Join**. The terminal prints a code under "Your code to join". Enter that, and press **Join** again.
 7. Enter the course's join code, and press **Join course**. Press **Aim for D**, and Ann is told that she still needs 1 lab.
 8. Under **Assignments**, open **Pond survey**, write a sentence, and press **Hand in version 1**.
 
