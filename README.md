@@ -29,7 +29,7 @@ Now mark her work.
 9. In the first window, open **Marking**. This is the *marking list*, where Ann's piece is labeled "Completes D". Press **Start marking** to read it on its *marking screen*, and press **Accept**.
 10. In Ann's window, open **Your grade**. She has earned a D.
 
-In a real course, choose the tokens in Settings before any work comes in. To accept a whole class's work at once, follow a link such as "3 to mark" under Assignments to that assignment's *waiting page*. Students has everyone's grade, and a download of them. You're an admin, so you can also make others instructors, under People.
+In a real course, choose the tokens in Settings before any work comes in. To accept a whole class's work at once, follow a link such as "3 to mark" under Assignments to that assignment's *waiting page*. The Students screen has everyone's grade, and lets you download them. You're an admin, so you can also make others instructors, under People.
 
 ## What's proved, and what's only tested
 
@@ -37,13 +37,13 @@ In a real course, choose the tokens in Settings before any work comes in. To acc
 
 - **Grades.** A student's grade is the highest bundle whose every count is met by their accepted pieces, and extra work of one kind never makes up for another. What's missing from a bundle is exactly what they're short of, and the instructor's list of students agrees. Once there's work, no change to the grades lowers anybody's.
 - **Verdicts.** A verdict is saved on the version that it names. A piece is accepted exactly when the last verdict on its newest version accepts it, so a newer revision stays unmarked. No version or verdict is ever changed or erased.
-- **Marking.** The marking list has each current student's waiting pieces once, and those that would complete a bundle come first. "Accept all" accepts exactly the versions that its page names and that are still waiting. That the page has shown those versions is only tested.
+- **Marking.** The marking list has each current student's waiting pieces once, and those that would complete a bundle come first. "Accept all" accepts exactly the versions that its page names and that a current student still has waiting. That the page has shown those versions is only tested.
 - **Tokens.** A hand-in takes just its price, which is never more than the cost that its form sent, and never leaves a student below zero. Adding up a balance, giving a token back and deciding whether a grade is affordable are only tested.
 - **Dates.** A closing, due date or extension that binds students, as NOTES.md defines that, is only brought forward with 7 days' notice. No change of date makes a piece late that was on time.
 - **Who may do what.** Only a course's instructor changes it or marks its work. Students hand in only their own work, to an open course that they're in. A join code enrolls someone only in the course that has it. The limit of 10 wrong codes an hour is only tested.
 - **Privacy.** A student's target, work, verdicts, tokens and extensions make no difference to any answer about a course that's sent to anyone but them and their instructor. Keeping addresses and join codes from others is only tested, as is everything about accounts.
 
-What happens in the browser is only tested, apart from how the waiting page's list and place change. That includes that a form sends the version and the cost that it shows, when a press is stopped, drafts, scrolling, Back and the download of grades.
+Of the browser's side, it's proved that the waiting page's list takes new work only at its end, and that pieces dropping off never put an unread one behind the instructor's place. The rest is only tested. That includes that a form sends the version and the cost that it shows, when a press is stopped, drafts, scrolling, Back and the download of grades.
 
 The proofs also share a few helpers with the code, which are only tested. They give the order of the letters, the counts in the grades that were entered, how many assignments are posted, how join codes are compared, and who teaches or attends a course. The other checks on grades before they're published are only tested too. So are passing a hand-in on to the step that saves it, storing its file, and upgrading older data.
 
